@@ -1,0 +1,133 @@
+// The triangle that a tiling is made of, and how to reflect a point of the disk back into it.
+//
+// One polygon is centered in the disk, with the middle of a side straight above its center. The
+// triangle joins that center, that middle, and the polygon's next corner to the right:
+//
+//     middle +--..__
+//            | side  + corner
+//       axis |     /
+//            |   / spoke
+//            | /
+//     center +
+import ./fixed { Angle, Fixed, mul, mul_add, mul_sub }
+import ./tiling { Tiling }
+
+// The real axis points up the picture, and the imaginary axis points to the right.
+pub data Complex { re: Fixed, im: Fixed }
+
+// The point `over / under` of the unit disk. Keeping it as a fraction lets a circle reflect it with
+// no division. Both parts shrink as it's reflected toward the center, so they stay within 1.
+pub data Point { over: Complex, under: Complex }
+
+pub fn Point.at(position: Complex) -> Point {
+  Point { over: position, under: Complex { re: fixed.one, im: 0 } }
+}
+
+// The axis and the spoke are lines, and the side is an arc of a circle.
+pub type Mirror = axis | spoke | side
+
+// The fraction `part / whole`.
+pub data Share { part: Fixed, whole: Fixed }
+
+// Where a point is, compared with the triangle. It's inside if both shares are from 0 to 1.
+pub data Place {
+  across: Share,   // from the axis to the spoke
+  outward: Share,  // from the center to the side
+}
+
+pub type Triangle {
+  // These are of the angle at the center.
+  sin: Fixed,
+  cos: Fixed,
+  // These are of the hyperbolic distance from the center to the side.
+  sinh: Fixed,
+  cosh: Fixed,
+  tanh: Fixed,
+}
+
+pub fn Triangle.new(tiling: Tiling) -> Triangle {
+  at_center = Angle.pi_over(tiling.sides)
+  at_corner = Angle.pi_over(tiling.meeting)
+  cosh = fixed.ratio(at_corner.cos, at_center.sin)
+  sinh = fixed.sinh_from_cosh(cosh)
+  Triangle {
+    sin: fixed.ratio(at_center.sin, fixed.fine_one),
+    cos: fixed.ratio(at_center.cos, fixed.fine_one),
+    sinh,
+    cosh,
+    tanh: fixed.ratio(sinh, cosh),
+  }
+}
+
+pub inline fn Triangle.reflect(self, point: Point, mirror: Mirror) -> Point {
+  Point { over, under } = point
+  match mirror {
+    // z becomes conj(z).
+    :axis => Point { over: over.conjugate(), under: under.conjugate() }
+
+    // z becomes conj(z) turned by twice the spoke's angle. Each part takes half of that turn.
+    :spoke => Point {
+      over: over.conjugate().times(Complex { re: @cos, im: @sin }),
+      under: under.conjugate().times(Complex { re: @cos, im: -@sin }),
+    }
+
+    // z becomes (cosh conj(z) - sinh) / (sinh conj(z) - cosh). Both parts are also multiplied by
+    // i, so that this treats them alike, as the other two do.
+    :side => Point {
+      over: Complex {
+        re: mul_sub(@cosh, over.im, @sinh, under.im),
+        im: mul_sub(@cosh, over.re, @sinh, under.re),
+      },
+      under: Complex {
+        re: mul_sub(@sinh, over.im, @cosh, under.im),
+        im: mul_sub(@sinh, over.re, @cosh, under.re),
+      },
+    }
+  }
+}
+
+// This works in the Klein model of the disk, where all three mirrors are straight. There the point
+// is at `klein / scale`, and the side is at a height of tanh.
+pub inline fn Triangle.place(self, point: Point) -> Place {
+  klein = point.over.times(point.under.conjugate())
+  scale = (point.over.norm() + point.under.norm()) >> 1
+  Place {
+    across: Share { part: mul(klein.im, @cos), whole: mul(klein.re, @sin) },
+    outward: Share { part: klein.re, whole: mul(scale, @tanh) },
+  }
+}
+
+// Rounding can make a point that's on a mirror look as if it's behind it from both sides. So it has
+// to be further behind than this, or it could be reflected back and forth until the limit.
+const tolerance: Fixed = 8
+
+// Returns the first mirror that has the place behind it, or none if the place is in the triangle.
+inline fn Place.mirror_to_cross(self) -> Mirror? {
+  if @across.part < -tolerance { return :axis }
+  if @across.part > @across.whole + tolerance { return :spoke }
+  if @outward.part > @outward.whole + tolerance { return :side }
+  none
+}
+
+// Reflects a position in the disk until it lands in the triangle, and passes each mirror that it
+// crosses to `visit`. Returns none if that would take more than `limit` reflections.
+pub fn Triangle.fold(self, position: Complex, limit: Size, visit: fn(Mirror)) -> Place? {
+  var point = Point.at(position), reflections = 0
+  loop {
+    place = @place(point)
+    mirror = place.mirror_to_cross() else return place
+    if reflections == limit { return none }
+    point = @reflect(point, mirror)
+    reflections += 1
+    visit(mirror)
+  }
+}
+
+pub inline fn Complex.conjugate(self) -> Complex { Complex { re: @re, im: -@im } }
+
+pub inline fn Complex.times(self, other: Complex) -> Complex {
+  Complex { re: mul_sub(@re, other.re, @im, other.im), im: mul_add(@re, other.im, @im, other.re) }
+}
+
+// Returns the square of the length.
+inline fn Complex.norm(self) -> Fixed { mul_add(@re, @re, @im, @im) }

@@ -1,0 +1,38 @@
+// The small bitmap that decorates the triangle.
+must not panic
+
+pub data Color { red: u8, green: u8, blue: u8 }
+
+// A fixed-point share of the triangle has to fit in an Int when it's multiplied by this.
+pub const max_side = 1024
+
+pub type Side = Int where 1 <= it <= max_side
+
+// `pixels` holds the rows, from the top down.
+pub data Motif { width: Side, height: Side, pixels: List<Color> }
+  where pixels.size == width * height
+
+// Returns the mean of each channel over all the pixels, rounded to the nearest value.
+pub fn Motif.average(self) -> Color {
+  Color {
+    red: mean(@pixels.map(color => color.red)),
+    green: mean(@pixels.map(color => color.green)),
+    blue: mean(@pixels.map(color => color.blue)),
+  }
+}
+
+fn mean(values: [u8]) -> u8 {
+  require 1 <= values.size <= max_side * max_side
+
+  // No other value is nearer to the exact mean.
+  claim 2 * (Int(result) * values.size - values.sum()).abs() <= values.size
+
+  var total = 0
+  for at, value in values {
+    invariant total == values[..at].sum() and 0 <= total <= 255 * at
+
+    total += value
+  }
+
+  u8((total + values.size / 2) / values.size)
+}

@@ -1,0 +1,34 @@
+const orange_and_blue = Motif {
+  width: 2,
+  height: 1,
+  pixels: [Color { red: 255, green: 128, blue: 0 }, Color { red: 0, green: 0, blue: 255 }],
+}
+
+fn binary(header: Str, pixels: [u8]) -> List<u8> { concat([header, pixels]) }
+
+test "each form of the format gives the same motif" {
+  expect read("P3 2 1 255 255 128 0 0 0 255") == orange_and_blue
+  expect read("P3\r\n# by hand\r\n2 1# wide\n2\n2 1 0 # orange\n0 0 2\n\n") == orange_and_blue
+  expect read(binary("P6\n2 1\n255\n", [255, 128, 0, 0, 0, 255])) == orange_and_blue
+  expect read(binary("P6 2 1 256 ", [1, 0, 0, 128, 0, 0, 0, 0, 0, 0, 1, 0])) == orange_and_blue
+}
+
+test "binary pixels can have any bytes, even those of blanks and comments" (a: Color, b: Color) {
+  first = Color { ..a, red: each(a.red, '\n', ' ', '#', '7') }
+  bytes = binary("P6 1 2 255\n", [first.red, first.green, first.blue, b.red, b.green, b.blue])
+  expect read(bytes) == Motif { width: 1, height: 2, pixels: [first, b] }
+}
+
+test "each kind of damage is named" {
+  expect read(each("", "P", "P5 1 1 255 x", "BM")) fails :not_ppm
+  expect read(each("P3 one", "P3 -1 1", "P6 1 1 255abc", "P3 1 1 9 1 2.5 3")) fails :bad_number
+  expect read(each("P3 0 1 255", "P3 1025 1 255", "P3 1 1025 255")) fails :bad_size
+  expect read(each("P3 1 1 0", "P3 1 1 65536")) fails :bad_depth
+  expect read(each("P3 1 1 9 0 10 0", "P6 1 1 9 abc")) fails :too_bright
+  expect read("P3 1 1 9 0 0 0 0") fails :extra_data
+}
+
+test "a file that's cut short anywhere is refused" {
+  whole = each("P3 2 1 9 1 2 3 4 5 6", "P6 2 1 255 abcdef", "P6 1 1 65535 abcdef")
+  for size in 2..whole.size { expect read(whole[..size]) fails :cut_short }
+}

@@ -1,5 +1,6 @@
 // The small bitmap that decorates the triangle.
-must not panic
+
+import ./triangle { Place }
 
 pub data Color { red: u8, green: u8, blue: u8 }
 
@@ -35,4 +36,12 @@ fn mean(values: [u8]) -> u8 {
   }
 
   u8((total + values.size / 2) / values.size)
+}
+
+// Returns the pixel that decorates a place. The motif's top edge lies along the triangle's side,
+// its left edge along the axis, and its bottom edge is pinched into the center.
+pub inline fn Motif.color_at(self, place: Place) -> Color {
+  column = place.across.cell(@width)
+  row = @height - 1 - place.outward.cell(@height)
+  @pixels[row * @width + column]
 }

@@ -29,6 +29,14 @@ pub type Mirror = axis | spoke | side
 // The fraction `part / whole`.
 pub data Share { part: Fixed, whole: Fixed }
 
+// Divides the whole into equal cells, and returns the one that the part ends in. A point can land
+// just outside the triangle (see `tolerance`), and then belongs to the nearest cell.
+pub inline fn Share.cell(self, cells: Int) -> Int {
+  require cells >= 1
+
+  if @part <= 0 { 0 } else if @part >= @whole { cells - 1 } else { @part * cells / @whole }
+}
+
 // Where a point is, compared with the triangle. It's inside if both shares are from 0 to 1.
 pub data Place {
   across: Share,   // from the axis to the spoke

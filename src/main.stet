@@ -1,18 +1,67 @@
-// The command line: reads the arguments, and reports what went wrong.
+// The command line: reads the arguments and the motif, saves the picture, and reports on it.
 import cli
 import io
 import system
+import ./motif { Motif }
+import ./poster { StripHeight }
+import ./ppm
+import ./scene { PictureSize, Scene }
 import ./tiling { Tiling }
 
 // Paints a hyperbolic tiling in a disk.
 data Options {
-  sides: Int,    // how many sides each polygon has
-  meeting: Int,  // how many polygons meet at each corner
+  sides: Int,                       // how many sides each polygon has
+  meeting: Int,                     // how many polygons meet at each corner
+  motif: cli.File,                  // a small PPM picture, to decorate the tiles
+  picture: cli.File,                // where to save the result
+  size: PictureSize = 2000,         // the picture's width and height, in pixels
+  limit: Size = 1000,               // the most reflections that a pixel may take
+  strip_height: StripHeight = 256,  // how many rows to paint at a time
 }
 
-Options is cli.Cli { sides as "SIDES", meeting as "MEETING" }
+Options is cli.Cli {
+  sides as "SIDES", meeting as "MEETING", motif as "MOTIF", picture as "PICTURE"
+}
 
-const refused_code: u8 = 2
+// Each case holds the message for the user.
+type Failure = refused(Text) | not_saved(Text)
+
+fn read_motif(file: cli.File) -> Motif {
+  bytes = io.read(file.path()) catch e { fail Failure.refused("{e}") }
+  ppm.read(bytes) catch damage {
+    fail Failure.refused("can't use {file.text()} as a motif: {damage.explanation}")
+  }
+}
+
+// Returns how many pixels reached the reflection limit.
+fn save_picture(scene: Scene, options: Options) -> Int {
+  if io.is_same_file(options.motif.path(), options.picture.path()) {
+    fail Failure.refused("the picture would replace the motif")
+  }
+
+  var limited = 0
+  io.save_with(options.picture.path(), add => {
+    limited = poster.write(scene, options.strip_height, add)
+  })
+
+  limited
+}
+
+fn run(options: Options) {
+  tiling = Tiling(options.sides, options.meeting) catch refusal {
+    fail Failure.refused(refusal.explanation())
+  }
+
+  scene = Scene(tiling, read_motif(options.motif), options.size, options.limit)
+  limited = save_picture(scene, options) catch io.Error(e) {
+    fail Failure.not_saved("can't save the picture: {e}")
+  }
+
+  Console.print(
+    "Painted {options.size} x {options.size} pixels, of which {limited} reached the limit of "
+      + "{options.limit.with_noun("reflection")}."
+  )
+}
 
 fn report(exit_code: u8, message: Str) -> u8 {
   io.report(exit_code, "tilings: {system.unquoted_line(message)}")
@@ -20,8 +69,11 @@ fn report(exit_code: u8, message: Str) -> u8 {
 
 fn main() -> u8 {
   options = cli.read<Options>("tilings") catch e { return cli.report(e) }
-  _ = Tiling(options.sides, options.meeting) catch refusal {
-    return report(refused_code, refusal.explanation())
+  run(options) catch failure {
+    return match failure {
+      :not_saved(message) => report(1, message)
+      :refused(message) => report(2, message)
+    }
   }
 
   0

@@ -42,6 +42,15 @@ pub fn read(bytes: [u8]) -> Motif {
   Motif { width, height, pixels }
 }
 
+// Returns the start of a square picture in the binary form. Its rows follow, and nothing else.
+pub fn header(size: Int) -> Text { "P6\n{size} {size}\n255\n" }
+
+pub fn encode_row(pixels: [Color]) -> List<u8> {
+  var bytes = List<u8>()
+  for pixel in pixels { bytes.extend([pixel.red, pixel.green, pixel.blue]) }
+  bytes
+}
+
 type Reader { rest: [u8], is_binary: Bool }
 
 fn Reader.skip_comment(edit self) {

@@ -3,10 +3,11 @@ import server/scenarios {
   CommandResult, check_all_or_nothing, read_file, read_file_bytes, run_command,
 }
 
-const red_and_blue = "P3 2 1 255  200 0 0  0 0 100"
+// No blend of 4, 16 or 64 samples makes this motif's average, since that takes equal thirds.
+const stripes = "P3 3 1 255  240 0 0  0 120 0  0 0 60"
 
 fn with_tool(scenario: fn()) {
-  files = [("motif.ppm", red_and_blue), ("short.ppm", "P3 2 1 255 0"), ("old.ppm", "old poster")]
+  files = [("motif.ppm", stripes), ("short.ppm", "P3 2 1 255 0"), ("old.ppm", "old poster")]
   scenarios.run(main, autostart: false, files: files.map(x => (x.0, x.1.bytes)), scenario)
 }
 
@@ -37,7 +38,7 @@ test "pixels at the limit have the motif's average color, and are counted" with 
   with_tool(() => {
     result = run_command("7 3 motif.ppm out.ppm --size 20 --limit 6")
     picture = ppm.read(read_file_bytes("out.ppm") else panic("no picture"))
-    count = picture.pixels.count(color => (color.red, color.green, color.blue) == (100, 0, 50))
+    count = picture.pixels.count(color => (color.red, color.green, color.blue) == (80, 40, 20))
     expect picture.width == 20 and picture.height == 20 and count > 0
     expect result == CommandResult {
       stdout: "Painted 20 x 20 pixels, of which {count} reached the limit of 6 reflections.\n",
@@ -58,7 +59,7 @@ test "files that can't be used are named" with scenarios {
       stderr: "tilings: can't save the picture: \"absent/out.ppm\": no such file or folder\n",
     }
 
-    expect read_file("motif.ppm") == red_and_blue and read_file("old.ppm") == "old poster"
+    expect read_file("motif.ppm") == stripes and read_file("old.ppm") == "old poster"
   })
 }
 

@@ -11,6 +11,12 @@ pub type PictureSize = Int where 1 <= it <= max_size
 
 // Samples are placed on a grid with this many steps to a pixel. Its origin is the disk's center.
 const steps_per_pixel = 16
+const half_pixel = steps_per_pixel / 2
+
+// A pixel has 2 x 2 samples, or 4 x 4 where a triangle covers fewer than `small_area` pixels, or
+// 8 x 8 where it covers fewer than `tiny_area`.
+const small_area = 1024
+const tiny_area = 64
 
 const background = Color { red: 255, green: 255, blue: 255 }
 
@@ -23,10 +29,13 @@ pub type Scene {
   limit: Size,
   radius: Int,  // of the disk, in steps
   step: Fixed,  // as a share of the radius
+  // Triangles are small, or tiny, where `gap` is less than these.
+  small_gap: Int,
+  tiny_gap: Int,
 }
 
 pub fn Scene.new(tiling: Tiling, take motif: Motif, size: PictureSize, limit: Size) -> Scene {
-  radius = size * steps_per_pixel / 2
+  radius = size * half_pixel
   average = motif.average()
 
   // The step is rounded down, so that no sample is pushed over the rim.
@@ -38,7 +47,29 @@ pub fn Scene.new(tiling: Tiling, take motif: Motif, size: PictureSize, limit: Si
     limit,
     radius,
     step: fixed.one / radius,
+    small_gap: gap_where_triangles_cover(small_area, tiling, radius),
+    tiny_gap: gap_where_triangles_cover(tiny_area, tiling, radius),
   }
+}
+
+// Measures how far a point of the grid is inside the rim. It's 0 or less if the point isn't inside.
+inline fn Scene.gap(self, right: Int, up: Int) -> Int {
+  @radius * @radius - right * right - up * up
+}
+
+// A triangle's hyperbolic area is what its angles lack of pi, and a hyperbolic length of 1 is drawn
+// `gap / (2 * radius)` steps long. It's enough here to take pi as 22 / 7.
+fn gap_where_triangles_cover(pixels: Int, tiling: Tiling, radius: Int) -> Int {
+  product = tiling.sides * tiling.meeting
+  area_over = 22 * (product - 2 * tiling.sides - 2 * tiling.meeting)
+  area_under = 7 * 2 * product
+  2 * radius * (pixels * steps_per_pixel * steps_per_pixel * area_under / area_over).isqrt()
+}
+
+// Returns how many samples to take, in each direction, of the pixel with this center.
+fn Scene.density(self, right: Int, up: Int) -> Int {
+  gap = @gap(right, up)
+  if gap < @tiny_gap { 8 } else if gap < @small_gap { 4 } else { 2 }
 }
 
 // `limited` counts the pixels that reached the reflection limit.
@@ -48,10 +79,13 @@ pub fn Scene.paint_row(self, y: Int) -> Row {
   require 0 <= y < @size
 
   var row = Row { pixels: List.filled(@size, background), limited: 0 }
-  top = @radius - y * steps_per_pixel
+  up = @radius - y * steps_per_pixel - half_pixel
   for x in 0..@size {
-    left = x * steps_per_pixel - @radius
-    if @sample(left + steps_per_pixel / 2, top - steps_per_pixel / 2) is some(color) {
+    right = x * steps_per_pixel + half_pixel - @radius
+    is_all_outside = @gap(max(right.abs() - half_pixel, 0), max(up.abs() - half_pixel, 0)) <= 0
+    if is_all_outside { continue }
+
+    if @pixel(right, up) is some(color) {
       row.pixels[x] = color
     } else {
       row.pixels[x] = @average
@@ -62,9 +96,32 @@ pub fn Scene.paint_row(self, y: Int) -> Row {
   row
 }
 
+// Returns the mean of the samples around a pixel's center, or none if any reaches the limit.
+fn Scene.pixel(self, right: Int, up: Int) -> Color? {
+  density = @density(right, up)
+  spacing = steps_per_pixel / density
+  first = spacing / 2 - half_pixel
+  var red = 0, green = 0, blue = 0
+  for column in 0..density {
+    for row in 0..density {
+      color = try @sample(right + first + column * spacing, up + first + row * spacing)
+      red += color.red
+      green += color.green
+      blue += color.blue
+    }
+  }
+
+  count = density * density
+  Color {
+    red: u8((red + count / 2) / count),
+    green: u8((green + count / 2) / count),
+    blue: u8((blue + count / 2) / count),
+  }
+}
+
 // Returns the color at a point of the grid, or none if it reaches the reflection limit.
 fn Scene.sample(self, right: Int, up: Int) -> Color? {
-  if right * right + up * up >= @radius * @radius { return background }
+  if @gap(right, up) <= 0 { return background }
   position = Complex { re: up * @step, im: right * @step }
   @motif.color_at(try @triangle.fold(position, @limit, _ => {}))
 }

@@ -1,3 +1,4 @@
+import math { pi }
 import ./model
 
 // Three columns and two rows, all different.
@@ -19,9 +20,27 @@ fn model_sample(counts: (Int, Int), size: Int, limit: Int, x: F64, y: F64) -> Co
   patchwork.pixels[if landing.outward > 0.5 { column } else { 3 + column }]
 }
 
-fn model_row(counts: (Int, Int), size: Int, limit: Int, y: Int) -> Row {
-  colors = List.filled_by(size, x => model_sample(counts, size, limit, F64(x) + 0.5, F64(y) + 0.5))
-  Row {
+fn model_pixel(counts: (Int, Int), size: Int, limit: Int, x: Int, y: Int, density: Int) -> Color? {
+  offsets = List.filled_by(density, i => (F64(i) + 0.5) / F64(density))
+  var samples = List<Color>()
+  for down in offsets {
+    for along in offsets {
+      samples.push(try model_sample(counts, size, limit, F64(x) + along, F64(y) + down))
+    }
+  }
+
+  Motif { width: density, height: density, pixels: samples }.average()
+}
+
+fn Scene.density_of_pixel(self, x: Int, y: Int) -> Int {
+  @density(16 * x + 8 - @radius, @radius - 16 * y - 8)
+}
+
+fn expect_model_row(counts: (Int, Int), size: Int, limit: Int, y: Int) {
+  scene = Scene(Tiling(counts.0, counts.1), patchwork, size, limit)
+  colors =
+    List.filled_by(size, x => model_pixel(counts, size, limit, x, y, scene.density_of_pixel(x, y)))
+  expect scene.paint_row(y) == Row {
     pixels: colors.map(color => color else patchwork_average),
     limited: colors.count(color => color is none),
   }
@@ -31,6 +50,25 @@ fn model_row(counts: (Int, Int), size: Int, limit: Int, y: Int) -> Row {
 test "rows have the model's colors, and its count of pixels at the limit" {
   counts = each((7, 3), (3, 7), (5, 4), (6, 4))
   limit = each(0, 9, 1000)
-  scene = Scene(Tiling(counts.0, counts.1), patchwork, 40, limit)
-  for y in 0..40 { expect scene.paint_row(y) == model_row(counts, 40, limit, y) }
+
+  // The large picture has every density, and the small ones have every way to meet the rim.
+  for y in [0, 100, 499] { expect_model_row(counts, 800, limit, y) }
+  for size in [1, 2, 11] {
+    for y in 0..size { expect_model_row(counts, size, limit, y) }
+  }
+}
+
+test "sampling gets denser as triangles shrink past 1024 and 64 pixels" {
+  (sides, meeting) = each(model.combinations)
+  scene = Scene(Tiling(sides, meeting), patchwork, 2001, 0)
+  hyperbolic_area = pi - pi / 2.0 - pi / F64(sides) - pi / F64(meeting)
+  for x in 0..=1000 {
+    from_center = F64(1000 - x) / 1000.5
+    area = hyperbolic_area * (1000.5 * (1.0 - from_center * from_center) / 2.0).powi(2)
+    match scene.density_of_pixel(x, 1000) {
+      2 => expect area > 1000.0
+      4 => expect 62.0 < area < 1025.0
+      other => expect other == 8 and area < 65.0
+    }
+  }
 }

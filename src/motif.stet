@@ -41,7 +41,10 @@ fn mean(values: [u8]) -> u8 {
 // Returns the pixel that decorates a place. The motif's top edge lies along the triangle's side,
 // its left edge along the axis, and its bottom edge is pinched into the center.
 pub inline fn Motif.color_at(self, place: Place) -> Color {
-  column = place.across.cell(@width)
-  row = @height - 1 - place.outward.cell(@height)
-  @pixels[row * @width + column]
+  @cell_color(place.across.cell(@width), place.outward.cell(@height))
+}
+
+// Returns a pixel, counting from the bottom left corner.
+pub inline fn Motif.cell_color(self, across: Int, outward: Int) -> Color {
+  @pixels[(@height - 1 - outward) * @width + across]
 }

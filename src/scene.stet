@@ -1,6 +1,7 @@
 // Works out the color of each pixel.
 import ./fixed { Fixed }
 import ./motif { Color, Motif }
+import ./shortcut { Shortcut }
 import ./tiling { Tiling }
 import ./triangle { Complex, Triangle }
 
@@ -79,13 +80,14 @@ pub fn Scene.paint_row(self, y: Int) -> Row {
   require 0 <= y < @size
 
   var row = Row { pixels: List.filled(@size, background), limited: 0 }
+  var shortcut = Shortcut()
   up = @radius - y * steps_per_pixel - half_pixel
   for x in 0..@size {
     right = x * steps_per_pixel + half_pixel - @radius
     is_all_outside = @gap(max(right.abs() - half_pixel, 0), max(up.abs() - half_pixel, 0)) <= 0
     if is_all_outside { continue }
 
-    if @pixel(right, up) is some(color) {
+    if @pixel(right, up, edit shortcut) is some(color) {
       row.pixels[x] = color
     } else {
       row.pixels[x] = @average
@@ -97,14 +99,17 @@ pub fn Scene.paint_row(self, y: Int) -> Row {
 }
 
 // Returns the mean of the samples around a pixel's center, or none if any reaches the limit.
-fn Scene.pixel(self, right: Int, up: Int) -> Color? {
+fn Scene.pixel(self, right: Int, up: Int, edit shortcut: Shortcut) -> Color? {
   density = @density(right, up)
   spacing = steps_per_pixel / density
   first = spacing / 2 - half_pixel
   var red = 0, green = 0, blue = 0
   for column in 0..density {
-    for row in 0..density {
-      color = try @sample(right + first + column * spacing, up + first + row * spacing)
+    for index in 0..density {
+      // The columns run up and down in turn, so that each sample is next to the one before.
+      row = if column % 2 == 0 { index } else { density - 1 - index }
+      color =
+        try @sample(right + first + column * spacing, up + first + row * spacing, edit shortcut)
       red += color.red
       green += color.green
       blue += color.blue
@@ -120,8 +125,8 @@ fn Scene.pixel(self, right: Int, up: Int) -> Color? {
 }
 
 // Returns the color at a point of the grid, or none if it reaches the reflection limit.
-fn Scene.sample(self, right: Int, up: Int) -> Color? {
+inline fn Scene.sample(self, right: Int, up: Int, edit shortcut: Shortcut) -> Color? {
   if @gap(right, up) <= 0 { return background }
   position = Complex { re: up * @step, im: right * @step }
-  @motif.color_at(try @triangle.fold(position, @limit, _ => {}))
+  shortcut.color_at(position, @triangle, @motif, @limit)
 }

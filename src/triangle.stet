@@ -67,6 +67,9 @@ pub fn Triangle.new(tiling: Tiling) -> Triangle {
   }
 }
 
+// Reflecting a point in the side makes its parts at most this many times as long as the longer one.
+pub fn Triangle.stretch(self) -> Int { (@cosh + @sinh).ceil_div(fixed.one) }
+
 pub inline fn Triangle.reflect(self, point: Point, mirror: Mirror) -> Point {
   Point { over, under } = point
   match mirror {
@@ -132,6 +135,10 @@ pub fn Triangle.fold(self, position: Complex, limit: Size, visit: fn(Mirror)) ->
 }
 
 pub inline fn Complex.conjugate(self) -> Complex { Complex { re: @re, im: -@im } }
+
+pub inline fn Complex.plus(self, other: Complex) -> Complex {
+  Complex { re: @re + other.re, im: @im + other.im }
+}
 
 pub inline fn Complex.times(self, other: Complex) -> Complex {
   Complex { re: mul_sub(@re, other.re, @im, other.im), im: mul_add(@re, other.im, @im, other.re) }

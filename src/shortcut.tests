@@ -1,0 +1,100 @@
+import math { tau }
+import random
+import ./model
+import ./tiling { Tiling }
+
+// Every pixel is different.
+fn numbered_motif(side: Int) -> Motif {
+  Motif {
+    width: side,
+    height: side,
+    pixels: List.filled_by(side * side, i => Color {
+      red: u8(i / side),
+      green: u8(i % side),
+      blue: 0,
+    }),
+  }
+}
+
+// The distance from the rim is as likely to be tiny as large. It goes down to less than the largest
+// picture can have.
+fn random_position(edit rng: random.Rng) -> Complex {
+  length = (1.0 - F64(1e-13).pow(rng.float())) * F64(fixed.one)
+  angle = tau * rng.float()
+  Complex {
+    re: (length * angle.cos()).to_int() else panic("not in the disk"),
+    im: (length * angle.sin()).to_int() else panic("not in the disk"),
+  }
+}
+
+fn between(a: Complex, b: Complex) -> Complex {
+  Complex { re: (a.re + b.re) / 2, im: (a.im + b.im) / 2 }
+}
+
+fn plain_color(position: Complex, triangle: Triangle, motif: Motif, limit: Size) -> Color? {
+  motif.color_at(try triangle.fold(position, limit, _ => {}))
+}
+
+const all_combinations = model.combinations[..] + model.extreme_combinations
+
+// Halving the gap between two colors starts with jumps across the disk, and ends with neighbors
+// that are as close to an edge as the arithmetic can get.
+test "the shortcut gives the plain color, even right at an edge" {
+  (sides, meeting) = each(all_combinations)
+  triangle = Triangle(Tiling(sides, meeting))
+  motif = numbered_motif(each(2, 100))
+  limit = each(12, 10_000)
+  var rng = random.new(2), shortcut = Shortcut()
+  for _ in 0..10 {
+    var near = random_position(edit rng), far = random_position(edit rng)
+    near_color = plain_color(near, triangle, motif, limit)
+    expect shortcut.color_at(near, triangle, motif, limit) == near_color
+    for _ in 0..56 {
+      middle = between(near, far)
+      color = plain_color(middle, triangle, motif, limit)
+      expect shortcut.color_at(middle, triangle, motif, limit) == color
+      if color == near_color { near = middle } else { far = middle }
+    }
+  }
+}
+
+test "following a path is off by less than a hundredth of its margin" {
+  (sides, meeting) = each(all_combinations)
+  triangle = Triangle(Tiling(sides, meeting))
+  var rng = random.new(3), paths_kept = 0
+  for _ in 0..200 {
+    position = random_position(edit rng)
+    var shortcut = Shortcut()
+    plain = shortcut.find_path(position, triangle, 100_000) else panic("no landing")
+    if shortcut.path.reflections == 0 { continue }
+
+    paths_kept += 1
+    quick = triangle.place(shortcut.path.follow(position))
+    for (a, b) in [(plain.across, quick.across), (plain.outward, quick.outward)] {
+      expect 100 * max((a.part - b.part).abs(), (a.whole - b.whole).abs()) < shortcut.margin
+    }
+  }
+
+  expect paths_kept > 20
+}
+
+test "along a row, nearly every position can take the path of the one before" {
+  triangle = Triangle(Tiling(7, 3))
+  motif = numbered_motif(100)
+  var shortcut = Shortcut(), taken = 0
+  for x in -900..900 {
+    position = Complex { re: -fixed.one / 3, im: fixed.one / 1000 * x }
+    if shortcut.try_path(position, triangle, motif) is not none { taken += 1 }
+    expect shortcut.color_at(position, triangle, motif, 1000) is not none
+  }
+
+  expect taken > 1750
+}
+
+test "a path that's longer than the limit isn't taken" {
+  triangle = Triangle(Tiling(7, 3))
+  position = Complex { re: -fixed.one / 3, im: fixed.one / 2 }
+  var shortcut = Shortcut()
+  expect shortcut.color_at(position, triangle, numbered_motif(2), 1000) is not none
+  expect shortcut.color_at(position, triangle, numbered_motif(2), 1) is none
+}

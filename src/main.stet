@@ -3,7 +3,7 @@ import cli
 import io
 import system
 import ./motif { Motif }
-import ./poster { StripHeight }
+import ./poster { Format, StripHeight }
 import ./ppm
 import ./scene { PictureSize, Scene }
 import ./tiling { Tiling }
@@ -13,7 +13,7 @@ data Options {
   sides: Int,                       // how many sides each polygon has
   meeting: Int,                     // how many polygons meet at each corner
   motif: cli.File,                  // a small PPM picture, to decorate the tiles
-  picture: cli.File,                // where to save the result
+  picture: cli.File,                // where to save the result, as .png or .ppm
   size: PictureSize = 2000,         // the picture's width and height, in pixels
   limit: Size = 1000,               // the most reflections that a pixel may take
   strip_height: StripHeight = 256,  // how many rows to paint at a time
@@ -33,15 +33,22 @@ fn read_motif(file: cli.File) -> Motif {
   }
 }
 
+fn format_of(file: cli.File) -> Format {
+  name = file.text().lower_ascii()
+  Format.all.first_where(format => name.ends_with(".{format.name}"))
+    else fail Failure.refused("the picture's name has to end with .png or .ppm")
+}
+
 // Returns how many pixels reached the reflection limit.
 fn save_picture(scene: Scene, options: Options) -> Int {
+  format = format_of(options.picture)
   if io.is_same_file(options.motif.path(), options.picture.path()) {
     fail Failure.refused("the picture would replace the motif")
   }
 
   var limited = 0
   io.save_with(options.picture.path(), add => {
-    limited = poster.write(scene, options.strip_height, add)
+    limited = poster.write(scene, format, options.strip_height, add)
   })
 
   limited

@@ -63,6 +63,15 @@ test "files that can't be used are named" with scenarios {
   })
 }
 
+test "the picture's name decides its format" with scenarios {
+  with_tool(() => {
+    expect run_command("7 3 motif.ppm OUT.PNG --size 2").exit_code == 0
+    expect (read_file_bytes("OUT.PNG") else panic("no picture"))[1..4] == "PNG".bytes
+    expect run_command("7 3 motif.ppm out.jpg")
+      == refused("the picture's name has to end with .png or .ppm")
+  })
+}
+
 test "an option that's out of range is refused" with scenarios {
   (option, value) = each(("--size", 0), ("--size", 100_001), ("--limit", -1), ("--strip-height", 0))
   with_tool(() => {

@@ -1,34 +1,54 @@
 // Streams a scene to a picture file, a strip of rows at a time.
 import io
 import parallel
+import ./png { Checksum }
 import ./ppm
 import ./scene { Scene }
 
+// The names are those that the files end with.
+pub type Format = png | ppm
+
 pub type StripHeight = Int where it >= 1, "has to be at least 1"
 
-// A row as the file stores it.
-data EncodedRow { bytes: List<u8>, limited: Size }
+// A row as the file stores it. Only PNG uses the checksum.
+data EncodedRow { bytes: List<u8>, checksum: Checksum, limited: Size }
 
 // Nothing is carried from one row to the next, which is why the strips can't show in the file.
-fn encode_row(scene: Scene, y: Int) -> EncodedRow {
+fn encode_row(scene: Scene, format: Format, y: Int) -> EncodedRow {
   row = scene.paint_row(y)
-  EncodedRow { bytes: ppm.encode_row(row.pixels), limited: row.limited }
+  (bytes, checksum) = match format {
+    :png => png.encode_row(row.pixels)
+    :ppm => (ppm.encode_row(row.pixels), Checksum())
+  }
+
+  EncodedRow { bytes, checksum, limited: row.limited }
 }
 
 // Passes the file's bytes to `add`, and returns how many pixels reached the reflection limit. It
 // holds just one strip in memory, whose rows are painted on all cores.
-pub fn write(scene: Scene, strip_height: StripHeight, add: fn([u8]) fails io.Error) -> Int {
-  add(ppm.header(scene.size))
-  var top = 0, limited = 0
+pub fn write(
+  scene: Scene,
+  format: Format,
+  strip_height: StripHeight,
+  add: fn([u8]) fails io.Error,
+) -> Int {
+  match format {
+    :png => add(png.header(scene.size))
+    :ppm => add(ppm.header(scene.size))
+  }
+
+  var top = 0, limited = 0, checksum = Checksum()
   while top < scene.size {
     height = min(strip_height, scene.size - top)
-    for row in parallel.filled_by(height, offset => encode_row(scene, top + offset)) {
+    for row in parallel.filled_by(height, offset => encode_row(scene, format, top + offset)) {
       add(row.bytes)
+      checksum = checksum.then(row.checksum)
       limited += row.limited
     }
 
     top += height
   }
 
+  if format is :png { add(png.trailer(checksum)) }
   limited
 }

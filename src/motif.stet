@@ -1,6 +1,5 @@
 // The small bitmap that decorates the triangle.
-
-import ./triangle { Place }
+must not panic
 
 pub data Color { red: u8, green: u8, blue: u8 }
 
@@ -38,13 +37,9 @@ fn mean(values: [u8]) -> u8 {
   u8((total + values.size / 2) / values.size)
 }
 
-// Returns the pixel that decorates a place. The motif's top edge lies along the triangle's side,
-// its left edge along the axis, and its bottom edge is pinched into the center.
-pub inline fn Motif.color_at(self, place: Place) -> Color {
-  @cell_color(place.across.cell(@width), place.outward.cell(@height))
-}
-
 // Returns a pixel, counting from the bottom left corner.
-pub inline fn Motif.cell_color(self, across: Int, outward: Int) -> Color {
-  @pixels[(@height - 1 - outward) * @width + across]
+pub inline fn Motif.pixel(self, right: Int, up: Int) -> Color {
+  require 0 <= right < @width, 0 <= up < @height
+
+  @pixels[(@height - 1 - up) * @width + right]
 }

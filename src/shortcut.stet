@@ -52,7 +52,7 @@ pub inline fn Shortcut.color_at(
     return color
   }
 
-  motif.color_at(try @find_path(position, triangle, limit))
+  @find_path(position, triangle, limit)?.color_in(motif)
 }
 
 // Returns a color only if the path lands so well inside one of the motif's pixels that rounding
@@ -64,7 +64,7 @@ inline fn Shortcut.try_path(self, position: Complex, triangle: Triangle, motif: 
   if max(point.under.re.abs(), point.under.im.abs()) > 2 * fixed.one { return none }
   place = triangle.place(point)
   if not (is_inside(place.across, @margin) and is_inside(place.outward, @margin)) { return none }
-  motif.cell_color(
+  motif.pixel(
     try sure_cell(place.across, motif.width, @margin),
     try sure_cell(place.outward, motif.height, @margin),
   )

@@ -32,7 +32,7 @@ fn between(a: Complex, b: Complex) -> Complex {
 }
 
 fn plain_color(position: Complex, triangle: Triangle, motif: Motif, limit: Size) -> Color? {
-  motif.color_at(try triangle.fold(position, limit, _ => {}))
+  triangle.fold(position, limit, _ => {})?.color_in(motif)
 }
 
 const all_combinations = model.combinations[..] + model.extreme_combinations

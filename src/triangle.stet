@@ -10,6 +10,7 @@
 //            | /
 //     center +
 import ./fixed { Angle, Fixed, mul, mul_add, mul_sub }
+import ./motif { Color, Motif }
 import ./tiling { Tiling }
 
 // The real axis points up the picture, and the imaginary axis points to the right.
@@ -31,7 +32,7 @@ pub data Share { part: Fixed, whole: Fixed }
 
 // Divides the whole into equal cells, and returns the one that the part ends in. A point can land
 // just outside the triangle (see `tolerance`), and then belongs to the nearest cell.
-pub inline fn Share.cell(self, cells: Int) -> Int {
+inline fn Share.cell(self, cells: Int) -> Int {
   require cells >= 1
 
   if @part <= 0 { 0 } else if @part >= @whole { cells - 1 } else { @part * cells / @whole }
@@ -41,6 +42,12 @@ pub inline fn Share.cell(self, cells: Int) -> Int {
 pub data Place {
   across: Share,   // from the axis to the spoke
   outward: Share,  // from the center to the side
+}
+
+// Returns the pixel that decorates a place. The motif's top edge lies along the triangle's side,
+// its left edge along the axis, and its bottom edge is pinched into the center.
+pub inline fn Place.color_in(self, motif: Motif) -> Color {
+  motif.pixel(@across.cell(motif.width), @outward.cell(motif.height))
 }
 
 pub type Triangle {

@@ -24,6 +24,9 @@ fn encode_row(scene: Scene, format: Format, y: Int) -> EncodedRow {
   EncodedRow { bytes, checksum, limited: row.limited }
 }
 
+// How much of the file has been written.
+data Progress { rows: Size = 0, limited: Size = 0, checksum: Checksum = Checksum() }
+
 // Passes the file's bytes to `add`, and returns how many pixels reached the reflection limit. It
 // holds just one strip in memory, whose rows are painted on all cores.
 pub fn write(
@@ -37,18 +40,38 @@ pub fn write(
     :ppm => add(ppm.header(scene.size))
   }
 
-  var top = 0, limited = 0, checksum = Checksum()
-  while top < scene.size {
+  var progress = Progress {}
+  while progress.rows < scene.size {
+    top = progress.rows
     height = min(strip_height, scene.size - top)
     for row in parallel.filled_by(height, offset => encode_row(scene, format, top + offset)) {
-      add(row.bytes)
-      checksum = checksum.then(row.checksum)
-      limited += row.limited
+      progress.add_row(scene, format, row, add)
     }
-
-    top += height
   }
 
-  if format is :png { add(png.trailer(checksum)) }
-  limited
+  progress.finish(scene, format, add)
+}
+
+fn Progress.add_row(
+  edit self,
+  scene: Scene,
+  format: Format,
+  row: EncodedRow,
+  add: fn([u8]) fails io.Error,
+) {
+  // Whatever strip it came from, this is the next row, just as it would be if painted alone.
+  proved require @rows < scene.size and row == encode_row(scene, format, @rows)
+
+  add(row.bytes)
+  @rows += 1
+  @limited += row.limited
+  @checksum = @checksum.then(row.checksum)
+}
+
+fn Progress.finish(self, scene: Scene, format: Format, add: fn([u8]) fails io.Error) -> Int {
+  // No row has been left out.
+  proved require @rows == scene.size
+
+  if format is :png { add(png.trailer(@checksum)) }
+  @limited
 }

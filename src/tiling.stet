@@ -27,6 +27,9 @@ pub fn Tiling.new(sides: Int, meeting: Int) -> Tiling {
   claim succeeds == (is_hyperbolic(sides, meeting) and sides <= 1000 and meeting <= 1000)
   claim if succeeds { result.sides == sides and result.meeting == meeting }
 
+  // A tiling that exists is never called impossible.
+  claim if is_hyperbolic(sides, meeting) { succeeds or fails Refusal.too_large }
+
   if sides < 3 { fail Refusal.too_few_sides }
   if meeting < 3 { fail Refusal.too_few_meeting }
   if sides > max_count or meeting > max_count { fail Refusal.too_large }

@@ -72,3 +72,15 @@ test "sampling gets denser as triangles shrink past 1024 and 64 pixels" {
     }
   }
 }
+
+test "the largest picture has the model's colors at its rim" {
+  counts = each((7, 3), (5, 4), (3, 1000), (1000, 1000))
+  scene = Scene(Tiling(counts.0, counts.1), patchwork, max_size, 100_000)
+  var shortcut = Shortcut()
+
+  // The rim passes through the corner that's 30,000 pixels right of the center and 40,000 above it.
+  for x in 79_997..=80_000 {
+    pixel = scene.pixel(16 * x + 8 - scene.radius, 16 * 40_000 - 8, edit shortcut)
+    expect pixel == model_pixel(counts, max_size, 100_000, x, 10_000, 8)
+  }
+}

@@ -15,3 +15,16 @@
 5. A pixel that reaches the reflection limit has the motif's average color, and is counted once.
 6. A damaged motif is refused, and never crashes the program.
 7. A run that fails leaves my old picture as it was, and no run overwrites my motif.
+
+## Other rules that a user would notice
+- The disk just fits the picture, on white. One polygon is centered, with a side at the top.
+- A pixel is the mean of 2 x 2 samples, of 4 x 4 where a triangle covers fewer than about 1024
+  pixels, and of 8 x 8 where it covers fewer than about 64.
+- Colors are averaged as they're stored, with no correction for gamma.
+- A motif's pixels aren't smoothed, so a small motif looks blocky in the largest tiles.
+- A sample may take exactly as many reflections as the limit. Those in lines count too, so polygons
+  with hundreds of sides need a higher `--limit`, and are much slower to paint.
+- The limits on the counts, the size and the motif are what the fixed-point arithmetic can hold.
+- The exit code is 2 if the request is refused, and 1 if the picture can't be saved.
+- A run that's interrupted leaves a hidden file beside the picture. The next run that saves that
+  picture removes it.

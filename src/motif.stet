@@ -28,11 +28,7 @@ fn mean(values: [u8]) -> u8 {
   claim 2 * (Int(result) * values.size - values.sum()).abs() <= values.size
 
   var total = 0
-  for at, value in values {
-    invariant total == values[..at].sum() and 0 <= total <= 255 * at
-
-    total += value
-  }
+  for value in values { total += value }
 
   u8((total + values.size / 2) / values.size)
 }

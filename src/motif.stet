@@ -3,6 +3,11 @@ must not panic
 
 pub data Color { red: u8, green: u8, blue: u8 }
 
+// A color whose bytes are red, green and blue, from the lowest up.
+pub type Pixel = u32 where it < 1 << 24
+
+pub inline fn Color.packed(self) -> Pixel { u32(@red) + (u32(@green) << 8) + (u32(@blue) << 16) }
+
 // A fixed-point share of the triangle has to fit in an Int when it's multiplied by this.
 pub const max_side = 1024
 

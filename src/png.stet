@@ -2,7 +2,7 @@
 // of its own, so rows can be encoded in any order.
 import crc
 import cursor/low_bits { Writer }
-import ./motif { Color }
+import ./motif { Pixel }
 
 // Returns the start of a square picture. Its rows follow, and then its trailer.
 pub fn header(size: Int) -> List<u8> {
@@ -33,9 +33,9 @@ fn chunk(kind: Str, body: [u8]) -> List<u8> {
 
 const no_filter: u8 = 0
 
-pub fn encode_row(pixels: [Color]) -> (List<u8>, Checksum) {
+pub fn encode_row(pixels: [Pixel]) -> (List<u8>, Checksum) {
   var line: List<u8> = [no_filter]
-  for pixel in pixels { line.extend([pixel.red, pixel.green, pixel.blue]) }
+  for pixel in pixels { line.extend(u32(pixel).le_bytes()[..3]) }
   (chunk("IDAT", deflate(line)), Checksum.of(line))
 }
 

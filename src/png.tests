@@ -8,6 +8,6 @@ test "the checksums of two pieces join into that of the whole" (first: List<u8>,
 }
 
 test "a row of one color takes a few bytes for every hundred pixels" {
-  (bytes, _) = encode_row(List.filled(10_000, Color { red: 1, green: 2, blue: 3 }))
+  (bytes, _) = encode_row(List<Pixel>.filled(10_000, 0x03_0201))
   expect bytes.size < 250
 }

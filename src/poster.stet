@@ -1,6 +1,8 @@
 // Streams a scene to a picture file, a strip of rows at a time.
 import io
 import parallel
+import ./band { Band, BandHeight }
+import ./motif { Pixel }
 import ./png { Checksum }
 import ./ppm
 import ./scene { Scene }
@@ -10,18 +12,32 @@ pub type Format = png | ppm
 
 pub type StripHeight = Int where it >= 1, "has to be at least 1"
 
-// A row as the file stores it. Only PNG uses the checksum.
-data EncodedRow { bytes: List<u8>, checksum: Checksum, limited: Size }
+// A band's rows as the file stores them. Only PNG uses the checksum.
+data EncodedBand {
+  top: Int,
+  height: BandHeight,
+  bytes: List<u8>,
+  checksum: Checksum,
+  limited: Size,
+}
 
-// Nothing is carried from one row to the next, which is why the strips can't show in the file.
-fn encode_row(scene: Scene, format: Format, y: Int) -> EncodedRow {
-  row = scene.paint_row(y)
-  (bytes, checksum) = match format {
-    :png => png.encode_row(row.pixels)
-    :ppm => (ppm.encode_row(row.pixels), Checksum())
+// Each row is encoded by itself, which is why the strips can't show in the file.
+fn encode_band(scene: Scene, format: Format, top: Int, height: BandHeight) -> EncodedBand {
+  painted = Band(scene, top, height)
+  var row = List<Pixel>.filled(scene.size, 0), bytes = List<u8>(), checksum = Checksum()
+  for y in 0..height {
+    painted.copy_row(scene, y, edit row)
+    match format {
+      :png => {
+        (chunk, of_row) = png.encode_row(row)
+        bytes.extend(chunk)
+        checksum = checksum.then(of_row)
+      }
+      :ppm => bytes.extend(ppm.encode_row(row))
+    }
   }
 
-  EncodedRow { bytes, checksum, limited: row.limited }
+  EncodedBand { top, height, bytes, checksum, limited: painted.limited }
 }
 
 // How much of the file has been written.
@@ -40,37 +56,36 @@ pub fn write(
     :ppm => add(ppm.header(scene.size))
   }
 
+  // A low strip is cut into low bands, so that there are still several to share out.
+  band_height = (strip_height / 8).clamp(1, band.max_height)
   var progress = Progress {}
   while progress.rows < scene.size {
     top = progress.rows
     height = min(strip_height, scene.size - top)
-    for row in parallel.filled_by(height, offset => encode_row(scene, format, top + offset)) {
-      progress.add_row(scene, format, row, add)
-    }
+    strip = parallel.filled_by(height.ceil_div(band_height), index => {
+      offset = index * band_height
+      encode_band(scene, format, top + offset, min(band_height, height - offset))
+    })
+
+    for encoded in strip { progress.add_band(encoded, add) }
   }
 
   progress.finish(scene, format, add)
 }
 
-fn Progress.add_row(
-  edit self,
-  scene: Scene,
-  format: Format,
-  row: EncodedRow,
-  add: fn([u8]) fails io.Error,
-) {
-  // Whatever strip it came from, this is the next row, just as it would be if painted alone.
-  proved require @rows < scene.size and row == encode_row(scene, format, @rows)
+fn Progress.add_band(edit self, encoded: EncodedBand, add: fn([u8]) fails io.Error) {
+  // Whatever strip it came from, it starts with the next row.
+  require encoded.top == @rows
 
-  add(row.bytes)
-  @rows += 1
-  @limited += row.limited
-  @checksum = @checksum.then(row.checksum)
+  add(encoded.bytes)
+  @rows += encoded.height
+  @limited += encoded.limited
+  @checksum = @checksum.then(encoded.checksum)
 }
 
 fn Progress.finish(self, scene: Scene, format: Format, add: fn([u8]) fails io.Error) -> Int {
   // No row has been left out.
-  proved require @rows == scene.size
+  require @rows == scene.size
 
   if format is :png { add(png.trailer(@checksum)) }
   @limited

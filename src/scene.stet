@@ -19,17 +19,17 @@ const half_pixel = steps_per_pixel / 2
 const small_area = 1024
 const tiny_area = 64
 
-const background = Color { red: 255, green: 255, blue: 255 }
+pub const background = Color { red: 255, green: 255, blue: 255 }
 
 // All that decides what a picture looks like. The picture is a square, which the disk just fits in.
 pub type Scene {
   pub readonly size: PictureSize,
-  triangle: Triangle,
-  motif: Motif,
-  average: Color,
-  limit: Size,
-  radius: Int,  // of the disk, in steps
-  step: Fixed,  // as a share of the radius
+  pub readonly triangle: Triangle,
+  pub readonly motif: Motif,
+  pub readonly average: Color,
+  pub readonly limit: Size,
+  pub readonly radius: Int,  // of the disk, in steps
+  pub readonly step: Fixed,  // as a share of the radius
   // Triangles are small, or tiny, where `gap` is less than these.
   small_gap: Int,
   tiny_gap: Int,
@@ -68,38 +68,21 @@ fn gap_where_triangles_cover(pixels: Int, tiling: Tiling, radius: Int) -> Int {
 }
 
 // Returns how many samples to take, in each direction, of the pixel with this center.
-fn Scene.density(self, right: Int, up: Int) -> Int {
+pub fn Scene.density(self, right: Int, up: Int) -> Int {
   gap = @gap(right, up)
   if gap < @tiny_gap { 8 } else if gap < @small_gap { 4 } else { 2 }
 }
 
-// `limited` counts the pixels that reached the reflection limit.
-pub data Row { pixels: List<Color>, limited: Size }
-
-pub fn Scene.paint_row(self, y: Int) -> Row {
-  require 0 <= y < @size
-
-  var row = Row { pixels: List.filled(@size, background), limited: 0 }
-  var shortcut = Shortcut()
-  up = @radius - y * steps_per_pixel - half_pixel
-  for x in 0..@size {
-    right = x * steps_per_pixel + half_pixel - @radius
-    is_all_outside = @gap(max(right.abs() - half_pixel, 0), max(up.abs() - half_pixel, 0)) <= 0
-    if is_all_outside { continue }
-
-    if @pixel(right, up, edit shortcut) is some(color) {
-      row.pixels[x] = color
-    } else {
-      row.pixels[x] = @average
-      row.limited += 1
-    }
-  }
-
-  row
+// Returns the point of the grid that's at a pixel's center.
+pub inline fn Scene.center_of(self, x: Int, y: Int) -> (Int, Int) {
+  (x * steps_per_pixel + half_pixel - @radius, @radius - y * steps_per_pixel - half_pixel)
 }
 
 // Returns the mean of the samples around a pixel's center, or none if any reaches the limit.
-fn Scene.pixel(self, right: Int, up: Int, edit shortcut: Shortcut) -> Color? {
+pub fn Scene.pixel(self, right: Int, up: Int, edit shortcut: Shortcut) -> Color? {
+  is_all_outside = @gap(max(right.abs() - half_pixel, 0), max(up.abs() - half_pixel, 0)) <= 0
+  if is_all_outside { return background }
+
   density = @density(right, up)
   spacing = steps_per_pixel / density
   first = spacing / 2 - half_pixel

@@ -1,5 +1,7 @@
 import math { pi }
+import ./band { Band }
 import ./model
+import ./motif { Pixel }
 
 // Three columns and two rows, all different.
 const patchwork = Motif {
@@ -40,10 +42,11 @@ fn expect_model_row(counts: (Int, Int), size: Int, limit: Int, y: Int) {
   scene = Scene(Tiling(counts.0, counts.1), patchwork, size, limit)
   colors =
     List.filled_by(size, x => model_pixel(counts, size, limit, x, y, scene.density_of_pixel(x, y)))
-  expect scene.paint_row(y) == Row {
-    pixels: colors.map(color => color else patchwork_average),
-    limited: colors.count(color => color is none),
-  }
+  painted = Band(scene, y, 1)
+  var row = List<Pixel>.filled(size, 0)
+  painted.copy_row(scene, 0, edit row)
+  expect row == colors.map(color => (color else patchwork_average).packed())
+  expect painted.limited == colors.count(color => color is none)
 }
 
 // These have no mirror along a diagonal, where a sample on it could be counted on either side.

@@ -1,0 +1,34 @@
+import sim
+import ./model
+import ./plain
+import ./tiling { Tiling }
+
+fn expect_plain_band(scene: Scene, top: Int, height: BandHeight) {
+  band = Band(scene, top, height)
+  var row = List<Pixel>.filled(scene.size, 0), limited = 0
+  for y in 0..height {
+    band.copy_row(scene, y, edit row)
+    for x in 0..scene.size {
+      color = plain.pixel(scene, x, top + y)
+      expect row[x] == (color else scene.average).packed()
+      if color is none { limited += 1 }
+    }
+  }
+
+  expect band.limited == limited
+}
+
+test "generated bands have the plain colors, and the plain count at the limit" (seed: u32) {
+  (sides, meeting) = sim.one_of(model.combinations)
+  motif = plain.random_motif(1 + Sim.below(20), 1 + Sim.below(20), 1 + Sim.below(12), seed)
+  size = 1 + Sim.below(sim.one_of([4, 20, 80]))
+  limit = sim.one_of([Sim.below(4), Sim.below(40), 1000, 1000])
+  top = Sim.below(size)
+  height = 1 + Sim.below(min(size - top, sim.one_of([3, max_height])))
+  expect_plain_band(Scene(Tiling(sides, meeting), motif, size, limit), top, height)
+}
+
+test "with no reflections allowed, only the triangle right of the axis is painted" {
+  size = each(20, 21)
+  expect_plain_band(Scene(Tiling(5, 4), plain.random_motif(3, 3, 1, 0), size, 0), 0, 16)
+}

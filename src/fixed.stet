@@ -66,3 +66,7 @@ pub fn Angle.pi_over(parts: Int) -> Angle {
 
   angle
 }
+
+pub fn Angle.times_cos(self, x: Fixed) -> Fixed { Int((i128(x) * @cos + fine_one / 2) / fine_one) }
+
+pub fn Angle.twice_cos_squared(self) -> Fixed { ratio(2 * @times_cos(@cos), fine_one) }

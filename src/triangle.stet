@@ -24,6 +24,9 @@ pub fn Point.at(position: Complex) -> Point {
   Point { over: position, under: Complex { re: fixed.one, im: 0 } }
 }
 
+// The right path never leaves `under` longer than 1, and a wrong one could overflow `place`.
+pub inline fn Point.can_be_placed(self) -> Bool { @under.largest_part() <= 2 * fixed.one }
+
 // The axis and the spoke are lines, and the side is an arc of a circle.
 pub type Mirror = axis | spoke | side
 
@@ -50,13 +53,37 @@ pub inline fn Place.color_in(self, motif: Motif) -> Color {
   motif.pixel(@across.cell(motif.width), @outward.cell(motif.height))
 }
 
+// Returns the same pixel, but only if the place is so well inside it that an error of `margin` in
+// each part and whole can't matter.
+pub inline fn Place.sure_color_in(self, motif: Motif, margin: Fixed) -> Color? {
+  if not (is_inside(@across, margin) and is_inside(@outward, margin)) { return none }
+  motif.pixel(
+    try sure_cell(@across, motif.width, margin),
+    try sure_cell(@outward, motif.height, margin),
+  )
+}
+
+inline fn is_inside(share: Share, margin: Fixed) -> Bool {
+  margin < share.part < share.whole - margin
+}
+
+// Returns the same as `share.cell`, but none if an error of `margin` in the part and the whole
+// could change that.
+inline fn sure_cell(share: Share, cells: Int, margin: Fixed) -> Int? {
+  require 0 < share.part < share.whole
+
+  scaled = share.part * cells
+  slack = 2 * cells * margin
+  if slack < scaled % share.whole < share.whole - slack { scaled / share.whole } else { none }
+}
+
 pub type Triangle {
   // These are of the angle at the center.
-  sin: Fixed,
-  cos: Fixed,
+  pub readonly sin: Fixed,
+  pub readonly cos: Fixed,
   // These are of the hyperbolic distance from the center to the side.
-  sinh: Fixed,
-  cosh: Fixed,
+  pub readonly sinh: Fixed,
+  pub readonly cosh: Fixed,
   tanh: Fixed,
 }
 
@@ -75,7 +102,7 @@ pub fn Triangle.new(tiling: Tiling) -> Triangle {
 }
 
 // Reflecting a point in the side makes its parts at most this many times as long as the longer one.
-pub fn Triangle.stretch(self) -> Int { (@cosh + @sinh).ceil_div(fixed.one) }
+pub inline fn Triangle.stretch(self) -> Int { (@cosh + @sinh).ceil_div(fixed.one) }
 
 pub inline fn Triangle.reflect(self, point: Point, mirror: Mirror) -> Point {
   Point { over, under } = point
@@ -120,7 +147,7 @@ pub inline fn Triangle.place(self, point: Point) -> Place {
 const tolerance: Fixed = 8
 
 // Returns the first mirror that has the place behind it, or none if the place is in the triangle.
-inline fn Place.mirror_to_cross(self) -> Mirror? {
+pub inline fn Place.mirror_to_cross(self) -> Mirror? {
   if @across.part < -tolerance { return :axis }
   if @across.part > @across.whole + tolerance { return :spoke }
   if @outward.part > @outward.whole + tolerance { return :side }
@@ -151,5 +178,13 @@ pub inline fn Complex.times(self, other: Complex) -> Complex {
   Complex { re: mul_sub(@re, other.re, @im, other.im), im: mul_add(@re, other.im, @im, other.re) }
 }
 
+pub inline fn Complex.scaled(self, factor: Fixed) -> Complex {
+  Complex { re: mul(@re, factor), im: mul(@im, factor) }
+}
+
+pub inline fn Complex.dot(self, other: Complex) -> Fixed { mul_add(@re, other.re, @im, other.im) }
+
 // Returns the square of the length.
-inline fn Complex.norm(self) -> Fixed { mul_add(@re, @re, @im, @im) }
+pub inline fn Complex.norm(self) -> Fixed { @dot(self) }
+
+pub inline fn Complex.largest_part(self) -> Fixed { max(@re.abs(), @im.abs()) }

@@ -1,0 +1,120 @@
+// A cheaper way to reflect points that are already near the triangle.
+//
+// A point is given by how deep it is in front of each mirror. Crossing a mirror negates that depth,
+// and adds a multiple of it to the others. A *round* crosses the axis and the side, which meet at a
+// right angle, and then the spoke, wherever the point is behind them.
+import ./fixed { Angle, Fixed, mul, mul_sub }
+import ./tiling { Tiling }
+import ./triangle { Complex, Place, Point, Share, Triangle }
+
+// Each is the sinh of the distance to a mirror, times a factor that all three share. Those for the
+// axis and the side are also multiplied by the cosine of their angle with the spoke.
+pub data Depths { axis: Fixed, spoke: Fixed, side: Fixed }
+
+pub inline fn Depths.are_in_triangle(self) -> Bool { (@axis | @spoke | @side) >= 0 }
+
+pub const max_rounds = 24
+pub const reflections_per_round = 3
+
+pub type Rounds = Int where 0 <= it <= max_rounds
+
+// More rounds than magnify errors this much aren't worth trying.
+const max_magnification = 1 << 22
+
+pub data Mirrors {
+  triangle: Triangle,
+  // Crossing the spoke adds these multiples of its depth to the other two. They're less than 2.
+  spoke_to_axis: Fixed,
+  spoke_to_side: Fixed,
+  // The triangle's sinh and cosh, times the cosine of the angle at the corner.
+  side_sinh: Fixed,
+  side_cosh: Fixed,
+  // This brings the depth from the side to the scale of the other two's sum.
+  side_share: Fixed,
+  useful_rounds: Rounds,
+  // If the depths start off by a unit, and each round adds one, this is the most that they can be
+  // off after each number of rounds.
+  magnification: [Int; max_rounds + 1],
+  // The most that one reflection's rounding, in a `Path` or in `Triangle.fold`, can change the
+  // depths at which a point lands.
+  drift: Int,
+}
+
+pub fn Mirrors.new(tiling: Tiling) -> Mirrors {
+  triangle = Triangle(tiling)
+  at_center = Angle.pi_over(tiling.sides)
+  at_corner = Angle.pi_over(tiling.meeting)
+
+  // Rounding moves a mirror, most at its far end, and distance from a mirror magnifies that. Both
+  // go by the cosh of the triangle's two shorter edges.
+  along_axis = triangle.cosh.ceil_div(fixed.one)
+  along_side = at_center.cos.ceil_div(at_corner.sin)
+  var mirrors = Mirrors {
+    triangle,
+    spoke_to_axis: at_center.twice_cos_squared(),
+    spoke_to_side: at_corner.twice_cos_squared(),
+    side_sinh: at_corner.times_cos(triangle.sinh),
+    side_cosh: at_corner.times_cos(triangle.cosh),
+    side_share: fixed.ratio(fixed.ratio(fixed.one, triangle.cosh), triangle.cosh),
+    useful_rounds: 0,
+    magnification: [1; max_rounds + 1],
+    drift: 16 * along_axis * along_side * max(along_axis, along_side),
+  }
+
+  mirrors.find_magnification()
+  mirrors
+}
+
+// Errors grow most if they all have one sign and every round crosses every mirror, since that leads
+// furthest from the triangle. The depth from the spoke halfway through the next round bounds them.
+fn Mirrors.find_magnification(edit self) {
+  unit = 1 << 20
+  var axis = -unit, spoke = 5 * unit, side = -unit
+  for rounds in 1..=max_rounds {
+    axis += mul(@spoke_to_axis, spoke) + 1
+    side += mul(@spoke_to_side, spoke) + 1
+    (axis, spoke, side) = (-axis, 2 * (axis + side) - spoke, -side)
+    total = @magnification[rounds - 1] + spoke.ceil_div(unit)
+    if total > max_magnification { return }
+    @magnification[rounds] = total
+    @useful_rounds = rounds
+  }
+}
+
+// A point's depths are a quadratic form of its two parts. This is that form's bilinear version, so
+// it gives twice the depths of `a` if `b` is the same.
+pub inline fn Mirrors.mixed_depths(self, a: Point, b: Point) -> Depths {
+  klein = a.over.times(b.under.conjugate()).plus(b.over.times(a.under.conjugate()))
+  @depths_in_klein(klein, a.over.dot(b.over) + a.under.dot(b.under))
+}
+
+pub inline fn Mirrors.depths(self, point: Point) -> Depths {
+  klein = point.over.times(point.under.conjugate())
+  @depths_in_klein(klein, (point.over.norm() + point.under.norm()) >> 1)
+}
+
+inline fn Mirrors.depths_in_klein(self, klein: Complex, scale: Fixed) -> Depths {
+  axis = mul(klein.im, @triangle.cos)
+  Depths {
+    axis,
+    spoke: mul(klein.re, @triangle.sin) - axis,
+    side: mul_sub(scale, @side_sinh, klein.re, @side_cosh),
+  }
+}
+
+pub inline fn Mirrors.round(self, depths: Depths) -> Depths {
+  spoke = depths.spoke + 2 * (min(depths.axis, 0) + min(depths.side, 0))
+  Depths {
+    axis: depths.axis.abs() + mul(@spoke_to_axis, min(spoke, 0)),
+    spoke: spoke.abs(),
+    side: depths.side.abs() + mul(@spoke_to_side, min(spoke, 0)),
+  }
+}
+
+pub inline fn Mirrors.place(self, depths: Depths) -> Place {
+  width = depths.axis + depths.spoke
+  Place {
+    across: Share { part: depths.axis, whole: width },
+    outward: Share { part: width, whole: width + mul(depths.side, @side_share) },
+  }
+}

@@ -1,0 +1,129 @@
+// Follows one path for a whole square of the picture at once. Where it leads is a quadratic in the
+// position, so each sample then takes only a few sums, and a round or two if it's across a mirror.
+import ./fixed { Fixed }
+import ./mirrors { Depths, Mirrors, Rounds, reflections_per_round }
+import ./motif { Color, Motif }
+import ./path { Path }
+import ./triangle { Complex, Point }
+
+// The depth from one mirror is `middle + right * x + up * y + curve * (x * x + y * y)`, where x and
+// y run from -1 to 1 across the square.
+pub data Slope { middle: Fixed, right: Fixed, up: Fixed, curve: Fixed }
+
+// No depth in the square is larger than this.
+pub inline fn Slope.reach(self) -> Fixed {
+  @middle.abs() + @right.abs() + @up.abs() + 2 * @curve.abs()
+}
+
+// This leaves room for rounds, which can make a depth a few times larger.
+const max_reach: Fixed = 8 * fixed.one
+
+// x and y are 1 or -1.
+inline fn Slope.quarter(self, x: Int, y: Int) -> Slope {
+  Slope {
+    middle: @middle + ((@right * x + @up * y + @curve) >> 1),
+    right: (@right + @curve * x) >> 1,
+    up: (@up + @curve * y) >> 1,
+    curve: @curve >> 2,
+  }
+}
+
+// A position in the square, in sixteenths of the way from its middle to its edge.
+pub type Offset = Int where -16 < it < 16
+
+inline fn Slope.at(self, x: Offset, y: Offset) -> Fixed {
+  @middle + ((@right * x + @up * y + ((@curve * (x * x + y * y)) >> 4)) >> 4)
+}
+
+pub data Patch {
+  axis: Slope,
+  spoke: Slope,
+  side: Slope,
+  // A sample that lands within this many rounds is within the limit, and so is its twin.
+  rounds: Rounds,
+  // The depths may be off by this much, which rounds magnify.
+  rounding: Int,
+  // They may also be this far from where `Triangle.fold` lands, however many rounds they take.
+  drift: Int,
+}
+
+// Returns none if the numbers would be too large, or the path leaves no room under the limit.
+pub fn Patch.new(
+  path: Path,
+  middle: Complex,
+  half_side: Fixed,
+  mirrors: Mirrors,
+  limit: Size,
+) -> Patch? {
+  if path.reflections >= limit { return none }
+  if i128(path.growth()) * half_side > i128(fixed.one) * fixed.one { return none }
+  point = path.follow(middle)
+  if max(point.over.largest_part(), point.under.largest_part()) > fixed.one / 8 * 9 { return none }
+
+  upward = path.change_over(half_side)
+  rightward = quarter_turn(upward, if path.is_odd() { -1 } else { 1 })
+  at = mirrors.depths(point)
+  right = mirrors.mixed_depths(point, rightward)
+  up = mirrors.mixed_depths(point, upward)
+  curve = mirrors.depths(upward)
+  if max(max(at.side.abs(), right.side.abs()), max(up.side.abs(), curve.side.abs())) > max_reach {
+    return none
+  }
+
+  rounds = min(mirrors.useful_rounds, (limit - 1 - path.reflections) / reflections_per_round)
+  patch = Patch {
+    axis: Slope { middle: at.axis, right: right.axis, up: up.axis, curve: curve.axis },
+    spoke: Slope { middle: at.spoke, right: right.spoke, up: up.spoke, curve: curve.spoke },
+    side: Slope { middle: at.side, right: right.side, up: up.side, curve: curve.side },
+    rounds,
+    rounding: 128 + 16 * mirrors.triangle.stretch(),
+    // The path takes its reflections, and the plain fold at most those and the rounds'.
+    drift: mirrors.drift * (2 * path.reflections + reflections_per_round * rounds + 2),
+  }
+
+  if patch.reach() > max_reach { none } else { patch }
+}
+
+inline fn quarter_turn(point: Point, sign: Int) -> Point {
+  Point {
+    over: Complex { re: -sign * point.over.im, im: sign * point.over.re },
+    under: Complex { re: -sign * point.under.im, im: sign * point.under.re },
+  }
+}
+
+pub inline fn Patch.reach(self) -> Fixed { max(@axis.reach(), max(@spoke.reach(), @side.reach())) }
+
+pub inline fn Patch.middle(self) -> Depths {
+  Depths { axis: @axis.middle, spoke: @spoke.middle, side: @side.middle }
+}
+
+// Returns the patch for the quarter of the square that has the corner (x, y).
+pub inline fn Patch.quarter(self, x: Int, y: Int) -> Patch {
+  Patch {
+    ..self,
+    axis: @axis.quarter(x, y),
+    spoke: @spoke.quarter(x, y),
+    side: @side.quarter(x, y),
+  }
+}
+
+// Returns where a position in the disk lands, and how far off those depths could be.
+inline fn Patch.land(self, x: Offset, y: Offset, mirrors: Mirrors) -> (Depths, Int)? {
+  var depths = Depths { axis: @axis.at(x, y), spoke: @spoke.at(x, y), side: @side.at(x, y) }
+  var rounds: Rounds = 0
+  while not depths.are_in_triangle() {
+    if rounds >= @rounds { return none }
+    depths = mirrors.round(depths)
+    rounds += 1
+  }
+
+  (depths, @rounding * mirrors.magnification[rounds] + @drift)
+}
+
+// Returns the color at a position in the disk, unless rounding or the limit leaves any doubt.
+pub fn Patch.color_at(self, x: Offset, y: Offset, mirrors: Mirrors, motif: Motif) -> Color? {
+  (depths, error) = try @land(x, y, mirrors)
+
+  // A share's whole is the sum of up to three depths.
+  mirrors.place(depths).sure_color_in(motif, 3 * error)
+}

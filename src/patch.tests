@@ -1,0 +1,73 @@
+import math { tau }
+import random
+import ./model
+import ./plain
+import ./tiling { Tiling }
+
+// Returns a position that's about `gap` from the rim, with parts that are multiples of 16.
+fn position_near_rim(gap: F64, angle: F64) -> Complex {
+  length = (1.0 - gap) * F64(fixed.one / 16)
+  Complex {
+    re: 16 * ((length * angle.cos()).to_int() else panic("not in the disk")),
+    im: 16 * ((length * angle.sin()).to_int() else panic("not in the disk")),
+  }
+}
+
+// The path is walked outward along a row, as a band does, and the samples are in the last quarter
+// of a quarter of its square.
+test "a patch lands where the plain fold does, to within a quarter of the error that it allows" {
+  (sides, meeting) = each(model.combinations[..] + model.extreme_combinations)
+  mirrors = Mirrors(Tiling(sides, meeting))
+  triangle = mirrors.triangle
+  var rng = random.new(4), landed = 0
+  for _ in 0..60 {
+    gap = 0.5 * F64(1e-4).pow(rng.float())
+    middle = position_near_rim(gap, tau * rng.float())
+    step = (gap * rng.float() * F64(fixed.one) / 100.0).to_int() else panic("not in the disk")
+    var path = Path()
+    for part in 0..=16 {
+      stop = Complex { ..middle, im: middle.im / 16 * part }
+      path = path.toward(stop, triangle, 100_000) else path
+    }
+
+    whole = Patch(path, middle, 64 * step, mirrors, 100_000) else continue
+    patch = whole.quarter(1, -1).quarter(1, -1)
+    for _ in 0..10 {
+      (x, y) = (rng.below(31) - 15, rng.below(31) - 15)
+      (depths, error) = patch.land(x, y, mirrors) else continue
+      position = middle.plus(Complex { re: (y - 48) * step, im: (x + 48) * step })
+      expected = triangle.fold(position, 100_000, _ => {}) else panic("no landing")
+      place = mirrors.place(depths)
+      expect 4 * (place.across.part - expected.across.part).abs() < error
+      expect 4 * (place.across.whole - expected.across.whole).abs() < error
+      expect 4 * (place.outward.whole - fixed.mul(expected.outward.whole, triangle.sin)).abs()
+        < error
+      landed += 1
+    }
+  }
+
+  expect landed > if max(sides, meeting) <= 40 { 300 } else { 0 }
+}
+
+test "a patch answers for ordinary samples, and only where their twins are within the limit" {
+  mirrors = Mirrors(Tiling(7, 3))
+  motif = plain.random_motif(50, 50, 1, 0)
+  middle = position_near_rim(0.01, 1.0)
+  step = fixed.one / 5000
+  path = Path().toward(middle, mirrors.triangle, 1000) else panic("no path")
+  expect Patch(path, middle, 16 * step, mirrors, path.reflections) is none
+
+  limit = path.reflections + each(1, 3, 4, 7, 100)
+  patch = Patch(path, middle, 16 * step, mirrors, limit) else panic("no patch")
+  var answered = 0
+  for x in -15..16 by 2 {
+    for y in -15..16 by 2 {
+      color = patch.color_at(x, y, mirrors, motif) else continue
+      twin = middle.plus(Complex { re: y * step, im: x * step }).conjugate()
+      expect mirrors.triangle.fold(twin, limit, _ => {})?.color_in(motif) == color
+      answered += 1
+    }
+  }
+
+  expect answered > 0 and (answered == 256) == (patch.rounds >= 2)
+}

@@ -2,12 +2,19 @@
 //
 // Only their right half is worked on. A sample on the left starts by crossing the axis, and is then
 // exactly the one on the right. So the two differ only where that one reflection breaks the limit.
+//
+// That half is painted a tile at a time, from the axis to the rim. Each tile tries the reflections
+// of the one before, and is cut into quarters until its samples are dense enough.
 import cpu/simd512
-import ./motif { Pixel }
-import ./scene { Scene, background }
+import ./motif { Color, Pixel }
+import ./patch { Offset, Patch }
+import ./path { Path }
+import ./samples { Samples }
+import ./scene { Scene, background, half_pixel }
 import ./shortcut { Shortcut }
+import ./tile { Tile }
 
-pub const max_height = 16
+pub const max_height = tile.largest
 
 pub type BandHeight = Int where 1 <= it <= max_height
 
@@ -27,13 +34,91 @@ pub type Band {
 pub fn Band.new(scene: Scene, top: Int, height: BandHeight) -> Band {
   require 0 <= top <= scene.size - height
 
-  width = scene.size.ceil_div(2)
+  width = scene.size.ceil_div(2).round_up(tile.largest)
   var band = Band { height, top, width, pixels: List.filled(width * height, background.packed()) }
-  for y in 0..height {
-    for x in 0..width { band.paint_pixel(scene, x, y) }
+  var path = Path()
+  for x in 0..width by tile.largest {
+    square = Tile(scene, x, top)
+    if square.widest_gap(scene) <= 0 { break }
+    path = path_for(square, scene, path) else path
+    band.paint_tile(scene, square, path, patch_for(square, scene, path))
   }
 
   band
+}
+
+// Going on from a neighbor's path can take more reflections than starting afresh, which matters if
+// they come near the limit.
+inline fn path_for(square: Tile, scene: Scene, neighbor: Path) -> Path? {
+  anchor = square.anchor(scene)
+  neighbor.toward(anchor, scene.mirrors.triangle, scene.limit / 2)
+    else Path().toward(anchor, scene.mirrors.triangle, scene.limit)
+}
+
+inline fn patch_for(square: Tile, scene: Scene, path: Path) -> Patch? {
+  middle = scene.position(square.right, square.up)
+  Patch(path, middle, square.half_side_in_disk(scene), scene.mirrors, scene.limit)
+}
+
+// Paints the pixels whose samples are at least as dense as the tile's. `patch` follows `path`.
+fn Band.paint_tile(edit self, scene: Scene, square: Tile, path: Path, patch: Patch?) {
+  sparsest = scene.density_at_gap(square.widest_gap(scene, half_pixel))
+  densest = scene.density_at_gap(square.narrowest_gap(scene, half_pixel))
+  if sparsest <= square.density() <= densest {
+    @sample_tile(scene, square, patch, is_mixed: sparsest != densest)
+  }
+
+  if densest <= square.density() { return }
+  for upward in [1, -1] {
+    for rightward in [-1, 1] {
+      quarter = square.quarter(rightward, upward)
+      if quarter.y >= @height or quarter.widest_gap(scene) <= 0 { continue }
+      inherited = patch.map(whole => whole.quarter(rightward, upward))
+      if inherited is some(part) and part.middle().are_in_triangle() {
+        @paint_tile(scene, quarter, path, inherited)
+      } else if path_for(quarter, scene, path) is some(own) {
+        @paint_tile(scene, quarter, own, patch_for(quarter, scene, own))
+      } else {
+        @paint_tile(scene, quarter, path, inherited)
+      }
+    }
+  }
+}
+
+// Paints the pixels whose samples are just as dense as the tile's, which is all of them unless it
+// `is_mixed`.
+fn Band.sample_tile(edit self, scene: Scene, square: Tile, patch: Patch?, is_mixed: Bool) {
+  var sums = Samples {}
+  is_sampled = patch is some(known)
+    and sums.complete((x, y) => sample(scene, square, known, x, y, edit @shortcut))
+
+  means = sums.means(square.side)
+  for y in square.y..min(square.y + square.side, @height) {
+    for x in square.x..square.x + square.side {
+      (right, up) = scene.center_of(scene.size / 2 + x, @top + y)
+      if is_mixed and scene.density(right, up) != square.density() { continue }
+      if is_sampled {
+        @pixels[y * @width + x] = means[8 * (y - square.y) + x - square.x]
+      } else {
+        @paint_pixel(scene, x, y)
+      }
+    }
+  }
+}
+
+// Returns the color of a sample and its twin, or none if either reaches the limit.
+fn sample(
+  scene: Scene,
+  square: Tile,
+  patch: Patch,
+  x: Offset,
+  y: Offset,
+  edit shortcut: Shortcut,
+) -> Color? {
+  (right, up) = (square.right + x * (square.side / 2), square.up + y * (square.side / 2))
+  if scene.gap(right, up) <= 0 { return background }
+  patch.color_at(x, y, scene.mirrors, scene.motif)
+    else scene.sample(-right.abs(), up, edit shortcut)
 }
 
 // Paints a pixel and its twin, a sample at a time. `x` counts from the middle of the picture.

@@ -32,3 +32,10 @@ test "with no reflections allowed, only the triangle right of the axis is painte
   size = each(20, 21)
   expect_plain_band(Scene(Tiling(5, 4), plain.random_motif(3, 3, 1, 0), size, 0), 0, 16)
 }
+
+// These are wide enough to have every density, and tiles that the lines between them cross.
+test "bands of a larger picture have the plain colors" {
+  (sides, meeting, top) = each((7, 3, 30), (5, 4, 341), (3, 7, 690), (8, 8, 200))
+  motif = plain.random_motif(40, 30, 7, 0)
+  expect_plain_band(Scene(Tiling(sides, meeting), motif, 700 + sides, 1000), top, 9)
+}

@@ -12,7 +12,7 @@ pub fn sample(scene: Scene, right: Int, up: Int) -> Color? {
   }
 
   position = Complex { re: up * scene.step, im: right * scene.step }
-  scene.triangle.fold(position, scene.limit, _ => {})?.color_in(scene.motif)
+  scene.mirrors.triangle.fold(position, scene.limit, _ => {})?.color_in(scene.motif)
 }
 
 pub fn pixel(scene: Scene, x: Int, y: Int) -> Color? {

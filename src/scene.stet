@@ -1,9 +1,10 @@
 // Works out the color of each pixel.
 import ./fixed { Fixed }
+import ./mirrors { Mirrors }
 import ./motif { Color, Motif }
 import ./shortcut { Shortcut }
 import ./tiling { Tiling }
-import ./triangle { Complex, Triangle }
+import ./triangle { Complex }
 
 // In a larger picture, a sample could be too close to the rim for the fixed-point arithmetic.
 pub const max_size = 100_000
@@ -12,7 +13,7 @@ pub type PictureSize = Int where 1 <= it <= max_size
 
 // Samples are placed on a grid with this many steps to a pixel. Its origin is the disk's center.
 const steps_per_pixel = 16
-const half_pixel = steps_per_pixel / 2
+pub const half_pixel = steps_per_pixel / 2
 
 // A pixel has 2 x 2 samples, or 4 x 4 where a triangle covers fewer than `small_area` pixels, or
 // 8 x 8 where it covers fewer than `tiny_area`.
@@ -24,7 +25,7 @@ pub const background = Color { red: 255, green: 255, blue: 255 }
 // All that decides what a picture looks like. The picture is a square, which the disk just fits in.
 pub type Scene {
   pub readonly size: PictureSize,
-  pub readonly triangle: Triangle,
+  pub readonly mirrors: Mirrors,
   pub readonly motif: Motif,
   pub readonly average: Color,
   pub readonly limit: Size,
@@ -42,7 +43,7 @@ pub fn Scene.new(tiling: Tiling, take motif: Motif, size: PictureSize, limit: Si
   // The step is rounded down, so that no sample is pushed over the rim.
   Scene {
     size,
-    triangle: Triangle(tiling),
+    mirrors: Mirrors(tiling),
     motif,
     average,
     limit,
@@ -54,7 +55,7 @@ pub fn Scene.new(tiling: Tiling, take motif: Motif, size: PictureSize, limit: Si
 }
 
 // Measures how far a point of the grid is inside the rim. It's 0 or less if the point isn't inside.
-inline fn Scene.gap(self, right: Int, up: Int) -> Int {
+pub inline fn Scene.gap(self, right: Int, up: Int) -> Int {
   @radius * @radius - right * right - up * up
 }
 
@@ -68,8 +69,9 @@ fn gap_where_triangles_cover(pixels: Int, tiling: Tiling, radius: Int) -> Int {
 }
 
 // Returns how many samples to take, in each direction, of the pixel with this center.
-pub fn Scene.density(self, right: Int, up: Int) -> Int {
-  gap = @gap(right, up)
+pub fn Scene.density(self, right: Int, up: Int) -> Int { @density_at_gap(@gap(right, up)) }
+
+pub inline fn Scene.density_at_gap(self, gap: Int) -> Int {
   if gap < @tiny_gap { 8 } else if gap < @small_gap { 4 } else { 2 }
 }
 
@@ -108,8 +110,11 @@ pub fn Scene.pixel(self, right: Int, up: Int, edit shortcut: Shortcut) -> Color?
 }
 
 // Returns the color at a point of the grid, or none if it reaches the reflection limit.
-inline fn Scene.sample(self, right: Int, up: Int, edit shortcut: Shortcut) -> Color? {
+pub inline fn Scene.sample(self, right: Int, up: Int, edit shortcut: Shortcut) -> Color? {
   if @gap(right, up) <= 0 { return background }
-  position = Complex { re: up * @step, im: right * @step }
-  shortcut.color_at(position, @triangle, @motif, @limit)
+  shortcut.color_at(@position(right, up), @mirrors.triangle, @motif, @limit)
+}
+
+pub inline fn Scene.position(self, right: Int, up: Int) -> Complex {
+  Complex { re: up * @step, im: right * @step }
 }

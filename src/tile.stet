@@ -1,0 +1,67 @@
+// A square of pixels in the right half of a band.
+import ./fixed { Fixed }
+import ./scene { Scene, half_pixel }
+import ./triangle { Complex }
+
+pub const largest = 16
+
+// A tile is sampled on a grid with this many points each way, so smaller tiles are denser.
+pub const samples_across = 16
+
+pub type TileSide = Int where 2 <= it <= largest
+
+pub data Tile {
+  side: TileSide,
+  // Its top left pixel in the band.
+  x: Int,
+  y: Int,
+  // Its middle, on the scene's grid.
+  right: Int,
+  up: Int,
+}
+
+// Returns the largest tile that starts at column `x` of the band whose first row is `top`.
+pub inline fn Tile.new(scene: Scene, x: Int, top: Int) -> Tile {
+  (right, up) = scene.center_of(scene.size / 2 + x, top)
+  inset = (largest - 1) * half_pixel
+  Tile { side: largest, x, y: 0, right: right + inset, up: up - inset }
+}
+
+// `rightward` and `upward` are 1 or -1.
+pub inline fn Tile.quarter(self, rightward: Int, upward: Int) -> Tile {
+  side = @side / 2
+  Tile {
+    side,
+    x: if rightward > 0 { @x + side } else { @x },
+    y: if upward > 0 { @y } else { @y + side },
+    right: @right + rightward * side * half_pixel,
+    up: @up + upward * side * half_pixel,
+  }
+}
+
+pub inline fn Tile.density(self) -> Int { samples_across >> @side.trailing_zeros() }
+
+// In steps of the grid.
+inline fn Tile.half_side(self) -> Int { @side * half_pixel }
+
+pub inline fn Tile.half_side_in_disk(self, scene: Scene) -> Fixed { @half_side() * scene.step }
+
+// These return the scene's gap at the tile's points that are nearest to the disk's center and
+// furthest from it, leaving out a border of `inset` steps.
+pub inline fn Tile.widest_gap(self, scene: Scene, inset: Int = 0) -> Int {
+  reach = @half_side() - inset
+  scene.gap(max(@right.abs() - reach, 0), max(@up.abs() - reach, 0))
+}
+
+pub inline fn Tile.narrowest_gap(self, scene: Scene, inset: Int = 0) -> Int {
+  reach = @half_side() - inset
+  scene.gap(@right.abs() + reach, @up.abs() + reach)
+}
+
+// Returns the position whose path the tile's samples try first. At the rim that's the one nearest
+// to the disk's center, since coming back in from further out would magnify a path's rounding.
+pub inline fn Tile.anchor(self, scene: Scene) -> Complex {
+  if @narrowest_gap(scene) > 0 { return scene.position(@right, @up) }
+  half = @half_side()
+  scene.position(@right - @right.clamp(-half, half), @up - @up.clamp(-half, half))
+}

@@ -88,20 +88,57 @@ fn Band.paint_tile(edit self, scene: Scene, square: Tile, path: Path, patch: Pat
 // Paints the pixels whose samples are just as dense as the tile's, which is all of them unless it
 // `is_mixed`.
 fn Band.sample_tile(edit self, scene: Scene, square: Tile, patch: Patch?, is_mixed: Bool) {
-  var sums = Samples {}
-  is_sampled = patch is some(known)
-    and sums.complete((x, y) => sample(scene, square, known, x, y, edit @shortcut))
+  if patch is some(known) {
+    var sums = Samples {}
+    scene.lanes.sample(known, square.samples_outside(scene), edit sums)
+    if sums.complete((x, y) => sample(scene, square, known, x, y, edit @shortcut)) {
+      match square.side {
+        8 => @put(scene, square, 8, sums.means_of_4(), is_mixed)
+        4 => @put(scene, square, 4, sums.means_of_16(), is_mixed)
+        else => @put(scene, square, 2, sums.means_of_64(), is_mixed)
+      }
 
-  means = sums.means(square.side)
+      return
+    }
+  }
+
+  @for_own_pixels(scene, square, (edit band, x, y) => band.paint_pixel(scene, x, y))
+}
+
+// `side` is the tile's, as a constant.
+inline fn Band.put(
+  edit self,
+  scene: Scene,
+  square: Tile,
+  side: Int,
+  means: [Pixel],
+  is_mixed: Bool,
+) {
+  if is_mixed or square.y + side > @height {
+    @for_own_pixels(scene, square, (edit band, x, y) => {
+      band.pixels[y * band.width + x] = means[(y - square.y) * side + x - square.x]
+    })
+
+    return
+  }
+
+  for y in 0..side {
+    edit row = @pixels[(square.y + y) * @width + square.x..][..side]
+    for x in 0..side { row[x] = means[y * side + x] }
+  }
+}
+
+// Visits the tile's pixels that are in the band, and whose samples are just as dense as the tile's.
+inline fn Band.for_own_pixels(
+  edit self,
+  scene: Scene,
+  square: Tile,
+  visit: fn(edit Band, Int, Int),
+) {
   for y in square.y..min(square.y + square.side, @height) {
     for x in square.x..square.x + square.side {
       (right, up) = scene.center_of(scene.size / 2 + x, @top + y)
-      if is_mixed and scene.density(right, up) != square.density() { continue }
-      if is_sampled {
-        @pixels[y * @width + x] = means[8 * (y - square.y) + x - square.x]
-      } else {
-        @paint_pixel(scene, x, y)
-      }
+      if scene.density(right, up) == square.density() { visit(edit self, x, y) }
     }
   }
 }
@@ -115,7 +152,7 @@ fn sample(
   y: Offset,
   edit shortcut: Shortcut,
 ) -> Color? {
-  (right, up) = (square.right + x * (square.side / 2), square.up + y * (square.side / 2))
+  (right, up) = square.sample_at(x, y)
   if scene.gap(right, up) <= 0 { return background }
   patch.color_at(x, y, scene.mirrors, scene.motif)
     else scene.sample(-right.abs(), up, edit shortcut)

@@ -3,7 +3,7 @@
 import random
 import ./motif { Color, Motif }
 import ./scene { Scene }
-import ./triangle { Complex }
+import ./triangle { Complex, Triangle }
 
 // Returns the color at a point of the scene's grid, or none if it reaches the limit.
 pub fn sample(scene: Scene, right: Int, up: Int) -> Color? {
@@ -13,6 +13,17 @@ pub fn sample(scene: Scene, right: Int, up: Int) -> Color? {
 
   position = Complex { re: up * scene.step, im: right * scene.step }
   scene.mirrors.triangle.fold(position, scene.limit, _ => {})?.color_in(scene.motif)
+}
+
+// Returns the color at an offset from a position, with no limit to speak of.
+pub fn color_near(
+  middle: Complex,
+  right: Int,
+  up: Int,
+  triangle: Triangle,
+  motif: Motif,
+) -> Color? {
+  triangle.fold(middle.plus(Complex { re: up, im: right }), 100_000, _ => {})?.color_in(motif)
 }
 
 pub fn pixel(scene: Scene, x: Int, y: Int) -> Color? {

@@ -2,11 +2,14 @@
 //
 // A *quad* is 2 x 2 samples, and a *group* is 4 x 4 quads, which makes a quarter of the tile. Both
 // are numbered from the top left, a row at a time, and so are the samples in a quad.
+import cpu/simd512
 import ./motif { Color, Pixel }
 import ./patch { Offset }
 
 // Each channel has 10 bits, so that four colors can be added at once.
-pub inline fn spread(color: Color) -> u32 {
+pub type Spread = u32 where it <= 255 + (255 << 10) + (255 << 20)
+
+pub inline fn spread(color: Color) -> Spread {
   u32(color.red) + (u32(color.green) << 10) + (u32(color.blue) << 20)
 }
 
@@ -17,17 +20,37 @@ pub data Samples {
   missing: [u64; 4] = [u64.max_value(); 4],
 }
 
+inline fn offsets_of(group: Int, bit: Int) -> (Offset, Offset) {
+  require 0 <= group < 4, 0 <= bit < 64
+
+  (sample, quad) = (bit / 16, bit % 16)
+  column = group % 2 * 8 + quad % 4 * 2 + sample % 2
+  row = group / 2 * 8 + quad / 4 * 2 + sample / 2
+  (2 * column - 15, 15 - 2 * row)
+}
+
+// Returns a bit for each sample, in the same order as `missing`.
+pub inline fn mask_where(is_set: fn(Offset, Offset) -> Bool) -> [u64; 4] {
+  var mask = [u64(0); 4]
+  for group in 0..4 {
+    for bit in 0..64 {
+      (x, y) = offsets_of(group, bit)
+      mask[group] |= u64(Int(is_set(x, y))) << bit
+    }
+  }
+
+  mask
+}
+
 // Adds the missing samples, and returns false if `color_at` has no color for one of them.
 pub inline fn Samples.complete(edit self, color_at: fn(Offset, Offset) -> Color?) -> Bool {
   for group in 0..4 {
     var missing = @missing[group]
     while missing != 0 {
       bit = missing.trailing_zeros()
-      (sample, quad) = (bit / 16, bit % 16)
-      column = group % 2 * 8 + quad % 4 * 2 + sample % 2
-      row = group / 2 * 8 + quad / 4 * 2 + sample / 2
-      color = color_at(2 * column - 15, 15 - 2 * row) else return false
-      @quads[group][quad] += spread(color)
+      (x, y) = offsets_of(group, bit)
+      color = color_at(x, y) else return false
+      @quads[group][bit % 16] += spread(color)
       missing &= missing - 1
     }
   }
@@ -35,24 +58,87 @@ pub inline fn Samples.complete(edit self, color_at: fn(Offset, Offset) -> Color?
   true
 }
 
-// Returns the pixels of a tile with this many on a side, in rows of 8.
-pub fn Samples.means(self, side: Int) -> [Pixel; 64] {
-  var means: [Pixel; 64] = [0; 64]
-  span = 8 / side
-  count = 4 * span * span
-  for y in 0..side {
-    for x in 0..side {
-      var red = count / 2, green = count / 2, blue = count / 2
-      for row in y * span..(y + 1) * span {
-        for column in x * span..(x + 1) * span {
-          sum = Int(@quads[row / 4 * 2 + column / 4][row % 4 * 4 + column % 4])
-          (red, green, blue) = (red + sum % 1024, green + sum / 1024 % 1024, blue + (sum >> 20))
-        }
-      }
+// Returns a pixel from the sums of its channels, each of 2 to the power of `bits` samples. Each
+// mean fits in a byte, and the remainders only let the compiler see that.
+inline fn mean(red: u32, green: u32, blue: u32, bits: Int) -> Pixel {
+  require 2 <= bits <= 6, red < 1 << 14, green < 1 << 14, blue < 1 << 14
 
-      means[8 * y + x] =
-        Color { red: u8(red / count), green: u8(green / count), blue: u8(blue / count) }.packed()
+  half = u32(1) << (bits - 1)
+  ((red + half) >> bits) % 256
+    + ((green + half) >> bits) % 256 * 256
+    + ((blue + half) >> bits) % 256 * 65536
+}
+
+// Returns the 8 x 8 pixels that have a quad each.
+pub simd fn Samples.means_of_4(self) -> [Pixel; 64] {
+  simd512.enable()
+  var groups: [[Pixel; 16]; 4] = [[0; 16]; 4], means: [Pixel; 64] = [0; 64]
+  for group in 0..4 {
+    for k in 0..16 {
+      sum = @quads[group][k]
+      groups[group][k] = mean(sum % 1024, (sum >> 10) % 1024, (sum >> 20) % 1024, 2)
     }
+  }
+
+  for pair in 0..4 {
+    for k in 0..16 {
+      quad = pair % 2 * 8 + k / 8 * 4 + k % 4
+      means[16 * pair + k] = if k % 8 < 4 {
+        groups[pair / 2 * 2][quad]
+      } else {
+        groups[pair / 2 * 2 + 1][quad]
+      }
+    }
+  }
+
+  means
+}
+
+// Returns the sums of one channel for each 2 x 2 quads, a row of the tile at a time.
+inline fn Samples.sums_of_16(self, shift: Int) -> [u32; 16] {
+  require 0 <= shift <= 20
+
+  var channel = [u32(0); 64], pairs = [u32(0); 32], sums = [u32(0); 16]
+  for group in 0..4 {
+    for k in 0..16 { channel[16 * group + k] = (@quads[group][k] >> shift) % 1024 }
+  }
+
+  for half in 0..2 {
+    for k in 0..16 {
+      pairs[16 * half + k] = channel[32 * half + 2 * k] + channel[32 * half + 2 * k + 1]
+    }
+  }
+
+  for k in 0..16 {
+    upper = k / 8 * 16 + k % 4 / 2 * 8 + k % 8 / 4 * 4 + k % 2
+    sums[k] = pairs[upper] + pairs[upper + 2]
+  }
+
+  sums
+}
+
+// Returns the 4 x 4 pixels that have 4 quads each.
+pub simd fn Samples.means_of_16(self) -> [Pixel; 16] {
+  simd512.enable()
+  (red, green, blue) = (@sums_of_16(0), @sums_of_16(10), @sums_of_16(20))
+  var means: [Pixel; 16] = [0; 16]
+  for k in 0..16 { means[k] = mean(red[k], green[k], blue[k], 4) }
+  means
+}
+
+// Returns the 2 x 2 pixels that have a group each.
+pub simd fn Samples.means_of_64(self) -> [Pixel; 4] {
+  simd512.enable()
+  var means: [Pixel; 4] = [0; 4]
+  for group in 0..4 {
+    var red_green: u32 = 0, blue: u32 = 0
+    for k in 0..16 {
+      sum = @quads[group][k]
+      red_green += sum % 1024 + (sum >> 10) % 1024 * 65536
+      blue += (sum >> 20) % 1024
+    }
+
+    means[group] = mean(red_green % 65536, red_green >> 16, blue, 6)
   }
 
   means

@@ -1,5 +1,6 @@
 // Works out the color of each pixel.
 import ./fixed { Fixed }
+import ./lanes { Lanes }
 import ./mirrors { Mirrors }
 import ./motif { Color, Motif }
 import ./shortcut { Shortcut }
@@ -26,6 +27,7 @@ pub const background = Color { red: 255, green: 255, blue: 255 }
 pub type Scene {
   pub readonly size: PictureSize,
   pub readonly mirrors: Mirrors,
+  pub readonly lanes: Lanes,
   pub readonly motif: Motif,
   pub readonly average: Color,
   pub readonly limit: Size,
@@ -39,11 +41,13 @@ pub type Scene {
 pub fn Scene.new(tiling: Tiling, take motif: Motif, size: PictureSize, limit: Size) -> Scene {
   radius = size * half_pixel
   average = motif.average()
+  mirrors = Mirrors(tiling)
 
   // The step is rounded down, so that no sample is pushed over the rim.
   Scene {
     size,
-    mirrors: Mirrors(tiling),
+    mirrors,
+    lanes: Lanes(mirrors, motif),
     motif,
     average,
     limit,

@@ -1,5 +1,7 @@
 // A square of pixels in the right half of a band.
 import ./fixed { Fixed }
+import ./patch { Offset }
+import ./samples
 import ./scene { Scene, half_pixel }
 import ./triangle { Complex }
 
@@ -64,4 +66,18 @@ pub inline fn Tile.anchor(self, scene: Scene) -> Complex {
   if @narrowest_gap(scene) > 0 { return scene.position(@right, @up) }
   half = @half_side()
   scene.position(@right - @right.clamp(-half, half), @up - @up.clamp(-half, half))
+}
+
+// Returns a sample's point on the scene's grid.
+pub inline fn Tile.sample_at(self, x: Offset, y: Offset) -> (Int, Int) {
+  (@right + x * (@side / 2), @up + y * (@side / 2))
+}
+
+// Returns a bit for each sample that isn't in the disk.
+pub inline fn Tile.samples_outside(self, scene: Scene) -> [u64; 4] {
+  if @narrowest_gap(scene) > 0 { return [0; 4] }
+  samples.mask_where((x, y) => {
+    (right, up) = @sample_at(x, y)
+    scene.gap(right, up) <= 0
+  })
 }

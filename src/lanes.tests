@@ -1,0 +1,58 @@
+import math { tau }
+import random
+import ./model
+import ./path { Path }
+import ./plain
+import ./tiling { Tiling }
+import ./triangle { Complex }
+
+fn to_fixed(x: F64) -> Int { (x * F64(fixed.one)).to_int() else panic("not in the disk") }
+
+// Returns how many samples the lanes left missing, after checking all the others.
+fn missed_around(middle: Complex, step: Int, mirrors: Mirrors, motif: Motif, lanes: Lanes) -> Int {
+  triangle = mirrors.triangle
+  path = Path().toward(middle, triangle, 100_000) else return 256
+  patch = Patch(path, middle, 16 * step, mirrors, 100_000) else return 256
+  var quick = Samples {}, slow = Samples {}
+  lanes.sample(patch, [0; 4], edit quick)
+  missed = quick.missing.sum(mask => mask.count_ones())
+  expect quick.complete((x, y) => plain.color_near(middle, x * step, y * step, triangle, motif))
+  expect slow.complete((x, y) => plain.color_near(middle, x * step, y * step, triangle, motif))
+  expect quick.quads == slow.quads
+  missed
+}
+
+test "the lanes give the plain colors, and are sure of nearly all of an ordinary tiling's" {
+  (sides, meeting) = each(model.combinations[..] + [(1000, 3), (3, 1000)])
+  mirrors = Mirrors(Tiling(sides, meeting))
+  motif = plain.random_motif(each(2, 1024), 20, 1, 0)
+  lanes = Lanes(mirrors, motif)
+  var rng = random.new(5), missed = 0
+  for _ in 0..6 {
+    (gap, angle) = (0.5 * F64(1e-3).pow(rng.float()), tau * rng.float())
+    middle = Complex {
+      re: to_fixed((1.0 - gap) * angle.cos()),
+      im: to_fixed((1.0 - gap) * angle.sin()),
+    }
+
+    missed += missed_around(middle, to_fixed(gap * rng.float() / 30.0), mirrors, motif, lanes)
+  }
+
+  if max(sides, meeting) <= 8 { expect missed < 6 * 256 / 10 }
+}
+
+// Each square straddles an edge between two colors, and is half as wide as the one before.
+test "the lanes give the plain colors however close to an edge the samples are" {
+  (sides, meeting) = each((7, 3), (3, 7), (8, 8))
+  mirrors = Mirrors(Tiling(sides, meeting))
+  motif = plain.random_motif(1024, 20, 1, 0)
+  lanes = Lanes(mirrors, motif)
+  var middle = Complex { re: to_fixed(0.6), im: to_fixed(each(0.1, 0.79)) }, step = fixed.one >> 12
+  while step > 0 {
+    _ = missed_around(middle, step, mirrors, motif, lanes)
+    color = plain.color_near(middle, -8 * step, 0, mirrors.triangle, motif)
+    is_left = plain.color_near(middle, 0, 0, mirrors.triangle, motif) != color
+    middle.im += if is_left { -4 * step } else { 4 * step }
+    step /= 2
+  }
+}

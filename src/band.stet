@@ -4,7 +4,7 @@
 // exactly the one on the right. So the two differ only where that one reflection breaks the limit.
 //
 // That half is painted a tile at a time, from the axis to the rim. Each tile tries the reflections
-// of the one before, and is cut into quarters until its samples are dense enough.
+// of the one before, and is cut into quarters until it has one color or dense enough samples.
 import cpu/simd512
 import ./motif { Color, Pixel }
 import ./patch { Offset, Patch }
@@ -60,8 +60,24 @@ inline fn patch_for(square: Tile, scene: Scene, path: Path) -> Patch? {
   Patch(path, middle, square.half_side_in_disk(scene), scene.mirrors, scene.limit)
 }
 
+inline fn flat_color(scene: Scene, square: Tile, patch: Patch?) -> Color? {
+  if square.narrowest_gap(scene) <= 0 { return none }
+  scene.flats?.color_of(try patch, scene.motif)
+}
+
+fn Band.fill(edit self, square: Tile, pixel: Pixel) {
+  for y in square.y..min(square.y + square.side, @height) {
+    @pixels[y * @width + square.x..][..square.side].fill(pixel)
+  }
+}
+
 // Paints the pixels whose samples are at least as dense as the tile's. `patch` follows `path`.
 fn Band.paint_tile(edit self, scene: Scene, square: Tile, path: Path, patch: Patch?) {
+  if flat_color(scene, square, patch) is some(color) {
+    @fill(square, color.packed())
+    return
+  }
+
   sparsest = scene.density_at_gap(square.widest_gap(scene, half_pixel))
   densest = scene.density_at_gap(square.narrowest_gap(scene, half_pixel))
   if sparsest <= square.density() <= densest {

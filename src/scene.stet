@@ -1,5 +1,6 @@
 // Works out the color of each pixel.
 import ./fixed { Fixed }
+import ./flats { Flats }
 import ./lanes { Lanes }
 import ./mirrors { Mirrors }
 import ./motif { Color, Motif }
@@ -28,6 +29,7 @@ pub type Scene {
   pub readonly size: PictureSize,
   pub readonly mirrors: Mirrors,
   pub readonly lanes: Lanes,
+  pub readonly flats: Flats?,
   pub readonly motif: Motif,
   pub readonly average: Color,
   pub readonly limit: Size,
@@ -48,6 +50,7 @@ pub fn Scene.new(tiling: Tiling, take motif: Motif, size: PictureSize, limit: Si
     size,
     mirrors,
     lanes: Lanes(mirrors, motif),
+    flats: Flats(mirrors, motif),
     motif,
     average,
     limit,

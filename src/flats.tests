@@ -1,0 +1,60 @@
+import math { tau }
+import random
+import sim
+import ./model
+import ./path { Path }
+import ./plain
+import ./tiling { Tiling }
+import ./triangle { Complex }
+
+fn to_fixed(x: F64) -> Int { (x * F64(fixed.one)).to_int() else panic("not in the disk") }
+
+fn any_span(cells: Int) -> Span {
+  first = Sim.below(cells)
+  Span { first, last: first + Sim.below(cells - first) }
+}
+
+test "a rectangle is called one color just when it is" (seed: u32) {
+  motif = plain.random_motif(1 + Sim.below(9), 1 + Sim.below(9), 1 + Sim.below(6), seed)
+  flats = Flats(Mirrors(Tiling(5, 4)), motif) else panic("too many edges")
+  (columns, rows) = (any_span(motif.width), any_span(motif.height))
+  var colors = Set<Color>()
+  for up in rows.first..=rows.last {
+    for right in columns.first..=columns.last { colors.add(motif.pixel(right, up)) }
+  }
+
+  expect flats.is_one_color(columns, rows) == (colors.size == 1)
+}
+
+test "a square that's called flat has that color all around its edge, and many are" {
+  (sides, meeting) = each(model.combinations)
+  mirrors = Mirrors(Tiling(sides, meeting))
+  motif = plain.random_motif(12, 9, 3, 0)
+  flats = Flats(mirrors, motif) else panic("too many edges")
+  var rng = random.new(6), found = 0
+  for _ in 0..100 {
+    (gap, angle) = (0.9 * F64(1e-3).pow(rng.float()), tau * rng.float())
+    middle = Complex {
+      re: to_fixed((1.0 - gap) * angle.cos()),
+      im: to_fixed((1.0 - gap) * angle.sin()),
+    }
+
+    step = to_fixed(gap * F64(1e-2).pow(rng.float()) / 20.0)
+    path = Path().toward(middle, mirrors.triangle, 10_000) else continue
+    patch = Patch(path, middle, 2 * step, mirrors, 10_000) else continue
+    color = flats.color_of(patch, motif) else continue
+    found += 1
+    for x in -2..=2 {
+      for y in -2..=2 {
+        expect plain.color_near(middle, x * step, y * step, mirrors.triangle, motif) == color
+      }
+    }
+  }
+
+  expect found > 5
+}
+
+test "a detailed motif has no table" {
+  pixels = List.filled_by(300 * 300, i => Color { red: u8(i % 2), green: 0, blue: 0 })
+  expect Flats(Mirrors(Tiling(5, 4)), Motif { width: 300, height: 300, pixels }) is none
+}

@@ -5,10 +5,10 @@
 //
 // That half is painted a tile at a time, from the axis to the rim. Each tile tries the reflections
 // of the one before, and is cut into quarters until it has one color or dense enough samples.
-import cpu/simd512
 import ./motif { Color, Pixel }
 import ./patch { Offset, Patch }
 import ./path { Path }
+import ./runs { Runs }
 import ./samples { Samples }
 import ./scene { Scene, background, half_pixel }
 import ./shortcut { Shortcut }
@@ -18,16 +18,15 @@ pub const max_height = tile.largest
 
 pub type BandHeight = Int where 1 <= it <= max_height
 
-// This bit marks a pixel whose twin on the left reached the limit.
-const twin_is_limited: u32 = 1 << 24
-
 // `limited` counts the pixels on both sides that reached the reflection limit.
 pub type Band {
   pub readonly height: BandHeight,
   pub readonly limited: Size = 0,
   top: Int,
   width: Int,
-  pixels: List<u32>,
+  pixels: List<Pixel>,
+  // Where the pixels are that didn't reach the limit, but whose twins on the left did.
+  limited_twins: List<u32> = [],
   shortcut: Shortcut = Shortcut(),
 }
 
@@ -177,40 +176,37 @@ fn sample(
 // Paints a pixel and its twin, a sample at a time. `x` counts from the middle of the picture.
 fn Band.paint_pixel(edit self, scene: Scene, x: Int, y: Int) {
   (right, up) = scene.center_of(scene.size / 2 + x, @top + y)
-  edit pixel = @pixels[y * @width + x]
+  at = y * @width + x
   if scene.pixel(-right, up, edit @shortcut) is some(color) {
-    pixel = color.packed()
+    @pixels[at] = color.packed()
     return
   }
 
   // The middle column of a picture whose size is odd is its own twin.
   color = scene.pixel(right, up, edit @shortcut)
-  pixel = (color else scene.average).packed() | twin_is_limited
+  @pixels[at] = (color else scene.average).packed()
+  if color is not none { @limited_twins.push(u32(at)) }
   @limited += if color is none and right != 0 { 2 } else { 1 }
 }
 
-// Fills `row` with both halves of one of the band's rows.
-pub fn Band.copy_row(self, scene: Scene, y: Int, edit row: [Pixel]) {
-  require 0 <= y < @height, row.size == scene.size
+// Passes on each of the band's rows, with both its halves.
+pub inline fn Band.each_row(self, scene: Scene, visit: fn(Runs)) {
+  var half = Runs(), whole = Runs()
+  for y in 0..@height {
+    right = @pixels[y * @width..][..scene.size.ceil_div(2)]
+    if @limited_twins.is_empty() {
+      half.find(right)
+      whole.mirror(half, scene.size)
+    } else {
+      var row = right.reversed() + right[scene.size % 2..]
+      for at in @limited_twins {
+        x = Int(at) - y * @width
+        if 0 <= x < right.size { row[right.size - 1 - x] = scene.average.packed() }
+      }
 
-  half = @pixels[y * @width..][..scene.size.ceil_div(2)]
-  copy_left(half, scene.average.packed(), edit row[..half.size])
-  copy_right(half, edit row[scene.size / 2..])
-}
+      whole.find(row)
+    }
 
-simd fn copy_left(half: [u32], average: Pixel, edit left: [Pixel]) {
-  require left.size == half.size
-
-  simd512.enable()
-  for x in 0..half.size {
-    twin = half[half.size - 1 - x]
-    left[x] = if twin < twin_is_limited { twin } else { average }
+    visit(whole)
   }
-}
-
-simd fn copy_right(half: [u32], edit right: [Pixel]) {
-  require right.size == half.size
-
-  simd512.enable()
-  for x in 0..half.size { right[x] = half[x] % twin_is_limited }
 }

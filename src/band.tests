@@ -5,9 +5,11 @@ import ./tiling { Tiling }
 
 fn expect_plain_band(scene: Scene, top: Int, height: BandHeight) {
   band = Band(scene, top, height)
-  var row = List<Pixel>.filled(scene.size, 0), limited = 0
-  for y in 0..height {
-    band.copy_row(scene, y, edit row)
+  rows = plain.rows_of(band, scene)
+  expect rows.size == height
+  var limited = 0
+  for y, row in rows {
+    expect row.size == scene.size
     for x in 0..scene.size {
       color = plain.pixel(scene, x, top + y)
       expect row[x] == (color else scene.average).packed()

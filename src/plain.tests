@@ -1,7 +1,8 @@
 // The plain way to paint, which the fast code has to agree with. It reflects every sample of both
 // halves step by step, and takes no shortcut.
 import random
-import ./motif { Color, Motif }
+import ./band { Band }
+import ./motif { Color, Motif, Pixel }
 import ./scene { Scene }
 import ./triangle { Complex, Triangle }
 
@@ -49,4 +50,17 @@ pub fn random_motif(width: Int, height: Int, block: Int, seed: Int) -> Motif {
       Color { red: u8(rng.below(256)), green: u8(rng.below(256)), blue: u8(rng.below(256)) }
     }),
   }
+}
+
+pub fn rows_of(band: Band, scene: Scene) -> List<List<Pixel>> {
+  var rows = List<List<Pixel>>()
+  band.each_row(scene, runs => {
+    var bytes = List<u8>()
+    runs.add_bytes(edit bytes)
+    rows.push(
+      bytes.chunks(3).map(rgb => Color { red: rgb[0], green: rgb[1], blue: rgb[2] }.packed())
+    )
+  })
+
+  rows
 }

@@ -1,8 +1,11 @@
 // Writes the PNG picture format. Each row is compressed without looking at any other, into a chunk
 // of its own, so rows can be encoded in any order.
 import crc
-import cursor/low_bits { Writer }
+import cpu/simd512
+import ./deflate { Deflater }
 import ./motif { Pixel }
+import ./runs { Column, Runs }
+import ./scene { max_size }
 
 // Returns the start of a square picture. Its rows follow, and then its trailer.
 pub fn header(size: Int) -> List<u8> {
@@ -27,83 +30,25 @@ pub fn trailer(checksum: Checksum) -> List<u8> {
 }
 
 fn chunk(kind: Str, body: [u8]) -> List<u8> {
-  check = crc.crc32(crc.crc32(0, kind), body)
-  concat([u32(body.size).be_bytes(), kind, body, check.be_bytes()])
+  var out = List<u8>()
+  add_chunk(kind, edit out, (edit bytes) => bytes.extend(body))
+  out
 }
 
-const no_filter: u8 = 0
-
-pub fn encode_row(pixels: [Pixel]) -> (List<u8>, Checksum) {
-  var line: List<u8> = [no_filter]
-  for pixel in pixels { line.extend(u32(pixel).le_bytes()[..3]) }
-  (chunk("IDAT", deflate(line)), Checksum.of(line))
+// A chunk starts with its body's size, which is filled in once `add_body` has added that to `out`.
+inline fn add_chunk(kind: Str, edit out: List<u8>, add_body: fn(edit List<u8>)) {
+  start = out.size
+  out.put_be32(0)
+  out.extend(kind)
+  add_body(edit out)
+  out.store_be32(start, u32(out.size - start - 8))
+  out.put_be32(crc.crc32(0, out[start + 4..]))
 }
 
-// The only repeats that are looked for are those of the pixel just before.
-const distance = 3
-const shortest_repeat = 3
-const longest_repeat = 258
-
-// Returns a block with the fixed codes of RFC 1951, and then an empty stored block, which brings it
-// to the end of a byte.
-fn deflate(line: [u8]) -> List<u8> {
-  var out = Writer(), at = 0
-  out.put(0b010, 3)
-  while at < line.size {
-    length = repeat_length(line, at)
-    if length >= shortest_repeat {
-      put_repeat(edit out, length)
-      at += length
-    } else {
-      put_symbol(edit out, line[at])
-      at += 1
-    }
-  }
-
-  put_symbol(edit out, end_of_block)
-  out.put(0b000, 3)
-  out.align()
-  out.put(0xffff_0000, 32)
-  out.finish()
-}
-
-fn repeat_length(line: [u8], start: Int) -> Int {
-  if start < distance { return 0 }
-  most = min(longest_repeat, line.size - start)
-  var length = 0
-  while length < most and line[start + length] == line[start + length - distance] { length += 1 }
-  length
-}
-
-// Lengths go in groups of four symbols, and each group has one more extra bit than the last.
-fn put_repeat(edit out: Writer, length: Int) {
-  if length == longest_repeat {
-    put_symbol(edit out, 285)
-  } else {
-    excess = length - shortest_repeat
-    var extra_bits = 0
-    while excess >> extra_bits >= 8 { extra_bits += 1 }
-    put_symbol(edit out, 257 + 4 * extra_bits + (excess >> extra_bits))
-    out.put(excess % (1 << extra_bits), extra_bits)
-  }
-
-  put_code(edit out, distance - 1, 5)
-}
-
-const end_of_block = 256
-
-fn put_symbol(edit out: Writer, symbol: Int) {
-  match symbol {
-    0..=143 => put_code(edit out, 0b0011_0000 + symbol, 8)
-    144..=255 => put_code(edit out, 0b1_1001_0000 + symbol - 144, 9)
-    256..=279 => put_code(edit out, symbol - 256, 7)
-    else => put_code(edit out, 0b1100_0000 + symbol - 280, 8)
-  }
-}
-
-// Unlike other numbers, a code is written with its highest bit first.
-fn put_code(edit out: Writer, code: Int, bits: Int) {
-  out.put(u32(code).reverse_bits() >> (32 - bits), bits)
+// Adds a row's chunk to `out`, and returns the checksum of its bytes before they were compressed.
+pub fn add_row(row: Runs, edit deflater: Deflater, edit out: List<u8>) -> Checksum {
+  add_chunk("IDAT", edit out, (edit body) => deflater.compress(row, edit body))
+  Checksum.of_row(row.bounds, row.colors)
 }
 
 const adler_modulus = 65521
@@ -114,15 +59,26 @@ pub type Checksum { length: Int = 0, sum: Int = 0, sum_of_sums: Int = 0 }
 
 pub fn Checksum.new() -> Checksum { Checksum {} }
 
-fn Checksum.of(bytes: [u8]) -> Checksum {
-  var sum = 0, sum_of_sums = 0
-  for byte in bytes {
-    sum += byte
-    sum_of_sums += sum
+// A byte is in `sum_of_sums` once for itself and once for each after it. So a pixel's red is in it
+// three times for each pixel from there to the end, its green once less, and its blue twice less.
+simd fn Checksum.of_row(bounds: [Column], colors: [Pixel]) -> Checksum {
+  require bounds.size == colors.size + 1, colors.size <= max_size
+
+  simd512.enable()
+  size = Int(bounds[colors.size])
+  var sum = 0, later = 0, weighted = 0
+  for i in 0..colors.size {
+    (start, end, color) = (i32(bounds[i]), i32(bounds[i + 1]), i32(colors[i]))
+    (red, green, blue) = (color % 256, (color >> 8) % 256, color >> 16)
+    total = (end - start) * (red + green + blue)
+    sum += total
+    later += (end - start) * (green + blue + blue)
+    weighted += Int(total) * (start + end)
   }
 
+  sum_of_sums = 3 * (sum * (2 * size + 1) - weighted) / 2 - later
   Checksum {
-    length: bytes.size % adler_modulus,
+    length: (1 + 3 * size) % adler_modulus,
     sum: sum % adler_modulus,
     sum_of_sums: sum_of_sums % adler_modulus,
   }

@@ -1,5 +1,20 @@
 // test/png.py also has another decoder read whole pictures.
 
+// The plain version, which goes a byte at a time.
+fn Checksum.of(bytes: [u8]) -> Checksum {
+  var sum = 0, sum_of_sums = 0
+  for byte in bytes {
+    sum += byte
+    sum_of_sums += sum
+  }
+
+  Checksum {
+    length: bytes.size % adler_modulus,
+    sum: sum % adler_modulus,
+    sum_of_sums: sum_of_sums % adler_modulus,
+  }
+}
+
 expect Checksum.of("Wikipedia").adler32() == 0x11e6_0398
 expect chunk("IEND", []) == [0, 0, 0, 0, 'I', 'E', 'N', 'D', 0xae, 0x42, 0x60, 0x82]
 
@@ -7,7 +22,17 @@ test "the checksums of two pieces join into that of the whole" (first: List<u8>,
   expect Checksum.of(first).then(Checksum.of(second)) == Checksum.of(first + second)
 }
 
+test "a row's checksum is that of its bytes" (first: Pixel, more: List<(Pixel, u8)>) {
+  var row: List<Pixel> = [first], line: List<u8> = [0], runs = Runs()
+  for (color, length) in more.first_items(20) { row.grow_by(length, color) }
+  for pixel in row { line.extend(u32(pixel).le_bytes()[..3]) }
+  runs.find(row)
+  expect Checksum.of_row(runs.bounds, runs.colors) == Checksum.of(line)
+}
+
 test "a row of one color takes a few bytes for every hundred pixels" {
-  (bytes, _) = encode_row(List<Pixel>.filled(10_000, 0x03_0201))
+  var runs = Runs(), deflater = Deflater(), bytes = List<u8>()
+  runs.find(List<Pixel>.filled(10_000, 0x03_0201))
+  _ = add_row(runs, edit deflater, edit bytes)
   expect bytes.size < 250
 }

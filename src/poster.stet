@@ -2,7 +2,7 @@
 import io
 import parallel
 import ./band { Band, BandHeight }
-import ./motif { Pixel }
+import ./deflate { Deflater }
 import ./png { Checksum }
 import ./ppm
 import ./scene { Scene }
@@ -24,18 +24,13 @@ data EncodedBand {
 // Each row is encoded by itself, which is why the strips can't show in the file.
 fn encode_band(scene: Scene, format: Format, top: Int, height: BandHeight) -> EncodedBand {
   painted = Band(scene, top, height)
-  var row = List<Pixel>.filled(scene.size, 0), bytes = List<u8>(), checksum = Checksum()
-  for y in 0..height {
-    painted.copy_row(scene, y, edit row)
+  var deflater = Deflater(), bytes = List<u8>(), checksum = Checksum()
+  painted.each_row(scene, row => {
     match format {
-      :png => {
-        (chunk, of_row) = png.encode_row(row)
-        bytes.extend(chunk)
-        checksum = checksum.then(of_row)
-      }
-      :ppm => bytes.extend(ppm.encode_row(row))
+      :png => checksum = checksum.then(png.add_row(row, edit deflater, edit bytes))
+      :ppm => row.add_bytes(edit bytes)
     }
-  }
+  })
 
   EncodedBand { top, height, bytes, checksum, limited: painted.limited }
 }

@@ -1,7 +1,7 @@
 // The PPM picture format, in its text (P3) and binary (P6) forms.
 must not panic
 
-import ./motif { Color, Motif, Pixel, Side }
+import ./motif { Color, Motif, Side }
 
 pub table Damage | explanation: Str {
   not_ppm        | "it isn't a PPM picture, which starts with P3 or P6"
@@ -44,12 +44,6 @@ pub fn read(bytes: [u8]) -> Motif {
 
 // Returns the start of a square picture in the binary form. Its rows follow, and nothing else.
 pub fn header(size: Int) -> Text { "P6\n{size} {size}\n255\n" }
-
-pub fn encode_row(pixels: [Pixel]) -> List<u8> {
-  var bytes = List<u8>()
-  for pixel in pixels { bytes.extend(u32(pixel).le_bytes()[..3]) }
-  bytes
-}
 
 type Reader { rest: [u8], is_binary: Bool }
 

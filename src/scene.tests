@@ -1,7 +1,7 @@
 import math { pi }
 import ./band { Band }
 import ./model
-import ./motif { Pixel }
+import ./plain
 
 // Three columns and two rows, all different.
 const patchwork = Motif {
@@ -43,9 +43,8 @@ fn expect_model_row(counts: (Int, Int), size: Int, limit: Int, y: Int) {
   colors =
     List.filled_by(size, x => model_pixel(counts, size, limit, x, y, scene.density_of_pixel(x, y)))
   painted = Band(scene, y, 1)
-  var row = List<Pixel>.filled(size, 0)
-  painted.copy_row(scene, 0, edit row)
-  expect row == colors.map(color => (color else patchwork_average).packed())
+  expect plain.rows_of(painted, scene)
+    == [colors.map(color => (color else patchwork_average).packed())]
   expect painted.limited == colors.count(color => color is none)
 }
 

@@ -1,5 +1,6 @@
 // The command line: reads the arguments and the motif, saves the picture, and reports on it.
 import cli
+import file_changes
 import io
 import system
 import ./motif { Motif }
@@ -47,8 +48,16 @@ fn save_picture(scene: Scene, options: Options) -> Int {
   }
 
   var limited = 0
-  io.save_with(options.picture.path(), add => {
-    limited = poster.write(scene, format, options.strip_height, add)
+  file_changes.save_by_writer(options.picture.path(), (edit out) => {
+    (file, count) = poster.write(
+      scene,
+      format,
+      options.strip_height,
+      out.take(),
+      (edit writer, bytes) => writer.add(bytes),
+    )
+    out = file
+    limited = count
   })
 
   limited

@@ -105,7 +105,14 @@ fn Band.paint_tile(edit self, scene: Scene, square: Tile, path: Path, patch: Pat
 fn Band.sample_tile(edit self, scene: Scene, square: Tile, patch: Patch?, is_mixed: Bool) {
   if patch is some(known) {
     var sums = Samples {}
-    scene.lanes.sample(known, square.samples_outside(scene), edit sums)
+    if square.narrowest_gap(scene) > 0 {
+      scene.lanes.sample(known, [0; 4], edit sums)
+    } else {
+      outside = square.samples_outside(scene)
+      scene.lanes.sample(known, outside, edit sums)
+      sums.add_all(outside, background)
+    }
+
     if sums.complete((x, y) => sample(scene, square, known, x, y, edit @shortcut)) {
       match square.side {
         8 => @put(scene, square, 8, sums.means_of_4(), is_mixed)
@@ -158,7 +165,7 @@ inline fn Band.for_own_pixels(
   }
 }
 
-// Returns the color of a sample and its twin, or none if either reaches the limit.
+// Returns the color of a sample in the disk and its twin, or none if either reaches the limit.
 fn sample(
   scene: Scene,
   square: Tile,
@@ -167,10 +174,9 @@ fn sample(
   y: Offset,
   edit shortcut: Shortcut,
 ) -> Color? {
+  if patch.color_at(x, y, scene.mirrors, scene.motif) is some(color) { return color }
   (right, up) = square.sample_at(x, y)
-  if scene.gap(right, up) <= 0 { return background }
-  patch.color_at(x, y, scene.mirrors, scene.motif)
-    else scene.sample(-right.abs(), up, edit shortcut)
+  scene.sample(-right.abs(), up, edit shortcut)
 }
 
 // Paints a pixel and its twin, a sample at a time. `x` counts from the middle of the picture.

@@ -5,14 +5,17 @@ import masks
 import cpu/simd
 import cpu/simd512
 import ./fixed
-import ./mirrors { Mirrors, max_rounds }
+import ./mirrors { Mirrors, Rounds, max_rounds }
 import ./motif { Motif }
 import ./patch { Patch, Slope }
-import ./samples { Samples, Spread, spread }
+import ./samples { Mask, Samples, Spread, spread }
 
 // A tile's depths are scaled to start with this many bits, and their coefficients have a few more.
 const depth_bits = 26
 const extra_bits = 4
+
+// A sample whose errors have grown more than this is seldom sure.
+const max_magnification = 1 << 14
 
 const max_coefficient = 1 << (depth_bits + extra_bits)
 const max_depth = 6 << depth_bits
@@ -34,6 +37,7 @@ pub type Lanes {
   spoke_to_axis: u32,
   spoke_to_side: u32,
   magnification: [F32; max_rounds + 1],
+  useful_rounds: Rounds,
 } where 1 <= colors.size <= motif.max_side * motif.max_side + 1
 
 pub fn Lanes.new(mirrors: Mirrors, motif: Motif) -> Lanes {
@@ -54,6 +58,7 @@ pub fn Lanes.new(mirrors: Mirrors, motif: Motif) -> Lanes {
     spoke_to_axis: u32(mirrors.spoke_to_axis / (fixed.one >> 31)),
     spoke_to_side: u32(mirrors.spoke_to_side / (fixed.one >> 31)),
     magnification: arrays.map(mirrors.magnification, factor => F32(factor)),
+    useful_rounds: mirrors.rounds_within(max_magnification),
   }
 }
 
@@ -198,9 +203,8 @@ inline fn Group.cells(self, lanes: Lanes) -> [[u32; 16]; 4] {
   cells
 }
 
-// Sets `sums` to those of the samples that it's sure of.
-// `outside` has a bit for each sample that isn't in the disk, as `Samples.missing` does.
-pub simd fn Lanes.sample(self, patch: Patch, outside: [u64; 4], edit sums: Samples) {
+// Sets `sums` to those of the samples that it's sure of, which never includes those `outside`.
+pub simd fn Lanes.sample(self, patch: Patch, outside: Mask, edit sums: Samples) {
   simd512.enable()
   simd.enable_gathers()
 
@@ -228,7 +232,7 @@ pub simd fn Lanes.sample(self, patch: Patch, outside: [u64; 4], edit sums: Sampl
 
     var rounds = 0, is_in_range = true
     while is_in_range and not group.has_landed() {
-      if rounds >= patch.rounds {
+      if rounds >= min(patch.rounds, @useful_rounds) {
         for sample in 0..4 {
           for k in 0..16 { group.give_up_on(sample, k, group.is_behind(sample, k)) }
         }

@@ -13,13 +13,13 @@ pub data Depths { axis: Fixed, spoke: Fixed, side: Fixed }
 
 pub inline fn Depths.are_in_triangle(self) -> Bool { (@axis | @spoke | @side) >= 0 }
 
-pub const max_rounds = 24
+pub const max_rounds = 48
 pub const reflections_per_round = 3
 
 pub type Rounds = Int where 0 <= it <= max_rounds
 
 // More rounds than magnify errors this much aren't worth trying.
-const max_magnification = 1 << 22
+const max_magnification = 1 << 32
 
 pub data Mirrors {
   triangle: Triangle,
@@ -46,9 +46,9 @@ pub fn Mirrors.new(tiling: Tiling) -> Mirrors {
   at_corner = Angle.pi_over(tiling.meeting)
 
   // Rounding moves a mirror, most at its far end, and distance from a mirror magnifies that. Both
-  // go by the cosh of the triangle's two shorter edges.
-  along_axis = triangle.cosh.ceil_div(fixed.one)
-  along_side = at_center.cos.ceil_div(at_corner.sin)
+  // go by the cosh of the triangle's two shorter edges, which are here in sixteenths.
+  along_axis = triangle.cosh.ceil_div(fixed.one / 16)
+  along_side = at_center.cos.ceil_div(at_corner.sin / 16)
   var mirrors = Mirrors {
     triangle,
     spoke_to_axis: at_center.twice_cos_squared(),
@@ -58,7 +58,7 @@ pub fn Mirrors.new(tiling: Tiling) -> Mirrors {
     side_share: fixed.ratio(fixed.ratio(fixed.one, triangle.cosh), triangle.cosh),
     useful_rounds: 0,
     magnification: [1; max_rounds + 1],
-    drift: 16 * along_axis * along_side * max(along_axis, along_side),
+    drift: (along_axis * along_side * max(along_axis, along_side)).ceil_div(256),
   }
 
   mirrors.find_magnification()
@@ -79,6 +79,11 @@ fn Mirrors.find_magnification(edit self) {
     @magnification[rounds] = total
     @useful_rounds = rounds
   }
+}
+
+// Returns the most rounds that magnify errors by no more than `factor`.
+pub fn Mirrors.rounds_within(self, factor: Int) -> Rounds {
+  @magnification[1..=@useful_rounds].count(magnification => magnification <= factor)
 }
 
 // A point's depths are a quadratic form of its two parts. This is that form's bilinear version, so

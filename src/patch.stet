@@ -47,6 +47,8 @@ pub data Patch {
   drift: Int,
 }
 
+const max_zoom = 12
+
 // Returns none if the numbers would be too large, or the path leaves no room under the limit.
 pub fn Patch.new(
   path: Path,
@@ -57,10 +59,18 @@ pub fn Patch.new(
 ) -> Patch? {
   if path.reflections >= limit { return none }
   if i128(path.growth()) * half_side > i128(fixed.one) * fixed.one { return none }
-  point = path.follow(middle)
-  if max(point.over.largest_part(), point.under.largest_part()) > fixed.one / 8 * 9 { return none }
+  (landing, change) = (path.follow(middle), path.change_over(half_side))
+  largest = max(landing.largest_part(), change.largest_part())
+  if largest > fixed.one / 8 * 9 { return none }
 
-  upward = path.change_over(half_side)
+  // The path takes its reflections, and the plain fold at most those and the rounds'.
+  rounds = min(mirrors.useful_rounds, (limit - 1 - path.reflections) / reflections_per_round)
+  drift = i128(mirrors.drift) * (2 * path.reflections + reflections_per_round * rounds + 2)
+
+  // Near the rim the numbers are small, so they're scaled up toward a quarter to keep more bits.
+  zoom = ((fixed.one / 4).bit_width() - 1 - largest.bit_width()).clamp(0, max_zoom)
+  if drift > fixed.one >> (2 * zoom) { return none }
+  (point, upward) = (landing.doubled(zoom), change.doubled(zoom))
   rightward = quarter_turn(upward, if path.is_odd() { -1 } else { 1 })
   at = mirrors.depths(point)
   right = mirrors.mixed_depths(point, rightward)
@@ -70,15 +80,13 @@ pub fn Patch.new(
     return none
   }
 
-  rounds = min(mirrors.useful_rounds, (limit - 1 - path.reflections) / reflections_per_round)
   patch = Patch {
     axis: Slope { middle: at.axis, right: right.axis, up: up.axis, curve: curve.axis },
     spoke: Slope { middle: at.spoke, right: right.spoke, up: up.spoke, curve: curve.spoke },
     side: Slope { middle: at.side, right: right.side, up: up.side, curve: curve.side },
     rounds,
     rounding: 128 + 16 * mirrors.triangle.stretch(),
-    // The path takes its reflections, and the plain fold at most those and the rounds'.
-    drift: mirrors.drift * (2 * path.reflections + reflections_per_round * rounds + 2),
+    drift: Int(drift) << (2 * zoom),
   }
 
   if patch.reach() > max_reach { none } else { patch }

@@ -15,7 +15,7 @@ fn position_near_rim(gap: F64, angle: F64) -> Complex {
 
 // The path is walked outward along a row, as a band does, and the samples are in the last quarter
 // of a quarter of its square.
-test "a patch lands where the plain fold does, to within a quarter of the error that it allows" {
+test "a patch lands where the plain fold does, to within a hundredth of the error that it allows" {
   (sides, meeting) = each(model.combinations[..] + model.extreme_combinations)
   mirrors = Mirrors(Tiling(sides, meeting))
   triangle = mirrors.triangle
@@ -38,10 +38,15 @@ test "a patch lands where the plain fold does, to within a quarter of the error 
       position = middle.plus(Complex { re: (y - 48) * step, im: (x + 48) * step })
       expected = triangle.fold(position, 100_000, _ => {}) else panic("no landing")
       place = mirrors.place(depths)
-      expect 4 * (place.across.part - expected.across.part).abs() < error
-      expect 4 * (place.across.whole - expected.across.whole).abs() < error
-      expect 4 * (place.outward.whole - fixed.mul(expected.outward.whole, triangle.sin)).abs()
-        < error
+
+      // The patch may have been scaled up by a power of 4.
+      whole_length = fixed.mul(expected.outward.whole, triangle.sin)
+      zoom = 2
+        * ((F64(place.outward.whole) / F64(whole_length)).log2() / 2.0).round()
+          .to_int_clamped(0, 24)
+      expect 100 * (place.across.part - (expected.across.part << zoom)).abs() < error
+      expect 100 * (place.across.whole - (expected.across.whole << zoom)).abs() < error
+      expect 100 * (place.outward.whole - (whole_length << zoom)).abs() < error
       landed += 1
     }
   }

@@ -2,6 +2,7 @@
 //
 // A *quad* is 2 x 2 samples, and a *group* is 4 x 4 quads, which makes a quarter of the tile. Both
 // are numbered from the top left, a row at a time, and so are the samples in a quad.
+import masks
 import cpu/simd512
 import ./motif { Color, Pixel }
 import ./patch { Offset }
@@ -20,26 +21,46 @@ pub data Samples {
   missing: [u64; 4] = [u64.max_value(); 4],
 }
 
-inline fn offsets_of(group: Int, bit: Int) -> (Offset, Offset) {
-  require 0 <= group < 4, 0 <= bit < 64
+inline fn column_and_row(group: Int, sample: Int, quad: Int) -> (Int, Int) {
+  require 0 <= group < 4, 0 <= sample < 4, 0 <= quad < 16
 
-  (sample, quad) = (bit / 16, bit % 16)
-  column = group % 2 * 8 + quad % 4 * 2 + sample % 2
-  row = group / 2 * 8 + quad / 4 * 2 + sample / 2
-  (2 * column - 15, 15 - 2 * row)
+  (group % 2 * 8 + quad % 4 * 2 + sample % 2, group / 2 * 8 + quad / 4 * 2 + sample / 2)
 }
 
-// Returns a bit for each sample, in the same order as `missing`.
-pub inline fn mask_where(is_set: fn(Offset, Offset) -> Bool) -> [u64; 4] {
+// A bit for each sample, in the same order as `missing`.
+pub type Mask = [u64; 4]
+
+// Returns the samples whose terms for their column and their row add up to more than 0.
+pub simd fn mask_of_positive(by_column: [i32; 16], by_row: [i32; 16]) -> Mask {
+  simd512.enable()
   var mask = [u64(0); 4]
   for group in 0..4 {
-    for bit in 0..64 {
-      (x, y) = offsets_of(group, bit)
-      mask[group] |= u64(Int(is_set(x, y))) << bit
+    for sample in 0..4 {
+      bits = masks.bitmask_x16(quad => {
+        (column, row) = column_and_row(group, sample, quad)
+        Int(by_column[column]) + by_row[row] > 0
+      })
+
+      mask[group] |= u64(bits) << (16 * sample)
     }
   }
 
   mask
+}
+
+// Adds one color for all the samples in a mask, which have to be missing.
+pub simd fn Samples.add_all(edit self, mask: Mask, color: Color) {
+  simd512.enable()
+  for group in 0..4 {
+    var counts = [u32(0); 16]
+    for sample in 0..4 {
+      bits = u32((mask[group] >> (16 * sample)) & 0xffff)
+      for k in 0..16 { counts[k] += (bits >> k) & 1 }
+    }
+
+    for k in 0..16 { @quads[group][k] += counts[k] * spread(color) }
+    @missing[group] &= ~mask[group]
+  }
 }
 
 // Adds the missing samples, and returns false if `color_at` has no color for one of them.
@@ -48,8 +69,8 @@ pub inline fn Samples.complete(edit self, color_at: fn(Offset, Offset) -> Color?
     var missing = @missing[group]
     while missing != 0 {
       bit = missing.trailing_zeros()
-      (x, y) = offsets_of(group, bit)
-      color = color_at(x, y) else return false
+      (column, row) = column_and_row(group, bit / 16, bit % 16)
+      color = color_at(2 * column - 15, 15 - 2 * row) else return false
       @quads[group][bit % 16] += spread(color)
       missing &= missing - 1
     }

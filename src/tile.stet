@@ -73,11 +73,15 @@ pub inline fn Tile.sample_at(self, x: Offset, y: Offset) -> (Int, Int) {
   (@right + x * (@side / 2), @up + y * (@side / 2))
 }
 
-// Returns a bit for each sample that isn't in the disk.
-pub inline fn Tile.samples_outside(self, scene: Scene) -> [u64; 4] {
-  if @narrowest_gap(scene) > 0 { return [0; 4] }
-  samples.mask_where((x, y) => {
-    (right, up) = @sample_at(x, y)
-    scene.gap(right, up) <= 0
-  })
+// Returns the samples that aren't in the disk. The rim has to cross the tile.
+pub fn Tile.samples_outside(self, scene: Scene) -> samples.Mask {
+  var by_column = [i32(0); 16], by_row = [i32(0); 16]
+  at_middle = scene.gap(@right, @up)
+  for i in 0..16 {
+    (right, up) = @sample_at(2 * i - 15, 15 - 2 * i)
+    by_column[i] = i32(1 - scene.gap(right, @up))
+    by_row[i] = i32(at_middle - scene.gap(@right, up))
+  }
+
+  samples.mask_of_positive(by_column, by_row)
 }

@@ -24,6 +24,16 @@ pub fn Point.at(position: Complex) -> Point {
   Point { over: position, under: Complex { re: fixed.one, im: 0 } }
 }
 
+pub inline fn Point.largest_part(self) -> Fixed { max(@over.largest_part(), @under.largest_part()) }
+
+// Returns the same point, with both parts doubled this many times.
+pub inline fn Point.doubled(self, times: Int) -> Point {
+  Point {
+    over: Complex { re: @over.re << times, im: @over.im << times },
+    under: Complex { re: @under.re << times, im: @under.im << times },
+  }
+}
+
 // The right path never leaves `under` longer than 1, and a wrong one could overflow `place`.
 pub inline fn Point.can_be_placed(self) -> Bool { @under.largest_part() <= 2 * fixed.one }
 

@@ -3,10 +3,11 @@
 // The only repeats that are looked for are those of the pixel just before. So all that's written
 // for a run of one color is a *token*: the repeat that ends at its first pixel, and then those of
 // that pixel's bytes that aren't part of a repeat.
+import masks
 import cpu/simd
 import cpu/simd512
 import ./motif { Pixel }
-import ./runs { Column, Runs }
+import ./runs { Runs, padding }
 
 const distance = 3
 const shortest_repeat = 3
@@ -45,27 +46,25 @@ fn repeat_code(length: Int) -> Code {
   symbol_code(257 + 4 * extra_bits + (excess >> extra_bits)).then(extra).then(back)
 }
 
-// A token's lowest byte has its size in bits, and the rest has the bits. This is added to the size
-// if the repeat is too long for one code, and has been left out.
-const has_long_repeat = 64
-
+const symbol_codes: List<Code> = List.filled_by(end_of_block + 1, symbol => symbol_code(symbol))
 const longest_code = repeat_code(longest_repeat)
 
-// The start of a token, for each length of repeat.
-const repeat_tokens: List<u32> = List.filled_by(longest_repeat + 1, length => {
-  if length < shortest_repeat { return 0 }
-  if length == longest_repeat { return has_long_repeat }
+type PackedCode = u32 where it < 1 << 26 and it % 256 <= 18
+
+// The code for each length of repeat, above a byte for its size. It's empty for one that's too
+// short to be worth it, or too long for one code.
+const repeat_codes: List<PackedCode> = List.filled_by(longest_repeat + 1, length => {
+  if not (shortest_repeat <= length < longest_repeat) { return 0 }
   code = repeat_code(length)
   (code.bits << 8) + code.size
 })
 
-// Room to work in, with an item for each run and one for the row's end.
+// Room to work in, with an item for each run and one for the row's end, and then padding.
 pub type Deflater {
   // The bits that differ from the pixel before.
   changes: List<Pixel> = [],
   // How many bytes in a row repeat, up to the first that changes.
   repeats: List<i32> = [],
-  tokens: List<u64> = [],
 }
 
 pub fn Deflater.new() -> Deflater { Deflater {} }
@@ -79,37 +78,44 @@ inline fn same_at_end(change: Pixel) -> u32 {
   if change >= 65536 { 0 } else if change >= 256 { 8 } else { 16 }
 }
 
-simd fn find_changes(colors: [Pixel], edit changes: [Pixel]) {
-  require colors.size >= 1, changes.size == colors.size + 1
-
+simd fn Deflater.find_repeats(edit self, row: Runs) {
   simd512.enable()
+  @changes.grow_to(row.count + 1 + padding, 0)
+  @repeats.grow_to(row.count + 1 + padding, 0)
+  edit changes = @changes[..]
+  edit repeats = @repeats[..]
+  for at in 0..row.count by 16 {
+    colors = row.colors[at..][..17]
+    edit next = changes[at + 1..][..16]
+    for k in 0..16 { next[k] = colors[k] ^ colors[k + 1] }
+  }
 
   // Of the first pixel, only blue has a byte to repeat, which is the row's filter.
-  changes[0] = colors[0] | 0xffff
-  for i in 1..colors.size { changes[i] = colors[i] ^ colors[i - 1] }
-  changes[colors.size] = 0xff_ffff
-}
-
-simd fn find_repeats(bounds: [Column], changes: [Pixel], edit repeats: [i32]) {
-  require bounds.size >= 1, changes.size == bounds.size, repeats.size == bounds.size
-
-  simd512.enable()
+  (changes[0], changes[row.count]) = (row.colors[0] | 0xffff, 0xff_ffff)
   repeats[0] = 0
-  for i in 1..bounds.size {
-    around = (same_at_end(changes[i - 1]) + same_at_start(changes[i])) / 8
-    repeats[i] = 3 * (i32(bounds[i]) - i32(bounds[i - 1]) - 1) + i32(around)
+  for at in 0..row.count by 16 {
+    (bounds, around) = (row.bounds[at..][..17], changes[at..][..17])
+    edit next = repeats[at + 1..][..16]
+    var lengths = [i32(0); 16]
+    for k in 0..16 {
+      between = i32(bounds[k + 1]) - i32(bounds[k]) - 1
+      partial = (same_at_end(around[k]) + same_at_start(around[k + 1])) >> 3
+      lengths[k] = between + between + between + i32(partial)
+    }
+
+    for k in 0..16 { next[k] = lengths[k] }
   }
 }
 
-// Returns the codes of the bytes in the low `size` bits, which are all that `bytes` has.
-inline fn literal_codes(bytes: u32, size: u32) -> Code {
-  require bytes < 1 << 24, size <= 24
+// Returns the codes of the bytes in the low `size` bits, which `mask` has set.
+inline fn literal_codes(bytes: u32, mask: u32, size: u32) -> Code {
+  require bytes <= mask, mask < 1 << 24, size <= 24
 
   // A byte from 144 up is its own code, after a 1. Any other's code is 48 more than itself.
   large = ((bytes & 0x70_7070) + 0x70_7070) & bytes & 0x80_8080
   small = large ^ 0x80_8080
   codes = (bytes + ((small >> 2) | (small >> 3))).reverse_bits().swap_bytes()
-  var bits = codes & (0xff_ffff >> Int(24 - size)), total = size
+  var bits = codes & mask, total = size
   if large & 0x80_0000 != 0 {
     (bits, total) = (bits + (bits & 0xff_0000) + 0x1_0000, total + 1)
   }
@@ -122,75 +128,130 @@ inline fn literal_codes(bytes: u32, size: u32) -> Code {
   Code { bits, size: total }
 }
 
-simd fn find_tokens(colors: [Pixel], changes: [Pixel], repeats: [i32], edit tokens: [u64]) {
-  require changes.size > colors.size, repeats.size > colors.size, tokens.size == colors.size
+type TokenBits = u64 where it < 1 << 48
+type TokenSize = u32 where it < 48
 
-  simd512.enable()
-  simd.enable_gathers()
-  starts = repeat_tokens[..=longest_repeat]
-  for i in 0..colors.size {
-    first = if repeats[i] >= shortest_repeat { same_at_start(changes[i]) } else { 0 }
-    end = 24 - if repeats[i + 1] >= shortest_repeat { same_at_end(changes[i]) } else { 0 }
-    bytes = (colors[i] & (0xff_ffff >> Int(24 - end))) >> Int(first)
-    literals = literal_codes(bytes, max(end, first) - first)
-    start = starts[Int(repeats[i].clamp(0, longest_repeat))]
-    tokens[i] = u64(start) + u64(literals.size) + (u64(literals.bits) << Int(8 + start % 32))
+// The tokens of 16 runs, without any repeat that's too long for one code.
+data Tokens { bits: [TokenBits; 16], sizes: [TokenSize; 16] }
+
+inline fn Tokens.of(colors: [Pixel], changes: [Pixel], repeats: [i32]) -> Tokens {
+  require colors.size == 16, changes.size == 16, repeats.size == 17
+
+  var lengths = [i32(0); 16], before = [u32(0); 16], literals = [u32(0); 16]
+  var tokens = Tokens { bits: [0; 16], sizes: [0; 16] }
+  for k in 0..16 { lengths[k] = min(max(repeats[k], 0), longest_repeat) }
+  for k in 0..16 { before[k] = repeat_codes[Int(lengths[k])] }
+  for k in 0..16 {
+    first = if repeats[k] >= shortest_repeat { same_at_start(changes[k]) } else { 0 }
+    cut = if repeats[k + 1] >= shortest_repeat { same_at_end(changes[k]) } else { 0 }
+    kept = (u32(0xff_ffff) >> Int(cut)) >> Int(first)
+    code = literal_codes((colors[k] >> Int(first)) & kept, kept, max(24 - cut, first) - first)
+    literals[k] = code.bits
+    tokens.sizes[k] = before[k] % 256 + code.size
   }
+
+  for k in 0..16 {
+    tokens.bits[k] = u64(before[k] >> 8) | (u64(literals[k]) << Int(before[k] % 256))
+  }
+
+  tokens
 }
 
-// Writes bits from the lowest up, into bytes that have 8 to spare.
-type Cursor { at: Size = 0, pending: u64 = 0, count: Int where 0 <= it < 8 = 0 }
+// Writes bits from the lowest up, into bytes that have room to spare.
+type Cursor { at: Size = 0, pending: u64 = 0, count: u64 where it < 8 = 0 }
 
-inline fn Cursor.put(edit self, bits: u64, size: Int, edit out: [u8]) {
-  require 0 <= size < 56, bits < 1 << 56
-
-  (word, count) = (@pending | (bits << @count), @count + size)
+inline fn Cursor.put(edit self, bits: TokenBits, size: TokenSize, edit out: [u8]) {
+  (word, count) = (@pending | (bits << Int(@count)), @count + size)
   out.store_le64(@at, word)
-  self = Cursor { at: @at + count / 8, pending: word >> (count / 8 * 8), count: count % 8 }
+  self = Cursor { at: @at + Int(count / 8), pending: word >> Int(count & 56), count: count % 8 }
 }
 
 inline fn Cursor.put_code(edit self, code: Code, edit out: [u8]) {
   @put(code.bits, code.size, edit out)
 }
 
-// Writes `length` bytes that repeat `color`, and end just before its byte number `end`.
-inline fn Cursor.put_repeat(edit self, length: Int, color: Pixel, end: Int, edit out: [u8]) {
-  for _ in 0..length / longest_repeat { @put_code(longest_code, edit out) }
-  rest = length % longest_repeat
-  token = repeat_tokens[rest]
-  @put(token >> 8, token % 256, edit out)
-  if rest < shortest_repeat {
-    for byte in end + 3 - rest..end + 3 {
-      @put_code(symbol_code((color >> (byte % 3 * 8)) % 256), edit out)
-    }
+// A token has at least 8 bits, so each byte that isn't full holds the end of just one. Then none
+// has to wait for those before it to be written.
+inline fn Cursor.put_all(edit self, tokens: Tokens, edit out: [u8]) {
+  var gaps = [u32(0); 16]
+  for k in 0..16 {
+    gaps[k] = if k == 0 { u32(@count) } else { tokens.sizes[k - 1] }
   }
+
+  starts = plus_earlier(plus_earlier(plus_earlier(plus_earlier(gaps, 1), 2), 4), 8)
+
+  var words = [u64(0); 16], tails = [u64(0); 16], whole_bits = [u32(0); 16], places = [u32(0); 16]
+  for k in 0..16 { words[k] = tokens.bits[k] << Int(starts[k] % 8) }
+  for k in 0..16 { whole_bits[k] = (starts[k] % 8 + tokens.sizes[k]) & 56 }
+  for k in 0..16 { tails[k] = words[k] >> Int(whole_bits[k]) }
+  for k in 0..16 {
+    words[k] |= if k == 0 { @pending } else { tails[k - 1] }
+  }
+
+  for k in 0..16 { places[k] = starts[k] / 8 }
+
+  edit room = out[@at..][..136]
+  for k in 0..16 { room.store_le64(Int(places[k]), words[k]) }
+  end = starts[15] + tokens.sizes[15]
+  self = Cursor { at: @at + Int(end / 8), pending: tails[15], count: end % 8 }
 }
 
-simd fn put_row(
-  colors: [Pixel],
-  changes: [Pixel],
-  repeats: [i32],
-  tokens: [u64],
-  edit out: [u8],
-) -> Size {
+inline fn plus_earlier(sums: [u32; 16], back: Int) -> [u32; 16] {
+  var next = [u32(0); 16]
+  for k in 0..16 {
+    next[k] = sums[k] + if k >= back { sums[k - back] } else { 0 }
+  }
+
+  next
+}
+
+// Writes `length` bytes that repeat `color`, and end just before its byte number `end`.
+fn Cursor.after_repeat(self, length: Size, color: Pixel, end: Size, edit out: [u8]) -> Cursor {
+  var cursor = self
+  for _ in 0..length / longest_repeat { cursor.put_code(longest_code, edit out) }
+  rest = length % longest_repeat
+  cursor.put(repeat_codes[rest] >> 8, repeat_codes[rest] % 256, edit out)
+  if rest < shortest_repeat {
+    for byte in end + 3 - rest..end + 3 {
+      cursor.put_code(symbol_codes[Int((color >> (byte % 3 * 8)) % 256)], edit out)
+    }
+  }
+
+  cursor
+}
+
+// Returns how many bytes it wrote.
+simd fn Deflater.put_row(self, row: Runs, edit out: [u8]) -> Size {
+  simd512.enable()
+  simd.enable_gathers()
   var cursor = Cursor {}
   cursor.put(0b010, 3, edit out)
-  cursor.put_code(symbol_code(no_filter), edit out)
-  for i, token in tokens {
-    if token & has_long_repeat != 0 {
-      cursor.put_repeat(repeats[i], colors[i - 1], same_at_start(changes[i]) / 8, edit out)
+  cursor.put_code(symbol_codes[no_filter], edit out)
+  for at in 0..row.count by 16 {
+    (changes, repeats) = (@changes[at..][..16], @repeats[at..][..17])
+    tokens = Tokens.of(row.colors[at..][..16], changes, repeats)
+    if at + 16 <= row.count and masks.bitmask_x16(k => repeats[k] >= longest_repeat) == 0 {
+      cursor.put_all(tokens, edit out)
+      continue
     }
 
-    cursor.put(token >> 8, Int(token % has_long_repeat), edit out)
+    for k in 0..min(16, row.count - at) {
+      if repeats[k] >= longest_repeat {
+        end = same_at_start(changes[k]) / 8
+        cursor = cursor.after_repeat(repeats[k], row.colors[at + k - 1], end, edit out)
+      }
+
+      cursor.put(tokens.bits[k], tokens.sizes[k], edit out)
+    }
   }
 
-  if repeats[tokens.size] >= shortest_repeat {
-    cursor.put_repeat(repeats[tokens.size], colors[tokens.size - 1], 0, edit out)
+  if @repeats[row.count] >= shortest_repeat {
+    cursor = cursor.after_repeat(@repeats[row.count], row.colors[row.count - 1], 0, edit out)
   }
 
-  cursor.put_code(symbol_code(end_of_block), edit out)
+  cursor.put_code(symbol_codes[end_of_block], edit out)
   cursor.put(0b000, 3, edit out)
-  cursor.put(0, (8 - cursor.count) % 8, edit out)
+  cursor.put(0, u32((8 - cursor.count) % 8), edit out)
   cursor.put(0xffff_0000, 32, edit out)
   cursor.at
 }
@@ -198,18 +259,11 @@ simd fn put_row(
 // Adds a block for the row and its filter, and then an empty stored block, which brings it to
 // the end of a byte.
 pub fn Deflater.compress(edit self, row: Runs, edit out: List<u8>) {
-  count = row.colors.size
-  @changes.grow_to(count + 1, 0)
-  @repeats.grow_to(count + 1, 0)
-  @tokens.grow_to(count, 0)
+  @find_repeats(row)
 
-  find_changes(row.colors, edit @changes[..=count])
-  find_repeats(row.bounds, @changes[..=count], edit @repeats[..=count])
-  find_tokens(row.colors, @changes, @repeats, edit @tokens[..count])
-
-  // A token takes at most 45 bits, and each longest repeat 13 more.
+  // A token takes at most 45 bits, each longest repeat 13 more, and the cursor needs some to spare.
   start = out.size
-  out.grow_by(6 * count + 2 * (3 * Int(row.bounds[count]) / longest_repeat) + 24, 0)
-  size = put_row(row.colors, @changes, @repeats, @tokens[..count], edit out[start..])
+  out.grow_by(6 * row.count + 2 * (3 * Int(row.bounds[row.count]) / longest_repeat) + 160, 0)
+  size = @put_row(row, edit out[start..])
   out.truncate(start + size)
 }

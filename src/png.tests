@@ -27,7 +27,7 @@ test "a row's checksum is that of its bytes" (first: Pixel, more: List<(Pixel, u
   for (color, length) in more.first_items(20) { row.grow_by(length, color) }
   for pixel in row { line.extend(u32(pixel).le_bytes()[..3]) }
   runs.find(row)
-  expect Checksum.of_row(runs.bounds, runs.colors) == Checksum.of(line)
+  expect Checksum.of_row(runs.bounds[..=runs.count], runs.colors[..runs.count]) == Checksum.of(line)
 }
 
 test "a row of one color takes a few bytes for every hundred pixels" {

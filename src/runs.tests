@@ -1,12 +1,12 @@
 // Returns the row that the runs stand for, after checking their rules.
 fn Runs.pixels(self) -> List<Pixel> {
   var row = List<Pixel>()
-  for i, color in @colors {
+  for i, color in @colors[..@count] {
     expect @bounds[i] == u32(row.size) < @bounds[i + 1] and row.last() != color
     row.grow_to(@bounds[i + 1], color)
   }
 
-  expect @bounds.size == @colors.size + 1
+  expect min(@bounds.size, @colors.size) > @count + padding
   row
 }
 
@@ -23,4 +23,16 @@ test "runs hold a row, or its mirror image and then the row" (rest: List<Bool>, 
 
   whole.mirror(half, 2 * pixels.size - Int(is_odd))
   expect whole.pixels() == pixels.reversed() + pixels[Int(is_odd)..]
+}
+
+test "every pattern of eight changes is found, wherever it is" {
+  var runs = Runs(), row = List<Pixel>.filled(each(1, 2, 9, 20), 0)
+  for pattern in 0..256 {
+    for bit in 0..8 {
+      row.push(Pixel(row[row.size - 1] + u32((pattern >> bit) & 1)))
+    }
+  }
+
+  runs.find(row)
+  expect runs.pixels() == row
 }

@@ -14,7 +14,7 @@ import ./scene { Scene, background, half_pixel }
 import ./shortcut { Shortcut }
 import ./tile { Tile }
 
-pub const max_height = tile.largest
+pub const max_height = tile.max_band_height
 
 pub type BandHeight = Int where 1 <= it <= max_height
 
@@ -33,7 +33,7 @@ pub type Band {
 pub fn Band.new(scene: Scene, top: Int, height: BandHeight) -> Band {
   require 0 <= top <= scene.size - height
 
-  width = scene.size.ceil_div(2).round_up(tile.largest)
+  width = scene.size.ceil_div(2).round_up(max_height)
   var band = Band { height, top, width, pixels: List.filled(width * height, background.packed()) }
   var path = Path()
   for x in 0..width by tile.largest {
@@ -59,8 +59,11 @@ inline fn patch_for(square: Tile, scene: Scene, path: Path) -> Patch? {
   Patch(path, middle, square.half_side_in_disk(scene), scene.mirrors, scene.limit)
 }
 
+// Smaller tiles are only used where the triangles are small too, so they're seldom flat.
+const smallest_flat = 8
+
 inline fn flat_color(scene: Scene, square: Tile, patch: Patch?) -> Color? {
-  if square.narrowest_gap(scene) <= 0 { return none }
+  if square.side < smallest_flat or square.narrowest_gap(scene) <= 0 { return none }
   scene.flats?.color_of(try patch, scene.motif)
 }
 
@@ -70,8 +73,15 @@ fn Band.fill(edit self, square: Tile, pixel: Pixel) {
   }
 }
 
-// Paints the pixels whose samples are at least as dense as the tile's. `patch` follows `path`.
+// Paints the pixels whose samples are at least as dense as the tile's. `path` leads to the
+// tile or near it.
 fn Band.paint_tile(edit self, scene: Scene, square: Tile, path: Path, patch: Patch?) {
+  if square.side > max_height {
+    @paint_part(scene, square, path, patch, -1, 0)
+    @paint_part(scene, square, path, patch, 1, 0)
+    return
+  }
+
   if flat_color(scene, square, patch) is some(color) {
     @fill(square, color.packed())
     return
@@ -85,18 +95,31 @@ fn Band.paint_tile(edit self, scene: Scene, square: Tile, path: Path, patch: Pat
 
   if densest <= square.density() { return }
   for upward in [1, -1] {
-    for rightward in [-1, 1] {
-      quarter = square.quarter(rightward, upward)
-      if quarter.y >= @height or quarter.widest_gap(scene) <= 0 { continue }
-      inherited = patch.map(whole => whole.quarter(rightward, upward))
-      if inherited is some(part) and part.middle().are_in_triangle() {
-        @paint_tile(scene, quarter, path, inherited)
-      } else if path_for(quarter, scene, path) is some(own) {
-        @paint_tile(scene, quarter, own, patch_for(quarter, scene, own))
-      } else {
-        @paint_tile(scene, quarter, path, inherited)
-      }
-    }
+    for rightward in [-1, 1] { @paint_part(scene, square, path, patch, rightward, upward) }
+  }
+}
+
+inline fn Band.paint_part(
+  edit self,
+  scene: Scene,
+  whole: Tile,
+  path: Path,
+  patch: Patch?,
+  rightward: Int,
+  upward: Int,
+) {
+  square = whole.part(rightward, upward)
+  if square.x >= @width or square.y >= @height or square.widest_gap(scene) <= 0 { return }
+  inherited = patch.map(known => known.part(rightward, upward))
+  if inherited is some(part) and part.is_centered() {
+    @paint_tile(scene, square, path, inherited)
+  } else if square.narrowest_gap(scene) > 0
+      and inherited?.centered(scene.mirrors) is some(centered) {
+    @paint_tile(scene, square, path, centered)
+  } else if path_for(square, scene, path) is some(own) {
+    @paint_tile(scene, square, own, patch_for(square, scene, own))
+  } else {
+    @paint_tile(scene, square, path, inherited)
   }
 }
 

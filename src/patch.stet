@@ -18,15 +18,25 @@ pub inline fn Slope.reach(self) -> Fixed {
 // This leaves room for rounds, which can make a depth a few times larger.
 const max_reach: Fixed = 8 * fixed.one
 
-// x and y are 1 or -1.
-inline fn Slope.quarter(self, x: Int, y: Int) -> Slope {
+inline fn Slope.part(self, x: Int, y: Int) -> Slope {
   Slope {
-    middle: @middle + ((@right * x + @up * y + @curve) >> 1),
+    middle: @middle + ((2 * (@right * x + @up * y) + @curve * (x * x + y * y)) >> 2),
     right: (@right + @curve * x) >> 1,
     up: (@up + @curve * y) >> 1,
     curve: @curve >> 2,
   }
 }
+
+inline fn Slope.map(self, other: Slope, f: fn(Fixed, Fixed) -> Fixed) -> Slope {
+  Slope {
+    middle: f(@middle, other.middle),
+    right: f(@right, other.right),
+    up: f(@up, other.up),
+    curve: f(@curve, other.curve),
+  }
+}
+
+inline fn Slope.negated(self) -> Slope { @map(self, (own, _) => -own) }
 
 // A position in the square, in sixteenths of the way from its middle to its edge.
 pub type Offset = Int where -16 < it < 16
@@ -101,18 +111,50 @@ inline fn quarter_turn(point: Point, sign: Int) -> Point {
 
 pub inline fn Patch.reach(self) -> Fixed { max(@axis.reach(), max(@spoke.reach(), @side.reach())) }
 
-pub inline fn Patch.middle(self) -> Depths {
-  Depths { axis: @axis.middle, spoke: @spoke.middle, side: @side.middle }
-}
+// Returns the patch for the square of half the size whose middle is halfway to (x, y).
+pub inline fn Patch.part(self, x: Int, y: Int) -> Patch {
+  require -1 <= x <= 1, -1 <= y <= 1
 
-// Returns the patch for the quarter of the square that has the corner (x, y).
-pub inline fn Patch.quarter(self, x: Int, y: Int) -> Patch {
   Patch {
     ..self,
-    axis: @axis.quarter(x, y),
-    spoke: @spoke.quarter(x, y),
-    side: @side.quarter(x, y),
+    axis: @axis.part(x, y),
+    spoke: @spoke.part(x, y),
+    side: @side.part(x, y),
+    rounding: @rounding + 5,
   }
+}
+
+pub inline fn Patch.is_centered(self) -> Bool { (@axis.middle | @spoke.middle | @side.middle) >= 0 }
+
+// Rounding that's this many bits below a patch's depths is too small to show in the lanes.
+const unnoticed_bits = 28
+
+// Takes the whole square through the rounds that land its middle, which is much quicker than making
+// a new patch. Returns none if they'd magnify its rounding enough to matter.
+pub fn Patch.centered(self, mirrors: Mirrors) -> Patch? {
+  var axis = @axis, spoke = @spoke, side = @side, taken = 0
+  most_rounding = @reach() >> unnoticed_bits
+  while (axis.middle | spoke.middle | side.middle) < 0 {
+    taken += 1
+    if taken > @rounds or @rounding * mirrors.magnification[taken] > most_rounding { return none }
+    if axis.middle < 0 {
+      (axis, spoke) = (axis.negated(), spoke.map(axis, (a, b) => a + 2 * b))
+    }
+
+    if side.middle < 0 {
+      (side, spoke) = (side.negated(), spoke.map(side, (a, b) => a + 2 * b))
+    }
+
+    if spoke.middle < 0 {
+      axis = axis.map(spoke, (a, b) => a + fixed.mul(mirrors.spoke_to_axis, b))
+      side = side.map(spoke, (a, b) => a + fixed.mul(mirrors.spoke_to_side, b))
+      spoke = spoke.negated()
+    }
+  }
+
+  rounding = @rounding * mirrors.magnification[taken]
+  patch = Patch { axis, spoke, side, rounds: @rounds - taken, rounding, drift: @drift }
+  if patch.reach() > max_reach { none } else { patch }
 }
 
 // Returns where a position in the disk lands, and how far off those depths could be.

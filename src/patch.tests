@@ -13,8 +13,7 @@ fn position_near_rim(gap: F64, angle: F64) -> Complex {
   }
 }
 
-// The path is walked outward along a row, as a band does, and the samples are in the last quarter
-// of a quarter of its square.
+// The path is walked outward along a row and its square is cut up, as in a band.
 test "a patch lands where the plain fold does, to within a hundredth of the error that it allows" {
   (sides, meeting) = each(model.combinations[..] + model.extreme_combinations)
   mirrors = Mirrors(Tiling(sides, meeting))
@@ -31,11 +30,12 @@ test "a patch lands where the plain fold does, to within a hundredth of the erro
     }
 
     whole = Patch(path, middle, 64 * step, mirrors, 100_000) else continue
-    patch = whole.quarter(1, -1).quarter(1, -1)
+    quarter = whole.part(1, -1)
+    patch = (quarter.centered(mirrors) else quarter).part(1, 0)
     for _ in 0..10 {
       (x, y) = (rng.below(31) - 15, rng.below(31) - 15)
       (depths, error) = patch.land(x, y, mirrors) else continue
-      position = middle.plus(Complex { re: (y - 48) * step, im: (x + 48) * step })
+      position = middle.plus(Complex { re: (y - 32) * step, im: (x + 48) * step })
       expected = triangle.fold(position, 100_000, _ => {}) else panic("no landing")
       place = mirrors.place(depths)
 
@@ -75,4 +75,14 @@ test "a patch answers for ordinary samples, and only where their twins are withi
   }
 
   expect answered > 0 and (answered == 256) == (patch.rounds >= 2)
+}
+
+test "centering a patch lands its middle, and spends the rounds that it takes" {
+  mirrors = Mirrors(Tiling(7, 3))
+  patch = Patch(Path(), position_near_rim(0.6, -0.2), fixed.one / 100, mirrors, each(7, 1000))
+    else panic("no patch")
+  centered = patch.centered(mirrors) else panic("not centered")
+  expect not patch.is_centered() and centered.is_centered()
+  expect centered.rounds < patch.rounds and centered.rounding > patch.rounding
+  expect Patch { ..patch, rounds: 0 }.centered(mirrors) is none
 }

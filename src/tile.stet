@@ -1,11 +1,13 @@
-// A square of pixels in the right half of a band.
+// A square of pixels in the right half of a band. One that's higher than a band can be has the same
+// middle row, and sticks out above and below.
 import ./fixed { Fixed }
 import ./patch { Offset }
 import ./samples
 import ./scene { Scene, half_pixel }
 import ./triangle { Complex }
 
-pub const largest = 16
+pub const max_band_height = 16
+pub const largest = 128
 
 // A tile is sampled on a grid with this many points each way, so smaller tiles are denser.
 pub const samples_across = 16
@@ -14,7 +16,7 @@ pub type TileSide = Int where 2 <= it <= largest
 
 pub data Tile {
   side: TileSide,
-  // Its top left pixel in the band.
+  // Its first pixel in the band.
   x: Int,
   y: Int,
   // Its middle, on the scene's grid.
@@ -25,17 +27,23 @@ pub data Tile {
 // Returns the largest tile that starts at column `x` of the band whose first row is `top`.
 pub inline fn Tile.new(scene: Scene, x: Int, top: Int) -> Tile {
   (right, up) = scene.center_of(scene.size / 2 + x, top)
-  inset = (largest - 1) * half_pixel
-  Tile { side: largest, x, y: 0, right: right + inset, up: up - inset }
+  Tile {
+    side: largest,
+    x,
+    y: 0,
+    right: right + (largest - 1) * half_pixel,
+    up: up - (max_band_height - 1) * half_pixel,
+  }
 }
 
-// `rightward` and `upward` are 1 or -1.
-pub inline fn Tile.quarter(self, rightward: Int, upward: Int) -> Tile {
+// Returns a tile of half the size. `rightward` is 1 or -1, and so is `upward` unless this tile
+// sticks out of the band, when it's 0.
+pub inline fn Tile.part(self, rightward: Int, upward: Int) -> Tile {
   side = @side / 2
   Tile {
     side,
     x: if rightward > 0 { @x + side } else { @x },
-    y: if upward > 0 { @y } else { @y + side },
+    y: if upward >= 0 { @y } else { @y + side },
     right: @right + rightward * side * half_pixel,
     up: @up + upward * side * half_pixel,
   }

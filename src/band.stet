@@ -9,7 +9,7 @@ import ./motif { Color, Pixel }
 import ./patch { Offset, Patch }
 import ./path { Path }
 import ./runs { Runs }
-import ./samples { Samples }
+import ./samples { Samples, Spread, spread }
 import ./scene { Scene, background, half_pixel }
 import ./shortcut { Shortcut }
 import ./tile { Tile }
@@ -67,9 +67,13 @@ inline fn flat_color(scene: Scene, square: Tile, patch: Patch?) -> Color? {
   scene.flats?.color_of(try patch, scene.motif)
 }
 
-fn Band.fill(edit self, square: Tile, pixel: Pixel) {
+simd fn Band.fill(edit self, square: Tile, pixel: Pixel) {
+  require square.side == 8 or square.side == 16
+
   for y in square.y..min(square.y + square.side, @height) {
-    @pixels[y * @width + square.x..][..square.side].fill(pixel)
+    edit row = @pixels[y * @width + square.x..][..square.side]
+    for x in 0..8 { row[x] = pixel }
+    for x in 0..8 { row[square.side - 8 + x] = pixel }
   }
 }
 
@@ -196,10 +200,14 @@ fn sample(
   x: Offset,
   y: Offset,
   edit shortcut: Shortcut,
-) -> Color? {
-  if patch.color_at(x, y, scene.mirrors, scene.motif) is some(color) { return color }
+) -> Spread? {
+  if patch.pixel_at(x, y, scene.mirrors, scene.motif) is some((column, row)) {
+    // The lanes' copy of the motif is the one that's in the cache.
+    return scene.lanes.colors[row * scene.motif.width + column]
+  }
+
   (right, up) = square.sample_at(x, y)
-  scene.sample(-right.abs(), up, edit shortcut)
+  spread(try scene.sample(-right.abs(), up, edit shortcut))
 }
 
 // Paints a pixel and its twin, a sample at a time. `x` counts from the middle of the picture.

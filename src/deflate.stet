@@ -59,12 +59,13 @@ const repeat_codes: List<PackedCode> = List.filled_by(longest_repeat + 1, length
   (code.bits << 8) + code.size
 })
 
-// Room to work in, with an item for each run and one for the row's end, and then padding.
+// Room to work in. The first two have an item for each run, one for the row's end, and padding.
 pub type Deflater {
   // The bits that differ from the pixel before.
   changes: List<Pixel> = [],
   // How many bytes in a row repeat, up to the first that changes.
   repeats: List<i32> = [],
+  bytes: List<u8> = [],
 }
 
 pub fn Deflater.new() -> Deflater { Deflater {} }
@@ -221,14 +222,14 @@ fn Cursor.after_repeat(self, length: Size, color: Pixel, end: Size, edit out: [u
 }
 
 // Returns how many bytes it wrote.
-simd fn Deflater.put_row(self, row: Runs, edit out: [u8]) -> Size {
+simd fn put_row(row: Runs, all_changes: [Pixel], all_repeats: [i32], edit out: [u8]) -> Size {
   simd512.enable()
   simd.enable_gathers()
   var cursor = Cursor {}
   cursor.put(0b010, 3, edit out)
   cursor.put_code(symbol_codes[no_filter], edit out)
   for at in 0..row.count by 16 {
-    (changes, repeats) = (@changes[at..][..16], @repeats[at..][..17])
+    (changes, repeats) = (all_changes[at..][..16], all_repeats[at..][..17])
     tokens = Tokens.of(row.colors[at..][..16], changes, repeats)
     if at + 16 <= row.count and masks.bitmask_x16(k => repeats[k] >= longest_repeat) == 0 {
       cursor.put_all(tokens, edit out)
@@ -245,8 +246,8 @@ simd fn Deflater.put_row(self, row: Runs, edit out: [u8]) -> Size {
     }
   }
 
-  if @repeats[row.count] >= shortest_repeat {
-    cursor = cursor.after_repeat(@repeats[row.count], row.colors[row.count - 1], 0, edit out)
+  if all_repeats[row.count] >= shortest_repeat {
+    cursor = cursor.after_repeat(all_repeats[row.count], row.colors[row.count - 1], 0, edit out)
   }
 
   cursor.put_code(symbol_codes[end_of_block], edit out)
@@ -262,8 +263,7 @@ pub fn Deflater.compress(edit self, row: Runs, edit out: List<u8>) {
   @find_repeats(row)
 
   // A token takes at most 45 bits, each longest repeat 13 more, and the cursor needs some to spare.
-  start = out.size
-  out.grow_by(6 * row.count + 2 * (3 * Int(row.bounds[row.count]) / longest_repeat) + 160, 0)
-  size = @put_row(row, edit out[start..])
-  out.truncate(start + size)
+  @bytes.grow_to(6 * row.count + 2 * (3 * Int(row.bounds[row.count]) / longest_repeat) + 160, 0)
+  size = put_row(row, @changes, @repeats, edit @bytes)
+  out.extend(@bytes[..size])
 }

@@ -27,7 +27,7 @@ type Term = i32 where -max_depth / 2 <= it <= max_depth / 2
 // What the lanes need of a motif and a triangle, in the forms that they use.
 pub type Lanes {
   // The motif's spread colors, from its bottom row up, and then a 0 for a missing sample.
-  colors: List<Spread>,
+  pub readonly colors: List<Spread>,
   width: F32,
   height: F32,
   // A sample is sure if it's within this much of the middle of a motif's pixel, with its error.
@@ -52,7 +52,7 @@ pub fn Lanes.new(mirrors: Mirrors, motif: Motif) -> Lanes {
     colors,
     width: F32(motif.width),
     height: F32(motif.height),
-    // Each quotient is rounded at most 8 times, by half an epsilon.
+    // Each quotient is rounded at most 9 times, by half an epsilon.
     sure_within: 0.5 - 5.0 * F32.epsilon() * F32(max(motif.width, motif.height)),
     side_share: F32(mirrors.side_share) / F32(fixed.one),
     spoke_to_axis: u32(mirrors.spoke_to_axis / (fixed.one >> 31)),

@@ -16,8 +16,14 @@ fn missed_around(middle: Complex, step: Int, mirrors: Mirrors, motif: Motif, lan
   var quick = Samples {}, slow = Samples {}
   lanes.sample(patch, [0; 4], edit quick)
   missed = quick.missing.sum(mask => mask.count_ones())
-  expect quick.complete((x, y) => plain.color_near(middle, x * step, y * step, triangle, motif))
-  expect slow.complete((x, y) => plain.color_near(middle, x * step, y * step, triangle, motif))
+  expect quick.complete(
+    (x, y) => plain.color_near(middle, x * step, y * step, triangle, motif)
+      .map(color => spread(color))
+  )
+  expect slow.complete(
+    (x, y) => plain.color_near(middle, x * step, y * step, triangle, motif)
+      .map(color => spread(color))
+  )
   expect quick.quads == slow.quads
   missed
 }

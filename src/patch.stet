@@ -2,7 +2,7 @@
 // position, so each sample then takes only a few sums, and a round or two if it's across a mirror.
 import ./fixed { Fixed }
 import ./mirrors { Depths, Mirrors, Rounds, reflections_per_round }
-import ./motif { Color, Motif }
+import ./motif { Motif }
 import ./path { Path }
 import ./triangle { Complex, Point }
 
@@ -170,10 +170,11 @@ inline fn Patch.land(self, x: Offset, y: Offset, mirrors: Mirrors) -> (Depths, I
   (depths, @rounding * mirrors.magnification[rounds] + @drift)
 }
 
-// Returns the color at a position in the disk, unless rounding or the limit leaves any doubt.
-pub fn Patch.color_at(self, x: Offset, y: Offset, mirrors: Mirrors, motif: Motif) -> Color? {
+// Returns the column and row of the motif's pixel that a position in the disk lands in, unless
+// rounding or the limit leaves any doubt.
+pub fn Patch.pixel_at(self, x: Offset, y: Offset, mirrors: Mirrors, motif: Motif) -> (Int, Int)? {
   (depths, error) = try @land(x, y, mirrors)
 
   // A share's whole is the sum of up to three depths.
-  mirrors.place(depths).sure_color_in(motif, 3 * error)
+  mirrors.place(depths).sure_pixel_in(motif, 3 * error)
 }

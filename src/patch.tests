@@ -67,9 +67,9 @@ test "a patch answers for ordinary samples, and only where their twins are withi
   var answered = 0
   for x in -15..16 by 2 {
     for y in -15..16 by 2 {
-      color = patch.color_at(x, y, mirrors, motif) else continue
+      (right, up) = patch.pixel_at(x, y, mirrors, motif) else continue
       twin = middle.plus(Complex { re: y * step, im: x * step }).conjugate()
-      expect mirrors.triangle.fold(twin, limit, _ => {})?.color_in(motif) == color
+      expect mirrors.triangle.fold(twin, limit, _ => {})?.color_in(motif) == motif.pixel(right, up)
       answered += 1
     }
   }

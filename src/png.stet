@@ -48,7 +48,7 @@ inline fn add_chunk(kind: Str, edit out: List<u8>, add_body: fn(edit List<u8>)) 
 // Adds a row's chunk to `out`, and returns the checksum of its bytes before they were compressed.
 pub fn add_row(row: Runs, edit deflater: Deflater, edit out: List<u8>) -> Checksum {
   add_chunk("IDAT", edit out, (edit body) => deflater.compress(row, edit body))
-  Checksum.of_row(row.bounds[..=row.count], row.colors[..row.count])
+  Checksum.of_row(row)
 }
 
 const adler_modulus = 65521
@@ -59,24 +59,43 @@ pub type Checksum { length: Int = 0, sum: Int = 0, sum_of_sums: Int = 0 }
 
 pub fn Checksum.new() -> Checksum { Checksum {} }
 
-// A byte is in `sum_of_sums` once for itself and once for each after it. So a pixel's red is in it
-// three times for each pixel from there to the end, its green once less, and its blue twice less.
-simd fn Checksum.of_row(bounds: [Column], colors: [Pixel]) -> Checksum {
+// Passes on each run's start and end, the sum of its bytes, and that of its green and twice its
+// blue.
+inline fn each_run(bounds: [Column], colors: [Pixel], visit: fn(i32, i32, i32, i32)) {
   require bounds.size == colors.size + 1, colors.size <= max_size
 
-  simd512.enable()
-  size = Int(bounds[colors.size])
-  var sum = 0, later = 0, weighted = 0
   for i in 0..colors.size {
     (start, end, color) = (i32(bounds[i]), i32(bounds[i + 1]), i32(colors[i]))
     (red, green, blue) = (color % 256, (color >> 8) % 256, color >> 16)
-    total = (end - start) * (red + green + blue)
-    sum += total
-    later += (end - start) * (green + blue + blue)
-    weighted += Int(total) * (start + end)
+    visit(start, end, (end - start) * (red + green + blue), (end - start) * (green + blue + blue))
+  }
+}
+
+// A byte is in `sum_of_sums` once for itself and once for each after it. So a pixel's red is in it
+// three times for each pixel from there to the end, its green once less, and its blue twice less.
+simd fn Checksum.of_row(row: Runs) -> Checksum {
+  simd512.enable()
+  size = Int(row.bounds[row.count])
+  var sum = 0, less = 0, weighted = 0, first = 0
+  if row.is_mirrored {
+    // A run and its twin count as if both were in the middle, which leaves just the middle run.
+    first = row.count / 2
+    each_run(row.bounds[..=first], row.colors[..first], (_, _, total, later) => {
+      sum += total
+      less += later
+    })
+
+    (sum, less, weighted) = (2 * sum, 2 * less, 2 * sum * size)
   }
 
-  sum_of_sums = 3 * (sum * (2 * size + 1) - weighted) / 2 - later
+  end = row.count - first
+  each_run(row.bounds[first..=end], row.colors[first..end], (from, to, total, later) => {
+    sum += total
+    less += later
+    weighted += Int(total) * (from + to)
+  })
+
+  sum_of_sums = 3 * (sum * (2 * size + 1) - weighted) / 2 - less
   Checksum {
     length: (1 + 3 * size) % adler_modulus,
     sum: sum % adler_modulus,

@@ -23,11 +23,15 @@ test "the checksums of two pieces join into that of the whole" (first: List<u8>,
 }
 
 test "a row's checksum is that of its bytes" (first: Pixel, more: List<(Pixel, u8)>) {
-  var row: List<Pixel> = [first], line: List<u8> = [0], runs = Runs()
+  var row: List<Pixel> = [first], runs = Runs(), mirrored = Runs()
   for (color, length) in more.first_items(20) { row.grow_by(length, color) }
-  for pixel in row { line.extend(u32(pixel).le_bytes()[..3]) }
   runs.find(row)
-  expect Checksum.of_row(runs.bounds[..=runs.count], runs.colors[..runs.count]) == Checksum.of(line)
+  mirrored.mirror(runs, 2 * row.size - each(0, 1))
+  for whole in [runs, mirrored] {
+    var line: List<u8> = [0]
+    whole.add_bytes(edit line)
+    expect Checksum.of_row(whole) == Checksum.of(line)
+  }
 }
 
 test "a row of one color takes a few bytes for every hundred pixels" {

@@ -13,11 +13,15 @@ pub const padding = 16
 // color of the one before. The lists are longer than they need be, so that they can be used again.
 pub type Runs {
   pub readonly count: Size,
+  // True if the runs are known to be the same from either end.
+  pub readonly is_mirrored: Bool,
   pub readonly bounds: List<Column>,
   pub readonly colors: List<Pixel>,
 }
 
-pub fn Runs.new() -> Runs { Runs { count: 0, bounds: [], colors: [] } }
+pub fn Runs.new() -> Runs {
+  Runs { count: 0, is_mirrored: false, bounds: [], colors: [] }
+}
 
 inline fn Runs.make_room(edit self, count: Size) {
   @bounds.grow_to(count + 1 + padding, 0)
@@ -81,7 +85,7 @@ pub simd fn Runs.find(edit self, row: [Pixel]) {
   }
 
   bounds[count] = Column(row.size)
-  @count = count
+  (@count, @is_mirrored) = (count, false)
 }
 
 // Replaces the runs with those of a symmetric row of `size` pixels, given those of its right half.
@@ -90,7 +94,7 @@ pub simd fn Runs.mirror(edit self, half: Runs, size: PictureSize) {
   require half.count >= 1
 
   count = half.count
-  @count = 2 * count - 1
+  (@count, @is_mirrored) = (2 * count - 1, true)
   @make_room(@count)
   for i in 0..count { @colors[i] = half.colors[count - 1 - i] }
   @colors[count..@count].copy_from(half.colors[1..count])

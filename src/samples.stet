@@ -64,14 +64,14 @@ pub simd fn Samples.add_all(edit self, mask: Mask, color: Color) {
 }
 
 // Adds the missing samples, and returns false if `color_at` has no color for one of them.
-pub inline fn Samples.complete(edit self, color_at: fn(Offset, Offset) -> Color?) -> Bool {
+pub inline fn Samples.complete(edit self, color_at: fn(Offset, Offset) -> Spread?) -> Bool {
   for group in 0..4 {
     var missing = @missing[group]
     while missing != 0 {
       bit = missing.trailing_zeros()
       (column, row) = column_and_row(group, bit / 16, bit % 16)
       color = color_at(2 * column - 15, 15 - 2 * row) else return false
-      @quads[group][bit % 16] += spread(color)
+      @quads[group][bit % 16] += color
       missing &= missing - 1
     }
   }

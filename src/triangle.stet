@@ -66,11 +66,14 @@ pub inline fn Place.color_in(self, motif: Motif) -> Color {
 // Returns the same pixel, but only if the place is so well inside it that an error of `margin` in
 // each part and whole can't matter.
 pub inline fn Place.sure_color_in(self, motif: Motif, margin: Fixed) -> Color? {
+  (right, up) = try @sure_pixel_in(motif, margin)
+  motif.pixel(right, up)
+}
+
+// Returns that pixel's column, and its row from the bottom.
+pub inline fn Place.sure_pixel_in(self, motif: Motif, margin: Fixed) -> (Int, Int)? {
   if not (is_inside(@across, margin) and is_inside(@outward, margin)) { return none }
-  motif.pixel(
-    try sure_cell(@across, motif.width, margin),
-    try sure_cell(@outward, motif.height, margin),
-  )
+  (try sure_cell(@across, motif.width, margin), try sure_cell(@outward, motif.height, margin))
 }
 
 inline fn is_inside(share: Share, margin: Fixed) -> Bool {

@@ -49,15 +49,7 @@ fn save_picture(scene: Scene, options: Options) -> Int {
 
   var limited = 0
   file_changes.save_by_writer(options.picture.path(), (edit out) => {
-    (file, count) = poster.write(
-      scene,
-      format,
-      options.strip_height,
-      out.take(),
-      (edit writer, bytes) => writer.add(bytes),
-    )
-    out = file
-    limited = count
+    limited = poster.write(scene, format, options.strip_height, bytes => out.add(bytes))
   })
 
   limited

@@ -1,6 +1,7 @@
 // Streams a scene to a picture file, a strip of rows at a time.
 import cores
 import io
+import parallel
 import ./band { Band, BandHeight }
 import ./deflate { Deflater }
 import ./png { Checksum }
@@ -39,69 +40,86 @@ fn encode_band(scene: Scene, format: Format, top: Int, height: BandHeight) -> En
   EncodedBand { top, height, bytes, checksum, limited: painted.limited }
 }
 
-// How much of the file has been added to `out`.
-type Progress<Out> { out: Out, rows: Size = 0, limited: Size = 0, checksum: Checksum = Checksum() }
+// How much of the file has been written.
+data Progress { rows: Size = 0, limited: Size = 0, checksum: Checksum = Checksum() }
 
-// A fold holds at most this many items for each core.
+// With fewer, cores wait for the calling thread, which paints as well as writes.
 const bands_per_core = 4
 
-// Adds the file's bytes to `out`, and returns that and how many pixels reached the reflection
-// limit. Bands are painted on all cores while earlier ones are written, with at most a strip in
-// memory.
-pub fn write<Out: Owned>(
-  scene: Scene,
+// Passes the file's bytes to `add`, and returns how many pixels reached the reflection limit. Bands
+// are painted on all cores while earlier ones are written, with at most a strip in memory.
+//
+// `cores.fold` would be simpler, but under it the disk doesn't start on a file until the last sync.
+pub fn write(
+  take scene: Scene,
   format: Format,
   strip_height: StripHeight,
-  take out: Out,
-  add: concurrent fn(edit Out, [u8]) fails io.Error,
-) -> (Out, Int) {
-  var progress = Progress { out }
+  add: nonblocking fn([u8]) fails io.Error,
+) -> Int {
+  size = scene.size
   match format {
-    :png => add(edit progress.out, png.header(scene.size))
-    :ppm => add(edit progress.out, ppm.header(scene.size))
+    :png => add(png.header(size))
+    :ppm => add(ppm.header(size))
   }
 
   // A low strip is cut into low bands, so that there are still a few to share out.
   band_height = (strip_height / 4).clamp(1, band.max_height)
-  tops = List.filled_by(scene.size.ceil_div(band_height), index => index * band_height)
+  at_once = min(strip_height / band_height, bands_per_core * cores.count())
+  shared_scene = Frozen.of(scene)
+  var no_slots = List<List<Frozen<EncodedBand>>>()
+  (_, progress, _) = parallel.run_ahead(
+    next: (index, _) => {
+      top = index * band_height
+      if top >= size { return none }
+      some(Job { scene: shared_scene, format, top, height: min(band_height, size - top) })
+    },
+    planner: (),
+    plan: (planner, job) => (planner, [job]),
+    edit no_slots,
+    parallel.Limits { items: at_once },
+    total: Progress {},
+    add: (take so_far, take encoded) => {
+      add(encoded.bytes)
+      so_far.after(encoded)
+    },
+  )
 
-  // If a fold can't get more than a strip ahead, there's no need to stop between strips.
-  bands_per_strip = strip_height / band_height
-  at_once = if bands_per_strip >= bands_per_core * cores.count() {
-    tops.size
-  } else {
-    bands_per_strip
-  }
-
-  for batch in tops.chunks(at_once) {
-    progress = cores.fold(
-      batch,
-      :in_order,
-      progress,
-      top => encode_band(scene, format, top, min(band_height, scene.size - top)),
-      (edit so_far, take encoded) => {
-        add(edit so_far.out, encoded.bytes)
-        so_far.count(encoded)
-      },
-    )
-  }
-
-  if format is :png { add(edit progress.out, png.trailer(progress.checksum)) }
-  progress.finish(scene)
+  progress.finish(size, format, add)
 }
 
-fn Progress.count(edit self, encoded: EncodedBand) {
+fn Progress.after(self, encoded: EncodedBand) -> Progress {
   // Whatever strip it came from, it starts with the next row.
   require encoded.top == @rows
 
-  @rows += encoded.height
-  @limited += encoded.limited
-  @checksum = @checksum.then(encoded.checksum)
+  Progress {
+    rows: @rows + encoded.height,
+    limited: @limited + encoded.limited,
+    checksum: @checksum.then(encoded.checksum),
+  }
 }
 
-fn Progress.finish(take self, scene: Scene) -> (Out, Int) {
+fn Progress.finish(self, size: Int, format: Format, add: fn([u8]) fails io.Error) -> Int {
   // No row has been left out.
-  require @rows == scene.size
+  require @rows == size
 
-  (take @out, @limited)
+  if format is :png { add(png.trailer(@checksum)) }
+  @limited
+}
+
+// A band to paint, which needs nothing from any other.
+data Job { scene: Frozen<Scene>, format: Format, top: Int, height: BandHeight }
+
+Job is parallel.Step {
+  Value = Frozen<EncodedBand>
+  Work = ()
+  fn reads(self, _stage: Size, _slot: Size, _earlier: [Frozen<EncodedBand>?]) -> Size? { none }
+  fn writes(self, _slot: Size) -> Bool { false }
+  fn run(
+    take self,
+    _stage: Size,
+    take _work: ()?,
+    take _inputs: List<Frozen<EncodedBand>?>,
+  ) -> (Frozen<EncodedBand>, ()?) {
+    (Frozen.of(encode_band(@scene, @format, @top, @height)), none)
+  }
 }

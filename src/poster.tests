@@ -5,7 +5,9 @@ import ./tiling { Tiling }
 type SmallSize = Int where 1 <= it <= 12
 
 fn written(scene: Scene, format: Format, strip_height: StripHeight) -> (List<u8>, Int) {
-  write(scene, format, strip_height, List<u8>(), (edit file, bytes) => file.extend(bytes))
+  var file = List<u8>()
+  limited = write(scene, format, strip_height, bytes => file.extend(bytes))
+  (file, limited)
 }
 
 test "any strip height gives the same bytes and the same count" (
@@ -19,7 +21,7 @@ test "any strip height gives the same bytes and the same count" (
   expect written(scene, format, strip_height) == written(scene, format, 1)
 }
 
-test "bands of every height give the same bytes, with or without a stop between strips" {
+test "bands of every height give the same bytes" {
   scene = Scene(Tiling(7, 3), plain.random_motif(9, 9, 3, 0), 37, 1000)
   expect written(scene, :png, each(3, 8, 21, 36, 63, 64, 100_000)) == written(scene, :png, 37)
 }

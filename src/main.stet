@@ -41,7 +41,7 @@ fn format_of(file: cli.File) -> Format {
 }
 
 // Returns how many pixels reached the reflection limit.
-fn save_picture(scene: Scene, options: Options) -> Int {
+fn save_picture(scene: Frozen<Scene>, options: Options) -> Int {
   format = format_of(options.picture)
   if io.is_same_file(options.motif.path(), options.picture.path()) {
     fail Failure.refused("the picture would replace the motif")
@@ -60,7 +60,7 @@ fn run(options: Options) {
     fail Failure.refused(refusal.explanation())
   }
 
-  scene = Scene(tiling, read_motif(options.motif), options.size, options.limit)
+  scene = Frozen.of(Scene(tiling, read_motif(options.motif), options.size, options.limit))
   limited = save_picture(scene, options) catch io.Error(e) {
     fail Failure.not_saved("can't save the picture: {e}")
   }

@@ -25,16 +25,16 @@ data EncodedBand {
 // Each row is encoded by itself, which is why the strips can't show in the file.
 fn encode_band(scene: Scene, format: Format, top: Int, height: BandHeight) -> EncodedBand {
   painted = Band(scene, top, height)
-  var deflater = Deflater(), bytes = List<u8>(), checksum = Checksum(), is_first = true
+  var deflater = Deflater(), bytes = List<u8>(), checksum = Checksum()
+
+  // This is more than any rows take. What isn't used costs nothing, and if every band asks for the
+  // same, each can have the memory of an earlier one.
+  bytes.reserve_exact(4 * (scene.size + 8) * height)
   painted.each_row(scene, row => {
     match format {
       :png => checksum = checksum.then(png.add_row(row, edit deflater, edit bytes))
       :ppm => row.add_bytes(edit bytes)
     }
-
-    // The other rows are likely to be about as long as the first.
-    if is_first { bytes.reserve_exact(bytes.size * (height + 1)) }
-    is_first = false
   })
 
   EncodedBand { top, height, bytes, checksum, limited: painted.limited }
@@ -51,27 +51,25 @@ const bands_per_core = 4
 //
 // `cores.fold` would be simpler, but under it the disk doesn't start on a file until the last sync.
 pub fn write(
-  take scene: Scene,
+  scene: Frozen<Scene>,
   format: Format,
   strip_height: StripHeight,
   add: nonblocking fn([u8]) fails io.Error,
 ) -> Int {
-  size = scene.size
   match format {
-    :png => add(png.header(size))
-    :ppm => add(ppm.header(size))
+    :png => add(png.header(scene.size))
+    :ppm => add(ppm.header(scene.size))
   }
 
   // A low strip is cut into low bands, so that there are still a few to share out.
   band_height = (strip_height / 4).clamp(1, band.max_height)
   at_once = min(strip_height / band_height, bands_per_core * cores.count())
-  shared_scene = Frozen.of(scene)
   var no_slots = List<List<Frozen<EncodedBand>>>()
   (_, progress, _) = parallel.run_ahead(
     next: (index, _) => {
       top = index * band_height
-      if top >= size { return none }
-      some(Job { scene: shared_scene, format, top, height: min(band_height, size - top) })
+      if top >= scene.size { return none }
+      some(Job { scene, format, top, height: min(band_height, scene.size - top) })
     },
     planner: (),
     plan: (planner, job) => (planner, [job]),
@@ -84,7 +82,7 @@ pub fn write(
     },
   )
 
-  progress.finish(size, format, add)
+  progress.finish(scene.size, format, add)
 }
 
 fn Progress.after(self, encoded: EncodedBand) -> Progress {

@@ -6,7 +6,7 @@ type SmallSize = Int where 1 <= it <= 12
 
 fn written(scene: Scene, format: Format, strip_height: StripHeight) -> (List<u8>, Int) {
   var file = List<u8>()
-  limited = write(scene, format, strip_height, bytes => file.extend(bytes))
+  limited = write(Frozen.of(scene), format, strip_height, bytes => file.extend(bytes))
   (file, limited)
 }
 

@@ -1,6 +1,5 @@
 // Takes a tile's samples 16 at a time, in 32-bit fixed point. Those that it can't be sure of at
 // that precision are left missing.
-import arrays
 import masks
 import cpu/simd
 import cpu/simd512
@@ -48,6 +47,8 @@ pub fn Lanes.new(mirrors: Mirrors, motif: Motif) -> Lanes {
     }
   }
 
+  var magnification = [F32(0); max_rounds + 1]
+  for rounds in 0..=max_rounds { magnification[rounds] = F32(mirrors.magnification[rounds]) }
   Lanes {
     colors,
     width: F32(motif.width),
@@ -57,7 +58,7 @@ pub fn Lanes.new(mirrors: Mirrors, motif: Motif) -> Lanes {
     side_share: F32(mirrors.side_share) / F32(fixed.one),
     spoke_to_axis: u32(mirrors.spoke_to_axis / (fixed.one >> 31)),
     spoke_to_side: u32(mirrors.spoke_to_side / (fixed.one >> 31)),
-    magnification: arrays.map(mirrors.magnification, factor => F32(factor)),
+    magnification,
     useful_rounds: mirrors.rounds_within(max_magnification),
   }
 }

@@ -41,3 +41,18 @@ test "bands of a larger picture have the plain colors" {
   motif = plain.random_motif(40, 30, 7, 0)
   expect_plain_band(Scene(Tiling(sides, meeting), motif, 700 + sides, 1000), top, 9)
 }
+
+// The top row is all within a pixel of the rim, and these columns reach to where it leaves the
+// disk.
+test "the largest picture has the plain colors at its rim" {
+  (sides, meeting) = each((7, 3), (8, 8), (3, 1000))
+  scene = Scene(Tiling(sides, meeting), plain.random_motif(50, 50, 1, 0), 100_000, 100_000)
+  row = plain.rows_of(Band(scene, 0, 1), scene)[0]
+  for x in 49_680..50_320 by 53 { expect row[x] == plain.pixel(scene, x, 0)?.packed() }
+}
+
+test "the largest counts have the plain colors" {
+  (sides, meeting) = each(model.extreme_combinations)
+  scene = Scene(Tiling(sides, meeting), plain.random_motif(5, 5, 1, 0), 9, each(1000, 100_000))
+  expect_plain_band(scene, 3, 1)
+}

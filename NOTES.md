@@ -11,7 +11,7 @@
 2. Every combination that can't tile the hyperbolic plane is refused, and I'm told why. No
    combination that can is called impossible.
 3. The picture is the tiling that I asked for, right out to the rim.
-4. The shortcut only saves time. It never changes a pixel.
+4. The shortcuts only save time. They never change a pixel.
 5. A pixel that reaches the reflection limit has the motif's average color, and is counted once.
 6. A damaged motif is refused, and never crashes the program.
 7. A run that fails leaves my old picture as it was, and no run overwrites my motif.

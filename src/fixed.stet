@@ -1,5 +1,5 @@
-// Fixed-point numbers with 52 bits after the point, which range over about -2048 to 2048. Nothing
-// here uses floats, so every machine paints the same picture.
+// Fixed-point numbers with 52 bits after the point, which range over about -2048 to 2048. They
+// decide every color, so every machine paints the same picture.
 
 pub type Fixed = Int
 

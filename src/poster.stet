@@ -1,4 +1,4 @@
-// Streams a scene to a picture file, a strip of rows at a time.
+// Streams a scene to a picture file, with at most a strip of rows in memory.
 import cores
 import io
 import parallel
@@ -47,7 +47,7 @@ data Progress { rows: Size = 0, limited: Size = 0, checksum: Checksum = Checksum
 const bands_per_core = 4
 
 // Passes the file's bytes to `add`, and returns how many pixels reached the reflection limit. Bands
-// are painted on all cores while earlier ones are written, with at most a strip in memory.
+// are painted on all cores while earlier ones are written.
 //
 // `cores.fold` would be simpler, but under it the disk doesn't start on a file until the last sync.
 pub fn write(

@@ -1,6 +1,7 @@
 import math { tau }
 import random
 import sim
+import ./blur { Cause, blurred }
 import ./model
 import ./path { Path }
 import ./plain
@@ -52,6 +53,26 @@ test "a square that's called flat has that color all around its edge, and many a
   }
 
   expect found > 5
+}
+
+test "a patch that's off by all that it allows is only called flat with its true color" {
+  (sides, meeting) = each((7, 3), (3, 7), (8, 8))
+  cause = each(Cause.all)
+  mirrors = Mirrors(Tiling(sides, meeting))
+  motif = plain.random_motif(each(1, 6), each(1, 6), 1, 0)
+  flats = Flats(mirrors, motif) else panic("too many edges")
+  var rng = random.new(7), found = 0
+  for _ in 0..400 {
+    middle = Complex { re: to_fixed(rng.float() - 0.5), im: to_fixed(rng.float() - 0.5) }
+    path = Path().toward(middle, mirrors.triangle, 1000) else panic("no path")
+    exact = Patch(path, middle, 1 << 20, mirrors, 1000) else continue
+    patch = blurred(exact, cause, exact.reach() >> (5 + rng.below(5)), edit rng)
+    color = flats.color_of(patch, motif) else continue
+    found += 1
+    expect plain.color_near(middle, 0, 0, mirrors.triangle, motif) == color
+  }
+
+  expect found > 20
 }
 
 test "a detailed motif has no table" {

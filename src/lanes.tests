@@ -1,5 +1,6 @@
 import math { tau }
 import random
+import ./blur { Cause, blurred }
 import ./model
 import ./path { Path }
 import ./plain
@@ -8,11 +9,26 @@ import ./triangle { Complex }
 
 fn to_fixed(x: F64) -> Int { (x * F64(fixed.one)).to_int() else panic("not in the disk") }
 
-// Returns how many samples the lanes left missing, after checking all the others.
+fn patch_around(middle: Complex, step: Int, mirrors: Mirrors) -> Patch? {
+  path = try Path().toward(middle, mirrors.triangle, 100_000)
+  Patch(path, middle, 16 * step, mirrors, 100_000)
+}
+
 fn missed_around(middle: Complex, step: Int, mirrors: Mirrors, motif: Motif, lanes: Lanes) -> Int {
+  patch = patch_around(middle, step, mirrors) else return 256
+  missed_in(patch, middle, step, mirrors, motif, lanes)
+}
+
+// Returns how many samples the lanes left missing, after checking all the others.
+fn missed_in(
+  patch: Patch,
+  middle: Complex,
+  step: Int,
+  mirrors: Mirrors,
+  motif: Motif,
+  lanes: Lanes,
+) -> Int {
   triangle = mirrors.triangle
-  path = Path().toward(middle, triangle, 100_000) else return 256
-  patch = Patch(path, middle, 16 * step, mirrors, 100_000) else return 256
   var quick = Samples {}, slow = Samples {}
   lanes.sample(patch, [0; 4], edit quick)
   missed = quick.missing.sum(mask => mask.count_ones())
@@ -61,4 +77,23 @@ test "the lanes give the plain colors however close to an edge the samples are" 
     middle.im += if is_left { -4 * step } else { 4 * step }
     step /= 2
   }
+}
+
+test "the lanes give the plain colors from a patch that's off by all that it allows" {
+  (sides, meeting) = each((7, 3), (3, 7), (8, 8))
+  cause = each(Cause.all)
+  mirrors = Mirrors(Tiling(sides, meeting))
+  (width, height) = each((20, 1), (1, 20))
+  motif = plain.random_motif(width, height, 1, 0)
+  lanes = Lanes(mirrors, motif)
+  step = fixed.one / 200
+  var rng = random.new(8), answered = 0
+  for _ in 0..12 {
+    middle = Complex { re: to_fixed(rng.float() - 0.5), im: to_fixed(rng.float() - 0.5) }
+    exact = patch_around(middle, step, mirrors) else continue
+    patch = blurred(exact, cause, exact.reach() >> (9 + rng.below(4)), edit rng)
+    answered += 256 - missed_in(patch, middle, step, mirrors, motif, lanes)
+  }
+
+  expect answered > 256
 }

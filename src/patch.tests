@@ -1,5 +1,6 @@
 import math { tau }
 import random
+import ./blur { Cause, blurred }
 import ./model
 import ./plain
 import ./tiling { Tiling }
@@ -85,4 +86,28 @@ test "centering a patch lands its middle, and spends the rounds that it takes" {
   expect not patch.is_centered() and centered.is_centered()
   expect centered.rounds < patch.rounds and centered.rounding > patch.rounding
   expect Patch { ..patch, rounds: 0 }.centered(mirrors) is none
+}
+
+test "a patch that's off by all that it allows only answers with the plain pixel" {
+  (sides, meeting) = each((7, 3), (3, 7), (8, 8))
+  cause = each(Cause.all)
+  mirrors = Mirrors(Tiling(sides, meeting))
+  motif = plain.random_motif(10, 10, 1, 0)
+  step = fixed.one / 200
+  var rng = random.new(9), answered = 0
+  for _ in 0..40 {
+    middle = position_near_rim(0.3 + 0.6 * rng.float(), tau * rng.float())
+    path = Path().toward(middle, mirrors.triangle, 1000) else panic("no path")
+    exact = Patch(path, middle, 16 * step, mirrors, 1000) else continue
+    patch = blurred(exact, cause, exact.reach() >> (9 + rng.below(4)), edit rng)
+    for _ in 0..50 {
+      (x, y) = (rng.below(31) - 15, rng.below(31) - 15)
+      (right, up) = patch.pixel_at(x, y, mirrors, motif) else continue
+      expect plain.color_near(middle, x * step, y * step, mirrors.triangle, motif)
+        == motif.pixel(right, up)
+      answered += 1
+    }
+  }
+
+  expect answered > 100
 }

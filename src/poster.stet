@@ -46,6 +46,20 @@ data Progress { rows: Size = 0, limited: Size = 0, checksum: Checksum = Checksum
 // With fewer, cores wait for the calling thread, which paints as well as writes.
 const bands_per_core = 4
 
+// How high the bands are, and how many may have been started and not yet written.
+data Pace { band_height: BandHeight, at_once: Size }
+
+fn Pace.new(strip_height: StripHeight, core_count: Size) -> Pace {
+  require core_count >= 1
+
+  // Those bands never have more rows than a strip.
+  claim result.at_once >= 1 and result.at_once * result.band_height <= strip_height
+
+  // A low strip is cut into low bands, so that there are still a few to share out.
+  band_height = (strip_height / 4).clamp(1, band.max_height)
+  Pace { band_height, at_once: min(strip_height / band_height, bands_per_core * core_count) }
+}
+
 // Passes the file's bytes to `add`, and returns how many pixels reached the reflection limit. Bands
 // are painted on all cores while earlier ones are written.
 //
@@ -61,15 +75,15 @@ pub fn write(
     :ppm => add(ppm.header(scene.size))
   }
 
-  // A low strip is cut into low bands, so that there are still a few to share out.
-  band_height = (strip_height / 4).clamp(1, band.max_height)
-  at_once = min(strip_height / band_height, bands_per_core * cores.count())
+  Pace { band_height, at_once } = Pace(strip_height, cores.count())
   var no_slots = List<List<Frozen<EncodedBand>>>()
   (_, progress, _) = parallel.run_ahead(
-    next: (index, _) => {
+    next: (index, so_far) => {
       top = index * band_height
       if top >= scene.size { return none }
-      some(Job { scene, format, top, height: min(band_height, scene.size - top) })
+      height = min(band_height, scene.size - top)
+      if top + height - so_far.rows > strip_height { panic("more than a strip would be in memory") }
+      some(Job { scene, format, top, height })
     },
     planner: (),
     plan: (planner, job) => (planner, [job]),

@@ -25,3 +25,18 @@ test "bands of every height give the same bytes" {
   scene = Scene(Tiling(7, 3), plain.random_motif(9, 9, 3, 0), 37, 1000)
   expect written(scene, :png, each(3, 8, 21, 36, 63, 64, 100_000)) == written(scene, :png, 37)
 }
+
+// `write` panics if it starts a band that's more than a strip ahead of the file.
+test "a picture is passed on in pieces, none of which is more than a strip" {
+  scene = Frozen.of(Scene(Tiling(7, 3), plain.random_motif(1, 1, 1, 0), 90, 0))
+  strip_height = each(1, 3, 9, 70)
+  var sizes = List<Int>()
+  _ = write(scene, :ppm, strip_height, bytes => sizes.push(bytes.size))
+  expect sizes[1..].sum() == 90 * 90 * 3 and sizes[1..].all(size => size <= strip_height * 90 * 3)
+}
+
+test "a strip's bands are as high as they can be, and enough for the cores" {
+  expect Pace(256, 4) == Pace { band_height: 16, at_once: 16 }
+  expect Pace(100_000, 2) == Pace { band_height: 16, at_once: 8 }
+  expect Pace(3, 4) == Pace { band_height: 1, at_once: 3 }
+}

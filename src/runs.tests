@@ -1,5 +1,5 @@
 // Returns the row that the runs stand for, after checking their rules.
-fn Runs.pixels(self) -> List<Pixel> {
+fn Runs.checked_pixels(self) -> List<Pixel> {
   var row = List<Pixel>()
   for i, color in @colors[..@count] {
     expect @bounds[i] == u32(row.size) < @bounds[i + 1] and row.last() != color
@@ -19,10 +19,10 @@ test "runs hold a row, or its mirror image and then the row" (rest: List<Bool>, 
   half.find([1, 2, 3])
   whole.find([4, 5, 6, 7])
   half.find(pixels)
-  expect half.pixels() == pixels
+  expect half.checked_pixels() == pixels
 
   whole.mirror(half, 2 * pixels.size - Int(is_odd))
-  expect whole.pixels() == pixels.reversed() + pixels[Int(is_odd)..]
+  expect whole.checked_pixels() == pixels.reversed() + pixels[Int(is_odd)..]
 }
 
 test "every pattern of eight changes is found, wherever it is" {
@@ -34,5 +34,5 @@ test "every pattern of eight changes is found, wherever it is" {
   }
 
   runs.find(row)
-  expect runs.pixels() == row
+  expect runs.checked_pixels() == row
 }

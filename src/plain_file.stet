@@ -14,3 +14,18 @@ pub spec fn rgb(row: [Pixel]) -> [u8] {
   last = row.last() else return []
   rgb(row[..row.size - 1]) + [u8(last % 256), u8(last / 256 % 256), u8(last / 65536)]
 }
+
+// A PNG's row starts with a byte that says it has no filter.
+pub spec fn line(row: [Pixel]) -> [u8] { [u8(0)] + rgb(row) }
+
+// Adds up what the sum of the bytes is after each one.
+pub spec fn sum_of_sums(bytes: [u8]) -> Int {
+  if bytes.size == 0 { 0 } else { sum_of_sums(bytes[..bytes.size - 1]) + bytes.sum() }
+}
+
+// The checksum of RFC 1950, whose sum starts from 1.
+pub spec fn adler32(bytes: [u8]) -> Int {
+  claim 0 <= result < 1 << 32
+
+  (bytes.size + sum_of_sums(bytes)).floor_mod(65521) * 65536 + (1 + bytes.sum()).floor_mod(65521)
+}

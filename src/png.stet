@@ -1,10 +1,13 @@
 // Writes the PNG picture format. Each row is compressed without looking at any other, into a chunk
 // of its own, so rows can be encoded in any order.
+part proofs/png
+
 import crc
 import cpu/simd512
 import ./deflate { Deflater }
 import ./motif { Pixel }
-import ./runs { Column, Runs }
+import ./plain_file { line }
+import ./runs { Runs }
 import ./scene { max_size }
 
 // Returns the start of a square picture. Its rows follow, and then its trailer.
@@ -53,49 +56,87 @@ pub fn add_row(row: Runs, edit deflater: Deflater, edit out: List<u8>) -> Checks
 
 const adler_modulus = 65521
 
+type Residue = Int where 0 <= it < adler_modulus
+
 // An Adler-32 checksum, in a form that lets those of two pieces be joined. `sum` adds up the bytes,
-// and `sum_of_sums` adds up what `sum` was after each one. All three are modulo `adler_modulus`.
-pub type Checksum { length: Int = 0, sum: Int = 0, sum_of_sums: Int = 0 }
+// and `sum_of_sums` adds up what `sum` was after each one.
+pub type Checksum { length: Residue = 0, sum: Residue = 0, sum_of_sums: Residue = 0 }
 
-pub fn Checksum.new() -> Checksum { Checksum {} }
+pub spec fn Checksum.is_of(self, bytes: [u8]) -> Bool {
+  opaque
 
-// Passes on each run's start and end, the sum of its bytes, and that of its green and twice its
-// blue.
-inline fn each_run(bounds: [Column], colors: [Pixel], visit: fn(i32, i32, i32, i32)) {
-  require bounds.size == colors.size + 1, colors.size <= max_size
-
-  for i in 0..colors.size {
-    (start, end, color) = (i32(bounds[i]), i32(bounds[i + 1]), i32(colors[i]))
-    (red, green, blue) = (color % 256, (color >> 8) % 256, color >> 16)
-    visit(start, end, (end - start) * (red + green + blue), (end - start) * (green + blue + blue))
-  }
+  @length == bytes.size % adler_modulus
+    and @sum == bytes.sum() % adler_modulus
+    and @sum_of_sums == plain_file.sum_of_sums(bytes) % adler_modulus
 }
 
-// A byte is in `sum_of_sums` once for itself and once for each after it. So a pixel's red is in it
-// three times for each pixel from there to the end, its green once less, and its blue twice less.
-simd fn Checksum.of_row(row: Runs) -> Checksum {
-  simd512.enable()
-  size = Int(row.bounds[row.count])
-  var sum = 0, less = 0, weighted = 0, first = 0
-  if row.is_mirrored {
-    // A run and its twin count as if both were in the middle, which leaves just the middle run.
-    first = row.count / 2
-    each_run(row.bounds[..=first], row.colors[..first], (_, _, total, later) => {
-      sum += total
-      less += later
-    })
+pub fn Checksum.new() -> Checksum {
+  claim result.is_of([])
 
-    (sum, less, weighted) = (2 * sum, 2 * less, 2 * sum * size)
+  Checksum {}
+}
+
+// What some runs add to a checksum. A byte is in `sum_of_sums` once for itself and once for each
+// after it. So a pixel's red is in it three times for each pixel from there to the end, its green
+// once less, and its blue twice less.
+data RunSums { sum: Int = 0, less: Int = 0, weighted: Int = 0 }
+
+// Adds up the runs from `first` up to `end`.
+inline fn RunSums.of(row: Runs, first: Size, end: Size) -> RunSums {
+  require first <= end <= row.count <= max_size
+  spec before = totals(row.pixels, row.bounds[first])
+  spec after = totals(row.pixels, row.bounds[end])
+  claim result.sum == after.sum - before.sum and result.less == after.less - before.less
+  claim result.weighted == after.weighted - before.weighted
+
+  (bounds, colors) = (row.bounds[first..=end], row.colors[first..end])
+  var sum = 0, less = 0, weighted = 0
+  for i in 0..colors.size {
+    spec so_far = totals(row.pixels, row.bounds[first + i])
+
+    invariant sum == so_far.sum - before.sum and less == so_far.less - before.less
+    invariant weighted == so_far.weighted - before.weighted
+
+    (from, to, color) = (i32(bounds[i]), i32(bounds[i + 1]), i32(colors[i]))
+    (red, green, blue) = (color % 256, (color >> 8) % 256, color >> 16)
+    total = (to - from) * (red + green + blue)
+    proof totals_of_run(
+      row.pixels,
+      row.bounds[first + i],
+      row.bounds[first + i + 1],
+      row.colors[first + i],
+    )
+    prove red + green + blue == total_of(row.colors[first + i])
+    prove green + blue + blue == later_of(row.colors[first + i])
+    sum += total
+    less += (to - from) * (green + blue + blue)
+    weighted += Int(total) * (from + to)
   }
 
-  end = row.count - first
-  each_run(row.bounds[first..=end], row.colors[first..end], (from, to, total, later) => {
-    sum += total
-    less += later
-    weighted += Int(total) * (from + to)
-  })
+  RunSums { sum, less, weighted }
+}
 
+simd fn Checksum.of_row(row: Runs) -> Checksum {
+  claim result.is_of(line(row.pixels))
+
+  simd512.enable()
+  size = Int(row.bounds[row.count])
+
+  // A run and its twin count as if both were in the middle, which leaves just the middle run.
+  twins = if row.is_mirrored { row.count / 2 } else { 0 }
+  (left, rest) = (RunSums.of(row, 0, twins), RunSums.of(row, twins, row.count - twins))
+  (sum, less) = (2 * left.sum + rest.sum, 2 * left.less + rest.less)
+  weighted = 2 * left.sum * size + rest.weighted
   sum_of_sums = 3 * (sum * (2 * size + 1) - weighted) / 2 - less
+  proof {
+    if row.is_mirrored { totals_of_twins(row.pixels, row.bounds[twins]) }
+    prove sum == totals(row.pixels, size).sum and less == totals(row.pixels, size).less
+    prove weighted == totals(row.pixels, size).weighted
+    totals_give_sums(row.pixels, size)
+    prove line(row.pixels)[..1 + 3 * size] == line(row.pixels)
+    prove sum_of_sums == plain_file.sum_of_sums(line(row.pixels))
+  }
+
   Checksum {
     length: (1 + 3 * size) % adler_modulus,
     sum: sum % adler_modulus,
@@ -111,9 +152,27 @@ pub fn Checksum.then(self, next: Checksum) -> Checksum {
   }
 }
 
+pub proof fn checksums_join(a: Checksum, first: [u8], b: Checksum, second: [u8]) {
+  require a.is_of(first), b.is_of(second)
+  claim a.then(b).is_of(first + second)
+
+  sums_are_positive(first)
+  sums_are_positive(second)
+  sums_join(first, second)
+  product_of_residues(first.sum(), second.size)
+  prove (a.sum * b.length) % adler_modulus == (first.sum() * second.size) % adler_modulus
+}
+
 // The standard starts its sum from 1.
 fn Checksum.adler32(self) -> u32 {
   high = u32((@sum_of_sums + @length) % adler_modulus)
   low = u32((@sum + 1) % adler_modulus)
   (high << 16) | low
+}
+
+pub proof fn checksum_is_adler32(checksum: Checksum, bytes: [u8]) {
+  require checksum.is_of(bytes)
+  claim checksum.adler32() == plain_file.adler32(bytes)
+
+  sums_are_positive(bytes)
 }

@@ -2,16 +2,16 @@ import sim
 import cursor/low_bits { Writer }
 
 // The plain version, which goes a byte at a time.
-fn plain_deflate(line: [u8]) -> List<u8> {
+fn plain_deflate(bytes: [u8]) -> List<u8> {
   var out = Writer(), at = 0
   out.put(0b010, 3)
-  while at < line.size {
-    length = repeat_length(line, at)
+  while at < bytes.size {
+    length = repeat_length(bytes, at)
     if length >= shortest_repeat {
       put_repeat(edit out, length)
       at += length
     } else {
-      put_symbol(edit out, line[at])
+      put_symbol(edit out, bytes[at])
       at += 1
     }
   }
@@ -23,11 +23,11 @@ fn plain_deflate(line: [u8]) -> List<u8> {
   out.finish()
 }
 
-fn repeat_length(line: [u8], start: Int) -> Int {
+fn repeat_length(bytes: [u8], start: Int) -> Int {
   if start < distance { return 0 }
-  most = min(longest_repeat, line.size - start)
+  most = min(longest_repeat, bytes.size - start)
   var length = 0
-  while length < most and line[start + length] == line[start + length - distance] { length += 1 }
+  while length < most and bytes[start + length] == bytes[start + length - distance] { length += 1 }
   length
 }
 
@@ -61,12 +61,12 @@ fn put_code(edit out: Writer, code: Int, bits: Int) {
 }
 
 fn expect_plain_bytes(edit deflater: Deflater, row: [Pixel]) {
-  var line: List<u8> = [0], runs = Runs()
-  for pixel in row { line.extend(u32(pixel).le_bytes()[..3]) }
+  var bytes: List<u8> = [0], runs = Runs()
+  for pixel in row { bytes.extend(u32(pixel).le_bytes()[..3]) }
   runs.find(row)
   var compressed = List<u8>()
   deflater.compress(runs, edit compressed)
-  expect compressed == plain_deflate(line)
+  expect compressed == plain_deflate(bytes)
 }
 
 // Channels often stay the same, and runs are often near a multiple of the longest repeat.

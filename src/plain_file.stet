@@ -29,3 +29,99 @@ pub spec fn adler32(bytes: [u8]) -> Int {
 
   (bytes.size + sum_of_sums(bytes)).floor_mod(65521) * 65536 + (1 + bytes.sum()).floor_mod(65521)
 }
+
+// A number's lowest `size` bits, from the lowest up.
+pub spec fn bits_of(number: u64, size: Int) -> [Bool] {
+  opaque
+
+  claim result.size == max(size, 0)
+  claim every k in 0..size { result[k] == has_bit(number, k) }
+
+  range_list(0, size).map(k => has_bit(number, k))
+}
+
+// Unlike other numbers, a code is written with its highest bit first.
+pub spec fn code_bits(code: Int, size: Int) -> [Bool] {
+  require 0 <= code < 512, 0 < size <= 9
+
+  bits_of(u32(code).reverse_bits() >> (32 - size), size)
+}
+
+// The fixed codes of RFC 1951.
+pub spec fn symbol_bits(symbol: Int) -> [Bool] {
+  opaque
+
+  match symbol {
+    0..=143 => code_bits(0b0011_0000 + symbol, 8)
+    144..=255 => code_bits(0b1_1001_0000 + symbol - 144, 9)
+    256..=279 => code_bits(symbol - 256, 7)
+    280..=285 => code_bits(0b1100_0000 + symbol - 280, 8)
+    else => []
+  }
+}
+
+// A repeat of the bytes that are 3 back. Lengths go in groups of four symbols, and each group has
+// one more extra bit than the last.
+pub spec fn repeat_bits(length: Int) -> [Bool] {
+  opaque
+
+  require 3 <= length <= 258
+
+  if length == 258 { return symbol_bits(285) + code_bits(2, 5) }
+  excess = length - 3
+  extra = [8, 16, 32, 64, 128].count(bound => excess >= bound)
+  symbol_bits(257 + 4 * extra + (excess >> extra))
+    + bits_of(u64(excess % (1 << extra)), extra)
+    + code_bits(2, 5)
+}
+
+pub spec fn is_repeat(bytes: [u8], at: Int) -> Bool {
+  3 <= at < bytes.size and bytes[at] == bytes[at - 3]
+}
+
+// How many bytes in a row are repeats, starting at `at`.
+pub spec fn repeats_from(bytes: [u8], at: Int) -> Int {
+  decreases bytes.size - at
+  claim 0 <= result <= max(bytes.size - at, 0)
+
+  if is_repeat(bytes, at) { 1 + repeats_from(bytes, at + 1) } else { 0 }
+}
+
+// Codes the bytes from `at` on, by the longest repeat wherever there is one.
+pub spec fn coded_from(bytes: [u8], at: Int) -> [Bool] {
+  opaque
+
+  decreases bytes.size - at
+
+  if not (0 <= at < bytes.size) { return [] }
+  length = min(repeats_from(bytes, at), 258)
+  if length >= 3 {
+    repeat_bits(length) + coded_from(bytes, at + length)
+  } else {
+    symbol_bits(bytes[at]) + coded_from(bytes, at + 1)
+  }
+}
+
+// Eight bits make a byte, from the lowest up.
+pub spec fn packed(bits: [Bool]) -> [u8] {
+  opaque
+
+  range_list(0, bits.size / 8)
+    .map(at => if 0 <= at < bits.size / 8 { byte_of(bits[8 * at..8 * at + 8]) } else { 0 })
+}
+
+pub spec fn byte_of(bits: [Bool]) -> u8 {
+  require bits.size == 8
+
+  var byte = 0
+  for k in 0..8 { byte += Int(bits[k]) << k }
+  u8(byte)
+}
+
+// A block with the fixed codes, and then an empty stored one, which brings it to the end of a byte.
+pub spec fn deflated(bytes: [u8]) -> [u8] {
+  opaque
+
+  blocks = bits_of(0b010, 3) + coded_from(bytes, 0) + symbol_bits(256) + bits_of(0b000, 3)
+  packed(blocks + bits_of(0, (8 - blocks.size % 8) % 8) + bits_of(0xffff_0000, 32))
+}

@@ -50,6 +50,8 @@ inline fn add_chunk(kind: Str, edit out: List<u8>, add_body: fn(edit List<u8>)) 
 
 // Adds a row's chunk to `out`, and returns the checksum of its bytes before they were compressed.
 pub fn add_row(row: Runs, edit deflater: Deflater, edit out: List<u8>) -> Checksum {
+  proved require row.count >= 1
+
   add_chunk("IDAT", edit out, (edit body) => deflater.compress(row, edit body))
   Checksum.of_row(row)
 }

@@ -5,153 +5,113 @@
 //
 // That half is painted a tile at a time, from the axis to the rim. Each tile tries the reflections
 // of the one before, and is cut into quarters until it has one color or dense enough samples.
-import ./motif { Color, Pixel }
-import ./patch { Offset, Patch }
+//
+// What a tile makes of a pixel mustn't depend on the band, which only chooses the rows to keep.
+// That is why strips can't show in the picture, whether or not the shortcuts are right.
+import ./motif { Pixel }
+import ./piece { Cell, Mark, Piece }
 import ./path { Path }
 import ./runs { Runs }
-import ./samples { Samples, Spread, spread }
-import ./scene { Scene, background, half_pixel }
-import ./shortcut { Shortcut }
-import ./tile { Tile }
+import ./scene { Scene, background }
+import ./tile { Tile, course_height }
 
-pub const max_height = tile.max_band_height
+pub const max_height = course_height
 
 pub type BandHeight = Int where 1 <= it <= max_height
 
-// `limited` counts the pixels on both sides that reached the reflection limit.
-pub type Band {
-  pub readonly height: BandHeight,
-  pub readonly limited: Size = 0,
-  top: Int,
-  width: Int,
-  pixels: List<Pixel>,
-  // Where the pixels are that didn't reach the limit, but whose twins on the left did.
-  limited_twins: List<u32> = [],
-  shortcut: Shortcut = Shortcut(),
-}
+// The right half of a row. It has no marks until one of its pixels reaches the limit.
+data HalfRow { pixels: List<Pixel>, marks: List<Mark> = [] }
+
+pub type Band { top: Size, width: Size, rows: List<HalfRow> }
 
 pub fn Band.new(scene: Scene, top: Int, height: BandHeight) -> Band {
   require 0 <= top <= scene.size - height
 
-  width = scene.size.ceil_div(2).round_up(max_height)
-  var band = Band { height, top, width, pixels: List.filled(width * height, background.packed()) }
-  var path = Path()
-  for x in 0..width by tile.largest {
-    square = Tile(scene, x, top)
-    if square.widest_gap(scene) <= 0 { break }
-    path = path_for(square, scene, path) else path
-    band.paint_tile(scene, square, path, patch_for(square, scene, path))
+  width = scene.size.ceil_div(2).round_up(course_height)
+  rows = List.filled_by(height, _ => HalfRow { pixels: List.filled(width, background.packed()) })
+  var band = Band { top, width, rows }
+  for course in top / course_height..(top + height).ceil_div(course_height) {
+    band.paint_course(scene, course * course_height)
   }
 
   band
 }
 
-// Going on from a neighbor's path can take more reflections than starting afresh, which matters if
-// they come near the limit.
-inline fn path_for(square: Tile, scene: Scene, neighbor: Path) -> Path? {
-  anchor = square.anchor(scene)
-  neighbor.toward(anchor, scene.mirrors.triangle, scene.limit / 2)
-    else Path().toward(anchor, scene.mirrors.triangle, scene.limit)
+fn Band.paint_course(edit self, scene: Scene, top: Int) {
+  var path = Path()
+  for index in 0..@width.ceil_div(tile.largest) {
+    whole = Piece(Tile(scene, index * tile.largest, top), scene, path) else continue
+    path = whole.path
+    @paint(scene, whole)
+  }
 }
 
-inline fn patch_for(square: Tile, scene: Scene, path: Path) -> Patch? {
-  middle = scene.position(square.right, square.up)
-  Patch(path, middle, square.half_side_in_disk(scene), scene.mirrors, scene.limit)
+// These return the first of a tile's rows that the band has, and the one after the last.
+inline fn Band.first_row(self, square: Tile) -> Int { max(square.y, @top) }
+
+inline fn Band.end_row(self, square: Tile) -> Int { min(square.y + square.side, @top + @rows.size) }
+
+// Paints the pixels whose samples are at least as dense as the tile's.
+fn Band.paint(edit self, scene: Scene, piece: Piece) {
+  square = piece.square
+  if square.side > course_height {
+    @paint_part(scene, piece, -1, 0)
+    @paint_part(scene, piece, 1, 0)
+    return
+  }
+
+  if piece.flat_color(scene) is some(color) {
+    @fill(square, color.packed())
+    return
+  }
+
+  (sparsest, densest) = square.densities(scene)
+  if sparsest <= square.density() <= densest {
+    @sample(scene, piece, is_mixed: sparsest != densest)
+  }
+
+  if densest <= square.density() { return }
+  @paint_part(scene, piece, -1, 1)
+  @paint_part(scene, piece, 1, 1)
+  @paint_part(scene, piece, -1, -1)
+  @paint_part(scene, piece, 1, -1)
 }
 
-// Smaller tiles are only used where the triangles are small too, so they're seldom flat.
-const smallest_flat = 8
-
-inline fn flat_color(scene: Scene, square: Tile, patch: Patch?) -> Color? {
-  if square.side < smallest_flat or square.narrowest_gap(scene) <= 0 { return none }
-  scene.flats?.color_of(try patch, scene.motif)
+fn Band.paint_part(edit self, scene: Scene, whole: Piece, rightward: Int, upward: Int) {
+  square = whole.square.part(rightward, upward)
+  if square.x >= @width or @first_row(square) >= @end_row(square) { return }
+  if whole.part(scene, rightward, upward) is some(part) { @paint(scene, part) }
 }
 
 simd fn Band.fill(edit self, square: Tile, pixel: Pixel) {
   require square.side == 8 or square.side == 16
 
-  for y in square.y..min(square.y + square.side, @height) {
-    edit row = @pixels[y * @width + square.x..][..square.side]
+  for y in @first_row(square)..@end_row(square) {
+    edit row = @rows[y - @top].pixels[square.x..][..square.side]
     for x in 0..8 { row[x] = pixel }
     for x in 0..8 { row[square.side - 8 + x] = pixel }
   }
 }
 
-// Paints the pixels whose samples are at least as dense as the tile's. `path` leads to the
-// tile or near it.
-fn Band.paint_tile(edit self, scene: Scene, square: Tile, path: Path, patch: Patch?) {
-  if square.side > max_height {
-    @paint_part(scene, square, path, patch, -1, 0)
-    @paint_part(scene, square, path, patch, 1, 0)
-    return
-  }
-
-  if flat_color(scene, square, patch) is some(color) {
-    @fill(square, color.packed())
-    return
-  }
-
-  sparsest = scene.density_at_gap(square.widest_gap(scene, half_pixel))
-  densest = scene.density_at_gap(square.narrowest_gap(scene, half_pixel))
-  if sparsest <= square.density() <= densest {
-    @sample_tile(scene, square, patch, is_mixed: sparsest != densest)
-  }
-
-  if densest <= square.density() { return }
-  for upward in [1, -1] {
-    for rightward in [-1, 1] { @paint_part(scene, square, path, patch, rightward, upward) }
-  }
-}
-
-inline fn Band.paint_part(
-  edit self,
-  scene: Scene,
-  whole: Tile,
-  path: Path,
-  patch: Patch?,
-  rightward: Int,
-  upward: Int,
-) {
-  square = whole.part(rightward, upward)
-  if square.x >= @width or square.y >= @height or square.widest_gap(scene) <= 0 { return }
-  inherited = patch.map(known => known.part(rightward, upward))
-  if inherited is some(part) and part.is_centered() {
-    @paint_tile(scene, square, path, inherited)
-  } else if square.narrowest_gap(scene) > 0
-      and inherited?.centered(scene.mirrors) is some(centered) {
-    @paint_tile(scene, square, path, centered)
-  } else if path_for(square, scene, path) is some(own) {
-    @paint_tile(scene, square, own, patch_for(square, scene, own))
-  } else {
-    @paint_tile(scene, square, path, inherited)
-  }
-}
-
 // Paints the pixels whose samples are just as dense as the tile's, which is all of them unless it
 // `is_mixed`.
-fn Band.sample_tile(edit self, scene: Scene, square: Tile, patch: Patch?, is_mixed: Bool) {
-  if patch is some(known) {
-    var sums = Samples {}
-    if square.narrowest_gap(scene) > 0 {
-      scene.lanes.sample(known, [0; 4], edit sums)
-    } else {
-      outside = square.samples_outside(scene)
-      scene.lanes.sample(known, outside, edit sums)
-      sums.add_all(outside, background)
+fn Band.sample(edit self, scene: Scene, piece: Piece, is_mixed: Bool) {
+  square = piece.square
+  if piece.sums(scene) is some(sums) {
+    match square.side {
+      8 => @put(scene, square, 8, sums.means_of_4(), is_mixed)
+      4 => @put(scene, square, 4, sums.means_of_16(), is_mixed)
+      else => @put(scene, square, 2, sums.means_of_64(), is_mixed)
     }
 
-    if sums.complete((x, y) => sample(scene, square, known, x, y, edit @shortcut)) {
-      match square.side {
-        8 => @put(scene, square, 8, sums.means_of_4(), is_mixed)
-        4 => @put(scene, square, 4, sums.means_of_16(), is_mixed)
-        else => @put(scene, square, 2, sums.means_of_64(), is_mixed)
-      }
-
-      return
-    }
+    return
   }
 
-  @for_own_pixels(scene, square, (edit band, x, y) => band.paint_pixel(scene, x, y))
+  for y in @first_row(square)..@end_row(square) {
+    for x in square.x..square.x + square.side {
+      if square.owns(scene, is_mixed, x, y) { @rows[y - @top].set(x, Cell.alone(scene, x, y)) }
+    }
+  }
 }
 
 // `side` is the tile's, as a constant.
@@ -163,87 +123,44 @@ inline fn Band.put(
   means: [Pixel],
   is_mixed: Bool,
 ) {
-  if is_mixed or square.y + side > @height {
-    @for_own_pixels(scene, square, (edit band, x, y) => {
-      band.pixels[y * band.width + x] = means[(y - square.y) * side + x - square.x]
-    })
-
-    return
-  }
-
-  for y in 0..side {
-    edit row = @pixels[(square.y + y) * @width + square.x..][..side]
-    for x in 0..side { row[x] = means[y * side + x] }
-  }
-}
-
-// Visits the tile's pixels that are in the band, and whose samples are just as dense as the tile's.
-inline fn Band.for_own_pixels(
-  edit self,
-  scene: Scene,
-  square: Tile,
-  visit: fn(edit Band, Int, Int),
-) {
-  for y in square.y..min(square.y + square.side, @height) {
-    for x in square.x..square.x + square.side {
-      (right, up) = scene.center_of(scene.size / 2 + x, @top + y)
-      if scene.density(right, up) == square.density() { visit(edit self, x, y) }
-    }
-  }
-}
-
-// Returns the color of a sample in the disk and its twin, or none if either reaches the limit.
-fn sample(
-  scene: Scene,
-  square: Tile,
-  patch: Patch,
-  x: Offset,
-  y: Offset,
-  edit shortcut: Shortcut,
-) -> Spread? {
-  if patch.pixel_at(x, y, scene.mirrors, scene.motif) is some((column, row)) {
-    // The lanes' copy of the motif is the one that's in the cache.
-    return scene.lanes.colors[row * scene.motif.width + column]
-  }
-
-  (right, up) = square.sample_at(x, y)
-  spread(try scene.sample(-right.abs(), up, edit shortcut))
-}
-
-// Paints a pixel and its twin, a sample at a time. `x` counts from the middle of the picture.
-fn Band.paint_pixel(edit self, scene: Scene, x: Int, y: Int) {
-  (right, up) = scene.center_of(scene.size / 2 + x, @top + y)
-  at = y * @width + x
-  if scene.pixel(-right, up, edit @shortcut) is some(color) {
-    @pixels[at] = color.packed()
-    return
-  }
-
-  // The middle column of a picture whose size is odd is its own twin.
-  color = scene.pixel(right, up, edit @shortcut)
-  @pixels[at] = (color else scene.average).packed()
-  if color is not none { @limited_twins.push(u32(at)) }
-  @limited += if color is none and right != 0 { 2 } else { 1 }
-}
-
-// Passes on each of the band's rows, with both its halves.
-pub inline fn Band.each_row(self, scene: Scene, visit: fn(Runs)) {
-  var half = Runs(), whole = Runs()
-  for y in 0..@height {
-    right = @pixels[y * @width..][..scene.size.ceil_div(2)]
-    if @limited_twins.is_empty() {
-      half.find(right)
-      whole.mirror(half, scene.size)
-    } else {
-      var row = right.reversed() + right[scene.size % 2..]
-      for at in @limited_twins {
-        x = Int(at) - y * @width
-        if 0 <= x < right.size { row[right.size - 1 - x] = scene.average.packed() }
+  for y in @first_row(square)..@end_row(square) {
+    own = means[(y - square.y) * side..][..side]
+    edit row = @rows[y - @top].pixels[square.x..][..side]
+    if is_mixed {
+      for x in 0..side {
+        if square.owns(scene, is_mixed, square.x + x, y) { row[x] = own[x] }
       }
-
-      whole.find(row)
+    } else {
+      for x in 0..side { row[x] = own[x] }
     }
-
-    visit(whole)
   }
+}
+
+fn HalfRow.set(edit self, x: Int, cell: Cell) {
+  @pixels[x] = cell.pixel
+  if @marks.is_empty() and cell.mark is :neither { return }
+  @marks.grow_to(@pixels.size, :neither)
+  @marks[x] = cell.mark
+}
+
+// Sets `whole` to the picture's row `y`, and returns how many of its pixels reached the reflection
+// limit. `half` is room to work in.
+pub fn Band.find_row(self, scene: Scene, y: Int, edit half: Runs, edit whole: Runs) -> Size {
+  row = @rows[y - @top]
+  if row.marks.is_empty() {
+    half.find(row.pixels[..scene.size - scene.size / 2])
+    whole.mirror(half, scene.size)
+    return 0
+  }
+
+  var pixels = List.filled(scene.size, scene.average.packed()), limited: Size = 0
+  for x in 0..scene.size {
+    // The middle column of a picture whose size is odd is its own twin.
+    is_left = x < scene.size / 2
+    at = (if is_left { scene.size - 1 - x } else { x }) - scene.size / 2
+    if row.marks[at].is_limited(is_left) { limited += 1 } else { pixels[x] = row.pixels[at] }
+  }
+
+  whole.find(pixels)
+  limited
 }

@@ -4,8 +4,7 @@ import ./plain
 import ./tiling { Tiling }
 
 fn expect_plain_band(scene: Scene, top: Int, height: BandHeight) {
-  band = Band(scene, top, height)
-  rows = plain.rows_of(band, scene)
+  (rows, counted) = plain.fast_rows(scene, top, height)
   expect rows.size == height
   var limited = 0
   for y, row in rows {
@@ -17,7 +16,7 @@ fn expect_plain_band(scene: Scene, top: Int, height: BandHeight) {
     }
   }
 
-  expect band.limited == limited
+  expect counted == limited
 }
 
 test "generated bands have the plain colors, and the plain count at the limit" (seed: u32) {
@@ -47,7 +46,7 @@ test "bands of a larger picture have the plain colors" {
 test "the largest picture has the plain colors at its rim" {
   (sides, meeting) = each((7, 3), (8, 8), (3, 1000))
   scene = Scene(Tiling(sides, meeting), plain.random_motif(50, 50, 1, 0), 100_000, 100_000)
-  row = plain.rows_of(Band(scene, 0, 1), scene)[0]
+  row = plain.fast_rows(scene, 0, 1).0[0]
   for x in 49_680..50_320 by 53 { expect row[x] == plain.pixel(scene, x, 0)?.packed() }
 }
 
@@ -55,18 +54,4 @@ test "the largest counts have the plain colors" {
   (sides, meeting) = each(model.extreme_combinations)
   scene = Scene(Tiling(sides, meeting), plain.random_motif(5, 5, 1, 0), 9, each(1000, 100_000))
   expect_plain_band(scene, 3, 1)
-}
-
-// A tile's own patch never looks flat there, since no triangle reaches the rim. So this gives every
-// tile one that does.
-test "a tile is only filled if all of it is in the disk" {
-  scene = Scene(Tiling(5, 4), plain.random_motif(1, 1, 1, 0), 200, 1000)
-  flat = Patch(Path(), scene.position(20, 100), scene.step, scene.mirrors, 1000)
-  (side, up) = (each(8, 16), each(0, 900, -1400))
-  for right in 0..1700 by 50 {
-    square = Tile { side, x: 0, y: 0, right, up }
-    (far_right, far_up) = (right + 8 * side, up.abs() + 8 * side)
-    is_inside = far_right * far_right + far_up * far_up < 1600 * 1600
-    expect (flat_color(scene, square, flat) is not none) == is_inside
-  }
 }

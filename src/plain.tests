@@ -3,6 +3,7 @@
 import random
 import ./band { Band }
 import ./motif { Color, Motif, Pixel }
+import ./runs { Runs }
 import ./scene { Scene }
 import ./triangle { Complex, Triangle }
 
@@ -52,15 +53,18 @@ pub fn random_motif(width: Int, height: Int, block: Int, seed: Int) -> Motif {
   }
 }
 
-pub fn rows_of(band: Band, scene: Scene) -> List<List<Pixel>> {
-  var rows = List<List<Pixel>>()
-  band.each_row(scene, runs => {
+// Returns the rows that the fast code paints, and how many pixels it counts at the limit.
+pub fn fast_rows(scene: Scene, top: Int, height: Int) -> (List<List<Pixel>>, Int) {
+  band = Band(scene, top, height)
+  var rows = List<List<Pixel>>(), limited = 0, half = Runs(), runs = Runs()
+  for y in top..top + height {
+    limited += band.find_row(scene, y, edit half, edit runs)
     var bytes = List<u8>()
     runs.add_bytes(edit bytes)
     rows.push(
       bytes.chunks(3).map(rgb => Color { red: rgb[0], green: rgb[1], blue: rgb[2] }.packed())
     )
-  })
+  }
 
-  rows
+  (rows, limited)
 }

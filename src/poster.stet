@@ -6,6 +6,7 @@ import ./band { Band, BandHeight }
 import ./deflate { Deflater }
 import ./png { Checksum }
 import ./ppm
+import ./runs { Runs }
 import ./scene { Scene }
 
 // The names are those that the files end with.
@@ -26,18 +27,20 @@ data EncodedBand {
 fn encode_band(scene: Scene, format: Format, top: Int, height: BandHeight) -> EncodedBand {
   painted = Band(scene, top, height)
   var deflater = Deflater(), bytes = List<u8>(), checksum = Checksum()
+  var half = Runs(), row = Runs(), limited: Size = 0
 
   // This is more than any rows take. What isn't used costs nothing, and if every band asks for the
   // same, each can have the memory of an earlier one.
   bytes.reserve_exact(4 * (scene.size + 8) * height)
-  painted.each_row(scene, row => {
+  for y in top..top + height {
+    limited += painted.find_row(scene, y, edit half, edit row)
     match format {
       :png => checksum = checksum.then(png.add_row(row, edit deflater, edit bytes))
       :ppm => row.add_bytes(edit bytes)
     }
-  })
+  }
 
-  EncodedBand { top, height, bytes, checksum, limited: painted.limited }
+  EncodedBand { top, height, bytes, checksum, limited }
 }
 
 // How much of the file has been written.
@@ -56,7 +59,8 @@ fn Pace.new(strip_height: StripHeight, core_count: Size) -> Pace {
   claim result.at_once >= 1 and result.at_once * result.band_height <= strip_height
 
   // A low strip is cut into low bands, so that there are still a few to share out.
-  band_height = (strip_height / 4).clamp(1, band.max_height)
+  // With a power of two, none has to paint tiles of two courses.
+  band_height = 1 << ((strip_height / 4).clamp(1, band.max_height).bit_width() - 1)
   Pace { band_height, at_once: min(strip_height / band_height, bands_per_core * core_count) }
 }
 

@@ -1,5 +1,4 @@
 import math { pi }
-import ./band { Band }
 import ./model
 import ./plain
 
@@ -42,10 +41,9 @@ fn expect_model_row(counts: (Int, Int), size: Int, limit: Int, y: Int) {
   scene = Scene(Tiling(counts.0, counts.1), patchwork, size, limit)
   colors =
     List.filled_by(size, x => model_pixel(counts, size, limit, x, y, scene.density_of_pixel(x, y)))
-  painted = Band(scene, y, 1)
-  expect plain.rows_of(painted, scene)
-    == [colors.map(color => (color else patchwork_average).packed())]
-  expect painted.limited == colors.count(color => color is none)
+  (rows, limited) = plain.fast_rows(scene, y, 1)
+  expect rows == [colors.map(color => (color else patchwork_average).packed())]
+  expect limited == colors.count(color => color is none)
 }
 
 // These have no mirror along a diagonal, where a sample on it could be counted on either side.

@@ -1,12 +1,13 @@
-// A square of pixels in the right half of a band. One that's higher than a band can be has the same
-// middle row, and sticks out above and below.
+// A square of pixels in the right half of the picture. Tiles are laid in *courses*, which are the
+// same rows whatever the strip height is. One that's higher than its course has the same middle
+// row, and sticks out above and below.
 import ./fixed { Fixed }
 import ./patch { Offset }
 import ./samples
 import ./scene { Scene, half_pixel }
 import ./triangle { Complex }
 
-pub const max_band_height = 16
+pub const course_height = 16
 pub const largest = 128
 
 // A tile is sampled on a grid with this many points each way, so smaller tiles are denser.
@@ -16,7 +17,7 @@ pub type TileSide = Int where 2 <= it <= largest
 
 pub data Tile {
   side: TileSide,
-  // Its first pixel in the band.
+  // Its first pixel in the course. Columns count from the picture's middle, and rows from its top.
   x: Int,
   y: Int,
   // Its middle, on the scene's grid.
@@ -24,20 +25,20 @@ pub data Tile {
   up: Int,
 }
 
-// Returns the largest tile that starts at column `x` of the band whose first row is `top`.
+// Returns the largest tile that starts at column `x` of the course whose first row is `top`.
 pub inline fn Tile.new(scene: Scene, x: Int, top: Int) -> Tile {
   (right, up) = scene.center_of(scene.size / 2 + x, top)
   Tile {
     side: largest,
     x,
-    y: 0,
+    y: top,
     right: right + (largest - 1) * half_pixel,
-    up: up - (max_band_height - 1) * half_pixel,
+    up: up - (course_height - 1) * half_pixel,
   }
 }
 
 // Returns a tile of half the size. `rightward` is 1 or -1, and so is `upward` unless this tile
-// sticks out of the band, when it's 0.
+// sticks out of its course, when it's 0.
 pub inline fn Tile.part(self, rightward: Int, upward: Int) -> Tile {
   side = @side / 2
   Tile {
@@ -66,6 +67,21 @@ pub inline fn Tile.widest_gap(self, scene: Scene, inset: Int = 0) -> Int {
 pub inline fn Tile.narrowest_gap(self, scene: Scene, inset: Int = 0) -> Int {
   reach = @half_side() - inset
   scene.gap(@right.abs() + reach, @up.abs() + reach)
+}
+
+// Returns the sparsest and the densest sampling that any of its pixels may have.
+pub inline fn Tile.densities(self, scene: Scene) -> (Int, Int) {
+  (
+    scene.density_at_gap(@widest_gap(scene, half_pixel)),
+    scene.density_at_gap(@narrowest_gap(scene, half_pixel)),
+  )
+}
+
+// Whether one of its pixels has samples that are just as dense as its own.
+pub inline fn Tile.owns(self, scene: Scene, is_mixed: Bool, x: Int, y: Int) -> Bool {
+  if not is_mixed { return true }
+  (right, up) = scene.center_of(scene.size / 2 + x, y)
+  scene.density(right, up) == @density()
 }
 
 // Returns the position whose path the tile's samples try first. At the rim that's the one nearest

@@ -1,0 +1,117 @@
+// A tile, with the reflections that lead to it or near it. This works out a tile's colors from the
+// scene alone, and band.stet stores them.
+import ./motif { Color, Pixel }
+import ./patch { Offset, Patch }
+import ./path { Path }
+import ./samples { Samples, Spread, spread }
+import ./scene { Scene, background }
+import ./shortcut { Shortcut }
+import ./tile { Tile }
+
+pub data Piece { square: Tile, path: Path, patch: Patch? }
+
+// Returns none if the tile is all outside the disk.
+pub fn Piece.new(square: Tile, scene: Scene, neighbor: Path) -> Piece? {
+  if square.widest_gap(scene) <= 0 { return none }
+  path = path_for(square, scene, neighbor) else neighbor
+  Piece { square, path, patch: patch_for(square, scene, path) }
+}
+
+// Going on from a neighbor's path can take more reflections than starting afresh, which matters if
+// they come near the limit.
+inline fn path_for(square: Tile, scene: Scene, neighbor: Path) -> Path? {
+  anchor = square.anchor(scene)
+  neighbor.toward(anchor, scene.mirrors.triangle, scene.limit / 2)
+    else Path().toward(anchor, scene.mirrors.triangle, scene.limit)
+}
+
+inline fn patch_for(square: Tile, scene: Scene, path: Path) -> Patch? {
+  middle = scene.position(square.right, square.up)
+  Patch(path, middle, square.half_side_in_disk(scene), scene.mirrors, scene.limit)
+}
+
+// Returns the piece for `Tile.part`, or none if that's all outside the disk.
+pub inline fn Piece.part(self, scene: Scene, rightward: Int, upward: Int) -> Piece? {
+  square = @square.part(rightward, upward)
+  if square.widest_gap(scene) <= 0 { return none }
+  inherited = @patch.map(known => known.part(rightward, upward))
+  if inherited is some(part) and part.is_centered() {
+    Piece { square, path: @path, patch: inherited }
+  } else if square.narrowest_gap(scene) > 0
+      and inherited?.centered(scene.mirrors) is some(centered) {
+    Piece { square, path: @path, patch: centered }
+  } else if path_for(square, scene, @path) is some(path) {
+    Piece { square, path, patch: patch_for(square, scene, path) }
+  } else {
+    Piece { square, path: @path, patch: inherited }
+  }
+}
+
+// Smaller tiles are only used where the triangles are small too, so they're seldom flat.
+const smallest_flat = 8
+
+pub inline fn Piece.flat_color(self, scene: Scene) -> Color? {
+  if @square.side < smallest_flat or @square.narrowest_gap(scene) <= 0 { return none }
+  scene.flats?.color_of(try @patch, scene.motif)
+}
+
+// Returns the sums of the tile's samples. It's none if there's no patch, or if one of them or its
+// twin reaches the limit.
+pub inline fn Piece.sums(self, scene: Scene) -> Samples? {
+  patch = try @patch
+  var sums = Samples {}, shortcut = Shortcut()
+  if @square.narrowest_gap(scene) > 0 {
+    scene.lanes.sample(patch, [0; 4], edit sums)
+  } else {
+    outside = @square.samples_outside(scene)
+    scene.lanes.sample(patch, outside, edit sums)
+    sums.add_all(outside, background)
+  }
+
+  if sums.complete((x, y) => sample(scene, @square, patch, x, y, edit shortcut)) {
+    sums
+  } else {
+    none
+  }
+}
+
+// Returns the color of a sample in the disk and its twin, or none if either reaches the limit.
+fn sample(
+  scene: Scene,
+  square: Tile,
+  patch: Patch,
+  x: Offset,
+  y: Offset,
+  edit shortcut: Shortcut,
+) -> Spread? {
+  if patch.pixel_at(x, y, scene.mirrors, scene.motif) is some((column, row)) {
+    // The lanes' copy of the motif is the one that's in the cache.
+    return scene.lanes.colors[row * scene.motif.width + column]
+  }
+
+  (right, up) = square.sample_at(x, y)
+  spread(try scene.sample(-right.abs(), up, edit shortcut))
+}
+
+// Which reached the reflection limit, of a pixel on the right and its twin on the left.
+pub type Mark = neither | twin | both
+
+pub inline fn Mark.is_limited(self, is_twin: Bool) -> Bool {
+  self is :both or (is_twin and self is :twin)
+}
+
+// A pixel and its twin. Those that didn't reach the limit have this color.
+pub data Cell { pixel: Pixel, mark: Mark }
+
+// Paints them a sample at a time. `x` counts from the middle of the picture.
+pub fn Cell.alone(scene: Scene, x: Int, y: Int) -> Cell {
+  (right, up) = scene.center_of(scene.size / 2 + x, y)
+  var shortcut = Shortcut()
+  if scene.pixel(-right, up, edit shortcut) is some(color) {
+    Cell { pixel: color.packed(), mark: :neither }
+  } else if scene.pixel(right, up, edit shortcut) is some(color) {
+    Cell { pixel: color.packed(), mark: :twin }
+  } else {
+    Cell { pixel: 0, mark: :both }
+  }
+}

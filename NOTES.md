@@ -24,6 +24,7 @@
 - A motif's pixels aren't smoothed, so a small motif looks blocky in the largest tiles.
 - A sample may take exactly as many reflections as the limit. Those in lines count too, so polygons
   with hundreds of sides need a higher `--limit`, and are much slower to paint.
+- A `--limit` above a trillion counts as a trillion, which is far more than any sample needs.
 - The limits on the counts, the size and the motif are what the fixed-point arithmetic can hold.
 - The exit code is 2 if the request is refused, and 1 if the picture can't be saved.
 - A run that's interrupted leaves a hidden file beside the picture. The next run that saves that

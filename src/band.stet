@@ -8,6 +8,8 @@
 //
 // What a tile makes of a pixel mustn't depend on the band, which only chooses the rows to keep.
 // That is why strips can't show in the picture, whether or not the shortcuts are right.
+must only panic explicitly
+
 import ./motif { Pixel }
 import ./piece { Cell, Mark, Piece }
 import ./path { Path }
@@ -21,26 +23,55 @@ pub type BandHeight = Int where 1 <= it <= max_height
 
 // The right half of a row. It has no marks until one of its pixels reaches the limit.
 data HalfRow { pixels: List<Pixel>, marks: List<Mark> = [] }
+  where marks.size == 0 or marks.size == pixels.size
 
 pub type Band { top: Size, width: Size, rows: List<HalfRow> }
+  claim @width % course_height == 0
+  claim every row in @rows { row.pixels.size == @width }
+
+spec fn Band.is_shaped_like(self, other: Band) -> Bool {
+  @top == other.top and @width == other.width and @rows.size == other.rows.size
+}
+
+// Whether it has all of a tile's columns, or else those of a wide tile's first parts.
+spec fn Band.has_room_for(self, square: Tile) -> Bool {
+  if square.side >= course_height {
+    square.x % course_height == 0 and square.x < @width
+  } else {
+    square.x + square.side <= @width
+  }
+}
+
+pub spec fn Band.has_row(self, scene: Scene, y: Int) -> Bool {
+  @top <= y < min(@top + @rows.size, scene.size) and scene.size - scene.size / 2 <= @width
+}
 
 pub fn Band.new(scene: Scene, top: Int, height: BandHeight) -> Band {
   require 0 <= top <= scene.size - height
+  claim every y in top..top + height { result.has_row(scene, y) }
 
   width = scene.size.ceil_div(2).round_up(course_height)
   rows = List.filled_by(height, _ => HalfRow { pixels: List.filled(width, background.packed()) })
   var band = Band { top, width, rows }
   for course in top / course_height..(top + height).ceil_div(course_height) {
-    band.paint_course(scene, course * course_height)
+    invariant band.top == top and band.width == width and band.rows.size == height
+
+    band.paint_course(scene, course)
   }
 
   band
 }
 
-fn Band.paint_course(edit self, scene: Scene, top: Int) {
+fn Band.paint_course(edit self, scene: Scene, course: Size) {
+  require course * course_height < scene.size, @width <= scene.size / 2 + course_height
+  claim @is_shaped_like(old self)
+
   var path = Path()
   for index in 0..@width.ceil_div(tile.largest) {
-    whole = Piece(Tile(scene, index * tile.largest, top), scene, path) else continue
+    invariant @is_shaped_like(old self)
+
+    whole =
+      Piece(Tile(scene, index * tile.largest, course * course_height), scene, path) else continue
     path = whole.path
     @paint(scene, whole)
   }
@@ -53,6 +84,9 @@ inline fn Band.end_row(self, square: Tile) -> Int { min(square.y + square.side, 
 
 // Paints the pixels whose samples are at least as dense as the tile's.
 fn Band.paint(edit self, scene: Scene, piece: Piece) {
+  proved require piece.fits(scene), @has_room_for(piece.square)
+  claim @is_shaped_like(old self)
+
   square = piece.square
   if square.side > course_height {
     @paint_part(scene, piece, -1, 0)
@@ -78,6 +112,10 @@ fn Band.paint(edit self, scene: Scene, piece: Piece) {
 }
 
 fn Band.paint_part(edit self, scene: Scene, whole: Piece, rightward: Int, upward: Int) {
+  require whole.square.side >= 4, rightward == -1 or rightward == 1, -1 <= upward <= 1
+  proved require whole.fits(scene), @has_room_for(whole.square)
+  claim @is_shaped_like(old self)
+
   square = whole.square.part(rightward, upward)
   if square.x >= @width or @first_row(square) >= @end_row(square) { return }
   if whole.part(scene, rightward, upward) is some(part) { @paint(scene, part) }
@@ -85,17 +123,19 @@ fn Band.paint_part(edit self, scene: Scene, whole: Piece, rightward: Int, upward
 
 simd fn Band.fill(edit self, square: Tile, pixel: Pixel) {
   require square.side == 8 or square.side == 16
+  proved require @has_room_for(square)
+  claim @is_shaped_like(old self)
 
-  for y in @first_row(square)..@end_row(square) {
-    edit row = @rows[y - @top].pixels[square.x..][..square.side]
-    for x in 0..8 { row[x] = pixel }
-    for x in 0..8 { row[square.side - 8 + x] = pixel }
-  }
+  for y in @first_row(square)..@end_row(square) { @rows[y - @top].fill(square, pixel) }
 }
 
 // Paints the pixels whose samples are just as dense as the tile's, which is all of them unless it
 // `is_mixed`.
 fn Band.sample(edit self, scene: Scene, piece: Piece, is_mixed: Bool) {
+  require piece.square.side <= 8
+  proved require piece.fits(scene), @has_room_for(piece.square)
+  claim @is_shaped_like(old self)
+
   square = piece.square
   if piece.sums(scene) is some(sums) {
     match square.side {
@@ -123,29 +163,64 @@ inline fn Band.put(
   means: [Pixel],
   is_mixed: Bool,
 ) {
+  require square.side == side, side <= 8, means.size == side * side
+  proved require square.fits(scene), @has_room_for(square)
+  claim @is_shaped_like(old self)
+
   for y in @first_row(square)..@end_row(square) {
-    own = means[(y - square.y) * side..][..side]
-    edit row = @rows[y - @top].pixels[square.x..][..side]
-    if is_mixed {
-      for x in 0..side {
-        if square.owns(scene, is_mixed, square.x + x, y) { row[x] = own[x] }
-      }
-    } else {
-      for x in 0..side { row[x] = own[x] }
+    invariant @is_shaped_like(old self)
+
+    @rows[y - @top].put(scene, square, y, means[(y - square.y) * side..][..side], is_mixed)
+  }
+}
+
+inline fn HalfRow.fill(edit self, square: Tile, pixel: Pixel) {
+  require square.side == 8 or square.side == 16, square.x + square.side <= @pixels.size
+  claim @pixels.size == old @pixels.size
+
+  edit own = @pixels[square.x..][..square.side]
+  for x in 0..8 { own[x] = pixel }
+  for x in 0..8 { own[square.side - 8 + x] = pixel }
+}
+
+inline fn HalfRow.put(
+  edit self,
+  scene: Scene,
+  square: Tile,
+  y: Int,
+  means: [Pixel],
+  is_mixed: Bool,
+) {
+  require means.size == square.side, square.x + square.side <= @pixels.size
+  proved require square.fits(scene), square.y <= y < square.y + square.side
+  claim @pixels.size == old @pixels.size
+
+  edit own = @pixels[square.x..][..means.size]
+  if is_mixed {
+    for x in 0..means.size {
+      if square.owns(scene, is_mixed, square.x + x, y) { own[x] = means[x] }
     }
+  } else {
+    for x in 0..means.size { own[x] = means[x] }
   }
 }
 
 fn HalfRow.set(edit self, x: Int, cell: Cell) {
+  require 0 <= x < @pixels.size
+  claim @pixels.size == old @pixels.size
+
   @pixels[x] = cell.pixel
   if @marks.is_empty() and cell.mark is :neither { return }
-  @marks.grow_to(@pixels.size, :neither)
+  if @marks.is_empty() { @marks = List.filled(@pixels.size, :neither) }
   @marks[x] = cell.mark
 }
 
 // Sets `whole` to the picture's row `y`, and returns how many of its pixels reached the reflection
 // limit. `half` is room to work in.
 pub fn Band.find_row(self, scene: Scene, y: Int, edit half: Runs, edit whole: Runs) -> Size {
+  proved require @has_row(scene, y)
+  claim whole.pixels.size == scene.size
+
   row = @rows[y - @top]
   if row.marks.is_empty() {
     half.find(row.pixels[..scene.size - scene.size / 2])

@@ -1,5 +1,7 @@
 // Takes a tile's samples 16 at a time, in 32-bit fixed point. Those that it can't be sure of at
 // that precision are left missing.
+must only panic explicitly
+
 import masks
 import cpu/simd
 import cpu/simd512
@@ -40,6 +42,8 @@ pub type Lanes {
 } where 1 <= colors.size <= motif.max_side * motif.max_side + 1
 
 pub fn Lanes.new(mirrors: Mirrors, motif: Motif) -> Lanes {
+  claim result.colors.size == motif.pixels.size + 1
+
   var colors = List<Spread>.filled(motif.pixels.size + 1, 0)
   for up in 0..motif.height {
     for right in 0..motif.width {
@@ -73,6 +77,7 @@ data Terms { columns: [Term; 16], rows: [Term; 16] }
 
 inline fn Terms.of(slope: Slope, shift: Int) -> Terms {
   require 0 <= shift < 64
+  proved require slope.reach() < max_coefficient << shift
 
   middle = Coefficient(slope.middle >> shift)
   right = Coefficient(slope.right >> shift)
@@ -210,6 +215,7 @@ pub simd fn Lanes.sample(self, patch: Patch, outside: Mask, edit sums: Samples) 
   simd.enable_gathers()
 
   shift = max(patch.reach().bit_width() - depth_bits - extra_bits, 0)
+  prove patch.reach() < max_coefficient << shift by { cases shift }
   axis = Terms.of(patch.axis, shift)
   spoke = Terms.of(patch.spoke, shift)
   side = Terms.of(patch.side, shift)

@@ -46,6 +46,14 @@ test "pixels at the limit have the motif's average color, and are counted" with 
   })
 }
 
+test "the highest limit gives the same picture as any that's high enough" with scenarios {
+  with_tool(() => {
+    expect run_command("7 3 motif.ppm a.ppm --size 6").exit_code == 0
+    expect run_command("7 3 motif.ppm b.ppm --size 6 --limit {1 << 56}").exit_code == 0
+    expect read_file_bytes("a.ppm") == read_file_bytes("b.ppm")
+  })
+}
+
 test "files that can't be used are named" with scenarios {
   with_tool(() => {
     expect run_command("7 3 absent.ppm old.ppm")

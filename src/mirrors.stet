@@ -3,15 +3,26 @@
 // A point is given by how deep it is in front of each mirror. Crossing a mirror negates that depth,
 // and adds a multiple of it to the others. A *round* crosses the axis and the side, which meet at a
 // right angle, and then the spoke, wherever the point is behind them.
-import ./fixed { Angle, Fixed, mul, mul_sub }
+must only panic explicitly
+
+import ./fixed { Angle, Fixed, mul }
 import ./tiling { Tiling }
-import ./triangle { Complex, Place, Point, Share, Triangle }
+import ./triangle { Complex, Place, Point, Share, Triangle, UpToCosh, UpToOne }
 
 // Each is the sinh of the distance to a mirror, times a factor that all three share. Those for the
 // axis and the side are also multiplied by the cosine of their angle with the spoke.
 pub data Depths { axis: Fixed, spoke: Fixed, side: Fixed }
 
 pub inline fn Depths.are_in_triangle(self) -> Bool { (@axis | @spoke | @side) >= 0 }
+
+// A round can't make depths of this size overflow, and nor can finding those of a point whose parts
+// are within `max_part`.
+pub const max_depth: Fixed = 32 * fixed.one
+pub const max_part: Fixed = fixed.one / 8 * 9
+
+pub inline fn Depths.are_within(self, bound: Fixed) -> Bool {
+  bound >= 0 and -bound <= @axis <= bound and -bound <= @spoke <= bound and -bound <= @side <= bound
+}
 
 pub const max_rounds = 48
 pub const reflections_per_round = 3
@@ -21,23 +32,26 @@ pub type Rounds = Int where 0 <= it <= max_rounds
 // More rounds than magnify errors this much aren't worth trying.
 const max_magnification = 1 << 32
 
+pub type Magnification = Int where 1 <= it <= max_magnification
+pub type UnderTwo = Fixed where 0 <= it < 2 * fixed.one
+
 pub data Mirrors {
   triangle: Triangle,
-  // Crossing the spoke adds these multiples of its depth to the other two. They're less than 2.
-  spoke_to_axis: Fixed,
-  spoke_to_side: Fixed,
+  // Crossing the spoke adds these multiples of its depth to the other two.
+  spoke_to_axis: UnderTwo,
+  spoke_to_side: UnderTwo,
   // The triangle's sinh and cosh, times the cosine of the angle at the corner.
-  side_sinh: Fixed,
-  side_cosh: Fixed,
+  side_sinh: UpToCosh,
+  side_cosh: UpToCosh,
   // This brings the depth from the side to the scale of the other two's sum.
-  side_share: Fixed,
+  side_share: UpToOne,
   useful_rounds: Rounds,
   // If the depths start off by a unit, and each round adds one, this is the most that they can be
   // off after each number of rounds.
-  magnification: [Int; max_rounds + 1],
+  magnification: [Magnification; max_rounds + 1],
   // The most that one reflection's rounding, in a `Path` or in `Triangle.fold`, can change the
   // depths at which a point lands.
-  drift: Int,
+  drift: Size,
 }
 
 pub fn Mirrors.new(tiling: Tiling) -> Mirrors {
@@ -71,10 +85,14 @@ fn Mirrors.find_magnification(edit self) {
   unit = 1 << 20
   var axis = -unit, spoke = 5 * unit, side = -unit
   for rounds in 1..=max_rounds {
+    invariant -(1 << 52) <= spoke <= 1 << 52
+    invariant -rounds * (1 << 54) <= axis <= rounds * (1 << 54)
+    invariant -rounds * (1 << 54) <= side <= rounds * (1 << 54)
+
     axis += mul(@spoke_to_axis, spoke) + 1
     side += mul(@spoke_to_side, spoke) + 1
     (axis, spoke, side) = (-axis, 2 * (axis + side) - spoke, -side)
-    total = @magnification[rounds - 1] + spoke.ceil_div(unit)
+    total = @magnification[rounds - 1] + spoke.abs().ceil_div(unit)
     if total > max_magnification { return }
     @magnification[rounds] = total
     @useful_rounds = rounds
@@ -88,26 +106,36 @@ pub fn Mirrors.rounds_within(self, factor: Int) -> Rounds {
 
 // A point's depths are a quadratic form of its two parts. This is that form's bilinear version, so
 // it gives twice the depths of `a` if `b` is the same.
-pub inline fn Mirrors.mixed_depths(self, a: Point, b: Point) -> Depths {
+pub inline fn Mirrors.mixed_depths(self, a: Point, b: Point) -> Depths? {
+  require a.is_within(max_part), b.is_within(max_part)
+  claim if result is some(depths) { depths.are_within(max_depth) }
+
   klein = a.over.times(b.under.conjugate()).plus(b.over.times(a.under.conjugate()))
   @depths_in_klein(klein, a.over.dot(b.over) + a.under.dot(b.under))
 }
 
-pub inline fn Mirrors.depths(self, point: Point) -> Depths {
+pub inline fn Mirrors.depths(self, point: Point) -> Depths? {
+  require point.is_within(max_part)
+  claim if result is some(depths) { depths.are_within(max_depth) }
+
   klein = point.over.times(point.under.conjugate())
   @depths_in_klein(klein, (point.over.norm() + point.under.norm()) >> 1)
 }
 
-inline fn Mirrors.depths_in_klein(self, klein: Complex, scale: Fixed) -> Depths {
+// Returns none if the depth from the side is more than `max_depth`. The others can't be.
+inline fn Mirrors.depths_in_klein(self, klein: Complex, scale: Fixed) -> Depths? {
+  require klein.is_within(6 * fixed.one), -6 * fixed.one <= scale <= 6 * fixed.one
+  claim if result is some(depths) { depths.are_within(max_depth) }
+
   axis = mul(klein.im, @triangle.cos)
-  Depths {
-    axis,
-    spoke: mul(klein.re, @triangle.sin) - axis,
-    side: mul_sub(scale, @side_sinh, klein.re, @side_cosh),
-  }
+  side = fixed.rounded_wide(i128(scale) * @side_sinh - i128(klein.re) * @side_cosh)
+  if not (-max_depth <= side <= max_depth) { return none }
+  Depths { axis, spoke: mul(klein.re, @triangle.sin) - axis, side: Int(side) }
 }
 
 pub inline fn Mirrors.round(self, depths: Depths) -> Depths {
+  require depths.are_within(max_depth)
+
   spoke = depths.spoke + 2 * (min(depths.axis, 0) + min(depths.side, 0))
   Depths {
     axis: depths.axis.abs() + mul(@spoke_to_axis, min(spoke, 0)),
@@ -117,6 +145,8 @@ pub inline fn Mirrors.round(self, depths: Depths) -> Depths {
 }
 
 pub inline fn Mirrors.place(self, depths: Depths) -> Place {
+  require depths.are_within(max_depth)
+
   width = depths.axis + depths.spoke
   Place {
     across: Share { part: depths.axis, whole: width },

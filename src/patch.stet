@@ -1,14 +1,19 @@
 // Follows one path for a whole square of the picture at once. Where it leads is a quadratic in the
 // position, so each sample then takes only a few sums, and a round or two if it's across a mirror.
+must only panic explicitly
+
 import ./fixed { Fixed }
-import ./mirrors { Depths, Mirrors, Rounds, reflections_per_round }
+import ./mirrors { Depths, Mirrors, Rounds, UnderTwo, max_depth, max_part, reflections_per_round }
 import ./motif { Motif }
 import ./path { Path }
-import ./triangle { Complex, Point }
+import ./triangle { Complex, Limit, Point, UpToOne }
 
 // The depth from one mirror is `middle + right * x + up * y + curve * (x * x + y * y)`, where x and
 // y run from -1 to 1 across the square.
-pub data Slope { middle: Fixed, right: Fixed, up: Fixed, curve: Fixed }
+pub data Slope { middle: Term, right: Term, up: Term, curve: Term }
+
+// Five of these add up to a Fixed.
+type Term = Fixed where -400 * fixed.one <= it <= 400 * fixed.one
 
 // No depth in the square is larger than this.
 pub inline fn Slope.reach(self) -> Fixed {
@@ -19,6 +24,9 @@ pub inline fn Slope.reach(self) -> Fixed {
 const max_reach: Fixed = 8 * fixed.one
 
 inline fn Slope.part(self, x: Int, y: Int) -> Slope {
+  require -1 <= x <= 1, -1 <= y <= 1, @reach() <= max_depth
+  claim result.reach() <= @reach() + 5 by { cases x, y }
+
   Slope {
     middle: @middle + ((2 * (@right * x + @up * y) + @curve * (x * x + y * y)) >> 2),
     right: (@right + @curve * x) >> 1,
@@ -27,7 +35,11 @@ inline fn Slope.part(self, x: Int, y: Int) -> Slope {
   }
 }
 
-inline fn Slope.map(self, other: Slope, f: fn(Fixed, Fixed) -> Fixed) -> Slope {
+inline fn Slope.is_within(self, bound: Fixed) -> Bool {
+  max(max(@middle.abs(), @right.abs()), max(@up.abs(), @curve.abs())) <= bound
+}
+
+inline fn Slope.map(self, other: Slope, f: fn(Term, Term) -> Term) -> Slope {
   Slope {
     middle: f(@middle, other.middle),
     right: f(@right, other.right),
@@ -37,6 +49,13 @@ inline fn Slope.map(self, other: Slope, f: fn(Fixed, Fixed) -> Fixed) -> Slope {
 }
 
 inline fn Slope.negated(self) -> Slope { @map(self, (own, _) => -own) }
+
+// Adds a multiple of the spoke's slope, as crossing the spoke does.
+inline fn Slope.plus_times(self, factor: UnderTwo, spoke: Slope) -> Slope {
+  require @is_within(max_depth), spoke.is_within(5 * max_depth)
+
+  @map(spoke, (a, b) => a + fixed.mul(factor, b))
+}
 
 // A position in the square, in sixteenths of the way from its middle to its edge.
 pub type Offset = Int where -16 < it < 16
@@ -52,10 +71,13 @@ pub data Patch {
   // A sample that lands within this many rounds is within the limit, and so is its twin.
   rounds: Rounds,
   // The depths may be off by this much, which rounds magnify.
-  rounding: Int,
+  rounding: UpToOne,
   // They may also be this far from where `Triangle.fold` lands, however many rounds they take.
-  drift: Int,
+  drift: UpToOne,
 }
+  where axis.reach() <= max_reach + rounding,
+    spoke.reach() <= max_reach + rounding,
+    side.reach() <= max_reach + rounding
 
 const max_zoom = 12
 
@@ -65,13 +87,14 @@ pub fn Patch.new(
   middle: Complex,
   half_side: Fixed,
   mirrors: Mirrors,
-  limit: Size,
+  limit: Limit,
 ) -> Patch? {
+  require middle.is_within(1000 * fixed.one), half_side >= 0
+
   if path.reflections >= limit { return none }
-  if i128(path.growth()) * half_side > i128(fixed.one) * fixed.one { return none }
-  (landing, change) = (path.follow(middle), path.change_over(half_side))
+  (landing, change) = (try path.follow(middle), try path.change_over(half_side))
   largest = max(landing.largest_part(), change.largest_part())
-  if largest > fixed.one / 8 * 9 { return none }
+  if largest > max_part { return none }
 
   // The path takes its reflections, and the plain fold at most those and the rounds'.
   rounds = min(mirrors.useful_rounds, (limit - 1 - path.reflections) / reflections_per_round)
@@ -80,26 +103,63 @@ pub fn Patch.new(
   // Near the rim the numbers are small, so they're scaled up toward a quarter to keep more bits.
   zoom = ((fixed.one / 4).bit_width() - 1 - largest.bit_width()).clamp(0, max_zoom)
   if drift > fixed.one >> (2 * zoom) { return none }
+  proof zoom_keeps_parts(landing, largest, zoom)
+  proof zoom_keeps_parts(change, largest, zoom)
   (point, upward) = (landing.doubled(zoom), change.doubled(zoom))
-  rightward = quarter_turn(upward, if path.is_odd() { -1 } else { 1 })
-  at = mirrors.depths(point)
-  right = mirrors.mixed_depths(point, rightward)
-  up = mirrors.mixed_depths(point, upward)
-  curve = mirrors.depths(upward)
-  if max(max(at.side.abs(), right.side.abs()), max(up.side.abs(), curve.side.abs())) > max_reach {
-    return none
-  }
+  (axis, spoke, side) = try slopes(point, upward, path.is_odd(), mirrors)
+  prove 0 <= drift << (2 * zoom) <= fixed.one by { cases zoom }
+  rounding = 128 + 16 * mirrors.triangle.stretch()
+  Patch.checked(axis, spoke, side, rounds, rounding, Int(drift) << (2 * zoom))
+}
 
-  patch = Patch {
-    axis: Slope { middle: at.axis, right: right.axis, up: up.axis, curve: curve.axis },
-    spoke: Slope { middle: at.spoke, right: right.spoke, up: up.spoke, curve: curve.spoke },
-    side: Slope { middle: at.side, right: right.side, up: up.side, curve: curve.side },
-    rounds,
-    rounding: 128 + 16 * mirrors.triangle.stretch(),
-    drift: Int(drift) << (2 * zoom),
-  }
+proof fn zoom_keeps_parts(point: Point, largest: Int, zoom: Int) {
+  require 0 <= largest <= max_part, point.is_within(largest)
+  require zoom == (50 - largest.bit_width()).clamp(0, max_zoom)
+  claim -max_part <= point.over.re << zoom <= max_part
+    and -max_part <= point.over.im << zoom <= max_part
+  claim -max_part <= point.under.re << zoom <= max_part
+    and -max_part <= point.under.im << zoom <= max_part
 
-  if patch.reach() > max_reach { none } else { patch }
+  cases zoom
+}
+
+// Returns the slopes for the axis, the spoke and the side, around a point.
+inline fn slopes(
+  point: Point,
+  upward: Point,
+  is_odd: Bool,
+  mirrors: Mirrors,
+) -> (Slope, Slope, Slope)? {
+  require point.is_within(max_part), upward.is_within(max_part)
+
+  at = try mirrors.depths(point)
+  right = try mirrors.mixed_depths(point, quarter_turn(upward, if is_odd { -1 } else { 1 }))
+  up = try mirrors.mixed_depths(point, upward)
+  curve = try mirrors.depths(upward)
+  some(
+    (
+      Slope { middle: at.axis, right: right.axis, up: up.axis, curve: curve.axis },
+      Slope { middle: at.spoke, right: right.spoke, up: up.spoke, curve: curve.spoke },
+      Slope { middle: at.side, right: right.side, up: up.side, curve: curve.side },
+    )
+  )
+}
+
+// Returns none if the depths are too large.
+inline fn Patch.checked(
+  axis: Slope,
+  spoke: Slope,
+  side: Slope,
+  rounds: Rounds,
+  rounding: UpToOne,
+  drift: UpToOne,
+) -> Patch? {
+  if reach_of(axis, spoke, side) > max_reach { return none }
+  Patch { axis, spoke, side, rounds, rounding, drift }
+}
+
+inline fn reach_of(axis: Slope, spoke: Slope, side: Slope) -> Fixed {
+  max(axis.reach(), max(spoke.reach(), side.reach()))
 }
 
 inline fn quarter_turn(point: Point, sign: Int) -> Point {
@@ -109,18 +169,20 @@ inline fn quarter_turn(point: Point, sign: Int) -> Point {
   }
 }
 
-pub inline fn Patch.reach(self) -> Fixed { max(@axis.reach(), max(@spoke.reach(), @side.reach())) }
+pub inline fn Patch.reach(self) -> Fixed { reach_of(@axis, @spoke, @side) }
 
-// Returns the patch for the square of half the size whose middle is halfway to (x, y).
-pub inline fn Patch.part(self, x: Int, y: Int) -> Patch {
+// Returns the patch for the square of half the size whose middle is halfway to (x, y). It's none
+// if that would have more rounding than a patch can.
+pub inline fn Patch.part(self, x: Int, y: Int) -> Patch? {
   require -1 <= x <= 1, -1 <= y <= 1
 
+  rounding = try UpToOne.of(@rounding + 5)
   Patch {
     ..self,
     axis: @axis.part(x, y),
     spoke: @spoke.part(x, y),
     side: @side.part(x, y),
-    rounding: @rounding + 5,
+    rounding,
   }
 }
 
@@ -132,11 +194,17 @@ const unnoticed_bits = 28
 // Takes the whole square through the rounds that land its middle, which is much quicker than making
 // a new patch. Returns none if they'd magnify its rounding enough to matter.
 pub fn Patch.centered(self, mirrors: Mirrors) -> Patch? {
-  var axis = @axis, spoke = @spoke, side = @side, taken = 0
+  var axis = @axis, spoke = @spoke, side = @side, taken = 0, rounding = @rounding
   most_rounding = @reach() >> unnoticed_bits
   while (axis.middle | spoke.middle | side.middle) < 0 {
+    invariant 0 <= taken <= @rounds
+    decreases @rounds - taken
+
+    if taken >= @rounds or reach_of(axis, spoke, side) > max_depth { return none }
     taken += 1
-    if taken > @rounds or @rounding * mirrors.magnification[taken] > most_rounding { return none }
+    magnified = i128(@rounding) * mirrors.magnification[taken]
+    if magnified > most_rounding { return none }
+    rounding = Int(magnified)
     if axis.middle < 0 {
       (axis, spoke) = (axis.negated(), spoke.map(axis, (a, b) => a + 2 * b))
     }
@@ -146,33 +214,39 @@ pub fn Patch.centered(self, mirrors: Mirrors) -> Patch? {
     }
 
     if spoke.middle < 0 {
-      axis = axis.map(spoke, (a, b) => a + fixed.mul(mirrors.spoke_to_axis, b))
-      side = side.map(spoke, (a, b) => a + fixed.mul(mirrors.spoke_to_side, b))
+      axis = axis.plus_times(mirrors.spoke_to_axis, spoke)
+      side = side.plus_times(mirrors.spoke_to_side, spoke)
       spoke = spoke.negated()
     }
   }
 
-  rounding = @rounding * mirrors.magnification[taken]
-  patch = Patch { axis, spoke, side, rounds: @rounds - taken, rounding, drift: @drift }
-  if patch.reach() > max_reach { none } else { patch }
+  Patch.checked(axis, spoke, side, @rounds - taken, rounding, @drift)
 }
 
 // Returns where a position in the disk lands, and how far off those depths could be.
-inline fn Patch.land(self, x: Offset, y: Offset, mirrors: Mirrors) -> (Depths, Int)? {
+inline fn Patch.land(self, x: Offset, y: Offset, mirrors: Mirrors) -> (Depths, UpToOne)? {
+  claim if result is some((depths, _)) { depths.are_within(max_depth) }
+
   var depths = Depths { axis: @axis.at(x, y), spoke: @spoke.at(x, y), side: @side.at(x, y) }
   var rounds: Rounds = 0
   while not depths.are_in_triangle() {
+    invariant depths.are_within(max_depth)
+
     if rounds >= @rounds { return none }
     depths = mirrors.round(depths)
+    if not depths.are_within(max_depth) { return none }
     rounds += 1
   }
 
-  (depths, @rounding * mirrors.magnification[rounds] + @drift)
+  error = i128(@rounding) * mirrors.magnification[rounds] + @drift
+  if error > fixed.one { none } else { (depths, Int(error)) }
 }
 
 // Returns the column and row of the motif's pixel that a position in the disk lands in, unless
 // rounding or the limit leaves any doubt.
 pub fn Patch.pixel_at(self, x: Offset, y: Offset, mirrors: Mirrors, motif: Motif) -> (Int, Int)? {
+  claim if result is some((column, row)) { 0 <= column < motif.width and 0 <= row < motif.height }
+
   (depths, error) = try @land(x, y, mirrors)
 
   // A share's whole is the sum of up to three depths.

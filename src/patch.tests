@@ -31,8 +31,8 @@ test "a patch lands where the plain fold does, to within a hundredth of the erro
     }
 
     whole = Patch(path, middle, 64 * step, mirrors, 100_000) else continue
-    quarter = whole.part(1, -1)
-    patch = (quarter.centered(mirrors) else quarter).part(1, 0)
+    quarter = whole.part(1, -1) else panic("no part")
+    patch = (quarter.centered(mirrors) else quarter).part(1, 0) else panic("no part")
     for _ in 0..10 {
       (x, y) = (rng.below(31) - 15, rng.below(31) - 15)
       (depths, error) = patch.land(x, y, mirrors) else continue

@@ -1,5 +1,7 @@
 // A tile, with the reflections that lead to it or near it. This works out a tile's colors from the
 // scene alone, and band.stet stores them.
+must only panic explicitly
+
 import ./motif { Color, Pixel }
 import ./patch { Offset, Patch }
 import ./path { Path }
@@ -10,8 +12,16 @@ import ./tile { Tile }
 
 pub data Piece { square: Tile, path: Path, patch: Patch? }
 
+// Whether some of it is in the scene's disk.
+pub spec fn Piece.fits(self, scene: Scene) -> Bool {
+  @square.fits(scene) and @square.widest_gap(scene) > 0
+}
+
 // Returns none if the tile is all outside the disk.
 pub fn Piece.new(square: Tile, scene: Scene, neighbor: Path) -> Piece? {
+  proved require square.fits(scene)
+  claim if result is some(piece) { piece.square == square and piece.fits(scene) }
+
   if square.widest_gap(scene) <= 0 { return none }
   path = path_for(square, scene, neighbor) else neighbor
   Piece { square, path, patch: patch_for(square, scene, path) }
@@ -20,21 +30,31 @@ pub fn Piece.new(square: Tile, scene: Scene, neighbor: Path) -> Piece? {
 // Going on from a neighbor's path can take more reflections than starting afresh, which matters if
 // they come near the limit.
 inline fn path_for(square: Tile, scene: Scene, neighbor: Path) -> Path? {
+  proved require square.fits(scene)
+
   anchor = square.anchor(scene)
   neighbor.toward(anchor, scene.mirrors.triangle, scene.limit / 2)
     else Path().toward(anchor, scene.mirrors.triangle, scene.limit)
 }
 
 inline fn patch_for(square: Tile, scene: Scene, path: Path) -> Patch? {
+  proved require square.fits(scene)
+
   middle = scene.position(square.right, square.up)
   Patch(path, middle, square.half_side_in_disk(scene), scene.mirrors, scene.limit)
 }
 
 // Returns the piece for `Tile.part`, or none if that's all outside the disk.
 pub inline fn Piece.part(self, scene: Scene, rightward: Int, upward: Int) -> Piece? {
+  require @square.side >= 4, -1 <= rightward <= 1, -1 <= upward <= 1
+  proved require @fits(scene)
+  claim if result is some(piece) {
+    piece.square == @square.part(rightward, upward) and piece.fits(scene)
+  }
+
   square = @square.part(rightward, upward)
   if square.widest_gap(scene) <= 0 { return none }
-  inherited = @patch.map(known => known.part(rightward, upward))
+  inherited = @patch?.part(rightward, upward)
   if inherited is some(part) and part.is_centered() {
     Piece { square, path: @path, patch: inherited }
   } else if square.narrowest_gap(scene) > 0
@@ -51,6 +71,8 @@ pub inline fn Piece.part(self, scene: Scene, rightward: Int, upward: Int) -> Pie
 const smallest_flat = 8
 
 pub inline fn Piece.flat_color(self, scene: Scene) -> Color? {
+  claim if result is not none { @square.side >= 8 }
+
   if @square.side < smallest_flat or @square.narrowest_gap(scene) <= 0 { return none }
   scene.flats?.color_of(try @patch, scene.motif)
 }
@@ -58,6 +80,8 @@ pub inline fn Piece.flat_color(self, scene: Scene) -> Color? {
 // Returns the sums of the tile's samples. It's none if there's no patch, or if one of them or its
 // twin reaches the limit.
 pub inline fn Piece.sums(self, scene: Scene) -> Samples? {
+  proved require @fits(scene), @square.side <= 8
+
   patch = try @patch
   var sums = Samples {}, shortcut = Shortcut()
   if @square.narrowest_gap(scene) > 0 {
@@ -105,6 +129,8 @@ pub data Cell { pixel: Pixel, mark: Mark }
 
 // Paints them a sample at a time. `x` counts from the middle of the picture.
 pub fn Cell.alone(scene: Scene, x: Int, y: Int) -> Cell {
+  require 0 <= x, scene.size / 2 + x <= scene.size + 256, 0 <= y <= scene.size + 256
+
   (right, up) = scene.center_of(scene.size / 2 + x, y)
   var shortcut = Shortcut()
   if scene.pixel(-right, up, edit shortcut) is some(color) {

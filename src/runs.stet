@@ -102,6 +102,7 @@ inline fn add_eight(
 // Replaces the runs with those of a row.
 pub simd fn Runs.find(edit self, row: [Pixel]) {
   require 1 <= row.size <= max_size
+  claim @count > 0
   claim @pixels == row
 
   simd512.enable()

@@ -1,4 +1,6 @@
 // Works out the color of each pixel.
+must only panic explicitly
+
 import ./fixed { Fixed }
 import ./flats { Flats }
 import ./lanes { Lanes }
@@ -6,7 +8,7 @@ import ./mirrors { Mirrors }
 import ./motif { Color, Motif }
 import ./shortcut { Shortcut }
 import ./tiling { Tiling }
-import ./triangle { Complex }
+import ./triangle { Complex, Limit, max_limit, product_is_within, root_is_at_most }
 
 // In a larger picture, a sample could be too close to the rim for the fixed-point arithmetic.
 pub const max_size = 100_000
@@ -32,13 +34,24 @@ pub type Scene {
   pub readonly flats: Flats?,
   pub readonly motif: Motif,
   pub readonly average: Color,
-  pub readonly limit: Size,
+  pub readonly limit: Limit,
   pub readonly radius: Int,  // of the disk, in steps
   pub readonly step: Fixed,  // as a share of the radius
   // Triangles are small, or tiny, where `gap` is less than these.
   small_gap: Int,
   tiny_gap: Int,
-}
+} where radius == size * half_pixel, 0 <= step <= fixed.one / half_pixel
+  claim @step * @radius <= fixed.one
+  claim @lanes.colors.size == @motif.pixels.size + 1
+  claim if @flats is some(flats) {
+    flats.width == @motif.width and flats.height == @motif.height
+  }
+
+// Tiles stick out of the picture, but by less than this many steps.
+const overhang = 4096
+
+// A distance from the disk's center on the grid.
+pub type Steps = Int where -(1 << 20) <= it <= 1 << 20
 
 pub fn Scene.new(tiling: Tiling, take motif: Motif, size: PictureSize, limit: Size) -> Scene {
   radius = size * half_pixel
@@ -53,7 +66,7 @@ pub fn Scene.new(tiling: Tiling, take motif: Motif, size: PictureSize, limit: Si
     flats: Flats(mirrors, motif),
     motif,
     average,
-    limit,
+    limit: min(limit, max_limit),
     radius,
     step: fixed.one / radius,
     small_gap: gap_where_triangles_cover(small_area, tiling, radius),
@@ -62,13 +75,15 @@ pub fn Scene.new(tiling: Tiling, take motif: Motif, size: PictureSize, limit: Si
 }
 
 // Measures how far a point of the grid is inside the rim. It's 0 or less if the point isn't inside.
-pub inline fn Scene.gap(self, right: Int, up: Int) -> Int {
+pub inline fn Scene.gap(self, right: Steps, up: Steps) -> Int {
   @radius * @radius - right * right - up * up
 }
 
 // A triangle's hyperbolic area is what its angles lack of pi, and a hyperbolic length of 1 is drawn
 // `gap / (2 * radius)` steps long. It's enough here to take pi as 22 / 7.
-fn gap_where_triangles_cover(pixels: Int, tiling: Tiling, radius: Int) -> Int {
+fn gap_where_triangles_cover(pixels: Int, tiling: Tiling, radius: Steps) -> Int {
+  require 0 <= pixels <= small_area
+
   product = tiling.sides * tiling.meeting
   area_over = 22 * (product - 2 * tiling.sides - 2 * tiling.meeting)
   area_under = 7 * 2 * product
@@ -76,19 +91,23 @@ fn gap_where_triangles_cover(pixels: Int, tiling: Tiling, radius: Int) -> Int {
 }
 
 // Returns how many samples to take, in each direction, of the pixel with this center.
-pub fn Scene.density(self, right: Int, up: Int) -> Int { @density_at_gap(@gap(right, up)) }
+pub fn Scene.density(self, right: Steps, up: Steps) -> Int { @density_at_gap(@gap(right, up)) }
 
 pub inline fn Scene.density_at_gap(self, gap: Int) -> Int {
   if gap < @tiny_gap { 8 } else if gap < @small_gap { 4 } else { 2 }
 }
 
 // Returns the point of the grid that's at a pixel's center.
-pub inline fn Scene.center_of(self, x: Int, y: Int) -> (Int, Int) {
+pub inline fn Scene.center_of(self, x: Int, y: Int) -> (Steps, Steps) {
+  require 0 <= x <= @size + 256, 0 <= y <= @size + 256
+
   (x * steps_per_pixel + half_pixel - @radius, @radius - y * steps_per_pixel - half_pixel)
 }
 
 // Returns the mean of the samples around a pixel's center, or none if any reaches the limit.
-pub fn Scene.pixel(self, right: Int, up: Int, edit shortcut: Shortcut) -> Color? {
+pub fn Scene.pixel(self, right: Steps, up: Steps, edit shortcut: Shortcut) -> Color? {
+  require right.abs() <= 1_000_000, up.abs() <= 1_000_000
+
   is_all_outside = @gap(max(right.abs() - half_pixel, 0), max(up.abs() - half_pixel, 0)) <= 0
   if is_all_outside { return background }
 
@@ -97,7 +116,13 @@ pub fn Scene.pixel(self, right: Int, up: Int, edit shortcut: Shortcut) -> Color?
   first = spacing / 2 - half_pixel
   var red = 0, green = 0, blue = 0
   for column in 0..density {
+    invariant 0 <= min(red, min(green, blue))
+      and max(red, max(green, blue)) <= 255 * column * density
+
     for index in 0..density {
+      invariant 0 <= min(red, min(green, blue))
+        and max(red, max(green, blue)) <= 255 * (column * density + index)
+
       // The columns run up and down in turn, so that each sample is next to the one before.
       row = if column % 2 == 0 { index } else { density - 1 - index }
       color =
@@ -117,11 +142,34 @@ pub fn Scene.pixel(self, right: Int, up: Int, edit shortcut: Shortcut) -> Color?
 }
 
 // Returns the color at a point of the grid, or none if it reaches the reflection limit.
-pub inline fn Scene.sample(self, right: Int, up: Int, edit shortcut: Shortcut) -> Color? {
+pub inline fn Scene.sample(self, right: Steps, up: Steps, edit shortcut: Shortcut) -> Color? {
   if @gap(right, up) <= 0 { return background }
+  proof inside_is_within_one(self, right, up)
   shortcut.color_at(@position(right, up), @mirrors.triangle, @motif, @limit)
 }
 
-pub inline fn Scene.position(self, right: Int, up: Int) -> Complex {
+pub inline fn Scene.position(self, right: Steps, up: Steps) -> Complex {
+  proved require @is_near(right, up)
+  claim result.is_within(1000 * fixed.one)
+    and result.re == up * @step
+    and result.im == right * @step
+
+  proof product_is_within(@step, up, @radius + overhang)
+  proof product_is_within(@step, right, @radius + overhang)
   Complex { re: up * @step, im: right * @step }
+}
+
+pub spec fn Scene.is_near(self, right: Int, up: Int) -> Bool {
+  max(right.abs(), up.abs()) <= @radius + overhang
+}
+
+proof fn inside_is_within_one(scene: Scene, right: Steps, up: Steps) {
+  require scene.gap(right, up) > 0
+  claim max(right.abs(), up.abs()) <= scene.radius
+  claim (right * scene.step).abs() <= fixed.one and (up * scene.step).abs() <= fixed.one
+
+  root_is_at_most(right, scene.radius)
+  root_is_at_most(up, scene.radius)
+  product_is_within(scene.step, right, scene.radius)
+  product_is_within(scene.step, up, scene.radius)
 }

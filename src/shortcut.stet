@@ -1,10 +1,12 @@
 // Tries the reflections that brought the previous sample into the triangle, before it looks for new
 // ones. Neighbors are mostly in the same triangle, and a whole path takes just two products to
 // follow. This is for the samples that a tile's `Patch` can't answer for.
+must only panic explicitly
+
 import ./fixed { Fixed }
 import ./motif { Color, Motif }
 import ./path { Path }
-import ./triangle { Complex, Place, Triangle }
+import ./triangle { Complex, Limit, Place, Triangle }
 
 // Following a path rounds differently from reflecting step by step. Each step is off by a unit or
 // so, and the later ones magnify that by at most twice the growth. This allows a hundred times
@@ -24,8 +26,10 @@ pub inline fn Shortcut.color_at(
   position: Complex,
   triangle: Triangle,
   motif: Motif,
-  limit: Size,
+  limit: Limit,
 ) -> Color? {
+  require position.is_within(fixed.one)
+
   if @path.reflections <= limit and @try_path(position, triangle, motif) is some(color) {
     return color
   }
@@ -36,13 +40,14 @@ pub inline fn Shortcut.color_at(
 // Returns a color only if the path lands so well inside one of the motif's pixels that rounding
 // can't matter.
 inline fn Shortcut.try_path(self, position: Complex, triangle: Triangle, motif: Motif) -> Color? {
-  point = @path.follow(position)
-  if not point.can_be_placed() { return none }
-  triangle.place(point).sure_color_in(motif, @margin)
+  triangle.place(try @path.follow(position)).sure_color_in(motif, @margin)
 }
 
 // Reflects the position step by step, and keeps its path for the next one.
-fn Shortcut.find_path(edit self, position: Complex, triangle: Triangle, limit: Size) -> Place? {
+fn Shortcut.find_path(edit self, position: Complex, triangle: Triangle, limit: Limit) -> Place? {
+  require position.is_within(fixed.one)
+  claim if result is some(place) { place.can_be_divided() }
+
   var found: Path? = Path()
   place = try triangle.fold(position, limit, mirror => {
     if found is some(path) { found = path.then(triangle, mirror) }

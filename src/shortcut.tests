@@ -69,7 +69,7 @@ test "following a path is off by less than a hundredth of its margin" {
     if shortcut.path.reflections == 0 { continue }
 
     paths_kept += 1
-    quick = triangle.place(shortcut.path.follow(position))
+    quick = triangle.place(shortcut.path.follow(position) else panic("too large"))
     for (a, b) in [(plain.across, quick.across), (plain.outward, quick.outward)] {
       expect 100 * max((a.part - b.part).abs(), (a.whole - b.whole).abs()) < shortcut.margin
     }

@@ -1,11 +1,13 @@
 // A square of pixels in the right half of the picture. Tiles are laid in *courses*, which are the
 // same rows whatever the strip height is. One that's higher than its course has the same middle
 // row, and sticks out above and below.
+must only panic explicitly
+
 import ./fixed { Fixed }
 import ./patch { Offset }
 import ./samples
-import ./scene { Scene, half_pixel }
-import ./triangle { Complex }
+import ./scene { Scene, Steps, half_pixel }
+import ./triangle { Complex, product_is_within }
 
 pub const course_height = 16
 pub const largest = 128
@@ -13,20 +15,33 @@ pub const largest = 128
 // A tile is sampled on a grid with this many points each way, so smaller tiles are denser.
 pub const samples_across = 16
 
-pub type TileSide = Int where 2 <= it <= largest
+pub type TileSide = Int where it is 2 | 4 | 8 | 16 | 32 | 64 | 128
 
 pub data Tile {
   side: TileSide,
   // Its first pixel in the course. Columns count from the picture's middle, and rows from its top.
-  x: Int,
-  y: Int,
+  x: Size,
+  y: Size,
   // Its middle, on the scene's grid.
-  right: Int,
-  up: Int,
+  right: Steps,
+  up: Steps,
+}
+  where max(right.abs(), up.abs()) + side * half_pixel <= 1_000_000,
+    x + side <= 200_000,
+    y + side <= 200_000
+
+// Whether it's in the picture, or sticks out of it no further than tiles do.
+pub spec fn Tile.fits(self, scene: Scene) -> Bool {
+  scene.is_near(@right.abs() + @side * half_pixel, @up.abs() + @side * half_pixel)
+    and scene.size / 2 + @x + @side <= scene.size + 256
+    and @y + @side <= scene.size + 256
 }
 
 // Returns the largest tile that starts at column `x` of the course whose first row is `top`.
 pub inline fn Tile.new(scene: Scene, x: Int, top: Int) -> Tile {
+  require 0 <= x < scene.size / 2 + course_height + 1, 0 <= top < scene.size
+  claim result.fits(scene) and result.side == largest and result.x == x and result.y == top
+
   (right, up) = scene.center_of(scene.size / 2 + x, top)
   Tile {
     side: largest,
@@ -40,7 +55,10 @@ pub inline fn Tile.new(scene: Scene, x: Int, top: Int) -> Tile {
 // Returns a tile of half the size. `rightward` is 1 or -1, and so is `upward` unless this tile
 // sticks out of its course, when it's 0.
 pub inline fn Tile.part(self, rightward: Int, upward: Int) -> Tile {
+  require @side >= 4, -1 <= rightward <= 1, -1 <= upward <= 1
+
   side = @side / 2
+  prove side * 2 == @side
   Tile {
     side,
     x: if rightward > 0 { @x + side } else { @x },
@@ -60,11 +78,15 @@ pub inline fn Tile.half_side_in_disk(self, scene: Scene) -> Fixed { @half_side()
 // These return the scene's gap at the tile's points that are nearest to the disk's center and
 // furthest from it, leaving out a border of `inset` steps.
 pub inline fn Tile.widest_gap(self, scene: Scene, inset: Int = 0) -> Int {
+  require 0 <= inset <= half_pixel
+
   reach = @half_side() - inset
   scene.gap(max(@right.abs() - reach, 0), max(@up.abs() - reach, 0))
 }
 
 pub inline fn Tile.narrowest_gap(self, scene: Scene, inset: Int = 0) -> Int {
+  require 0 <= inset <= half_pixel
+
   reach = @half_side() - inset
   scene.gap(@right.abs() + reach, @up.abs() + reach)
 }
@@ -79,6 +101,8 @@ pub inline fn Tile.densities(self, scene: Scene) -> (Int, Int) {
 
 // Whether one of its pixels has samples that are just as dense as its own.
 pub inline fn Tile.owns(self, scene: Scene, is_mixed: Bool, x: Int, y: Int) -> Bool {
+  require 0 <= x, scene.size / 2 + x <= scene.size + 256, 0 <= y <= scene.size + 256
+
   if not is_mixed { return true }
   (right, up) = scene.center_of(scene.size / 2 + x, y)
   scene.density(right, up) == @density()
@@ -87,25 +111,54 @@ pub inline fn Tile.owns(self, scene: Scene, is_mixed: Bool, x: Int, y: Int) -> B
 // Returns the position whose path the tile's samples try first. At the rim that's the one nearest
 // to the disk's center, since coming back in from further out would magnify a path's rounding.
 pub inline fn Tile.anchor(self, scene: Scene) -> Complex {
+  proved require @fits(scene)
+  claim result.is_within(1000 * fixed.one)
+
   if @narrowest_gap(scene) > 0 { return scene.position(@right, @up) }
   half = @half_side()
   scene.position(@right - @right.clamp(-half, half), @up - @up.clamp(-half, half))
 }
 
 // Returns a sample's point on the scene's grid.
-pub inline fn Tile.sample_at(self, x: Offset, y: Offset) -> (Int, Int) {
+pub inline fn Tile.sample_at(self, x: Offset, y: Offset) -> (Steps, Steps) {
   (@right + x * (@side / 2), @up + y * (@side / 2))
 }
 
 // Returns the samples that aren't in the disk. The rim has to cross the tile.
 pub fn Tile.samples_outside(self, scene: Scene) -> samples.Mask {
+  proved require @side <= 8, @narrowest_gap(scene) <= 0 < @widest_gap(scene)
+
   var by_column = [i32(0); 16], by_row = [i32(0); 16]
   at_middle = scene.gap(@right, @up)
+  proof rim_is_near(self, scene)
   for i in 0..16 {
     (right, up) = @sample_at(2 * i - 15, 15 - 2 * i)
+    proof squares_are_near(@right, right)
+    proof squares_are_near(@up, up)
     by_column[i] = i32(1 - scene.gap(right, @up))
     by_row[i] = i32(at_middle - scene.gap(@right, up))
   }
 
   samples.mask_of_positive(by_column, by_row)
+}
+
+proof fn squares_are_near(a: Steps, b: Steps) {
+  require (a - b).abs() <= 64
+  claim (a * a - b * b).abs() <= 1 << 27
+
+  prove a * a - b * b == (a - b) * (a + b)
+
+  product_is_within((a - b).abs(), a + b, 1 << 21)
+}
+
+proof fn rim_is_near(square: Tile, scene: Scene) {
+  require square.side <= 8, square.narrowest_gap(scene) <= 0 < square.widest_gap(scene)
+  claim scene.gap(square.right, square.up).abs() <= 1 << 28
+
+  (right, up, half) = (square.right.abs(), square.up.abs(), square.side * half_pixel)
+  prove right * right == square.right * square.right and up * up == square.up * square.up
+  squares_are_near(right, right + half)
+  squares_are_near(up, up + half)
+  squares_are_near(right, max(right - half, 0))
+  squares_are_near(up, max(up - half, 0))
 }

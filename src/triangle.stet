@@ -9,6 +9,10 @@
 //            |   / spoke
 //            | /
 //     center +
+must only panic explicitly
+
+part proofs/triangle
+
 import ./fixed { Angle, Fixed, mul, mul_add, mul_sub }
 import ./motif { Color, Motif }
 import ./tiling { Tiling }
@@ -24,6 +28,10 @@ pub fn Point.at(position: Complex) -> Point {
   Point { over: position, under: Complex { re: fixed.one, im: 0 } }
 }
 
+pub inline fn Point.is_within(self, bound: Fixed) -> Bool {
+  @over.is_within(bound) and @under.is_within(bound)
+}
+
 pub inline fn Point.largest_part(self) -> Fixed { max(@over.largest_part(), @under.largest_part()) }
 
 // Returns the same point, with both parts doubled this many times.
@@ -34,8 +42,8 @@ pub inline fn Point.doubled(self, times: Int) -> Point {
   }
 }
 
-// The right path never leaves `under` longer than 1, and a wrong one could overflow `place`.
-pub inline fn Point.can_be_placed(self) -> Bool { @under.largest_part() <= 2 * fixed.one }
+// The right path never leaves a part longer than 1, and a wrong one could overflow `place`.
+pub const max_placed: Fixed = 2 * fixed.one
 
 // The axis and the spoke are lines, and the side is an arc of a circle.
 pub type Mirror = axis | spoke | side
@@ -43,10 +51,14 @@ pub type Mirror = axis | spoke | side
 // The fraction `part / whole`.
 pub data Share { part: Fixed, whole: Fixed }
 
+// A smaller whole can be multiplied by a motif's side.
+const max_whole: Fixed = 2 * fixed.one
+
 // Divides the whole into equal cells, and returns the one that the part ends in. A point can land
 // just outside the triangle (see `tolerance`), and then belongs to the nearest cell.
 inline fn Share.cell(self, cells: Int) -> Int {
-  require cells >= 1
+  require 1 <= cells <= motif.max_side, @whole < max_whole
+  claim 0 <= result < cells
 
   if @part <= 0 { 0 } else if @part >= @whole { cells - 1 } else { @part * cells / @whole }
 }
@@ -57,9 +69,15 @@ pub data Place {
   outward: Share,  // from the center to the side
 }
 
+pub inline fn Place.can_be_divided(self) -> Bool {
+  @across.whole < max_whole and @outward.whole < max_whole
+}
+
 // Returns the pixel that decorates a place. The motif's top edge lies along the triangle's side,
 // its left edge along the axis, and its bottom edge is pinched into the center.
 pub inline fn Place.color_in(self, motif: Motif) -> Color {
+  require @can_be_divided()
+
   motif.pixel(@across.cell(motif.width), @outward.cell(motif.height))
 }
 
@@ -72,53 +90,86 @@ pub inline fn Place.sure_color_in(self, motif: Motif, margin: Fixed) -> Color? {
 
 // Returns that pixel's column, and its row from the bottom.
 pub inline fn Place.sure_pixel_in(self, motif: Motif, margin: Fixed) -> (Int, Int)? {
+  claim if result is some((right, up)) { 0 <= right < motif.width and 0 <= up < motif.height }
+
   if not (is_inside(@across, margin) and is_inside(@outward, margin)) { return none }
   (try sure_cell(@across, motif.width, margin), try sure_cell(@outward, motif.height, margin))
 }
 
 inline fn is_inside(share: Share, margin: Fixed) -> Bool {
-  margin < share.part < share.whole - margin
+  0 <= margin < share.part < share.whole < max_whole and margin < share.whole - share.part
 }
 
 // Returns the same as `share.cell`, but none if an error of `margin` in the part and the whole
 // could change that.
 inline fn sure_cell(share: Share, cells: Int, margin: Fixed) -> Int? {
-  require 0 < share.part < share.whole
+  require 1 <= cells <= motif.max_side, is_inside(share, margin)
+  claim if result is some(cell) { 0 <= cell < cells }
 
   scaled = share.part * cells
   slack = 2 * cells * margin
   if slack < scaled % share.whole < share.whole - slack { scaled / share.whole } else { none }
 }
 
+// The largest triangle's cosh is about 318.3.
+pub const max_cosh: Fixed = 319 * fixed.one + 1
+
+pub type UpToOne = Fixed where 0 <= it <= fixed.one
+pub type UpToCosh = Fixed where 0 <= it <= max_cosh
+
 pub type Triangle {
   // These are of the angle at the center.
-  pub readonly sin: Fixed,
-  pub readonly cos: Fixed,
+  pub readonly sin: UpToOne,
+  pub readonly cos: UpToOne,
   // These are of the hyperbolic distance from the center to the side.
-  pub readonly sinh: Fixed,
-  pub readonly cosh: Fixed,
-  tanh: Fixed,
-}
+  pub readonly sinh: UpToCosh,
+  pub readonly cosh: UpToCosh,
+  tanh: UpToOne,
+} where cosh > fixed.one
+  // They fit together, but for rounding.
+  claim @cos * @cos + @sin * @sin <= unit * unit + 4 * unit
+  claim @cosh * @cosh - @sinh * @sinh <= unit * unit + 641 * unit
+  claim @sinh * unit <= (@tanh + 1) * @cosh
 
 pub fn Triangle.new(tiling: Tiling) -> Triangle {
   at_center = Angle.pi_over(tiling.sides)
   at_corner = Angle.pi_over(tiling.meeting)
+  proof tiling.is_not_flat()
   cosh = fixed.ratio(at_corner.cos, at_center.sin)
+  proof cosh_is_in_range(at_corner.cos, at_center.sin, cosh)
   sinh = fixed.sinh_from_cosh(cosh)
-  Triangle {
-    sin: fixed.ratio(at_center.sin, fixed.fine_one),
-    cos: fixed.ratio(at_center.cos, fixed.fine_one),
-    sinh,
-    cosh,
-    tanh: fixed.ratio(sinh, cosh),
-  }
+  sin = fixed.ratio(at_center.sin, fixed.fine_one)
+  cos = fixed.ratio(at_center.cos, fixed.fine_one)
+  tanh = fixed.ratio(sinh, cosh)
+  proof rounded_angle(at_center, sin, cos)
+  Triangle { sin, cos, sinh, cosh, tanh }
 }
 
 // Reflecting a point in the side makes its parts at most this many times as long as the longer one.
 pub inline fn Triangle.stretch(self) -> Int { (@cosh + @sinh).ceil_div(fixed.one) }
 
+// Whether the result is sure to fit.
+pub spec fn Triangle.can_reflect(self, point: Point, mirror: Mirror) -> Bool {
+  point.is_within(1000 * fixed.one)
+    and (mirror is not :side or largest_part_of(point) * @stretch() <= 2000 * fixed.one)
+}
+
+pub spec fn largest_part_of(point: Point) -> Int {
+  max(
+    max(point.over.re.abs(), point.over.im.abs()),
+    max(point.under.re.abs(), point.under.im.abs()),
+  )
+}
+
 pub inline fn Triangle.reflect(self, point: Point, mirror: Mirror) -> Point {
+  proved require @can_reflect(point, mirror)
+
   Point { over, under } = point
+  proof if mirror is :side {
+    side_fits(self, over.im, under.im, largest_part_of(point))
+    side_fits(self, over.re, under.re, largest_part_of(point))
+  }
+
   match mirror {
     // z becomes conj(z).
     :axis => Point { over: over.conjugate(), under: under.conjugate() }
@@ -147,6 +198,8 @@ pub inline fn Triangle.reflect(self, point: Point, mirror: Mirror) -> Point {
 // This works in the Klein model of the disk, where all three mirrors are straight. There the point
 // is at `klein / scale`, and the side is at a height of tanh.
 pub inline fn Triangle.place(self, point: Point) -> Place {
+  require point.is_within(max_placed)
+
   klein = point.over.times(point.under.conjugate())
   scale = (point.over.norm() + point.under.norm()) >> 1
   Place {
@@ -167,15 +220,32 @@ pub inline fn Place.mirror_to_cross(self) -> Mirror? {
   none
 }
 
+// No sample needs anything like this many reflections, which would take hours. It's about as many
+// as the rounding is proved to allow.
+pub const max_limit = 1_000_000_000_000
+
+pub type Limit = Size where it <= max_limit
+
 // Reflects a position in the disk until it lands in the triangle, and passes each mirror that it
 // crosses to `visit`. Returns none if that would take more than `limit` reflections.
-pub fn Triangle.fold(self, position: Complex, limit: Size, visit: fn(Mirror)) -> Place? {
+pub fn Triangle.fold(self, position: Complex, limit: Limit, visit: fn(Mirror)) -> Place? {
+  require position.is_within(fixed.one)
+  claim if result is some(place) { place.can_be_divided() }
+
   var point = Point.at(position), reflections = 0
   loop {
+    invariant 0 <= reflections <= limit
+    invariant point.bulk() <= 3 * unit * unit + reflections * creep()
+    invariant point.is_within(max_placed)
+    decreases limit - reflections
+
     place = @place(point)
+    proof small_place(self, point)
     mirror = place.mirror_to_cross() else return place
     if reflections == limit { return none }
+    proof crossing_keeps_bulk(self, point, mirror)
     point = @reflect(point, mirror)
+    proof small_parts(point)
     reflections += 1
     visit(mirror)
   }
@@ -201,3 +271,7 @@ pub inline fn Complex.dot(self, other: Complex) -> Fixed { mul_add(@re, other.re
 pub inline fn Complex.norm(self) -> Fixed { @dot(self) }
 
 pub inline fn Complex.largest_part(self) -> Fixed { max(@re.abs(), @im.abs()) }
+
+pub inline fn Complex.is_within(self, bound: Fixed) -> Bool {
+  bound >= 0 and -bound <= @re <= bound and -bound <= @im <= bound
+}

@@ -11,6 +11,7 @@
 must only panic explicitly
 
 import ./motif { Pixel }
+import ./picture { covers, painted }
 import ./piece { Cell, Mark, Piece }
 import ./path { Path }
 import ./runs { Runs }
@@ -42,8 +43,19 @@ spec fn Band.has_room_for(self, square: Tile) -> Bool {
   }
 }
 
+spec fn HalfRow.cell(self, x: Int) -> Cell {
+  Cell { pixel: @pixels.get(x) else 0, mark: @marks.get(x) else :neither }
+}
+
+spec fn Band.cell(self, x: Int, y: Int) -> Cell {
+  if @rows.get(y - @top) is some(row) { row.cell(x) } else { picture.blank() }
+}
+
+// Whether it has the picture's row `y`, just as that is when each pixel is painted alone.
 pub spec fn Band.has_row(self, scene: Scene, y: Int) -> Bool {
-  @top <= y < min(@top + @rows.size, scene.size) and scene.size - scene.size / 2 <= @width
+  @top <= y < min(@top + @rows.size, scene.size)
+    and scene.size - scene.size / 2 <= @width
+    and every x in 0..scene.size - scene.size / 2 { @cell(x, y) == picture.cell_at(scene, x, y) }
 }
 
 pub fn Band.new(scene: Scene, top: Int, height: BandHeight) -> Band {
@@ -55,6 +67,12 @@ pub fn Band.new(scene: Scene, top: Int, height: BandHeight) -> Band {
   var band = Band { top, width, rows }
   for course in top / course_height..(top + height).ceil_div(course_height) {
     invariant band.top == top and band.width == width and band.rows.size == height
+    invariant every y in top..top + height {
+      every x in 0..scene.size - scene.size / 2 {
+        band.cell(x, y)
+          == if y / course_height < course { picture.cell_at(scene, x, y) } else { picture.blank() }
+      }
+    }
 
     band.paint_course(scene, course)
   }
@@ -64,11 +82,38 @@ pub fn Band.new(scene: Scene, top: Int, height: BandHeight) -> Band {
 
 fn Band.paint_course(edit self, scene: Scene, course: Size) {
   require course * course_height < scene.size, @width <= scene.size / 2 + course_height
+  proved require @top + @rows.size <= scene.size, scene.size - scene.size / 2 <= @width
+  proved require every y in @top..@top + @rows.size {
+    every x in 0..scene.size - scene.size / 2 {
+      y / course_height != course or @cell(x, y) == picture.blank()
+    }
+  }
+
   claim @is_shaped_like(old self)
+  claim every y in @top..@top + @rows.size {
+    every x in 0..scene.size - scene.size / 2 {
+      @cell(x, y)
+        == if y / course_height == course {
+          picture.cell_at(scene, x, y)
+        } else {
+          (old self).cell(x, y)
+        }
+    }
+  }
 
   var path = Path()
   for index in 0..@width.ceil_div(tile.largest) {
-    invariant @is_shaped_like(old self)
+    invariant @is_shaped_like(old self) and path == picture.path_before(scene, index, course)
+    invariant every y in @top..@top + @rows.size {
+      every x in 0..scene.size - scene.size / 2 {
+        @cell(x, y)
+          == if y / course_height == course and x / tile.largest < index {
+            picture.cell_at(scene, x, y)
+          } else {
+            (old self).cell(x, y)
+          }
+      }
+    }
 
     whole =
       Piece(Tile(scene, index * tile.largest, course * course_height), scene, path) else continue
@@ -86,6 +131,16 @@ inline fn Band.end_row(self, square: Tile) -> Int { min(square.y + square.side, 
 fn Band.paint(edit self, scene: Scene, piece: Piece) {
   proved require piece.fits(scene), @has_room_for(piece.square)
   claim @is_shaped_like(old self)
+  claim every y in @top..@top + @rows.size {
+    every x in 0..@width {
+      @cell(x, y)
+        == if covers(piece.square, x, y) {
+          painted(scene, piece, x, y, (old self).cell(x, y))
+        } else {
+          (old self).cell(x, y)
+        }
+    }
+  }
 
   square = piece.square
   if square.side > course_height {
@@ -115,6 +170,16 @@ fn Band.paint_part(edit self, scene: Scene, whole: Piece, rightward: Int, upward
   require whole.square.side >= 4, rightward == -1 or rightward == 1, -1 <= upward <= 1
   proved require whole.fits(scene), @has_room_for(whole.square)
   claim @is_shaped_like(old self)
+  claim every y in @top..@top + @rows.size {
+    every x in 0..@width {
+      @cell(x, y)
+        == if whole.part(scene, rightward, upward) is some(part) and covers(part.square, x, y) {
+          painted(scene, part, x, y, (old self).cell(x, y))
+        } else {
+          (old self).cell(x, y)
+        }
+    }
+  }
 
   square = whole.square.part(rightward, upward)
   if square.x >= @width or @first_row(square) >= @end_row(square) { return }
@@ -125,8 +190,32 @@ simd fn Band.fill(edit self, square: Tile, pixel: Pixel) {
   require square.side == 8 or square.side == 16
   proved require @has_room_for(square)
   claim @is_shaped_like(old self)
+  claim every y in @top..@top + @rows.size {
+    every x in 0..@width {
+      @cell(x, y)
+        == if covers(square, x, y) {
+          Cell { ..(old self).cell(x, y), pixel }
+        } else {
+          (old self).cell(x, y)
+        }
+    }
+  }
 
-  for y in @first_row(square)..@end_row(square) { @rows[y - @top].fill(square, pixel) }
+  for next in @first_row(square)..@end_row(square) {
+    invariant @is_shaped_like(old self)
+    invariant every y in @top..@top + @rows.size {
+      every x in 0..@width {
+        @cell(x, y)
+          == if y < next and covers(square, x, y) {
+            Cell { ..(old self).cell(x, y), pixel }
+          } else {
+            (old self).cell(x, y)
+          }
+      }
+    }
+
+    @rows[next - @top].fill(square, pixel)
+  }
 }
 
 // Paints the pixels whose samples are just as dense as the tile's, which is all of them unless it
@@ -135,22 +224,25 @@ fn Band.sample(edit self, scene: Scene, piece: Piece, is_mixed: Bool) {
   require piece.square.side <= 8
   proved require piece.fits(scene), @has_room_for(piece.square)
   claim @is_shaped_like(old self)
-
-  square = piece.square
-  if piece.sums(scene) is some(sums) {
-    match square.side {
-      8 => @put(scene, square, 8, sums.means_of_4(), is_mixed)
-      4 => @put(scene, square, 4, sums.means_of_16(), is_mixed)
-      else => @put(scene, square, 2, sums.means_of_64(), is_mixed)
+  claim every y in @top..@top + @rows.size {
+    every x in 0..@width {
+      @cell(x, y)
+        == if covers(piece.square, x, y) {
+          picture.sampled(scene, piece, is_mixed, x, y, (old self).cell(x, y))
+        } else {
+          (old self).cell(x, y)
+        }
     }
-
-    return
   }
 
-  for y in @first_row(square)..@end_row(square) {
-    for x in square.x..square.x + square.side {
-      if square.owns(scene, is_mixed, x, y) { @rows[y - @top].set(x, Cell.alone(scene, x, y)) }
+  if piece.sums(scene) is some(sums) {
+    match piece.square.side {
+      8 => @put(scene, piece.square, 8, sums.means_of_4(), is_mixed)
+      4 => @put(scene, piece.square, 4, sums.means_of_16(), is_mixed)
+      else => @put(scene, piece.square, 2, sums.means_of_64(), is_mixed)
     }
+  } else {
+    @paint_alone(scene, piece.square, is_mixed)
   }
 }
 
@@ -166,17 +258,72 @@ inline fn Band.put(
   require square.side == side, side <= 8, means.size == side * side
   proved require square.fits(scene), @has_room_for(square)
   claim @is_shaped_like(old self)
+  claim every y in @top..@top + @rows.size {
+    every x in 0..@width {
+      @cell(x, y)
+        == if covers(square, x, y) and square.owns(scene, is_mixed, x, y) {
+          Cell { ..(old self).cell(x, y), pixel: means[(y - square.y) * side + x - square.x] }
+        } else {
+          (old self).cell(x, y)
+        }
+    }
+  }
 
-  for y in @first_row(square)..@end_row(square) {
+  for next in @first_row(square)..@end_row(square) {
     invariant @is_shaped_like(old self)
+    invariant every y in @top..@top + @rows.size {
+      every x in 0..@width {
+        @cell(x, y)
+          == if y < next and covers(square, x, y) and square.owns(scene, is_mixed, x, y) {
+            Cell { ..(old self).cell(x, y), pixel: means[(y - square.y) * side + x - square.x] }
+          } else {
+            (old self).cell(x, y)
+          }
+      }
+    }
 
-    @rows[y - @top].put(scene, square, y, means[(y - square.y) * side..][..side], is_mixed)
+    @rows[next - @top].put(scene, square, next, means[(next - square.y) * side..][..side], is_mixed)
+  }
+}
+
+fn Band.paint_alone(edit self, scene: Scene, square: Tile, is_mixed: Bool) {
+  require square.side <= 8
+  proved require square.fits(scene), @has_room_for(square)
+  claim @is_shaped_like(old self)
+  claim every y in @top..@top + @rows.size {
+    every x in 0..@width {
+      @cell(x, y)
+        == if covers(square, x, y) and square.owns(scene, is_mixed, x, y) {
+          Cell.alone(scene, x, y)
+        } else {
+          (old self).cell(x, y)
+        }
+    }
+  }
+
+  for next in @first_row(square)..@end_row(square) {
+    invariant @is_shaped_like(old self)
+    invariant every y in @top..@top + @rows.size {
+      every x in 0..@width {
+        @cell(x, y)
+          == if y < next and covers(square, x, y) and square.owns(scene, is_mixed, x, y) {
+            Cell.alone(scene, x, y)
+          } else {
+            (old self).cell(x, y)
+          }
+      }
+    }
+
+    @rows[next - @top].paint_alone(scene, square, next, is_mixed)
   }
 }
 
 inline fn HalfRow.fill(edit self, square: Tile, pixel: Pixel) {
   require square.side == 8 or square.side == 16, square.x + square.side <= @pixels.size
-  claim @pixels.size == old @pixels.size
+  claim @pixels.size == old @pixels.size and @marks == old @marks
+  claim every x in 0..@pixels.size {
+    @pixels[x] == if square.x <= x < square.x + square.side { pixel } else { (old @pixels)[x] }
+  }
 
   edit own = @pixels[square.x..][..square.side]
   for x in 0..8 { own[x] = pixel }
@@ -193,7 +340,15 @@ inline fn HalfRow.put(
 ) {
   require means.size == square.side, square.x + square.side <= @pixels.size
   proved require square.fits(scene), square.y <= y < square.y + square.side
-  claim @pixels.size == old @pixels.size
+  claim @pixels.size == old @pixels.size and @marks == old @marks
+  claim every x in 0..@pixels.size {
+    @pixels[x]
+      == if square.x <= x < square.x + square.side and square.owns(scene, is_mixed, x, y) {
+        means[x - square.x]
+      } else {
+        (old @pixels)[x]
+      }
+  }
 
   edit own = @pixels[square.x..][..means.size]
   if is_mixed {
@@ -205,31 +360,70 @@ inline fn HalfRow.put(
   }
 }
 
-fn HalfRow.set(edit self, x: Int, cell: Cell) {
-  require 0 <= x < @pixels.size
+fn HalfRow.paint_alone(edit self, scene: Scene, square: Tile, y: Int, is_mixed: Bool) {
+  require square.x + square.side <= @pixels.size
+  proved require square.fits(scene), square.y <= y < square.y + square.side
   claim @pixels.size == old @pixels.size
+  claim every x in 0..@pixels.size {
+    @cell(x)
+      == if square.x <= x < square.x + square.side and square.owns(scene, is_mixed, x, y) {
+        Cell.alone(scene, x, y)
+      } else {
+        (old self).cell(x)
+      }
+  }
 
-  @pixels[x] = cell.pixel
+  for next in square.x..square.x + square.side {
+    invariant @pixels.size == old @pixels.size
+    invariant every x in 0..@pixels.size {
+      @cell(x)
+        == if square.x <= x < next and square.owns(scene, is_mixed, x, y) {
+          Cell.alone(scene, x, y)
+        } else {
+          (old self).cell(x)
+        }
+    }
+
+    if square.owns(scene, is_mixed, next, y) { @set(next, Cell.alone(scene, next, y)) }
+  }
+}
+
+fn HalfRow.set(edit self, at: Int, cell: Cell) {
+  require 0 <= at < @pixels.size
+  claim @pixels.size == old @pixels.size
+  claim every x in 0..@pixels.size {
+    @cell(x) == if x == at { cell } else { (old self).cell(x) }
+  }
+
+  @pixels[at] = cell.pixel
   if @marks.is_empty() and cell.mark is :neither { return }
   if @marks.is_empty() { @marks = List.filled(@pixels.size, :neither) }
-  @marks[x] = cell.mark
+  @marks[at] = cell.mark
 }
 
 // Sets `whole` to the picture's row `y`, and returns how many of its pixels reached the reflection
 // limit. `half` is room to work in.
 pub fn Band.find_row(self, scene: Scene, y: Int, edit half: Runs, edit whole: Runs) -> Size {
   proved require @has_row(scene, y)
-  claim whole.pixels.size == scene.size
+  claim whole.pixels == picture.row(scene, y)
+  claim result == picture.limited_in_row(scene, y, scene.size)
 
   row = @rows[y - @top]
   if row.marks.is_empty() {
     half.find(row.pixels[..scene.size - scene.size / 2])
     whole.mirror(half, scene.size)
+    prove every x in 0..scene.size { picture.color_at(scene, x, y) == whole.pixels[x] }
+    prove every end in 0..scene.size + 1 { picture.limited_in_row(scene, y, end) == 0 }
     return 0
   }
 
   var pixels = List.filled(scene.size, scene.average.packed()), limited: Size = 0
   for x in 0..scene.size {
+    invariant pixels.size == scene.size and limited == picture.limited_in_row(scene, y, x)
+    invariant every k in 0..scene.size {
+      pixels[k] == if k < x { picture.row(scene, y)[k] } else { scene.average.packed() }
+    }
+
     // The middle column of a picture whose size is odd is its own twin.
     is_left = x < scene.size / 2
     at = (if is_left { scene.size - 1 - x } else { x }) - scene.size / 2

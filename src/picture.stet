@@ -1,0 +1,138 @@
+// What each pixel is when it's painted alone, which the bands are proved to agree with.
+//
+// This follows one pixel down through the tiles that cover it. It takes the same shortcuts as the
+// bands do, so it says nothing about whether those are right.
+import ./motif { Pixel }
+import ./path { Path }
+import ./piece { Cell, Piece }
+import ./samples { Samples }
+import ./scene { Scene, background }
+import ./tile { Tile, course_height }
+
+// The picture's row `y`. A pixel that reaches the limit has the motif's average color.
+pub spec fn row(scene: Scene, y: Int) -> [Pixel] {
+  opaque
+
+  require 0 <= y < scene.size
+  claim result.size == scene.size
+  claim every x in 0..scene.size {
+    result[x] == (color_at(scene, x, y) else scene.average.packed())
+  }
+
+  range_list(0, scene.size).map(x => color_at(scene, x, y) else scene.average.packed())
+}
+
+// How many of a row's first `end` pixels reach the limit. Each is counted once.
+pub spec fn limited_in_row(scene: Scene, y: Int, end: Int) -> Int {
+  decreases end
+  claim 0 <= result <= max(end, 0)
+
+  if end <= 0 {
+    0
+  } else {
+    limited_in_row(scene, y, end - 1) + Int(color_at(scene, end - 1, y) is none)
+  }
+}
+
+// A pixel's color, or none if it reaches the limit. The middle column of a picture whose size is
+// odd is its own twin, and counts as on the right.
+pub spec fn color_at(scene: Scene, x: Int, y: Int) -> Pixel? {
+  if not (0 <= x < scene.size and 0 <= y < scene.size) { return none }
+  is_twin = x < scene.size / 2
+  cell = cell_at(scene, (if is_twin { scene.size - 1 - x } else { x }) - scene.size / 2, y)
+  if cell.mark is :both or (cell.mark is :twin and is_twin) { none } else { cell.pixel }
+}
+
+pub spec fn blank() -> Cell { Cell { pixel: background.packed(), mark: :neither } }
+
+// From here on, `x` counts from the middle of the picture.
+pub spec fn cell_at(scene: Scene, x: Int, y: Int) -> Cell {
+  opaque
+
+  require 0 <= x < scene.size - scene.size / 2, 0 <= y < scene.size
+
+  whole = largest_piece(scene, x / tile.largest, y / course_height) else return blank()
+  painted(scene, whole, x, y, blank())
+}
+
+pub spec fn largest_piece(scene: Scene, index: Int, course: Int) -> Piece? {
+  require 0 <= index * tile.largest <= scene.size / 2 + course_height,
+    0 <= course * course_height < scene.size
+
+  square = Tile(scene, index * tile.largest, course * course_height)
+  Piece(square, scene, path_before(scene, index, course))
+}
+
+// The path that a course's tile is given by the ones before it.
+pub spec fn path_before(scene: Scene, index: Int, course: Int) -> Path {
+  require 0 <= index,
+    (index - 1) * tile.largest <= scene.size / 2 + course_height,
+    0 <= course * course_height < scene.size
+  decreases index
+
+  if index == 0 { return Path() }
+  before = path_before(scene, index - 1, course)
+  square = Tile(scene, (index - 1) * tile.largest, course * course_height)
+  if Piece(square, scene, before) is some(whole) { whole.path } else { before }
+}
+
+pub spec fn covers(square: Tile, x: Int, y: Int) -> Bool {
+  square.x <= x < square.x + square.side
+    and square.y <= y < square.y + min(square.side, course_height)
+}
+
+// What a piece and its parts make of a cell that they cover.
+pub spec fn painted(scene: Scene, piece: Piece, x: Int, y: Int, before: Cell) -> Cell {
+  opaque
+
+  require piece.fits(scene), covers(piece.square, x, y)
+  decreases piece.square.side
+
+  square = piece.square
+  var cell = before
+  if square.side <= course_height {
+    if piece.flat_color(scene) is some(color) { return Cell { ..before, pixel: color.packed() } }
+    (sparsest, densest) = square.densities(scene)
+    if sparsest <= square.density() <= densest {
+      cell = sampled(scene, piece, sparsest != densest, x, y, before)
+    }
+
+    if densest <= square.density() { return cell }
+  }
+
+  part = piece.part(scene, rightward_to(square, x), upward_to(square, y)) else return cell
+  painted(scene, part, x, y, cell)
+}
+
+pub spec fn rightward_to(square: Tile, x: Int) -> Int {
+  if x < square.x + square.side / 2 { -1 } else { 1 }
+}
+
+pub spec fn upward_to(square: Tile, y: Int) -> Int {
+  if square.side > course_height { 0 } else if y < square.y + square.side / 2 { 1 } else { -1 }
+}
+
+pub spec fn sampled(
+  scene: Scene,
+  piece: Piece,
+  is_mixed: Bool,
+  x: Int,
+  y: Int,
+  before: Cell,
+) -> Cell {
+  require piece.fits(scene), covers(piece.square, x, y), piece.square.side <= 8
+
+  if not piece.square.owns(scene, is_mixed, x, y) { return before }
+  sums = piece.sums(scene) else return Cell.alone(scene, x, y)
+  Cell { ..before, pixel: mean_at(sums, piece.square.side, x - piece.square.x, y - piece.square.y) }
+}
+
+spec fn mean_at(sums: Samples, side: Int, x: Int, y: Int) -> Pixel {
+  require side == 2 or side == 4 or side == 8, 0 <= x < side, 0 <= y < side
+
+  match side {
+    8 => sums.means_of_4()[8 * y + x]
+    4 => sums.means_of_16()[4 * y + x]
+    else => sums.means_of_64()[2 * y + x]
+  }
+}

@@ -76,8 +76,7 @@ const offsets: [SmallOffset; 16] = [-15, -11, -7, -3, 1, 5, 9, 13, -13, -9, -5, 
 data Terms { columns: [Term; 16], rows: [Term; 16] }
 
 inline fn Terms.of(slope: Slope, shift: Int) -> Terms {
-  require 0 <= shift < 64
-  proved require slope.reach() < max_coefficient << shift
+  require 0 <= shift < 32, slope.reach() < max_coefficient << shift
 
   middle = Coefficient(slope.middle >> shift)
   right = Coefficient(slope.right >> shift)
@@ -211,6 +210,8 @@ inline fn Group.cells(self, lanes: Lanes) -> [[u32; 16]; 4] {
 
 // Sets `sums` to those of the samples that it's sure of, which never includes those `outside`.
 pub simd fn Lanes.sample(self, patch: Patch, outside: Mask, edit sums: Samples) {
+  claim sums.has_at_most(4)
+
   simd512.enable()
   simd.enable_gathers()
 

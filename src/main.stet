@@ -49,7 +49,7 @@ fn save_picture(scene: Frozen<Scene>, options: Options) -> Int {
 
   var limited = 0
   file_changes.save_by_writer(options.picture.path(), (edit out) => {
-    limited = poster.write(scene, format, options.strip_height, bytes => out.add(bytes))
+    limited = poster.write(scene, format, options.strip_height, bytes => out.add(bytes)).limited
   })
 
   limited

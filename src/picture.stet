@@ -9,6 +9,35 @@ import ./samples { Samples }
 import ./scene { Scene, background }
 import ./tile { Tile, course_height }
 
+pub spec fn rows(scene: Scene, top: Int, end: Int) -> [[Pixel]] {
+  require 0 <= top <= end <= scene.size
+  decreases end
+  claim result.size == end - top
+
+  if end == top { [] } else { rows(scene, top, end - 1) + [row(scene, end - 1)] }
+}
+
+// How many pixels reach the limit in those rows.
+pub spec fn limited_in_rows(scene: Scene, top: Int, end: Int) -> Int {
+  decreases end - top
+
+  if end <= top {
+    0
+  } else {
+    limited_in_rows(scene, top, end - 1) + limited_in_row(scene, end - 1, scene.size)
+  }
+}
+
+pub proof fn rows_join(scene: Scene, top: Int, middle: Int, end: Int) {
+  require 0 <= top <= middle <= end <= scene.size
+  decreases end
+  claim rows(scene, top, end) == rows(scene, top, middle) + rows(scene, middle, end)
+  claim limited_in_rows(scene, top, end)
+    == limited_in_rows(scene, top, middle) + limited_in_rows(scene, middle, end)
+
+  if middle < end { rows_join(scene, top, middle, end - 1) }
+}
+
 // The picture's row `y`. A pixel that reaches the limit has the motif's average color.
 pub spec fn row(scene: Scene, y: Int) -> [Pixel] {
   opaque

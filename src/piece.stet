@@ -13,13 +13,13 @@ import ./tile { Tile }
 pub data Piece { square: Tile, path: Path, patch: Patch? }
 
 // Whether some of it is in the scene's disk.
-pub spec fn Piece.fits(self, scene: Scene) -> Bool {
+pub fn Piece.fits(self, scene: Scene) -> Bool {
   @square.fits(scene) and @square.widest_gap(scene) > 0
 }
 
 // Returns none if the tile is all outside the disk.
 pub fn Piece.new(square: Tile, scene: Scene, neighbor: Path) -> Piece? {
-  proved require square.fits(scene)
+  require square.fits(scene)
   claim if result is some(piece) { piece.square == square and piece.fits(scene) }
 
   if square.widest_gap(scene) <= 0 { return none }
@@ -45,9 +45,9 @@ inline fn patch_for(square: Tile, scene: Scene, path: Path) -> Patch? {
 }
 
 // Returns the piece for `Tile.part`, or none if that's all outside the disk.
-pub inline fn Piece.part(self, scene: Scene, rightward: Int, upward: Int) -> Piece? {
+pub fn Piece.part(self, scene: Scene, rightward: Int, upward: Int) -> Piece? {
   require @square.side >= 4, -1 <= rightward <= 1, -1 <= upward <= 1
-  proved require @fits(scene)
+  require @fits(scene)
   claim if result is some(piece) {
     piece.square == @square.part(rightward, upward) and piece.fits(scene)
   }
@@ -79,8 +79,10 @@ pub inline fn Piece.flat_color(self, scene: Scene) -> Color? {
 
 // Returns the sums of the tile's samples. It's none if there's no patch, or if one of them or its
 // twin reaches the limit.
-pub inline fn Piece.sums(self, scene: Scene) -> Samples? {
-  proved require @fits(scene), @square.side <= 8
+pub fn Piece.sums(self, scene: Scene) -> Samples? {
+  require @fits(scene), @square.side <= 8
+  claim never panics
+  claim terminates
 
   patch = try @patch
   var sums = Samples {}, shortcut = Shortcut()

@@ -1,6 +1,38 @@
 // The plain version of the encoders. It says what bytes a picture's file has, a byte or a bit at a
 // time, and the fast code is proved to write just those.
+import crc
 import ./motif { Pixel }
+
+pub spec fn ppm(rows: [[Pixel]]) -> [u8] { ppm_header(rows.size) + rows.flat_map(row => rgb(row)) }
+
+pub spec fn ppm_header(size: Int) -> [u8] {
+  "P6\n" + signed_decimal(size) + " " + signed_decimal(size) + "\n255\n"
+}
+
+pub spec fn png(rows: [[Pixel]]) -> [u8] {
+  png_header(rows.size) + rows.flat_map(row => png_row(row)) + png_trailer(lines(rows))
+}
+
+// The signature, a square picture with 8 bits for each of red, green and blue, and zlib's header.
+pub spec fn png_header(size: Int) -> [u8] {
+  side = big_endian_bytes(size, 4)
+  [u8(0x89), 'P', 'N', 'G', '\r', '\n', 0x1a, '\n']
+    + chunk("IHDR", side + side + [u8(8), 2, 0, 0, 0])
+    + chunk("IDAT", [0x78, 0x01])
+}
+
+pub spec fn png_row(row: [Pixel]) -> [u8] { chunk("IDAT", deflated(line(row))) }
+
+// An empty last block, and the checksum of all that was compressed.
+pub spec fn png_trailer(bytes: [u8]) -> [u8] {
+  chunk("IDAT", [u8(0x03), 0x00] + big_endian_bytes(adler32(bytes), 4)) + chunk("IEND", [])
+}
+
+pub spec fn chunk(kind: [u8], body: [u8]) -> [u8] {
+  opaque
+
+  big_endian_bytes(body.size, 4) + kind + body + big_endian_bytes(crc.crc32_of(0, kind + body), 4)
+}
 
 // The red, green and blue of each pixel.
 pub spec fn rgb(row: [Pixel]) -> [u8] {
@@ -17,6 +49,8 @@ pub spec fn rgb(row: [Pixel]) -> [u8] {
 
 // A PNG's row starts with a byte that says it has no filter.
 pub spec fn line(row: [Pixel]) -> [u8] { [u8(0)] + rgb(row) }
+
+pub spec fn lines(rows: [[Pixel]]) -> [u8] { rows.flat_map(row => line(row)) }
 
 // Adds up what the sum of the bytes is after each one.
 pub spec fn sum_of_sums(bytes: [u8]) -> Int {

@@ -8,10 +8,12 @@ import ./deflate { Deflater }
 import ./motif { Pixel }
 import ./plain_file { line }
 import ./runs { Runs }
-import ./scene { max_size }
+import ./scene { PictureSize, max_size }
 
 // Returns the start of a square picture. Its rows follow, and then its trailer.
-pub fn header(size: Int) -> List<u8> {
+pub fn header(size: PictureSize) -> List<u8> {
+  claim result == plain_file.png_header(size)
+
   side = u32(size).be_bytes()
   eight_bit_rgb: [u8; 5] = [8, 2, 0, 0, 0]
   zlib_header: [u8; 2] = [0x78, 0x01]
@@ -23,8 +25,12 @@ pub fn header(size: Int) -> List<u8> {
   ])
 }
 
-// `checksum` has to cover all the rows, in order.
-pub fn trailer(checksum: Checksum) -> List<u8> {
+// `lines` is all the rows, in order.
+pub fn trailer(checksum: Checksum, lines: ProofOnly<List<u8>>) -> List<u8> {
+  proved require checksum.is_of(lines)
+  claim result == plain_file.png_trailer(lines)
+
+  proof checksum_is_adler32(checksum, lines)
   empty_last_block: [u8; 2] = [0x03, 0x00]
   concat([
     chunk("IDAT", concat([empty_last_block, checksum.adler32().be_bytes()])),
@@ -33,26 +39,50 @@ pub fn trailer(checksum: Checksum) -> List<u8> {
 }
 
 fn chunk(kind: Str, body: [u8]) -> List<u8> {
+  proved require kind.size == 4
+  claim result == plain_file.chunk(kind, body)
+
   var out = List<u8>()
-  add_chunk(kind, edit out, (edit bytes) => bytes.extend(body))
+  start_chunk(kind, edit out)
+  out.extend(body)
+  prove out[4..8] == kind.bytes and out[8..] == body
+  end_chunk(0, edit out)
   out
 }
 
-// A chunk starts with its body's size, which is filled in once `add_body` has added that to `out`.
-inline fn add_chunk(kind: Str, edit out: List<u8>, add_body: fn(edit List<u8>)) {
-  start = out.size
+// A chunk starts with its body's size, which `end_chunk` fills in.
+inline fn start_chunk(kind: Str, edit out: List<u8>) {
+  claim out == old out + [u8(0), 0, 0, 0] + kind.bytes
+
   out.put_be32(0)
   out.extend(kind)
-  add_body(edit out)
+}
+
+inline fn end_chunk(start: Size, edit out: List<u8>) {
+  proved require start + 8 <= out.size
+  spec kind = (old out)[start + 4..start + 8]
+  spec body = (old out)[start + 8..]
+  claim out == (old out)[..start] + plain_file.chunk(kind, body)
+
   out.store_be32(start, u32(out.size - start - 8))
+  prove out[start..start + 4] == big_endian_bytes(body.size, 4)
+  prove out[start + 4..] == kind + body
+  prove out == (old out)[..start] + big_endian_bytes(body.size, 4) + kind + body
+  proof unfold plain_file.chunk(kind, body)
   out.put_be32(crc.crc32(0, out[start + 4..]))
 }
 
 // Adds a row's chunk to `out`, and returns the checksum of its bytes before they were compressed.
 pub fn add_row(row: Runs, edit deflater: Deflater, edit out: List<u8>) -> Checksum {
   proved require row.count >= 1
+  claim out == old out + plain_file.png_row(row.pixels) and result.is_of(line(row.pixels))
 
-  add_chunk("IDAT", edit out, (edit body) => deflater.compress(row, edit body))
+  start = out.size
+  start_chunk("IDAT", edit out)
+  deflater.compress(row, edit out)
+  prove out[..start] == old out and out[start + 4..start + 8] == "IDAT".bytes
+  prove out[start + 8..] == plain_file.deflated(line(row.pixels))
+  end_chunk(start, edit out)
   Checksum.of_row(row)
 }
 
@@ -172,7 +202,7 @@ fn Checksum.adler32(self) -> u32 {
   (high << 16) | low
 }
 
-pub proof fn checksum_is_adler32(checksum: Checksum, bytes: [u8]) {
+proof fn checksum_is_adler32(checksum: Checksum, bytes: [u8]) {
   require checksum.is_of(bytes)
   claim checksum.adler32() == plain_file.adler32(bytes)
 

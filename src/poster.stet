@@ -4,6 +4,9 @@ import io
 import parallel
 import ./band { Band, BandHeight }
 import ./deflate { Deflater }
+import ./motif { Pixel }
+import ./picture
+import ./plain_file
 import ./png { Checksum }
 import ./ppm
 import ./runs { Runs }
@@ -15,16 +18,31 @@ pub type Format = png | ppm
 pub type StripHeight = Int where it >= 1, "has to be at least 1"
 
 // A band's rows as the file stores them. Only PNG uses the checksum.
-data EncodedBand {
-  top: Int,
-  height: BandHeight,
+type EncodedBand {
+  scene: Frozen<Scene>,
+  format: Format,
+  top: Size,
+  end: Size,
   bytes: List<u8>,
   checksum: Checksum,
   limited: Size,
+} where top < end <= scene.size
+  claim @bytes == stored(@format, picture.rows(@scene, @top, @end))
+  claim @format is :ppm or @checksum.is_of(plain_file.lines(picture.rows(@scene, @top, @end)))
+  claim @limited == picture.limited_in_rows(@scene, @top, @end)
+
+spec fn stored(format: Format, rows: [[Pixel]]) -> [u8] {
+  match format {
+    :png => rows.flat_map(row => plain_file.png_row(row))
+    :ppm => rows.flat_map(row => plain_file.rgb(row))
+  }
 }
 
-// Each row is encoded by itself, which is why the strips can't show in the file.
-fn encode_band(scene: Scene, format: Format, top: Int, height: BandHeight) -> EncodedBand {
+fn encode_band(scene: Frozen<Scene>, format: Format, top: Size, height: BandHeight) -> EncodedBand {
+  require top + height <= scene.size
+  claim identical(result.scene, scene) and result.format == format
+  claim result.top == top and result.end == top + height
+
   painted = Band(scene, top, height)
   var deflater = Deflater(), bytes = List<u8>(), checksum = Checksum()
   var half = Runs(), row = Runs(), limited: Size = 0
@@ -33,18 +51,118 @@ fn encode_band(scene: Scene, format: Format, top: Int, height: BandHeight) -> En
   // same, each can have the memory of an earlier one.
   bytes.reserve_exact(4 * (scene.size + 8) * height)
   for y in top..top + height {
+    spec done = picture.rows(scene, top, y)
+
+    invariant bytes == stored(format, done) and limited == picture.limited_in_rows(scene, top, y)
+    invariant format is :ppm or checksum.is_of(plain_file.lines(done))
+
     limited += painted.find_row(scene, y, edit half, edit row)
+    prove picture.rows(scene, top, y + 1) == done + [row.pixels]
     match format {
-      :png => checksum = checksum.then(png.add_row(row, edit deflater, edit bytes))
+      :png => {
+        own = png.add_row(row, edit deflater, edit bytes)
+        proof png.checksums_join(checksum, plain_file.lines(done), own, plain_file.line(row.pixels))
+        prove plain_file.lines(done + [row.pixels])
+          == plain_file.lines(done) + plain_file.line(row.pixels)
+        checksum = checksum.then(own)
+      }
       :ppm => row.add_bytes(edit bytes)
     }
   }
 
-  EncodedBand { top, height, bytes, checksum, limited }
+  EncodedBand { scene, format, top, end: top + height, bytes, checksum, limited }
 }
 
-// How much of the file has been written.
-data Progress { rows: Size = 0, limited: Size = 0, checksum: Checksum = Checksum() }
+// How much of the file has been written. `sent` has every byte that's been passed on.
+type Progress {
+  scene: Frozen<Scene>,
+  format: Format,
+  rows: Size = 0,
+  limited: Size = 0,
+  checksum: Checksum = Checksum(),
+  sent: ProofOnly<List<u8>>,
+} where rows <= scene.size
+  claim @sent == header_of(@format, @scene.size) + stored(@format, picture.rows(@scene, 0, @rows))
+  claim @format is :ppm or @checksum.is_of(plain_file.lines(picture.rows(@scene, 0, @rows)))
+  claim @limited == picture.limited_in_rows(@scene, 0, @rows)
+
+spec fn header_of(format: Format, size: Int) -> [u8] {
+  if format is :png { plain_file.png_header(size) } else { plain_file.ppm_header(size) }
+}
+
+// All of the file goes through here.
+inline fn send(bytes: [u8], edit sent: ProofOnly<List<u8>>, add: fn([u8]) fails io.Error) {
+  add(bytes)
+  sent = proof_only(sent + bytes)
+}
+
+fn Progress.start(scene: Frozen<Scene>, format: Format, add: fn([u8]) fails io.Error) -> Progress {
+  claim if succeeds { identical(result.scene, scene) and result.format == format }
+
+  var sent: ProofOnly<List<u8>> = proof_only([])
+  match format {
+    :png => send(png.header(scene.size), edit sent, add)
+    :ppm => send(ppm.header(scene.size), edit sent, add)
+  }
+
+  Progress { scene, format, sent }
+}
+
+fn Progress.is_ready_for(self, encoded: EncodedBand) -> Bool {
+  encoded.top == @rows and encoded.format == @format and encoded.scene.is_same_as(@scene)
+}
+
+fn Progress.add_band(edit self, encoded: EncodedBand, add: fn([u8]) fails io.Error) {
+  // Whatever strip it came from, it starts with the next row of this very picture. By its type's
+  // claims, each of its rows is just as it would be if painted alone.
+  proved require encoded.top == @rows
+    and encoded.format == @format
+    and identical(encoded.scene, @scene)
+  claim if succeeds { @rows == encoded.end }
+
+  spec before = picture.rows(@scene, 0, @rows)
+  spec added = picture.rows(@scene, @rows, encoded.end)
+  proof picture.rows_join(@scene, 0, @rows, encoded.end)
+  prove plain_file.lines(before + added) == plain_file.lines(before) + plain_file.lines(added)
+  prove stored(@format, before + added) == stored(@format, before) + stored(@format, added)
+  proof if @format is :png {
+    png.checksums_join(
+      @checksum,
+      plain_file.lines(before),
+      encoded.checksum,
+      plain_file.lines(added),
+    )
+  }
+
+  send(encoded.bytes, edit @sent, add)
+  @rows = encoded.end
+  @limited += encoded.limited
+  @checksum = @checksum.then(encoded.checksum)
+}
+
+// `limited` is how many pixels reached the reflection limit.
+pub type Written { pub readonly limited: Size, sent: ProofOnly<List<u8>> }
+
+spec fn file_of(scene: Scene, format: Format) -> [u8] {
+  rows = picture.rows(scene, 0, scene.size)
+  if format is :png { plain_file.png(rows) } else { plain_file.ppm(rows) }
+}
+
+fn Progress.finish(self, add: fn([u8]) fails io.Error) -> Written {
+  // No row has been left out.
+  proved require @rows == @scene.size
+  claim if succeeds {
+    result.limited == @limited and result.sent == file_of(@scene, @format)
+  }
+
+  var sent = @sent
+  if @format is :png {
+    lines: ProofOnly<List<u8>> = proof_only(plain_file.lines(picture.rows(@scene, 0, @rows)))
+    send(png.trailer(@checksum, lines), edit sent, add)
+  }
+
+  Written { limited: @limited, sent }
+}
 
 // With fewer, cores wait for the calling thread, which paints as well as writes.
 const bands_per_core = 4
@@ -64,66 +182,69 @@ fn Pace.new(strip_height: StripHeight, core_count: Size) -> Pace {
   Pace { band_height, at_once: min(strip_height / band_height, bands_per_core * core_count) }
 }
 
-// Passes the file's bytes to `add`, and returns how many pixels reached the reflection limit. Bands
-// are painted on all cores while earlier ones are written.
-//
-// `cores.fold` would be simpler, but under it the disk doesn't start on a file until the last sync.
+// Passes the file's bytes to `add`.
 pub fn write(
   scene: Frozen<Scene>,
   format: Format,
   strip_height: StripHeight,
   add: nonblocking fn([u8]) fails io.Error,
-) -> Int {
-  match format {
-    :png => add(png.header(scene.size))
-    :ppm => add(ppm.header(scene.size))
+) -> Written {
+  // Neither the bytes nor the count depend on the strip height, or on the number of cores.
+  claim if succeeds { result.sent == file_of(scene, format) }
+  claim if succeeds {
+    result.limited == picture.limited_in_rows(scene, 0, scene.size)
   }
 
+  var progress = Progress.start(scene, format, add)
+  paint_ahead(scene, format, strip_height, encoded => {
+    if progress.is_ready_for(encoded) { progress.add_band(encoded, add) }
+  })
+
+  // Nothing is proved of which bands `run_ahead` hands back, since writing them can fail. It has
+  // never left any rows for this, but if it did, the file would still be right.
+  while progress.rows < scene.size {
+    invariant identical(progress.scene, scene) and progress.format == format
+
+    progress.add_band(encode_band(scene, format, progress.rows, 1), add)
+  }
+
+  progress.finish(add)
+}
+
+// Paints bands on all cores, while `visit` is given the earlier ones.
+//
+// `cores.fold` would be simpler, but under it the disk doesn't start on a file until the last sync.
+// Painting one batch while writing another takes 30% longer.
+inline fn paint_ahead(
+  scene: Frozen<Scene>,
+  format: Format,
+  strip_height: StripHeight,
+  visit: nonblocking fn(EncodedBand) fails io.Error,
+) {
   Pace { band_height, at_once } = Pace(strip_height, cores.count())
   var no_slots = List<List<Frozen<EncodedBand>>>()
-  (_, progress, _) = parallel.run_ahead(
-    next: (index, so_far) => {
+  _ = parallel.run_ahead(
+    next: (index, rows_done) => {
       top = index * band_height
       if top >= scene.size { return none }
       height = min(band_height, scene.size - top)
-      if top + height - so_far.rows > strip_height { panic("more than a strip would be in memory") }
+      if top + height - rows_done > strip_height { panic("more than a strip would be in memory") }
       some(Job { scene, format, top, height })
     },
     planner: (),
     plan: (planner, job) => (planner, [job]),
     edit no_slots,
     parallel.Limits { items: at_once },
-    total: Progress {},
-    add: (take so_far, take encoded) => {
-      add(encoded.bytes)
-      so_far.after(encoded)
+    total: 0,
+    add: (_, take encoded) => {
+      visit(encoded)
+      encoded.end
     },
   )
-
-  progress.finish(scene.size, format, add)
-}
-
-fn Progress.after(self, encoded: EncodedBand) -> Progress {
-  // Whatever strip it came from, it starts with the next row.
-  require encoded.top == @rows
-
-  Progress {
-    rows: @rows + encoded.height,
-    limited: @limited + encoded.limited,
-    checksum: @checksum.then(encoded.checksum),
-  }
-}
-
-fn Progress.finish(self, size: Int, format: Format, add: fn([u8]) fails io.Error) -> Int {
-  // No row has been left out.
-  require @rows == size
-
-  if format is :png { add(png.trailer(@checksum)) }
-  @limited
 }
 
 // A band to paint, which needs nothing from any other.
-data Job { scene: Frozen<Scene>, format: Format, top: Int, height: BandHeight }
+data Job { scene: Frozen<Scene>, format: Format, top: Size, height: BandHeight }
 
 Job is parallel.Step {
   Value = Frozen<EncodedBand>

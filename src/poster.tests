@@ -6,7 +6,7 @@ type SmallSize = Int where 1 <= it <= 12
 
 fn written(scene: Scene, format: Format, strip_height: StripHeight) -> (List<u8>, Int) {
   var file = List<u8>()
-  limited = write(Frozen.of(scene), format, strip_height, bytes => file.extend(bytes))
+  limited = write(Frozen.of(scene), format, strip_height, bytes => file.extend(bytes)).limited
   (file, limited)
 }
 
@@ -39,4 +39,16 @@ test "a strip's bands are as high as they can be, and enough for the cores" {
   expect Pace(256, 4) == Pace { band_height: 16, at_once: 16 }
   expect Pace(100_000, 2) == Pace { band_height: 16, at_once: 8 }
   expect Pace(3, 4) == Pace { band_height: 1, at_once: 3 }
+}
+
+// Otherwise `write` would paint them again, on one core.
+test "the bands that are painted ahead are all the ones that the file needs" {
+  scene = Frozen.of(Scene(Tiling(7, 3), plain.random_motif(2, 2, 1, 0), 37, 0))
+  var progress = Progress.start(scene, :png, _ => {})
+  paint_ahead(scene, :png, each(1, 9, 256), encoded => {
+    expect progress.is_ready_for(encoded)
+    progress.add_band(encoded, _ => {})
+  })
+
+  expect progress.rows == 37
 }

@@ -2,6 +2,7 @@
 must not panic
 
 import ./motif { Color, Motif, Side }
+import ./plain_file
 
 pub table Damage | explanation: Str {
   not_ppm        | "it isn't a PPM picture, which starts with P3 or P6"
@@ -43,7 +44,11 @@ pub fn read(bytes: [u8]) -> Motif {
 }
 
 // Returns the start of a square picture in the binary form. Its rows follow, and nothing else.
-pub fn header(size: Int) -> Text { "P6\n{size} {size}\n255\n" }
+pub fn header(size: Int) -> Text {
+  claim result == plain_file.ppm_header(size)
+
+  "P6\n{size} {size}\n255\n"
+}
 
 type Reader { rest: [u8], is_binary: Bool }
 

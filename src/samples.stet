@@ -2,13 +2,17 @@
 //
 // A *quad* is 2 x 2 samples, and a *group* is 4 x 4 quads, which makes a quarter of the tile. Both
 // are numbered from the top left, a row at a time, and so are the samples in a quad.
+must only panic explicitly
+
 import masks
 import cpu/simd512
 import ./motif { Color, Pixel }
 import ./patch { Offset }
 
 // Each channel has 10 bits, so that four colors can be added at once.
-pub type Spread = u32 where it <= 255 + (255 << 10) + (255 << 20)
+pub type Spread = u32 where it <= max_spread
+
+const max_spread = 255 + (255 << 10) + (255 << 20)
 
 pub inline fn spread(color: Color) -> Spread {
   u32(color.red) + (u32(color.green) << 10) + (u32(color.blue) << 20)
@@ -19,6 +23,20 @@ pub data Samples {
   quads: [[u32; 16]; 4] = [[0; 16]; 4],
   // For each group, bit `16 * sample + quad` is set if that sample is still missing from the sum.
   missing: [u64; 4] = [u64.max_value(); 4],
+}
+
+// Whether no sum is larger than that of this many colors.
+pub spec fn Samples.has_at_most(self, count: Int) -> Bool {
+  every group in 0..4 {
+    every quad in 0..16 { @quads[group][quad] <= count * max_spread }
+  }
+}
+
+spec fn missing_in(mask: u64, quad: Int) -> Int {
+  Int(has_bit(mask, quad))
+    + Int(has_bit(mask, quad + 16))
+    + Int(has_bit(mask, quad + 32))
+    + Int(has_bit(mask, quad + 48))
 }
 
 inline fn column_and_row(group: Int, sample: Int, quad: Int) -> (Int, Int) {
@@ -50,10 +68,21 @@ pub simd fn mask_of_positive(by_column: [i32; 16], by_row: [i32; 16]) -> Mask {
 
 // Adds one color for all the samples in a mask, which have to be missing.
 pub simd fn Samples.add_all(edit self, mask: Mask, color: Color) {
+  proved require @has_at_most(4)
+  claim @has_at_most(8)
+
   simd512.enable()
   for group in 0..4 {
+    invariant every other in 0..4 {
+      every k in 0..16 {
+        @quads[other][k] <= (if other < group { 8 } else { 4 }) * max_spread
+      }
+    }
+
     var counts = [u32(0); 16]
     for sample in 0..4 {
+      invariant every k in 0..16 { counts[k] <= sample }
+
       bits = u32((mask[group] >> (16 * sample)) & 0xffff)
       for k in 0..16 { counts[k] += (bits >> k) & 1 }
     }
@@ -65,14 +94,36 @@ pub simd fn Samples.add_all(edit self, mask: Mask, color: Color) {
 
 // Adds the missing samples, and returns false if `color_at` has no color for one of them.
 pub inline fn Samples.complete(edit self, color_at: fn(Offset, Offset) -> Spread?) -> Bool {
+  proved require @has_at_most(8)
+
   for group in 0..4 {
+    invariant every other in group..4 {
+      every k in 0..16 { @quads[other][k] <= 8 * max_spread }
+    }
+
     var missing = @missing[group]
     while missing != 0 {
-      bit = missing.trailing_zeros()
+      invariant every other in group + 1..4 {
+        every k in 0..16 { @quads[other][k] <= 8 * max_spread }
+      }
+
+      invariant every k in 0..16 {
+        @quads[group][k] + missing_in(missing, k) * max_spread <= 12 * max_spread
+      }
+
+      decreases missing
+
+      bit = masks.first_set_bit(missing)
+      prove missing_in(missing, bit % 16) >= 1
+      prove every k in 0..16 {
+        missing_in(masks.clear_first_set_bit(missing), k)
+          == missing_in(missing, k) - Int(k == bit % 16)
+      }
+
       (column, row) = column_and_row(group, bit / 16, bit % 16)
       color = color_at(2 * column - 15, 15 - 2 * row) else return false
       @quads[group][bit % 16] += color
-      missing &= missing - 1
+      missing = masks.clear_first_set_bit(missing)
     }
   }
 

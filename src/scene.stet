@@ -28,11 +28,12 @@ pub const background = Color { red: 255, green: 255, blue: 255 }
 
 // All that decides what a picture looks like. The picture is a square, which the disk just fits in.
 pub type Scene {
+  tiling: Tiling,
   pub readonly size: PictureSize,
   pub readonly mirrors: Mirrors,
   pub readonly lanes: Lanes,
   pub readonly flats: Flats?,
-  pub readonly motif: Motif,
+  pub readonly motif: Frozen<Motif>,
   pub readonly average: Color,
   pub readonly limit: Limit,
   pub readonly radius: Int,  // of the disk, in steps
@@ -41,6 +42,13 @@ pub type Scene {
   small_gap: Int,
   tiny_gap: Int,
 } where radius == size * half_pixel, 0 <= step <= fixed.one / half_pixel
+  // The rest follows from the tiling, the size, the motif and the limit.
+  claim @mirrors == Mirrors(@tiling)
+    and @average == @motif.average()
+    and @step == fixed.one / @radius
+  claim identical(@lanes, Lanes(@mirrors, @motif)) and identical(@flats, Flats(@mirrors, @motif))
+  claim @small_gap == gap_where_triangles_cover(small_area, @tiling, @radius)
+  claim @tiny_gap == gap_where_triangles_cover(tiny_area, @tiling, @radius)
   claim @step * @radius <= fixed.one
   claim @lanes.colors.size == @motif.pixels.size + 1
   claim if @flats is some(flats) {
@@ -60,11 +68,12 @@ pub fn Scene.new(tiling: Tiling, take motif: Motif, size: PictureSize, limit: Si
 
   // The step is rounded down, so that no sample is pushed over the rim.
   Scene {
+    tiling,
     size,
     mirrors,
     lanes: Lanes(mirrors, motif),
     flats: Flats(mirrors, motif),
-    motif,
+    motif: Frozen.of(motif),
     average,
     limit: min(limit, max_limit),
     radius,
@@ -72,6 +81,16 @@ pub fn Scene.new(tiling: Tiling, take motif: Motif, size: PictureSize, limit: Si
     small_gap: gap_where_triangles_cover(small_area, tiling, radius),
     tiny_gap: gap_where_triangles_cover(tiny_area, tiling, radius),
   }
+}
+
+// This takes no time for two copies of one scene, since they share their motif.
+pub fn Scene.is_same_as(self, other: Scene) -> Bool {
+  claim if result { identical(self, other) }
+
+  @tiling == other.tiling
+    and @size == other.size
+    and @limit == other.limit
+    and @motif == other.motif
 }
 
 // Measures how far a point of the grid is inside the rim. It's 0 or less if the point isn't inside.
@@ -159,7 +178,7 @@ pub inline fn Scene.position(self, right: Steps, up: Steps) -> Complex {
   Complex { re: up * @step, im: right * @step }
 }
 
-pub spec fn Scene.is_near(self, right: Int, up: Int) -> Bool {
+pub fn Scene.is_near(self, right: Steps, up: Steps) -> Bool {
   max(right.abs(), up.abs()) <= @radius + overhang
 }
 

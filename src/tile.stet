@@ -31,7 +31,7 @@ pub data Tile {
     y + side <= 200_000
 
 // Whether it's in the picture, or sticks out of it no further than tiles do.
-pub spec fn Tile.fits(self, scene: Scene) -> Bool {
+pub fn Tile.fits(self, scene: Scene) -> Bool {
   scene.is_near(@right.abs() + @side * half_pixel, @up.abs() + @side * half_pixel)
     and scene.size / 2 + @x + @side <= scene.size + 256
     and @y + @side <= scene.size + 256

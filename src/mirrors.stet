@@ -7,7 +7,7 @@ must only panic explicitly
 
 import ./fixed { Angle, Fixed, mul }
 import ./tiling { Tiling }
-import ./triangle { Complex, Place, Point, Share, Triangle, UpToCosh, UpToOne }
+import ./triangle { Complex, Place, Point, Share, Triangle, UpToCosh, UpToOne, product_is_within }
 
 // Each is the sinh of the distance to a mirror, times a factor that all three share. Those for the
 // axis and the side are also multiplied by the cosine of their angle with the spoke.
@@ -152,4 +152,18 @@ pub inline fn Mirrors.place(self, depths: Depths) -> Place {
     across: Share { part: depths.axis, whole: width },
     outward: Share { part: width, whole: width + mul(depths.side, @side_share) },
   }
+}
+
+pub spec fn Depths.are_near(self, other: Depths, error: Int) -> Bool {
+  (@axis - other.axis).abs() <= error
+    and (@spoke - other.spoke).abs() <= error
+    and (@side - other.side).abs() <= error
+}
+
+pub proof fn Mirrors.places_are_near(self, a: Depths, b: Depths, error: Int) {
+  require a.are_within(max_depth), b.are_within(max_depth), a.are_near(b, error)
+  claim @place(a).is_near(@place(b), 3 * error)
+
+  product_is_within(@side_share, a.side - b.side, error)
+  mul_monotonic(@side_share, fixed.one, error)
 }

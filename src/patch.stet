@@ -2,11 +2,13 @@
 // position, so each sample then takes only a few sums, and a round or two if it's across a mirror.
 must only panic explicitly
 
+part proofs/patch
+
 import ./fixed { Fixed }
 import ./mirrors { Depths, Mirrors, Rounds, UnderTwo, max_depth, max_part, reflections_per_round }
 import ./motif { Motif }
 import ./path { Path }
-import ./triangle { Complex, Limit, Point, UpToOne }
+import ./triangle { Complex, Limit, Point, UpToOne, product_is_within }
 
 // The depth from one mirror is `middle + right * x + up * y + curve * (x * x + y * y)`, where x and
 // y run from -1 to 1 across the square.
@@ -91,6 +93,9 @@ pub fn Patch.new(
 ) -> Patch? {
   require middle.is_within(1000 * fixed.one), half_side >= 0
 
+  // The path, the rounds and the twin's extra reflection are within the limit.
+  claim if result is some(patch) { path.reflections + 3 * patch.rounds + 1 <= limit }
+
   if path.reflections >= limit { return none }
   (landing, change) = (try path.follow(middle), try path.change_over(half_side))
   largest = max(landing.largest_part(), change.largest_part())
@@ -110,17 +115,6 @@ pub fn Patch.new(
   prove 0 <= drift << (2 * zoom) <= fixed.one by { cases zoom }
   rounding = 128 + 16 * mirrors.triangle.stretch()
   Patch.checked(axis, spoke, side, rounds, rounding, Int(drift) << (2 * zoom))
-}
-
-proof fn zoom_keeps_parts(point: Point, largest: Int, zoom: Int) {
-  require 0 <= largest <= max_part, point.is_within(largest)
-  require zoom == (50 - largest.bit_width()).clamp(0, max_zoom)
-  claim -max_part <= point.over.re << zoom <= max_part
-    and -max_part <= point.over.im << zoom <= max_part
-  claim -max_part <= point.under.re << zoom <= max_part
-    and -max_part <= point.under.im << zoom <= max_part
-
-  cases zoom
 }
 
 // Returns the slopes for the axis, the spoke and the side, around a point.
@@ -176,6 +170,17 @@ pub inline fn Patch.reach(self) -> Fixed { reach_of(@axis, @spoke, @side) }
 pub inline fn Patch.part(self, x: Int, y: Int) -> Patch? {
   require -1 <= x <= 1, -1 <= y <= 1
 
+  // It owns up to all the rounding that it adds.
+  claim if result is some(part) {
+    added = part.rounding - @rounding
+    part.axis.is_part_of(@axis, x, y, added)
+      and part.spoke.is_part_of(@spoke, x, y, added)
+      and part.side.is_part_of(@side, x, y, added)
+  }
+
+  proof part_is_near(@axis, x, y)
+  proof part_is_near(@spoke, x, y)
+  proof part_is_near(@side, x, y)
   rounding = try UpToOne.of(@rounding + 5)
   Patch {
     ..self,
@@ -184,6 +189,21 @@ pub inline fn Patch.part(self, x: Int, y: Int) -> Patch? {
     side: @side.part(x, y),
     rounding,
   }
+}
+
+// Whether no depth of this slope's is off by more than `error` from the same point's in `whole`,
+// whose part toward (x, y) it is.
+spec fn Slope.is_part_of(self, whole: Slope, x: Int, y: Int, error: Int) -> Bool {
+  every u in -16..17 {
+    every v in -16..17 {
+      (@exact_at(2 * u, 2 * v) - whole.exact_at(16 * x + u, 16 * y + v)).abs() <= 1024 * error
+    }
+  }
+}
+
+// 1024 times the depth at a position that's in 32nds of the way to the edge, with no rounding.
+spec fn Slope.exact_at(self, x: Int, y: Int) -> Int {
+  1024 * @middle + 32 * (@right * x + @up * y) + @curve * (x * x + y * y)
 }
 
 pub inline fn Patch.is_centered(self) -> Bool { (@axis.middle | @spoke.middle | @side.middle) >= 0 }
@@ -224,7 +244,7 @@ pub fn Patch.centered(self, mirrors: Mirrors) -> Patch? {
 }
 
 // Returns where a position in the disk lands, and how far off those depths could be.
-inline fn Patch.land(self, x: Offset, y: Offset, mirrors: Mirrors) -> (Depths, UpToOne)? {
+pub inline fn Patch.land(self, x: Offset, y: Offset, mirrors: Mirrors) -> (Depths, UpToOne)? {
   claim if result is some((depths, _)) { depths.are_within(max_depth) }
 
   var depths = Depths { axis: @axis.at(x, y), spoke: @spoke.at(x, y), side: @side.at(x, y) }
@@ -247,8 +267,25 @@ inline fn Patch.land(self, x: Offset, y: Offset, mirrors: Mirrors) -> (Depths, U
 pub fn Patch.pixel_at(self, x: Offset, y: Offset, mirrors: Mirrors, motif: Motif) -> (Int, Int)? {
   claim if result is some((column, row)) { 0 <= column < motif.width and 0 <= row < motif.height }
 
+  // Any depths that are as near as `land` allows for are in that same pixel.
+  claim if result is some((column, row)) {
+    @land(x, y, mirrors) is some((landed, error)) and every actual: Depths {
+      if actual.are_within(max_depth) and landed.are_near(actual, error) {
+        mirrors.place(actual).is_in_pixel(motif, column, row)
+      }
+    }
+  }
+
   (depths, error) = try @land(x, y, mirrors)
 
   // A share's whole is the sum of up to three depths.
+  prove every actual: Depths {
+    if actual.are_within(max_depth) and depths.are_near(actual, error) {
+      mirrors.place(depths).is_near(mirrors.place(actual), 3 * error)
+    }
+  } by {
+    mirrors.places_are_near(depths, actual, error)
+  }
+
   mirrors.place(depths).sure_pixel_in(motif, 3 * error)
 }

@@ -73,6 +73,13 @@ const smallest_flat = 8
 pub inline fn Piece.flat_color(self, scene: Scene) -> Color? {
   claim if result is not none { @square.side >= 8 }
 
+  // Only a tile that's all in the disk is filled.
+  claim if result is not none {
+    right = @square.right.abs() + 8 * @square.side
+    up = @square.up.abs() + 8 * @square.side
+    right * right + up * up < scene.radius * scene.radius
+  }
+
   if @square.side < smallest_flat or @square.narrowest_gap(scene) <= 0 { return none }
   scene.flats?.color_of(try @patch, scene.motif)
 }

@@ -59,6 +59,9 @@ const max_whole: Fixed = 2 * fixed.one
 inline fn Share.cell(self, cells: Int) -> Int {
   require 1 <= cells <= motif.max_side, @whole < max_whole
   claim 0 <= result < cells
+  claim every cell in 0..cells {
+    if @is_in_cell(cell, cells) { result == cell }
+  }
 
   if @part <= 0 { 0 } else if @part >= @whole { cells - 1 } else { @part * cells / @whole }
 }
@@ -73,10 +76,32 @@ pub inline fn Place.can_be_divided(self) -> Bool {
   @across.whole < max_whole and @outward.whole < max_whole
 }
 
+pub spec fn Place.is_near(self, other: Place, margin: Int) -> Bool {
+  @across.is_near(other.across, margin) and @outward.is_near(other.outward, margin)
+}
+
+spec fn Share.is_near(self, other: Share, margin: Int) -> Bool {
+  (@part - other.part).abs() <= margin and (@whole - other.whole).abs() <= margin
+}
+
+// Whether it's strictly inside one of the motif's pixels, which is counted from the bottom left.
+pub spec fn Place.is_in_pixel(self, motif: Motif, right: Int, up: Int) -> Bool {
+  @across.is_in_cell(right, motif.width) and @outward.is_in_cell(up, motif.height)
+}
+
+spec fn Share.is_in_cell(self, cell: Int, cells: Int) -> Bool {
+  0 < @part < @whole and cell * @whole < @part * cells < (cell + 1) * @whole
+}
+
 // Returns the pixel that decorates a place. The motif's top edge lies along the triangle's side,
 // its left edge along the axis, and its bottom edge is pinched into the center.
 pub inline fn Place.color_in(self, motif: Motif) -> Color {
   require @can_be_divided()
+  claim every right in 0..motif.width {
+    every up in 0..motif.height {
+      if @is_in_pixel(motif, right, up) { result == motif.pixel(right, up) }
+    }
+  }
 
   motif.pixel(@across.cell(motif.width), @outward.cell(motif.height))
 }
@@ -91,6 +116,11 @@ pub inline fn Place.sure_color_in(self, motif: Motif, margin: Fixed) -> Color? {
 // Returns that pixel's column, and its row from the bottom.
 pub inline fn Place.sure_pixel_in(self, motif: Motif, margin: Fixed) -> (Int, Int)? {
   claim if result is some((right, up)) { 0 <= right < motif.width and 0 <= up < motif.height }
+  claim if result is some((right, up)) {
+    every other: Place {
+      if @is_near(other, margin) { other.is_in_pixel(motif, right, up) }
+    }
+  }
 
   if not (is_inside(@across, margin) and is_inside(@outward, margin)) { return none }
   (try sure_cell(@across, motif.width, margin), try sure_cell(@outward, motif.height, margin))
@@ -105,10 +135,23 @@ inline fn is_inside(share: Share, margin: Fixed) -> Bool {
 inline fn sure_cell(share: Share, cells: Int, margin: Fixed) -> Int? {
   require 1 <= cells <= motif.max_side, is_inside(share, margin)
   claim if result is some(cell) { 0 <= cell < cells }
+  claim if result is some(cell) {
+    every other: Share {
+      if share.is_near(other, margin) { other.is_in_cell(cell, cells) }
+    }
+  }
 
   scaled = share.part * cells
   slack = 2 * cells * margin
-  if slack < scaled % share.whole < share.whole - slack { scaled / share.whole } else { none }
+  if not (slack < scaled % share.whole < share.whole - slack) { return none }
+  cell = scaled / share.whole
+  prove every other: Share {
+    if share.is_near(other, margin) { other.is_in_cell(cell, cells) }
+  } by {
+    slack_is_enough(share, other, cell, cells, margin)
+  }
+
+  cell
 }
 
 // The largest triangle's cosh is about 318.3.

@@ -8,7 +8,7 @@ fn polar(length: F64, angle: F64) -> Complex {
 
 fn to_fixed(x: F64) -> Fixed { (x * F64(fixed.one)).to_int() else panic("not in the disk") }
 fn to_float(x: Fixed) -> F64 { F64(x) / F64(fixed.one) }
-fn Share.is_near(self, x: F64) -> Bool { (F64(@part) / F64(@whole) - x).abs() < 1e-4 }
+fn Share.is_about(self, x: F64) -> Bool { (F64(@part) / F64(@whole) - x).abs() < 1e-4 }
 
 fn Triangle.mirrors_crossed(self, position: Complex) -> List<Mirror> {
   var crossed = List<Mirror>()
@@ -25,7 +25,7 @@ test "points land where the model says, from the center to a hair from the rim" 
     expected = model.land(sides, meeting, to_float(position.im), to_float(position.re))
     var reflections = 0
     place = triangle.fold(position, 100_000, _ => { reflections += 1 }) else panic("no landing")
-    expect place.across.is_near(expected.across) and place.outward.is_near(expected.outward)
+    expect place.across.is_about(expected.across) and place.outward.is_about(expected.outward)
     expect reflections == expected.reflections
   }
 }

@@ -197,3 +197,19 @@ proof fn rounded_angle(angle: Angle, sin: Int, cos: Int) {
   product_is_at_most(512 * sin, angle.sin + 256, 512 * sin, angle.sin + 256)
   product_is_at_most(512 * cos, angle.cos + 256, 512 * cos, angle.cos + 256)
 }
+
+proof fn slack_is_enough(share: Share, other: Share, cell: Int, cells: Int, margin: Int) {
+  require 0 <= cell < cells, is_inside(share, margin), share.is_near(other, margin)
+  require 2 * cells * margin
+    < share.part * cells - cell * share.whole
+    < share.whole - 2 * cells * margin
+  claim other.is_in_cell(cell, cells)
+
+  product_is_within(cells, other.part - share.part, margin)
+  product_is_within(cell, other.whole - share.whole, margin)
+  mul_monotonic(cell + 1, cells, margin)
+  prove cell * other.whole < other.part * cells < (cell + 1) * other.whole
+  prove other.whole > 0
+  mul_monotonic(cell + 1, cells, other.whole)
+  if other.part >= other.whole { mul_monotonic(other.whole, other.part, cells) }
+}

@@ -1,6 +1,8 @@
 // A real patch is off by far less than it allows for, so code that ignored its error would nearly
 // always get away with it. These patches are off by all that they allow.
 import random
+import ./mirrors { Depths, Mirrors }
+import ./motif { Color, Motif }
 import ./patch { Patch, Slope }
 
 pub type Cause = rounding | drift
@@ -21,4 +23,17 @@ pub fn blurred(patch: Patch, cause: Cause, error: Int, edit rng: random.Rng) -> 
 
 fn moved(slope: Slope, error: Int, edit rng: random.Rng) -> Slope {
   Slope { ..slope, middle: slope.middle + if rng.below(2) == 0 { error } else { -error } }
+}
+
+// Whether depths have this color however each is moved by `error`.
+pub fn is_sure(color: Color, depths: Depths, error: Int, mirrors: Mirrors, motif: Motif) -> Bool {
+  every corner in 0..8 {
+    worst = Depths {
+      axis: depths.axis + error * (corner % 2 * 2 - 1),
+      spoke: depths.spoke + error * (corner / 2 % 2 * 2 - 1),
+      side: depths.side + error * (corner / 4 * 2 - 1),
+    }
+
+    worst.are_in_triangle() and mirrors.place(worst).color_in(motif) == color
+  }
 }

@@ -1,7 +1,7 @@
 import math { tau }
 import random
 import sim
-import ./blur { Cause, blurred }
+import ./blur { Cause, blurred, is_sure }
 import ./model
 import ./path { Path }
 import ./plain
@@ -73,6 +73,40 @@ test "a patch that's off by all that it allows is only called flat with its true
   }
 
   expect found > 20
+}
+
+fn any_slope(edit rng: random.Rng) -> Slope {
+  var terms = [0; 3]
+  for edit term in terms {
+    term = (rng.below(201) - 100) * rng.below(2) * (fixed.one >> 14)
+  }
+
+  middle = (10 + rng.below(90)) * (fixed.one >> 9)
+  Slope { middle, right: terms[0], up: terms[1], curve: terms[2] }
+}
+
+// These patches are made up, so that any one of their terms can be what crosses an edge.
+test "a flat patch has its color at its middle, sides and corners, with all its error" {
+  mirrors = Mirrors(Tiling(each(3, 7), 7))
+  (width, height) = each((5, 1), (1, 5))
+  motif = plain.random_motif(width, height, 1, 0)
+  flats = Flats(mirrors, motif) else panic("too many edges")
+  var rng = random.new(10), found = 0
+  for _ in 0..1500 {
+    (axis, spoke, side) = (any_slope(edit rng), any_slope(edit rng), any_slope(edit rng))
+    error = rng.below(2) * (fixed.one >> (7 + rng.below(3)))
+    patch = Patch { axis, spoke, side, rounds: 0, rounding: error / 2, drift: error / 2 }
+    color = flats.color_of(patch, motif) else continue
+    found += 1
+    for x in [-15, 0, 15] {
+      for y in [-15, 0, 15] {
+        (depths, _) = patch.land(x, y, mirrors) else panic("not in the triangle")
+        expect is_sure(color, depths, error, mirrors, motif)
+      }
+    }
+  }
+
+  expect found > 100
 }
 
 test "a detailed motif has no table" {

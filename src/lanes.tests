@@ -1,6 +1,6 @@
 import math { tau }
 import random
-import ./blur { Cause, blurred }
+import ./blur { Cause, blurred, is_sure }
 import ./model
 import ./path { Path }
 import ./plain
@@ -93,6 +93,37 @@ test "the lanes give the plain colors from a patch that's off by all that it all
     exact = patch_around(middle, step, mirrors) else continue
     patch = blurred(exact, cause, exact.reach() >> (9 + rng.below(4)), edit rng)
     answered += 256 - missed_in(patch, middle, step, mirrors, motif, lanes)
+  }
+
+  expect answered > 256
+}
+
+// These squares are wide, so that many of their samples take rounds.
+test "the lanes are only sure of a sample whose color is the same with all of the patch's drift" {
+  (sides, meeting) = each((7, 3), (3, 7), (5, 4))
+  mirrors = Mirrors(Tiling(sides, meeting))
+  motif = plain.random_motif(6, 6, 1, 0)
+  lanes = Lanes(mirrors, motif)
+  var rng = random.new(11), answered = 0
+  for _ in 0..4 {
+    middle = Complex { re: to_fixed(rng.float() / 2.0), im: to_fixed(rng.float() / 2.0) }
+    exact = patch_around(middle, fixed.one / 100, mirrors) else continue
+    patch = Patch { ..exact, drift: exact.reach() >> 10 }
+    var sums = Samples {}, missing = Set<(Int, Int)>()
+    lanes.sample(patch, [0; 4], edit sums)
+    expect sums.complete((x, y) => {
+      missing.add((x, y))
+      some(0)
+    })
+
+    for x in -15..16 by 2 {
+      for y in -15..16 by 2 {
+        if missing.has((x, y)) { continue }
+        (depths, _) = patch.land(x, y, mirrors) else panic("no landing")
+        expect is_sure(mirrors.place(depths).color_in(motif), depths, patch.drift, mirrors, motif)
+        answered += 1
+      }
+    }
   }
 
   expect answered > 256

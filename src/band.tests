@@ -1,6 +1,7 @@
 import sim
 import ./model
 import ./plain
+import ./plain_picture
 import ./tiling { Tiling }
 
 fn expect_plain_band(scene: Scene, top: Int, height: BandHeight) {
@@ -10,7 +11,7 @@ fn expect_plain_band(scene: Scene, top: Int, height: BandHeight) {
   for y, row in rows {
     expect row.size == scene.size
     for x in 0..scene.size {
-      color = plain.pixel(scene, x, top + y)
+      color = plain_picture.pixel(scene, x, top + y)
       expect row[x] == (color else scene.average).packed()
       if color is none { limited += 1 }
     }
@@ -47,7 +48,7 @@ test "the largest picture has the plain colors at its rim" {
   (sides, meeting) = each((7, 3), (8, 8), (3, 1000))
   scene = Scene(Tiling(sides, meeting), plain.random_motif(50, 50, 1, 0), 100_000, 100_000)
   row = plain.fast_rows(scene, 0, 1).0[0]
-  for x in 49_680..50_320 by 53 { expect row[x] == plain.pixel(scene, x, 0)?.packed() }
+  for x in 49_680..50_320 by 53 { expect row[x] == plain_picture.pixel(scene, x, 0)?.packed() }
 }
 
 test "the largest counts have the plain colors" {

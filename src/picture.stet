@@ -2,12 +2,67 @@
 //
 // This follows one pixel down through the tiles that cover it. It takes the same shortcuts as the
 // bands do, so it says nothing about whether those are right.
-import ./motif { Pixel }
+import ./motif { Color, Motif, Pixel }
 import ./path { Path }
 import ./piece { Cell, Piece }
+import ./plain_picture
 import ./samples { Samples }
-import ./scene { Scene, background }
+import ./scene { PictureSize, Scene, background }
 import ./tile { Tile, course_height }
+import ./tiling { Tiling }
+
+// The shortcuts never change a pixel, or whether it reaches the limit. This is the one link from
+// the file to the plain version that isn't proved. `x` and `y` wrap around.
+pub proof fn pixels_are_plain(
+  tiling: Tiling,
+  colors: [Color; 6],
+  size: PictureSize,
+  limit: u16,
+  x: u32,
+  y: u32,
+) {
+  spec scene = Scene(tiling, Motif { width: 3, height: 2, pixels: colors }, size, limit)
+  tested claim color_at(scene, x % size, y % size)
+    == plain_picture.pixel(scene, x % size, y % size)?.packed()
+}
+
+// A pixel only loses its color, and is counted, if one of its own samples needs more reflections
+// than the limit.
+pub proof fn only_the_limit_takes_a_color(scene: Scene, x: Int, y: Int) {
+  require 0 <= x < scene.size, 0 <= y < scene.size, color_at(scene, x, y) is none
+  claim scene.reaches_limit(16 * x + 8 - scene.radius, scene.radius - 16 * y - 8)
+
+  at = (if x < scene.size / 2 { scene.size - 1 - x } else { x }) - scene.size / 2
+  unfold cell_at(scene, at, y)
+  if largest_piece(scene, at / tile.largest, y / course_height) is some(whole) {
+    only_slow_pixels_are_marked(scene, whole, at, y, blank())
+  }
+}
+
+proof fn only_slow_pixels_are_marked(scene: Scene, piece: Piece, x: Int, y: Int, before: Cell) {
+  require piece.fits(scene), covers(piece.square, x, y)
+  decreases piece.square.side
+
+  spec mark = painted(scene, piece, x, y, before).mark
+  claim mark == before.mark or mark == Cell.alone(scene, x, y).mark
+
+  square = piece.square
+  unfold painted(scene, piece, x, y, before)
+  if square.side >= 4
+      and piece.part(scene, rightward_to(square, x), upward_to(square, y)) is some(part) {
+    only_slow_pixels_are_marked(scene, part, x, y, before)
+    if square.side <= 8 {
+      (sparsest, densest) = square.densities(scene)
+      only_slow_pixels_are_marked(
+        scene,
+        part,
+        x,
+        y,
+        sampled(scene, piece, sparsest != densest, x, y, before),
+      )
+    }
+  }
+}
 
 pub spec fn rows(scene: Scene, top: Int, end: Int) -> [[Pixel]] {
   require 0 <= top <= end <= scene.size

@@ -139,6 +139,9 @@ pub data Cell { pixel: Pixel, mark: Mark }
 // Paints them a sample at a time. `x` counts from the middle of the picture.
 pub fn Cell.alone(scene: Scene, x: Int, y: Int) -> Cell {
   require 0 <= x, scene.size / 2 + x <= scene.size + 256, 0 <= y <= scene.size + 256
+  spec center = scene.center_of(scene.size / 2 + x, y)
+  claim if result.mark is not :neither { scene.reaches_limit(-center.0, center.1) }
+  claim if result.mark is :both { scene.reaches_limit(center.0, center.1) }
 
   (right, up) = scene.center_of(scene.size / 2 + x, y)
   var shortcut = Shortcut()

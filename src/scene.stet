@@ -8,7 +8,7 @@ import ./mirrors { Mirrors }
 import ./motif { Color, Motif }
 import ./shortcut { Shortcut }
 import ./tiling { Tiling }
-import ./triangle { Complex, Limit, max_limit, product_is_within, root_is_at_most }
+import ./triangle { Complex, Limit, Point, max_limit, product_is_within, root_is_at_most }
 
 // In a larger picture, a sample could be too close to the rim for the fixed-point arithmetic.
 pub const max_size = 100_000
@@ -123,9 +123,44 @@ pub inline fn Scene.center_of(self, x: Int, y: Int) -> (Steps, Steps) {
   (x * steps_per_pixel + half_pixel - @radius, @radius - y * steps_per_pixel - half_pixel)
 }
 
+// Whether one of the samples around a pixel's center is in the disk, and needs more reflections
+// than the limit.
+pub spec fn Scene.reaches_limit(self, right: Steps, up: Steps) -> Bool {
+  density = @density(right, up)
+  any column in 0..density {
+    any row in 0..density {
+      @is_beyond(right + offset_of(column, density), up + offset_of(row, density))
+    }
+  }
+}
+
+// Each sample is in the middle of its share of the pixel.
+spec fn offset_of(index: Int, density: Int) -> Int {
+  require density >= 1
+
+  (2 * index + 1) * (half_pixel / density) - half_pixel
+}
+
+proof fn sample_reaches_limit(scene: Scene, right: Steps, up: Steps, column: Int, row: Int) {
+  spec density = scene.density(right, up)
+
+  require 0 <= column < density, 0 <= row < density
+
+  claim if scene.is_beyond(right + offset_of(column, density), up + offset_of(row, density)) {
+    scene.reaches_limit(right, up)
+  }
+}
+
+spec fn Scene.is_beyond(self, right: Int, up: Int) -> Bool {
+  max(right.abs(), up.abs()) <= @radius
+    and @gap(right, up) > 0
+    and @mirrors.triangle.is_beyond(Point.at(@position(right, up)), @limit)
+}
+
 // Returns the mean of the samples around a pixel's center, or none if any reaches the limit.
 pub fn Scene.pixel(self, right: Steps, up: Steps, edit shortcut: Shortcut) -> Color? {
   require right.abs() <= 1_000_000, up.abs() <= 1_000_000
+  claim if result is none { @reaches_limit(right, up) }
 
   is_all_outside = @gap(max(right.abs() - half_pixel, 0), max(up.abs() - half_pixel, 0)) <= 0
   if is_all_outside { return background }
@@ -144,6 +179,9 @@ pub fn Scene.pixel(self, right: Steps, up: Steps, edit shortcut: Shortcut) -> Co
 
       // The columns run up and down in turn, so that each sample is next to the one before.
       row = if column % 2 == 0 { index } else { density - 1 - index }
+      prove first + column * spacing == offset_of(column, density)
+      prove first + row * spacing == offset_of(row, density)
+      proof sample_reaches_limit(self, right, up, column, row)
       color =
         try @sample(right + first + column * spacing, up + first + row * spacing, edit shortcut)
       red += color.red
@@ -162,6 +200,8 @@ pub fn Scene.pixel(self, right: Steps, up: Steps, edit shortcut: Shortcut) -> Co
 
 // Returns the color at a point of the grid, or none if it reaches the reflection limit.
 pub inline fn Scene.sample(self, right: Steps, up: Steps, edit shortcut: Shortcut) -> Color? {
+  claim if result is none { @is_beyond(right, up) }
+
   if @gap(right, up) <= 0 { return background }
   proof inside_is_within_one(self, right, up)
   shortcut.color_at(@position(right, up), @mirrors.triangle, @motif, @limit)

@@ -6,7 +6,7 @@ must only panic explicitly
 import ./fixed { Fixed }
 import ./motif { Color, Motif }
 import ./path { Path }
-import ./triangle { Complex, Limit, Place, Triangle }
+import ./triangle { Complex, Limit, Place, Point, Triangle }
 
 // Following a path rounds differently from reflecting step by step. Each step is off by a unit or
 // so, and the later ones magnify that by at most twice the growth. This allows a hundred times
@@ -29,6 +29,7 @@ pub inline fn Shortcut.color_at(
   limit: Limit,
 ) -> Color? {
   require position.is_within(fixed.one)
+  claim if result is none { triangle.is_beyond(Point.at(position), limit) }
 
   if @path.reflections <= limit and @try_path(position, triangle, motif) is some(color) {
     return color
@@ -47,6 +48,7 @@ inline fn Shortcut.try_path(self, position: Complex, triangle: Triangle, motif: 
 fn Shortcut.find_path(edit self, position: Complex, triangle: Triangle, limit: Limit) -> Place? {
   require position.is_within(fixed.one)
   claim if result is some(place) { place.can_be_divided() }
+  claim if result is none { triangle.is_beyond(Point.at(position), limit) }
 
   var found: Path? = Path()
   place = try triangle.fold(position, limit, mirror => {

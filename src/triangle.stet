@@ -269,17 +269,28 @@ pub const max_limit = 1_000_000_000_000
 
 pub type Limit = Size where it <= max_limit
 
+// Whether a point needs more than `limit` reflections to land, taking them step by step.
+pub spec fn Triangle.is_beyond(self, point: Point, limit: Int) -> Bool {
+  decreases limit
+
+  if not point.is_within(max_placed) { return false }
+  mirror = @place(point).mirror_to_cross() else return false
+  limit <= 0 or @is_beyond(@reflect(point, mirror), limit - 1)
+}
+
 // Reflects a position in the disk until it lands in the triangle, and passes each mirror that it
 // crosses to `visit`. Returns none if that would take more than `limit` reflections.
 pub fn Triangle.fold(self, position: Complex, limit: Limit, visit: fn(Mirror)) -> Place? {
   require position.is_within(fixed.one)
   claim if result is some(place) { place.can_be_divided() }
+  claim (result is none) == @is_beyond(Point.at(position), limit)
 
   var point = Point.at(position), reflections = 0
   loop {
     invariant 0 <= reflections <= limit
     invariant point.bulk() <= 3 * unit * unit + reflections * creep()
     invariant point.is_within(max_placed)
+    invariant @is_beyond(point, limit - reflections) == @is_beyond(Point.at(position), limit)
     decreases limit - reflections
 
     place = @place(point)

@@ -1,0 +1,28 @@
+// The plain way to paint, which the fast code has to agree with. It reflects every sample of both
+// halves step by step, and takes no shortcut.
+import ./motif { Color, Motif }
+import ./scene { Scene }
+import ./triangle { Complex }
+
+// Returns the color at a point of the scene's grid, or none if it reaches the limit.
+fn sample(scene: Scene, right: Int, up: Int) -> Color? {
+  if right * right + up * up >= scene.radius * scene.radius {
+    return Color { red: 255, green: 255, blue: 255 }
+  }
+
+  position = Complex { re: up * scene.step, im: right * scene.step }
+  scene.mirrors.triangle.fold(position, scene.limit, _ => {})?.color_in(scene.motif)
+}
+
+pub fn pixel(scene: Scene, x: Int, y: Int) -> Color? {
+  (left, top) = (16 * x - scene.radius, scene.radius - 16 * y)
+  density = scene.density(left + 8, top - 8)
+  var samples = List<Color>()
+  for down in 8 / density..16 by 16 / density {
+    for along in 8 / density..16 by 16 / density {
+      samples.push(try sample(scene, left + along, top - down))
+    }
+  }
+
+  Motif { width: density, height: density, pixels: samples }.average()
+}

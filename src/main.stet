@@ -9,6 +9,10 @@ import ./ppm
 import ./scene { PictureSize, Scene }
 import ./tiling { Tiling }
 
+// The only write is the save that replaces the picture all at once.
+claim never uses files except [files.read, file_changes.save_by_writer, file_changes.Writer.add]
+claim never uses file_changes.save_by_writer except [save_picture]
+
 // Paints a hyperbolic tiling in a disk.
 data Options {
   sides: Int,                       // how many sides each polygon has
@@ -42,6 +46,13 @@ fn format_of(file: cli.File) -> Format {
 
 // Returns how many pixels reached the reflection limit.
 fn save_picture(scene: Frozen<Scene>, options: Options) -> Int {
+  // It only saves the picture, and only once that's known not to be the motif.
+  claim before file_changes.save_by_writer(path, _, _) {
+    identical(path, options.picture.path()) and any io.is_same_file(a, b) returned false {
+      identical(a, options.motif.path()) and identical(b, path)
+    }
+  }
+
   format = format_of(options.picture)
   if io.is_same_file(options.motif.path(), options.picture.path()) {
     fail Failure.refused("the picture would replace the motif")

@@ -8,8 +8,6 @@
 //
 // What a tile makes of a pixel mustn't depend on the band, which only chooses the rows to keep.
 // That is why strips can't show in the picture, whether or not the shortcuts are right.
-must only panic explicitly
-
 import ./motif { Pixel }
 import ./picture { covers, painted }
 import ./piece { Cell, Mark, Piece }
@@ -404,6 +402,8 @@ fn HalfRow.set(edit self, at: Int, cell: Cell) {
 // Sets `whole` to the picture's row `y`, and returns how many of its pixels reached the reflection
 // limit. `half` is room to work in.
 pub fn Band.find_row(self, scene: Scene, y: Int, edit half: Runs, edit whole: Runs) -> Size {
+  claim result <= scene.size
+
   proved require @has_row(scene, y)
   claim whole.pixels == picture.row(scene, y)
   claim result == picture.limited_in_row(scene, y, scene.size)

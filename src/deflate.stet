@@ -25,14 +25,20 @@ data Code { bits: u32, size: u32 }
 
 // Unlike other numbers, a symbol's code is written with its highest bit first.
 fn reversed(code: Int, size: Int) -> Code {
+  require 0 <= code < 512, 1 <= size <= 9
+
   Code { bits: u32(code).reverse_bits() >> (32 - size), size: u32(size) }
 }
 
 fn Code.then(self, next: Code) -> Code {
+  require @size <= 16, next.size <= 16, next.bits < 1 << 16
+
   Code { bits: @bits | (next.bits << Int(@size)), size: @size + next.size }
 }
 
 fn symbol_code(symbol: Int) -> Code {
+  require 0 <= symbol <= 285
+
   match symbol {
     0..=143 => reversed(0b0011_0000 + symbol, 8)
     144..=255 => reversed(0b1_1001_0000 + symbol - 144, 9)
@@ -43,6 +49,8 @@ fn symbol_code(symbol: Int) -> Code {
 
 // Lengths go in groups of four symbols, and each group has one more extra bit than the last.
 fn repeat_code(length: Int) -> Code {
+  require shortest_repeat <= length <= longest_repeat
+
   back = reversed(distance - 1, 5)
   if length == longest_repeat { return symbol_code(285).then(back) }
   excess = length - shortest_repeat
@@ -246,12 +254,15 @@ inline fn Tokens.of(colors: [Pixel], changes: [Pixel], repeats: [i32]) -> Tokens
   tokens
 }
 
+// The cursor may store this many bytes past the last that it has finished.
+const spare = 136
+
 // Writes bits from the lowest up, into bytes that have room to spare.
 type Cursor { at: Size = 0, pending: u64 = 0, count: u64 where it < 8 = 0 }
   claim @pending >> Int(@count) == 0
 
 inline fn Cursor.put(edit self, bits: TokenBits, size: TokenSize, edit out: [u8]) {
-  proved require bits >> Int(size) == 0
+  proved require bits >> Int(size) == 0, @at + 8 <= out.size
   claim @at <= out.size and @written(out) == (old self).written(old out) + bits_of(bits, size)
   claim @count == (old @count + size) % 8
 
@@ -265,7 +276,7 @@ inline fn Cursor.put(edit self, bits: TokenBits, size: TokenSize, edit out: [u8]
 }
 
 inline fn Cursor.put_code(edit self, code: Code, edit out: [u8]) {
-  proved require code.size < 48 and u64(code.bits) >> Int(code.size) == 0
+  proved require code.size < 48 and u64(code.bits) >> Int(code.size) == 0, @at + 8 <= out.size
   claim @at <= out.size
     and @written(out) == (old self).written(old out) + bits_of(code.bits, code.size)
 
@@ -275,6 +286,7 @@ inline fn Cursor.put_code(edit self, code: Code, edit out: [u8]) {
 // A token has at least 8 bits, so each byte that isn't full holds the end of just one. Then none
 // has to wait for those before it to be written.
 inline fn Cursor.put_all(edit self, tokens: Tokens, edit out: [u8]) {
+  require @at + spare <= out.size
   proved require every k in 0..16 {
     tokens.sizes[k] >= 8 and tokens.bits[k] >> Int(tokens.sizes[k]) == 0
   }
@@ -294,7 +306,6 @@ inline fn Cursor.put_all(edit self, tokens: Tokens, edit out: [u8]) {
 
   end = starts[15] + tokens.sizes[15]
   spec start = @written(out)
-  if @at + 136 > out.size { panic("there's room to spare") }
   for k in 0..16 {
     spec next = if k < 16 { starts[k] } else { end }
     spec pending = if k == 0 { @pending } else { tails[k - 1] }
@@ -348,7 +359,8 @@ inline fn plus_earlier(sums: [u32; 16], back: Int) -> [u32; 16] {
 
 // Writes `length` bytes that repeat `color`, and end just before its byte number `end`.
 fn Cursor.after_repeat(self, length: Size, color: Pixel, end: Size, edit out: [u8]) -> Cursor {
-  proved require @at <= out.size
+  require end <= 2
+  proved require @at <= out.size, has_room(out, @written(out) + streak(length, color, end))
   claim result.at <= out.size
     and result.written(out) == @written(old out) + streak(length, color, end)
 
@@ -372,6 +384,7 @@ fn Cursor.after_repeat(self, length: Size, color: Pixel, end: Size, edit out: [u
   if rest < shortest_repeat {
     for byte in end + 3 - rest..end + 3 {
       invariant cursor.at <= out.size
+      invariant cursor.at <= so_far.size / 8 + 2 * (byte - (end + 3 - rest))
       invariant cursor.written(out) == so_far + literals(color, end + 3 - rest, byte)
 
       prove (color >> (byte % 3 * 8)) % 256 == channel(color, byte) by { cases byte % 3 }
@@ -385,6 +398,7 @@ fn Cursor.after_repeat(self, length: Size, color: Pixel, end: Size, edit out: [u
 
 // Starts a block, and writes the row's filter.
 inline fn Cursor.start(edit out: [u8]) -> Cursor {
+  proved require spare <= out.size
   claim result.at <= out.size and result.written(out) == bits_of(0b010, 3) + symbol_bits(no_filter)
 
   var cursor = Cursor {}
@@ -406,6 +420,7 @@ inline fn Cursor.put_runs(
 ) {
   proved require describes(row, all_changes, all_repeats), at < row.count, @at <= out.size
   spec whole = (old self).written(old out) + left_after(row, all_changes, all_repeats, at)
+  proved require has_room(out, whole)
   claim @at <= out.size
   claim @written(out) + left_after(row, all_changes, all_repeats, min(at + 16, row.count)) == whole
 
@@ -440,9 +455,9 @@ inline fn Cursor.put_runs(
 
 // Ends the block, and adds the empty one.
 inline fn Cursor.finish(edit self, edit out: [u8]) {
-  proved require @at <= out.size
+  proved require @at + spare <= out.size
   spec blocks = (old self).written(old out) + symbol_bits(end_of_block) + bits_of(0b000, 3)
-  claim @at <= out.size
+  claim @at <= old @at + 16
   claim out[..@at]
     == plain_file.packed(blocks + bits_of(0, (8 - blocks.size % 8) % 8) + bits_of(0xffff_0000, 32))
 
@@ -459,11 +474,14 @@ inline fn Cursor.finish(edit self, edit out: [u8]) {
 // Returns how many bytes it wrote.
 simd fn put_row(row: Runs, all_changes: [Pixel], all_repeats: [i32], edit out: [u8]) -> Size {
   proved require describes(row, all_changes, all_repeats)
+  proved require 9 * (1 + 3 * row.pixels.size) / 8 + 1 + spare <= out.size
   claim result <= out.size and out[..result] == deflated(line(row.pixels))
+  claim result <= 4 * row.pixels.size + 32
 
   simd512.enable()
   simd.enable_gathers()
   spec whole = bits_of(0b010, 3) + coded_from(line(row.pixels), 0)
+  proof codes_are_short(line(row.pixels), 0)
   proof ends_are_coded(row, all_changes, all_repeats)
   var cursor = Cursor.start(edit out)
   for at in 0..row.count by 16 {
@@ -490,11 +508,12 @@ simd fn put_row(row: Runs, all_changes: [Pixel], all_repeats: [i32], edit out: [
 pub fn Deflater.compress(edit self, row: Runs, edit out: List<u8>) {
   proved require row.count >= 1
   claim out == old out + deflated(line(row.pixels))
+  claim out.size - old out.size <= 1 << 20
 
   @find_repeats(row)
 
-  // A token takes at most 45 bits, each longest repeat 13 more, and the cursor needs some to spare.
-  @bytes.grow_to(6 * row.count + 2 * (3 * Int(row.bounds[row.count]) / longest_repeat) + 160, 0)
+  // No byte takes more than 9 bits.
+  @bytes.grow_to(9 * (1 + 3 * Int(row.bounds[row.count])) / 8 + 1 + spare, 0)
   size = put_row(row, @changes, @repeats, edit @bytes)
   out.extend(@bytes[..size])
 }

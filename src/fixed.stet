@@ -1,7 +1,5 @@
 // Fixed-point numbers with 52 bits after the point, which range over about -2048 to 2048. They
 // decide every color, so every machine paints the same picture.
-must only panic explicitly
-
 import ./taylor
 
 pub type Fixed = Int
@@ -80,10 +78,13 @@ pub const fine_one = 1 << 61
 
 // The sine and cosine of pi / parts, as multiples of 1 / fine_one. The extra bits matter when one
 // is divided by the sine of a small angle. The limits are what the proofs need to know of them.
-pub data Angle { parts: Int, sin: Int, cos: Int }
-  where fine_one / 319 <= sin <= fine_one / 1000 * most_sine(parts),
-    fine_one / 1000 * least_cosine(parts) <= cos <= fine_one - fine_one / 250_000,
-    i128(sin) * sin + i128(cos) * cos <= i128(fine_one) * (fine_one + 64)
+pub data Angle { parts: Int, sin: Int, cos: Int } where are_within_limits(parts, sin, cos)
+
+pub fn are_within_limits(parts: Int, sin: Int, cos: Int) -> Bool {
+  fine_one / 319 <= sin <= fine_one / 1000 * most_sine(parts)
+    and fine_one / 1000 * least_cosine(parts) <= cos <= fine_one - fine_one / 250_000
+    and i128(sin) * sin + i128(cos) * cos <= i128(fine_one) * (fine_one + 64)
+}
 
 // These are in thousandths.
 table most_sine(parts: Int) -> Int {

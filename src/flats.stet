@@ -1,6 +1,4 @@
 // Finds squares of the picture that land on just one of the motif's colors, and need no samples.
-must only panic explicitly
-
 import ./fixed
 import ./mirrors { Mirrors }
 import ./motif { Color, Motif, Side }

@@ -1,7 +1,5 @@
 // Takes a tile's samples 16 at a time, in 32-bit fixed point. Those that it can't be sure of at
 // that precision are left missing.
-must only panic explicitly
-
 import masks
 import cpu/simd
 import cpu/simd512

@@ -1,4 +1,6 @@
 // The command line: reads the arguments and the motif, saves the picture, and reports on it.
+must only panic explicitly  // So no sum can overflow, and no index be out of range.
+
 import cli
 import file_changes
 import io

@@ -3,8 +3,6 @@
 // A point is given by how deep it is in front of each mirror. Crossing a mirror negates that depth,
 // and adds a multiple of it to the others. A *round* crosses the axis and the side, which meet at a
 // right angle, and then the spoke, wherever the point is behind them.
-must only panic explicitly
-
 import ./fixed { Angle, Fixed, mul }
 import ./tiling { Tiling }
 import ./triangle { Complex, Place, Point, Share, Triangle, UpToCosh, UpToOne, product_is_within }

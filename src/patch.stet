@@ -1,7 +1,5 @@
 // Follows one path for a whole square of the picture at once. Where it leads is a quadratic in the
 // position, so each sample then takes only a few sums, and a round or two if it's across a mirror.
-must only panic explicitly
-
 part proofs/patch
 
 import ./fixed { Fixed }

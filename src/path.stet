@@ -1,6 +1,4 @@
 // A series of reflections, combined into one map of the disk that takes two products to follow.
-must only panic explicitly
-
 import ./fixed { Fixed }
 import ./triangle {
   Complex, Limit, Mirror, Point, Triangle, largest_part_of, max_placed, product_is_within,

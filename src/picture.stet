@@ -75,6 +75,7 @@ pub spec fn rows(scene: Scene, top: Int, end: Int) -> [[Pixel]] {
 // How many pixels reach the limit in those rows.
 pub spec fn limited_in_rows(scene: Scene, top: Int, end: Int) -> Int {
   decreases end - top
+  claim 0 <= result <= max(end - top, 0) * 100_000
 
   if end <= top {
     0

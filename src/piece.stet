@@ -1,7 +1,5 @@
 // A tile, with the reflections that lead to it or near it. This works out a tile's colors from the
 // scene alone, and band.stet stores them.
-must only panic explicitly
-
 import ./motif { Color, Pixel }
 import ./patch { Offset, Patch }
 import ./path { Path }

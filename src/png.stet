@@ -31,15 +31,13 @@ pub fn trailer(checksum: Checksum, lines: ProofOnly<List<u8>>) -> List<u8> {
   claim result == plain_file.png_trailer(lines)
 
   proof checksum_is_adler32(checksum, lines)
-  empty_last_block: [u8; 2] = [0x03, 0x00]
-  concat([
-    chunk("IDAT", concat([empty_last_block, checksum.adler32().be_bytes()])),
-    chunk("IEND", []),
-  ])
+  var ending: List<u8> = [0x03, 0x00]  // an empty last block
+  ending.put_be32(checksum.adler32())
+  chunk("IDAT", ending) + chunk("IEND", [])
 }
 
 fn chunk(kind: Str, body: [u8]) -> List<u8> {
-  proved require kind.size == 4
+  require kind.size == 4, body.size <= 100
   claim result == plain_file.chunk(kind, body)
 
   var out = List<u8>()
@@ -59,7 +57,7 @@ inline fn start_chunk(kind: Str, edit out: List<u8>) {
 }
 
 inline fn end_chunk(start: Size, edit out: List<u8>) {
-  proved require start + 8 <= out.size
+  require 8 <= out.size - start <= 1 << 30
   spec kind = (old out)[start + 4..start + 8]
   spec body = (old out)[start + 8..]
   claim out == (old out)[..start] + plain_file.chunk(kind, body)
@@ -157,6 +155,11 @@ simd fn Checksum.of_row(row: Runs) -> Checksum {
   // A run and its twin count as if both were in the middle, which leaves just the middle run.
   twins = if row.is_mirrored { row.count / 2 } else { 0 }
   (left, rest) = (RunSums.of(row, 0, twins), RunSums.of(row, twins, row.count - twins))
+  proof {
+    totals_are_small(row.pixels, row.bounds[twins])
+    totals_are_small(row.pixels, row.bounds[row.count - twins])
+  }
+
   (sum, less) = (2 * left.sum + rest.sum, 2 * left.less + rest.less)
   weighted = 2 * left.sum * size + rest.weighted
   sum_of_sums = 3 * (sum * (2 * size + 1) - weighted) / 2 - less

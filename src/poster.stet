@@ -10,7 +10,7 @@ import ./plain_file
 import ./png { Checksum }
 import ./ppm
 import ./runs { Runs }
-import ./scene { Scene }
+import ./scene { Scene, max_size }
 
 // The names are those that the files end with.
 pub type Format = png | ppm
@@ -26,7 +26,7 @@ type EncodedBand {
   bytes: List<u8>,
   checksum: Checksum,
   limited: Size,
-} where top < end <= scene.size
+} where top < end <= scene.size, limited <= (end - top) * max_size
   claim @bytes == stored(@format, picture.rows(@scene, @top, @end))
   claim @format is :ppm or @checksum.is_of(plain_file.lines(picture.rows(@scene, @top, @end)))
   claim @limited == picture.limited_in_rows(@scene, @top, @end)
@@ -81,7 +81,7 @@ type Progress {
   limited: Size = 0,
   checksum: Checksum = Checksum(),
   sent: ProofOnly<List<u8>>,
-} where rows <= scene.size
+} where rows <= scene.size, limited <= rows * max_size
   claim @sent == header_of(@format, @scene.size) + stored(@format, picture.rows(@scene, 0, @rows))
   claim @format is :ppm or @checksum.is_of(plain_file.lines(picture.rows(@scene, 0, @rows)))
   claim @limited == picture.limited_in_rows(@scene, 0, @rows)
@@ -113,6 +113,8 @@ fn Progress.is_ready_for(self, encoded: EncodedBand) -> Bool {
 }
 
 fn Progress.add_band(edit self, encoded: EncodedBand, add: fn([u8]) fails io.Error) {
+  require @rows <= encoded.top, encoded.end <= @scene.size
+
   // Whatever strip it came from, it starts with the next row of this very picture. By its type's
   // claims, each of its rows is just as it would be if painted alone.
   proved require encoded.top == @rows
@@ -168,10 +170,10 @@ fn Progress.finish(self, add: fn([u8]) fails io.Error) -> Written {
 const bands_per_core = 4
 
 // How high the bands are, and how many may have been started and not yet written.
-data Pace { band_height: BandHeight, at_once: Size }
+data Pace { band_height: BandHeight, at_once: Int }
 
 fn Pace.new(strip_height: StripHeight, core_count: Size) -> Pace {
-  require core_count >= 1
+  require 1 <= core_count <= 256
 
   // Those bands never have more rows than a strip.
   claim result.at_once >= 1 and result.at_once * result.band_height <= strip_height
@@ -235,7 +237,7 @@ inline fn paint_ahead(
     plan: (planner, job) => (planner, [job]),
     edit no_slots,
     parallel.Limits { items: at_once },
-    total: 0,
+    total: Size(0),
     add: (_, take encoded) => {
       visit(encoded)
       encoded.end
@@ -245,6 +247,7 @@ inline fn paint_ahead(
 
 // A band to paint, which needs nothing from any other.
 data Job { scene: Frozen<Scene>, format: Format, top: Size, height: BandHeight }
+  where top + height <= scene.size
 
 Job is parallel.Step {
   Value = Frozen<EncodedBand>

@@ -2,8 +2,6 @@
 //
 // A *quad* is 2 x 2 samples, and a *group* is 4 x 4 quads, which makes a quarter of the tile. Both
 // are numbered from the top left, a row at a time, and so are the samples in a quad.
-must only panic explicitly
-
 import masks
 import cpu/simd512
 import ./motif { Color, Pixel }

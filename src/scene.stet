@@ -1,6 +1,4 @@
 // Works out the color of each pixel.
-must only panic explicitly
-
 import ./fixed { Fixed }
 import ./flats { Flats }
 import ./lanes { Lanes }
@@ -222,7 +220,7 @@ pub fn Scene.is_near(self, right: Steps, up: Steps) -> Bool {
   max(right.abs(), up.abs()) <= @radius + overhang
 }
 
-proof fn inside_is_within_one(scene: Scene, right: Steps, up: Steps) {
+pub proof fn inside_is_within_one(scene: Scene, right: Steps, up: Steps) {
   require scene.gap(right, up) > 0
   claim max(right.abs(), up.abs()) <= scene.radius
   claim (right * scene.step).abs() <= fixed.one and (up * scene.step).abs() <= fixed.one

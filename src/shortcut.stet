@@ -1,8 +1,6 @@
 // Tries the reflections that brought the previous sample into the triangle, before it looks for new
 // ones. Neighbors are mostly in the same triangle, and a whole path takes just two products to
 // follow. This is for the samples that a tile's `Patch` can't answer for.
-must only panic explicitly
-
 import ./fixed { Fixed }
 import ./motif { Color, Motif }
 import ./path { Path }

@@ -1,8 +1,6 @@
 // A square of pixels in the right half of the picture. Tiles are laid in *courses*, which are the
 // same rows whatever the strip height is. One that's higher than its course has the same middle
 // row, and sticks out above and below.
-must only panic explicitly
-
 import ./fixed { Fixed }
 import ./patch { Offset }
 import ./samples

@@ -9,8 +9,6 @@
 //            |   / spoke
 //            | /
 //     center +
-must only panic explicitly
-
 part proofs/triangle
 
 import ./fixed { Angle, Fixed, mul, mul_add, mul_sub }

@@ -300,12 +300,31 @@ spec fn stream(out: [u8], at: Int, pending: u64, count: Int) -> [Bool] {
   opaque
 
   require 0 <= at <= out.size
+  claim result.size == 8 * at + max(count, 0)
 
   bits_in(out[..at]) + bits_of(pending, count)
 }
 
 spec fn Cursor.written(self, out: [u8]) -> [Bool] {
   if @at <= out.size { stream(out, @at, @pending, @count) } else { [] }
+}
+
+spec fn has_room(out: [u8], bits: [Bool]) -> Bool { bits.size / 8 + spare <= out.size }
+
+proof fn codes_are_short(bytes: [u8], at: Int) {
+  require 0 <= at <= bytes.size
+  decreases bytes.size - at
+  claim coded_from(bytes, at).size <= 9 * (bytes.size - at)
+
+  unfold coded_from(bytes, at)
+  length = min(repeats_from(bytes, at), 258)
+  if length >= 3 {
+    if length < 258 { repeat_is_listed(length) } else { marks_are_listed() }
+    codes_are_short(bytes, at + length)
+  } else if at < bytes.size {
+    literal_is_spelled(bytes[at])
+    codes_are_short(bytes, at + 1)
+  }
 }
 
 spec fn byte_in(word: u64, k: Int) -> u64 {

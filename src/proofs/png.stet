@@ -108,3 +108,14 @@ proof fn totals_give_sums(row: [Pixel], end: Int) {
     prove all.weighted == totals(row, end - 1).weighted + (2 * end - 1) * total_of(row[end - 1])
   }
 }
+
+proof fn totals_are_small(row: [Pixel], end: Int) {
+  require 0 <= end <= row.size <= max_size
+  decreases end
+
+  spec all = totals(row, end)
+  claim 0 <= all.sum <= 765 * end and 0 <= all.less <= 765 * end
+  claim 0 <= all.weighted <= 765 * 2 * max_size * end
+
+  if end > 0 { totals_are_small(row, end - 1) }
+}

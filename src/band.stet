@@ -9,9 +9,9 @@
 // What a tile makes of a pixel mustn't depend on the band, which only chooses the rows to keep.
 // That is why strips can't show in the picture, whether or not the shortcuts are right.
 import ./motif { Pixel }
+import ./path { Path }
 import ./picture { covers, painted }
 import ./piece { Cell, Mark, Piece }
-import ./path { Path }
 import ./runs { Runs }
 import ./scene { Scene, background }
 import ./tile { Tile, course_height }
@@ -291,8 +291,8 @@ fn Band.paint_alone(edit self, scene: Scene, square: Tile, is_mixed: Bool) {
   claim every y in @top..@top + @rows.size {
     every x in 0..@width {
       @cell(x, y)
-        == if covers(square, x, y) and square.owns(scene, is_mixed, x, y) {
-          Cell.alone(scene, x, y)
+        == if covers(square, x, y) {
+          picture.alone(scene, square, is_mixed, x, y, (old self).cell(x, y))
         } else {
           (old self).cell(x, y)
         }
@@ -304,8 +304,8 @@ fn Band.paint_alone(edit self, scene: Scene, square: Tile, is_mixed: Bool) {
     invariant every y in @top..@top + @rows.size {
       every x in 0..@width {
         @cell(x, y)
-          == if y < next and covers(square, x, y) and square.owns(scene, is_mixed, x, y) {
-            Cell.alone(scene, x, y)
+          == if y < next and covers(square, x, y) {
+            picture.alone(scene, square, is_mixed, x, y, (old self).cell(x, y))
           } else {
             (old self).cell(x, y)
           }
@@ -359,13 +359,13 @@ inline fn HalfRow.put(
 }
 
 fn HalfRow.paint_alone(edit self, scene: Scene, square: Tile, y: Int, is_mixed: Bool) {
-  require square.x + square.side <= @pixels.size
+  require square.side <= 8, square.x + square.side <= @pixels.size
   proved require square.fits(scene), square.y <= y < square.y + square.side
   claim @pixels.size == old @pixels.size
   claim every x in 0..@pixels.size {
     @cell(x)
-      == if square.x <= x < square.x + square.side and square.owns(scene, is_mixed, x, y) {
-        Cell.alone(scene, x, y)
+      == if square.x <= x < square.x + square.side {
+        picture.alone(scene, square, is_mixed, x, y, (old self).cell(x))
       } else {
         (old self).cell(x)
       }
@@ -375,14 +375,14 @@ fn HalfRow.paint_alone(edit self, scene: Scene, square: Tile, y: Int, is_mixed: 
     invariant @pixels.size == old @pixels.size
     invariant every x in 0..@pixels.size {
       @cell(x)
-        == if square.x <= x < next and square.owns(scene, is_mixed, x, y) {
-          Cell.alone(scene, x, y)
+        == if square.x <= x < next {
+          picture.alone(scene, square, is_mixed, x, y, (old self).cell(x))
         } else {
           (old self).cell(x)
         }
     }
 
-    if square.owns(scene, is_mixed, next, y) { @set(next, Cell.alone(scene, next, y)) }
+    if Cell.alone(scene, square, is_mixed, next, y) is some(cell) { @set(next, cell) }
   }
 }
 
@@ -402,11 +402,10 @@ fn HalfRow.set(edit self, at: Int, cell: Cell) {
 // Sets `whole` to the picture's row `y`, and returns how many of its pixels reached the reflection
 // limit. `half` is room to work in.
 pub fn Band.find_row(self, scene: Scene, y: Int, edit half: Runs, edit whole: Runs) -> Size {
-  claim result <= scene.size
-
   proved require @has_row(scene, y)
   claim whole.pixels == picture.row(scene, y)
   claim result == picture.limited_in_row(scene, y, scene.size)
+  claim result <= scene.size
 
   row = @rows[y - @top]
   if row.marks.is_empty() {

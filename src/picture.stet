@@ -32,36 +32,7 @@ pub proof fn only_the_limit_takes_a_color(scene: Scene, x: Int, y: Int) {
   require 0 <= x < scene.size, 0 <= y < scene.size, color_at(scene, x, y) is none
   claim scene.reaches_limit(16 * x + 8 - scene.radius, scene.radius - 16 * y - 8)
 
-  at = (if x < scene.size / 2 { scene.size - 1 - x } else { x }) - scene.size / 2
-  unfold cell_at(scene, at, y)
-  if largest_piece(scene, at / tile.largest, y / course_height) is some(whole) {
-    only_slow_pixels_are_marked(scene, whole, at, y, blank())
-  }
-}
-
-proof fn only_slow_pixels_are_marked(scene: Scene, piece: Piece, x: Int, y: Int, before: Cell) {
-  require piece.fits(scene), covers(piece.square, x, y)
-  decreases piece.square.side
-
-  spec mark = painted(scene, piece, x, y, before).mark
-  claim mark == before.mark or mark == Cell.alone(scene, x, y).mark
-
-  square = piece.square
-  unfold painted(scene, piece, x, y, before)
-  if square.side >= 4
-      and piece.part(scene, rightward_to(square, x), upward_to(square, y)) is some(part) {
-    only_slow_pixels_are_marked(scene, part, x, y, before)
-    if square.side <= 8 {
-      (sparsest, densest) = square.densities(scene)
-      only_slow_pixels_are_marked(
-        scene,
-        part,
-        x,
-        y,
-        sampled(scene, piece, sparsest != densest, x, y, before),
-      )
-    }
-  }
+  cases x < scene.size / 2
 }
 
 pub spec fn rows(scene: Scene, top: Int, end: Int) -> [[Pixel]] {
@@ -135,6 +106,7 @@ pub spec fn cell_at(scene: Scene, x: Int, y: Int) -> Cell {
   opaque
 
   require 0 <= x < scene.size - scene.size / 2, 0 <= y < scene.size
+  claim result.mark.is_earned(scene, x, y)
 
   whole = largest_piece(scene, x / tile.largest, y / course_height) else return blank()
   painted(scene, whole, x, y, blank())
@@ -172,6 +144,7 @@ pub spec fn painted(scene: Scene, piece: Piece, x: Int, y: Int, before: Cell) ->
 
   require piece.fits(scene), covers(piece.square, x, y)
   decreases piece.square.side
+  claim result.mark == before.mark or result.mark.is_earned(scene, x, y)
 
   square = piece.square
   var cell = before
@@ -206,10 +179,24 @@ pub spec fn sampled(
   before: Cell,
 ) -> Cell {
   require piece.fits(scene), covers(piece.square, x, y), piece.square.side <= 8
+  claim result.mark == before.mark or result.mark.is_earned(scene, x, y)
 
+  sums = piece.sums(scene) else return alone(scene, piece.square, is_mixed, x, y, before)
   if not piece.square.owns(scene, is_mixed, x, y) { return before }
-  sums = piece.sums(scene) else return Cell.alone(scene, x, y)
   Cell { ..before, pixel: mean_at(sums, piece.square.side, x - piece.square.x, y - piece.square.y) }
+}
+
+pub spec fn alone(
+  scene: Scene,
+  square: Tile,
+  is_mixed: Bool,
+  x: Int,
+  y: Int,
+  before: Cell,
+) -> Cell {
+  require square.fits(scene), covers(square, x, y)
+
+  Cell.alone(scene, square, is_mixed, x, y) else before
 }
 
 spec fn mean_at(sums: Samples, side: Int, x: Int, y: Int) -> Pixel {

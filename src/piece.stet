@@ -131,16 +131,24 @@ pub inline fn Mark.is_limited(self, is_twin: Bool) -> Bool {
   self is :both or (is_twin and self is :twin)
 }
 
+// Whether those that it names did reach the limit.
+pub spec fn Mark.is_earned(self, scene: Scene, x: Int, y: Int) -> Bool {
+  require 0 <= x, scene.size / 2 + x <= scene.size + 256, 0 <= y <= scene.size + 256
+
+  (right, up) = (16 * (scene.size / 2 + x) + 8 - scene.radius, scene.radius - 16 * y - 8)
+  (self is :neither or scene.reaches_limit(-right, up))
+    and (self is not :both or scene.reaches_limit(right, up))
+}
+
 // A pixel and its twin. Those that didn't reach the limit have this color.
 pub data Cell { pixel: Pixel, mark: Mark }
 
-// Paints them a sample at a time. `x` counts from the middle of the picture.
-pub fn Cell.alone(scene: Scene, x: Int, y: Int) -> Cell {
+// Paints them a sample at a time, if the tile owns them. `x` counts from the middle of the picture.
+pub fn Cell.alone(scene: Scene, square: Tile, is_mixed: Bool, x: Int, y: Int) -> Cell? {
   require 0 <= x, scene.size / 2 + x <= scene.size + 256, 0 <= y <= scene.size + 256
-  spec center = scene.center_of(scene.size / 2 + x, y)
-  claim if result.mark is not :neither { scene.reaches_limit(-center.0, center.1) }
-  claim if result.mark is :both { scene.reaches_limit(center.0, center.1) }
+  claim if result is some(cell) { cell.mark.is_earned(scene, x, y) }
 
+  if not square.owns(scene, is_mixed, x, y) { return none }
   (right, up) = scene.center_of(scene.size / 2 + x, y)
   var shortcut = Shortcut()
   if scene.pixel(-right, up, edit shortcut) is some(color) {

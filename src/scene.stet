@@ -124,6 +124,8 @@ pub inline fn Scene.center_of(self, x: Int, y: Int) -> (Steps, Steps) {
 // Whether one of the samples around a pixel's center is in the disk, and needs more reflections
 // than the limit.
 pub spec fn Scene.reaches_limit(self, right: Steps, up: Steps) -> Bool {
+  opaque
+
   density = @density(right, up)
   any column in 0..density {
     any row in 0..density {

@@ -49,6 +49,13 @@ spec fn Band.cell(self, x: Int, y: Int) -> Cell {
   if @rows.get(y - @top) is some(row) { row.cell(x) } else { picture.blank() }
 }
 
+// Whether it's what `change` makes of each of an earlier band's cells.
+spec fn Band.is_after(self, before: Band, change: fn(Int, Int, Cell) -> Cell) -> Bool {
+  @is_shaped_like(before) and every y in @top..@top + @rows.size {
+    every x in 0..@width { @cell(x, y) == change(x, y, before.cell(x, y)) }
+  }
+}
+
 // Whether it has the picture's row `y`, just as that is when each pixel is painted alone.
 pub spec fn Band.has_row(self, scene: Scene, y: Int) -> Bool {
   @top <= y < min(@top + @rows.size, scene.size)
@@ -128,17 +135,11 @@ inline fn Band.end_row(self, square: Tile) -> Int { min(square.y + square.side, 
 // Paints the pixels whose samples are at least as dense as the tile's.
 fn Band.paint(edit self, scene: Scene, piece: Piece) {
   proved require piece.fits(scene), @has_room_for(piece.square)
-  claim @is_shaped_like(old self)
-  claim every y in @top..@top + @rows.size {
-    every x in 0..@width {
-      @cell(x, y)
-        == if covers(piece.square, x, y) {
-          painted(scene, piece, x, y, (old self).cell(x, y))
-        } else {
-          (old self).cell(x, y)
-        }
-    }
-  }
+  claim @is_after(old self, (x, y, cell) => if covers(piece.square, x, y) {
+    painted(scene, piece, x, y, cell)
+  } else {
+    cell
+  })
 
   square = piece.square
   if square.side > course_height {
@@ -167,17 +168,15 @@ fn Band.paint(edit self, scene: Scene, piece: Piece) {
 fn Band.paint_part(edit self, scene: Scene, whole: Piece, rightward: Int, upward: Int) {
   require whole.square.side >= 4, rightward == -1 or rightward == 1, -1 <= upward <= 1
   proved require whole.fits(scene), @has_room_for(whole.square)
-  claim @is_shaped_like(old self)
-  claim every y in @top..@top + @rows.size {
-    every x in 0..@width {
-      @cell(x, y)
-        == if whole.part(scene, rightward, upward) is some(part) and covers(part.square, x, y) {
-          painted(scene, part, x, y, (old self).cell(x, y))
-        } else {
-          (old self).cell(x, y)
-        }
-    }
-  }
+  claim @is_after(
+    old self,
+    (x, y, cell) => if whole.part(scene, rightward, upward) is some(part)
+        and covers(part.square, x, y) {
+      painted(scene, part, x, y, cell)
+    } else {
+      cell
+    },
+  )
 
   square = whole.square.part(rightward, upward)
   if square.x >= @width or @first_row(square) >= @end_row(square) { return }
@@ -187,30 +186,18 @@ fn Band.paint_part(edit self, scene: Scene, whole: Piece, rightward: Int, upward
 simd fn Band.fill(edit self, square: Tile, pixel: Pixel) {
   require square.side == 8 or square.side == 16
   proved require @has_room_for(square)
-  claim @is_shaped_like(old self)
-  claim every y in @top..@top + @rows.size {
-    every x in 0..@width {
-      @cell(x, y)
-        == if covers(square, x, y) {
-          Cell { ..(old self).cell(x, y), pixel }
-        } else {
-          (old self).cell(x, y)
-        }
-    }
-  }
+  claim @is_after(old self, (x, y, cell) => if covers(square, x, y) {
+    Cell { ..cell, pixel }
+  } else {
+    cell
+  })
 
   for next in @first_row(square)..@end_row(square) {
-    invariant @is_shaped_like(old self)
-    invariant every y in @top..@top + @rows.size {
-      every x in 0..@width {
-        @cell(x, y)
-          == if y < next and covers(square, x, y) {
-            Cell { ..(old self).cell(x, y), pixel }
-          } else {
-            (old self).cell(x, y)
-          }
-      }
-    }
+    invariant @is_after(old self, (x, y, cell) => if y < next and covers(square, x, y) {
+      Cell { ..cell, pixel }
+    } else {
+      cell
+    })
 
     @rows[next - @top].fill(square, pixel)
   }
@@ -221,17 +208,11 @@ simd fn Band.fill(edit self, square: Tile, pixel: Pixel) {
 fn Band.sample(edit self, scene: Scene, piece: Piece, is_mixed: Bool) {
   require piece.square.side <= 8
   proved require piece.fits(scene), @has_room_for(piece.square)
-  claim @is_shaped_like(old self)
-  claim every y in @top..@top + @rows.size {
-    every x in 0..@width {
-      @cell(x, y)
-        == if covers(piece.square, x, y) {
-          picture.sampled(scene, piece, is_mixed, x, y, (old self).cell(x, y))
-        } else {
-          (old self).cell(x, y)
-        }
-    }
-  }
+  claim @is_after(old self, (x, y, cell) => if covers(piece.square, x, y) {
+    picture.sampled(scene, piece, is_mixed, x, y, cell)
+  } else {
+    cell
+  })
 
   if piece.sums(scene) is some(sums) {
     match piece.square.side {
@@ -255,30 +236,24 @@ inline fn Band.put(
 ) {
   require square.side == side, side <= 8, means.size == side * side
   proved require square.fits(scene), @has_room_for(square)
-  claim @is_shaped_like(old self)
-  claim every y in @top..@top + @rows.size {
-    every x in 0..@width {
-      @cell(x, y)
-        == if covers(square, x, y) and square.owns(scene, is_mixed, x, y) {
-          Cell { ..(old self).cell(x, y), pixel: means[(y - square.y) * side + x - square.x] }
-        } else {
-          (old self).cell(x, y)
-        }
-    }
-  }
+  claim @is_after(
+    old self,
+    (x, y, cell) => if covers(square, x, y) and square.owns(scene, is_mixed, x, y) {
+      Cell { ..cell, pixel: means[(y - square.y) * side + x - square.x] }
+    } else {
+      cell
+    },
+  )
 
   for next in @first_row(square)..@end_row(square) {
-    invariant @is_shaped_like(old self)
-    invariant every y in @top..@top + @rows.size {
-      every x in 0..@width {
-        @cell(x, y)
-          == if y < next and covers(square, x, y) and square.owns(scene, is_mixed, x, y) {
-            Cell { ..(old self).cell(x, y), pixel: means[(y - square.y) * side + x - square.x] }
-          } else {
-            (old self).cell(x, y)
-          }
-      }
-    }
+    invariant @is_after(
+      old self,
+      (x, y, cell) => if y < next and covers(square, x, y) and square.owns(scene, is_mixed, x, y) {
+        Cell { ..cell, pixel: means[(y - square.y) * side + x - square.x] }
+      } else {
+        cell
+      },
+    )
 
     @rows[next - @top].put(scene, square, next, means[(next - square.y) * side..][..side], is_mixed)
   }
@@ -287,30 +262,18 @@ inline fn Band.put(
 fn Band.paint_alone(edit self, scene: Scene, square: Tile, is_mixed: Bool) {
   require square.side <= 8
   proved require square.fits(scene), @has_room_for(square)
-  claim @is_shaped_like(old self)
-  claim every y in @top..@top + @rows.size {
-    every x in 0..@width {
-      @cell(x, y)
-        == if covers(square, x, y) {
-          picture.alone(scene, square, is_mixed, x, y, (old self).cell(x, y))
-        } else {
-          (old self).cell(x, y)
-        }
-    }
-  }
+  claim @is_after(old self, (x, y, cell) => if covers(square, x, y) {
+    picture.alone(scene, square, is_mixed, x, y, cell)
+  } else {
+    cell
+  })
 
   for next in @first_row(square)..@end_row(square) {
-    invariant @is_shaped_like(old self)
-    invariant every y in @top..@top + @rows.size {
-      every x in 0..@width {
-        @cell(x, y)
-          == if y < next and covers(square, x, y) {
-            picture.alone(scene, square, is_mixed, x, y, (old self).cell(x, y))
-          } else {
-            (old self).cell(x, y)
-          }
-      }
-    }
+    invariant @is_after(old self, (x, y, cell) => if y < next and covers(square, x, y) {
+      picture.alone(scene, square, is_mixed, x, y, cell)
+    } else {
+      cell
+    })
 
     @rows[next - @top].paint_alone(scene, square, next, is_mixed)
   }

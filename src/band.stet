@@ -71,7 +71,6 @@ pub fn Band.new(scene: Scene, top: Int, height: BandHeight) -> Band {
   rows = List.filled_by(height, _ => HalfRow { pixels: List.filled(width, background.packed()) })
   var band = Band { top, width, rows }
   for course in top / course_height..(top + height).ceil_div(course_height) {
-    invariant band.top == top and band.width == width and band.rows.size == height
     invariant every y in top..top + height {
       every x in 0..scene.size - scene.size / 2 {
         band.cell(x, y)
@@ -335,16 +334,6 @@ fn HalfRow.paint_alone(edit self, scene: Scene, square: Tile, y: Int, is_mixed: 
   }
 
   for next in square.x..square.x + square.side {
-    invariant @pixels.size == old @pixels.size
-    invariant every x in 0..@pixels.size {
-      @cell(x)
-        == if square.x <= x < next {
-          picture.alone(scene, square, is_mixed, x, y, (old self).cell(x))
-        } else {
-          (old self).cell(x)
-        }
-    }
-
     if Cell.alone(scene, square, is_mixed, next, y) is some(cell) { @set(next, cell) }
   }
 }
@@ -381,11 +370,6 @@ pub fn Band.find_row(self, scene: Scene, y: Int, edit half: Runs, edit whole: Ru
 
   var pixels = List.filled(scene.size, scene.average.packed()), limited: Size = 0
   for x in 0..scene.size {
-    invariant pixels.size == scene.size and limited == picture.limited_in_row(scene, y, x)
-    invariant every k in 0..scene.size {
-      pixels[k] == if k < x { picture.row(scene, y)[k] } else { scene.average.packed() }
-    }
-
     // The middle column of a picture whose size is odd is its own twin.
     is_left = x < scene.size / 2
     at = (if is_left { scene.size - 1 - x } else { x }) - scene.size / 2

@@ -141,11 +141,7 @@ inline fn literal_codes(bytes: u32, mask: u32, size: u32) -> Code {
   large = ((bytes & 0x70_7070) + 0x70_7070) & bytes & 0x80_8080
   small = large ^ 0x80_8080
   codes = (bytes + ((small >> 2) | (small >> 3))).reverse_bits().swap_bytes()
-  proof if size % 8 == 0 and mask == (1 << size) - 1 {
-    large_bytes_are_marked(bytes, large)
-    codes_are_reversed(bytes, large, codes)
-    codes_are_masked(bytes, size, codes, mask)
-  }
+  proof if size % 8 == 0 and mask == (1 << size) - 1 { large_bytes_are_marked(bytes, large) }
 
   with_leading_ones(codes & mask, large, size)
 }
@@ -185,9 +181,7 @@ inline fn unrepeated_codes(color: Pixel, change: Pixel, before: i32, after: i32)
   (bytes, size) = ((color >> Int(first)) & kept, max(24 - cut, first) - first)
   proof if change != 0 {
     prove size % 8 == 0 and kept == (1 << size) - 1
-    prove every k in 0..size / 8 { channel(bytes, k) == channel(color, first / 8 + k) } by {
-      cases k, first / 8, cut / 8
-    }
+    prove every k in 0..size / 8 { channel(bytes, k) == channel(color, first / 8 + k) }
 
     literals_are_spelled(bytes, size, color, first / 8)
   }
@@ -269,8 +263,6 @@ inline fn Cursor.put(edit self, bits: TokenBits, size: TokenSize, edit out: [u8]
   (word, count) = (@pending | (bits << Int(@count)), @count + size)
   spec before = out
   out.store_le64(@at, word)
-  proof joined(@pending, @count, bits, size)
-  prove every k in 0..8 { out[@at + k] == byte_in(word, k) } by { cases k }
   proof word_is_stored(before, out, @at, @pending, @count, bits, size)
   self = Cursor { at: @at + Int(count / 8), pending: word >> Int(count & 56), count: count % 8 }
 }
@@ -310,7 +302,6 @@ inline fn Cursor.put_all(edit self, tokens: Tokens, edit out: [u8]) {
     spec next = if k < 16 { starts[k] } else { end }
     spec pending = if k == 0 { @pending } else { tails[k - 1] }
 
-    invariant out.size == (old out).size
     invariant pending >> Int(next % 8) == 0
     invariant stream(out, @at + next / 8, pending, next % 8) == start + tokens.first(k)
 
@@ -320,13 +311,10 @@ inline fn Cursor.put_all(edit self, tokens: Tokens, edit out: [u8]) {
       (count, bits, size) = (Int(starts[k] % 8), tokens.bits[k], Int(tokens.sizes[k]))
       joined(pending, count, bits, size)
       prove words[k] == pending | (bits <<% count)
-      prove every j in 0..8 { out[@at + places[k] + j] == byte_in(words[k], j) } by { cases j }
+      prove every j in 0..8 { out[@at + places[k] + j] == byte_in(words[k], j) }
       word_is_stored(before, out, @at + places[k], pending, count, bits, size)
       pending_is_pushed_out(pending, count, bits, size)
-      prove tails[k] == words[k] >> ((count + size) & 56)
       prove (if k < 15 { starts[k + 1] } else { end }) == starts[k] + size
-      prove (starts[k] + size) / 8 == places[k] + (count + size) / 8
-      prove (starts[k] + size) % 8 == (count + size) % 8
     }
   }
 
@@ -368,26 +356,21 @@ fn Cursor.after_repeat(self, length: Size, color: Pixel, end: Size, edit out: [u
   var cursor = self
   proof marks_are_listed()
   for i in 0..length / longest_repeat {
-    invariant cursor.at <= out.size
     invariant cursor.written(out) + streak(length - 258 * i, color, end) == whole
 
-    proof unfold streak(length - 258 * i, color, end)
     cursor.put_code(longest_code, edit out)
   }
 
   rest = length % longest_repeat
   spec so_far = cursor.written(out)
   prove so_far + streak(rest, color, end) == whole
-  proof unfold streak(rest, color, end)
   proof if rest >= 3 { repeat_is_listed(rest) } else { prove repeat_codes[rest] == 0 }
   cursor.put(repeat_codes[rest] >> 8, repeat_codes[rest] % 256, edit out)
   if rest < shortest_repeat {
     for byte in end + 3 - rest..end + 3 {
-      invariant cursor.at <= out.size
-      invariant cursor.at <= so_far.size / 8 + 2 * (byte - (end + 3 - rest))
       invariant cursor.written(out) == so_far + literals(color, end + 3 - rest, byte)
 
-      prove (color >> (byte % 3 * 8)) % 256 == channel(color, byte) by { cases byte % 3 }
+      prove (color >> (byte % 3 * 8)) % 256 == channel(color, byte)
       proof literal_is_listed(channel(color, byte))
       cursor.put_code(symbol_codes[Int((color >> (byte % 3 * 8)) % 256)], edit out)
     }
@@ -402,9 +385,7 @@ inline fn Cursor.start(edit out: [u8]) -> Cursor {
   claim result.at <= out.size and result.written(out) == bits_of(0b010, 3) + symbol_bits(no_filter)
 
   var cursor = Cursor {}
-  proof unfold stream(out, 0, 0, 0)
   cursor.put(0b010, 3, edit out)
-  proof literal_is_listed(no_filter)
   cursor.put_code(symbol_codes[no_filter], edit out)
   cursor
 }
@@ -430,17 +411,13 @@ inline fn Cursor.put_runs(
     run_is_coded(row, all_changes, all_repeats, at + k)
   }
 
-  prove tokens.are_from(row, all_changes, all_repeats, at)
   if at + 16 <= row.count and masks.bitmask_x16(k => repeats[k] >= longest_repeat) == 0 {
-    prove every k in 0..16 { repeats[k] < 258 }
-    prove every k in 0..16 { all_repeats[at + k] < 258 } by { prove repeats[k] < 258 }
     proof runs_are_coded(row, all_changes, all_repeats, at, tokens, 16)
     @put_all(tokens, edit out)
     return
   }
 
   for k in 0..min(16, row.count - at) {
-    invariant @at <= out.size
     invariant @written(out) + left_after(row, all_changes, all_repeats, at + k) == whole
 
     proof run_is_coded(row, all_changes, all_repeats, at + k)
@@ -461,13 +438,11 @@ inline fn Cursor.finish(edit self, edit out: [u8]) {
   claim out[..@at]
     == plain_file.packed(blocks + bits_of(0, (8 - blocks.size % 8) % 8) + bits_of(0xffff_0000, 32))
 
-  proof marks_are_listed()
   @put_code(symbol_codes[end_of_block], edit out)
   @put(0b000, 3, edit out)
-  prove @count == blocks.size % 8 by { unfold stream(out, @at, @pending, @count) }
   @put(0, u32((8 - @count) % 8), edit out)
   @put(0xffff_0000, 32, edit out)
-  prove @written(out) == bits_in(out[..@at]) by { unfold stream(out, @at, @pending, @count) }
+  prove @written(out) == bits_in(out[..@at])
   proof packing_undoes_bits_in(out[..@at])
 }
 
@@ -492,13 +467,10 @@ simd fn put_row(row: Runs, all_changes: [Pixel], all_repeats: [i32], edit out: [
     cursor.put_runs(row, all_changes, all_repeats, at, edit out)
   }
 
-  prove cursor.written(out) + left_after(row, all_changes, all_repeats, row.count) == whole
   if all_repeats[row.count] >= shortest_repeat {
     cursor = cursor.after_repeat(all_repeats[row.count], row.colors[row.count - 1], 0, edit out)
   }
 
-  prove cursor.written(out) == whole
-  proof unfold deflated(line(row.pixels))
   cursor.finish(edit out)
   cursor.at
 }

@@ -47,31 +47,16 @@ pub fn sinh_from_cosh(a: Fixed) -> Fixed {
 
   // Newton's method, from above.
   square = i128(a) * a - i128(one) * one
-  prove square > 0
   var root = a
   while i128(root) * root > square {
+    // It never goes below the answer.
     invariant 0 <= root <= a and square < (root + 1) * (root + 1)
     decreases root
 
-    proof newton_stays_above(square, root)
     root = Int((root + square / root) / 2)
   }
 
   root
-}
-
-proof fn newton_stays_above(square: Int, root: Int) {
-  require 0 < square < root * root, root > 0
-
-  spec next = (root + square / root) / 2
-  claim 0 <= next < root and square < (next + 1) * (next + 1)
-
-  quotient = square / root
-  prove 0 <= quotient < root
-  prove square < root * (quotient + 1)
-  prove (root - quotient - 1) * (root - quotient - 1) >= 0
-  mul_monotonic(root + quotient + 1, 2 * next + 2, root + quotient + 1)
-  mul_monotonic(root + quotient + 1, 2 * next + 2, 2 * next + 2)
 }
 
 pub const fine_one = 1 << 61

@@ -23,13 +23,9 @@ pub fn Flats.new(mirrors: Mirrors, motif: Motif) -> Flats? {
   stride = motif.width + 1
   var edges = List.filled(stride, Edges { rightward: 0, upward: 0 })
   for up in 0..motif.height {
-    invariant edges.size == stride * (up + 1)
-
     var rightward = 0, upward = 0
     edges.push(Edges { rightward: 0, upward: 0 })
     for right in 0..motif.width {
-      invariant edges.size == stride * (up + 1) + right + 1
-
       color = motif.pixel(right, up)
       if right + 1 < motif.width and motif.pixel(right + 1, up) != color { rightward += 1 }
       if up + 1 < motif.height and motif.pixel(right, up + 1) != color { upward += 1 }

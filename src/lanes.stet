@@ -214,7 +214,7 @@ pub simd fn Lanes.sample(self, patch: Patch, outside: Mask, edit sums: Samples) 
   simd.enable_gathers()
 
   shift = max(patch.reach().bit_width() - depth_bits - extra_bits, 0)
-  prove patch.reach() < max_coefficient << shift by { cases shift }
+  prove patch.reach() < max_coefficient << shift
   axis = Terms.of(patch.axis, shift)
   spoke = Terms.of(patch.spoke, shift)
   side = Terms.of(patch.side, shift)

@@ -161,7 +161,4 @@ pub spec fn Depths.are_near(self, other: Depths, error: Int) -> Bool {
 pub proof fn Mirrors.places_are_near(self, a: Depths, b: Depths, error: Int) {
   require a.are_within(max_depth), b.are_within(max_depth), a.are_near(b, error)
   claim @place(a).is_near(@place(b), 3 * error)
-
-  product_is_within(@side_share, a.side - b.side, error)
-  mul_monotonic(@side_share, fixed.one, error)
 }

@@ -106,11 +106,8 @@ pub fn Patch.new(
   // Near the rim the numbers are small, so they're scaled up toward a quarter to keep more bits.
   zoom = ((fixed.one / 4).bit_width() - 1 - largest.bit_width()).clamp(0, max_zoom)
   if drift > fixed.one >> (2 * zoom) { return none }
-  proof zoom_keeps_parts(landing, largest, zoom)
-  proof zoom_keeps_parts(change, largest, zoom)
   (point, upward) = (landing.doubled(zoom), change.doubled(zoom))
   (axis, spoke, side) = try slopes(point, upward, path.is_odd(), mirrors)
-  prove 0 <= drift << (2 * zoom) <= fixed.one by { cases zoom }
   rounding = 128 + 16 * mirrors.triangle.stretch()
   Patch.checked(axis, spoke, side, rounds, rounding, Int(drift) << (2 * zoom))
 }
@@ -177,8 +174,6 @@ pub inline fn Patch.part(self, x: Int, y: Int) -> Patch? {
   }
 
   proof part_is_near(@axis, x, y)
-  proof part_is_near(@spoke, x, y)
-  proof part_is_near(@side, x, y)
   rounding = try UpToOne.of(@rounding + 5)
   Patch {
     ..self,
@@ -215,7 +210,6 @@ pub fn Patch.centered(self, mirrors: Mirrors) -> Patch? {
   var axis = @axis, spoke = @spoke, side = @side, taken = 0, rounding = @rounding
   most_rounding = @reach() >> unnoticed_bits
   while (axis.middle | spoke.middle | side.middle) < 0 {
-    invariant 0 <= taken <= @rounds
     decreases @rounds - taken
 
     if taken >= @rounds or reach_of(axis, spoke, side) > max_depth { return none }

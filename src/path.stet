@@ -61,12 +61,6 @@ pub inline fn Path.change_over(self, distance: Fixed) -> Point? {
 
   largest = max(@growth(), @center.over.largest_part())
   if i128(largest) * distance > i128(fixed.one) * fixed.one { return none }
-  proof {
-    product_is_within(distance, @center.over.re, largest)
-    product_is_within(distance, @center.over.im, largest)
-    product_is_within(distance, @center.under.re, largest)
-    product_is_within(distance, @center.under.im, largest)
-  }
 
   Point {
     over: @center.under.conjugate().scaled(distance),
@@ -82,7 +76,6 @@ pub fn Path.toward(self, position: Complex, triangle: Triangle, limit: Limit) ->
   var path = self, point = try @follow(position)
   if path.reflections > limit { return none }
   loop {
-    invariant point.is_within(max_placed) and path.reflections <= limit
     decreases limit - path.reflections
 
     mirror = triangle.place(point).mirror_to_cross() else return path

@@ -31,8 +31,6 @@ pub proof fn pixels_are_plain(
 pub proof fn only_the_limit_takes_a_color(scene: Scene, x: Int, y: Int) {
   require 0 <= x < scene.size, 0 <= y < scene.size, color_at(scene, x, y) is none
   claim scene.reaches_limit(16 * x + 8 - scene.radius, scene.radius - 16 * y - 8)
-
-  cases x < scene.size / 2
 }
 
 pub spec fn rows(scene: Scene, top: Int, end: Int) -> [[Pixel]] {

@@ -43,7 +43,6 @@ fn chunk(kind: Str, body: [u8]) -> List<u8> {
   var out = List<u8>()
   start_chunk(kind, edit out)
   out.extend(body)
-  prove out[4..8] == kind.bytes and out[8..] == body
   end_chunk(0, edit out)
   out
 }
@@ -63,10 +62,6 @@ inline fn end_chunk(start: Size, edit out: List<u8>) {
   claim out == (old out)[..start] + plain_file.chunk(kind, body)
 
   out.store_be32(start, u32(out.size - start - 8))
-  prove out[start..start + 4] == big_endian_bytes(body.size, 4)
-  prove out[start + 4..] == kind + body
-  prove out == (old out)[..start] + big_endian_bytes(body.size, 4) + kind + body
-  proof unfold plain_file.chunk(kind, body)
   out.put_be32(crc.crc32(0, out[start + 4..]))
 }
 
@@ -78,8 +73,6 @@ pub fn add_row(row: Runs, edit deflater: Deflater, edit out: List<u8>) -> Checks
   start = out.size
   start_chunk("IDAT", edit out)
   deflater.compress(row, edit out)
-  prove out[..start] == old out and out[start + 4..start + 8] == "IDAT".bytes
-  prove out[start + 8..] == plain_file.deflated(line(row.pixels))
   end_chunk(start, edit out)
   Checksum.of_row(row)
 }
@@ -136,8 +129,6 @@ inline fn RunSums.of(row: Runs, first: Size, end: Size) -> RunSums {
       row.bounds[first + i + 1],
       row.colors[first + i],
     )
-    prove red + green + blue == total_of(row.colors[first + i])
-    prove green + blue + blue == later_of(row.colors[first + i])
     sum += total
     less += (to - from) * (green + blue + blue)
     weighted += Int(total) * (from + to)
@@ -192,10 +183,7 @@ pub proof fn checksums_join(a: Checksum, first: [u8], b: Checksum, second: [u8])
   claim a.then(b).is_of(first + second)
 
   sums_are_positive(first)
-  sums_are_positive(second)
   sums_join(first, second)
-  product_of_residues(first.sum(), second.size)
-  prove (a.sum * b.length) % adler_modulus == (first.sum() * second.size) % adler_modulus
 }
 
 // The standard starts its sum from 1.
@@ -208,6 +196,4 @@ fn Checksum.adler32(self) -> u32 {
 proof fn checksum_is_adler32(checksum: Checksum, bytes: [u8]) {
   require checksum.is_of(bytes)
   claim checksum.adler32() == plain_file.adler32(bytes)
-
-  sums_are_positive(bytes)
 }

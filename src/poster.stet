@@ -125,7 +125,6 @@ fn Progress.add_band(edit self, encoded: EncodedBand, add: fn([u8]) fails io.Err
   spec before = picture.rows(@scene, 0, @rows)
   spec added = picture.rows(@scene, @rows, encoded.end)
   proof picture.rows_join(@scene, 0, @rows, encoded.end)
-  prove plain_file.lines(before + added) == plain_file.lines(before) + plain_file.lines(added)
   prove stored(@format, before + added) == stored(@format, before) + stored(@format, added)
   proof if @format is :png {
     png.checksums_join(

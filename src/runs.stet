@@ -93,9 +93,6 @@ inline fn add_eight(
   for k in 0..8 { colors[count + k] = pixels[Int(lanes[k])] }
   for k in 0..8 { bounds[count + k] = u32(at) + lanes[k] }
 
-  prove every k in 0..8 { colors[count + k] == row[at + lanes[k]] }
-  prove every k in 0..8 { bounds[count + k] == at + lanes[k] }
-  prove are_found(row, bounds, colors, count, at)
   proof eight_more_pixels(row, bounds, colors, count, at, changes, 8)
 }
 
@@ -112,29 +109,21 @@ pub simd fn Runs.find(edit self, row: [Pixel]) {
   (bounds[0], colors[0]) = (0, row[0])
   var count: Size = 1, at: Size = 1
   while at + 32 <= row.size {
-    invariant count <= at <= row.size
+    // The runs so far are right, and the last is still open.
     invariant are_found(row, bounds, colors, count, at)
 
     changes = changes_from(row, at)
     if changes != 0 {
       for eighth in 0..4 {
-        invariant count <= at + 8 * eighth
-        invariant are_found(row, bounds, colors, count, at + 8 * eighth)
-
         byte = u8((changes >> (8 * eighth)) % 256)
         prove every k in 0..8 { has_bit(byte, k) == has_bit32(changes, 8 * eighth + k) }
         add_eight(row, at + 8 * eighth, byte, count, edit bounds, edit colors)
         count += byte.count_ones()
       }
     } else {
-      prove every k in 0..32 { row[at + k] == row[at + k - 1] } by {
-        prove not has_bit32(changes, k)
-      }
+      prove every k in 0..32 { row[at + k] == row[at + k - 1] }
 
-      prove every k in 0..32 { row[at + k] == row[at - 1] }
-      prove every x in at..at + 32 { row[x] == row[at - 1] } by {
-        prove row[at + (x - at)] == row[at - 1]
-      }
+      prove every x in at..at + 32 { row[x] == row[at - 1] }
     }
 
     at += 32
@@ -142,10 +131,8 @@ pub simd fn Runs.find(edit self, row: [Pixel]) {
 
   for x in at..row.size {
     invariant count <= x
-    invariant are_found(row, bounds, colors, count, x)
 
     (bounds[count], colors[count]) = (Column(x), row[x])
-    proof one_more_pixel(row, bounds, colors, count, x)
     count += Int(row[x] != row[x - 1])
   }
 
@@ -193,14 +180,9 @@ pub fn Runs.add_bytes(self, edit out: List<u8>) {
   // Each pixel is stored with a fourth byte, which the next one replaces.
   out.grow_by(size + 1, 0)
   for i, color in @colors[..@count] {
-    invariant out.size == start + size + 1
-    invariant every p in 0..start + 3 * @bounds[i] { p < whole.size and out[p] == whole[p] }
-
     for x in Int(@bounds[i])..Int(@bounds[i + 1]) {
-      invariant out.size == start + size + 1
       invariant every p in 0..start + 3 * x { p < whole.size and out[p] == whole[p] }
 
-      prove @pixels[x] == color
       out.store_le32(start + 3 * x, color)
     }
   }

@@ -101,10 +101,6 @@ pub inline fn Samples.complete(edit self, color_at: fn(Offset, Offset) -> Spread
 
     var missing = @missing[group]
     while missing != 0 {
-      invariant every other in group + 1..4 {
-        every k in 0..16 { @quads[other][k] <= 8 * max_spread }
-      }
-
       invariant every k in 0..16 {
         @quads[group][k] + missing_in(missing, k) * max_spread <= 12 * max_spread
       }
@@ -112,11 +108,6 @@ pub inline fn Samples.complete(edit self, color_at: fn(Offset, Offset) -> Spread
       decreases missing
 
       bit = masks.first_set_bit(missing)
-      prove missing_in(missing, bit % 16) >= 1
-      prove every k in 0..16 {
-        missing_in(masks.clear_first_set_bit(missing), k)
-          == missing_in(missing, k) - Int(k == bit % 16)
-      }
 
       (column, row) = column_and_row(group, bit / 16, bit % 16)
       color = color_at(2 * column - 15, 15 - 2 * row) else return false

@@ -213,8 +213,6 @@ pub inline fn Scene.position(self, right: Steps, up: Steps) -> Complex {
     and result.re == up * @step
     and result.im == right * @step
 
-  proof product_is_within(@step, up, @radius + overhang)
-  proof product_is_within(@step, right, @radius + overhang)
   Complex { re: up * @step, im: right * @step }
 }
 
@@ -226,9 +224,4 @@ pub proof fn inside_is_within_one(scene: Scene, right: Steps, up: Steps) {
   require scene.gap(right, up) > 0
   claim max(right.abs(), up.abs()) <= scene.radius
   claim (right * scene.step).abs() <= fixed.one and (up * scene.step).abs() <= fixed.one
-
-  root_is_at_most(right, scene.radius)
-  root_is_at_most(up, scene.radius)
-  product_is_within(scene.step, right, scene.radius)
-  product_is_within(scene.step, up, scene.radius)
 }

@@ -56,7 +56,6 @@ pub inline fn Tile.part(self, rightward: Int, upward: Int) -> Tile {
   require @side >= 4, -1 <= rightward <= 1, -1 <= upward <= 1
 
   side = @side / 2
-  prove side * 2 == @side
   Tile {
     side,
     x: if rightward > 0 { @x + side } else { @x },
@@ -132,7 +131,6 @@ pub fn Tile.samples_outside(self, scene: Scene) -> samples.Mask {
   for i in 0..16 {
     (right, up) = @sample_at(2 * i - 15, 15 - 2 * i)
     proof squares_are_near(@right, right)
-    proof squares_are_near(@up, up)
     by_column[i] = i32(1 - scene.gap(right, @up))
     by_row[i] = i32(at_middle - scene.gap(@right, up))
   }
@@ -143,10 +141,6 @@ pub fn Tile.samples_outside(self, scene: Scene) -> samples.Mask {
 proof fn squares_are_near(a: Steps, b: Steps) {
   require (a - b).abs() <= 64
   claim (a * a - b * b).abs() <= 1 << 27
-
-  prove a * a - b * b == (a - b) * (a + b)
-
-  product_is_within((a - b).abs(), a + b, 1 << 21)
 }
 
 proof fn rim_is_near(square: Tile, scene: Scene) {
@@ -154,9 +148,6 @@ proof fn rim_is_near(square: Tile, scene: Scene) {
   claim scene.gap(square.right, square.up).abs() <= 1 << 28
 
   (right, up, half) = (square.right.abs(), square.up.abs(), square.side * half_pixel)
-  prove right * right == square.right * square.right and up * up == square.up * square.up
-  squares_are_near(right, right + half)
-  squares_are_near(up, up + half)
   squares_are_near(right, max(right - half, 0))
   squares_are_near(up, max(up - half, 0))
 }

@@ -57,10 +57,3 @@ fn explain_angles(sides: Count, meeting: Count, outcome: Str) -> Text {
     + "{degrees} degrees, and a hyperbolic tiling needs more than 360. "
     + "With {sides} sides, at least {least_meeting} have to meet"
 }
-
-// If one count is low, the other is high.
-pub proof fn Tiling.is_not_flat(self) {
-  claim @sides >= 7 or @meeting >= 7 or (@sides >= 4 and @meeting >= 4 and @sides + @meeting >= 9)
-
-  if @sides < 7 { cases @sides }
-}

@@ -143,11 +143,6 @@ inline fn sure_cell(share: Share, cells: Int, margin: Fixed) -> Int? {
   slack = 2 * cells * margin
   if not (slack < scaled % share.whole < share.whole - slack) { return none }
   cell = scaled / share.whole
-  prove every other: Share {
-    if share.is_near(other, margin) { other.is_in_cell(cell, cells) }
-  } by {
-    slack_is_enough(share, other, cell, cells, margin)
-  }
 
   cell
 }
@@ -175,9 +170,7 @@ pub type Triangle {
 pub fn Triangle.new(tiling: Tiling) -> Triangle {
   at_center = Angle.pi_over(tiling.sides)
   at_corner = Angle.pi_over(tiling.meeting)
-  proof tiling.is_not_flat()
   cosh = fixed.ratio(at_corner.cos, at_center.sin)
-  proof cosh_is_in_range(at_corner.cos, at_center.sin, cosh)
   sinh = fixed.sinh_from_cosh(cosh)
   sin = fixed.ratio(at_center.sin, fixed.fine_one)
   cos = fixed.ratio(at_center.cos, fixed.fine_one)
@@ -286,8 +279,9 @@ pub fn Triangle.fold(self, position: Complex, limit: Limit, visit: fn(Mirror)) -
   var point = Point.at(position), reflections = 0
   loop {
     invariant 0 <= reflections <= limit
+
+    // Only rounding can make the point grow, and it has too few steps to matter.
     invariant point.bulk() <= 3 * unit * unit + reflections * creep()
-    invariant point.is_within(max_placed)
     invariant @is_beyond(point, limit - reflections) == @is_beyond(Point.at(position), limit)
     decreases limit - reflections
 

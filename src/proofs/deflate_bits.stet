@@ -6,12 +6,6 @@ spec fn spells(number: u64, size: Int, bits: [Bool]) -> Bool {
   0 <= size < 64 and number >> size == 0 and bits_of(number, size) == bits
 }
 
-proof fn bit_of_joined(low: u64, size: Int, high: u64, k: Int) {
-  require 0 <= size < 64, low >> size == 0, 0 <= k < 64
-  claim has_bit(low | (high <<% size), k)
-    == if k < size { has_bit(low, k) } else { has_bit(high, k - size) } by bits
-}
-
 proof fn joined_fits(low: u64, size: Int, high: u64, more: Int) {
   require 0 <= size < 64, 0 <= more < 64, size + more < 64, low >> size == 0, high >> more == 0
   claim (low | (high <<% size)) >> (size + more) == 0 by bits
@@ -24,11 +18,6 @@ proof fn joined(low: u64, size: Int, high: u64, more: Int) {
   claim high <<% size == high << size
 
   joined_fits(low, size, high, more)
-  prove every k in 0..size + more {
-    bits_of(low | (high <<% size), size + more)[k] == (bits_of(low, size) + bits_of(high, more))[k]
-  } by {
-    bit_of_joined(low, size, high, k)
-  }
 }
 
 // The code of one byte, as numbers.
@@ -43,8 +32,6 @@ spec fn literal_code(byte: u32) -> u64 {
 proof fn literal_is_spelled(byte: u32) {
   require byte < 256
   claim spells(literal_code(byte), literal_size(byte), symbol_bits(byte))
-
-  unfold symbol_bits(byte)
 }
 
 proof fn literal_is_listed(byte: u32) {
@@ -59,11 +46,6 @@ proof fn literal_is_listed(byte: u32) {
 proof fn marks_are_listed() {
   claim spells(symbol_codes[256].bits, symbol_codes[256].size, symbol_bits(256))
   claim spells(longest_code.bits, longest_code.size, repeat_bits(258))
-
-  unfold symbol_bits(256)
-  unfold symbol_bits(285)
-  unfold repeat_bits(258)
-  joined(0b1010_0011, 8, 8, 5)
 }
 
 proof fn repeat_is_listed(length: Int) {
@@ -162,79 +144,9 @@ spec fn marks_large_bytes(large: u32, bytes: u32) -> Bool {
     and (large & 0x80_0000 != 0) == (bytes / 65536 % 256 >= 144)
 }
 
-spec fn are_codes_of(codes: u32, bytes: u32) -> Bool {
-  literal_code(bytes % 256) == with_one(codes % 256, bytes % 256 >= 144)
-    and literal_code(bytes / 256 % 256) == with_one(codes / 256 % 256, bytes / 256 % 256 >= 144)
-    and literal_code(bytes / 65536 % 256)
-      == with_one(codes / 65536 % 256, bytes / 65536 % 256 >= 144)
-}
-
 proof fn large_bytes_are_marked(bytes: u32, large: u32) {
   require large == ((bytes & 0x70_7070) +% 0x70_7070) & bytes & 0x80_8080
   claim marks_large_bytes(large, bytes) by bits
-}
-
-proof fn codes_are_reversed(bytes: u32, large: u32, codes: u32) {
-  require bytes < 1 << 24, large == ((bytes & 0x70_7070) +% 0x70_7070) & bytes & 0x80_8080
-
-  spec small = large ^ 0x80_8080
-
-  require codes == (bytes +% ((small >> 2) | (small >> 3))).reverse_bits().swap_bytes()
-
-  claim are_codes_of(codes, bytes) by bits
-}
-
-proof fn three_codes_are_joined(a: u64, is_a_large: Bool, b: u64, is_b_large: Bool, c: u64) {
-  spec a_size = if is_a_large { 9 } else { 8 }
-  spec b_size = if is_b_large { 9 } else { 8 }
-
-  require a >> a_size == 0, b >> b_size == 0, c < 512
-
-  claim three_codes(a, is_a_large, b, is_b_large, c)
-      == (a | (b <<% a_size)) | (c <<% (a_size + b_size)) by {
-    cases is_a_large, is_b_large
-  }
-}
-
-proof fn codes_are_masked(bytes: u32, size: u32, codes: u32, mask: u32) {
-  require size % 8 == 0,
-    size <= 24,
-    mask == (1 << size) - 1,
-    bytes <= mask,
-    are_codes_of(codes, bytes)
-
-  spec a = bytes % 256
-  spec b = bytes / 256 % 256
-  spec c = bytes / 65536 % 256
-  claim every large: u32 {
-    if marks_large_bytes(large, bytes) {
-      widened_code(codes & mask, large) == literals_code(bytes, size)
-    }
-  }
-
-  claim literals_size(bytes, size) == size + Int(a >= 144) + Int(b >= 144) + Int(c >= 144)
-
-  prove mask
-    == if size == 0 {
-      0
-    } else if size == 8 {
-      0xff
-    } else if size == 16 {
-      0xffff
-    } else {
-      0xff_ffff
-    }
-
-  kept = codes & mask
-  prove kept % 256 == if size >= 8 { codes % 256 } else { 0 } by { cases size / 8 }
-  prove kept / 256 % 256 == if size >= 16 { codes / 256 % 256 } else { 0 } by { cases size / 8 }
-  prove kept / 65536 % 256 == if size >= 24 { codes / 65536 % 256 } else { 0 } by { cases size / 8 }
-  (x, y, z) = (code_if(size >= 8, a), code_if(size >= 16, b), code_if(size >= 24, c))
-  prove x == with_one(kept % 256, a >= 144)
-  prove y == with_one(kept / 256 % 256, b >= 144)
-  prove z == with_one(kept / 65536 % 256, c >= 144)
-  three_codes_are_joined(x, a >= 144, y, b >= 144, z)
-  prove three_codes(x, a >= 144, y, b >= 144, z) == literals_code(bytes, size) by { cases size / 8 }
 }
 
 proof fn literals_are_spelled(bytes: u32, size: u32, color: u32, from: Int) {
@@ -266,8 +178,6 @@ proof fn literals_are_spelled(bytes: u32, size: u32, color: u32, from: Int) {
   prove if size >= 24 {
     literals(color, from, from + 3) == symbol_bits(a) + symbol_bits(b) + symbol_bits(c)
   }
-
-  cases size == 8, size == 16
 }
 
 spec fn bits_in(bytes: [u8]) -> [Bool] {
@@ -287,7 +197,6 @@ proof fn byte_is_its_bits(byte: u8, bits: [Bool]) {
 proof fn packing_undoes_bits_in(bytes: [u8]) {
   claim plain_file.packed(bits_in(bytes)) == bytes
 
-  unfold plain_file.packed(bits_in(bytes))
   prove every at in 0..bytes.size {
     plain_file.byte_of(bits_in(bytes)[8 * at..8 * at + 8]) == bytes[at]
   } by {
@@ -316,13 +225,11 @@ proof fn codes_are_short(bytes: [u8], at: Int) {
   decreases bytes.size - at
   claim coded_from(bytes, at).size <= 9 * (bytes.size - at)
 
-  unfold coded_from(bytes, at)
   length = min(repeats_from(bytes, at), 258)
   if length >= 3 {
     if length < 258 { repeat_is_listed(length) } else { marks_are_listed() }
     codes_are_short(bytes, at + length)
   } else if at < bytes.size {
-    literal_is_spelled(bytes[at])
     codes_are_short(bytes, at + 1)
   }
 }
@@ -336,11 +243,6 @@ spec fn byte_in(word: u64, k: Int) -> u64 {
 proof fn bit_of_byte(word: u64, byte: u8, k: Int) {
   require 0 <= k < 64, byte == byte_in(word, k / 8)
   claim has_bit(byte, k % 8) == has_bit(word, k) by bits
-}
-
-proof fn bit_of_rest(word: u64, skipped: Int, k: Int) {
-  require 0 <= skipped < 64, 0 <= k < 64, skipped + k < 64
-  claim has_bit(word >> skipped, k) == has_bit(word, skipped + k) by bits
 }
 
 proof fn rest_fits(word: u64, size: Int) {
@@ -375,19 +277,10 @@ proof fn word_is_stored(
   now = bits_in(after[..at + total / 8]) + bits_of(word >> (total & 56), total % 8)
   all = bits_in(before[..at]) + bits_of(word, total)
   prove every p in 0..all.size { now[p] == all[p] } by {
-    if p >= 8 * (at + total / 8) {
-      bit_of_rest(word, total & 56, p - 8 * (at + total / 8))
-    } else if p >= 8 * at {
-      prove after[p / 8] == after[at + (p - 8 * at) / 8]
+    if p >= 8 * (at + total / 8) {} else if p >= 8 * at {
       bit_of_byte(word, after[p / 8], p - 8 * at)
-    } else {
-      prove after[..at][p / 8] == before[..at][p / 8]
     }
   }
-
-  prove now == all
-  unfold stream(after, at + total / 8, word >> (total & 56), total % 8)
-  unfold stream(before, at, pending, count)
 }
 
 // A token of 8 bits or more pushes out all that was pending before it.

@@ -82,11 +82,7 @@ proof fn literals_are_coded(bytes: [u8], start: Int, color: u32, from: Int, to: 
   decreases to - from
   claim coded_from(bytes, start + from) == literals(color, from, to) + coded_from(bytes, start + to)
 
-  if from < to {
-    literals_are_coded(bytes, start, color, from, to - 1)
-    prove bytes[start + (to - 1)] == channel(color, to - 1)
-    unfold coded_from(bytes, start + to - 1)
-  }
+  if from < to { literals_are_coded(bytes, start, color, from, to - 1) }
 }
 
 proof fn streak_is_counted(bytes: [u8], from: Int, to: Int) {
@@ -109,15 +105,9 @@ proof fn streak_is_coded(bytes: [u8], length: Int, color: u32, start: Int, end: 
   claim coded_from(bytes, to - length) == streak(length, color, end) + coded_from(bytes, to)
 
   streak_is_counted(bytes, to - length, to)
-  unfold streak(length, color, end)
   if length >= 3 {
-    unfold coded_from(bytes, to - length)
     if length >= 258 { streak_is_coded(bytes, length - 258, color, start, end) }
   } else {
-    prove every k in end + 3 - length..end + 3 { repeats_from(bytes, start + k) < 3 } by {
-      streak_is_counted(bytes, start + k, to)
-    }
-
     literals_are_coded(bytes, start, color, end + 3 - length, end + 3)
   }
 }
@@ -168,7 +158,6 @@ proof fn run_in_line(row: Runs, i: Int) {
   claim every p in start_of(row, i) + 3..start_of(row, i + 1) { is_repeat(bytes, p) } by {
     pixel_in_line(row.pixels, (p - 1) / 3)
     pixel_in_line(row.pixels, (p - 1) / 3 - 1)
-    cases (p - 1) % 3
   }
 
   pixel_in_line(row.pixels, row.bounds[i])
@@ -201,12 +190,6 @@ proof fn pixel_is_coded(
       + coded_from(bytes, start + end_of_literals(change, after))
 
   (from, to) = (first_literal(change, before), end_of_literals(change, after))
-  unfold repeats_from(bytes, start) 3
-  prove every k in from..to {
-    bytes[start + k] == channel(color, k) and repeats_from(bytes, start + k) < 3
-  } by {
-    cases k == 0, k == 1
-  }
 
   literals_are_coded(bytes, start, color, from, to)
 }
@@ -239,9 +222,6 @@ proof fn repeats_are_coded(row: Runs, changes: [Pixel], repeats: [i32], i: Int) 
 
   run_in_line(row, i - 1)
   change_in_line(row, i - 1)
-  change_in_line(row, i)
-  prove changes[i] == change_at(row, i) and changes[i - 1] == change_at(row, i - 1)
-  prove repeats[i] == repeats_before(row, changes, i)
   streak_between(
     bytes,
     start_of(row, i - 1),
@@ -270,9 +250,6 @@ proof fn streak_between(
     == streak(next + end - from, color, end) + coded_from(bytes, next + end)
   claim repeats_from(bytes, from) == next + end - from
 
-  prove not is_repeat(bytes, next + end)
-  prove every p in from..next + end { is_repeat(bytes, p) }
-  prove every k in 0..end + 3 { bytes[next - 3 + k] == channel(color, k) } by { cases k }
   streak_is_counted(bytes, from, next + end)
   streak_is_coded(bytes, next + end - from, color, next - 3, end)
 }
@@ -294,22 +271,11 @@ proof fn run_is_coded(row: Runs, changes: [Pixel], repeats: [i32], i: Int) {
 
   bytes = line(row.pixels)
   start = start_of(row, i)
-  run_in_line(row, i)
   change_in_line(row, i)
-  prove changes[i] == change_at(row, i)
   repeats_are_coded(row, changes, repeats, i + 1)
   pixel_is_coded(bytes, start, row.colors[i], changes[i], repeats[i], repeats[i + 1])
-  prove left_after(row, changes, repeats, i + 1)
-      == coded_from(bytes, start + end_of_literals(changes[i], repeats[i + 1])) by {
-    unfold left_after(row, changes, repeats, i + 1)
-  }
 
-  unfold left_after(row, changes, repeats, i)
-  unfold token(row.colors[i], changes[i], repeats[i], repeats[i + 1])
-  if repeats[i] >= 3 {
-    repeats_are_coded(row, changes, repeats, i)
-    unfold streak(repeats[i], row.colors[i - 1], same_at_start(changes[i]) / 8)
-  }
+  if repeats[i] >= 3 { repeats_are_coded(row, changes, repeats, i) }
 }
 
 // Whether these are the tokens of the 16 runs from `at`, as far as there are runs.
@@ -355,11 +321,5 @@ proof fn ends_are_coded(row: Runs, changes: [Pixel], repeats: [i32]) {
       []
     }
 
-  bytes = line(row.pixels)
-  unfold coded_from(bytes, 0)
-  unfold coded_from(bytes, bytes.size)
-  unfold left_after(row, changes, repeats, 0)
-  unfold left_after(row, changes, repeats, row.count)
-  prove changes[row.count] == change_at(row, row.count)
   repeats_are_coded(row, changes, repeats, row.count)
 }

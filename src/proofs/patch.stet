@@ -1,16 +1,5 @@
 part of patch
 
-proof fn zoom_keeps_parts(point: Point, largest: Int, zoom: Int) {
-  require 0 <= largest <= max_part, point.is_within(largest)
-  require zoom == (50 - largest.bit_width()).clamp(0, max_zoom)
-  claim -max_part <= point.over.re << zoom <= max_part
-    and -max_part <= point.over.im << zoom <= max_part
-  claim -max_part <= point.under.re << zoom <= max_part
-    and -max_part <= point.under.im << zoom <= max_part
-
-  cases zoom
-}
-
 proof fn part_is_near(whole: Slope, x: Int, y: Int) {
   require -1 <= x <= 1, -1 <= y <= 1, whole.reach() <= max_depth
   claim whole.part(x, y).is_part_of(whole, x, y, 5)
@@ -43,5 +32,4 @@ proof fn depth_is_near(whole: Slope, part: Slope, x: Int, y: Int, u: Int, v: Int
   prove 0 <= u * u + v * v <= 512
   product_is_within(right, u, 16)
   product_is_within(up, v, 16)
-  product_is_within(curve, u * u + v * v, 512)
 }

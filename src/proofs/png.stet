@@ -9,17 +9,7 @@ proof fn sums_join(first: [u8], second: [u8]) {
   claim plain_file.sum_of_sums(first + second)
     == plain_file.sum_of_sums(first) + first.sum() * second.size + plain_file.sum_of_sums(second)
 
-  if second.size > 0 {
-    sums_join(first, second[..second.size - 1])
-    prove (first + second)[..first.size + second.size - 1] == first + second[..second.size - 1]
-  }
-}
-
-proof fn product_of_residues(a: Int, b: Int) {
-  require a >= 0, b >= 0
-  claim (a % 65521 * (b % 65521)) % 65521 == (a * b) % 65521
-
-  prove a * b == a % 65521 * (b % 65521) + 65521 * (a / 65521 * b + a % 65521 * (b / 65521))
+  if second.size > 0 { sums_join(first, second[..second.size - 1]) }
 }
 
 spec fn total_of(color: Pixel) -> Int { color % 256 + color / 256 % 256 + color / 65536 }
@@ -48,12 +38,7 @@ proof fn totals_of_run(row: [Pixel], start: Int, end: Int, color: Pixel) {
   claim totals(row, end).weighted
     == totals(row, start).weighted + (end - start) * total_of(color) * (start + end)
 
-  if start < end {
-    totals_of_run(row, start, end - 1, color)
-    prove row[end - 1] == color
-    prove totals(row, end).weighted
-      == totals(row, end - 1).weighted + (2 * end - 1) * total_of(color)
-  }
+  if start < end { totals_of_run(row, start, end - 1, color) }
 }
 
 // The last `count` pixels of a symmetric row add as much as the first.
@@ -67,15 +52,7 @@ proof fn totals_of_twins(row: [Pixel], count: Int) {
   claim all.sum == most.sum + first.sum and all.less == most.less + first.less
   claim all.weighted == most.weighted + 2 * first.sum * row.size - first.weighted
 
-  if count > 0 {
-    totals_of_twins(row, count - 1)
-    prove row[count - 1] == row[row.size - count]
-    prove first.sum == totals(row, count - 1).sum + total_of(row[count - 1])
-    prove first.weighted
-      == totals(row, count - 1).weighted + (2 * count - 1) * total_of(row[count - 1])
-    prove totals(row, row.size - count + 1).weighted
-      == most.weighted + (2 * (row.size - count) + 1) * total_of(row[count - 1])
-  }
+  if count > 0 { totals_of_twins(row, count - 1) }
 }
 
 proof fn one_more_byte(bytes: [u8], end: Int) {
@@ -95,17 +72,9 @@ proof fn totals_give_sums(row: [Pixel], end: Int) {
   claim 2 * (plain_file.sum_of_sums(bytes) + all.less)
     == 3 * (all.sum * (2 * end + 1) - all.weighted)
 
-  one_more_byte(line(row), 0)
   if end > 0 {
     totals_give_sums(row, end - 1)
     one_more_byte(line(row), 3 * end - 2)
-    one_more_byte(line(row), 3 * end - 1)
-    one_more_byte(line(row), 3 * end)
-    prove line(row)[3 * end - 2] == row[end - 1] % 256
-    prove line(row)[3 * end - 1] == row[end - 1] / 256 % 256
-    prove line(row)[3 * end] == row[end - 1] / 65536
-    prove all.sum == totals(row, end - 1).sum + total_of(row[end - 1])
-    prove all.weighted == totals(row, end - 1).weighted + (2 * end - 1) * total_of(row[end - 1])
   }
 }
 

@@ -11,13 +11,6 @@ spec fn are_found(row: [Pixel], starts: [Column], colors: [Pixel], count: Int, e
     and is_filled(row, starts[count - 1], end, colors[count - 1])
 }
 
-proof fn one_more_pixel(row: [Pixel], starts: [Column], colors: [Pixel], count: Int, x: Int) {
-  require are_found(row, starts, colors, count, x), x < row.size
-  require row[x] == row[x - 1]
-    or (count < min(starts.size, colors.size) and starts[count] == x and colors[count] == row[x])
-  claim are_found(row, starts, colors, count + Int(row[x] != row[x - 1]), x + 1)
-}
-
 // How many of a byte's lowest `count` bits are set.
 spec fn ones_below(byte: u8, count: Int) -> Int {
   require 0 <= count <= 8
@@ -59,6 +52,5 @@ proof fn eight_more_pixels(
   if done > 0 {
     eight_more_pixels(row, starts, colors, count, at, changes, done - 1)
     if has_bit(changes, done - 1) { set_bit_is_listed(changes, done - 1) }
-    one_more_pixel(row, starts, colors, count + ones_below(changes, done - 1), at + done - 1)
   }
 }

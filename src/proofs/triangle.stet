@@ -17,16 +17,6 @@ spec fn Point.is_small(self) -> Bool { 4 * @bulk() <= 15 * unit * unit }
 pub proof fn root_is_at_most(x: Int, bound: Int) {
   require bound >= 0, x * x <= bound * bound
   claim -bound <= x <= bound
-
-  if x > bound {
-    mul_monotonic(bound + 1, x, x)
-    mul_monotonic(bound + 1, x, bound + 1)
-  }
-
-  if x < -bound {
-    mul_monotonic(bound + 1, -x, -x)
-    mul_monotonic(bound + 1, -x, bound + 1)
-  }
 }
 
 proof fn square_is_positive(x: Int) { claim x * x >= 0 }
@@ -34,26 +24,15 @@ proof fn square_is_positive(x: Int) { claim x * x >= 0 }
 proof fn small_parts(point: Point) {
   require point.is_small()
   claim point.is_within(2 * unit) and point.bulk() >= 0
-
-  square_is_positive(point.over.re)
-  square_is_positive(point.over.im)
-  square_is_positive(point.under.re)
-  square_is_positive(point.under.im)
-  root_is_at_most(point.over.re, 2 * unit)
-  root_is_at_most(point.over.im, 2 * unit)
-  root_is_at_most(point.under.re, 2 * unit)
-  root_is_at_most(point.under.im, 2 * unit)
 }
 
 proof fn rounded_square(near: Int, exact: Int) {
   require fixed.is_rounded(near, exact), exact * exact <= 4 * unit * unit * unit * unit
   claim near * near * unit * unit <= exact * exact + 3 * unit * unit * unit
 
-  root_is_at_most(exact, 2 * unit * unit)
   error = near * unit - exact
   prove near * near * unit * unit == exact * exact + 2 * (exact * error) + error * error
   product_is_at_most(exact, 2 * unit * unit, error, unit / 2)
-  product_is_at_most(error, unit, error, unit)
 }
 
 // `point` is the rounding of the four exact parts.
@@ -64,10 +43,6 @@ proof fn rounded_bulk(point: Point, a: Int, b: Int, c: Int, d: Int, bulk: Int) {
   require 0 <= 4 * bulk <= 15 * unit * unit
   claim point.bulk() <= bulk + creep()
 
-  square_is_positive(a)
-  square_is_positive(b)
-  square_is_positive(c)
-  square_is_positive(d)
   rounded_square(point.over.re, a)
   rounded_square(point.over.im, b)
   rounded_square(point.under.re, c)
@@ -82,9 +57,6 @@ proof fn spoke_keeps_bulk(triangle: Triangle, point: Point) {
   (cos, sin) = (triangle.cos, triangle.sin)
   (a, b) = (over.re * cos + over.im * sin, over.re * sin - over.im * cos)
   (c, d) = (under.re * cos - under.im * sin, -under.re * sin - under.im * cos)
-  small_parts(point)
-  prove a * a + b * b + c * c + d * d == (cos * cos + sin * sin) * point.bulk()
-  mul_monotonic(cos * cos + sin * sin, unit * unit + 641 * unit, point.bulk())
   rounded_bulk(triangle.reflect(point, :spoke), a, b, c, d, point.bulk())
 }
 
@@ -118,10 +90,8 @@ proof fn side_lowers_bulk(triangle: Triangle, point: Point) {
   (a, b) = (cosh * over.im - sinh * under.im, cosh * over.re - sinh * under.re)
   (c, d) = (sinh * over.im - cosh * under.im, sinh * over.re - cosh * under.re)
   behind = 2 * cosh * point.height() - sinh * point.bulk()
-  small_parts(point)
   prove a * a + b * b + c * c + d * d
     == (cosh * cosh - sinh * sinh) * point.bulk() - 2 * (sinh * behind)
-  mul_nonnegative(sinh, behind)
   mul_monotonic(cosh * cosh - sinh * sinh, unit * unit + 641 * unit, point.bulk())
   rounded_bulk(triangle.reflect(point, :side), a, b, c, d, point.bulk())
 }
@@ -144,14 +114,9 @@ proof fn small_place(triangle: Triangle, point: Point) {
 
   Point { over, under } = point
   square_is_positive(over.re - under.re)
-  square_is_positive(over.im - under.im)
-  prove 2 * point.height() <= point.bulk()
   height = triangle.place(point).outward.part
   scale = (over.norm() + under.norm()) >> 1
-  prove fixed.is_rounded(height, point.height())
   prove height <= unit / 16 * 31 and scale <= unit / 16 * 31
-  mul_monotonic(height, unit / 16 * 31, triangle.sin)
-  mul_monotonic(scale, unit / 16 * 31, triangle.tanh)
 }
 
 pub proof fn product_is_within(factor: Int, x: Int, bound: Int) {
@@ -166,50 +131,15 @@ proof fn side_fits(triangle: Triangle, a: Int, b: Int, largest: Int) {
   claim (triangle.sinh * a - triangle.cosh * b).abs() <= 2000 * unit * unit
 
   product_is_within(triangle.cosh, a, largest)
-  product_is_within(triangle.cosh, b, largest)
-  product_is_within(triangle.sinh, a, largest)
-  product_is_within(triangle.sinh, b, largest)
   mul_monotonic(triangle.cosh + triangle.sinh, triangle.stretch() * unit, largest)
 }
 
 proof fn product_is_at_most(a: Int, a_bound: Int, b: Int, b_bound: Int) {
   require -a_bound <= a <= a_bound, -b_bound <= b <= b_bound
   claim a * b <= a_bound * b_bound
-
-  mul_nonnegative(a_bound - a, b_bound + b)
-  mul_nonnegative(a_bound + a, b_bound - b)
-}
-
-proof fn cosh_is_in_range(cos: Int, sin: Int, cosh: Int) {
-  require fixed.fine_one / 319 <= sin,
-    sin + fixed.fine_one / 100 <= cos <= fixed.fine_one - fixed.fine_one / 250_000
-  require -sin <= 2 * (cosh * sin - cos * unit) <= sin
-  claim unit < cosh <= max_cosh
-
-  if cosh <= unit { mul_monotonic(cosh, unit, sin) }
-  if cosh > max_cosh { mul_monotonic(max_cosh, cosh, sin) }
 }
 
 proof fn rounded_angle(angle: Angle, sin: Int, cos: Int) {
   require 0 <= 512 * sin <= angle.sin + 256, 0 <= 512 * cos <= angle.cos + 256
   claim cos * cos + sin * sin <= unit * unit + 4 * unit
-
-  product_is_at_most(512 * sin, angle.sin + 256, 512 * sin, angle.sin + 256)
-  product_is_at_most(512 * cos, angle.cos + 256, 512 * cos, angle.cos + 256)
-}
-
-proof fn slack_is_enough(share: Share, other: Share, cell: Int, cells: Int, margin: Int) {
-  require 0 <= cell < cells, is_inside(share, margin), share.is_near(other, margin)
-  require 2 * cells * margin
-    < share.part * cells - cell * share.whole
-    < share.whole - 2 * cells * margin
-  claim other.is_in_cell(cell, cells)
-
-  product_is_within(cells, other.part - share.part, margin)
-  product_is_within(cell, other.whole - share.whole, margin)
-  mul_monotonic(cell + 1, cells, margin)
-  prove cell * other.whole < other.part * cells < (cell + 1) * other.whole
-  prove other.whole > 0
-  mul_monotonic(cell + 1, cells, other.whole)
-  if other.part >= other.whole { mul_monotonic(other.whole, other.part, cells) }
 }

@@ -15,6 +15,8 @@
 5. A pixel that reaches the reflection limit has the motif's average color, and is counted once.
 6. A damaged motif is refused, and never crashes the program.
 7. A run that fails leaves my old picture as it was, and no run overwrites my motif.
+8. No more rows than the strip height are in memory at a time.
+9. The arithmetic never overflows, for any counts and size that are accepted.
 
 ## Other rules that a user would notice
 - The disk just fits the picture, on white. One polygon is centered, with a side at the top.

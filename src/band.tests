@@ -35,6 +35,11 @@ test "with no reflections allowed, only the triangle right of the axis is painte
   expect_plain_band(Scene(Tiling(5, 4), plain.random_motif(3, 3, 1, 0), size, 0), 0, 16)
 }
 
+test "a pixel in the middle column is counted once, and its neighbors each for themselves" {
+  (size, limit) = (each(1, 3, 7), each(0, 1, 4))
+  expect_plain_band(Scene(Tiling(7, 3), plain.random_motif(3, 3, 1, 0), size, limit), 0, size)
+}
+
 // These are wide enough to have every density, and tiles that the lines between them cross.
 test "bands of a larger picture have the plain colors" {
   (sides, meeting, top) = each((7, 3, 30), (5, 4, 341), (3, 7, 690), (8, 8, 200))

@@ -60,6 +60,9 @@ const overhang = 4096
 pub type Steps = Int where -(1 << 20) <= it <= 1 << 20
 
 pub fn Scene.new(tiling: Tiling, take motif: Motif, size: PictureSize, limit: Size) -> Scene {
+  claim result.tiling == tiling and result.motif.value == motif and result.size == size
+  claim result.limit == min(limit, 1_000_000_000_000)
+
   radius = size * half_pixel
   average = motif.average()
   mirrors = Mirrors(tiling)

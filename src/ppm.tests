@@ -32,3 +32,14 @@ test "a file that's cut short anywhere is refused" {
   whole = each("P3 2 1 9 1 2 3 4 5 6", "P6 2 1 255 abcdef", "P6 1 1 65535 abcdef")
   for size in 2..whole.size { expect read(whole[..size]) fails :cut_short }
 }
+
+// The second pixel is a printer's black, whose bytes are `#`, 31 and a space.
+const red_and_ink: [u8; 6] = [255, 0, 0, 0x23, 0x1f, 0x20]
+
+test "a binary motif's spare bytes aren't taken for blanks or a comment" {
+  // This header was written as text on Windows, which moves every color along by a byte.
+  expect read(binary("P6\r\n2 1\r\n255\r\n", red_and_ink)) fails :extra_data
+
+  // This one has the wrong size.
+  expect read(binary("P6\n1 1\n255\n", red_and_ink)) fails :extra_data
+}

@@ -1,3 +1,5 @@
+import sim
+
 const orange_and_blue = Motif {
   width: 2,
   height: 1,
@@ -42,4 +44,31 @@ test "a binary motif's spare bytes aren't taken for blanks or a comment" {
 
   // This one has the wrong size.
   expect read(binary("P6\n1 1\n255\n", red_and_ink)) fails :extra_data
+}
+
+// Most of these mean something in a header.
+fn lookalikes(count: Int) -> List<u8> {
+  List.filled_by(count, _ => sim.one_of([u8('\n'), '\r', ' ', '\t', '#', '7', 0, 255]))
+}
+
+test "a binary motif is read just when its pixels fill the file" (is_deep: Bool) {
+  (width, height) = (1 + Sim.below(3), 1 + Sim.below(3))
+  values = lookalikes(3 * width * height)
+  start = "P6\n{width} {height}\n{if is_deep { 65535 } else { 255 }}"
+  pixels = values.flat_map(value => List.filled(1 + Int(is_deep), value))
+  whole = binary("{start}\n", pixels)
+  colors = values.chunks(3).map(rgb => Color { red: rgb[0], green: rgb[1], blue: rgb[2] })
+  expect read(whole) == Motif { width, height, pixels: colors }
+
+  // Too much between the header and the pixels, or after them. A newline there is tested below.
+  for gap in ["\r\n", " \n", "\n\n", "\n ", "\n# note\n", " # note\n", "# note\r\n"] {
+    expect read(binary("{start}{gap}", pixels)) fails :extra_data
+  }
+
+  spare = lookalikes(1 + Sim.below(6))
+  if spare != "\n".bytes { expect read(whole + spare) fails :extra_data }
+}
+
+test "a binary motif may end with a newline" {
+  expect read(binary("P6\n2 1\n255\n", [255, 128, 0, 0, 0, 255, '\n'])) == orange_and_blue
 }

@@ -24,6 +24,8 @@
   pixels, and of 8 x 8 where it covers fewer than about 64.
 - Colors are averaged as they're stored, with no correction for gamma.
 - A motif's pixels aren't smoothed, so a small motif looks blocky in the largest tiles.
+- Nothing may follow a binary (P6) motif's pixels but one newline. Even that is refused if their
+  first byte is a blank, since the file then looks just like one whose header is a byte too long.
 - A sample may take exactly as many reflections as the limit. Those in lines count too, so polygons
   with hundreds of sides need a higher `--limit`, and are much slower to paint.
 - A `--limit` above a trillion counts as a trillion, which is far more than any sample needs.

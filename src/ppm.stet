@@ -30,6 +30,7 @@ pub fn read(bytes: [u8]) -> Motif {
   height = Side.of(reader.number()) else fail Damage.bad_size
   depth = Depth.of(reader.number()) else fail Damage.bad_depth
   reader.end_header()
+  starts_with_blank = reader.rest.skip(0, blank) > 0
 
   var pixels = List.filled(width * height, Color { red: 0, green: 0, blue: 0 })
   for edit pixel in pixels {
@@ -38,8 +39,11 @@ pub fn read(bytes: [u8]) -> Motif {
     pixel.blue = reader.channel(depth)
   }
 
-  reader.skip_blanks()
-  if not reader.rest.is_empty() { fail Damage.extra_data }
+  // Binary pixels can look like blanks or a comment, so only a last newline is let through. Even
+  // that could be a pixel's, if the blank that they seemed to start with was really the header's.
+  if not is_binary { reader.skip_blanks() }
+  has_last_newline = reader.rest == "\n".bytes and not starts_with_blank
+  if not (reader.rest.is_empty() or has_last_newline) { fail Damage.extra_data }
   Motif { width, height, pixels }
 }
 

@@ -12,8 +12,17 @@ import ./scene { PictureSize, Scene }
 import ./tiling { Tiling }
 
 // The only write is the save that replaces the picture all at once.
-claim never uses files except [files.read, file_changes.save_by_writer, file_changes.Writer.add]
+claim never uses files except [
+  io.read,
+  io.is_same_file,
+  file_changes.save_by_writer,
+  file_changes.Writer.add,
+]
+
 claim never uses file_changes.save_by_writer except [save_picture]
+
+// The only read gives up at 100 MB.
+claim before io.read(_, max_bytes) { max_bytes <= 100_000_000 }
 
 // Paints a hyperbolic tiling in a disk.
 data Options {

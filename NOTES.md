@@ -24,6 +24,7 @@
   pixels, and of 8 x 8 where it covers fewer than about 64.
 - Colors are averaged as they're stored, with no correction for gamma.
 - A motif's pixels aren't smoothed, so a small motif looks blocky in the largest tiles.
+- A motif's file can be up to 100 MB, so that a poster given in its place isn't read into memory.
 - Nothing may follow a binary (P6) motif's pixels but one newline. Even that is refused if their
   first byte is a blank, since the file then looks just like one whose header is a byte too long.
 - A sample may take exactly as many reflections as the limit. Those in lines count too, so polygons

@@ -43,10 +43,15 @@ Options is cli.Cli {
 type Failure = refused(Text) | not_saved(Text)
 
 fn read_motif(file: cli.File) -> Motif {
-  bytes = io.read(file.path()) catch e { fail Failure.refused("{e}") }
-  ppm.read(bytes) catch damage {
-    fail Failure.refused("can't use {file.text()} as a motif: {damage.explanation}")
+  bytes = io.read(file.path(), ppm.max_bytes) catch e {
+    fail if e.reason is :too_large { unusable(file, :too_long) } else { Failure.refused("{e}") }
   }
+
+  ppm.read(bytes) catch damage { fail unusable(file, damage) }
+}
+
+fn unusable(file: cli.File, damage: ppm.Damage) -> Failure {
+  :refused("can't use {file.text()} as a motif: {damage.explanation}")
 }
 
 fn format_of(file: cli.File) -> Format {

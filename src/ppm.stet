@@ -12,7 +12,11 @@ pub table Damage | explanation: Str {
   too_bright     | "it has a color value above the largest that it declares"
   cut_short      | "it ends before its last pixel"
   extra_data     | "it goes on after its last pixel"
+  too_long       | "it's over 100 MB, which is far more than 1024 x 1024 pixels need"
 }
+
+// The largest motif takes 22 MB with a line for each value. The rest is room for comments.
+pub const max_bytes = 100_000_000
 
 // The color value that stands for full brightness.
 type Depth = Int where 1 <= it <= 65535

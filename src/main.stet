@@ -83,6 +83,11 @@ fn save_picture(scene: Frozen<Scene>, options: Options) -> Int {
 }
 
 fn run(options: Options) {
+  // Once the picture is saved, nothing fails the run. A print could, by changing its exit code.
+  claim if save_picture returned _ { succeeds }
+  claim never uses Console except [io.write_stdout]
+  claim never uses Stdout except [io.write_stdout]
+
   tiling = Tiling(options.sides, options.meeting) catch refusal {
     fail Failure.refused(refusal.explanation())
   }
@@ -103,6 +108,8 @@ fn report(exit_code: u8, message: Str) -> u8 {
 }
 
 fn main() -> u8 {
+  claim if run returned _ { result == 0 }
+
   options = cli.read<Options>("tilings") catch e { return cli.report(e) }
   run(options) catch failure {
     return match failure {

@@ -32,5 +32,7 @@
 - A `--limit` above a trillion counts as a trillion, which is far more than any sample needs.
 - The limits on the counts, the size and the motif are what the fixed-point arithmetic can hold.
 - The exit code is 2 if the request is refused, and 1 if the picture can't be saved.
+- If the report can't be printed, it goes to standard error. The picture is saved, so the exit code
+  is still 0.
 - A run that's interrupted leaves a hidden file beside the picture. The next run that saves that
   picture removes it.

@@ -86,7 +86,6 @@ fn run(options: Options) {
   // Once the picture is saved, nothing fails the run. A print could, by changing its exit code.
   claim if save_picture returned _ { succeeds }
   claim never uses Console except [io.write_stdout]
-  claim never uses Stdout except [io.write_stdout]
 
   tiling = Tiling(options.sides, options.meeting) catch refusal {
     fail Failure.refused(refusal.explanation())
@@ -97,10 +96,11 @@ fn run(options: Options) {
     fail Failure.not_saved("can't save the picture: {e}")
   }
 
-  Console.print(
-    "Painted {options.size} x {options.size} pixels, of which {limited} reached the limit of "
-      + "{options.limit.with_noun("reflection")}."
-  )
+  summary = "Painted {options.size} x {options.size} pixels, of which {limited} reached the limit "
+    + "of {options.limit.with_noun("reflection")}."
+  io.write_stdout("{summary}\n") catch e {
+    io.print_error("{summary}\ntilings: the picture is saved, but its report wasn't printed: {e}")
+  }
 }
 
 fn report(exit_code: u8, message: Str) -> u8 {

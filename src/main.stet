@@ -83,6 +83,15 @@ fn save_picture(scene: Frozen<Scene>, options: Options) -> Int {
 }
 
 fn run(options: Options) {
+  // What's painted is what was asked for.
+  claim before poster.write(scene, _, strip_height, _) {
+    scene.tiling.sides == options.sides
+      and scene.tiling.meeting == options.meeting
+      and scene.size == options.size
+      and scene.limit == min(options.limit, 1_000_000_000_000)
+      and strip_height == options.strip_height
+  }
+
   // Once the picture is saved, nothing fails the run. A print could, by changing its exit code.
   claim if save_picture returned _ { succeeds }
   claim never uses Console except [io.write_stdout]

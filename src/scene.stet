@@ -26,7 +26,7 @@ pub const background = Color { red: 255, green: 255, blue: 255 }
 
 // All that decides what a picture looks like. The picture is a square, which the disk just fits in.
 pub type Scene {
-  tiling: Tiling,
+  pub readonly tiling: Tiling,
   pub readonly size: PictureSize,
   pub readonly mirrors: Mirrors,
   pub readonly lanes: Lanes,

@@ -39,6 +39,12 @@ pub inline fn Shortcut.color_at(
 // Returns a color only if the path lands so well inside one of the motif's pixels that rounding
 // can't matter.
 inline fn Shortcut.try_path(self, position: Complex, triangle: Triangle, motif: Motif) -> Color? {
+  require position.is_within(fixed.one)
+  claim if result is some(color) {
+    @path.follow(position) is some(point)
+      and triangle.place(point).has_color_within(@margin, motif, color)
+  }
+
   triangle.place(try @path.follow(position)).sure_color_in(motif, @margin)
 }
 

@@ -107,8 +107,17 @@ pub inline fn Place.color_in(self, motif: Motif) -> Color {
 // Returns the same pixel, but only if the place is so well inside it that an error of `margin` in
 // each part and whole can't matter.
 pub inline fn Place.sure_color_in(self, motif: Motif, margin: Fixed) -> Color? {
+  claim if result is some(color) { @has_color_within(margin, motif, color) }
+
   (right, up) = try @sure_pixel_in(motif, margin)
   motif.pixel(right, up)
+}
+
+// Whether every place that's within `margin` of it has this color.
+pub spec fn Place.has_color_within(self, margin: Int, motif: Motif, color: Color) -> Bool {
+  every other: Place {
+    if @is_near(other, margin) and other.can_be_divided() { other.color_in(motif) == color }
+  }
 }
 
 // Returns that pixel's column, and its row from the bottom.

@@ -28,7 +28,12 @@ pub inline fn mul_sub(a: Fixed, b: Fixed, c: Fixed, d: Fixed) -> Fixed {
 inline fn rounded(product: i128) -> Fixed { Int(rounded_wide(product)) }
 
 // Rounds a product that may be too large for a Fixed.
-pub inline fn rounded_wide(product: i128) -> i128 { (product + one / 2) >> fraction_bits }
+pub inline fn rounded_wide(product: i128) -> i128 {
+  // `must only panic explicitly` takes this sum for a count, and wouldn't prove that it fits.
+  require product <= i128.max_value() - one / 2
+
+  (product + one / 2) >> fraction_bits
+}
 
 // Returns a / b, rounded to the nearest unit. The two may have any scale, if it's the same one.
 pub fn ratio(a: Int, b: Int) -> Fixed {

@@ -1,35 +1,51 @@
 # Notes
 
 ## Open questions about the spec
-- **How does a rectangular motif decorate a triangle?** All of it is used: its bottom edge is
-  pinched to a point. The other choice is to cut it along a diagonal and drop half.
-- **When has a pixel with several samples reached the limit?** As soon as one of its samples has.
-  The whole pixel then takes the average color, so that every counted pixel has just that color.
-- **Must a text (P3) motif end with a blank?** Not now, since one that's typed by hand often
-  doesn't. So a file that's cut inside its very last number isn't refused, and its last pixel has
-  too little blue. Asking for a final newline would catch that, but refuse the hand-typed ones.
-- **Are posters with hundreds of sides wanted?** At `--size 14400` on 4 cores, `100 3` takes 0.3
-  seconds, `300 3` takes 5, and `1000 1000` takes 90. Turning a point past many spokes in one
-  step should help, but it rounds differently, so it would change some pixels.
-- **Should Ctrl-C clean up?** Now it leaves what was painted in a hidden file, which for the largest
-  PPM can be 30 GB, until that picture is saved again. The other choice is to catch the signal.
-- **What if the disk fails just after the new picture has taken the old one's name?** The run fails,
-  since the picture might not survive a power cut, but the old one is gone. That is the one
-  exception to rule 7. The other choice is to keep a backup of the old picture until then.
+None.
 
 ## Rules that must always hold
-1. I get exactly the same bytes whatever strip height I ask for.
+1. I get exactly the same bytes whatever strip height I ask for, with one motif or several.
 2. Every combination that can't tile the hyperbolic plane is refused, and I'm told why. No
    combination that can is called impossible.
 3. The picture is the tiling that I asked for, right out to the rim.
-4. The shortcuts only save time. They never change a pixel.
-5. A pixel that reaches the reflection limit has the motif's average color, and is counted once.
+4. The shortcuts only save time. They never change a pixel, with one motif or several.
+5. A pixel that reaches the reflection limit has the mean of the motifs' average colors, and is
+   counted once. The same pixels reach it however many motifs there are.
 6. A damaged motif is refused, and never crashes the program.
-7. A run that fails leaves my old picture as it was, and no run overwrites my motif.
+7. No run overwrites any of my motifs. A run that fails leaves my old picture as it was, with one
+   exception and no other: if the disk fails just after the new picture has taken the old one's
+   name, the run fails with the whole new picture in its place.
 8. No more rows than the strip height are in memory at a time.
 9. The arithmetic never overflows, for any counts and size that are accepted.
+10. Around every corner, right out to the rim, the motifs come in the order that I gave. Up to
+    eight, a number of motifs is refused exactly when that can't be done.
+11. One motif, given any number of times that fits, makes exactly the same bytes as giving it once.
 
 ## Other rules that a user would notice
+The owner has decided these six:
+- All of a rectangular motif is used. Its bottom edge is pinched to a point.
+- A pixel reaches the limit as soon as one of its samples does, and all of it takes the average.
+- A text (P3) motif needn't end with a blank, so one that's cut inside its very last number isn't
+  refused.
+- Posters with hundreds of sides stay slow, since a faster way would change some pixels. At
+  `--size 14400` on 4 cores, `100 3` takes 0.3 seconds, `300 3` takes 5, and `1000 1000` takes 90.
+- Ctrl-C doesn't clean up. It leaves a hidden file beside the picture, of up to 30 GB, and the next
+  run that saves that picture removes it.
+- No backup of the old picture is kept while the new one is saved, hence rule 7's exception.
+
+With several motifs:
+- A sample that's exactly on a side may take either polygon's motif.
+- At the limit, each motif's average is rounded first, and counts equally whatever its size. In
+  their mean, a half rounds up.
+- The counts are judged first, then the number of motifs, and then the files in the order given.
+- A number of motifs that doesn't fit is told the first rule that it breaks: at most eight, dividing
+  the polygons at a corner, and even sides. The message ends with the numbers that do fit.
+- A file that's named twice counts twice, and is read twice, so it can't be a pipe.
+- A motif that's missing, damaged or would be replaced by the picture is refused by name.
+- A 14,400-pixel poster with three motifs like the flower takes no more than about three times as
+  long as with one.
+
+The rest:
 - The disk just fits the picture, on white. One polygon is centered, with a side at the top.
 - A pixel is the mean of 2 x 2 samples, of 4 x 4 where a triangle covers fewer than about 1024
   pixels, and of 8 x 8 where it covers fewer than about 64.
@@ -46,5 +62,3 @@
 - The exit code is 2 if the request is refused, and 1 if the picture can't be saved.
 - If the report can't be printed, it goes to standard error. The picture is saved, so the exit code
   is still 0.
-- A run that's interrupted leaves a hidden file beside the picture. The next run that saves that
-  picture removes it.

@@ -17,6 +17,8 @@ pub type Side = Int where 1 <= it <= max_side
 pub data Motif { width: Side, height: Side, pixels: List<Color> }
   where pixels.size == width * height
 
+pub const max_motifs = 8
+
 // Returns the mean of each channel over all the pixels, rounded to the nearest value.
 pub fn Motif.average(self) -> Color {
   Color {

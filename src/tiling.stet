@@ -1,5 +1,8 @@
-// Decides which regular polygons can tile the hyperbolic plane.
+// Decides which regular polygons can tile the hyperbolic plane, and how many motifs can take turns
+// around their corners.
 must not panic
+
+import ./motif { max_motifs }
 
 // Beyond this, a polygon's sides are too close to the rim for the fixed-point arithmetic.
 pub const max_count = 1000
@@ -56,4 +59,41 @@ fn explain_angles(sides: Count, meeting: Count, outcome: Str) -> Text {
   "{meeting} polygons of {sides} sides at each corner {outcome}: their angles add up to "
     + "{degrees} degrees, and a hyperbolic tiling needs more than 360. "
     + "With {sides} sides, at least {least_meeting} have to meet"
+}
+
+// Why a number of motifs can't take turns.
+pub type Misfit = too_many | not_a_divisor | odd_sides
+
+// The motifs have to come out even around a corner. And a polygon's neighbors have the motif after
+// its own and the one before by turns, which with three or more motifs are different ones.
+pub fn Tiling.misfit(self, motifs: Int) -> Misfit? {
+  require motifs >= 1
+
+  if motifs > max_motifs { return :too_many }
+  if @meeting % motifs != 0 { return :not_a_divisor }
+  if motifs >= 3 and @sides % 2 != 0 { return :odd_sides }
+  none
+}
+
+pub fn Tiling.numbers_that_fit(self) -> List<Int> {
+  claim every motifs in 1..9 { result.has(motifs) == (@misfit(motifs) is none) }
+
+  var numbers = List<Int>()
+  for motifs in 1..=max_motifs {
+    if @misfit(motifs) is none { numbers.push(motifs) }
+  }
+
+  numbers
+}
+
+pub fn Misfit.explanation(self, tiling: Tiling, motifs: Int) -> Text {
+  reason = match self {
+    :too_many => "{motifs} motifs are too many, since the most is {max_motifs}"
+    :not_a_divisor => "the number of motifs has to divide the number of polygons at a corner, "
+      + "and {motifs} doesn't divide {tiling.meeting}"
+    :odd_sides => "three or more motifs need an even number of sides, and {tiling.sides} is odd"
+  }
+
+  numbers = tiling.numbers_that_fit().map(number => "{number}").join(", ")
+  "{reason}. Numbers of motifs that fit: {numbers}"
 }

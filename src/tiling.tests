@@ -31,3 +31,19 @@ test "the advice names the fewest polygons that work" {
   expect reason.explanation().ends_with("at least {least} have to meet")
   expect refusal(sides, least) is none
 }
+
+test "the numbers of motifs that fit" {
+  expect Tiling(7, 3).numbers_that_fit() == [1]
+  expect Tiling(8, 3).numbers_that_fit() == [1, 3]
+  expect Tiling(5, 4).numbers_that_fit() == [1, 2]
+  expect Tiling(6, 4).numbers_that_fit() == [1, 2, 4]
+  expect Tiling(5, 6).numbers_that_fit() == [1, 2]
+  expect Tiling(4, 11).numbers_that_fit() == [1]
+  expect Tiling(4, 840).numbers_that_fit() == [1, 2, 3, 4, 5, 6, 7, 8]
+}
+
+test "a number of motifs is told the first rule that it breaks" {
+  expect Tiling(5, 4).misfit(3) == :not_a_divisor
+  expect Tiling(5, 4).misfit(4) == :odd_sides
+  expect Tiling(each(4, 5), each(9, 10)).misfit(9) == :too_many
+}

@@ -3,7 +3,10 @@
 import math { pi }
 
 // `across` runs from the axis to the spoke, and `outward` from the center to the side.
-pub data Landing { across: F64, outward: F64, reflections: Int }
+// `own` is how many motifs after the first the point's polygon has, without starting over.
+pub data Landing { across: F64, outward: F64, reflections: Int, own: Int }
+
+pub fn Landing.motif(self, count: Int) -> Int { @own.floor_mod(count) }
 
 // Returns the distance to the center of the circle that makes a side, and the circle's radius. It
 // meets the rim at right angles, and meets the spoke at half of the polygon's corner angle.
@@ -24,6 +27,9 @@ pub fn land(sides: Int, meeting: Int, start_right: F64, start_up: F64) -> Landin
   wedge = pi / F64(sides)
   (center, radius) = side_circle(sides, meeting)
   var right = start_right, up = start_up, reflections = 0
+
+  // The center polygon has the first motif, and the one just above it has the second.
+  var own = 0, above = 1
   loop {
     length = (right * right + up * up).sqrt()
     angle = right.atan2(up)
@@ -32,13 +38,18 @@ pub fn land(sides: Int, meeting: Int, start_right: F64, start_up: F64) -> Landin
       right = -right
     } else if angle > wedge {
       (right, up) = (length * (2.0 * wedge - angle).sin(), length * (2.0 * wedge - angle).cos())
+
+      // A polygon comes between its two neighbors at a corner, and so does its motif.
+      above = own - (above - own)
     } else if from_center < radius * radius {
       scale = radius * radius / from_center
       (right, up) = (right * scale, center + (up - center) * scale)
+      (own, above) = (above, own)
     } else {
       // In the Klein model, the side is a straight chord at a height of 1 / center.
       klein_up = 2.0 * up / (1.0 + length * length)
-      return Landing { across: angle.tan() / wedge.tan(), outward: klein_up * center, reflections }
+      across = angle.tan() / wedge.tan()
+      return Landing { across, outward: klein_up * center, reflections, own }
     }
 
     reflections += 1

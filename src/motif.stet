@@ -19,6 +19,8 @@ pub data Motif { width: Side, height: Side, pixels: List<Color> }
 
 pub const max_motifs = 8
 
+pub type MotifCount = Int where 1 <= it <= max_motifs
+
 // Returns the mean of each channel over all the pixels, rounded to the nearest value.
 pub fn Motif.average(self) -> Color {
   Color {

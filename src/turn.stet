@@ -1,0 +1,36 @@
+// Keeps track of whose turn it is among the motifs, as a point is reflected from triangle to
+// triangle.
+must not panic
+
+import ./motif { MotifCount }
+import ./triangle { Mirror }
+
+// Every number of motifs divides this, so a turn needn't know how many there are.
+const polygons = 840
+
+pub type TurnIndex = Int where 0 <= it < 2 * polygons
+
+// A triangle touches one corner. The triangles around that corner are numbered in the direction
+// that the motifs run, two to a polygon, from a polygon that has the first motif.
+pub data Turn { index: TurnIndex }
+
+// Returns the central triangle's turn. It has the first motif, and the second is across its side.
+pub inline fn Turn.new() -> Turn { Turn { index: 1 } }
+
+// Returns the turn of the triangle that's across one of this one's mirrors.
+pub inline fn Turn.across(self, mirror: Mirror) -> Turn {
+  onward = if @index % 2 == 1 { 1 } else { -1 }
+  match mirror {
+    // That triangle is at another corner, but between the same two polygons.
+    :axis => self
+    :spoke => Turn { index: @index - onward }
+    :side => Turn { index: (@index + onward).floor_mod(2 * polygons) }
+  }
+}
+
+// Returns which motif its polygon has, counting from 0.
+pub inline fn Turn.motif(self, count: MotifCount) -> Int {
+  claim 0 <= result < count
+
+  @index / 2 % count
+}

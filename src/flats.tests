@@ -7,6 +7,7 @@ import ./path { Path }
 import ./plain
 import ./tiling { Tiling }
 import ./triangle { Complex }
+import ./turn { Turn }
 
 fn to_fixed(x: F64) -> Int { (x * F64(fixed.one)).to_int() else panic("not in the disk") }
 
@@ -95,12 +96,21 @@ test "a flat patch has its color at its middle, sides and corners, with all its 
   for _ in 0..1500 {
     (axis, spoke, side) = (any_slope(edit rng), any_slope(edit rng), any_slope(edit rng))
     error = rng.below(2) * (fixed.one >> (7 + rng.below(3)))
-    patch = Patch { axis, spoke, side, rounds: 0, rounding: error / 2, drift: error / 2 }
+    patch = Patch {
+      axis,
+      spoke,
+      side,
+      rounds: 0,
+      rounding: error / 2,
+      drift: error / 2,
+      turn: Turn(),
+    }
+
     color = flats.color_of(patch, motif) else continue
     found += 1
     for x in [-15, 0, 15] {
       for y in [-15, 0, 15] {
-        (depths, _) = patch.land(x, y, mirrors) else panic("not in the triangle")
+        (depths, _, _) = patch.land(x, y, mirrors) else panic("not in the triangle")
         expect is_sure(color, depths, error, mirrors, motif)
       }
     }

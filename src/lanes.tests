@@ -119,7 +119,7 @@ test "the lanes are only sure of a sample whose color is the same with all of th
     for x in -15..16 by 2 {
       for y in -15..16 by 2 {
         if missing.has((x, y)) { continue }
-        (depths, _) = patch.land(x, y, mirrors) else panic("no landing")
+        (depths, _, _) = patch.land(x, y, mirrors) else panic("no landing")
         expect is_sure(mirrors.place(depths).color_in(motif), depths, patch.drift, mirrors, motif)
         answered += 1
       }

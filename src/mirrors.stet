@@ -6,6 +6,7 @@
 import ./fixed { Angle, Fixed, mul }
 import ./tiling { Tiling }
 import ./triangle { Complex, Place, Point, Share, Triangle, UpToCosh, UpToOne, product_is_within }
+import ./turn { Turn }
 
 // Each is the sinh of the distance to a mirror, times a factor that all three share. Those for the
 // axis and the side are also multiplied by the cosine of their angle with the spoke.
@@ -131,10 +132,25 @@ inline fn Mirrors.depths_in_klein(self, klein: Complex, scale: Fixed) -> Depths?
   Depths { axis, spoke: mul(klein.re, @triangle.sin) - axis, side: Int(side) }
 }
 
+// Returns the depth from the spoke once a round has crossed the axis and the side.
+inline fn Depths.spoke_in_round(self) -> Fixed {
+  require @are_within(max_depth)
+
+  @spoke + 2 * (min(@axis, 0) + min(@side, 0))
+}
+
+// Returns what a point's turn is after its next round. Crossing the axis doesn't change it.
+pub inline fn Depths.turn_after_round(self, turn: Turn) -> Turn {
+  require @are_within(max_depth)
+
+  midway = if @side < 0 { turn.across(:side) } else { turn }
+  if @spoke_in_round() < 0 { midway.across(:spoke) } else { midway }
+}
+
 pub inline fn Mirrors.round(self, depths: Depths) -> Depths {
   require depths.are_within(max_depth)
 
-  spoke = depths.spoke + 2 * (min(depths.axis, 0) + min(depths.side, 0))
+  spoke = depths.spoke_in_round()
   Depths {
     axis: depths.axis.abs() + mul(@spoke_to_axis, min(spoke, 0)),
     spoke: spoke.abs(),

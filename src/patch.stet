@@ -7,6 +7,7 @@ import ./mirrors { Depths, Mirrors, Rounds, UnderTwo, max_depth, max_part, refle
 import ./motif { Motif }
 import ./path { Path }
 import ./triangle { Complex, Limit, Point, UpToOne, product_is_within }
+import ./turn { Turn }
 
 // The depth from one mirror is `middle + right * x + up * y + curve * (x * x + y * y)`, where x and
 // y run from -1 to 1 across the square.
@@ -74,6 +75,8 @@ pub data Patch {
   rounding: UpToOne,
   // They may also be this far from where `Triangle.fold` lands, however many rounds they take.
   drift: UpToOne,
+  // This is the turn of the triangle in which all three depths are positive.
+  turn: Turn,
 }
   where axis.reach() <= max_reach + rounding,
     spoke.reach() <= max_reach + rounding,
@@ -109,7 +112,7 @@ pub fn Patch.new(
   (point, upward) = (landing.doubled(zoom), change.doubled(zoom))
   (axis, spoke, side) = try slopes(point, upward, path.is_odd(), mirrors)
   rounding = 128 + 16 * mirrors.triangle.stretch()
-  Patch.checked(axis, spoke, side, rounds, rounding, Int(drift) << (2 * zoom))
+  Patch.checked(axis, spoke, side, rounds, rounding, Int(drift) << (2 * zoom), path.turn)
 }
 
 // Returns the slopes for the axis, the spoke and the side, around a point.
@@ -142,9 +145,10 @@ inline fn Patch.checked(
   rounds: Rounds,
   rounding: UpToOne,
   drift: UpToOne,
+  turn: Turn,
 ) -> Patch? {
   if reach_of(axis, spoke, side) > max_reach { return none }
-  Patch { axis, spoke, side, rounds, rounding, drift }
+  Patch { axis, spoke, side, rounds, rounding, drift, turn }
 }
 
 inline fn reach_of(axis: Slope, spoke: Slope, side: Slope) -> Fixed {
@@ -207,7 +211,7 @@ const unnoticed_bits = 28
 // Takes the whole square through the rounds that land its middle, which is much quicker than making
 // a new patch. Returns none if they'd magnify its rounding enough to matter.
 pub fn Patch.centered(self, mirrors: Mirrors) -> Patch? {
-  var axis = @axis, spoke = @spoke, side = @side, taken = 0, rounding = @rounding
+  var axis = @axis, spoke = @spoke, side = @side, taken = 0, rounding = @rounding, turn = @turn
   most_rounding = @reach() >> unnoticed_bits
   while (axis.middle | spoke.middle | side.middle) < 0 {
     decreases @rounds - taken
@@ -223,35 +227,38 @@ pub fn Patch.centered(self, mirrors: Mirrors) -> Patch? {
 
     if side.middle < 0 {
       (side, spoke) = (side.negated(), spoke.map(side, (a, b) => a + 2 * b))
+      turn = turn.across(:side)
     }
 
     if spoke.middle < 0 {
       axis = axis.plus_times(mirrors.spoke_to_axis, spoke)
       side = side.plus_times(mirrors.spoke_to_side, spoke)
       spoke = spoke.negated()
+      turn = turn.across(:spoke)
     }
   }
 
-  Patch.checked(axis, spoke, side, @rounds - taken, rounding, @drift)
+  Patch.checked(axis, spoke, side, @rounds - taken, rounding, @drift, turn)
 }
 
-// Returns where a position in the disk lands, and how far off those depths could be.
-pub inline fn Patch.land(self, x: Offset, y: Offset, mirrors: Mirrors) -> (Depths, UpToOne)? {
-  claim if result is some((depths, _)) { depths.are_within(max_depth) }
+// Returns where a position in the disk lands, how far off those depths could be, and its turn.
+pub inline fn Patch.land(self, x: Offset, y: Offset, mirrors: Mirrors) -> (Depths, UpToOne, Turn)? {
+  claim if result is some((depths, _, _)) { depths.are_within(max_depth) }
 
   var depths = Depths { axis: @axis.at(x, y), spoke: @spoke.at(x, y), side: @side.at(x, y) }
-  var rounds: Rounds = 0
+  var rounds: Rounds = 0, turn = @turn
   while not depths.are_in_triangle() {
     invariant depths.are_within(max_depth)
 
     if rounds >= @rounds { return none }
+    turn = depths.turn_after_round(turn)
     depths = mirrors.round(depths)
     if not depths.are_within(max_depth) { return none }
     rounds += 1
   }
 
   error = i128(@rounding) * mirrors.magnification[rounds] + @drift
-  if error > fixed.one { none } else { (depths, Int(error)) }
+  if error > fixed.one { none } else { (depths, Int(error), turn) }
 }
 
 // Returns the column and row of the motif's pixel that a position in the disk lands in, unless
@@ -261,14 +268,14 @@ pub fn Patch.pixel_at(self, x: Offset, y: Offset, mirrors: Mirrors, motif: Motif
 
   // Any depths that are as near as `land` allows for are in that same pixel.
   claim if result is some((column, row)) {
-    @land(x, y, mirrors) is some((landed, error)) and every actual: Depths {
+    @land(x, y, mirrors) is some((landed, error, _)) and every actual: Depths {
       if actual.are_within(max_depth) and landed.are_near(actual, error) {
         mirrors.place(actual).is_in_pixel(motif, column, row)
       }
     }
   }
 
-  (depths, error) = try @land(x, y, mirrors)
+  (depths, error, _) = try @land(x, y, mirrors)
 
   // A share's whole is the sum of up to three depths.
   prove every actual: Depths {

@@ -17,7 +17,8 @@ fn position_near_rim(gap: F64, angle: F64) -> Complex {
 // The path is walked outward along a row and its square is cut up, as in a band.
 test "a patch lands where the plain fold does, to within a hundredth of the error that it allows" {
   (sides, meeting) = each(model.combinations[..] + model.extreme_combinations)
-  mirrors = Mirrors(Tiling(sides, meeting))
+  tiling = Tiling(sides, meeting)
+  mirrors = Mirrors(tiling)
   triangle = mirrors.triangle
   var rng = random.new(4), landed = 0
   for _ in 0..60 {
@@ -35,9 +36,14 @@ test "a patch lands where the plain fold does, to within a hundredth of the erro
     patch = (quarter.centered(mirrors) else quarter).part(1, 0) else panic("no part")
     for _ in 0..10 {
       (x, y) = (rng.below(31) - 15, rng.below(31) - 15)
-      (depths, error) = patch.land(x, y, mirrors) else continue
+      (depths, error, turn) = patch.land(x, y, mirrors) else continue
       position = middle.plus(Complex { re: (y - 32) * step, im: (x + 48) * step })
-      expected = triangle.fold(position, 100_000, _ => {}) else panic("no landing")
+      var plain_turn = Turn()
+      expected = triangle.fold(position, 100_000, mirror => {
+        plain_turn = plain_turn.across(mirror)
+      }) else panic("no landing")
+
+      expect tiling.numbers_that_fit().all(count => turn.motif(count) == plain_turn.motif(count))
       place = mirrors.place(depths)
 
       // The patch may have been scaled up by a power of 4.

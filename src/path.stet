@@ -3,12 +3,14 @@ import ./fixed { Fixed }
 import ./triangle {
   Complex, Limit, Mirror, Point, Triangle, largest_part_of, max_placed, product_is_within,
 }
+import ./turn { Turn }
 
 // If it takes the center to n / m, it takes z to (conj(m) z + n) / (conj(n) z + m). An odd series
 // conjugates z first.
 pub type Path {
   center: Point = Point.at(Complex { re: 0, im: 0 }),
   pub readonly reflections: Limit = 0,
+  pub readonly turn: Turn = Turn(),  // of the triangle that it leads in from
 } where center.is_within(max_growth)
 
 pub inline fn Path.new() -> Path { Path {} }
@@ -28,7 +30,7 @@ pub inline fn Path.then(self, triangle: Triangle, mirror: Mirror) -> Path? {
   proof mul_monotonic(largest_part_of(@center), largest, triangle.stretch())
   center = triangle.reflect(@center, mirror)
   if not center.is_within(max_growth) { return none }
-  Path { center, reflections: try Limit.of(@reflections + 1) }
+  Path { center, reflections: try Limit.of(@reflections + 1), turn: @turn.across(mirror) }
 }
 
 pub inline fn Path.is_odd(self) -> Bool { @reflections % 2 == 1 }

@@ -48,7 +48,7 @@ test "a square that's called flat has that color all around its edge, and many a
     found += 1
     for x in -2..=2 {
       for y in -2..=2 {
-        expect plain.color_near(middle, x * step, y * step, mirrors.triangle, motif) == color
+        expect plain.color_near(middle, x * step, y * step, mirrors.triangle, [motif]) == color
       }
     }
   }
@@ -70,7 +70,7 @@ test "a patch that's off by all that it allows is only called flat with its true
     patch = blurred(exact, cause, exact.reach() >> (5 + rng.below(5)), edit rng)
     color = flats.color_of(patch, motif) else continue
     found += 1
-    expect plain.color_near(middle, 0, 0, mirrors.triangle, motif) == color
+    expect plain.color_near(middle, 0, 0, mirrors.triangle, [motif]) == color
   }
 
   expect found > 20

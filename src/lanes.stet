@@ -5,7 +5,7 @@ import cpu/simd
 import cpu/simd512
 import ./fixed
 import ./mirrors { Mirrors, Rounds, max_rounds }
-import ./motif { Motif }
+import ./motif { Motif, MotifCount, Motifs, max_motifs, max_side }
 import ./patch { Patch, Slope }
 import ./samples { Mask, Samples, Spread, spread }
 
@@ -23,12 +23,19 @@ type Coefficient = i32 where -max_coefficient <= it <= max_coefficient
 type Depth = i32 where -max_depth <= it <= max_depth
 type Term = i32 where -max_depth / 2 <= it <= max_depth / 2
 
-// What the lanes need of a motif and a triangle, in the forms that they use.
+const max_pixels = max_side * max_side
+
+type Start = u32 where it <= max_motifs * max_pixels
+
+// What the lanes need of the motifs and a triangle, in the forms that they use.
 pub type Lanes {
-  // The motif's spread colors, from its bottom row up, and then a 0 for a missing sample.
+  // Each motif's spread colors, from its bottom row up, and then a 0 for a missing sample.
   pub readonly colors: List<Spread>,
-  width: F32,
-  height: F32,
+  count: MotifCount,
+  // For each motif, these are where its colors start, and its size.
+  pub readonly starts: [Start; max_motifs],
+  widths: [F32; max_motifs],
+  heights: [F32; max_motifs],
   // A sample is sure if it's within this much of the middle of a motif's pixel, with its error.
   sure_within: F32,
   side_share: F32,
@@ -37,26 +44,51 @@ pub type Lanes {
   spoke_to_side: u32,
   magnification: [F32; max_rounds + 1],
   useful_rounds: Rounds,
-} where 1 <= colors.size <= motif.max_side * motif.max_side + 1
+} where 1 <= colors.size <= max_motifs * max_pixels + 1
 
-pub fn Lanes.new(mirrors: Mirrors, motif: Motif) -> Lanes {
-  claim result.colors.size == motif.pixels.size + 1
+pub spec fn Lanes.has_room_for(self, motifs: Motifs) -> Bool {
+  every i in 0..motifs.size { @starts[i] + motifs[i].pixels.size < @colors.size }
+}
 
-  var colors = List<Spread>.filled(motif.pixels.size + 1, 0)
+fn add_colors(motif: Motif, edit colors: List<Spread>) {
+  require colors.size <= max_motifs * max_pixels
+  claim colors.size == old colors.size + motif.pixels.size
+
+  start = colors.size
+  colors.grow_by(motif.pixels.size, 0)
   for up in 0..motif.height {
     for right in 0..motif.width {
-      colors[up * motif.width + right] = spread(motif.pixel(right, up))
+      colors[start + up * motif.width + right] = spread(motif.pixel(right, up))
     }
   }
+}
+
+pub fn Lanes.new(mirrors: Mirrors, motifs: Motifs) -> Lanes {
+  claim result.has_room_for(motifs)
+
+  var colors = List<Spread>(), starts: [Start; max_motifs] = [0; max_motifs], longest_side = 1
+  var widths = [F32(0); max_motifs], heights = [F32(0); max_motifs]
+  for i, motif in motifs {
+    invariant colors.size <= i * max_pixels
+    invariant every earlier in 0..i { starts[earlier] + motifs[earlier].pixels.size <= colors.size }
+
+    (starts[i], widths[i], heights[i]) = (Start(colors.size), F32(motif.width), F32(motif.height))
+    longest_side = max(longest_side, max(motif.width, motif.height))
+    add_colors(motif, edit colors)
+  }
+
+  colors.push(0)
 
   var magnification = [F32(0); max_rounds + 1]
   for rounds in 0..=max_rounds { magnification[rounds] = F32(mirrors.magnification[rounds]) }
   Lanes {
     colors,
-    width: F32(motif.width),
-    height: F32(motif.height),
+    count: motifs.size,
+    starts,
+    widths,
+    heights,
     // Each quotient is rounded at most 9 times, by half an epsilon.
-    sure_within: 0.5 - 5.0 * F32.epsilon() * F32(max(motif.width, motif.height)),
+    sure_within: 0.5 - 5.0 * F32.epsilon() * F32(longest_side),
     side_share: F32(mirrors.side_share) / F32(fixed.one),
     spoke_to_axis: u32(mirrors.spoke_to_axis / (fixed.one >> 31)),
     spoke_to_side: u32(mirrors.spoke_to_side / (fixed.one >> 31)),
@@ -103,12 +135,16 @@ inline fn Terms.fill(self, group: Int, edit depths: [[Depth; 16]; 4]) {
   }
 }
 
-// The depths of a group's samples, and how far off each may be.
+// What `Turn.reduced` gives.
+type ReducedTurn = u32 where it < 2 * max_motifs
+
+// The depths of a group's samples, how far off each may be, and their turns.
 data Group {
   axis: [[Depth; 16]; 4] = [[0; 16]; 4],
   spoke: [[Depth; 16]; 4] = [[0; 16]; 4],
   side: [[Depth; 16]; 4] = [[0; 16]; 4],
   error: [[F32; 16]; 4],
+  turn: [[ReducedTurn; 16]; 4],
 }
 
 inline fn Group.is_behind(self, sample: Int, k: Int) -> Bool {
@@ -139,9 +175,23 @@ inline fn Group.give_up_on(edit self, sample: Int, k: Int, is_lost: Bool) {
 
 inline fn high_half(a: u32, b: u32) -> u32 { u32((u64(a) * u64(b)) >> 32) }
 
+// This is `Turn.across` for the side if it's crossed, and then for the spoke.
+inline fn turn_after(
+  turn: ReducedTurn,
+  is_behind_side: Bool,
+  is_behind_spoke: Bool,
+  count: MotifCount,
+) -> ReducedTurn {
+  last = u32(2 * count - 1)
+  next = if turn >= last { 0 } else { turn + 1 }
+  previous = if turn == 0 { last } else { turn - 1 }
+  midway = if not is_behind_side { turn } else if turn % 2 == 1 { next } else { previous }
+  if is_behind_spoke { midway ^ 1 } else { midway }
+}
+
 // This is `Mirrors.round` for each sample, and those that it moves get the new error. It returns
 // false, and leaves the depths meaningless, if they would get too large for the lanes.
-inline fn Group.round(edit self, lanes: Lanes, error: F32) -> Bool {
+inline fn Group.round(edit self, lanes: Lanes, error: F32, has_turns: Bool) -> Bool {
   for sample in 0..4 {
     var axis = [i32(0); 16], spoke = [i32(0); 16], side = [i32(0); 16]
     for k in 0..16 {
@@ -154,6 +204,13 @@ inline fn Group.round(edit self, lanes: Lanes, error: F32) -> Bool {
     }
 
     if masks.bitmask_x16(k => spoke[k] < -max_depth / 2) != 0 { return false }
+    if has_turns {
+      for k in 0..16 {
+        @turn[sample][k] =
+          turn_after(@turn[sample][k], @side[sample][k] < 0, spoke[k] < 0, lanes.count)
+      }
+    }
+
     for k in 0..16 {
       depth = i32(spoke[k].abs())
       twice_behind = u32(depth - spoke[k])
@@ -174,7 +231,7 @@ const whole_bits: F32 = 8_388_608.0
 
 // Returns the index in `lanes.colors` for each sample. Vectors can't divide integers, so floats
 // estimate which of the motif's pixels it landed in, and their rounding counts toward its error.
-inline fn Group.cells(self, lanes: Lanes) -> [[u32; 16]; 4] {
+inline fn Group.cells(self, lanes: Lanes, has_turns: Bool) -> [[u32; 16]; 4] {
   var width = [[F32(0); 16]; 4], length = [[F32(0); 16]; 4], inverse = [[F32(0); 16]; 4]
   for sample in 0..4 {
     for k in 0..16 {
@@ -187,8 +244,9 @@ inline fn Group.cells(self, lanes: Lanes) -> [[u32; 16]; 4] {
   var cells = [[u32(0); 16]; 4]
   for sample in 0..4 {
     for k in 0..16 {
-      per_width = length[sample][k] * lanes.width * inverse[sample][k]
-      per_length = width[sample][k] * lanes.height * inverse[sample][k]
+      own = if has_turns { Int(@turn[sample][k] / 2) } else { 0 }
+      per_width = length[sample][k] * lanes.widths[own] * inverse[sample][k]
+      per_length = width[sample][k] * lanes.heights[own] * inverse[sample][k]
 
       // These are whole numbers at the middle of a pixel.
       across = F32(@axis[sample][k]).mul_add(per_width, -0.5)
@@ -198,8 +256,9 @@ inline fn Group.cells(self, lanes: Lanes) -> [[u32; 16]; 4] {
       error = @error[sample][k]
       is_sure = (error.mul_add(per_width, (across - column).abs()) < lanes.sure_within)
         & ((error + error).mul_add(per_length, (outward - row).abs()) < lanes.sure_within)
-      cell = row.mul_add(lanes.width, column + whole_bits).bits() % (1 << 23)
-      cells[sample][k] = if is_sure { cell } else { in_doubt }
+      cell = row.mul_add(lanes.widths[own], column + whole_bits).bits() % (1 << 23)
+      start = if has_turns { lanes.starts[own] } else { 0 }
+      cells[sample][k] = if is_sure { start + cell } else { in_doubt }
     }
   }
 
@@ -207,11 +266,41 @@ inline fn Group.cells(self, lanes: Lanes) -> [[u32; 16]; 4] {
 }
 
 // Sets `sums` to those of the samples that it's sure of, which never includes those `outside`.
-pub simd fn Lanes.sample(self, patch: Patch, outside: Mask, edit sums: Samples) {
+pub inline fn Lanes.sample(self, patch: Patch, outside: Mask, edit sums: Samples) {
+  claim sums.has_at_most(4)
+
+  // Each is compiled by itself, so that one motif pays nothing for turns.
+  if @count == 1 {
+    @sample_one_motif(patch, outside, edit sums)
+  } else {
+    @sample_in_turns(patch, outside, edit sums)
+  }
+}
+
+simd fn Lanes.sample_one_motif(self, patch: Patch, outside: Mask, edit sums: Samples) {
   claim sums.has_at_most(4)
 
   simd512.enable()
   simd.enable_gathers()
+  @sample_groups(patch, outside, edit sums, has_turns: false)
+}
+
+simd fn Lanes.sample_in_turns(self, patch: Patch, outside: Mask, edit sums: Samples) {
+  claim sums.has_at_most(4)
+
+  simd512.enable()
+  simd.enable_gathers()
+  @sample_groups(patch, outside, edit sums, has_turns: true)
+}
+
+inline fn Lanes.sample_groups(
+  self,
+  patch: Patch,
+  outside: Mask,
+  edit sums: Samples,
+  has_turns: Bool,
+) {
+  claim sums.has_at_most(4)
 
   shift = max(patch.reach().bit_width() - depth_bits - extra_bits, 0)
   prove patch.reach() < max_coefficient << shift
@@ -223,9 +312,10 @@ pub simd fn Lanes.sample(self, patch: Patch, outside: Mask, edit sums: Samples) 
   scale = 1.0 / F32(1 << (shift + extra_bits))
   rounding = F32(patch.rounding) * scale + 1.5
   drift = F32(patch.drift) * scale
+  turn = ReducedTurn(patch.turn.reduced(@count))
   var cells = [[[in_doubt; 16]; 4]; 4]
   for index in 0..4 {
-    var group = Group { error: [[rounding + drift; 16]; 4] }
+    var group = Group { error: [[rounding + drift; 16]; 4], turn: [[turn; 16]; 4] }
     axis.fill(index, edit group.axis)
     spoke.fill(index, edit group.spoke)
     side.fill(index, edit group.side)
@@ -247,10 +337,10 @@ pub simd fn Lanes.sample(self, patch: Patch, outside: Mask, edit sums: Samples) 
       }
 
       rounds += 1
-      is_in_range = group.round(self, rounding.mul_add(@magnification[rounds], drift))
+      is_in_range = group.round(self, rounding.mul_add(@magnification[rounds], drift), has_turns)
     }
 
-    if is_in_range { cells[index] = group.cells(self) }
+    if is_in_range { cells[index] = group.cells(self, has_turns) }
   }
 
   blank = u32(@colors.size - 1)

@@ -14,9 +14,15 @@ fn patch_around(middle: Complex, step: Int, mirrors: Mirrors) -> Patch? {
   Patch(path, middle, 16 * step, mirrors, 100_000)
 }
 
-fn missed_around(middle: Complex, step: Int, mirrors: Mirrors, motif: Motif, lanes: Lanes) -> Int {
+fn missed_around(
+  middle: Complex,
+  step: Int,
+  mirrors: Mirrors,
+  motifs: Motifs,
+  lanes: Lanes,
+) -> Int {
   patch = patch_around(middle, step, mirrors) else return 256
-  missed_in(patch, middle, step, mirrors, motif, lanes)
+  missed_in(patch, middle, step, mirrors, motifs, lanes)
 }
 
 // Returns how many samples the lanes left missing, after checking all the others.
@@ -25,7 +31,7 @@ fn missed_in(
   middle: Complex,
   step: Int,
   mirrors: Mirrors,
-  motif: Motif,
+  motifs: Motifs,
   lanes: Lanes,
 ) -> Int {
   triangle = mirrors.triangle
@@ -33,11 +39,11 @@ fn missed_in(
   lanes.sample(patch, [0; 4], edit quick)
   missed = quick.missing.sum(mask => mask.count_ones())
   expect quick.complete(
-    (x, y) => plain.color_near(middle, x * step, y * step, triangle, motif)
+    (x, y) => plain.color_near(middle, x * step, y * step, triangle, motifs)
       .map(color => spread(color))
   )
   expect slow.complete(
-    (x, y) => plain.color_near(middle, x * step, y * step, triangle, motif)
+    (x, y) => plain.color_near(middle, x * step, y * step, triangle, motifs)
       .map(color => spread(color))
   )
   expect quick.quads == slow.quads
@@ -47,8 +53,8 @@ fn missed_in(
 test "the lanes give the plain colors, and are sure of nearly all of an ordinary tiling's" {
   (sides, meeting) = each(model.combinations[..] + [(1000, 3), (3, 1000)])
   mirrors = Mirrors(Tiling(sides, meeting))
-  motif = plain.random_motif(each(2, 1024), 20, 1, 0)
-  lanes = Lanes(mirrors, motif)
+  motifs: Motifs = [plain.random_motif(each(2, 1024), 20, 1, 0)]
+  lanes = Lanes(mirrors, motifs)
   var rng = random.new(5), missed = 0
   for _ in 0..6 {
     (gap, angle) = (0.5 * F64(1e-3).pow(rng.float()), tau * rng.float())
@@ -57,26 +63,65 @@ test "the lanes give the plain colors, and are sure of nearly all of an ordinary
       im: to_fixed((1.0 - gap) * angle.sin()),
     }
 
-    missed += missed_around(middle, to_fixed(gap * rng.float() / 30.0), mirrors, motif, lanes)
+    missed += missed_around(middle, to_fixed(gap * rng.float() / 30.0), mirrors, motifs, lanes)
   }
 
   if max(sides, meeting) <= 8 { expect missed < 6 * 256 / 10 }
+}
+
+// These squares are wide, so that their samples are in several polygons.
+test "the lanes give each sample its own polygon's motif, and are sure of nearly all" {
+  (sides, meeting, count) = each(model.combinations_with_turns)
+  mirrors = Mirrors(Tiling(sides, meeting))
+  motifs = plain.random_motifs(count, 1)
+  lanes = Lanes(mirrors, motifs)
+  var rng = random.new(13), missed = 0
+  for _ in 0..6 {
+    (gap, angle) = (0.1 * F64(1e-2).pow(rng.float()), tau * rng.float())
+    middle = Complex {
+      re: to_fixed((1.0 - gap) * angle.cos()),
+      im: to_fixed((1.0 - gap) * angle.sin()),
+    }
+
+    missed += missed_around(middle, to_fixed(gap / 25.0), mirrors, motifs, lanes)
+  }
+
+  expect missed < 6 * 256 / 10
 }
 
 // Each square straddles an edge between two colors, and is half as wide as the one before.
 test "the lanes give the plain colors however close to an edge the samples are" {
   (sides, meeting) = each((7, 3), (3, 7), (8, 8))
   mirrors = Mirrors(Tiling(sides, meeting))
-  motif = plain.random_motif(1024, 20, 1, 0)
-  lanes = Lanes(mirrors, motif)
+  motifs: Motifs = [plain.random_motif(1024, 20, 1, 0)]
+  lanes = Lanes(mirrors, motifs)
   var middle = Complex { re: to_fixed(0.6), im: to_fixed(each(0.1, 0.79)) }, step = fixed.one >> 12
   while step > 0 {
-    _ = missed_around(middle, step, mirrors, motif, lanes)
-    color = plain.color_near(middle, -8 * step, 0, mirrors.triangle, motif)
-    is_left = plain.color_near(middle, 0, 0, mirrors.triangle, motif) != color
+    _ = missed_around(middle, step, mirrors, motifs, lanes)
+    color = plain.color_near(middle, -8 * step, 0, mirrors.triangle, motifs)
+    is_left = plain.color_near(middle, 0, 0, mirrors.triangle, motifs) != color
     middle.im += if is_left { -4 * step } else { 4 * step }
     step /= 2
   }
+}
+
+// Each square is around a point on the central polygon's top side. One pixel is all that a motif
+// has, so only the turn tells the colors apart.
+test "the lanes give the plain motif however close to a side the samples are" {
+  (sides, meeting, count) = each((5, 4, 2), (8, 3, 3), (8, 8, 8))
+  mirrors = Mirrors(Tiling(sides, meeting))
+  motifs: Motifs = List.filled_by(count, i => plain.random_motif(1, 1, 1, i))
+  lanes = Lanes(mirrors, motifs)
+  var middle = Complex { re: fixed.one / 2, im: to_fixed(0.1) }, step = fixed.one / 16
+  while step > 0 {
+    if step < fixed.one >> 8 { _ = missed_around(middle, step, mirrors, motifs, lanes) }
+    is_below = plain.color_near(middle, 0, 0, mirrors.triangle, motifs) == motifs[0].pixels[0]
+    middle.re += if is_below { 4 * step } else { -4 * step }
+    step /= 2
+  }
+
+  expect plain.color_near(middle, 0, -16, mirrors.triangle, motifs) == motifs[0].pixels[0]
+  expect plain.color_near(middle, 0, 64, mirrors.triangle, motifs) == motifs[1].pixels[0]
 }
 
 test "the lanes give the plain colors from a patch that's off by all that it allows" {
@@ -84,15 +129,15 @@ test "the lanes give the plain colors from a patch that's off by all that it all
   cause = each(Cause.all)
   mirrors = Mirrors(Tiling(sides, meeting))
   (width, height) = each((20, 1), (1, 20))
-  motif = plain.random_motif(width, height, 1, 0)
-  lanes = Lanes(mirrors, motif)
+  motifs: Motifs = [plain.random_motif(width, height, 1, 0)]
+  lanes = Lanes(mirrors, motifs)
   step = fixed.one / 200
   var rng = random.new(8), answered = 0
   for _ in 0..12 {
     middle = Complex { re: to_fixed(rng.float() - 0.5), im: to_fixed(rng.float() - 0.5) }
     exact = patch_around(middle, step, mirrors) else continue
     patch = blurred(exact, cause, exact.reach() >> (9 + rng.below(4)), edit rng)
-    answered += 256 - missed_in(patch, middle, step, mirrors, motif, lanes)
+    answered += 256 - missed_in(patch, middle, step, mirrors, motifs, lanes)
   }
 
   expect answered > 256
@@ -103,7 +148,7 @@ test "the lanes are only sure of a sample whose color is the same with all of th
   (sides, meeting) = each((7, 3), (3, 7), (5, 4))
   mirrors = Mirrors(Tiling(sides, meeting))
   motif = plain.random_motif(6, 6, 1, 0)
-  lanes = Lanes(mirrors, motif)
+  lanes = Lanes(mirrors, [motif])
   var rng = random.new(11), answered = 0
   for _ in 0..4 {
     middle = Complex { re: to_fixed(rng.float() / 2.0), im: to_fixed(rng.float() / 2.0) }

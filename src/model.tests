@@ -71,4 +71,17 @@ pub const combinations = [
   (3, 40),
 ]
 
+// These end with a number of motifs that fits, and have every one from 2 to 8.
+pub const combinations_with_turns = [
+  (5, 4, 2),
+  (3, 8, 2),
+  (8, 3, 3),
+  (4, 6, 3),
+  (6, 4, 4),
+  (4, 5, 5),
+  (4, 12, 6),
+  (6, 7, 7),
+  (8, 8, 8),
+]
+
 pub const extreme_combinations = [(1000, 3), (3, 1000), (1000, 1000)]

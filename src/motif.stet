@@ -21,6 +21,9 @@ pub const max_motifs = 8
 
 pub type MotifCount = Int where 1 <= it <= max_motifs
 
+// The motifs that take turns, in order.
+pub type Motifs = List<Motif> where 1 <= it.size <= max_motifs
+
 // Returns the mean of each channel over all the pixels, rounded to the nearest value.
 pub fn Motif.average(self) -> Color {
   Color {

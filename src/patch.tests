@@ -109,7 +109,7 @@ test "a patch that's off by all that it allows only answers with the plain pixel
     for _ in 0..50 {
       (x, y) = (rng.below(31) - 15, rng.below(31) - 15)
       (right, up) = patch.pixel_at(x, y, mirrors, motif) else continue
-      expect plain.color_near(middle, x * step, y * step, mirrors.triangle, motif)
+      expect plain.color_near(middle, x * step, y * step, mirrors.triangle, [motif])
         == motif.pixel(right, up)
       answered += 1
     }

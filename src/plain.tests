@@ -1,10 +1,11 @@
 // Helpers for comparing the fast code with the plain way to paint.
 import random
 import ./band { Band }
-import ./motif { Color, Motif, Pixel }
+import ./motif { Color, Motif, Motifs, Pixel }
 import ./runs { Runs }
 import ./scene { Scene }
 import ./triangle { Complex, Triangle }
+import ./turn { Turn }
 
 // Returns the color at an offset from a position, with no limit to speak of.
 pub fn color_near(
@@ -12,9 +13,12 @@ pub fn color_near(
   right: Int,
   up: Int,
   triangle: Triangle,
-  motif: Motif,
+  motifs: Motifs,
 ) -> Color? {
-  triangle.fold(middle.plus(Complex { re: up, im: right }), 100_000, _ => {})?.color_in(motif)
+  var turn = Turn()
+  position = middle.plus(Complex { re: up, im: right })
+  place = try triangle.fold(position, 100_000, mirror => { turn = turn.across(mirror) })
+  place.color_in(motifs[turn.motif(motifs.size)])
 }
 
 // Returns a motif of random colors, in square blocks.
@@ -27,6 +31,11 @@ pub fn random_motif(width: Int, height: Int, block: Int, seed: Int) -> Motif {
       Color { red: u8(rng.below(256)), green: u8(rng.below(256)), blue: u8(rng.below(256)) }
     }),
   }
+}
+
+// Returns random motifs, which all differ in their width and their height.
+pub fn random_motifs(count: Int, block: Int) -> Motifs {
+  List.filled_by(count, i => random_motif(3 + 5 * i, 20 - 2 * i, block, 1000 * i))
 }
 
 // Returns the rows that the fast code paints, and how many pixels it counts at the limit.

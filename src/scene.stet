@@ -44,7 +44,7 @@ pub type Scene {
   claim @mirrors == Mirrors(@tiling)
     and @average == @motif.average()
     and @step == fixed.one / @radius
-  claim identical(@lanes, Lanes(@mirrors, @motif)) and identical(@flats, Flats(@mirrors, @motif))
+  claim identical(@lanes, Lanes(@mirrors, [@motif])) and identical(@flats, Flats(@mirrors, @motif))
   claim @small_gap == gap_where_triangles_cover(small_area, @tiling, @radius)
   claim @tiny_gap == gap_where_triangles_cover(tiny_area, @tiling, @radius)
   claim @step * @radius <= fixed.one
@@ -72,7 +72,7 @@ pub fn Scene.new(tiling: Tiling, take motif: Motif, size: PictureSize, limit: Si
     tiling,
     size,
     mirrors,
-    lanes: Lanes(mirrors, motif),
+    lanes: Lanes(mirrors, [motif]),
     flats: Flats(mirrors, motif),
     motif: Frozen.of(motif),
     average,

@@ -32,5 +32,13 @@ pub inline fn Turn.across(self, mirror: Mirror) -> Turn {
 pub inline fn Turn.motif(self, count: MotifCount) -> Int {
   claim 0 <= result < count
 
-  @index / 2 % count
+  @reduced(count) / 2
+}
+
+// Returns the lowest index that means the same with this many motifs.
+pub inline fn Turn.reduced(self, count: MotifCount) -> Int {
+  claim result == @index % (2 * count)
+
+  // This saves a division for each tile of a picture with one motif.
+  if count == 1 { @index % 2 } else { @index % (2 * count) }
 }

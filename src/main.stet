@@ -100,7 +100,7 @@ fn run(options: Options) {
     fail Failure.refused(refusal.explanation())
   }
 
-  scene = Frozen.of(Scene(tiling, read_motif(options.motif), options.size, options.limit))
+  scene = Frozen.of(Scene(tiling, [read_motif(options.motif)], options.size, options.limit))
   limited = save_picture(scene, options) catch io.Error(e) {
     fail Failure.not_saved("can't save the picture: {e}")
   }

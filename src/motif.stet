@@ -33,11 +33,16 @@ pub fn Motif.average(self) -> Color {
   }
 }
 
+// Returns the mean of the motifs' average colors. Each counts equally, whatever its size.
+pub fn average_of(motifs: Motifs) -> Color {
+  Motif { width: motifs.size, height: 1, pixels: motifs.map(motif => motif.average()) }.average()
+}
+
 fn mean(values: [u8]) -> u8 {
   require 1 <= values.size <= max_side * max_side
 
-  // No other value is nearer to the exact mean.
-  claim 2 * (Int(result) * values.size - values.sum()).abs() <= values.size
+  // No other value is nearer to the exact mean, and a half rounds up.
+  claim -values.size < 2 * (Int(result) * values.size - values.sum()) <= values.size
 
   var total = 0
   for value in values { total += value }

@@ -4,7 +4,7 @@ part proofs/patch
 
 import ./fixed { Fixed }
 import ./mirrors { Depths, Mirrors, Rounds, UnderTwo, max_depth, max_part, reflections_per_round }
-import ./motif { Motif }
+import ./motif { Motifs }
 import ./path { Path }
 import ./triangle { Complex, Limit, Point, UpToOne, product_is_within }
 import ./turn { Turn }
@@ -261,21 +261,31 @@ pub inline fn Patch.land(self, x: Offset, y: Offset, mirrors: Mirrors) -> (Depth
   if error > fixed.one { none } else { (depths, Int(error), turn) }
 }
 
-// Returns the column and row of the motif's pixel that a position in the disk lands in, unless
+// Returns which motif a position in the disk lands in, and that pixel's column and row, unless
 // rounding or the limit leaves any doubt.
-pub fn Patch.pixel_at(self, x: Offset, y: Offset, mirrors: Mirrors, motif: Motif) -> (Int, Int)? {
-  claim if result is some((column, row)) { 0 <= column < motif.width and 0 <= row < motif.height }
-
-  // Any depths that are as near as `land` allows for are in that same pixel.
-  claim if result is some((column, row)) {
-    @land(x, y, mirrors) is some((landed, error, _)) and every actual: Depths {
-      if actual.are_within(max_depth) and landed.are_near(actual, error) {
-        mirrors.place(actual).is_in_pixel(motif, column, row)
-      }
-    }
+pub fn Patch.pixel_at(
+  self,
+  x: Offset,
+  y: Offset,
+  mirrors: Mirrors,
+  motifs: Motifs,
+) -> (Int, Int, Int)? {
+  claim if result is some((own, column, row)) {
+    0 <= own < motifs.size and 0 <= column < motifs[own].width and 0 <= row < motifs[own].height
   }
 
-  (depths, error, _) = try @land(x, y, mirrors)
+  // Any depths that are as near as `land` allows for are in that same pixel.
+  claim if result is some((own, column, row)) {
+    @land(x, y, mirrors) is some((landed, error, turn))
+      and own == turn.motif(motifs.size)
+      and every actual: Depths {
+        if actual.are_within(max_depth) and landed.are_near(actual, error) {
+          mirrors.place(actual).is_in_pixel(motifs[own], column, row)
+        }
+      }
+  }
+
+  (depths, error, turn) = try @land(x, y, mirrors)
 
   // A share's whole is the sum of up to three depths.
   prove every actual: Depths {
@@ -286,5 +296,7 @@ pub fn Patch.pixel_at(self, x: Offset, y: Offset, mirrors: Mirrors, motif: Motif
     mirrors.places_are_near(depths, actual, error)
   }
 
-  mirrors.place(depths).sure_pixel_in(motif, 3 * error)
+  own = turn.motif(motifs.size)
+  (column, row) = try mirrors.place(depths).sure_pixel_in(motifs[own], 3 * error)
+  (own, column, row)
 }

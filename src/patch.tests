@@ -74,7 +74,7 @@ test "a patch answers for ordinary samples, and only where their twins are withi
   var answered = 0
   for x in -15..16 by 2 {
     for y in -15..16 by 2 {
-      (right, up) = patch.pixel_at(x, y, mirrors, motif) else continue
+      (_, right, up) = patch.pixel_at(x, y, mirrors, [motif]) else continue
       twin = middle.plus(Complex { re: y * step, im: x * step }).conjugate()
       expect mirrors.triangle.fold(twin, limit, _ => {})?.color_in(motif) == motif.pixel(right, up)
       answered += 1
@@ -95,10 +95,10 @@ test "centering a patch lands its middle, and spends the rounds that it takes" {
 }
 
 test "a patch that's off by all that it allows only answers with the plain pixel" {
-  (sides, meeting) = each((7, 3), (3, 7), (8, 8))
+  (sides, meeting, count) = each((7, 3, 1), (3, 7, 1), (8, 8, 1), (8, 3, 3), (8, 8, 8))
   cause = each(Cause.all)
   mirrors = Mirrors(Tiling(sides, meeting))
-  motif = plain.random_motif(10, 10, 1, 0)
+  motifs: Motifs = List.filled_by(count, i => plain.random_motif(10 + i, 10 - i, 1, 100 * i))
   step = fixed.one / 200
   var rng = random.new(9), answered = 0
   for _ in 0..40 {
@@ -108,9 +108,9 @@ test "a patch that's off by all that it allows only answers with the plain pixel
     patch = blurred(exact, cause, exact.reach() >> (9 + rng.below(4)), edit rng)
     for _ in 0..50 {
       (x, y) = (rng.below(31) - 15, rng.below(31) - 15)
-      (right, up) = patch.pixel_at(x, y, mirrors, motif) else continue
-      expect plain.color_near(middle, x * step, y * step, mirrors.triangle, [motif])
-        == motif.pixel(right, up)
+      (own, right, up) = patch.pixel_at(x, y, mirrors, motifs) else continue
+      expect plain.color_near(middle, x * step, y * step, mirrors.triangle, motifs)
+        == motifs[own].pixel(right, up)
       answered += 1
     }
   }

@@ -2,7 +2,7 @@
 //
 // This follows one pixel down through the tiles that cover it. It takes the same shortcuts as the
 // bands do, so it says nothing about whether those are right.
-import ./motif { Color, Motif, Pixel }
+import ./motif { Color, Motif, Motifs, Pixel }
 import ./path { Path }
 import ./piece { Cell, Piece }
 import ./plain_picture
@@ -12,18 +12,29 @@ import ./tile { Tile, course_height }
 import ./tiling { Tiling }
 
 // The shortcuts never change a pixel, or whether it reaches the limit. This is the one link from
-// the file to the plain version that isn't proved. `x` and `y` wrap around.
+// the file to the plain version that isn't proved. `choice` picks a number of motifs that fits, and
+// it wraps around, as `x` and `y` do.
 pub proof fn pixels_are_plain(
   tiling: Tiling,
-  colors: [Color; 6],
+  colors: [[Color; 6]; 8],
+  choice: u8,
   size: PictureSize,
   limit: u16,
   x: u32,
   y: u32,
 ) {
-  spec scene = Scene(tiling, Motif { width: 3, height: 2, pixels: colors }, size, limit)
+  spec scene = Scene(tiling, motifs_for(tiling, colors, choice), size, limit)
   tested claim color_at(scene, x % size, y % size)
     == plain_picture.pixel(scene, x % size, y % size)?.packed()
+}
+
+fn motifs_for(tiling: Tiling, colors: [[Color; 6]; 8], choice: u8) -> Motifs {
+  counts = tiling.numbers_that_fit()
+  List.filled_by(counts[choice % counts.size], i => Motif {
+    width: 3 - i % 2,
+    height: 2 + i % 2,
+    pixels: copy colors[i][..],
+  })
 }
 
 // A pixel only loses its color, and is counted, if one of its own samples needs more reflections
@@ -63,7 +74,7 @@ pub proof fn rows_join(scene: Scene, top: Int, middle: Int, end: Int) {
   if middle < end { rows_join(scene, top, middle, end - 1) }
 }
 
-// The picture's row `y`. A pixel that reaches the limit has the motif's average color.
+// The picture's row `y`. A pixel that reaches the limit has the motifs' average color.
 pub spec fn row(scene: Scene, y: Int) -> [Pixel] {
   opaque
 

@@ -79,7 +79,9 @@ pub inline fn Piece.flat_color(self, scene: Scene) -> Color? {
   }
 
   if @square.side < smallest_flat or @square.narrowest_gap(scene) <= 0 { return none }
-  scene.flats?.color_of(try @patch, scene.motif)
+  patch = try @patch
+  own = patch.turn.motif(scene.motifs.size)
+  scene.flats[own]?.color_of(patch, scene.motifs[own])
 }
 
 // Returns the sums of the tile's samples. It's none if there's no patch, or if one of them or its
@@ -115,9 +117,9 @@ fn sample(
   y: Offset,
   edit shortcut: Shortcut,
 ) -> Spread? {
-  if patch.pixel_at(x, y, scene.mirrors, scene.motif) is some((column, row)) {
+  if patch.pixel_at(x, y, scene.mirrors, scene.motifs) is some((own, column, row)) {
     // The lanes' copy of the motif is the one that's in the cache.
-    return scene.lanes.colors[row * scene.motif.width + column]
+    return scene.lanes.colors[scene.lanes.starts[own] + row * scene.motifs[own].width + column]
   }
 
   (right, up) = square.sample_at(x, y)

@@ -4,7 +4,7 @@ import ./tiling { Tiling }
 // A tile's own patch never looks flat there, since no triangle reaches the rim. So this gives every
 // tile one that does.
 test "a tile is only filled if all of it is in the disk" {
-  scene = Scene(Tiling(5, 4), plain.random_motif(1, 1, 1, 0), 200, 1000)
+  scene = Scene(Tiling(5, 4), [plain.random_motif(1, 1, 1, 0)], 200, 1000)
   flat = Patch(Path(), scene.position(20, 100), scene.step, scene.mirrors, 1000)
   (side, up) = (each(8, 16), each(0, 900, -1400))
   for right in 0..1700 by 50 {

@@ -3,6 +3,7 @@
 import ./motif { Color, Motif, Side }
 import ./scene { Scene, Steps, inside_is_within_one }
 import ./triangle { Complex }
+import ./turn { Turn }
 
 // Returns the color at a point of the scene's grid, or none if it reaches the limit.
 fn sample(scene: Scene, right: Steps, up: Steps) -> Color? {
@@ -12,7 +13,10 @@ fn sample(scene: Scene, right: Steps, up: Steps) -> Color? {
 
   proof inside_is_within_one(scene, right, up)
   position = Complex { re: up * scene.step, im: right * scene.step }
-  scene.mirrors.triangle.fold(position, scene.limit, _ => {})?.color_in(scene.motif)
+  var turn = Turn()
+  place =
+    try scene.mirrors.triangle.fold(position, scene.limit, mirror => { turn = turn.across(mirror) })
+  place.color_in(scene.motifs[turn.motif(scene.motifs.size)])
 }
 
 pub fn pixel(scene: Scene, x: Int, y: Int) -> Color? {

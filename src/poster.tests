@@ -1,3 +1,4 @@
+import ./model
 import ./motif { Color, Motif }
 import ./plain
 import ./tiling { Tiling }
@@ -17,18 +18,18 @@ test "any strip height gives the same bytes and the same count" (
   limit: u8,
   colors: [Color; 4],
 ) {
-  scene = Scene(Tiling(5, 4), Motif { width: 2, height: 2, pixels: copy colors[..] }, size, limit)
+  scene = Scene(Tiling(5, 4), [Motif { width: 2, height: 2, pixels: copy colors[..] }], size, limit)
   expect written(scene, format, strip_height) == written(scene, format, 1)
 }
 
 test "bands of every height give the same bytes" {
-  scene = Scene(Tiling(7, 3), plain.random_motif(9, 9, 3, 0), 37, 1000)
+  scene = Scene(Tiling(7, 3), [plain.random_motif(9, 9, 3, 0)], 37, 1000)
   expect written(scene, :png, each(3, 8, 21, 36, 63, 64, 100_000)) == written(scene, :png, 37)
 }
 
 // `write` panics if it starts a band that's more than a strip ahead of the file.
 test "a picture is passed on in pieces, none of which is more than a strip" {
-  scene = Frozen.of(Scene(Tiling(7, 3), plain.random_motif(1, 1, 1, 0), 90, 0))
+  scene = Frozen.of(Scene(Tiling(7, 3), [plain.random_motif(1, 1, 1, 0)], 90, 0))
   strip_height = each(1, 3, 9, 70)
   var sizes = List<Int>()
   _ = write(scene, :ppm, strip_height, bytes => sizes.push(bytes.size))
@@ -43,7 +44,7 @@ test "a strip's bands are as high as they can be, and enough for the cores" {
 
 // Otherwise `write` would paint them again, on one core.
 test "the bands that are painted ahead are all the ones that the file needs" {
-  scene = Frozen.of(Scene(Tiling(7, 3), plain.random_motif(2, 2, 1, 0), 37, 0))
+  scene = Frozen.of(Scene(Tiling(7, 3), [plain.random_motif(2, 2, 1, 0)], 37, 0))
   var progress = Progress.start(scene, :png, _ => {})
   paint_ahead(scene, :png, each(1, 9, 256), encoded => {
     expect progress.is_ready_for(encoded)
@@ -51,4 +52,23 @@ test "the bands that are painted ahead are all the ones that the file needs" {
   })
 
   expect progress.rows == 37
+}
+
+test "several motifs give the same bytes for any strip height" {
+  scene = Scene(Tiling(8, 3), plain.random_motifs(3, 3), 37, 12)
+  expect written(scene, :png, each(1, 8, 21, 64)) == written(scene, :png, 37)
+}
+
+test "one motif gives the same bytes and count, however many times it's given" {
+  (sides, meeting, count) = each(model.combinations_with_turns)
+  (tiling, motif, limit) = (Tiling(sides, meeting), plain.random_motif(9, 7, 2, 0), each(9, 1000))
+  expect written(Scene(tiling, List.filled(count, motif), 21, limit), :ppm, 256)
+    == written(Scene(tiling, [motif], 21, limit), :ppm, 256)
+}
+
+test "as many pixels reach the limit with several motifs as with one" {
+  (sides, meeting, count) = each(model.combinations_with_turns)
+  (tiling, motifs, limit) = (Tiling(sides, meeting), plain.random_motifs(count, 2), each(3, 9))
+  expect written(Scene(tiling, motifs, 21, limit), :ppm, 256).1
+    == written(Scene(tiling, [motifs[0]], 21, limit), :ppm, 256).1
 }

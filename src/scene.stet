@@ -3,7 +3,7 @@ import ./fixed { Fixed }
 import ./flats { Flats }
 import ./lanes { Lanes }
 import ./mirrors { Mirrors }
-import ./motif { Color, Motif }
+import ./motif { Color, Motifs, average_of }
 import ./shortcut { Shortcut }
 import ./tiling { Tiling }
 import ./triangle { Complex, Limit, Point, max_limit, product_is_within, root_is_at_most }
@@ -30,8 +30,8 @@ pub type Scene {
   pub readonly size: PictureSize,
   pub readonly mirrors: Mirrors,
   pub readonly lanes: Lanes,
-  pub readonly flats: Flats?,
-  pub readonly motif: Frozen<Motif>,
+  pub readonly flats: List<Flats?>,  // for each motif
+  pub readonly motifs: Frozen<Motifs>,
   pub readonly average: Color,
   pub readonly limit: Limit,
   pub readonly radius: Int,  // of the disk, in steps
@@ -40,17 +40,22 @@ pub type Scene {
   small_gap: Int,
   tiny_gap: Int,
 } where radius == size * half_pixel, 0 <= step <= fixed.one / half_pixel
-  // The rest follows from the tiling, the size, the motif and the limit.
+  // Otherwise a polygon's motif would depend on the path that led to it.
+  claim @tiling.misfit(@motifs.size) is none
+  // The rest follows from the tiling, the size, the motifs and the limit.
   claim @mirrors == Mirrors(@tiling)
-    and @average == @motif.average()
+    and @average == average_of(@motifs)
     and @step == fixed.one / @radius
-  claim identical(@lanes, Lanes(@mirrors, [@motif])) and identical(@flats, Flats(@mirrors, @motif))
+  claim identical(@lanes, Lanes(@mirrors, @motifs))
+    and identical(@flats, flats_of(@mirrors, @motifs))
   claim @small_gap == gap_where_triangles_cover(small_area, @tiling, @radius)
   claim @tiny_gap == gap_where_triangles_cover(tiny_area, @tiling, @radius)
   claim @step * @radius <= fixed.one
-  claim @lanes.colors.size == @motif.pixels.size + 1
-  claim if @flats is some(flats) {
-    flats.width == @motif.width and flats.height == @motif.height
+  claim @lanes.has_room_for(@motifs)
+  claim @flats.size == @motifs.size and every i in 0..@motifs.size {
+    if @flats[i] is some(flats) {
+      flats.width == @motifs[i].width and flats.height == @motifs[i].height
+    }
   }
 
 // Tiles stick out of the picture, but by less than this many steps.
@@ -59,12 +64,13 @@ const overhang = 4096
 // A distance from the disk's center on the grid.
 pub type Steps = Int where -(1 << 20) <= it <= 1 << 20
 
-pub fn Scene.new(tiling: Tiling, take motif: Motif, size: PictureSize, limit: Size) -> Scene {
-  claim result.tiling == tiling and result.motif.value == motif and result.size == size
+pub fn Scene.new(tiling: Tiling, take motifs: Motifs, size: PictureSize, limit: Size) -> Scene {
+  require tiling.misfit(motifs.size) is none
+  claim result.tiling == tiling and result.motifs.value == motifs and result.size == size
   claim result.limit == min(limit, 1_000_000_000_000)
 
   radius = size * half_pixel
-  average = motif.average()
+  average = average_of(motifs)
   mirrors = Mirrors(tiling)
 
   // The step is rounded down, so that no sample is pushed over the rim.
@@ -72,9 +78,9 @@ pub fn Scene.new(tiling: Tiling, take motif: Motif, size: PictureSize, limit: Si
     tiling,
     size,
     mirrors,
-    lanes: Lanes(mirrors, [motif]),
-    flats: Flats(mirrors, motif),
-    motif: Frozen.of(motif),
+    lanes: Lanes(mirrors, motifs),
+    flats: flats_of(mirrors, motifs),
+    motifs: Frozen.of(motifs),
     average,
     limit: min(limit, max_limit),
     radius,
@@ -84,14 +90,18 @@ pub fn Scene.new(tiling: Tiling, take motif: Motif, size: PictureSize, limit: Si
   }
 }
 
-// This takes no time for two copies of one scene, since they share their motif.
+fn flats_of(mirrors: Mirrors, motifs: Motifs) -> List<Flats?> {
+  motifs.map(motif => Flats(mirrors, motif))
+}
+
+// This takes no time for two copies of one scene, since they share their motifs.
 pub fn Scene.is_same_as(self, other: Scene) -> Bool {
   claim if result { identical(self, other) }
 
   @tiling == other.tiling
     and @size == other.size
     and @limit == other.limit
-    and @motif == other.motif
+    and @motifs == other.motifs
 }
 
 // Measures how far a point of the grid is inside the rim. It's 0 or less if the point isn't inside.
@@ -207,7 +217,7 @@ pub inline fn Scene.sample(self, right: Steps, up: Steps, edit shortcut: Shortcu
 
   if @gap(right, up) <= 0 { return background }
   proof inside_is_within_one(self, right, up)
-  shortcut.color_at(@position(right, up), @mirrors.triangle, @motif, @limit)
+  shortcut.color_at(@position(right, up), @mirrors.triangle, @motifs, @limit)
 }
 
 pub inline fn Scene.position(self, right: Steps, up: Steps) -> Complex {

@@ -1,19 +1,20 @@
 import math { tau }
 import random
 import ./model
+import ./motif { Motif }
 import ./tiling { Tiling }
 
 // Every pixel is different.
-fn numbered_motif(side: Int) -> Motif {
-  Motif {
+fn numbered_motifs(side: Int, count: Int = 1) -> Motifs {
+  List.filled_by(count, own => Motif {
     width: side,
     height: side,
     pixels: List.filled_by(side * side, i => Color {
       red: u8(i / side),
       green: u8(i % side),
-      blue: 0,
+      blue: u8(own),
     }),
-  }
+  })
 }
 
 // The distance from the rim is as likely to be tiny as large. It goes down to less than the largest
@@ -31,8 +32,10 @@ fn between(a: Complex, b: Complex) -> Complex {
   Complex { re: (a.re + b.re) / 2, im: (a.im + b.im) / 2 }
 }
 
-fn plain_color(position: Complex, triangle: Triangle, motif: Motif, limit: Size) -> Color? {
-  triangle.fold(position, limit, _ => {})?.color_in(motif)
+fn plain_color(position: Complex, triangle: Triangle, motifs: Motifs, limit: Size) -> Color? {
+  var turn = Turn()
+  place = try triangle.fold(position, limit, mirror => { turn = turn.across(mirror) })
+  place.color_in(motifs[turn.motif(motifs.size)])
 }
 
 const all_combinations = model.combinations[..] + model.extreme_combinations
@@ -40,19 +43,21 @@ const all_combinations = model.combinations[..] + model.extreme_combinations
 // Halving the gap between two colors starts with jumps across the disk, and ends with neighbors
 // that are as close to an edge as the arithmetic can get.
 test "the shortcut gives the plain color, even right at an edge" {
-  (sides, meeting) = each(all_combinations)
+  (sides, meeting, count) = each(
+    all_combinations.map(((p, q)) => (p, q, 1)) + model.combinations_with_turns + [(1000, 1000, 8)]
+  )
   triangle = Triangle(Tiling(sides, meeting))
-  motif = numbered_motif(each(2, 100))
+  motifs = numbered_motifs(each(2, 100), count)
   limit = each(12, 10_000)
   var rng = random.new(2), shortcut = Shortcut()
   for _ in 0..10 {
     var near = random_position(edit rng), far = random_position(edit rng)
-    near_color = plain_color(near, triangle, motif, limit)
-    expect shortcut.color_at(near, triangle, motif, limit) == near_color
+    near_color = plain_color(near, triangle, motifs, limit)
+    expect shortcut.color_at(near, triangle, motifs, limit) == near_color
     for _ in 0..56 {
       middle = between(near, far)
-      color = plain_color(middle, triangle, motif, limit)
-      expect shortcut.color_at(middle, triangle, motif, limit) == color
+      color = plain_color(middle, triangle, motifs, limit)
+      expect shortcut.color_at(middle, triangle, motifs, limit) == color
       if color == near_color { near = middle } else { far = middle }
     }
   }
@@ -65,7 +70,7 @@ test "following a path is off by less than a hundredth of its margin" {
   for _ in 0..200 {
     position = random_position(edit rng)
     var shortcut = Shortcut()
-    plain = shortcut.find_path(position, triangle, 100_000) else panic("no landing")
+    (plain, _) = shortcut.find_path(position, triangle, 100_000) else panic("no landing")
     if shortcut.path.reflections == 0 { continue }
 
     paths_kept += 1
@@ -80,12 +85,12 @@ test "following a path is off by less than a hundredth of its margin" {
 
 test "along a row, nearly every position can take the path of the one before" {
   triangle = Triangle(Tiling(7, 3))
-  motif = numbered_motif(100)
+  motifs = numbered_motifs(100)
   var shortcut = Shortcut(), taken = 0
   for x in -900..900 {
     position = Complex { re: -fixed.one / 3, im: fixed.one / 1000 * x }
-    if shortcut.try_path(position, triangle, motif) is not none { taken += 1 }
-    expect shortcut.color_at(position, triangle, motif, 1000) is not none
+    if shortcut.try_path(position, triangle, motifs) is not none { taken += 1 }
+    expect shortcut.color_at(position, triangle, motifs, 1000) is not none
   }
 
   expect taken > 1750
@@ -95,6 +100,6 @@ test "a path that's longer than the limit isn't taken" {
   triangle = Triangle(Tiling(7, 3))
   position = Complex { re: -fixed.one / 3, im: fixed.one / 2 }
   var shortcut = Shortcut()
-  expect shortcut.color_at(position, triangle, numbered_motif(2), 1000) is not none
-  expect shortcut.color_at(position, triangle, numbered_motif(2), 1) is none
+  expect shortcut.color_at(position, triangle, numbered_motifs(2), 1000) is not none
+  expect shortcut.color_at(position, triangle, numbered_motifs(2), 1) is none
 }

@@ -1,11 +1,11 @@
-// The command line: reads the arguments and the motif, saves the picture, and reports on it.
+// The command line: reads the arguments and the motifs, saves the picture, and reports on it.
 must only panic explicitly  // So no sum can overflow, and no index be out of range.
 
 import cli
 import file_changes
 import io
 import system
-import ./motif { Motif }
+import ./motif { Motif, Motifs, max_motifs }
 import ./poster { Format, StripHeight }
 import ./ppm
 import ./scene { PictureSize, Scene }
@@ -30,13 +30,25 @@ data Options {
   meeting: Int,                     // how many polygons meet at each corner
   motif: cli.File,                  // a small PPM picture, to decorate the tiles
   picture: cli.File,                // where to save the result, as .png or .ppm
+  next: List<cli.File>,             // another motif, to take its turn around each corner
   size: PictureSize = 2000,         // the picture's width and height, in pixels
   limit: Size = 1000,               // the most reflections that a pixel may take
   strip_height: StripHeight = 256,  // how many rows to paint at a time
 }
 
 Options is cli.Cli {
-  sides as "SIDES", meeting as "MEETING", motif as "MOTIF", picture as "PICTURE"
+  sides as "SIDES",
+  meeting as "MEETING",
+  motif as "MOTIF",
+  picture as "PICTURE",
+  next as "--next MOTIF"
+}
+
+// Returns the file of a motif, counting from 0.
+fn Options.motif_file(self, index: Int) -> read cli.File {
+  require 0 <= index <= @next.size
+
+  if index == 0 { @motif } else { @next[index - 1] }
 }
 
 // Each case holds the message for the user.
@@ -50,6 +62,14 @@ fn read_motif(file: cli.File) -> Motif {
   ppm.read(bytes) catch damage { fail unusable(file, damage) }
 }
 
+fn read_motifs(options: Options) -> Motifs {
+  require options.next.size < max_motifs
+
+  var motifs = List<Motif>()
+  for index in 0..1 + options.next.size { motifs.push(read_motif(options.motif_file(index))) }
+  motifs
+}
+
 fn unusable(file: cli.File, damage: ppm.Damage) -> Failure {
   :refused("can't use {file.text()} as a motif: {damage.explanation}")
 }
@@ -60,18 +80,27 @@ fn format_of(file: cli.File) -> Format {
     else fail Failure.refused("the picture's name has to end with .png or .ppm")
 }
 
+spec fn is_known_to_differ(file: cli.File, path: Path) -> Bool {
+  any io.is_same_file(a, b) returned false { identical(a, file.path()) and identical(b, path) }
+}
+
 // Returns how many pixels reached the reflection limit.
 fn save_picture(scene: Frozen<Scene>, options: Options) -> Int {
-  // It only saves the picture, and only once that's known not to be the motif.
+  // It only saves the picture, and only once that's known not to be any of the motifs.
   claim before file_changes.save_by_writer(path, _, _) {
-    identical(path, options.picture.path()) and any io.is_same_file(a, b) returned false {
-      identical(a, options.motif.path()) and identical(b, path)
-    }
+    identical(path, options.picture.path())
+      and is_known_to_differ(options.motif, path)
+      and every file in options.next { is_known_to_differ(file, path) }
   }
 
   format = format_of(options.picture)
-  if io.is_same_file(options.motif.path(), options.picture.path()) {
-    fail Failure.refused("the picture would replace the motif")
+  for index in 0..1 + options.next.size {
+    file = options.motif_file(index)
+    if io.is_same_file(file.path(), options.picture.path()) {
+      fail Failure.refused(
+        "can't save as {options.picture.text()}: the picture would replace the motif {file.text()}"
+      )
+    }
   }
 
   var limited = 0
@@ -87,6 +116,7 @@ fn run(options: Options) {
   claim before poster.write(scene, _, strip_height, _) {
     scene.tiling.sides == options.sides
       and scene.tiling.meeting == options.meeting
+      and scene.motifs.size == 1 + options.next.size
       and scene.size == options.size
       and scene.limit == min(options.limit, 1_000_000_000_000)
       and strip_height == options.strip_height
@@ -100,7 +130,12 @@ fn run(options: Options) {
     fail Failure.refused(refusal.explanation())
   }
 
-  scene = Frozen.of(Scene(tiling, [read_motif(options.motif)], options.size, options.limit))
+  count = 1 + options.next.size
+  if tiling.misfit(count) is some(misfit) {
+    fail Failure.refused(misfit.explanation(tiling, count))
+  }
+
+  scene = Frozen.of(Scene(tiling, read_motifs(options), options.size, options.limit))
   limited = save_picture(scene, options) catch io.Error(e) {
     fail Failure.not_saved("can't save the picture: {e}")
   }

@@ -2,12 +2,24 @@
 import server/scenarios {
   CommandResult, check_all_or_nothing, read_file, read_file_bytes, run_command,
 }
+import ./motif { Color }
 
 // No blend of 4, 16 or 64 samples makes this motif's average, since that takes equal thirds.
 const stripes = "P3 3 1 255  240 0 0  0 120 0  0 0 60"
 
+const files = [
+  ("motif.ppm", stripes),
+  ("short.ppm", "P3 2 1 255 0"),
+  ("old.ppm", "old poster"),
+  ("red.ppm", "P3 1 1 255\n255 0 0\n"),
+  ("green.ppm", "P3 1 1 255\n0 255 0\n"),
+  ("blue.ppm", "P3 1 1 255\n0 0 255\n"),
+  ("yellow.ppm", "P3 1 1 255\n255 255 0\n"),
+  ("half.ppm", "P3 2 1 255\n0 0 255\n0 0 0\n"),
+  ("torn.ppm", "P3 2 1 255\n0 0 255\n"),
+]
+
 fn with_tool(scenario: fn()) {
-  files = [("motif.ppm", stripes), ("short.ppm", "P3 2 1 255 0"), ("old.ppm", "old poster")]
   scenarios.run(main, autostart: false, files: files.map(x => (x.0, x.1.bytes)), scenario)
 }
 
@@ -61,7 +73,7 @@ test "files that can't be used are named" with scenarios {
     expect run_command("7 3 short.ppm old.ppm")
       == refused("can't use short.ppm as a motif: it ends before its last pixel")
     expect run_command("7 3 motif.ppm ./motif.ppm")
-      == refused("the picture would replace the motif")
+      == refused("can't save as ./motif.ppm: the picture would replace the motif motif.ppm")
     expect run_command("7 3 motif.ppm absent/out.ppm") == CommandResult {
       exit_code: 1,
       stderr: "tilings: can't save the picture: \"absent/out.ppm\": no such file or folder\n",
@@ -90,4 +102,106 @@ test "an option that's out of range is refused" with scenarios {
 
 test "whatever fails, the picture is the old one or the whole new one" with scenarios {
   with_tool(() => check_all_or_nothing("7 3 motif.ppm old.ppm --size 3 --strip-height 1"))
+}
+
+const red = Color { red: 255, green: 0, blue: 0 }
+const green = Color { red: 0, green: 255, blue: 0 }
+const blue = Color { red: 0, green: 0, blue: 255 }
+const yellow = Color { red: 255, green: 255, blue: 0 }
+
+// Paints out.ppm at 100 x 100 pixels, and returns the colors at some of them.
+fn painted_at(command: Str, report: Str, places: [(Int, Int)]) -> List<Color> {
+  expect run_command("{command} --size 100")
+    == CommandResult { stdout: "Painted 100 x 100 pixels, of which {report} reflections.\n" }
+  picture = ppm.read(read_file_bytes("out.ppm") else panic("no picture"))
+  places.map(((x, y)) => picture.pixels[100 * y + x])
+}
+
+const none_limited = "0 reached the limit of 1,000"
+
+test "two motifs make a checkerboard" with scenarios {
+  with_tool(() => {
+    places = [(50, 50), (71, 20), (50, 84), (50, 22), (75, 41)]
+    expect painted_at("5 4 red.ppm out.ppm --next blue.ppm", none_limited, places)
+      == [red, red, red, blue, blue]
+  })
+}
+
+test "three motifs take turns" with scenarios {
+  with_tool(() => {
+    command = "8 3 red.ppm out.ppm --next green.ppm --next blue.ppm --strip-height 7"
+    expect painted_at(command, none_limited, [(50, 50), (50, 18), (81, 50), (72, 27), (27, 27)])
+      == [red, green, green, blue, blue]
+  })
+}
+
+// test/png.py checks that a PNG has the same pixels as a PPM.
+test "four motifs take turns" with scenarios {
+  with_tool(() => {
+    command = "6 4 red.ppm out.ppm --next green.ppm --next blue.ppm --next yellow.ppm"
+    expect painted_at(command, none_limited, [(50, 50), (50, 15), (70, 14), (80, 32), (19, 32)])
+      == [red, green, blue, yellow, yellow]
+  })
+}
+
+test "pixels at the limit have the mean of the motifs' averages" with scenarios {
+  with_tool(() => {
+    command = "5 4 red.ppm out.ppm --next half.ppm --limit 3"
+    places = [(50, 40), (52, 30), (58, 28), (50, 98)]
+    expect painted_at(command, "6899 reached the limit of 3", places)
+      == [red, blue, Color { red: 0, green: 0, blue: 0 }, Color { red: 128, green: 0, blue: 64 }]
+  })
+}
+
+fn expect_refusal(command: Str, message: Str) {
+  expect run_command(command) == refused(message)
+  expect read_file("out.ppm") is none
+  for (name, contents) in files { expect read_file(name) == contents }
+}
+
+test "a number of motifs that doesn't fit is refused with those that do" with scenarios {
+  three = "red.ppm out.ppm --next green.ppm --next blue.ppm"
+  undivided = "the number of motifs has to divide the number of polygons at a corner, "
+    + "and 3 doesn't divide 4"
+  with_tool(() => {
+    expect_refusal("6 4 {three}", "{undivided}. Numbers of motifs that fit: 1, 2, 4")
+    expect_refusal("5 4 {three}", "{undivided}. Numbers of motifs that fit: 1, 2")
+    expect_refusal(
+      "5 6 {three}",
+      "three or more motifs need an even number of sides, and 5 is odd. "
+        + "Numbers of motifs that fit: 1, 2",
+    )
+    expect_refusal("2 4 {three}", "a polygon needs at least 3 sides")
+  })
+}
+
+test "eight motifs are the most, and a file that's named twice counts twice" with scenarios {
+  eight = "red.ppm out.ppm --size 2" + " --next red.ppm".repeat(7)
+  with_tool(() => {
+    expect_refusal(
+      "4 72 {eight} --next red.ppm",
+      "9 motifs are too many, since the most is 8. Numbers of motifs that fit: 1, 2, 3, 4, 6, 8",
+    )
+    expect_refusal("2 72 {eight} --next red.ppm", "a polygon needs at least 3 sides")
+    expect run_command("4 72 {eight}").exit_code == 0
+  })
+}
+
+test "a later motif that's missing, damaged or would be replaced is named" with scenarios {
+  with_tool(() => {
+    expect_refusal(
+      "8 3 red.ppm out.ppm --next absent.ppm --next blue.ppm",
+      "\"absent.ppm\": no such file or folder",
+    )
+    expect_refusal(
+      "8 3 red.ppm out.ppm --next green.ppm --next torn.ppm",
+      "can't use torn.ppm as a motif: it ends before its last pixel",
+    )
+    for name in ["red.ppm", "green.ppm", "blue.ppm"] {
+      expect_refusal(
+        "8 3 red.ppm {name} --next green.ppm --next blue.ppm",
+        "can't save as {name}: the picture would replace the motif {name}",
+      )
+    }
+  })
 }

@@ -4,7 +4,7 @@ part proofs/patch
 
 import ./fixed { Fixed }
 import ./mirrors { Depths, Mirrors, Rounds, UnderTwo, max_depth, max_part, reflections_per_round }
-import ./motif { Motifs }
+import ./motif { MotifCount, Motifs }
 import ./path { Path }
 import ./triangle { Complex, Limit, Point, UpToOne, product_is_within }
 import ./turn { Turn }
@@ -241,9 +241,16 @@ pub fn Patch.centered(self, mirrors: Mirrors) -> Patch? {
   Patch.checked(axis, spoke, side, @rounds - taken, rounding, @drift, turn)
 }
 
-// Returns where a position in the disk lands, how far off those depths could be, and its turn.
-pub inline fn Patch.land(self, x: Offset, y: Offset, mirrors: Mirrors) -> (Depths, UpToOne, Turn)? {
-  claim if result is some((depths, _, _)) { depths.are_within(max_depth) }
+// Returns where a position in the disk lands, how far off those depths could be, and which of
+// `count` motifs it has.
+pub inline fn Patch.land(
+  self,
+  x: Offset,
+  y: Offset,
+  mirrors: Mirrors,
+  count: MotifCount = 1,
+) -> (Depths, UpToOne, Int)? {
+  claim if result is some((depths, _, own)) { depths.are_within(max_depth) and 0 <= own < count }
 
   var depths = Depths { axis: @axis.at(x, y), spoke: @spoke.at(x, y), side: @side.at(x, y) }
   var rounds: Rounds = 0, turn = @turn
@@ -251,19 +258,19 @@ pub inline fn Patch.land(self, x: Offset, y: Offset, mirrors: Mirrors) -> (Depth
     invariant depths.are_within(max_depth)
 
     if rounds >= @rounds { return none }
-    turn = depths.turn_after_round(turn)
+    if count > 1 { turn = depths.turn_after_round(turn) }
     depths = mirrors.round(depths)
     if not depths.are_within(max_depth) { return none }
     rounds += 1
   }
 
   error = i128(@rounding) * mirrors.magnification[rounds] + @drift
-  if error > fixed.one { none } else { (depths, Int(error), turn) }
+  if error > fixed.one { none } else { (depths, Int(error), turn.motif(count)) }
 }
 
 // Returns which motif a position in the disk lands in, and that pixel's column and row, unless
 // rounding or the limit leaves any doubt.
-pub fn Patch.pixel_at(
+pub inline fn Patch.pixel_at(
   self,
   x: Offset,
   y: Offset,
@@ -276,8 +283,8 @@ pub fn Patch.pixel_at(
 
   // Any depths that are as near as `land` allows for are in that same pixel.
   claim if result is some((own, column, row)) {
-    @land(x, y, mirrors) is some((landed, error, turn))
-      and own == turn.motif(motifs.size)
+    @land(x, y, mirrors, motifs.size) is some((landed, error, landed_in))
+      and own == landed_in
       and every actual: Depths {
         if actual.are_within(max_depth) and landed.are_near(actual, error) {
           mirrors.place(actual).is_in_pixel(motifs[own], column, row)
@@ -285,7 +292,7 @@ pub fn Patch.pixel_at(
       }
   }
 
-  (depths, error, turn) = try @land(x, y, mirrors)
+  (depths, error, own) = try @land(x, y, mirrors, motifs.size)
 
   // A share's whole is the sum of up to three depths.
   prove every actual: Depths {
@@ -296,7 +303,6 @@ pub fn Patch.pixel_at(
     mirrors.places_are_near(depths, actual, error)
   }
 
-  own = turn.motif(motifs.size)
   (column, row) = try mirrors.place(depths).sure_pixel_in(motifs[own], 3 * error)
   (own, column, row)
 }

@@ -36,14 +36,17 @@ test "a patch lands where the plain fold does, to within a hundredth of the erro
     patch = (quarter.centered(mirrors) else quarter).part(1, 0) else panic("no part")
     for _ in 0..10 {
       (x, y) = (rng.below(31) - 15, rng.below(31) - 15)
-      (depths, error, turn) = patch.land(x, y, mirrors) else continue
+      (depths, error, _) = patch.land(x, y, mirrors) else continue
       position = middle.plus(Complex { re: (y - 32) * step, im: (x + 48) * step })
       var plain_turn = Turn()
       expected = triangle.fold(position, 100_000, mirror => {
         plain_turn = plain_turn.across(mirror)
       }) else panic("no landing")
 
-      expect tiling.numbers_that_fit().all(count => turn.motif(count) == plain_turn.motif(count))
+      for count in tiling.numbers_that_fit() {
+        expect patch.land(x, y, mirrors, count) == (depths, error, plain_turn.motif(count))
+      }
+
       place = mirrors.place(depths)
 
       // The patch may have been scaled up by a power of 4.

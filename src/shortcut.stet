@@ -2,7 +2,7 @@
 // ones. Neighbors are mostly in the same triangle, and a whole path takes just two products to
 // follow. This is for the samples that a tile's `Patch` can't answer for.
 import ./fixed { Fixed }
-import ./motif { Color, Motifs }
+import ./motif { Color, MotifCount, Motifs }
 import ./path { Path }
 import ./triangle { Complex, Limit, Place, Point, Triangle }
 import ./turn { Turn }
@@ -34,8 +34,8 @@ pub inline fn Shortcut.color_at(
     return color
   }
 
-  (place, turn) = try @find_path(position, triangle, limit)
-  place.color_in(motifs[turn.motif(motifs.size)])
+  (place, own) = try @find_path(position, triangle, limit, motifs.size)
+  place.color_in(motifs[own])
 }
 
 // Returns a color only if the path lands so well inside one of its motif's pixels that rounding
@@ -52,24 +52,26 @@ inline fn Shortcut.try_path(self, position: Complex, triangle: Triangle, motifs:
   triangle.place(try @path.follow(position)).sure_color_in(motif, @margin)
 }
 
-// Reflects the position step by step, and keeps its path for the next one.
+// Reflects the position step by step, and keeps its path for the next one. Returns where it lands,
+// and which of `count` motifs it has.
 fn Shortcut.find_path(
   edit self,
   position: Complex,
   triangle: Triangle,
   limit: Limit,
-) -> (Place, Turn)? {
+  count: MotifCount,
+) -> (Place, Int)? {
   require position.is_within(fixed.one)
-  claim if result is some((place, _)) { place.can_be_divided() }
+  claim if result is some((place, own)) { place.can_be_divided() and 0 <= own < count }
   claim if result is none { triangle.is_beyond(Point.at(position), limit) }
 
   // The path is given up if its numbers get too large, so the turn is kept apart from it.
   var found: Path? = Path(), turn = Turn()
   place = try triangle.fold(position, limit, mirror => {
-    turn = turn.across(mirror)
+    if count > 1 { turn = turn.across(mirror) }
     if found is some(path) { found = path.then(triangle, mirror) }
   })
 
   if found is some(path) { self = Shortcut { path, margin: margin_of(path) } }
-  (place, turn)
+  (place, turn.motif(count))
 }

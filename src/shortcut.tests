@@ -70,7 +70,7 @@ test "following a path is off by less than a hundredth of its margin" {
   for _ in 0..200 {
     position = random_position(edit rng)
     var shortcut = Shortcut()
-    (plain, _) = shortcut.find_path(position, triangle, 100_000) else panic("no landing")
+    (plain, _) = shortcut.find_path(position, triangle, 100_000, 1) else panic("no landing")
     if shortcut.path.reflections == 0 { continue }
 
     paths_kept += 1

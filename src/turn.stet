@@ -7,8 +7,9 @@ import ./triangle { Mirror }
 
 // Every number of motifs divides this, so a turn needn't know how many there are.
 const polygons = 840
+const last_index = 2 * polygons - 1
 
-pub type TurnIndex = Int where 0 <= it < 2 * polygons
+pub type TurnIndex = Int where 0 <= it <= last_index
 
 // A triangle touches one corner. The triangles around that corner are numbered in the direction
 // that the motifs run, two to a polygon, from a polygon that has the first motif.
@@ -19,12 +20,14 @@ pub inline fn Turn.new() -> Turn { Turn { index: 1 } }
 
 // Returns the turn of the triangle that's across one of this one's mirrors.
 pub inline fn Turn.across(self, mirror: Mirror) -> Turn {
-  onward = if @index % 2 == 1 { 1 } else { -1 }
   match mirror {
     // That triangle is at another corner, but between the same two polygons.
     :axis => self
-    :spoke => Turn { index: @index - onward }
-    :side => Turn { index: (@index + onward).floor_mod(2 * polygons) }
+    :spoke => Turn { index: @index ^ 1 }
+    :side => {
+      next = @index + 2 * (@index % 2) - 1
+      Turn { index: if next < 0 { last_index } else if next > last_index { 0 } else { next } }
+    }
   }
 }
 

@@ -62,11 +62,30 @@ fn read_motif(file: cli.File) -> Motif {
   ppm.read(bytes) catch damage { fail unusable(file, damage) }
 }
 
+spec fn is_read_from(file: cli.File, motif: Motif) -> Bool {
+  any read_motif(named) returned found { identical(named, file) and found == motif }
+}
+
+spec fn are_read_in_order(motifs: [Motif], options: Options) -> Bool {
+  motifs.size == 1 + options.next.size
+    and is_read_from(options.motif, motifs[0])
+    and every i in 0..options.next.size { is_read_from(options.next[i], motifs[i + 1]) }
+}
+
 fn read_motifs(options: Options) -> Motifs {
   require options.next.size < max_motifs
+  claim if succeeds { are_read_in_order(result, options) }
 
   var motifs = List<Motif>()
-  for index in 0..1 + options.next.size { motifs.push(read_motif(options.motif_file(index))) }
+  for index in 0..1 + options.next.size {
+    invariant motifs.size == index
+    invariant every earlier in 0..index {
+      is_read_from(options.motif_file(earlier), motifs[earlier])
+    }
+
+    motifs.push(read_motif(options.motif_file(index)))
+  }
+
   motifs
 }
 
@@ -90,11 +109,15 @@ fn save_picture(scene: Frozen<Scene>, options: Options) -> Int {
   claim before file_changes.save_by_writer(path, _, _) {
     identical(path, options.picture.path())
       and is_known_to_differ(options.motif, path)
-      and every file in options.next { is_known_to_differ(file, path) }
+      and every i in 0..options.next.size { is_known_to_differ(options.next[i], path) }
   }
 
   format = format_of(options.picture)
   for index in 0..1 + options.next.size {
+    invariant every earlier in 0..index {
+      is_known_to_differ(options.motif_file(earlier), options.picture.path())
+    }
+
     file = options.motif_file(index)
     if io.is_same_file(file.path(), options.picture.path()) {
       fail Failure.refused(
@@ -116,7 +139,7 @@ fn run(options: Options) {
   claim before poster.write(scene, _, strip_height, _) {
     scene.tiling.sides == options.sides
       and scene.tiling.meeting == options.meeting
-      and scene.motifs.size == 1 + options.next.size
+      and are_read_in_order(scene.motifs, options)
       and scene.size == options.size
       and scene.limit == min(options.limit, 1_000_000_000_000)
       and strip_height == options.strip_height

@@ -77,6 +77,7 @@ pub fn Tiling.misfit(self, motifs: Int) -> Misfit? {
 
 pub fn Tiling.numbers_that_fit(self) -> List<Int> {
   claim every motifs in 1..9 { result.has(motifs) == (@misfit(motifs) is none) }
+  claim result.size >= 1 and every motifs in result { 1 <= motifs <= 8 }
 
   var numbers = List<Int>()
   for motifs in 1..=max_motifs {

@@ -1,7 +1,5 @@
 // Keeps track of whose turn it is among the motifs, as a point is reflected from triangle to
 // triangle.
-must not panic
-
 import ./motif { MotifCount }
 import ./triangle { Mirror }
 

@@ -1,6 +1,9 @@
 // Keeps track of whose turn it is among the motifs, as a point is reflected from triangle to
 // triangle.
+part proofs/turn
+
 import ./motif { MotifCount }
+import ./tiling { Tiling }
 import ./triangle { Mirror }
 
 // Every number of motifs divides this, so a turn needn't know how many there are.

@@ -2,7 +2,6 @@ import math { tau }
 import random
 import ./fixed
 import ./model
-import ./tiling { Tiling }
 import ./triangle { Complex, Triangle }
 
 fn to_fixed(x: F64) -> Int { (x * F64(fixed.one)).to_int() else panic("not in the disk") }

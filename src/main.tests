@@ -1,6 +1,7 @@
 // These tests run the real main on a simulated machine.
 import server/scenarios {
-  CommandResult, check_all_or_nothing, read_file, read_file_bytes, run_command,
+  CommandResult, check_all_or_nothing, main_host, read_file, read_file_bytes, run_command,
+  write_file,
 }
 import ./motif { Color }
 
@@ -100,6 +101,28 @@ test "an option that's out of range is refused" with scenarios {
   })
 }
 
+// Each run has a fault at one more of its calls to the disk. The last syncs the renamed file's
+// folder.
+test "only a fault at the very last step fails a run that has replaced the picture" with scenarios {
+  command = "5 4 red.ppm old.ppm --next blue.ppm --size 3 --strip-height 1"
+  with_tool(() => {
+    expect run_command(command).exit_code == 0
+    new = read_file_bytes("old.ppm")
+    var exceptions = List<Int>(), last_to_fail = 0
+    for passed in 0..50 {
+      write_file("old.ppm", "old poster")
+      main_host().edit_disk(disk => { disk.failing_calls = [passed] })
+      has_failed = run_command(command).exit_code != 0
+      is_new = read_file_bytes("old.ppm") == new
+      expect is_new or (has_failed and read_file("old.ppm") == "old poster")
+      if has_failed { last_to_fail = passed }
+      if has_failed and is_new { exceptions.push(passed) }
+    }
+
+    expect exceptions == [last_to_fail] and last_to_fail < 40
+  })
+}
+
 test "whatever fails, the picture is the old one or the whole new one" with scenarios {
   with_tool(() => check_all_or_nothing("7 3 motif.ppm old.ppm --size 3 --strip-height 1"))
 }
@@ -135,7 +158,7 @@ test "three motifs take turns" with scenarios {
   })
 }
 
-// test/png.py checks that a PNG has the same pixels as a PPM.
+// test/png.py has this case as a PNG.
 test "four motifs take turns" with scenarios {
   with_tool(() => {
     command = "6 4 red.ppm out.ppm --next green.ppm --next blue.ppm --next yellow.ppm"

@@ -7,3 +7,10 @@ for counts in "1000 1000" "1000 3" "3 1000"; do
   "$PROGRAM" $counts motif.ppm out.png --size 200 --limit 1000000 > report.txt
   grep "of which 0 reached" report.txt
 done
+
+# So it does with as many of them as can take turns.
+next="--next motif.ppm"
+"$PROGRAM" 1000 1000 motif.ppm once.png --size 40 --limit 1000000
+"$PROGRAM" 1000 1000 motif.ppm eight.png --size 40 --limit 1000000 \
+  $next $next $next $next $next $next $next
+cmp once.png eight.png

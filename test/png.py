@@ -40,3 +40,19 @@ with open("motif.ppm", "w") as motif:
 
 for size in [1, 2, 87, 1000]:
     assert as_ppm(paint("out.png", size), size) == paint("out.ppm", size)
+
+# Four motifs take turns.
+colors = {"red": (255, 0, 0), "green": (0, 255, 0), "blue": (0, 0, 255), "yellow": (255, 255, 0)}
+for name, color in colors.items():
+    with open(f"{name}.ppm", "w") as motif:
+        motif.write("P3 1 1 255\n%d %d %d\n" % color)
+
+words = "6 4 red.ppm out.png --next green.ppm --next blue.ppm --next yellow.ppm --size 100".split()
+report = subprocess.run([os.environ["PROGRAM"], *words], check=True, stdout=subprocess.PIPE).stdout
+assert report == b"Painted 100 x 100 pixels, of which 0 reached the limit of 1,000 reflections.\n"
+with open("out.png", "rb") as file:
+    pixels = as_ppm(file.read(), 100)[-30_000:]
+
+places = [(50, 50), (50, 15), (70, 14), (80, 32), (19, 32)]
+for (x, y), name in zip(places, ["red", "green", "blue", "yellow", "yellow"]):
+    assert tuple(pixels[3 * (100 * y + x) :][:3]) == colors[name]

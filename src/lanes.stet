@@ -69,9 +69,6 @@ pub fn Lanes.new(mirrors: Mirrors, motifs: Motifs) -> Lanes {
   var colors = List<Spread>(), starts: [Start; max_motifs] = [0; max_motifs], longest_side = 1
   var widths = [F32(0); max_motifs], heights = [F32(0); max_motifs]
   for i, motif in motifs {
-    invariant colors.size <= i * max_pixels
-    invariant every earlier in 0..i { starts[earlier] + motifs[earlier].pixels.size <= colors.size }
-
     (starts[i], widths[i], heights[i]) = (Start(colors.size), F32(motif.width), F32(motif.height))
     longest_side = max(longest_side, max(motif.width, motif.height))
     add_colors(motif, edit colors)

@@ -77,15 +77,7 @@ fn read_motifs(options: Options) -> Motifs {
   claim if succeeds { are_read_in_order(result, options) }
 
   var motifs = List<Motif>()
-  for index in 0..1 + options.next.size {
-    invariant motifs.size == index
-    invariant every earlier in 0..index {
-      is_read_from(options.motif_file(earlier), motifs[earlier])
-    }
-
-    motifs.push(read_motif(options.motif_file(index)))
-  }
-
+  for index in 0..1 + options.next.size { motifs.push(read_motif(options.motif_file(index))) }
   motifs
 }
 

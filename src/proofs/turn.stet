@@ -66,7 +66,7 @@ pub proof fn loops_change_nothing(tiling: Tiling, count: MotifCount, turn: Turn,
   side_leads_on(turn, count)
   side_leads_on(turn.around_corner(tiling.meeting), count)
   side_leads_on(turn.around_center(tiling.sides), count)
-  prove turn.around_corner(tiling.meeting).motif(count) == turn.motif(count) by { cases count }
+  prove turn.around_corner(tiling.meeting).motif(count) == turn.motif(count)
 }
 
 pub proof fn like_turns_stay_alike(a: Turn, b: Turn, count: MotifCount, mirror: Mirror) {
@@ -95,11 +95,8 @@ pub proof fn only_numbers_that_fit_can_be_in_order(
   claim tiling.misfit(count) is none
 
   ring_walk(corners[0], runs(corners[0], true, count), count, tiling.meeting - 1)
-  prove tiling.meeting % count == 0 by { cases count }
-  if count >= 3 {
-    neighbors_alternate(corners, count, corners.size - 1)
-    corners_run_opposite_ways(corners[corners.size - 1], corners[0], count)
-  }
+  prove tiling.meeting % count == 0
+  if count >= 3 { neighbors_alternate(corners, count, corners.size - 1) }
 }
 
 spec fn is_in_order(ring: [Int], count: Int) -> Bool {
@@ -119,12 +116,8 @@ spec fn are_adjacent(a: [Int], b: [Int]) -> Bool {
 }
 
 proof fn side_leads_on(turn: Turn, count: MotifCount) {
-  claim turn.across(:side).motif(count)
-      == following(turn.motif(count), turn.is_forward(), count) by {
-    cases count
-  }
-
-  claim turn.across(:spoke).motif(count) == turn.motif(count) by { cases count }
+  claim turn.across(:side).motif(count) == following(turn.motif(count), turn.is_forward(), count)
+  claim turn.across(:spoke).motif(count) == turn.motif(count)
 }
 
 proof fn corner_walk(turn: Turn, passed: Size) {
@@ -146,13 +139,12 @@ proof fn center_walk(turn: Turn, passed: Size) {
 proof fn ring_walk(ring: [Int], is_forward: Bool, count: MotifCount, passed: Size) {
   require runs(ring, is_forward, count), passed < ring.size
   decreases passed
-  claim ring[passed] == (ring[0] + if is_forward { passed } else { -passed }).floor_mod(count) by {
-    cases count
-  }
+  claim ring[passed] == (ring[0] + if is_forward { passed } else { -passed }).floor_mod(count)
 
   if passed > 0 { ring_walk(ring, is_forward, count, passed - 1) }
 }
 
+// This is why the sides have to be even: one corner's last polygon is the next corner's second.
 proof fn corners_run_opposite_ways(a: [Int], b: [Int], count: MotifCount) {
   require count >= 3, is_in_order(a, count), is_in_order(b, count), are_adjacent(a, b)
   claim runs(a, true, count) != runs(b, true, count)

@@ -1,7 +1,9 @@
 # Notes
 
 ## Open questions about the spec
-None.
+- **Can the hidden file that Ctrl-C leaves be a motif?** Saving a picture removes any file beside it
+  with a name like `.poster.ppm.8559f87e1250d8e7.saving~`, even one that was just given as a motif.
+  Such names are taken to be the program's own. The other choice is to refuse a motif that has one.
 
 ## Rules that must always hold
 1. I get exactly the same bytes whatever strip height I ask for, with one motif or several.

@@ -1,9 +1,15 @@
 # Notes
 
 ## Open questions about the spec
-- **Can the hidden file that Ctrl-C leaves be a motif?** Saving a picture removes any file beside it
-  with a name like `.poster.ppm.8559f87e1250d8e7.saving~`, even one that was just given as a motif.
-  Such names are taken to be the program's own. The other choice is to refuse a motif that has one.
+- **Should a recipe have `--strip-height`?** The ticket lists every option that takes a value, but
+  storing this one would break rule 1. So it's left out, of the printed line too. It changes no
+  pixel. The other choice is for rule 1 to cover just the pixels.
+- **Should a recipe list `--next` when every motif is the same file?** The ticket lists each one, but
+  that would break rule 11. So in just that case, the recipe has only the first motif. A link or
+  another spelling is the same file, and a copy isn't. The other choice is for rule 11 to cover just
+  the pixels.
+- **Should `--recipe` refuse a motif that comes from a pipe?** Today it records the name, such as
+  `/dev/stdin`, so the same motif has to be piped in again.
 
 ## Rules that must always hold
 1. I get exactly the same bytes whatever strip height I ask for, with one motif or several.
@@ -22,9 +28,13 @@
 10. Around every corner, right out to the rim, the motifs come in the order that I gave. Up to
     eight, a number of motifs is refused exactly when that can't be done.
 11. One motif, given any number of times that fits, makes exactly the same bytes as giving it once.
+12. Pasting a picture's recipe into a shell, in the same folder and with a picture's name added,
+    paints the same pixels. That takes the same motifs, since a recipe has only their names.
+13. Without `--recipe`, a picture and its report have no recipe. With it, the picture holds exactly
+    the line that's printed, and nothing else in the file changes.
 
 ## Other rules that a user would notice
-The owner has decided these six:
+The owner has decided these seven:
 - All of a rectangular motif is used. Its bottom edge is pinched to a point.
 - A pixel reaches the limit as soon as one of its samples does, and all of it takes the average.
 - A text (P3) motif needn't end with a blank, so one that's cut inside its very last number isn't
@@ -34,6 +44,8 @@ The owner has decided these six:
 - Ctrl-C doesn't clean up. It leaves a hidden file beside the picture, of up to 30 GB, and the next
   run that saves that picture removes it.
 - No backup of the old picture is kept while the new one is saved, hence rule 7's exception.
+- Hidden names like `.poster.ppm.8559f87e1250d8e7.saving~` are the program's own. Saving a picture
+  removes any such file beside it, even one that was just given as a motif.
 
 With several motifs:
 - A sample that's exactly on a side may take either polygon's motif.
@@ -46,6 +58,14 @@ With several motifs:
 - A motif that's missing, damaged or would be replaced by the picture is refused by name.
 - A 14,400-pixel poster with three motifs like the flower takes no more than about three times as
   long as with one.
+
+With `--recipe`:
+- The motifs' names are judged after the counts and the number of motifs, and before any file is
+  read. The picture's name isn't in the recipe, so it can have any characters.
+- The control characters are Unicode's: U+0000 to U+001F, and U+007F to U+009F.
+- The `./` before a name that starts with `-` goes inside its quotes, if it has any.
+- A `--limit` above a trillion is recorded as it was given.
+- If the report goes to standard error, so does the recipe.
 
 The rest:
 - The disk just fits the picture, on white. One polygon is centered, with a side at the top.

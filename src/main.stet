@@ -120,7 +120,8 @@ fn save_picture(scene: Frozen<Scene>, options: Options) -> Int {
 
   var limited = 0
   file_changes.save_by_writer(options.picture.path(), (edit out) => {
-    limited = poster.write(scene, format, options.strip_height, bytes => out.add(bytes)).limited
+    limited =
+      poster.write(scene, format, none, options.strip_height, bytes => out.add(bytes)).limited
   })
 
   limited
@@ -128,7 +129,7 @@ fn save_picture(scene: Frozen<Scene>, options: Options) -> Int {
 
 fn run(options: Options) {
   // What's painted is what was asked for.
-  claim before poster.write(scene, _, strip_height, _) {
+  claim before poster.write(scene, _, _, strip_height, _) {
     scene.tiling.sides == options.sides
       and scene.tiling.meeting == options.meeting
       and are_read_in_order(scene.motifs, options)

@@ -2,23 +2,40 @@
 // time, and the fast code is proved to write just those.
 import crc
 import ./motif { Pixel }
+import ./recipe { Line }
 
-pub spec fn ppm(rows: [[Pixel]]) -> [u8] { ppm_header(rows.size) + rows.flat_map(row => rgb(row)) }
-
-pub spec fn ppm_header(size: Int) -> [u8] {
-  "P6\n" + signed_decimal(size) + " " + signed_decimal(size) + "\n255\n"
+pub spec fn ppm(rows: [[Pixel]], comment: Line?) -> [u8] {
+  ppm_header(rows.size, comment) + rows.flat_map(row => rgb(row))
 }
 
-pub spec fn png(rows: [[Pixel]]) -> [u8] {
-  png_header(rows.size) + rows.flat_map(row => png_row(row)) + png_trailer(lines(rows))
+pub spec fn ppm_header(size: Int, comment: Line?) -> [u8] {
+  "P6\n" + ppm_comment(comment) + signed_decimal(size) + " " + signed_decimal(size) + "\n255\n"
 }
 
-// The signature, a square picture with 8 bits for each of red, green and blue, and zlib's header.
-pub spec fn png_header(size: Int) -> [u8] {
+pub spec fn ppm_comment(comment: Line?) -> [u8] {
+  text = comment else return []
+  "# ".bytes + text.bytes + "\n".bytes
+}
+
+pub spec fn png(rows: [[Pixel]], comment: Line?) -> [u8] {
+  png_header(rows.size, comment) + rows.flat_map(row => png_row(row)) + png_trailer(lines(rows))
+}
+
+// The signature, a square picture with 8 bits for each of red, green and blue, any comment, and
+// zlib's header.
+pub spec fn png_header(size: Int, comment: Line?) -> [u8] {
   side = big_endian_bytes(size, 4)
   [u8(0x89), 'P', 'N', 'G', '\r', '\n', 0x1a, '\n']
     + chunk("IHDR", side + side + [u8(8), 2, 0, 0, 0])
+    + png_comment(comment)
     + chunk("IDAT", [0x78, 0x01])
+}
+
+// The keyword ends with a zero. Two more say that the text isn't compressed, and two more end an
+// empty language and an empty translation of the keyword.
+pub spec fn png_comment(comment: Line?) -> [u8] {
+  text = comment else return []
+  chunk("iTXt", "Comment".bytes + [u8(0)] + [u8(0), 0] + [u8(0), 0] + text.bytes)
 }
 
 pub spec fn png_row(row: [Pixel]) -> [u8] { chunk("IDAT", deflated(line(row))) }

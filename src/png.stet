@@ -7,12 +7,13 @@ import cpu/simd512
 import ./deflate { Deflater }
 import ./motif { Pixel }
 import ./plain_file { line }
+import ./recipe { Line }
 import ./runs { Runs }
 import ./scene { PictureSize, max_size }
 
 // Returns the start of a square picture. Its rows follow, and then its trailer.
-pub fn header(size: PictureSize) -> List<u8> {
-  claim result == plain_file.png_header(size)
+pub fn header(size: PictureSize, comment: Line?) -> List<u8> {
+  claim result == plain_file.png_header(size, comment)
 
   side = u32(size).be_bytes()
   eight_bit_rgb: [u8; 5] = [8, 2, 0, 0, 0]
@@ -21,8 +22,17 @@ pub fn header(size: PictureSize) -> List<u8> {
   concat([
     signature,
     chunk("IHDR", concat([side, side, eight_bit_rgb])),
+    comment_chunk(comment),
     chunk("IDAT", zlib_header),
   ])
+}
+
+fn comment_chunk(comment: Line?) -> List<u8> {
+  claim result == plain_file.png_comment(comment)
+
+  text = comment else return []
+  uncompressed_with_no_language: [u8; 4] = [0, 0, 0, 0]
+  chunk("iTXt", concat(["Comment\0", uncompressed_with_no_language, text]))
 }
 
 // `lines` is all the rows, in order.
@@ -37,7 +47,7 @@ pub fn trailer(checksum: Checksum, lines: ProofOnly<List<u8>>) -> List<u8> {
 }
 
 fn chunk(kind: Str, body: [u8]) -> List<u8> {
-  require kind.size == 4, body.size <= 100
+  require kind.size == 4, body.size <= (1 << 30) - 8
   claim result == plain_file.chunk(kind, body)
 
   var out = List<u8>()

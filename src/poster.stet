@@ -9,6 +9,7 @@ import ./picture
 import ./plain_file
 import ./png { Checksum }
 import ./ppm
+import ./recipe { Line }
 import ./runs { Runs }
 import ./scene { Scene, max_size }
 
@@ -77,17 +78,23 @@ fn encode_band(scene: Frozen<Scene>, format: Format, top: Size, height: BandHeig
 type Progress {
   scene: Frozen<Scene>,
   format: Format,
+  comment: Line?,
   rows: Size = 0,
   limited: Size = 0,
   checksum: Checksum = Checksum(),
   sent: ProofOnly<List<u8>>,
 } where rows <= scene.size, limited <= rows * max_size
-  claim @sent == header_of(@format, @scene.size) + stored(@format, picture.rows(@scene, 0, @rows))
+  claim @sent
+    == header_of(@format, @scene.size, @comment) + stored(@format, picture.rows(@scene, 0, @rows))
   claim @format is :ppm or @checksum.is_of(plain_file.lines(picture.rows(@scene, 0, @rows)))
   claim @limited == picture.limited_in_rows(@scene, 0, @rows)
 
-spec fn header_of(format: Format, size: Int) -> [u8] {
-  if format is :png { plain_file.png_header(size) } else { plain_file.ppm_header(size) }
+spec fn header_of(format: Format, size: Int, comment: Line?) -> [u8] {
+  if format is :png {
+    plain_file.png_header(size, comment)
+  } else {
+    plain_file.ppm_header(size, comment)
+  }
 }
 
 // All of the file goes through here.
@@ -96,16 +103,22 @@ inline fn send(bytes: [u8], edit sent: ProofOnly<List<u8>>, add: fn([u8]) fails 
   sent = proof_only(sent + bytes)
 }
 
-fn Progress.start(scene: Frozen<Scene>, format: Format, add: fn([u8]) fails io.Error) -> Progress {
+fn Progress.start(
+  scene: Frozen<Scene>,
+  format: Format,
+  comment: Line?,
+  add: fn([u8]) fails io.Error,
+) -> Progress {
   claim if succeeds { identical(result.scene, scene) and result.format == format }
+  claim if succeeds { result.comment == comment }
 
   var sent: ProofOnly<List<u8>> = proof_only([])
   match format {
-    :png => send(png.header(scene.size), edit sent, add)
-    :ppm => send(ppm.header(scene.size), edit sent, add)
+    :png => send(png.header(scene.size, comment), edit sent, add)
+    :ppm => send(ppm.header(scene.size, comment), edit sent, add)
   }
 
-  Progress { scene, format, sent }
+  Progress { scene, format, comment, sent }
 }
 
 fn Progress.is_ready_for(self, encoded: EncodedBand) -> Bool {
@@ -144,16 +157,16 @@ fn Progress.add_band(edit self, encoded: EncodedBand, add: fn([u8]) fails io.Err
 // `limited` is how many pixels reached the reflection limit.
 pub type Written { pub readonly limited: Size, sent: ProofOnly<List<u8>> }
 
-spec fn file_of(scene: Scene, format: Format) -> [u8] {
+spec fn file_of(scene: Scene, format: Format, comment: Line?) -> [u8] {
   rows = picture.rows(scene, 0, scene.size)
-  if format is :png { plain_file.png(rows) } else { plain_file.ppm(rows) }
+  if format is :png { plain_file.png(rows, comment) } else { plain_file.ppm(rows, comment) }
 }
 
 fn Progress.finish(self, add: fn([u8]) fails io.Error) -> Written {
   // No row has been left out.
   proved require @rows == @scene.size
   claim if succeeds {
-    result.limited == @limited and result.sent == file_of(@scene, @format)
+    result.limited == @limited and result.sent == file_of(@scene, @format, @comment)
   }
 
   var sent = @sent
@@ -187,16 +200,17 @@ fn Pace.new(strip_height: StripHeight, core_count: Size) -> Pace {
 pub fn write(
   scene: Frozen<Scene>,
   format: Format,
+  comment: Line?,
   strip_height: StripHeight,
   add: nonblocking fn([u8]) fails io.Error,
 ) -> Written {
   // Neither the bytes nor the count depend on the strip height, or on the number of cores.
-  claim if succeeds { result.sent == file_of(scene, format) }
+  claim if succeeds { result.sent == file_of(scene, format, comment) }
   claim if succeeds {
     result.limited == picture.limited_in_rows(scene, 0, scene.size)
   }
 
-  var progress = Progress.start(scene, format, add)
+  var progress = Progress.start(scene, format, comment, add)
   paint_ahead(scene, format, strip_height, encoded => {
     if progress.is_ready_for(encoded) { progress.add_band(encoded, add) }
   })
@@ -205,6 +219,7 @@ pub fn write(
   // never left any rows for this, but if it did, the file would still be right.
   while progress.rows < scene.size {
     invariant identical(progress.scene, scene) and progress.format == format
+    invariant progress.comment == comment
 
     progress.add_band(encode_band(scene, format, progress.rows, 1), add)
   }

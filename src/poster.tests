@@ -5,9 +5,15 @@ import ./tiling { Tiling }
 
 type SmallSize = Int where 1 <= it <= 12
 
-fn written(scene: Scene, format: Format, strip_height: StripHeight) -> (List<u8>, Int) {
+fn written(
+  scene: Scene,
+  format: Format,
+  strip_height: StripHeight,
+  comment: Line? = none,
+) -> (List<u8>, Int) {
   var file = List<u8>()
-  limited = write(Frozen.of(scene), format, strip_height, bytes => file.extend(bytes)).limited
+  limited =
+    write(Frozen.of(scene), format, comment, strip_height, bytes => file.extend(bytes)).limited
   (file, limited)
 }
 
@@ -32,7 +38,7 @@ test "a picture is passed on in pieces, none of which is more than a strip" {
   scene = Frozen.of(Scene(Tiling(7, 3), [plain.random_motif(1, 1, 1, 0)], 90, 0))
   strip_height = each(1, 3, 9, 70)
   var sizes = List<Int>()
-  _ = write(scene, :ppm, strip_height, bytes => sizes.push(bytes.size))
+  _ = write(scene, :ppm, none, strip_height, bytes => sizes.push(bytes.size))
   expect sizes[1..].sum() == 90 * 90 * 3 and sizes[1..].all(size => size <= strip_height * 90 * 3)
 }
 
@@ -45,7 +51,7 @@ test "a strip's bands are as high as they can be, and enough for the cores" {
 // Otherwise `write` would paint them again, on one core.
 test "the bands that are painted ahead are all the ones that the file needs" {
   scene = Frozen.of(Scene(Tiling(7, 3), [plain.random_motif(2, 2, 1, 0)], 37, 0))
-  var progress = Progress.start(scene, :png, _ => {})
+  var progress = Progress.start(scene, :png, none, _ => {})
   paint_ahead(scene, :png, each(1, 9, 256), encoded => {
     expect progress.is_ready_for(encoded)
     progress.add_band(encoded, _ => {})
@@ -71,4 +77,19 @@ test "as many pixels reach the limit with several motifs as with one" {
   (tiling, motifs, limit) = (Tiling(sides, meeting), plain.random_motifs(count, 2), each(3, 9))
   expect written(Scene(tiling, motifs, 21, limit), :ppm, 256).1
     == written(Scene(tiling, [motifs[0]], 21, limit), :ppm, 256).1
+}
+
+test "a PPM's comment follows its first line, and changes nothing else" (comment: Line) {
+  scene = Scene(Tiling(7, 3), [plain.random_motif(2, 2, 1, 0)], 3, 1000)
+  (bare, file) = (written(scene, :ppm, 256).0, written(scene, :ppm, 256, comment).0)
+  expect file == concat(["P6\n# {comment}\n", bare[3..]])
+}
+
+test "a PNG's comment follows its IHDR chunk, and changes nothing else" {
+  scene = Scene(Tiling(7, 3), [plain.random_motif(2, 2, 1, 0)], 3, 1000)
+  (bare, file) = (written(scene, :png, 256).0, written(scene, :png, 256, "é".repeat(200)).0)
+  size: [u8; 4] = [0, 0, 0x01, 0x9c]
+  zlibs_crc: [u8; 4] = [0xaa, 0xbf, 0x49, 0x17]
+  chunk = concat([size, "iTXtComment\0\0\0\0\0", "é".repeat(200), zlibs_crc])
+  expect file == concat([bare[..33], chunk, bare[33..]])
 }

@@ -3,6 +3,7 @@ must not panic
 
 import ./motif { Color, Motif, Side }
 import ./plain_file
+import ./recipe { Line }
 
 pub table Damage | explanation: Str {
   not_ppm        | "it isn't a PPM picture, which starts with P3 or P6"
@@ -52,10 +53,11 @@ pub fn read(bytes: [u8]) -> Motif {
 }
 
 // Returns the start of a square picture in the binary form. Its rows follow, and nothing else.
-pub fn header(size: Int) -> Text {
-  claim result == plain_file.ppm_header(size)
+pub fn header(size: Int, comment: Line?) -> Text {
+  claim result == plain_file.ppm_header(size, comment)
 
-  "P6\n{size} {size}\n255\n"
+  comment_line = if comment is some(text) { "# {text}\n" } else { "" }
+  "P6\n{comment_line}{size} {size}\n255\n"
 }
 
 type Reader { rest: [u8], is_binary: Bool }

@@ -8,6 +8,7 @@ import system
 import ./motif { Motif, Motifs, max_motifs }
 import ./poster { Format, StripHeight }
 import ./ppm
+import ./recipe { Line, Recipe, default_limit, default_size }
 import ./scene { PictureSize, Scene }
 import ./tiling { Tiling }
 
@@ -26,14 +27,15 @@ claim before io.read(_, max_bytes) { max_bytes <= 100_000_000 }
 
 // Paints a hyperbolic tiling in a disk.
 data Options {
-  sides: Int,                       // how many sides each polygon has
-  meeting: Int,                     // how many polygons meet at each corner
-  motif: cli.File,                  // a small PPM picture, to decorate the tiles
-  picture: cli.File,                // where to save the result, as .png or .ppm
-  next: List<cli.File>,             // another motif, to take its turn around each corner
-  size: PictureSize = 2000,         // the picture's width and height, in pixels
-  limit: Size = 1000,               // the most reflections that a pixel may take
-  strip_height: StripHeight = 256,  // how many rows to paint at a time
+  sides: Int,                        // how many sides each polygon has
+  meeting: Int,                      // how many polygons meet at each corner
+  motif: cli.File,                   // a small PPM picture, to decorate the tiles
+  picture: cli.File,                 // where to save the result, as .png or .ppm
+  next: List<cli.File>,              // another motif, to take its turn around each corner
+  size: PictureSize = default_size,  // the picture's width and height, in pixels
+  limit: Size = default_limit,       // the most reflections that a pixel may take
+  strip_height: StripHeight = 256,   // how many rows to paint at a time
+  recipe: Bool,                      // store and print a command that paints it again
 }
 
 Options is cli.Cli {
@@ -91,12 +93,31 @@ fn format_of(file: cli.File) -> Format {
     else fail Failure.refused("the picture's name has to end with .png or .ppm")
 }
 
+fn name_in_recipe(file: cli.File) -> recipe.Name {
+  recipe.name_of(system.raw_name_bytes(file.text())) else fail Failure.refused(
+    "the name {file.text()} can't go in a recipe: it has a control character or isn't UTF-8"
+  )
+}
+
+fn recipe_of(options: Options) -> Recipe {
+  motif = name_in_recipe(options.motif)
+  next = options.next.map(file => name_in_recipe(file))
+  Recipe {
+    sides: options.sides,
+    meeting: options.meeting,
+    motif,
+    next,
+    size: options.size,
+    limit: options.limit,
+  }
+}
+
 spec fn is_known_to_differ(file: cli.File, path: Path) -> Bool {
   any io.is_same_file(a, b) returned false { identical(a, file.path()) and identical(b, path) }
 }
 
 // Returns how many pixels reached the reflection limit.
-fn save_picture(scene: Frozen<Scene>, options: Options) -> Int {
+fn save_picture(scene: Frozen<Scene>, comment: Line?, options: Options) -> Int {
   // It only saves the picture, and only once that's known not to be any of the motifs.
   claim before file_changes.save_by_writer(path, _, _) {
     identical(path, options.picture.path())
@@ -121,7 +142,7 @@ fn save_picture(scene: Frozen<Scene>, options: Options) -> Int {
   var limited = 0
   file_changes.save_by_writer(options.picture.path(), (edit out) => {
     limited =
-      poster.write(scene, format, none, options.strip_height, bytes => out.add(bytes)).limited
+      poster.write(scene, format, comment, options.strip_height, bytes => out.add(bytes)).limited
   })
 
   limited
@@ -151,13 +172,15 @@ fn run(options: Options) {
     fail Failure.refused(misfit.explanation(tiling, count))
   }
 
+  line: Line? = if options.recipe { recipe_of(options).line() } else { none }
   scene = Frozen.of(Scene(tiling, read_motifs(options), options.size, options.limit))
-  limited = save_picture(scene, options) catch io.Error(e) {
+  limited = save_picture(scene, line, options) catch io.Error(e) {
     fail Failure.not_saved("can't save the picture: {e}")
   }
 
   summary = "Painted {options.size} x {options.size} pixels, of which {limited} reached the limit "
     + "of {options.limit.with_noun("reflection")}."
+    + (if line is some(text) { "\nRecipe: {text}" } else { "" })
   io.write_stdout("{summary}\n") catch e {
     io.print_error("{summary}\ntilings: the picture is saved, but its report wasn't printed: {e}")
   }

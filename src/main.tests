@@ -18,6 +18,10 @@ const files = [
   ("yellow.ppm", "P3 1 1 255\n255 255 0\n"),
   ("half.ppm", "P3 2 1 255\n0 0 255\n0 0 0\n"),
   ("torn.ppm", "P3 2 1 255\n0 0 255\n"),
+  ("art/red.ppm", "P3 1 1 255\n255 0 0\n"),
+  ("l'été vert.ppm", "P3 1 1 255\n0 255 0\n"),
+  ("-blue.ppm", "P3 1 1 255\n0 0 255\n"),
+  ("dark\tblue.ppm", "P3 1 1 255\n0 0 255\n"),
 ]
 
 fn with_tool(scenario: fn()) {
@@ -226,5 +230,109 @@ test "a later motif that's missing, damaged or would be replaced is named" with 
         "can't save as {name}: the picture would replace the motif {name}",
       )
     }
+  })
+}
+
+fn saved(picture: Str) -> List<u8> { read_file_bytes(picture) else panic("no picture") }
+
+// Returns the comment that's where a recipe belongs.
+fn stored_recipe(picture: Str) -> Text? {
+  file = saved(picture)
+  if file.strip_prefix("P6\n# ") is some(rest) { return try rest.cut('\n').0.utf8() }
+  body = try file.slice(37, 41 + try file.be32(33))
+  try (try body.strip_prefix("iTXtComment\0\0\0\0\0")).utf8()
+}
+
+fn expect_recipe(command: Str, picture: Str, report: Str, line: Str) {
+  expect run_command(command)
+    == CommandResult { stdout: "Painted {report} reflections.\nRecipe: {line}\n" }
+  expect stored_recipe(picture) == line
+}
+
+test "a recipe is printed, and stored in the picture" with scenarios {
+  with_tool(() => {
+    expect_recipe(
+      "5 4 red.ppm out.ppm --recipe --size 100",
+      "out.ppm",
+      "100 x 100 pixels, of which {none_limited}",
+      "tilings 5 4 red.ppm --size 100",
+    )
+    expect_recipe(
+      "--limit 3 --size 100 --recipe 5 4 red.ppm out.png --next half.ppm",
+      "out.png",
+      "100 x 100 pixels, of which 6899 reached the limit of 3",
+      "tilings 5 4 red.ppm --next half.ppm --size 100 --limit 3",
+    )
+  })
+}
+
+test "a recipe leaves out options that were given their defaults" with scenarios {
+  with_tool(
+    () => expect_recipe(
+      "7 3 red.ppm out.png --size 2000 --limit 1000 --recipe",
+      "out.png",
+      "2000 x 2000 pixels, of which {none_limited}",
+      "tilings 7 3 red.ppm",
+    )
+  )
+}
+
+test "a recipe has quoted names and plain numbers" with scenarios {
+  with_tool(
+    () => expect_recipe(
+      `8 3 art/red.ppm out.png --next "l'été vert.ppm" --next=-blue.ppm --size=0100 --limit 50000`
+        + " --recipe",
+      "out.png",
+      "100 x 100 pixels, of which 0 reached the limit of 50,000",
+      `tilings 8 3 art/red.ppm --next 'l'\''été vert.ppm' --next ./-blue.ppm --size 100`
+        + " --limit 50000",
+    )
+  )
+}
+
+test "a name with a control character is only refused for a recipe" with scenarios {
+  command = "5 4 red.ppm out.ppm --next 'dark\tblue.ppm' --size 100"
+  message =
+    "the name dark\tblue.ppm can't go in a recipe: " + "it has a control character or isn't UTF-8"
+  with_tool(() => {
+    expect_refusal("{command} --recipe", message)
+    expect_refusal("5 4 'dark\tblue.ppm' out.ppm --next absent.ppm --recipe", message)
+    expect run_command(command) == CommandResult {
+      stdout: "Painted 100 x 100 pixels, of which {none_limited} reflections.\n",
+    }
+
+    expect stored_recipe("out.ppm") is none
+
+    // The picture's name isn't in the recipe.
+    expect run_command("5 4 red.ppm 'a\tb.ppm' --size 1 --recipe").exit_code == 0
+  })
+}
+
+test "a request that's refused prints no recipe" with scenarios {
+  with_tool(
+    () => expect_refusal(
+      "6 3 red.ppm out.ppm --recipe",
+      "3 polygons of 6 sides at each corner tile the flat plane: their angles add up to 360 "
+        + "degrees, and a hyperbolic tiling needs more than 360. With 6 sides, at least 4 have to meet",
+    )
+  )
+}
+
+test "with a recipe too, any strip height gives the same bytes and report" with scenarios {
+  picture = each("out.png", "out.ppm")
+  command = "5 4 red.ppm {picture} --next blue.ppm --size 9 --recipe"
+  with_tool(() => {
+    (result, file) = (run_command(command), saved(picture))
+    for height in [1, 7, 1000] {
+      expect run_command("{command} --strip-height {height}") == result and saved(picture) == file
+    }
+  })
+}
+
+test "a picture with a recipe can be a motif" with scenarios {
+  with_tool(() => {
+    expect run_command("7 3 motif.ppm bare.ppm --size 5").exit_code == 0
+    expect run_command("7 3 motif.ppm out.ppm --size 5 --recipe").exit_code == 0
+    expect ppm.read(saved("out.ppm")) == ppm.read(saved("bare.ppm"))
   })
 }

@@ -61,7 +61,8 @@ With several motifs:
 
 With `--recipe`:
 - The motifs' names are judged after the counts and the number of motifs, and before any file is
-  read. The picture's name isn't in the recipe, so it can have any characters.
+  read. So is whether they're all one file, which refuses a name that can't be looked up.
+- The picture's name isn't in the recipe, so it can have any characters.
 - The control characters are Unicode's: U+0000 to U+001F, and U+007F to U+009F.
 - The `./` before a name that starts with `-` goes inside its quotes, if it has any.
 - A `--limit` above a trillion is recorded as it was given.

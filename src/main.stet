@@ -99,9 +99,18 @@ fn name_in_recipe(file: cli.File) -> recipe.Name {
   )
 }
 
+fn has_one_motif(options: Options) -> Bool {
+  options.next.all(file => io.is_same_file(file.path(), options.motif.path())) catch e {
+    fail Failure.refused("{e}")
+  }
+}
+
 fn recipe_of(options: Options) -> Recipe {
   motif = name_in_recipe(options.motif)
-  next = options.next.map(file => name_in_recipe(file))
+  var next = options.next.map(file => name_in_recipe(file))
+
+  // One motif has to make the same bytes however many times it's given.
+  if has_one_motif(options) { next.clear() }
   Recipe {
     sides: options.sides,
     meeting: options.meeting,

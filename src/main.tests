@@ -293,7 +293,7 @@ test "a recipe has quoted names and plain numbers" with scenarios {
 test "a name with a control character is only refused for a recipe" with scenarios {
   command = "5 4 red.ppm out.ppm --next 'dark\tblue.ppm' --size 100"
   message =
-    "the name dark\tblue.ppm can't go in a recipe: " + "it has a control character or isn't UTF-8"
+    "the name dark\tblue.ppm can't go in a recipe: it has a control character or isn't UTF-8"
   with_tool(() => {
     expect_refusal("{command} --recipe", message)
     expect_refusal("5 4 'dark\tblue.ppm' out.ppm --next absent.ppm --recipe", message)
@@ -327,6 +327,29 @@ test "with a recipe too, any strip height gives the same bytes and report" with 
       expect run_command("{command} --strip-height {height}") == result and saved(picture) == file
     }
   })
+}
+
+test "with a recipe too, one motif gives the same bytes however often it's given" with scenarios {
+  picture = each("out.png", "out.ppm")
+  command = "4 6 motif.ppm {picture} --size 9 --recipe"
+  with_tool(() => {
+    (result, file) = (run_command(command), saved(picture))
+    for next in ["--next motif.ppm", "--next ./motif.ppm --next motif.ppm"] {
+      expect run_command("{command} {next}") == result and saved(picture) == file
+    }
+  })
+}
+
+test "a recipe lists every --next if any is another file, even a copy" with scenarios {
+  next = each("--next red.ppm --next blue.ppm", "--next art/red.ppm --next red.ppm")
+  with_tool(() => {
+    expect run_command("4 6 red.ppm out.ppm {next} --size 1 --recipe").exit_code == 0
+    expect stored_recipe("out.ppm") == "tilings 4 6 red.ppm {next} --size 1"
+  })
+}
+
+test "whatever fails, a picture with a recipe is the old one or the whole new one" with scenarios {
+  with_tool(() => check_all_or_nothing("5 4 red.ppm old.ppm --next ./red.ppm --size 2 --recipe"))
 }
 
 test "a picture with a recipe can be a motif" with scenarios {

@@ -6,9 +6,10 @@ import file_changes
 import io
 import system
 import ./motif { Motif, Motifs, max_motifs }
+import ./plain_file { Comment }
 import ./poster { Format, StripHeight }
 import ./ppm
-import ./recipe { Line, Recipe, default_limit, default_size }
+import ./recipe { Recipe, default_limit, default_size }
 import ./scene { PictureSize, Scene }
 import ./tiling { Tiling }
 
@@ -126,7 +127,7 @@ spec fn is_known_to_differ(file: cli.File, path: Path) -> Bool {
 }
 
 // Returns how many pixels reached the reflection limit.
-fn save_picture(scene: Frozen<Scene>, comment: Line?, options: Options) -> Int {
+fn save_picture(scene: Frozen<Scene>, comment: Comment?, options: Options) -> Int {
   // It only saves the picture, and only once that's known not to be any of the motifs.
   claim before file_changes.save_by_writer(path, _, _) {
     identical(path, options.picture.path())
@@ -181,7 +182,7 @@ fn run(options: Options) {
     fail Failure.refused(misfit.explanation(tiling, count))
   }
 
-  line: Line? = if options.recipe { recipe_of(options).line() } else { none }
+  line: Comment? = if options.recipe { recipe_of(options).line() } else { none }
   scene = Frozen.of(Scene(tiling, read_motifs(options), options.size, options.limit))
   limited = save_picture(scene, line, options) catch io.Error(e) {
     fail Failure.not_saved("can't save the picture: {e}")

@@ -2,28 +2,30 @@
 // time, and the fast code is proved to write just those.
 import crc
 import ./motif { Pixel }
-import ./recipe { Line }
 
-pub spec fn ppm(rows: [[Pixel]], comment: Line?) -> [u8] {
+// The bound keeps it well within what a PNG's chunk can hold.
+pub type Comment = Text where it.size <= 1 << 29
+
+pub spec fn ppm(rows: [[Pixel]], comment: Comment?) -> [u8] {
   ppm_header(rows.size, comment) + rows.flat_map(row => rgb(row))
 }
 
-pub spec fn ppm_header(size: Int, comment: Line?) -> [u8] {
+pub spec fn ppm_header(size: Int, comment: Comment?) -> [u8] {
   "P6\n" + ppm_comment(comment) + signed_decimal(size) + " " + signed_decimal(size) + "\n255\n"
 }
 
-pub spec fn ppm_comment(comment: Line?) -> [u8] {
+pub spec fn ppm_comment(comment: Comment?) -> [u8] {
   text = comment else return []
   "# ".bytes + text.bytes + "\n".bytes
 }
 
-pub spec fn png(rows: [[Pixel]], comment: Line?) -> [u8] {
+pub spec fn png(rows: [[Pixel]], comment: Comment?) -> [u8] {
   png_header(rows.size, comment) + rows.flat_map(row => png_row(row)) + png_trailer(lines(rows))
 }
 
 // The signature, a square picture with 8 bits for each of red, green and blue, any comment, and
 // zlib's header.
-pub spec fn png_header(size: Int, comment: Line?) -> [u8] {
+pub spec fn png_header(size: Int, comment: Comment?) -> [u8] {
   side = big_endian_bytes(size, 4)
   [u8(0x89), 'P', 'N', 'G', '\r', '\n', 0x1a, '\n']
     + chunk("IHDR", side + side + [u8(8), 2, 0, 0, 0])
@@ -33,7 +35,7 @@ pub spec fn png_header(size: Int, comment: Line?) -> [u8] {
 
 // The keyword ends with a zero. Two more say that the text isn't compressed, and two more end an
 // empty language and an empty translation of the keyword.
-pub spec fn png_comment(comment: Line?) -> [u8] {
+pub spec fn png_comment(comment: Comment?) -> [u8] {
   text = comment else return []
   chunk("iTXt", "Comment".bytes + [u8(0)] + [u8(0), 0] + [u8(0), 0] + text.bytes)
 }

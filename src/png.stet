@@ -6,13 +6,12 @@ import crc
 import cpu/simd512
 import ./deflate { Deflater }
 import ./motif { Pixel }
-import ./plain_file { line }
-import ./recipe { Line }
+import ./plain_file { Comment, line }
 import ./runs { Runs }
 import ./scene { PictureSize, max_size }
 
 // Returns the start of a square picture. Its rows follow, and then its trailer.
-pub fn header(size: PictureSize, comment: Line?) -> List<u8> {
+pub fn header(size: PictureSize, comment: Comment?) -> List<u8> {
   claim result == plain_file.png_header(size, comment)
 
   side = u32(size).be_bytes()
@@ -27,7 +26,7 @@ pub fn header(size: PictureSize, comment: Line?) -> List<u8> {
   ])
 }
 
-fn comment_chunk(comment: Line?) -> List<u8> {
+fn comment_chunk(comment: Comment?) -> List<u8> {
   claim result == plain_file.png_comment(comment)
 
   text = comment else return []

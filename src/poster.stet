@@ -6,10 +6,9 @@ import ./band { Band, BandHeight }
 import ./deflate { Deflater }
 import ./motif { Pixel }
 import ./picture
-import ./plain_file
+import ./plain_file { Comment }
 import ./png { Checksum }
 import ./ppm
-import ./recipe { Line }
 import ./runs { Runs }
 import ./scene { Scene, max_size }
 
@@ -78,7 +77,7 @@ fn encode_band(scene: Frozen<Scene>, format: Format, top: Size, height: BandHeig
 type Progress {
   scene: Frozen<Scene>,
   format: Format,
-  comment: Line?,
+  comment: Comment?,
   rows: Size = 0,
   limited: Size = 0,
   checksum: Checksum = Checksum(),
@@ -89,7 +88,7 @@ type Progress {
   claim @format is :ppm or @checksum.is_of(plain_file.lines(picture.rows(@scene, 0, @rows)))
   claim @limited == picture.limited_in_rows(@scene, 0, @rows)
 
-spec fn header_of(format: Format, size: Int, comment: Line?) -> [u8] {
+spec fn header_of(format: Format, size: Int, comment: Comment?) -> [u8] {
   if format is :png {
     plain_file.png_header(size, comment)
   } else {
@@ -106,7 +105,7 @@ inline fn send(bytes: [u8], edit sent: ProofOnly<List<u8>>, add: fn([u8]) fails 
 fn Progress.start(
   scene: Frozen<Scene>,
   format: Format,
-  comment: Line?,
+  comment: Comment?,
   add: fn([u8]) fails io.Error,
 ) -> Progress {
   claim if succeeds { identical(result.scene, scene) and result.format == format }
@@ -157,7 +156,7 @@ fn Progress.add_band(edit self, encoded: EncodedBand, add: fn([u8]) fails io.Err
 // `limited` is how many pixels reached the reflection limit.
 pub type Written { pub readonly limited: Size, sent: ProofOnly<List<u8>> }
 
-spec fn file_of(scene: Scene, format: Format, comment: Line?) -> [u8] {
+spec fn file_of(scene: Scene, format: Format, comment: Comment?) -> [u8] {
   rows = picture.rows(scene, 0, scene.size)
   if format is :png { plain_file.png(rows, comment) } else { plain_file.ppm(rows, comment) }
 }
@@ -200,7 +199,7 @@ fn Pace.new(strip_height: StripHeight, core_count: Size) -> Pace {
 pub fn write(
   scene: Frozen<Scene>,
   format: Format,
-  comment: Line?,
+  comment: Comment?,
   strip_height: StripHeight,
   add: nonblocking fn([u8]) fails io.Error,
 ) -> Written {

@@ -9,7 +9,7 @@ fn written(
   scene: Scene,
   format: Format,
   strip_height: StripHeight,
-  comment: Line? = none,
+  comment: Comment? = none,
 ) -> (List<u8>, Int) {
   var file = List<u8>()
   limited =
@@ -79,7 +79,7 @@ test "as many pixels reach the limit with several motifs as with one" {
     == written(Scene(tiling, [motifs[0]], 21, limit), :ppm, 256).1
 }
 
-test "a PPM's comment follows its first line, and changes nothing else" (comment: Line) {
+test "a PPM's comment follows its first line, and changes nothing else" (comment: Comment) {
   scene = Scene(Tiling(7, 3), [plain.random_motif(2, 2, 1, 0)], 3, 1000)
   (bare, file) = (written(scene, :ppm, 256).0, written(scene, :ppm, 256, comment).0)
   expect file == concat(["P6\n# {comment}\n", bare[3..]])

@@ -2,8 +2,7 @@
 must not panic
 
 import ./motif { Color, Motif, Side }
-import ./plain_file
-import ./recipe { Line }
+import ./plain_file { Comment }
 
 pub table Damage | explanation: Str {
   not_ppm        | "it isn't a PPM picture, which starts with P3 or P6"
@@ -53,7 +52,7 @@ pub fn read(bytes: [u8]) -> Motif {
 }
 
 // Returns the start of a square picture in the binary form. Its rows follow, and nothing else.
-pub fn header(size: Int, comment: Line?) -> Text {
+pub fn header(size: Int, comment: Comment?) -> Text {
   claim result == plain_file.ppm_header(size, comment)
 
   comment_line = if comment is some(text) { "# {text}\n" } else { "" }

@@ -1,4 +1,5 @@
 // The command that paints a picture again, as a line to paste into a shell.
+import ./plain_file { Comment }
 
 // A recipe leaves these out, so a change to one would change what old recipes paint.
 pub const default_size = 2000
@@ -13,15 +14,12 @@ pub fn name_of(typed: [u8]) -> Name? { Name.of(try typed.utf8()) }
 // There's no strip height here, since a file has to have the same bytes whatever that is.
 pub data Recipe { sides: Int, meeting: Int, motif: Name, next: List<Name>, size: Int, limit: Int }
 
-// The bound keeps it well within what a PNG's chunk can hold.
-pub type Line = Text where it.size <= 1 << 29
-
-pub fn Recipe.line(self) -> Line {
+pub fn Recipe.line(self) -> Comment {
   var line = "tilings {@sides} {@meeting} {word_for(@motif)}"
   for name in @next { line.add(" --next {word_for(name)}") }
   if @size != default_size { line.add(" --size {@size}") }
   if @limit != default_limit { line.add(" --limit {@limit}") }
-  Line.of(line) else panic("a system's command lines are far shorter than this")
+  Comment.of(line) else panic("a system's command lines are far shorter than this")
 }
 
 const needs_no_quotes =

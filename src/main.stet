@@ -100,13 +100,39 @@ fn name_in_recipe(file: cli.File) -> recipe.Name {
   )
 }
 
+spec fn is_known_to_be_same(file: cli.File, other: cli.File) -> Bool {
+  any io.is_same_file(a, b) returned true {
+    identical(a, file.path()) and identical(b, other.path())
+  }
+}
+
 fn has_one_motif(options: Options) -> Bool {
+  claim if succeeds and result {
+    every i in 0..options.next.size { is_known_to_be_same(options.next[i], options.motif) }
+  }
+
   options.next.all(file => io.is_same_file(file.path(), options.motif.path())) catch e {
     fail Failure.refused("{e}")
   }
 }
 
+spec fn is_name_of(file: cli.File, name: Str) -> Bool {
+  name.bytes == system.raw_name_bytes(file.text())
+}
+
+spec fn is_recipe_of(options: Options, found: Recipe) -> Bool {
+  found.sides == options.sides
+    and found.meeting == options.meeting
+    and found.size == options.size
+    and found.limit == options.limit
+    and is_name_of(options.motif, found.motif)
+    and found.next.size == (if has_one_motif returned true { 0 } else { options.next.size })
+    and every i in 0..found.next.size { is_name_of(options.next[i], found.next[i]) }
+}
+
 fn recipe_of(options: Options) -> Recipe {
+  claim if succeeds { is_recipe_of(options, result) }
+
   motif = name_in_recipe(options.motif)
   var next = options.next.map(file => name_in_recipe(file))
 
@@ -134,6 +160,8 @@ fn save_picture(scene: Frozen<Scene>, comment: Comment?, options: Options) -> In
       and is_known_to_differ(options.motif, path)
       and every i in 0..options.next.size { is_known_to_differ(options.next[i], path) }
   }
+
+  claim before poster.write(_, _, stored, _, _) { stored == comment }
 
   format = format_of(options.picture)
   for index in 0..1 + options.next.size {
@@ -167,6 +195,23 @@ fn run(options: Options) {
       and scene.size == options.size
       and scene.limit == min(options.limit, 1_000_000_000_000)
       and strip_height == options.strip_height
+  }
+
+  // The picture has a recipe just if one was asked for, and it's this request's.
+  claim before poster.write(_, _, comment, _, _) {
+    (comment is not none) == options.recipe
+      and if comment is some(text) {
+        any Recipe.line(found) returned line { is_recipe_of(options, found) and line == text }
+      }
+  }
+
+  // The report ends with the recipe that was stored.
+  claim before io.write_stdout(printed) {
+    any save_picture(_, comment, _) returned _ {
+      if comment is some(text) {
+        printed.ends_with("\nRecipe: ".bytes + text.bytes + "\n".bytes)
+      }
+    }
   }
 
   // Once the picture is saved, nothing fails the run. A print could, by changing its exit code.

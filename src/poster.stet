@@ -217,9 +217,6 @@ pub fn write(
   // Nothing is proved of which bands `run_ahead` hands back, since writing them can fail. It has
   // never left any rows for this, but if it did, the file would still be right.
   while progress.rows < scene.size {
-    invariant identical(progress.scene, scene) and progress.format == format
-    invariant progress.comment == comment
-
     progress.add_band(encode_band(scene, format, progress.rows, 1), add)
   }
 

@@ -66,7 +66,8 @@ With `--recipe`:
 - The control characters are Unicode's: U+0000 to U+001F, and U+007F to U+009F.
 - The `./` before a name that starts with `-` goes inside its quotes, if it has any.
 - A `--limit` above a trillion is recorded as it was given.
-- If the report goes to standard error, so does the recipe.
+- If the report goes to standard error, so does the recipe. There a text direction mark in a name is
+  escaped, as in any message, but the picture has the exact line.
 
 The rest:
 - The disk just fits the picture, on white. One polygon is centered, with a side at the top.

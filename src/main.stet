@@ -100,6 +100,18 @@ fn name_in_recipe(file: cli.File) -> recipe.Name {
   )
 }
 
+// Whether its name means the same to another command, and the system has said that it's no stream.
+spec fn is_known_to_last(file: cli.File) -> Bool {
+  name = file.text()
+  name != "/dev/stdin"
+    and not name.starts_with("/dev/fd/")
+    and not name.starts_with("/proc/")
+    and any io.stat(path) returned found {
+      identical(path, file.path())
+        and if found is some(stat) { stat.kind is :file | :folder | :link | :unknown }
+    }
+}
+
 spec fn is_known_to_be_same(file: cli.File, other: cli.File) -> Bool {
   any io.is_same_file(a, b) returned true {
     identical(a, file.path()) and identical(b, other.path())
@@ -203,6 +215,15 @@ fn run(options: Options) {
       and if comment is some(text) {
         any Recipe.line(found) returned line { is_recipe_of(options, found) and line == text }
       }
+  }
+
+  // A recipe only names files that can be read again. That's known before any is read, so a run
+  // that has one never waits on a pipe.
+  claim before io.read(_, _) {
+    if options.recipe {
+      is_known_to_last(options.motif)
+        and every i in 0..options.next.size { is_known_to_last(options.next[i]) }
+    }
   }
 
   // The report ends with the recipe that was stored.

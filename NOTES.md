@@ -8,8 +8,6 @@
   that would break rule 11. So in just that case, the recipe has only the first motif. A link or
   another spelling is the same file, and a copy isn't. The other choice is for rule 11 to cover just
   the pixels.
-- **Should `--recipe` refuse a motif that comes from a pipe?** Today it records the name, such as
-  `/dev/stdin`, so the same motif has to be piped in again.
 
 ## Rules that must always hold
 1. I get exactly the same bytes whatever strip height I ask for, with one motif or several.
@@ -61,7 +59,9 @@ With several motifs:
 
 With `--recipe`:
 - The motifs' names are judged after the counts and the number of motifs, and before any file is
-  read. So is whether they're all one file, which refuses a name that can't be looked up.
+  read. So is whether each is a pipe or a device, and then whether they're all one file. Both refuse
+  a name that can't be looked up.
+- A link to a pipe or a device counts as one, and a socket counts as a pipe.
 - The picture's name isn't in the recipe, so it can have any characters.
 - The control characters are Unicode's: U+0000 to U+001F, and U+007F to U+009F.
 - The `./` before a name that starts with `-` goes inside its quotes, if it has any.

@@ -16,6 +16,7 @@ import ./tiling { Tiling }
 // The only write is the save that replaces the picture all at once.
 claim never uses files except [
   io.read,
+  io.stat,
   io.is_same_file,
   file_changes.save_by_writer,
   file_changes.Writer.add,
@@ -94,12 +95,6 @@ fn format_of(file: cli.File) -> Format {
     else fail Failure.refused("the picture's name has to end with .png or .ppm")
 }
 
-fn name_in_recipe(file: cli.File) -> recipe.Name {
-  recipe.name_of(system.raw_name_bytes(file.text())) else fail Failure.refused(
-    "the name {file.text()} can't go in a recipe: it has a control character or isn't UTF-8"
-  )
-}
-
 // Whether its name means the same to another command, and the system has said that it's no stream.
 spec fn is_known_to_last(file: cli.File) -> Bool {
   name = file.text()
@@ -110,6 +105,29 @@ spec fn is_known_to_last(file: cli.File) -> Bool {
       identical(path, file.path())
         and if found is some(stat) { stat.kind is :file | :folder | :link | :unknown }
     }
+}
+
+fn name_in_recipe(file: cli.File) -> recipe.Name {
+  claim if succeeds { is_known_to_last(file) }
+
+  typed = file.text()
+  name = recipe.name_of(system.raw_name_bytes(typed))
+    else fail unfit_for_recipe(file, "it has a control character or isn't UTF-8")
+  if typed == "/dev/stdin" or typed.starts_with("/dev/fd/") or typed.starts_with("/proc/") {
+    fail unfit_for_recipe(file, "it would mean something else to another command")
+  }
+
+  // This doesn't open the file, which could wait on a pipe. One that's missing is refused later.
+  stat = io.stat(file.path()) catch e { fail Failure.refused("{e}") }
+  if stat is some(found) and found.kind is :pipe | :socket | :char_device | :block_device {
+    fail unfit_for_recipe(file, "it's a pipe or a device")
+  }
+
+  name
+}
+
+fn unfit_for_recipe(file: cli.File, reason: Str) -> Failure {
+  :refused("the name {file.text()} can't go in a recipe: {reason}")
 }
 
 spec fn is_known_to_be_same(file: cli.File, other: cli.File) -> Bool {

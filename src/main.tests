@@ -308,6 +308,29 @@ test "a name with a control character is only refused for a recipe" with scenari
   })
 }
 
+// test/piped.sh has real pipes and devices.
+test "a name for one of the run's own files is refused for a recipe" with scenarios {
+  name = each("/dev/stdin", "/dev/fd/63", "/proc/self/fd/0")
+  message = "the name {name} can't go in a recipe: it would mean something else to another command"
+  with_tool(() => {
+    expect_refusal("5 4 {name} out.ppm --recipe", message)
+    expect_refusal("5 4 torn.ppm out.ppm --next {name} --recipe", message)
+
+    // The counts are still judged first.
+    result = run_command("6 3 {name} out.png --recipe")
+    expect result.exit_code == 2 and result.stdout == "" and result.stderr.contains("flat plane")
+  })
+}
+
+test "a motif that's missing is refused as missing, with a recipe too" with scenarios {
+  with_tool(
+    () => expect_refusal(
+      "5 4 absent.ppm out.ppm --recipe",
+      "\"absent.ppm\": no such file or folder",
+    )
+  )
+}
+
 test "a request that's refused prints no recipe" with scenarios {
   with_tool(
     () => expect_refusal(

@@ -17,6 +17,7 @@ const files = [
   ("blue.ppm", "P3 1 1 255\n0 0 255\n"),
   ("yellow.ppm", "P3 1 1 255\n255 255 0\n"),
   ("half.ppm", "P3 2 1 255\n0 0 255\n0 0 0\n"),
+  ("black_white.ppm", "P3 2 1 255 0 0 0 255 255 255"),
   ("torn.ppm", "P3 2 1 255\n0 0 255\n"),
   ("art/red.ppm", "P3 1 1 255\n255 0 0\n"),
   ("l'été vert.ppm", "P3 1 1 255\n0 255 0\n"),
@@ -234,6 +235,15 @@ test "a later motif that's missing, damaged or would be replaced is named" with 
 }
 
 fn saved(picture: Str) -> List<u8> { read_file_bytes(picture) else panic("no picture") }
+
+test "a polygon with many sides gets enough samples to blend its thin triangles" with scenarios {
+  set_time_limit(120s)
+  with_tool(() => {
+    expect run_command("500 3 black_white.ppm out.ppm --size 200").exit_code == 0
+    expect ppm.read(saved("out.ppm")).pixels[200 * 67 + 95]
+      == Color { red: 104, green: 104, blue: 104 }
+  })
+}
 
 // Returns the comment that's where a recipe belongs.
 fn stored_recipe(picture: Str) -> Text? {

@@ -245,6 +245,21 @@ test "a polygon with many sides gets enough samples to blend its thin triangles"
   })
 }
 
+// A pixel with more samples is likelier to have one at the limit.
+test "sampling gets denser just where the disk's share for a triangle is too small" with scenarios {
+  set_time_limit(120s)
+  (sides, size, options, count) = each(
+    (101, 128, "--limit 40", "8105 reached the limit of 40"),
+    (101, 129, "--limit 40", "8215 reached the limit of 40"),
+    (19, 222, "--limit 9 --strip-height 7", "23720 reached the limit of 9"),
+    (19, 223, "--limit 9", "23953 reached the limit of 9"),
+  )
+  with_tool(() => {
+    expect run_command("{sides} 3 red.ppm out.ppm --size {size} {options}")
+      == CommandResult { stdout: "Painted {size} x {size} pixels, of which {count} reflections.\n" }
+  })
+}
+
 // Returns the comment that's where a recipe belongs.
 fn stored_recipe(picture: Str) -> Text? {
   file = saved(picture)

@@ -121,7 +121,18 @@ fn gap_where_triangles_cover(pixels: Int, tiling: Tiling, radius: Steps) -> Int 
 }
 
 // Returns how many samples to take, in each direction, of the pixel with this center.
-pub fn Scene.density(self, right: Steps, up: Steps) -> Int { @density_at_gap(@gap(right, up)) }
+pub fn Scene.density(self, right: Steps, up: Steps) -> Int {
+  claim if @central_triangles_cover_under(1024) { result >= 4 }
+  claim if @central_triangles_cover_under(64) { result == 8 }
+
+  @density_at_gap(@gap(right, up))
+}
+
+// Whether the disk has fewer pixels than this for each of the central polygon's triangles, which
+// are the largest. Pi is taken as 22 / 7.
+spec fn Scene.central_triangles_cover_under(self, pixels: Int) -> Bool {
+  22 * @size * @size < 7 * 4 * pixels * 2 * @tiling.sides
+}
 
 pub inline fn Scene.density_at_gap(self, gap: Int) -> Int {
   if gap < @tiny_gap { 8 } else if gap < @small_gap { 4 } else { 2 }

@@ -71,8 +71,12 @@ With `--recipe`:
 
 The rest:
 - The disk just fits the picture, on white. One polygon is centered, with a side at the top.
-- A pixel is the mean of 2 x 2 samples, of 4 x 4 where a triangle covers fewer than about 1024
-  pixels, and of 8 x 8 where it covers fewer than about 64.
+- A pixel is the mean of 2 x 2 samples, or of 4 x 4 if either of two areas is under 1024 pixels, or
+  of 8 x 8 if either is under 64. Both take pi as 22/7.
+  - One is the disk's area divided by twice the sides, which is the same for every pixel. It's never
+    under 1024 in a picture over 1,614 pixels wide.
+  - The other is about what a triangle would cover if all of it were drawn at the scale of that
+    pixel's center. That's near the truth for a small triangle, but far too much for a long one.
 - Colors are averaged as they're stored, with no correction for gamma.
 - A motif's pixels aren't smoothed, so a small motif looks blocky in the largest tiles.
 - A motif's file can be up to 100 MB, so that a poster given in its place isn't read into memory.

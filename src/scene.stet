@@ -109,15 +109,22 @@ pub inline fn Scene.gap(self, right: Steps, up: Steps) -> Int {
   @radius * @radius - right * right - up * up
 }
 
-// A triangle's hyperbolic area is what its angles lack of pi, and a hyperbolic length of 1 is drawn
-// `gap / (2 * radius)` steps long. It's enough here to take pi as 22 / 7.
+// Returns the gap below which a triangle counts as covering fewer than this many pixels. It's
+// enough here to take pi as 22 / 7.
 fn gap_where_triangles_cover(pixels: Int, tiling: Tiling, radius: Steps) -> Int {
   require 0 <= pixels <= small_area
 
+  // The central polygon's triangles are the largest, and they share less than the whole disk. If
+  // even that is too little, every gap is below the result.
+  area = pixels * steps_per_pixel * steps_per_pixel
+  if 22 * radius * radius < 7 * area * 2 * tiling.sides { return radius * radius + 1 }
+
+  // A triangle's hyperbolic area is what its angles lack of pi, and a hyperbolic length of 1 is
+  // drawn `gap / (2 * radius)` steps long. This takes all of it to be at that one scale.
   product = tiling.sides * tiling.meeting
   area_over = 22 * (product - 2 * tiling.sides - 2 * tiling.meeting)
   area_under = 7 * 2 * product
-  2 * radius * (pixels * steps_per_pixel * steps_per_pixel * area_under / area_over).isqrt()
+  2 * radius * (area * area_under / area_over).isqrt()
 }
 
 // Returns how many samples to take, in each direction, of the pixel with this center.

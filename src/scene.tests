@@ -88,6 +88,21 @@ test "sampling gets denser as triangles shrink past 1024 and 64 pixels" {
   }
 }
 
+// With so many sides, the estimate from the scale at the center is always far too large.
+test "the center's sampling goes by the disk's share for each triangle, and 1024 or 64 is enough" {
+  (sides, size, density) = each(
+    (77, 111, 8),
+    (77, 112, 4),
+    (77, 447, 4),
+    (77, 448, 2),
+    (1000, 403, 8),
+    (1000, 404, 4),
+    (1000, 1614, 4),
+    (1000, 1615, 2),
+  )
+  expect Scene(Tiling(sides, 1000), [patchwork], size, 0).density(0, 0) == density
+}
+
 test "the largest picture has the model's colors at its rim" {
   counts = each((7, 3, 1), (5, 4, 1), (3, 1000, 1), (1000, 1000, 1), (8, 3, 3), (1000, 1000, 8))
   scene = Scene(Tiling(counts.0, counts.1), patchworks(counts.2), max_size, 100_000)

@@ -23,8 +23,10 @@ cases = [
     ("7 3", flower, "--size 1500 --limit 25", "png", "ee0b34f7af68eccd"),
     ("40 3", flower, "--size 1000", "png", "1ba0ffafcde15108"),
     ("3 40", "noise.ppm", "--size 777", "png", "3d844f3c8eca0ece"),
-    ("1000 1000", flower, "--size 300", "png", "2771fd5429d0db8d"),
+    ("1000 3", flower, "--size 1615", "png", "fbf49131c869baf5"),
     ("5 4", flower, "--size 1", "png", "5b012bdee00d45a7"),
+    # This one is newer, and has the 8 x 8 samples that so many sides call for.
+    ("1000 1000", flower, "--size 300", "png", "a5cd08312cbd10a6"),
 ]
 
 for counts, motif, options, ending, expected in cases:

@@ -368,14 +368,39 @@ pub fn Band.find_row(self, scene: Scene, y: Int, edit half: Runs, edit whole: Ru
     return 0
   }
 
-  var pixels = List.filled(scene.size, scene.average.packed()), limited: Size = 0
-  for x in 0..scene.size {
-    // The middle column of a picture whose size is odd is its own twin.
-    is_left = x < scene.size / 2
-    at = (if is_left { scene.size - 1 - x } else { x }) - scene.size / 2
-    if row.marks[at].is_limited(is_left) { limited += 1 } else { pixels[x] = row.pixels[at] }
-  }
-
+  var pixels = List.filled(scene.size, Pixel(0))
+  limited = @spread_row(scene, y, edit pixels)
   whole.find(pixels)
   limited
+}
+
+// Sets `pixels` to both halves of a row that has marks, and returns how many reached the limit.
+simd fn Band.spread_row(self, scene: Scene, y: Int, edit pixels: [Pixel]) -> Size {
+  require pixels.size == scene.size
+  proved require @has_row(scene, y), not @rows[y - @top].marks.is_empty()
+  claim pixels == picture.row(scene, y)
+  claim result == picture.limited_in_row(scene, y, scene.size)
+
+  // The middle column of a picture whose size is odd is its own twin, and counts as on the right.
+  (left, right) = (scene.size / 2, scene.size - scene.size / 2)
+  (own, marks) = (@rows[y - @top].pixels[..right], @rows[y - @top].marks[..right])
+  average = scene.average.packed()
+  var limited: u32 = 0
+  for x in 0..left {
+    invariant limited == picture.limited_in_row(scene, y, x)
+
+    (pixel, is_limited) = (own[right - 1 - x], marks[right - 1 - x].is_limited(is_twin: true))
+    pixels[x] = if is_limited { average } else { pixel }
+    limited += u32(is_limited)
+  }
+
+  for x in 0..right {
+    invariant limited == picture.limited_in_row(scene, y, left + x)
+
+    (pixel, is_limited) = (own[x], marks[x].is_limited(is_twin: false))
+    pixels[left + x] = if is_limited { average } else { pixel }
+    limited += u32(is_limited)
+  }
+
+  Int(limited)
 }

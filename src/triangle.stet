@@ -169,7 +169,7 @@ pub type Triangle {
   // These are of the hyperbolic distance from the center to the side.
   pub readonly sinh: UpToCosh,
   pub readonly cosh: UpToCosh,
-  tanh: UpToOne,
+  pub readonly tanh: UpToOne,
 } where cosh > fixed.one
   // They fit together, but for rounding.
   claim @cos * @cos + @sin * @sin <= unit * unit + 4 * unit
@@ -263,6 +263,23 @@ pub inline fn Place.mirror_to_cross(self) -> Mirror? {
   none
 }
 
+// Returns the same mirror, but only if an error of `margin` in each part and whole can't matter.
+pub inline fn Place.sure_mirror_to_cross(self, margin: Fixed) -> Mirror? {
+  require 0 <= margin <= 4 * fixed.one
+  claim if result is some(mirror) {
+    every other: Place {
+      if @is_near(other, margin) { other.mirror_to_cross() == mirror }
+    }
+  }
+
+  if @across.part + margin < -tolerance { return :axis }
+  if @across.part - margin < -tolerance { return none }
+  if @across.part - 2 * margin > @across.whole + tolerance { return :spoke }
+  if @across.part + 2 * margin > @across.whole + tolerance { return none }
+  if @outward.part - 2 * margin > @outward.whole + tolerance { return :side }
+  none
+}
+
 // No sample needs anything like this many reflections, which would take hours. It's about as many
 // as the rounding is proved to allow.
 pub const max_limit = 1_000_000_000_000
@@ -276,6 +293,11 @@ pub spec fn Triangle.is_beyond(self, point: Point, limit: Int) -> Bool {
   if not point.is_within(max_placed) { return false }
   mirror = @place(point).mirror_to_cross() else return false
   limit <= 0 or @is_beyond(@reflect(point, mirror), limit - 1)
+}
+
+// Whether it needs at least this many.
+pub spec fn Triangle.needs(self, point: Point, reflections: Int) -> Bool {
+  reflections <= 0 or @is_beyond(point, reflections - 1)
 }
 
 // Reflects a position in the disk until it lands in the triangle, and passes each mirror that it

@@ -4,7 +4,8 @@
 // exactly the one on the right. So the two differ only where that one reflection breaks the limit.
 //
 // That half is painted a tile at a time, from the axis to the rim. Each tile tries the reflections
-// of the one before, and is cut into quarters until it has one color or dense enough samples.
+// of the one before, and is cut into quarters until it's all beyond the limit, or has one color or
+// dense enough samples.
 //
 // What a tile makes of a pixel mustn't depend on the band, which only chooses the rows to keep.
 // That is why strips can't show in the picture, whether or not the shortcuts are right.
@@ -147,9 +148,34 @@ fn Band.paint(edit self, scene: Scene, piece: Piece) {
     return
   }
 
+  if @paint_own(scene, piece) { return }
+  @paint_part(scene, piece, -1, 1)
+  @paint_part(scene, piece, 1, 1)
+  @paint_part(scene, piece, -1, -1)
+  @paint_part(scene, piece, 1, -1)
+}
+
+// Paints what a tile doesn't leave to its parts, and returns whether that's all of it.
+inline fn Band.paint_own(edit self, scene: Scene, piece: Piece) -> Bool {
+  require piece.square.side <= course_height
+  proved require piece.fits(scene), @has_room_for(piece.square)
+  claim result == picture.needs_no_parts(scene, piece)
+  claim result or piece.square.side >= 4
+  claim @is_after(old self, (x, y, cell) => if covers(piece.square, x, y) {
+    picture.painted_itself(scene, piece, x, y, cell)
+  } else {
+    cell
+  })
+
+  square = piece.square
+  if piece.mark is not :neither {
+    @mark(square, piece.mark)
+    if piece.mark is :both { return true }
+  }
+
   if piece.flat_color(scene) is some(color) {
     @fill(square, color.packed())
-    return
+    return true
   }
 
   (sparsest, densest) = square.densities(scene)
@@ -157,11 +183,7 @@ fn Band.paint(edit self, scene: Scene, piece: Piece) {
     @sample(scene, piece, is_mixed: sparsest != densest)
   }
 
-  if densest <= square.density() { return }
-  @paint_part(scene, piece, -1, 1)
-  @paint_part(scene, piece, 1, 1)
-  @paint_part(scene, piece, -1, -1)
-  @paint_part(scene, piece, 1, -1)
+  densest <= square.density()
 }
 
 fn Band.paint_part(edit self, scene: Scene, whole: Piece, rightward: Int, upward: Int) {
@@ -180,6 +202,26 @@ fn Band.paint_part(edit self, scene: Scene, whole: Piece, rightward: Int, upward
   square = whole.square.part(rightward, upward)
   if square.x >= @width or @first_row(square) >= @end_row(square) { return }
   if whole.part(scene, rightward, upward) is some(part) { @paint(scene, part) }
+}
+
+simd fn Band.mark(edit self, square: Tile, mark: Mark) {
+  require square.side <= course_height
+  proved require @has_room_for(square)
+  claim @is_after(old self, (x, y, cell) => if covers(square, x, y) {
+    Cell { ..cell, mark: cell.mark.joined(mark) }
+  } else {
+    cell
+  })
+
+  for next in @first_row(square)..@end_row(square) {
+    invariant @is_after(old self, (x, y, cell) => if y < next and covers(square, x, y) {
+      Cell { ..cell, mark: cell.mark.joined(mark) }
+    } else {
+      cell
+    })
+
+    @rows[next - @top].mark(square, mark)
+  }
 }
 
 simd fn Band.fill(edit self, square: Tile, pixel: Pixel) {
@@ -276,6 +318,20 @@ fn Band.paint_alone(edit self, scene: Scene, square: Tile, is_mixed: Bool) {
 
     @rows[next - @top].paint_alone(scene, square, next, is_mixed)
   }
+}
+
+inline fn HalfRow.mark(edit self, square: Tile, mark: Mark) {
+  require square.x + square.side <= @pixels.size
+  claim @pixels == old @pixels
+  claim every x in 0..@pixels.size {
+    before = (old self).cell(x).mark
+    @cell(x).mark
+      == if square.x <= x < square.x + square.side { before.joined(mark) } else { before }
+  }
+
+  if @marks.is_empty() { @marks = List.filled(@pixels.size, :neither) }
+  edit own = @marks[square.x..][..square.side]
+  for x in 0..own.size { own[x] = own[x].joined(mark) }
 }
 
 inline fn HalfRow.fill(edit self, square: Tile, pixel: Pixel) {

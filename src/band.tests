@@ -73,6 +73,20 @@ test "bands of a larger picture have the plain colors of several motifs" {
   expect_plain_band(Scene(Tiling(sides, meeting), motifs, 700 + sides, 1000), top, 3)
 }
 
+// Whole tiles are beyond these limits, or have just their twins beyond them, at every density.
+test "bands of a larger picture have the plain colors and count at a low limit" {
+  (sides, meeting, count, limit, top) = each(
+    (7, 3, 1, 0, 290),
+    (7, 3, 1, 4, 341),
+    (7, 3, 1, 14, 100),
+    (3, 7, 1, 22, 650),
+    (5, 4, 2, 7, 200),
+    (8, 8, 8, 9, 500),
+  )
+  motifs = plain.random_motifs(count, each(1, 100))
+  expect_plain_band(Scene(Tiling(sides, meeting), motifs, 700 + sides, limit), top, 3)
+}
+
 // The top row is all within a pixel of the rim, and these columns reach to where it leaves the
 // disk.
 test "the largest picture has the plain colors at its rim" {

@@ -6,7 +6,7 @@ import ./fixed { Fixed }
 import ./mirrors { Depths, Mirrors, Rounds, UnderTwo, max_depth, max_part, reflections_per_round }
 import ./motif { MotifCount, Motifs }
 import ./path { Path }
-import ./triangle { Complex, Limit, Point, UpToOne, product_is_within }
+import ./triangle { Complex, Point, UpToOne, product_is_within }
 import ./turn { Turn }
 
 // The depth from one mirror is `middle + right * x + up * y + curve * (x * x + y * y)`, where x and
@@ -90,7 +90,7 @@ pub fn Patch.new(
   middle: Complex,
   half_side: Fixed,
   mirrors: Mirrors,
-  limit: Limit,
+  limit: Size,
 ) -> Patch? {
   require middle.is_within(1000 * fixed.one), half_side >= 0
 

@@ -153,22 +153,42 @@ pub spec fn painted(scene: Scene, piece: Piece, x: Int, y: Int, before: Cell) ->
 
   require piece.fits(scene), covers(piece.square, x, y)
   decreases piece.square.side
-  claim result.mark == before.mark or result.mark.is_earned(scene, x, y)
+  claim if piece.has_earned_mark(scene) {
+    result.mark == before.mark or result.mark.is_earned(scene, x, y)
+  }
 
   square = piece.square
   var cell = before
   if square.side <= course_height {
-    if piece.flat_color(scene) is some(color) { return Cell { ..before, pixel: color.packed() } }
-    (sparsest, densest) = square.densities(scene)
-    if sparsest <= square.density() <= densest {
-      cell = sampled(scene, piece, sparsest != densest, x, y, before)
-    }
-
-    if densest <= square.density() { return cell }
+    cell = painted_itself(scene, piece, x, y, before)
+    if needs_no_parts(scene, piece) { return cell }
   }
 
   part = piece.part(scene, rightward_to(square, x), upward_to(square, y)) else return cell
   painted(scene, part, x, y, cell)
+}
+
+// What the piece makes of it before any of its parts do.
+pub spec fn painted_itself(scene: Scene, piece: Piece, x: Int, y: Int, before: Cell) -> Cell {
+  opaque
+
+  require piece.fits(scene), covers(piece.square, x, y), piece.square.side <= course_height
+  claim if piece.has_earned_mark(scene) {
+    result.mark == before.mark or result.mark.is_earned(scene, x, y)
+  }
+
+  cell = Cell { ..before, mark: before.mark.joined(piece.mark) }
+  if piece.mark is :both { return cell }
+  if piece.flat_color(scene) is some(color) { return Cell { ..cell, pixel: color.packed() } }
+  (sparsest, densest) = piece.square.densities(scene)
+  if not (sparsest <= piece.square.density() <= densest) { return cell }
+  sampled(scene, piece, sparsest != densest, x, y, cell)
+}
+
+pub spec fn needs_no_parts(scene: Scene, piece: Piece) -> Bool {
+  piece.mark is :both
+    or piece.flat_color(scene) is not none
+    or piece.square.densities(scene).1 <= piece.square.density()
 }
 
 pub spec fn rightward_to(square: Tile, x: Int) -> Int {

@@ -1,14 +1,20 @@
 // A tile, with the reflections that lead to it or near it. This works out a tile's colors from the
 // scene alone, and band.stet stores them.
+part proofs/piece
+
+import ./bundle { Bundle }
 import ./motif { Color, Pixel }
 import ./patch { Offset, Patch }
 import ./path { Path }
 import ./samples { Samples, Spread, spread }
-import ./scene { Scene, background }
+import ./scene { Scene, background, half_pixel, inside_is_within_one, outermost_sample_decides }
 import ./shortcut { Shortcut }
-import ./tile { Tile }
+import ./tile { Tile, course_height }
+import ./triangle { Point }
 
-pub data Piece { square: Tile, path: Path, patch: Patch? }
+// Each of its pixels has at least this `mark`. If all their twins are at the limit, the patch
+// needn't leave a reflection to spare for them.
+pub data Piece { square: Tile, path: Path, patch: Patch?, mark: Mark = :neither }
 
 // Whether some of it is in the scene's disk.
 pub fn Piece.fits(self, scene: Scene) -> Bool {
@@ -19,10 +25,12 @@ pub fn Piece.fits(self, scene: Scene) -> Bool {
 pub fn Piece.new(square: Tile, scene: Scene, neighbor: Path) -> Piece? {
   require square.fits(scene)
   claim if result is some(piece) { piece.square == square and piece.fits(scene) }
+  claim if result is some(piece) and square.is_placed(scene) { piece.has_earned_mark(scene) }
 
   if square.widest_gap(scene) <= 0 { return none }
-  path = path_for(square, scene, neighbor) else neighbor
-  Piece { square, path, patch: patch_for(square, scene, path) }
+  found = path_for(square, scene, neighbor)
+  (path, mark) = (found else neighbor, mark_for(square, scene, found))
+  Piece { square, path, patch: patch_for(square, scene, path, mark), mark }
 }
 
 // Going on from a neighbor's path can take more reflections than starting afresh, which matters if
@@ -35,11 +43,37 @@ inline fn path_for(square: Tile, scene: Scene, neighbor: Path) -> Path? {
     else Path().toward(anchor, scene.mirrors.triangle, scene.limit)
 }
 
-inline fn patch_for(square: Tile, scene: Scene, path: Path) -> Patch? {
+// Returns a mark that all of a tile's pixels are sure to have. There's none to look for if `found`,
+// the path to its middle, is under the limit.
+inline fn mark_for(square: Tile, scene: Scene, found: Path?) -> Mark {
+  proved require square.fits(scene)
+  claim if square.is_placed(scene) { result.is_earned_by_all(scene, square) }
+
+  if found is some(path) and path.reflections < scene.limit { return :neither }
+  if square.narrowest_gap(scene) <= 0 { return :neither }
+  proof if square.is_placed(scene) { tile_earns_mark(scene, square) }
+  Mark.of(least_reflections(square, scene), scene)
+}
+
+fn least_reflections(square: Tile, scene: Scene) -> Size {
+  proved require square.fits(scene), square.narrowest_gap(scene) > 0
+
+  bundle_of(square, scene).least_reflections(scene.mirrors.triangle, scene.limit + 1)
+}
+
+inline fn bundle_of(square: Tile, scene: Scene) -> Bundle {
+  proved require square.fits(scene), square.narrowest_gap(scene) > 0
+
+  proof inside_is_within_one(scene, square.right, square.up)
+  Bundle(scene.position(square.right, square.up), scene.step, square.side * half_pixel - 1)
+}
+
+inline fn patch_for(square: Tile, scene: Scene, path: Path, mark: Mark) -> Patch? {
   proved require square.fits(scene)
 
   middle = scene.position(square.right, square.up)
-  Patch(path, middle, square.half_side_in_disk(scene), scene.mirrors, scene.limit)
+  limit = if mark is :twin { scene.limit + 1 } else { scene.limit }
+  Patch(path, middle, square.half_side_in_disk(scene), scene.mirrors, limit)
 }
 
 // Returns the piece for `Tile.part`, or none if that's all outside the disk.
@@ -50,18 +84,29 @@ pub fn Piece.part(self, scene: Scene, rightward: Int, upward: Int) -> Piece? {
     piece.square == @square.part(rightward, upward) and piece.fits(scene)
   }
 
+  claim if result is some(piece)
+      and @has_earned_mark(scene)
+      and @square.has_part(rightward, upward) {
+    piece.has_earned_mark(scene)
+  }
+
   square = @square.part(rightward, upward)
   if square.widest_gap(scene) <= 0 { return none }
+  if @mark is :both {
+    return Piece { square, path: @path, patch: none, mark: :both }
+  }
+
   inherited = @patch?.part(rightward, upward)
   if inherited is some(part) and part.is_centered() {
-    Piece { square, path: @path, patch: inherited }
+    Piece { square, path: @path, patch: inherited, mark: @mark }
   } else if square.narrowest_gap(scene) > 0
       and inherited?.centered(scene.mirrors) is some(centered) {
-    Piece { square, path: @path, patch: centered }
-  } else if path_for(square, scene, @path) is some(path) {
-    Piece { square, path, patch: patch_for(square, scene, path) }
+    Piece { square, path: @path, patch: centered, mark: @mark }
   } else {
-    Piece { square, path: @path, patch: inherited }
+    found = path_for(square, scene, @path)
+    mark = @mark.joined(mark_for(square, scene, found))
+    path = found else return Piece { square, path: @path, patch: inherited, mark }
+    Piece { square, path, patch: patch_for(square, scene, path, mark), mark }
   }
 }
 
@@ -85,7 +130,7 @@ pub inline fn Piece.flat_color(self, scene: Scene) -> Color? {
 }
 
 // Returns the sums of the tile's samples. It's none if there's no patch, or if one of them or its
-// twin reaches the limit.
+// twin reaches the limit, and the piece's mark doesn't say so.
 pub fn Piece.sums(self, scene: Scene) -> Samples? {
   require @fits(scene), @square.side <= 8
   claim never panics
@@ -101,17 +146,19 @@ pub fn Piece.sums(self, scene: Scene) -> Samples? {
     sums.add_all(outside, background)
   }
 
-  if sums.complete((x, y) => sample(scene, @square, patch, x, y, edit shortcut)) {
+  if sums.complete((x, y) => sample(scene, @square, @mark, patch, x, y, edit shortcut)) {
     sums
   } else {
     none
   }
 }
 
-// Returns the color of a sample in the disk and its twin, or none if either reaches the limit.
+// Returns the color of a sample in the disk and its twin, or none if either reaches the limit. A
+// twin that's already marked doesn't matter.
 fn sample(
   scene: Scene,
   square: Tile,
+  mark: Mark,
   patch: Patch,
   x: Offset,
   y: Offset,
@@ -123,11 +170,27 @@ fn sample(
   }
 
   (right, up) = square.sample_at(x, y)
-  spread(try scene.sample(-right.abs(), up, edit shortcut))
+  spread(try scene.sample(if mark is :twin { right } else { -right.abs() }, up, edit shortcut))
 }
 
 // Which reached the reflection limit, of a pixel on the right and its twin on the left.
 pub type Mark = neither | twin | both
+
+// Returns the mark that a pixel earns by a sample that needs this many reflections.
+inline fn Mark.of(reflections: Int, scene: Scene) -> Mark {
+  if reflections > scene.limit {
+    :both
+  } else if reflections == scene.limit {
+    :twin
+  } else {
+    :neither
+  }
+}
+
+// Returns the one that names more.
+pub inline fn Mark.joined(self, other: Mark) -> Mark {
+  if Int(other) > Int(self) { other } else { self }
+}
 
 pub inline fn Mark.is_limited(self, is_twin: Bool) -> Bool {
   self is :both or (is_twin and self is :twin)

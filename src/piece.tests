@@ -14,3 +14,14 @@ test "a tile is only filled if all of it is in the disk" {
     expect (Piece { square, path: Path(), patch: flat }.flat_color(scene) is not none) == is_inside
   }
 }
+
+// Triangles fan out from the center, and each takes one more reflection than the one before. This
+// tile is in the middle of the fourth, where that is wide enough for a bundle to be sure.
+test "a tile is marked as a whole if it's beyond the limit, or if its twin is" {
+  (limit, mark) = each((2, Mark.both), (3, Mark.twin), (4, Mark.neither))
+  scene = Scene(Tiling(7, 3), [plain.random_motif(1, 1, 1, 0)], 14_400, limit)
+  whole = Piece(Tile(scene, 1536, 7200), scene, Path()) else panic("not in the disk")
+  part = whole.part(scene, 1, 0) else panic("not in the disk")
+  expect whole.mark == mark and part.mark == mark
+  expect (part.patch is none) == (mark is :both)
+}

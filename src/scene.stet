@@ -6,7 +6,10 @@ import ./mirrors { Mirrors }
 import ./motif { Color, Motifs, average_of }
 import ./shortcut { Shortcut }
 import ./tiling { Tiling }
-import ./triangle { Complex, Limit, Point, max_limit, product_is_within, root_is_at_most }
+import ./triangle {
+  Complex, Limit, Point, max_limit, needs_fewer, product_is_within, root_is_at_most,
+  twin_needs_one_more,
+}
 
 // In a larger picture, a sample could be too close to the rim for the fixed-point arithmetic.
 pub const max_size = 100_000
@@ -179,6 +182,47 @@ proof fn sample_reaches_limit(scene: Scene, right: Steps, up: Steps, column: Int
 
   claim if scene.is_beyond(right + offset_of(column, density), up + offset_of(row, density)) {
     scene.reaches_limit(right, up)
+  }
+}
+
+// Returns the sample that's furthest out, of a pixel that isn't on the left.
+pub inline fn Scene.outermost_sample(self, right: Steps, up: Steps) -> (Steps, Steps) {
+  require 0 <= right <= 1_000_000, up.abs() <= 1_000_000
+
+  offset = half_pixel - half_pixel / @density(right, up)
+  (right + offset, if up < 0 { up - offset } else { up + offset })
+}
+
+// If that sample needs as many reflections as the limit, the pixel's twin reaches it. If it needs
+// more, so does the pixel.
+pub proof fn outermost_sample_decides(scene: Scene, right: Steps, up: Steps, reflections: Int) {
+  require 0 <= right <= 1_000_000, up.abs() <= 1_000_000
+
+  spec sample = scene.outermost_sample(right, up)
+
+  require scene.gap(sample.0, sample.1) > 0
+  require scene.mirrors.triangle.needs(Point.at(scene.position(sample.0, sample.1)), reflections)
+
+  claim if reflections >= scene.limit { scene.reaches_limit(-right, up) }
+  claim if reflections > scene.limit { scene.reaches_limit(right, up) }
+
+  inside_is_within_one(scene, sample.0, sample.1)
+  (triangle, position) = (scene.mirrors.triangle, scene.position(sample.0, sample.1))
+  last = scene.density(right, up) - 1
+  row = if up < 0 { 0 } else { last }
+  if reflections >= scene.limit {
+    needs_fewer(triangle, Point.at(position), reflections, scene.limit)
+    prove scene.step >= 100
+    product_grows(1, 100, sample.0, scene.step)
+    twin_needs_one_more(triangle, position, scene.limit)
+    prove scene.is_beyond(-sample.0, sample.1)
+    prove scene.density(-right, up) == last + 1
+    sample_reaches_limit(scene, -right, up, 0, row)
+  }
+
+  if reflections > scene.limit {
+    needs_fewer(triangle, Point.at(position), reflections, scene.limit + 1)
+    sample_reaches_limit(scene, right, up, last, row)
   }
 }
 

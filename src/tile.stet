@@ -35,10 +35,17 @@ pub fn Tile.fits(self, scene: Scene) -> Bool {
     and @y + @side <= scene.size + 256
 }
 
+// Whether its middle is where its first pixel puts it.
+pub spec fn Tile.is_placed(self, scene: Scene) -> Bool {
+  @right == 16 * (scene.size / 2 + @x) + 8 * @side - scene.radius
+    and @up == scene.radius - 16 * @y - 8 * min(@side, course_height)
+}
+
 // Returns the largest tile that starts at column `x` of the course whose first row is `top`.
 pub inline fn Tile.new(scene: Scene, x: Int, top: Int) -> Tile {
   require 0 <= x < scene.size / 2 + course_height + 1, 0 <= top < scene.size
   claim result.fits(scene) and result.side == largest and result.x == x and result.y == top
+  claim result.is_placed(scene)
 
   (right, up) = scene.center_of(scene.size / 2 + x, top)
   Tile {
@@ -63,6 +70,11 @@ pub inline fn Tile.part(self, rightward: Int, upward: Int) -> Tile {
     right: @right + rightward * side * half_pixel,
     up: @up + upward * side * half_pixel,
   }
+}
+
+// Whether those are the directions of one of its parts.
+pub spec fn Tile.has_part(self, rightward: Int, upward: Int) -> Bool {
+  rightward != 0 and (upward == 0) == (@side > course_height)
 }
 
 pub inline fn Tile.density(self) -> Int { samples_across >> @side.trailing_zeros() }

@@ -175,6 +175,8 @@ pub type Triangle {
   claim @cos * @cos + @sin * @sin <= unit * unit + 4 * unit
   claim @cosh * @cosh - @sinh * @sinh <= unit * unit + 641 * unit
   claim @sinh * unit <= (@tanh + 1) * @cosh
+  // The angle is at most 60 degrees.
+  claim @cos >= unit / 4
 
 pub fn Triangle.new(tiling: Tiling) -> Triangle {
   at_center = Angle.pi_over(tiling.sides)

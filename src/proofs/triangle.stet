@@ -143,3 +143,25 @@ proof fn rounded_angle(angle: Angle, sin: Int, cos: Int) {
   require 0 <= 512 * sin <= angle.sin + 256, 0 <= 512 * cos <= angle.cos + 256
   claim cos * cos + sin * sin <= unit * unit + 4 * unit
 }
+
+pub proof fn needs_fewer(triangle: Triangle, point: Point, reflections: Int, fewer: Int) {
+  require triangle.needs(point, reflections), fewer <= reflections
+  decreases reflections
+  claim triangle.needs(point, fewer)
+
+  if fewer > 1 and triangle.place(point).mirror_to_cross() is some(mirror) {
+    needs_fewer(triangle, triangle.reflect(point, mirror), reflections - 1, fewer - 1)
+  }
+}
+
+// A position that's clear of the axis on the left crosses that first, and is then its twin exactly.
+pub proof fn twin_needs_one_more(triangle: Triangle, position: Complex, reflections: Int) {
+  require position.is_within(unit), position.im >= 100
+  require reflections >= 0, triangle.needs(Point.at(position), reflections)
+  claim triangle.needs(Point.at(position.conjugate()), reflections + 1)
+
+  twin = Point.at(position.conjugate())
+  product_grows(100, unit / 4, position.im, triangle.cos)
+  prove triangle.place(twin).mirror_to_cross() == :axis
+  prove triangle.reflect(twin, :axis) == Point.at(position)
+}

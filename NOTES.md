@@ -84,6 +84,7 @@ The rest:
   first byte is a blank, since the file then looks just like one whose header is a byte too long.
 - A sample may take exactly as many reflections as the limit. Those in lines count too, so counts
   in the hundreds can need a higher `--limit`, and are much slower to paint.
+- At 14,400 or 43,200 pixels, no limit takes more than about five times as long as the default.
 - A `--limit` above a trillion counts as a trillion, which is far more than any sample needs. One
   above 2^56 is refused.
 - The limits on the counts, the size and the motif are what the fixed-point arithmetic can hold.

@@ -309,6 +309,7 @@ fn Band.paint_alone(edit self, scene: Scene, square: Tile, is_mixed: Bool) {
     cell
   })
 
+  is_deep = square.is_deep(scene)
   for next in @first_row(square)..@end_row(square) {
     invariant @is_after(old self, (x, y, cell) => if y < next and covers(square, x, y) {
       picture.alone(scene, square, is_mixed, x, y, cell)
@@ -316,7 +317,7 @@ fn Band.paint_alone(edit self, scene: Scene, square: Tile, is_mixed: Bool) {
       cell
     })
 
-    @rows[next - @top].paint_alone(scene, square, next, is_mixed)
+    @rows[next - @top].paint_alone(scene, square, next, is_mixed, is_deep)
   }
 }
 
@@ -376,8 +377,16 @@ inline fn HalfRow.put(
   }
 }
 
-fn HalfRow.paint_alone(edit self, scene: Scene, square: Tile, y: Int, is_mixed: Bool) {
+fn HalfRow.paint_alone(
+  edit self,
+  scene: Scene,
+  square: Tile,
+  y: Int,
+  is_mixed: Bool,
+  is_deep: Bool,
+) {
   require square.side <= 8, square.x + square.side <= @pixels.size
+  proved require is_deep == square.is_deep(scene)
   proved require square.fits(scene), square.y <= y < square.y + square.side
   claim @pixels.size == old @pixels.size
   claim every x in 0..@pixels.size {
@@ -390,7 +399,7 @@ fn HalfRow.paint_alone(edit self, scene: Scene, square: Tile, y: Int, is_mixed: 
   }
 
   for next in square.x..square.x + square.side {
-    if Cell.alone(scene, square, is_mixed, next, y) is some(cell) { @set(next, cell) }
+    if Cell.alone(scene, square, is_mixed, is_deep, next, y) is some(cell) { @set(next, cell) }
   }
 }
 

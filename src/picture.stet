@@ -225,7 +225,7 @@ pub spec fn alone(
 ) -> Cell {
   require square.fits(scene), covers(square, x, y)
 
-  Cell.alone(scene, square, is_mixed, x, y) else before
+  Cell.alone(scene, square, is_mixed, square.is_deep(scene), x, y) else before
 }
 
 spec fn mean_at(sums: Samples, side: Int, x: Int, y: Int) -> Pixel {

@@ -209,12 +209,26 @@ pub spec fn Mark.is_earned(self, scene: Scene, x: Int, y: Int) -> Bool {
 pub data Cell { pixel: Pixel, mark: Mark }
 
 // Paints them a sample at a time, if the tile owns them. `x` counts from the middle of the picture.
-pub fn Cell.alone(scene: Scene, square: Tile, is_mixed: Bool, x: Int, y: Int) -> Cell? {
+// If the tile `is_deep`, one sample will probably settle both.
+pub fn Cell.alone(
+  scene: Scene,
+  square: Tile,
+  is_mixed: Bool,
+  is_deep: Bool,
+  x: Int,
+  y: Int,
+) -> Cell? {
   require 0 <= x, scene.size / 2 + x <= scene.size + 256, 0 <= y <= scene.size + 256
   claim if result is some(cell) { cell.mark.is_earned(scene, x, y) }
 
   if not square.owns(scene, is_mixed, x, y) { return none }
   (right, up) = scene.center_of(scene.size / 2 + x, y)
+  (outer_right, outer_up) = scene.outermost_sample(right, up)
+  if is_deep and scene.exceeds_limit(outer_right, outer_up) {
+    proof outermost_sample_decides(scene, right, up, scene.limit + 1)
+    return Cell { pixel: 0, mark: :both }
+  }
+
   var shortcut = Shortcut()
   if scene.pixel(-right, up, edit shortcut) is some(color) {
     Cell { pixel: color.packed(), mark: :neither }

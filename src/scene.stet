@@ -226,6 +226,15 @@ pub proof fn outermost_sample_decides(scene: Scene, right: Steps, up: Steps, ref
   }
 }
 
+// Whether a point of the grid is in the disk, and needs more reflections than the limit.
+pub fn Scene.exceeds_limit(self, right: Steps, up: Steps) -> Bool {
+  claim result == @is_beyond(right, up)
+
+  if @gap(right, up) <= 0 { return false }
+  proof inside_is_within_one(self, right, up)
+  @mirrors.triangle.fold(@position(right, up), @limit, _ => {}) is none
+}
+
 spec fn Scene.is_beyond(self, right: Int, up: Int) -> Bool {
   max(right.abs(), up.abs()) <= @radius
     and @gap(right, up) > 0
@@ -244,16 +253,17 @@ pub fn Scene.pixel(self, right: Steps, up: Steps, edit shortcut: Shortcut) -> Co
   spacing = steps_per_pixel / density
   first = spacing / 2 - half_pixel
   var red = 0, green = 0, blue = 0
-  for column in 0..density {
-    invariant 0 <= min(red, min(green, blue))
-      and max(red, max(green, blue)) <= 255 * column * density
+  for done in 0..density {
+    invariant 0 <= min(red, min(green, blue)) and max(red, max(green, blue)) <= 255 * done * density
 
     for index in 0..density {
       invariant 0 <= min(red, min(green, blue))
-        and max(red, max(green, blue)) <= 255 * (column * density + index)
+        and max(red, max(green, blue)) <= 255 * (done * density + index)
 
-      // The columns run up and down in turn, so that each sample is next to the one before.
-      row = if column % 2 == 0 { index } else { density - 1 - index }
+      // It starts at the outermost sample, which is the likeliest to reach the limit. The columns
+      // run up and down in turn, so that each sample is next to the one before.
+      column = if right < 0 { done } else { density - 1 - done }
+      row = if (done % 2 == 0) == (up < 0) { index } else { density - 1 - index }
       prove first + column * spacing == offset_of(column, density)
       prove first + row * spacing == offset_of(row, density)
       proof sample_reaches_limit(self, right, up, column, row)

@@ -117,6 +117,9 @@ pub inline fn Tile.owns(self, scene: Scene, is_mixed: Bool, x: Int, y: Int) -> B
   scene.density(right, up) == @density()
 }
 
+// Whether its middle is beyond the limit.
+pub inline fn Tile.is_deep(self, scene: Scene) -> Bool { scene.exceeds_limit(@right, @up) }
+
 // Returns the position whose path the tile's samples try first. At the rim that's the one nearest
 // to the disk's center, since coming back in from further out would magnify a path's rounding.
 pub inline fn Tile.anchor(self, scene: Scene) -> Complex {

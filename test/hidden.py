@@ -1,5 +1,6 @@
 #!/usr/bin/env python3
 # Overlaps real runs that save one picture, and checks which of their hidden files a save removes.
+import itertools
 import os
 import signal
 import subprocess
@@ -67,9 +68,74 @@ def second_run_is_stopped():
     assert hidden_files() == set(), hidden_files()
 
 
+def each_run_has_any_fate():
+    for fates in itertools.product(["finished", "stopped", "going"], repeat=3):
+        runs = [(fate, Run("poster.ppm")) for fate in fates]
+        for fate, run in runs:
+            if fate == "finished":
+                run.finish()
+        for fate, run in runs:
+            if fate == "stopped":
+                run.stop()
+
+        going = [run for fate, run in runs if fate == "going"]
+        save("poster.ppm")
+        assert hidden_files() == {run.hidden for run in going}, (fates, hidden_files())
+        for run in going:
+            run.finish()
+        assert hidden_files() == set() and os.path.getsize("poster.ppm") > (270_000 if going else 0)
+
+
+def leave_hidden_files(picture, count, folder="."):
+    runs = [Run(picture, folder) for _ in range(count)]
+    for run in runs:
+        run.stop()
+    return {run.hidden for run in runs}
+
+
+def many_runs_are_stopped():
+    leave_hidden_files("poster.ppm", 12)
+    save("./poster.ppm")
+    assert hidden_files() == set(), hidden_files()
+
+
+def a_run_is_stopped_while_another_saves():
+    first = Run("poster.ppm")
+    leave_hidden_files("poster.ppm", 2)
+    first.finish()
+    assert hidden_files() == set(), hidden_files()
+
+
+# A hidden name has only the first 222 bytes of a long one.
+def other_pictures_keep_theirs():
+    cut = "a" * 218 + ".ppm"
+    pictures = ["poster.ppm", "Poster.ppm", "poster.png", "poster.ppm.ppm", ".poster.ppm"]
+    pictures += [cut, cut + "1.ppm", cut + "2.ppm", "x" + "é" * 125 + ".ppm", b"caf\xe9.ppm"]
+    left = {picture: leave_hidden_files(picture, 2) for picture in pictures}
+    for picture in pictures:
+        save(picture)
+        del left[picture]
+        assert hidden_files() == set().union(*left.values()), picture
+
+
+# The hidden files are beside the file that the link leads to.
+def the_picture_is_a_link():
+    os.mkdir("prints")
+    os.symlink("prints/large.ppm", "link.ppm")
+    for picture in ["link.ppm", "prints/large.ppm"]:
+        leave_hidden_files("link.ppm", 3, "prints")
+        save(picture)
+        assert os.listdir("prints") == ["large.ppm"] and os.path.islink("link.ppm")
+
+
 started = []
 try:
     second_run_is_stopped()
+    each_run_has_any_fate()
+    many_runs_are_stopped()
+    a_run_is_stopped_while_another_saves()
+    other_pictures_keep_theirs()
+    the_picture_is_a_link()
 finally:
     for process in started:
         process.kill()

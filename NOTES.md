@@ -30,6 +30,7 @@
     paints the same pixels. That takes the same motifs, since a recipe has only their names.
 13. Without `--recipe`, a picture and its report have no recipe. With it, the picture holds exactly
     the line that's printed, and nothing else in the file changes.
+14. Cleaning up never harms a run that's still going, or removes another picture's hidden files.
 
 ## Other rules that a user would notice
 The owner has decided these seven:
@@ -39,11 +40,11 @@ The owner has decided these seven:
   refused.
 - Posters with hundreds of sides stay slow, since a faster way would change some pixels. At
   `--size 14400` on 4 cores, `100 3` takes 0.3 seconds, `300 3` takes 5, and `1000 1000` takes 90.
-- Ctrl-C doesn't clean up. It leaves a hidden file beside the picture, of up to 30 GB, and the next
-  run that saves that picture removes it.
+- Ctrl-C doesn't clean up. It leaves a hidden file beside the picture, of up to 30 GB. Saving that
+  picture removes all that stopped runs left for it, however many overlapped.
 - No backup of the old picture is kept while the new one is saved, hence rule 7's exception.
 - Hidden names like `.poster.ppm.8559f87e1250d8e7.saving~` are the program's own. Saving a picture
-  removes any such file beside it, even one that was just given as a motif.
+  removes any such file of its own that no run is using, even one that was just given as a motif.
 
 With several motifs:
 - A sample that's exactly on a side may take either polygon's motif.
@@ -88,6 +89,11 @@ The rest:
 - A `--limit` above a trillion counts as a trillion, which is far more than any sample needs. One
   above 2^56 is refused.
 - The limits on the counts, the size and the motif are what the fixed-point arithmetic can hold.
+- Hidden files are removed just before a picture is painted, and again once it's saved. A request
+  that's refused removes none. If the picture is a link, they're beside the file that it leads to.
+- A hidden file stays, without a word, if its folder can't be listed, or it can't be opened for
+  writing or locked. That never fails a run. A run is known to be going by its lock, so machines
+  that save one picture at once need a disk that shares their locks.
 - The exit code is 2 if the request is refused, and 1 if the picture can't be saved.
 - If the report can't be printed, it goes to standard error. The picture is saved, so the exit code
   is still 0.

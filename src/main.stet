@@ -5,6 +5,7 @@ import cli
 import file_changes
 import io
 import system
+import ./leftovers
 import ./motif { Motif, Motifs, max_motifs }
 import ./plain_file { Comment }
 import ./poster { Format, StripHeight }
@@ -13,16 +14,19 @@ import ./recipe { Recipe, default_limit, default_size }
 import ./scene { PictureSize, Scene }
 import ./tiling { Tiling }
 
-// The only write is the save that replaces the picture all at once.
+// The only write is the save that replaces the picture all at once. Only its hidden files are
+// removed.
 claim never uses files except [
   io.read,
   io.stat,
   io.is_same_file,
   file_changes.save_by_writer,
   file_changes.Writer.add,
+  leftovers.remove_for,
 ]
 
 claim never uses file_changes.save_by_writer except [save_picture]
+claim never uses leftovers.remove_for except [save_picture]
 
 // The only read gives up at 100 MB.
 claim before io.read(_, max_bytes) { max_bytes <= 100_000_000 }
@@ -192,6 +196,8 @@ fn save_picture(scene: Frozen<Scene>, comment: Comment?, options: Options) -> In
   }
 
   claim before poster.write(_, _, stored, _, _) { stored == comment }
+  claim before leftovers.remove_for(path) { identical(path, options.picture.path()) }
+  claim if file_changes.save_by_writer returned _ { succeeds }
 
   format = format_of(options.picture)
   for index in 0..1 + options.next.size {
@@ -207,12 +213,16 @@ fn save_picture(scene: Frozen<Scene>, comment: Comment?, options: Options) -> In
     }
   }
 
+  // The new picture may need the room that they take.
+  leftovers.remove_for(options.picture.path())
   var limited = 0
   file_changes.save_by_writer(options.picture.path(), (edit out) => {
     limited =
       poster.write(scene, format, comment, options.strip_height, bytes => out.add(bytes)).limited
   })
 
+  // Other runs may have been stopped meanwhile.
+  leftovers.remove_for(options.picture.path())
   limited
 }
 

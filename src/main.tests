@@ -132,6 +132,19 @@ test "whatever fails, the picture is the old one or the whole new one" with scen
   with_tool(() => check_all_or_nothing("7 3 motif.ppm old.ppm --size 3 --strip-height 1"))
 }
 
+test "a fault in cleaning up doesn't fail a run, and the next one finishes the job" with scenarios {
+  command = "5 4 red.ppm poster.ppm --size 1"
+  hidden = ".poster.ppm.f675fa3f71bb6031-3.saving~"
+  with_tool(() => {
+    write_file(hidden, "part of a poster")
+    main_host().edit_disk(disk => { disk.denied = [hidden] })
+    expect run_command(command).exit_code == 0 and read_file(hidden) is not none
+
+    main_host().edit_disk(disk => { disk.denied = [] })
+    expect run_command(command).exit_code == 0 and read_file(hidden) is none
+  })
+}
+
 const red = Color { red: 255, green: 0, blue: 0 }
 const green = Color { red: 0, green: 255, blue: 0 }
 const blue = Color { red: 0, green: 0, blue: 255 }

@@ -4,6 +4,7 @@ import itertools
 import os
 import signal
 import subprocess
+from concurrent.futures import ThreadPoolExecutor
 
 with open("motif.ppm", "w") as motif:
     motif.write("P3 2 1 255  240 0 0  0 120 60")
@@ -128,6 +129,13 @@ def the_picture_is_a_link():
         assert os.listdir("prints") == ["large.ppm"] and os.path.islink("link.ppm")
 
 
+# One run cleans up just as another starts its hidden file, or renames it.
+def many_runs_save_at_once():
+    with ThreadPoolExecutor(8) as pool:
+        list(pool.map(save, ["poster.ppm"] * 400))
+    assert hidden_files() == set(), hidden_files()
+
+
 started = []
 try:
     second_run_is_stopped()
@@ -136,6 +144,7 @@ try:
     a_run_is_stopped_while_another_saves()
     other_pictures_keep_theirs()
     the_picture_is_a_link()
+    many_runs_save_at_once()
 finally:
     for process in started:
         process.kill()

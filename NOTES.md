@@ -1,13 +1,7 @@
 # Notes
 
 ## Open questions about the spec
-- **Should a recipe have `--strip-height`?** The ticket lists every option that takes a value, but
-  storing this one would break rule 1. So it's left out, of the printed line too. It changes no
-  pixel. The other choice is for rule 1 to cover just the pixels.
-- **Should a recipe list `--next` when every motif is the same file?** The ticket lists each one, but
-  that would break rule 11. So in just that case, the recipe has only the first motif. A link or
-  another spelling is the same file, and a copy isn't. The other choice is for rule 11 to cover just
-  the pixels.
+None.
 
 ## Rules that must always hold
 1. I get exactly the same bytes whatever strip height I ask for, with one motif or several.
@@ -27,13 +21,14 @@
     eight, a number of motifs is refused exactly when that can't be done.
 11. One motif, given any number of times that fits, makes exactly the same bytes as giving it once.
 12. Pasting a picture's recipe into a shell, in the same folder and with a picture's name added,
-    paints the same pixels. That takes the same motifs, since a recipe has only their names.
+    paints the same pixels. That takes the same motifs, unchanged, since a recipe has only their
+    names. README.md gives the one kind of name that gets past the check for this.
 13. Without `--recipe`, a picture and its report have no recipe. With it, the picture holds exactly
     the line that's printed, and nothing else in the file changes.
 14. Cleaning up never harms a run that's still going, or removes another picture's hidden files.
 
 ## Other rules that a user would notice
-The owner has decided these seven:
+The owner has decided these:
 - All of a rectangular motif is used. Its bottom edge is pinched to a point.
 - A pixel reaches the limit as soon as one of its samples does, and all of it takes the average.
 - A text (P3) motif needn't end with a blank, so one that's cut inside its very last number isn't
@@ -45,6 +40,11 @@ The owner has decided these seven:
 - No backup of the old picture is kept while the new one is saved, hence rule 7's exception.
 - Hidden names like `.poster.ppm.8559f87e1250d8e7.saving~` are the program's own. Saving a picture
   removes any such file of its own that no run is using, even one that was just given as a motif.
+- `--strip-height` stays out of a recipe.
+- So does `--next`, when every motif is the same file. A link or another spelling is the same file,
+  and a copy isn't.
+- A recipe has only names, and doesn't notice an edited motif.
+- The name given as the picture is replaced without asking, unless it's one of that run's motifs.
 
 With several motifs:
 - A sample that's exactly on a side may take either polygon's motif.

@@ -213,15 +213,7 @@ simd fn Band.mark(edit self, square: Tile, mark: Mark) {
     cell
   })
 
-  for next in @first_row(square)..@end_row(square) {
-    invariant @is_after(old self, (x, y, cell) => if y < next and covers(square, x, y) {
-      Cell { ..cell, mark: cell.mark.joined(mark) }
-    } else {
-      cell
-    })
-
-    @rows[next - @top].mark(square, mark)
-  }
+  for next in @first_row(square)..@end_row(square) { @rows[next - @top].mark(square, mark) }
 }
 
 simd fn Band.fill(edit self, square: Tile, pixel: Pixel) {

@@ -4,7 +4,7 @@
 part proofs/bundle
 
 import ./fixed { Fixed, mul }
-import ./triangle { Complex, Mirror, Point, Triangle, UpToOne, product_is_within }
+import ./triangle { Complex, Mirror, Point, Triangle, UpToOne }
 
 // How many steps of a grid a square reaches from its middle.
 pub type Reach = Int where 0 <= it <= 1024

@@ -213,7 +213,6 @@ pub proof fn outermost_sample_decides(scene: Scene, right: Steps, up: Steps, ref
   if reflections >= scene.limit {
     needs_fewer(triangle, Point.at(position), reflections, scene.limit)
     prove scene.step >= 100
-    product_grows(1, 100, sample.0, scene.step)
     twin_needs_one_more(triangle, position, scene.limit)
     prove scene.is_beyond(-sample.0, sample.1)
     prove scene.density(-right, up) == last + 1

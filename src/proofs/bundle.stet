@@ -63,8 +63,6 @@ pub proof fn Bundle.bounds_each_sample(
     crosses_alike(self, triangle, mirror, point, up, right)
     stays_in_bundle(self, next, triangle, mirror, point, up, right)
     next.bounds_each_sample(triangle, most - 1, triangle.reflect(point, mirror), up, -right)
-    prove @next(triangle) == next
-    prove @steps_together(triangle, most) == 1 + next.steps_together(triangle, most - 1)
     one_more(triangle, point, mirror, next.steps_together(triangle, most - 1))
   }
 }
@@ -106,29 +104,16 @@ proof fn track_is_near(track: Track, up: Int, right: Int, reach: Int, longest: I
   require -reach <= up <= reach, -reach <= right <= reach, track.is_within(up, right, error)
   require track.up.abs() + track.right.abs() <= longest
   claim (track.actual - track.middle).abs() <= reach * longest + error
-
-  product_is_bounded(track.up, up, reach)
-  product_is_bounded(track.right, right, reach)
-  mul_monotonic(track.up.abs() + track.right.abs(), longest, reach)
 }
 
 proof fn product_is_bounded(factor: Int, x: Int, bound: Int) {
   require -bound <= x <= bound
   claim -(factor.abs() * bound) <= factor * x <= factor.abs() * bound
-
-  product_is_within(factor.abs(), x, bound)
 }
 
 proof fn products_are_near(a: Int, b: Int, near_a: Int, near_b: Int, radius: Int) {
   require -radius <= near_a - a <= radius, -radius <= near_b - b <= radius
   claim (near_a * near_b - a * b).abs() <= a.abs() * radius + b.abs() * radius + radius * radius
-
-  prove near_a * near_b - a * b == a * (near_b - b) + b * (near_a - a) + (near_a - a) * (near_b - b)
-
-  product_is_bounded(a, near_b - b, radius)
-  product_is_bounded(b, near_a - a, radius)
-  product_is_bounded(near_a - a, near_b - b, radius)
-  mul_monotonic((near_a - a).abs(), radius, radius)
 }
 
 spec fn klein_of(point: Point) -> Complex {
@@ -169,8 +154,6 @@ proof fn scales_are_near(middle: Point, point: Point, radius: Int) {
 proof fn shares_are_near(a: Int, b: Int, share: UpToOne, margin: Int) {
   require a.abs() <= 100 * fixed.one, b.abs() <= 100 * fixed.one, (a - b).abs() < margin
   claim (mul(a, share) - mul(b, share)).abs() <= margin
-
-  product_is_bounded(a - b, share, fixed.one)
 }
 
 proof fn places_are_near(triangle: Triangle, middle: Point, point: Point, radius: Int) {
@@ -222,7 +205,6 @@ proof fn sum_is_tracked(
   product_is_bounded(f, x_off, error)
   product_is_bounded(g, y_off, error)
   product_is_bounded(up, up_off, fixed.one / 2)
-  product_is_bounded(right, right_off, fixed.one / 2)
 }
 
 proof fn stays_in_bundle(

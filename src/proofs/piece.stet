@@ -37,20 +37,12 @@ proof fn pixel_earns_mark(scene: Scene, square: Tile, x: Int, y: Int) {
 
   (center_right, center_up) = scene.center_of(scene.size / 2 + x, y)
   (right, up) = scene.outermost_sample(center_right, center_up)
+
+  // The sample is in the disk, since the tile's furthest corner is.
+  (far_right, far_up) = (square.right.abs() + 8 * square.side, square.up.abs() + 8 * square.side)
   prove scene.gap(right, up) > 0 by {
-    mul_monotonic(right.abs(), square.right.abs() + 8 * square.side, right.abs())
-    product_grows(
-      right.abs(),
-      right.abs(),
-      square.right.abs() + 8 * square.side,
-      square.right.abs() + 8 * square.side,
-    )
-    product_grows(
-      up.abs(),
-      up.abs(),
-      square.up.abs() + 8 * square.side,
-      square.up.abs() + 8 * square.side,
-    )
+    product_grows(right.abs(), right.abs(), far_right, far_right)
+    product_grows(up.abs(), up.abs(), far_up, far_up)
   }
 
   bundle_of(square, scene).bounds_each_sample(

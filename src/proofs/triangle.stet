@@ -159,9 +159,4 @@ pub proof fn twin_needs_one_more(triangle: Triangle, position: Complex, reflecti
   require position.is_within(unit), position.im >= 100
   require reflections >= 0, triangle.needs(Point.at(position), reflections)
   claim triangle.needs(Point.at(position.conjugate()), reflections + 1)
-
-  twin = Point.at(position.conjugate())
-  product_grows(100, unit / 4, position.im, triangle.cos)
-  prove triangle.place(twin).mirror_to_cross() == :axis
-  prove triangle.reflect(twin, :axis) == Point.at(position)
 }

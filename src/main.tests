@@ -25,12 +25,49 @@ const files = [
   ("dark\tblue.ppm", "P3 1 1 255\n0 0 255\n"),
 ]
 
+const red = Color { red: 255, green: 0, blue: 0 }
+const green = Color { red: 0, green: 255, blue: 0 }
+const blue = Color { red: 0, green: 0, blue: 255 }
+const yellow = Color { red: 255, green: 255, blue: 0 }
+
+const none_limited = "0 reached the limit of 1,000"
+
 fn with_tool(scenario: fn()) {
   scenarios.run(main, autostart: false, files: files.map(x => (x.0, x.1.bytes)), scenario)
 }
 
 fn refused(message: Str) -> CommandResult {
   CommandResult { exit_code: 2, stderr: "tilings: {message}\n" }
+}
+
+fn expect_refusal(command: Str, message: Str) {
+  expect run_command(command) == refused(message)
+  expect read_file("out.ppm") is none
+  for (name, contents) in files { expect read_file(name) == contents }
+}
+
+fn saved(picture: Str) -> List<u8> { read_file_bytes(picture) else panic("no picture") }
+
+// Paints out.ppm at 100 x 100 pixels, and returns the colors at some of them.
+fn painted_at(command: Str, report: Str, places: [(Int, Int)]) -> List<Color> {
+  expect run_command("{command} --size 100")
+    == CommandResult { stdout: "Painted 100 x 100 pixels, of which {report} reflections.\n" }
+  picture = ppm.read(saved("out.ppm"))
+  places.map(((x, y)) => picture.pixels[100 * y + x])
+}
+
+// Returns the comment that's where a recipe belongs.
+fn stored_recipe(picture: Str) -> Text? {
+  file = saved(picture)
+  if file.strip_prefix("P6\n# ") is some(rest) { return try rest.cut('\n').0.utf8() }
+  body = try file.slice(37, 41 + try file.be32(33))
+  try (try body.strip_prefix("iTXtComment\0\0\0\0\0")).utf8()
+}
+
+fn expect_recipe(command: Str, picture: Str, report: Str, line: Str) {
+  expect run_command(command)
+    == CommandResult { stdout: "Painted {report} reflections.\nRecipe: {line}\n" }
+  expect stored_recipe(picture) == line
 }
 
 test "a combination that isn't hyperbolic is refused with an explanation" with scenarios {
@@ -55,7 +92,7 @@ test "a combination that isn't hyperbolic is refused with an explanation" with s
 test "pixels at the limit have the motif's average color, and are counted" with scenarios {
   with_tool(() => {
     result = run_command("7 3 motif.ppm out.ppm --size 20 --limit 6")
-    picture = ppm.read(read_file_bytes("out.ppm") else panic("no picture"))
+    picture = ppm.read(saved("out.ppm"))
     count = picture.pixels.count(color => (color.red, color.green, color.blue) == (80, 40, 20))
     expect picture.width == 20 and picture.height == 20 and count > 0
     expect result == CommandResult {
@@ -68,7 +105,7 @@ test "the highest limit gives the same picture as any that's high enough" with s
   with_tool(() => {
     expect run_command("7 3 motif.ppm a.ppm --size 6").exit_code == 0
     expect run_command("7 3 motif.ppm b.ppm --size 6 --limit {1 << 56}").exit_code == 0
-    expect read_file_bytes("a.ppm") == read_file_bytes("b.ppm")
+    expect saved("a.ppm") == saved("b.ppm")
   })
 }
 
@@ -92,7 +129,7 @@ test "files that can't be used are named" with scenarios {
 test "the picture's name decides its format" with scenarios {
   with_tool(() => {
     expect run_command("7 3 motif.ppm OUT.PNG --size 2").exit_code == 0
-    expect (read_file_bytes("OUT.PNG") else panic("no picture"))[1..4] == "PNG".bytes
+    expect saved("OUT.PNG")[1..4] == "PNG".bytes
     expect run_command("7 3 motif.ppm out.jpg")
       == refused("the picture's name has to end with .png or .ppm")
   })
@@ -145,21 +182,6 @@ test "a fault in cleaning up doesn't fail a run, and the next one finishes the j
   })
 }
 
-const red = Color { red: 255, green: 0, blue: 0 }
-const green = Color { red: 0, green: 255, blue: 0 }
-const blue = Color { red: 0, green: 0, blue: 255 }
-const yellow = Color { red: 255, green: 255, blue: 0 }
-
-// Paints out.ppm at 100 x 100 pixels, and returns the colors at some of them.
-fn painted_at(command: Str, report: Str, places: [(Int, Int)]) -> List<Color> {
-  expect run_command("{command} --size 100")
-    == CommandResult { stdout: "Painted 100 x 100 pixels, of which {report} reflections.\n" }
-  picture = ppm.read(read_file_bytes("out.ppm") else panic("no picture"))
-  places.map(((x, y)) => picture.pixels[100 * y + x])
-}
-
-const none_limited = "0 reached the limit of 1,000"
-
 test "two motifs make a checkerboard" with scenarios {
   with_tool(() => {
     places = [(50, 50), (71, 20), (50, 84), (50, 22), (75, 41)]
@@ -192,12 +214,6 @@ test "pixels at the limit have the mean of the motifs' averages" with scenarios 
     expect painted_at(command, "6899 reached the limit of 3", places)
       == [red, blue, Color { red: 0, green: 0, blue: 0 }, Color { red: 128, green: 0, blue: 64 }]
   })
-}
-
-fn expect_refusal(command: Str, message: Str) {
-  expect run_command(command) == refused(message)
-  expect read_file("out.ppm") is none
-  for (name, contents) in files { expect read_file(name) == contents }
 }
 
 test "a number of motifs that doesn't fit is refused with those that do" with scenarios {
@@ -247,8 +263,6 @@ test "a later motif that's missing, damaged or would be replaced is named" with 
   })
 }
 
-fn saved(picture: Str) -> List<u8> { read_file_bytes(picture) else panic("no picture") }
-
 test "a polygon with many sides gets enough samples to blend its thin triangles" with scenarios {
   set_time_limit(120s)
   with_tool(() => {
@@ -271,20 +285,6 @@ test "sampling gets denser just where the disk's share for a triangle is too sma
     expect run_command("{sides} 3 red.ppm out.ppm --size {size} {options}")
       == CommandResult { stdout: "Painted {size} x {size} pixels, of which {count} reflections.\n" }
   })
-}
-
-// Returns the comment that's where a recipe belongs.
-fn stored_recipe(picture: Str) -> Text? {
-  file = saved(picture)
-  if file.strip_prefix("P6\n# ") is some(rest) { return try rest.cut('\n').0.utf8() }
-  body = try file.slice(37, 41 + try file.be32(33))
-  try (try body.strip_prefix("iTXtComment\0\0\0\0\0")).utf8()
-}
-
-fn expect_recipe(command: Str, picture: Str, report: Str, line: Str) {
-  expect run_command(command)
-    == CommandResult { stdout: "Painted {report} reflections.\nRecipe: {line}\n" }
-  expect stored_recipe(picture) == line
 }
 
 test "a recipe is printed, and stored in the picture" with scenarios {

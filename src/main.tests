@@ -42,7 +42,7 @@ fn refused(message: Str) -> CommandResult {
 
 fn expect_refusal(command: Str, message: Str) {
   expect run_command(command) == refused(message)
-  expect read_file("out.ppm") is none
+  for name in ["out.ppm", "out.png", "out.jpg"] { expect read_file(name) is none }
   for (name, contents) in files { expect read_file(name) == contents }
 }
 
@@ -101,6 +101,17 @@ test "pixels at the limit have the motif's average color, and are counted" with 
   })
 }
 
+test "the lowest limits are reported with their counts" with scenarios {
+  (command, report) = each(
+    ("5 4 red.ppm OUT.PNG --size 21 --limit 1", "368 reached the limit of 1 reflection"),
+    ("7 3 red.ppm out.ppm --size 21 --limit 0", "373 reached the limit of 0 reflections"),
+  )
+  with_tool(() => {
+    expect run_command(command)
+      == CommandResult { stdout: "Painted 21 x 21 pixels, of which {report}.\n" }
+  })
+}
+
 test "the highest limit gives the same picture as any that's high enough" with scenarios {
   with_tool(() => {
     expect run_command("7 3 motif.ppm a.ppm --size 6").exit_code == 0
@@ -132,6 +143,59 @@ test "the picture's name decides its format" with scenarios {
     expect saved("OUT.PNG")[1..4] == "PNG".bytes
     expect run_command("7 3 motif.ppm out.jpg")
       == refused("the picture's name has to end with .png or .ppm")
+  })
+}
+
+// Each request mends the fault that the one before was told of.
+test "a request with many faults is told the first" with scenarios {
+  with_tool(() => {
+    expect_refusal(
+      "5 3 torn.ppm out.png --next /dev/stdin --recipe",
+      "3 polygons of 5 sides at each corner close up into a sphere: their angles add up to 324 "
+        + "degrees, and a hyperbolic tiling needs more than 360. "
+        + "With 5 sides, at least 4 have to meet",
+    )
+    expect_refusal(
+      "1001 3 torn.ppm out.png --next /dev/stdin --recipe",
+      "the arithmetic can't handle more than 1000 sides or polygons at a corner",
+    )
+    expect_refusal(
+      "7 3 torn.ppm out.jpg --next /dev/stdin --recipe",
+      "the number of motifs has to divide the number of polygons at a corner, "
+        + "and 2 doesn't divide 3. Numbers of motifs that fit: 1",
+    )
+    expect_refusal(
+      "5 4 torn.ppm out.jpg --next /dev/stdin --recipe",
+      "the name /dev/stdin can't go in a recipe: it would mean something else to another command",
+    )
+    expect_refusal(
+      "5 4 torn.ppm out.jpg",
+      "can't use torn.ppm as a motif: it ends before its last pixel",
+    )
+    expect_refusal("5 4 red.ppm out.jpg", "the picture's name has to end with .png or .ppm")
+
+    // The ending is judged even before whether the picture would replace a motif.
+    write_file("red.txt", "P3 1 1 255 255 0 0")
+    expect_refusal("5 4 red.txt red.txt", "the picture's name has to end with .png or .ppm")
+  })
+}
+
+test "a picture whose folder is missing can't be saved" with scenarios {
+  with_tool(() => {
+    expect run_command("5 4 red.ppm nowhere/out.png --size 10") == CommandResult {
+      exit_code: 1,
+      stderr: "tilings: can't save the picture: \"nowhere/out.png\": no such file or folder\n",
+    }
+
+    expect read_file("nowhere/out.png") is none
+  })
+}
+
+test "a picture that can't be looked up counts as not saved, and not as refused" with scenarios {
+  with_tool(() => {
+    main_host().edit_disk(disk => { disk.denied = ["old.ppm"] })
+    result = run_command("5 4 red.ppm old.ppm --size 1")
+    expect result.exit_code == 1 and result.stderr.starts_with("tilings: can't save the picture: ")
   })
 }
 
@@ -311,6 +375,18 @@ test "a recipe leaves out options that were given their defaults" with scenarios
       "out.png",
       "2000 x 2000 pixels, of which {none_limited}",
       "tilings 7 3 red.ppm",
+    )
+  )
+}
+
+test "a recipe has a limit as it was given, and nothing that can't change the file" with scenarios {
+  with_tool(
+    () => expect_recipe(
+      "4 6 red.ppm out.png --next ./red.ppm --size 10 --strip-height 3 --limit 2000000000000"
+        + " --recipe",
+      "out.png",
+      "10 x 10 pixels, of which 0 reached the limit of 2,000,000,000,000",
+      "tilings 4 6 red.ppm --size 10 --limit 2000000000000",
     )
   )
 }

@@ -1,9 +1,7 @@
-import math { tau }
 import random
 import ./model
+import ./points { near_rim, to_fixed, to_float }
 import ./tiling { Tiling }
-
-fn to_fixed(x: F64) -> Fixed { (x * F64(fixed.one)).to_int() else panic("not in the disk") }
 
 // The proof would allow a bundle that always gave up.
 test "a bundle takes no more reflections than its corners, and a small one mostly takes them all" {
@@ -11,9 +9,8 @@ test "a bundle takes no more reflections than its corners, and a small one mostl
   triangle = Triangle(Tiling(sides, meeting))
   var rng = random.new(2), finished = 0
   for _ in 0..100 {
-    (gap, angle) = (F64(0.01).pow(rng.float()), tau * rng.float())
-    (right, up) = ((1.0 - gap) * angle.sin(), (1.0 - gap) * angle.cos())
-    middle = Complex { re: to_fixed(up), im: to_fixed(right) }
+    (middle, gap) = near_rim(edit rng, furthest: 1.0, range: 100.0)
+    (right, up) = (to_float(middle.im), to_float(middle.re))
     for half_side in [gap / 4.0, gap / 40.0, gap / 100_000.0] {
       bundle = Bundle(middle, to_fixed(half_side / 63.0), 63)
       least = bundle.least_reflections(triangle, 1000)

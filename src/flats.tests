@@ -1,15 +1,13 @@
-import math { tau }
 import random
 import sim
 import ./blur { Cause, blurred, is_sure }
 import ./model
 import ./path { Path }
 import ./plain
+import ./points { near_rim, to_fixed }
 import ./tiling { Tiling }
 import ./triangle { Complex }
 import ./turn { Turn }
-
-fn to_fixed(x: F64) -> Int { (x * F64(fixed.one)).to_int() else panic("not in the disk") }
 
 fn any_span(cells: Int) -> Span {
   first = Sim.below(cells)
@@ -35,12 +33,7 @@ test "a square that's called flat has that color all around its edge, and many a
   flats = Flats(mirrors, motif) else panic("too many edges")
   var rng = random.new(6), found = 0
   for _ in 0..100 {
-    (gap, angle) = (0.9 * F64(1e-3).pow(rng.float()), tau * rng.float())
-    middle = Complex {
-      re: to_fixed((1.0 - gap) * angle.cos()),
-      im: to_fixed((1.0 - gap) * angle.sin()),
-    }
-
+    (middle, gap) = near_rim(edit rng, furthest: 0.9, range: 1e3)
     step = to_fixed(gap * F64(1e-2).pow(rng.float()) / 20.0)
     path = Path().toward(middle, mirrors.triangle, 10_000) else continue
     patch = Patch(path, middle, 2 * step, mirrors, 10_000) else continue

@@ -1,13 +1,11 @@
-import math { tau }
 import random
 import ./blur { Cause, blurred, is_sure }
 import ./model
 import ./path { Path }
 import ./plain
+import ./points { near_rim, to_fixed }
 import ./tiling { Tiling }
 import ./triangle { Complex }
-
-fn to_fixed(x: F64) -> Int { (x * F64(fixed.one)).to_int() else panic("not in the disk") }
 
 fn patch_around(middle: Complex, step: Int, mirrors: Mirrors) -> Patch? {
   path = try Path().toward(middle, mirrors.triangle, 100_000)
@@ -57,12 +55,7 @@ test "the lanes give the plain colors, and are sure of nearly all of an ordinary
   lanes = Lanes(mirrors, motifs)
   var rng = random.new(5), missed = 0
   for _ in 0..6 {
-    (gap, angle) = (0.5 * F64(1e-3).pow(rng.float()), tau * rng.float())
-    middle = Complex {
-      re: to_fixed((1.0 - gap) * angle.cos()),
-      im: to_fixed((1.0 - gap) * angle.sin()),
-    }
-
+    (middle, gap) = near_rim(edit rng, furthest: 0.5, range: 1e3)
     missed += missed_around(middle, to_fixed(gap * rng.float() / 30.0), mirrors, motifs, lanes)
   }
 
@@ -77,12 +70,7 @@ test "the lanes give each sample its own polygon's motif, and are sure of nearly
   lanes = Lanes(mirrors, motifs)
   var rng = random.new(13), missed = 0
   for _ in 0..6 {
-    (gap, angle) = (0.1 * F64(1e-2).pow(rng.float()), tau * rng.float())
-    middle = Complex {
-      re: to_fixed((1.0 - gap) * angle.cos()),
-      im: to_fixed((1.0 - gap) * angle.sin()),
-    }
-
+    (middle, gap) = near_rim(edit rng, furthest: 0.1, range: 100.0)
     missed += missed_around(middle, to_fixed(gap / 25.0), mirrors, motifs, lanes)
   }
 

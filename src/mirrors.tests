@@ -1,7 +1,5 @@
 import ./model
 
-const all_combinations = model.combinations[..] + model.extreme_combinations
-
 fn Mirrors.cross(self, depths: Depths, mirror: Int) -> Depths {
   Depths { axis, spoke, side } = depths
   match mirror {
@@ -17,7 +15,7 @@ fn Mirrors.cross(self, depths: Depths, mirror: Int) -> Depths {
 
 // Errors of one sign are the worst, since a mirror's three coefficients always share theirs.
 test "no choice of mirrors magnifies an error by more than the table says" {
-  (sides, meeting) = each(all_combinations)
+  (sides, meeting) = each(model.all_combinations)
   mirrors = Mirrors(Tiling(sides, meeting))
   unit = 1 << 20
   var errors: List<Depths> = [Depths { axis: unit, spoke: unit, side: unit }]

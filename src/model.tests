@@ -85,3 +85,5 @@ pub const combinations_with_turns = [
 ]
 
 pub const extreme_combinations = [(1000, 3), (3, 1000), (1000, 1000)]
+
+pub const all_combinations = combinations[..] + extreme_combinations

@@ -3,28 +3,20 @@ import random
 import ./blur { Cause, blurred }
 import ./model
 import ./plain
+import ./points { near_rim, polar, to_fixed }
 import ./tiling { Tiling }
-
-// Returns a position that's about `gap` from the rim, with parts that are multiples of 16.
-fn position_near_rim(gap: F64, angle: F64) -> Complex {
-  length = (1.0 - gap) * F64(fixed.one / 16)
-  Complex {
-    re: 16 * ((length * angle.cos()).to_int() else panic("not in the disk")),
-    im: 16 * ((length * angle.sin()).to_int() else panic("not in the disk")),
-  }
-}
 
 // The path is walked outward along a row and its square is cut up, as in a band.
 test "a patch lands where the plain fold does, to within a hundredth of the error that it allows" {
-  (sides, meeting) = each(model.combinations[..] + model.extreme_combinations)
+  (sides, meeting) = each(model.all_combinations)
   tiling = Tiling(sides, meeting)
   mirrors = Mirrors(tiling)
   triangle = mirrors.triangle
   var rng = random.new(4), landed = 0
   for _ in 0..60 {
-    gap = 0.5 * F64(1e-4).pow(rng.float())
-    middle = position_near_rim(gap, tau * rng.float())
-    step = (gap * rng.float() * F64(fixed.one) / 100.0).to_int() else panic("not in the disk")
+    (near, gap) = near_rim(edit rng, furthest: 0.5, range: 1e4)
+    middle = Complex { ..near, im: near.im / 16 * 16 }  // The walk has to end exactly there.
+    step = to_fixed(gap * rng.float() / 100.0)
     var path = Path()
     for part in 0..=16 {
       stop = Complex { ..middle, im: middle.im / 16 * part }
@@ -67,7 +59,7 @@ test "a patch lands where the plain fold does, to within a hundredth of the erro
 test "a patch answers for ordinary samples, and only where their twins are within the limit" {
   mirrors = Mirrors(Tiling(7, 3))
   motif = plain.random_motif(50, 50, 1, 0)
-  middle = position_near_rim(0.01, 1.0)
+  middle = polar(0.99, 1.0)
   step = fixed.one / 5000
   path = Path().toward(middle, mirrors.triangle, 1000) else panic("no path")
   expect Patch(path, middle, 16 * step, mirrors, path.reflections) is none
@@ -89,8 +81,8 @@ test "a patch answers for ordinary samples, and only where their twins are withi
 
 test "centering a patch lands its middle, and spends the rounds that it takes" {
   mirrors = Mirrors(Tiling(7, 3))
-  patch = Patch(Path(), position_near_rim(0.6, -0.2), fixed.one / 100, mirrors, each(7, 1000))
-    else panic("no patch")
+  patch =
+    Patch(Path(), polar(0.4, -0.2), fixed.one / 100, mirrors, each(7, 1000)) else panic("no patch")
   centered = patch.centered(mirrors) else panic("not centered")
   expect not patch.is_centered() and centered.is_centered()
   expect centered.rounds < patch.rounds and centered.rounding > patch.rounding
@@ -105,7 +97,7 @@ test "a patch that's off by all that it allows only answers with the plain pixel
   step = fixed.one / 200
   var rng = random.new(9), answered = 0
   for _ in 0..40 {
-    middle = position_near_rim(0.3 + 0.6 * rng.float(), tau * rng.float())
+    middle = polar(0.7 - 0.6 * rng.float(), tau * rng.float())
     path = Path().toward(middle, mirrors.triangle, 1000) else panic("no path")
     exact = Patch(path, middle, 16 * step, mirrors, 1000) else continue
     patch = blurred(exact, cause, exact.reach() >> (9 + rng.below(4)), edit rng)

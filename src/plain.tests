@@ -7,6 +7,13 @@ import ./scene { Scene }
 import ./triangle { Complex, Triangle }
 import ./turn { Turn }
 
+// Returns the color at a position, or none if it's more than `limit` reflections away.
+pub fn color_at(position: Complex, triangle: Triangle, motifs: Motifs, limit: Size) -> Color? {
+  var turn = Turn()
+  place = try triangle.fold(position, limit, mirror => { turn = turn.across(mirror) })
+  place.color_in(motifs[turn.motif(motifs.size)])
+}
+
 // Returns the color at an offset from a position, with no limit to speak of.
 pub fn color_near(
   middle: Complex,
@@ -15,10 +22,7 @@ pub fn color_near(
   triangle: Triangle,
   motifs: Motifs,
 ) -> Color? {
-  var turn = Turn()
-  position = middle.plus(Complex { re: up, im: right })
-  place = try triangle.fold(position, 100_000, mirror => { turn = turn.across(mirror) })
-  place.color_in(motifs[turn.motif(motifs.size)])
+  color_at(middle.plus(Complex { re: up, im: right }), triangle, motifs, 100_000)
 }
 
 // Returns a motif of random colors, in square blocks.

@@ -1,7 +1,8 @@
-import math { tau }
 import random
 import ./model
 import ./motif { Motif }
+import ./plain
+import ./points { near_rim }
 import ./tiling { Tiling }
 
 // Every pixel is different.
@@ -17,34 +18,22 @@ fn numbered_motifs(side: Int, count: Int = 1) -> Motifs {
   })
 }
 
-// The distance from the rim is as likely to be tiny as large. It goes down to less than the largest
-// picture can have.
+// Its distance from the rim goes down to less than the largest picture can have.
 fn random_position(edit rng: random.Rng) -> Complex {
-  length = (1.0 - F64(1e-13).pow(rng.float())) * F64(fixed.one)
-  angle = tau * rng.float()
-  Complex {
-    re: (length * angle.cos()).to_int() else panic("not in the disk"),
-    im: (length * angle.sin()).to_int() else panic("not in the disk"),
-  }
+  near_rim(edit rng, furthest: 1.0, range: 1e13).0
 }
 
 fn between(a: Complex, b: Complex) -> Complex {
   Complex { re: (a.re + b.re) / 2, im: (a.im + b.im) / 2 }
 }
 
-fn plain_color(position: Complex, triangle: Triangle, motifs: Motifs, limit: Size) -> Color? {
-  var turn = Turn()
-  place = try triangle.fold(position, limit, mirror => { turn = turn.across(mirror) })
-  place.color_in(motifs[turn.motif(motifs.size)])
-}
-
-const all_combinations = model.combinations[..] + model.extreme_combinations
-
 // Halving the gap between two colors starts with jumps across the disk, and ends with neighbors
 // that are as close to an edge as the arithmetic can get.
 test "the shortcut gives the plain color, even right at an edge" {
   (sides, meeting, count) = each(
-    all_combinations.map(((p, q)) => (p, q, 1)) + model.combinations_with_turns + [(1000, 1000, 8)]
+    model.all_combinations.map(((p, q)) => (p, q, 1))
+      + model.combinations_with_turns
+      + [(1000, 1000, 8)]
   )
   triangle = Triangle(Tiling(sides, meeting))
   motifs = numbered_motifs(each(2, 100), count)
@@ -52,11 +41,11 @@ test "the shortcut gives the plain color, even right at an edge" {
   var rng = random.new(2), shortcut = Shortcut()
   for _ in 0..10 {
     var near = random_position(edit rng), far = random_position(edit rng)
-    near_color = plain_color(near, triangle, motifs, limit)
+    near_color = plain.color_at(near, triangle, motifs, limit)
     expect shortcut.color_at(near, triangle, motifs, limit) == near_color
     for _ in 0..56 {
       middle = between(near, far)
-      color = plain_color(middle, triangle, motifs, limit)
+      color = plain.color_at(middle, triangle, motifs, limit)
       expect shortcut.color_at(middle, triangle, motifs, limit) == color
       if color == near_color { near = middle } else { far = middle }
     }
@@ -64,18 +53,18 @@ test "the shortcut gives the plain color, even right at an edge" {
 }
 
 test "following a path is off by less than a hundredth of its margin" {
-  (sides, meeting) = each(all_combinations)
+  (sides, meeting) = each(model.all_combinations)
   triangle = Triangle(Tiling(sides, meeting))
   var rng = random.new(3), paths_kept = 0
   for _ in 0..200 {
     position = random_position(edit rng)
     var shortcut = Shortcut()
-    (plain, _) = shortcut.find_path(position, triangle, 100_000, 1) else panic("no landing")
+    (slow, _) = shortcut.find_path(position, triangle, 100_000, 1) else panic("no landing")
     if shortcut.path.reflections == 0 { continue }
 
     paths_kept += 1
     quick = triangle.place(shortcut.path.follow(position) else panic("too large"))
-    for (a, b) in [(plain.across, quick.across), (plain.outward, quick.outward)] {
+    for (a, b) in [(slow.across, quick.across), (slow.outward, quick.outward)] {
       expect 100 * max((a.part - b.part).abs(), (a.whole - b.whole).abs()) < shortcut.margin
     }
   }

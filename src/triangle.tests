@@ -1,13 +1,8 @@
 import math { pi, tau }
 import random
 import ./model
+import ./points { near_rim, polar, to_float }
 
-fn polar(length: F64, angle: F64) -> Complex {
-  Complex { re: to_fixed(length * angle.cos()), im: to_fixed(length * angle.sin()) }
-}
-
-fn to_fixed(x: F64) -> Fixed { (x * F64(fixed.one)).to_int() else panic("not in the disk") }
-fn to_float(x: Fixed) -> F64 { F64(x) / F64(fixed.one) }
 fn Share.is_about(self, x: F64) -> Bool { (F64(@part) / F64(@whole) - x).abs() < 1e-4 }
 
 fn Triangle.mirrors_crossed(self, position: Complex) -> List<Mirror> {
@@ -17,11 +12,11 @@ fn Triangle.mirrors_crossed(self, position: Complex) -> List<Mirror> {
 }
 
 test "points land where the model says, from the center to a hair from the rim" {
-  (sides, meeting) = each(model.combinations[..] + model.extreme_combinations)
+  (sides, meeting) = each(model.all_combinations)
   triangle = Triangle(Tiling(sides, meeting))
   var rng = random.new(1)
   for _ in 0..200 {
-    position = polar(1.0 - F64(1e-6).pow(rng.float()), tau * rng.float())
+    (position, _) = near_rim(edit rng, furthest: 1.0, range: 1e6)
     expected = model.land(sides, meeting, to_float(position.im), to_float(position.re))
     var reflections = 0
     place = triangle.fold(position, 100_000, _ => { reflections += 1 }) else panic("no landing")

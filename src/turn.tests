@@ -1,11 +1,7 @@
-import math { tau }
 import random
-import ./fixed
 import ./model
-import ./triangle { Complex, Triangle }
-
-fn to_fixed(x: F64) -> Int { (x * F64(fixed.one)).to_int() else panic("not in the disk") }
-fn to_float(x: Int) -> F64 { F64(x) / F64(fixed.one) }
+import ./points { near_rim, to_float }
+import ./triangle { Triangle }
 
 test "a point has the model's motif, from the center to a hair from the rim" {
   (sides, meeting) = each(model.combinations[..] + [(4, 7), (4, 840), (1000, 1000)])
@@ -13,8 +9,7 @@ test "a point has the model's motif, from the center to a hair from the rim" {
   triangle = Triangle(tiling)
   var rng = random.new(12)
   for _ in 0..100 {
-    (length, angle) = (1.0 - F64(1e-6).pow(rng.float()), tau * rng.float())
-    position = Complex { re: to_fixed(length * angle.cos()), im: to_fixed(length * angle.sin()) }
+    (position, _) = near_rim(edit rng, furthest: 1.0, range: 1e6)
     var turn = Turn()
     expect triangle.fold(position, 100_000, mirror => { turn = turn.across(mirror) }) is not none
     expected = model.land(sides, meeting, to_float(position.im), to_float(position.re))

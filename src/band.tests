@@ -21,32 +21,27 @@ fn expect_plain_band(scene: Scene, top: Int, height: BandHeight) {
   expect counted == limited
 }
 
-test "generated bands have the plain colors, and the plain count at the limit" (seed: u32) {
-  (sides, meeting) = sim.one_of(model.combinations)
-  motif = plain.random_motif(1 + Sim.below(20), 1 + Sim.below(20), 1 + Sim.below(12), seed)
+// Generates the motifs, the size, the limit and the rows.
+fn expect_plain_generated_band(tiling: Tiling, motif_count: Int, seed: u32) {
+  motifs: Motifs = List.filled_by(motif_count, i => {
+    plain.random_motif(1 + Sim.below(20), 1 + Sim.below(20), 1 + Sim.below(12), seed + 1000 * i)
+  })
+
   size = 1 + Sim.below(sim.one_of([4, 20, 80]))
   limit = sim.one_of([Sim.below(4), Sim.below(40), 1000, 1000])
   top = Sim.below(size)
   height = 1 + Sim.below(min(size - top, sim.one_of([3, max_height])))
-  expect_plain_band(Scene(Tiling(sides, meeting), [motif], size, limit), top, height)
+  expect_plain_band(Scene(tiling, motifs, size, limit), top, height)
+}
+
+test "generated bands have the plain colors, and the plain count at the limit" (seed: u32) {
+  (sides, meeting) = sim.one_of(model.combinations)
+  expect_plain_generated_band(Tiling(sides, meeting), 1, seed)
 }
 
 test "so do generated bands with several motifs" (seed: u32) {
   (sides, meeting, count) = sim.one_of(model.combinations_with_turns)
-  motifs: Motifs = List.filled_by(
-    count,
-    i => plain.random_motif(
-      1 + Sim.below(20),
-      1 + Sim.below(20),
-      1 + Sim.below(12),
-      seed + 1000 * i,
-    ),
-  )
-  size = 1 + Sim.below(sim.one_of([4, 20, 80]))
-  limit = sim.one_of([Sim.below(4), Sim.below(40), 1000, 1000])
-  top = Sim.below(size)
-  height = 1 + Sim.below(min(size - top, sim.one_of([3, max_height])))
-  expect_plain_band(Scene(Tiling(sides, meeting), motifs, size, limit), top, height)
+  expect_plain_generated_band(Tiling(sides, meeting), count, seed)
 }
 
 test "with no reflections allowed, only the triangle right of the axis is painted" {

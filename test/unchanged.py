@@ -25,8 +25,9 @@ cases = [
     ("3 40", "noise.ppm", "--size 777", "png", "3d844f3c8eca0ece"),
     ("1000 3", flower, "--size 1615", "png", "fbf49131c869baf5"),
     ("5 4", flower, "--size 1", "png", "5b012bdee00d45a7"),
-    # This one is newer, and has the 8 x 8 samples that so many sides call for.
+    # These two are newer. The first has the 8 x 8 samples that so many sides call for.
     ("1000 1000", flower, "--size 300", "png", "a5cd08312cbd10a6"),
+    ("5 4", flower, "--size 10800", "png", "ca9045ee5d155f37"),
 ]
 
 for counts, motif, options, ending, expected in cases:

@@ -3,11 +3,11 @@
 // Only their right half is worked on. A sample on the left starts by crossing the axis, and is then
 // exactly the one on the right. So the two differ only where that one reflection breaks the limit.
 //
-// That half is painted a tile at a time, from the axis to the rim. Each tile tries the reflections
-// of the one before, and is cut into quarters until it's all beyond the limit, or has one color or
-// dense enough samples.
+// That half is painted a square at a time, from the axis to the rim. Each square tries the
+// reflections of the one before, and is cut into quarters until it's all beyond the limit, or has
+// one color or dense enough samples.
 //
-// What a tile makes of a pixel mustn't depend on the band, which only chooses the rows to keep.
+// What a square makes of a pixel mustn't depend on the band, which only chooses the rows to keep.
 // That is why strips can't show in the picture, whether or not the shortcuts are right.
 import ./motif { Pixel }
 import ./path { Path }
@@ -15,7 +15,7 @@ import ./picture { covers, painted }
 import ./piece { Cell, Mark, Piece }
 import ./runs { Runs }
 import ./scene { Scene, background }
-import ./tile { Tile, course_height }
+import ./square { Square, course_height, largest_side }
 
 pub const max_height = course_height
 
@@ -33,8 +33,8 @@ spec fn Band.is_shaped_like(self, other: Band) -> Bool {
   @top == other.top and @width == other.width and @rows.size == other.rows.size
 }
 
-// Whether it has all of a tile's columns, or else those of a wide tile's first parts.
-spec fn Band.has_room_for(self, square: Tile) -> Bool {
+// Whether it has all of a square's columns, or else those of a wide square's first parts.
+spec fn Band.has_room_for(self, square: Square) -> Bool {
   if square.side >= course_height {
     square.x % course_height == 0 and square.x < @width
   } else {
@@ -107,12 +107,12 @@ fn Band.paint_course(edit self, scene: Scene, course: Size) {
   }
 
   var path = Path()
-  for index in 0..@width.ceil_div(tile.largest) {
+  for index in 0..@width.ceil_div(largest_side) {
     invariant @is_shaped_like(old self) and path == picture.path_before(scene, index, course)
     invariant every y in @top..@top + @rows.size {
       every x in 0..scene.size - scene.size / 2 {
         @cell(x, y)
-          == if y / course_height == course and x / tile.largest < index {
+          == if y / course_height == course and x / largest_side < index {
             picture.cell_at(scene, x, y)
           } else {
             (old self).cell(x, y)
@@ -121,18 +121,20 @@ fn Band.paint_course(edit self, scene: Scene, course: Size) {
     }
 
     whole =
-      Piece(Tile(scene, index * tile.largest, course * course_height), scene, path) else continue
+      Piece(Square(scene, index * largest_side, course * course_height), scene, path) else continue
     path = whole.path
     @paint(scene, whole)
   }
 }
 
-// These return the first of a tile's rows that the band has, and the one after the last.
-inline fn Band.first_row(self, square: Tile) -> Int { max(square.y, @top) }
+// These return the first of a square's rows that the band has, and the one after the last.
+inline fn Band.first_row(self, square: Square) -> Int { max(square.y, @top) }
 
-inline fn Band.end_row(self, square: Tile) -> Int { min(square.y + square.side, @top + @rows.size) }
+inline fn Band.end_row(self, square: Square) -> Int {
+  min(square.y + square.side, @top + @rows.size)
+}
 
-// Paints the pixels whose samples are at least as dense as the tile's.
+// Paints the pixels whose samples are at least as dense as the square's.
 fn Band.paint(edit self, scene: Scene, piece: Piece) {
   proved require piece.fits(scene), @has_room_for(piece.square)
   claim @is_after(old self, (x, y, cell) => if covers(piece.square, x, y) {
@@ -155,7 +157,7 @@ fn Band.paint(edit self, scene: Scene, piece: Piece) {
   @paint_part(scene, piece, 1, -1)
 }
 
-// Paints what a tile doesn't leave to its parts, and returns whether that's all of it.
+// Paints what a square doesn't leave to its parts, and returns whether that's all of it.
 inline fn Band.paint_own(edit self, scene: Scene, piece: Piece) -> Bool {
   require piece.square.side <= course_height
   proved require piece.fits(scene), @has_room_for(piece.square)
@@ -204,7 +206,7 @@ fn Band.paint_part(edit self, scene: Scene, whole: Piece, rightward: Int, upward
   if whole.part(scene, rightward, upward) is some(part) { @paint(scene, part) }
 }
 
-simd fn Band.mark(edit self, square: Tile, mark: Mark) {
+simd fn Band.mark(edit self, square: Square, mark: Mark) {
   require square.side <= course_height
   proved require @has_room_for(square)
   claim @is_after(old self, (x, y, cell) => if covers(square, x, y) {
@@ -216,7 +218,7 @@ simd fn Band.mark(edit self, square: Tile, mark: Mark) {
   for next in @first_row(square)..@end_row(square) { @rows[next - @top].mark(square, mark) }
 }
 
-simd fn Band.fill(edit self, square: Tile, pixel: Pixel) {
+simd fn Band.fill(edit self, square: Square, pixel: Pixel) {
   require square.side == 8 or square.side == 16
   proved require @has_room_for(square)
   claim @is_after(old self, (x, y, cell) => if covers(square, x, y) {
@@ -236,7 +238,7 @@ simd fn Band.fill(edit self, square: Tile, pixel: Pixel) {
   }
 }
 
-// Paints the pixels whose samples are just as dense as the tile's, which is all of them unless it
+// Paints the pixels whose samples are just as dense as the square's, which is all of them unless it
 // `is_mixed`.
 fn Band.sample(edit self, scene: Scene, piece: Piece, is_mixed: Bool) {
   require piece.square.side <= 8
@@ -258,11 +260,11 @@ fn Band.sample(edit self, scene: Scene, piece: Piece, is_mixed: Bool) {
   }
 }
 
-// `side` is the tile's, as a constant.
+// `side` is the square's, as a constant.
 inline fn Band.put(
   edit self,
   scene: Scene,
-  square: Tile,
+  square: Square,
   side: Int,
   means: [Pixel],
   is_mixed: Bool,
@@ -292,7 +294,7 @@ inline fn Band.put(
   }
 }
 
-fn Band.paint_alone(edit self, scene: Scene, square: Tile, is_mixed: Bool) {
+fn Band.paint_alone(edit self, scene: Scene, square: Square, is_mixed: Bool) {
   require square.side <= 8
   proved require square.fits(scene), @has_room_for(square)
   claim @is_after(old self, (x, y, cell) => if covers(square, x, y) {
@@ -313,7 +315,7 @@ fn Band.paint_alone(edit self, scene: Scene, square: Tile, is_mixed: Bool) {
   }
 }
 
-inline fn HalfRow.mark(edit self, square: Tile, mark: Mark) {
+inline fn HalfRow.mark(edit self, square: Square, mark: Mark) {
   require square.x + square.side <= @pixels.size
   claim @pixels == old @pixels
   claim every x in 0..@pixels.size {
@@ -327,7 +329,7 @@ inline fn HalfRow.mark(edit self, square: Tile, mark: Mark) {
   for x in 0..own.size { own[x] = own[x].joined(mark) }
 }
 
-inline fn HalfRow.fill(edit self, square: Tile, pixel: Pixel) {
+inline fn HalfRow.fill(edit self, square: Square, pixel: Pixel) {
   require square.side == 8 or square.side == 16, square.x + square.side <= @pixels.size
   claim @pixels.size == old @pixels.size and @marks == old @marks
   claim every x in 0..@pixels.size {
@@ -342,7 +344,7 @@ inline fn HalfRow.fill(edit self, square: Tile, pixel: Pixel) {
 inline fn HalfRow.put(
   edit self,
   scene: Scene,
-  square: Tile,
+  square: Square,
   y: Int,
   means: [Pixel],
   is_mixed: Bool,
@@ -372,7 +374,7 @@ inline fn HalfRow.put(
 fn HalfRow.paint_alone(
   edit self,
   scene: Scene,
-  square: Tile,
+  square: Square,
   y: Int,
   is_mixed: Bool,
   is_deep: Bool,

@@ -54,21 +54,21 @@ test "a pixel in the middle column is counted once, and its neighbors each for t
   expect_plain_band(Scene(Tiling(7, 3), [plain.random_motif(3, 3, 1, 0)], size, limit), 0, size)
 }
 
-// These are wide enough to have every density, and tiles that the lines between them cross.
+// These are wide enough to have every density, and squares that the lines between them cross.
 test "bands of a larger picture have the plain colors" {
   (sides, meeting, top) = each((7, 3, 30), (5, 4, 341), (3, 7, 690), (8, 8, 200))
   motif = plain.random_motif(40, 30, 7, 0)
   expect_plain_band(Scene(Tiling(sides, meeting), [motif], 700 + sides, 1000), top, 9)
 }
 
-// With blocks of 100, each motif is one color, so that many tiles are filled.
+// With blocks of 100, each motif is one color, so that many squares are filled.
 test "bands of a larger picture have the plain colors of several motifs" {
   (sides, meeting, count, top) = each((8, 3, 3, 30), (5, 4, 2, 341), (4, 5, 5, 690), (8, 8, 8, 200))
   motifs = plain.random_motifs(count, each(7, 100))
   expect_plain_band(Scene(Tiling(sides, meeting), motifs, 700 + sides, 1000), top, 3)
 }
 
-// Whole tiles are beyond these limits, or have just their twins beyond them, at every density.
+// Whole squares are beyond these limits, or have just their twins beyond them, at every density.
 test "bands of a larger picture have the plain colors and count at a low limit" {
   (sides, meeting, count, limit, top) = each(
     (7, 3, 1, 0, 290),

@@ -1,5 +1,5 @@
 // Reflects all the samples of a square together, for as long as `Triangle.fold` is sure to take
-// each across the same mirror. That can show a whole tile to be beyond the limit, for about the
+// each across the same mirror. That can show a whole square to be beyond the limit, for about the
 // work of one sample.
 part proofs/bundle
 

@@ -1,4 +1,4 @@
-// Takes a tile's samples 16 at a time, in 32-bit fixed point. Those that it can't be sure of at
+// Takes a square's samples 16 at a time, in 32-bit fixed point. Those that it can't be sure of at
 // that precision are left missing.
 import masks
 import cpu/simd
@@ -9,7 +9,8 @@ import ./motif { Motif, MotifCount, Motifs, max_motifs, max_side }
 import ./patch { Patch, Slope }
 import ./samples { Mask, Samples, Spread, spread }
 
-// A tile's depths are scaled to start with this many bits, and their coefficients have a few more.
+// A square's depths are scaled to start with this many bits, and their coefficients have a few
+// more.
 const depth_bits = 26
 const extra_bits = 4
 
@@ -96,7 +97,7 @@ pub fn Lanes.new(mirrors: Mirrors, motifs: Motifs) -> Lanes {
 
 type SmallOffset = i32 where -16 < it < 16
 
-// The offsets of a tile's columns, with the even ones first. Those of its rows are the opposites.
+// The offsets of a square's columns, with the even ones first. Those of its rows are the opposites.
 const offsets: [SmallOffset; 16] = [-15, -11, -7, -3, 1, 5, 9, 13, -13, -9, -5, -1, 3, 7, 11, 15]
 
 // A sample's depth is the sum of a term for its column and one for its row.

@@ -1,6 +1,6 @@
 // What each pixel is when it's painted alone, which the bands are proved to agree with.
 //
-// This follows one pixel down through the tiles that cover it. It takes the same shortcuts as the
+// This follows one pixel down through the squares that cover it. It takes the same shortcuts as the
 // bands do, so it says nothing about whether those are right.
 import ./motif { Color, Motif, Motifs, Pixel }
 import ./path { Path }
@@ -8,7 +8,7 @@ import ./piece { Cell, Piece }
 import ./plain_picture
 import ./samples { Samples }
 import ./scene { PictureSize, Scene, background }
-import ./tile { Tile, course_height }
+import ./square { Square, course_height, largest_side }
 import ./tiling { Tiling }
 
 // The shortcuts never change a pixel, or whether it reaches the limit. This is the one link from
@@ -117,32 +117,32 @@ pub spec fn cell_at(scene: Scene, x: Int, y: Int) -> Cell {
   require 0 <= x < scene.size - scene.size / 2, 0 <= y < scene.size
   claim result.mark.is_earned(scene, x, y)
 
-  whole = largest_piece(scene, x / tile.largest, y / course_height) else return blank()
+  whole = largest_piece(scene, x / largest_side, y / course_height) else return blank()
   painted(scene, whole, x, y, blank())
 }
 
 pub spec fn largest_piece(scene: Scene, index: Int, course: Int) -> Piece? {
-  require 0 <= index * tile.largest <= scene.size / 2 + course_height,
+  require 0 <= index * largest_side <= scene.size / 2 + course_height,
     0 <= course * course_height < scene.size
 
-  square = Tile(scene, index * tile.largest, course * course_height)
+  square = Square(scene, index * largest_side, course * course_height)
   Piece(square, scene, path_before(scene, index, course))
 }
 
-// The path that a course's tile is given by the ones before it.
+// The path that a course's square is given by the ones before it.
 pub spec fn path_before(scene: Scene, index: Int, course: Int) -> Path {
   require 0 <= index,
-    (index - 1) * tile.largest <= scene.size / 2 + course_height,
+    (index - 1) * largest_side <= scene.size / 2 + course_height,
     0 <= course * course_height < scene.size
   decreases index
 
   if index == 0 { return Path() }
   before = path_before(scene, index - 1, course)
-  square = Tile(scene, (index - 1) * tile.largest, course * course_height)
+  square = Square(scene, (index - 1) * largest_side, course * course_height)
   if Piece(square, scene, before) is some(whole) { whole.path } else { before }
 }
 
-pub spec fn covers(square: Tile, x: Int, y: Int) -> Bool {
+pub spec fn covers(square: Square, x: Int, y: Int) -> Bool {
   square.x <= x < square.x + square.side
     and square.y <= y < square.y + min(square.side, course_height)
 }
@@ -191,11 +191,11 @@ pub spec fn needs_no_parts(scene: Scene, piece: Piece) -> Bool {
     or piece.square.densities(scene).1 <= piece.square.density()
 }
 
-pub spec fn rightward_to(square: Tile, x: Int) -> Int {
+pub spec fn rightward_to(square: Square, x: Int) -> Int {
   if x < square.x + square.side / 2 { -1 } else { 1 }
 }
 
-pub spec fn upward_to(square: Tile, y: Int) -> Int {
+pub spec fn upward_to(square: Square, y: Int) -> Int {
   if square.side > course_height { 0 } else if y < square.y + square.side / 2 { 1 } else { -1 }
 }
 
@@ -217,7 +217,7 @@ pub spec fn sampled(
 
 pub spec fn alone(
   scene: Scene,
-  square: Tile,
+  square: Square,
   is_mixed: Bool,
   x: Int,
   y: Int,

@@ -1,5 +1,5 @@
-// A tile, with the reflections that lead to it or near it. This works out a tile's colors from the
-// scene alone, and band.stet stores them.
+// A square, with the reflections that lead to it or near it. This works out a square's colors from
+// the scene alone, and band.stet stores them.
 part proofs/piece
 
 import ./bundle { Bundle }
@@ -9,20 +9,20 @@ import ./path { Path }
 import ./samples { Samples, Spread, spread }
 import ./scene { Scene, background, half_pixel, inside_is_within_one, outermost_sample_decides }
 import ./shortcut { Shortcut }
-import ./tile { Tile, course_height }
+import ./square { Square, course_height }
 import ./triangle { Point }
 
 // Each of its pixels has at least this `mark`. If all their twins are at the limit, the patch
 // needn't leave a reflection to spare for them.
-pub data Piece { square: Tile, path: Path, patch: Patch?, mark: Mark = :neither }
+pub data Piece { square: Square, path: Path, patch: Patch?, mark: Mark = :neither }
 
 // Whether some of it is in the scene's disk.
 pub fn Piece.fits(self, scene: Scene) -> Bool {
   @square.fits(scene) and @square.widest_gap(scene) > 0
 }
 
-// Returns none if the tile is all outside the disk.
-pub fn Piece.new(square: Tile, scene: Scene, neighbor: Path) -> Piece? {
+// Returns none if the square is all outside the disk.
+pub fn Piece.new(square: Square, scene: Scene, neighbor: Path) -> Piece? {
   require square.fits(scene)
   claim if result is some(piece) { piece.square == square and piece.fits(scene) }
   claim if result is some(piece) and square.is_placed(scene) { piece.has_earned_mark(scene) }
@@ -35,7 +35,7 @@ pub fn Piece.new(square: Tile, scene: Scene, neighbor: Path) -> Piece? {
 
 // Going on from a neighbor's path can take more reflections than starting afresh, which matters if
 // they come near the limit.
-inline fn path_for(square: Tile, scene: Scene, neighbor: Path) -> Path? {
+inline fn path_for(square: Square, scene: Scene, neighbor: Path) -> Path? {
   proved require square.fits(scene)
 
   anchor = square.anchor(scene)
@@ -43,32 +43,32 @@ inline fn path_for(square: Tile, scene: Scene, neighbor: Path) -> Path? {
     else Path().toward(anchor, scene.mirrors.triangle, scene.limit)
 }
 
-// Returns a mark that all of a tile's pixels are sure to have. There's none to look for if `found`,
-// the path to its middle, is under the limit.
-inline fn mark_for(square: Tile, scene: Scene, found: Path?) -> Mark {
+// Returns a mark that all of a square's pixels are sure to have. There's none to look for if
+// `found`, the path to its middle, is under the limit.
+inline fn mark_for(square: Square, scene: Scene, found: Path?) -> Mark {
   proved require square.fits(scene)
   claim if square.is_placed(scene) { result.is_earned_by_all(scene, square) }
 
   if found is some(path) and path.reflections < scene.limit { return :neither }
   if square.narrowest_gap(scene) <= 0 { return :neither }
-  proof if square.is_placed(scene) { tile_earns_mark(scene, square) }
+  proof if square.is_placed(scene) { square_earns_mark(scene, square) }
   Mark.of(least_reflections(square, scene), scene)
 }
 
-fn least_reflections(square: Tile, scene: Scene) -> Size {
+fn least_reflections(square: Square, scene: Scene) -> Size {
   proved require square.fits(scene), square.narrowest_gap(scene) > 0
 
   bundle_of(square, scene).least_reflections(scene.mirrors.triangle, scene.limit + 1)
 }
 
-inline fn bundle_of(square: Tile, scene: Scene) -> Bundle {
+inline fn bundle_of(square: Square, scene: Scene) -> Bundle {
   proved require square.fits(scene), square.narrowest_gap(scene) > 0
 
   proof inside_is_within_one(scene, square.right, square.up)
   Bundle(scene.position(square.right, square.up), scene.step, square.side * half_pixel - 1)
 }
 
-inline fn patch_for(square: Tile, scene: Scene, path: Path, mark: Mark) -> Patch? {
+inline fn patch_for(square: Square, scene: Scene, path: Path, mark: Mark) -> Patch? {
   proved require square.fits(scene)
 
   middle = scene.position(square.right, square.up)
@@ -76,7 +76,7 @@ inline fn patch_for(square: Tile, scene: Scene, path: Path, mark: Mark) -> Patch
   Patch(path, middle, square.half_side_in_disk(scene), scene.mirrors, limit)
 }
 
-// Returns the piece for `Tile.part`, or none if that's all outside the disk.
+// Returns the piece for `Square.part`, or none if that's all outside the disk.
 pub fn Piece.part(self, scene: Scene, rightward: Int, upward: Int) -> Piece? {
   require @square.side >= 4, -1 <= rightward <= 1, -1 <= upward <= 1
   require @fits(scene)
@@ -110,13 +110,13 @@ pub fn Piece.part(self, scene: Scene, rightward: Int, upward: Int) -> Piece? {
   }
 }
 
-// Smaller tiles are only used where the triangles are small too, so they're seldom flat.
+// Smaller squares are only used where the triangles are small too, so they're seldom flat.
 const smallest_flat = 8
 
 pub inline fn Piece.flat_color(self, scene: Scene) -> Color? {
   claim if result is not none { @square.side >= 8 }
 
-  // Only a tile that's all in the disk is filled.
+  // Only a square that's all in the disk is filled.
   claim if result is not none {
     right = @square.right.abs() + 8 * @square.side
     up = @square.up.abs() + 8 * @square.side
@@ -129,7 +129,7 @@ pub inline fn Piece.flat_color(self, scene: Scene) -> Color? {
   scene.flats[own]?.color_of(patch, scene.motifs[own])
 }
 
-// Returns the sums of the tile's samples. It's none if there's no patch, or if one of them or its
+// Returns the sums of the square's samples. It's none if there's no patch, or if one of them or its
 // twin reaches the limit, and the piece's mark doesn't say so.
 pub fn Piece.sums(self, scene: Scene) -> Samples? {
   require @fits(scene), @square.side <= 8
@@ -157,7 +157,7 @@ pub fn Piece.sums(self, scene: Scene) -> Samples? {
 // twin that's already marked doesn't matter.
 fn sample(
   scene: Scene,
-  square: Tile,
+  square: Square,
   mark: Mark,
   patch: Patch,
   x: Offset,
@@ -208,11 +208,11 @@ pub spec fn Mark.is_earned(self, scene: Scene, x: Int, y: Int) -> Bool {
 // A pixel and its twin. Those that didn't reach the limit have this color.
 pub data Cell { pixel: Pixel, mark: Mark }
 
-// Paints them a sample at a time, if the tile owns them. `x` counts from the middle of the picture.
-// If the tile `is_deep`, one sample will probably settle both.
+// Paints them a sample at a time, if the square owns them. `x` counts from the middle of the
+// picture. If the square `is_deep`, one sample will probably settle both.
 pub fn Cell.alone(
   scene: Scene,
-  square: Tile,
+  square: Square,
   is_mixed: Bool,
   is_deep: Bool,
   x: Int,

@@ -190,7 +190,7 @@ fn Pace.new(strip_height: StripHeight, core_count: Size) -> Pace {
   claim result.at_once >= 1 and result.at_once * result.band_height <= strip_height
 
   // A low strip is cut into low bands, so that there are still a few to share out.
-  // With a power of two, none has to paint tiles of two courses.
+  // With a power of two, none has to paint squares of two courses.
   band_height = 1 << ((strip_height / 4).clamp(1, band.max_height).bit_width() - 1)
   Pace { band_height, at_once: min(strip_height / band_height, bands_per_core * core_count) }
 }

@@ -1,7 +1,7 @@
-// The sums of a tile's 16 x 16 samples.
+// The sums of a square's 16 x 16 samples.
 //
-// A *quad* is 2 x 2 samples, and a *group* is 4 x 4 quads, which makes a quarter of the tile. Both
-// are numbered from the top left, a row at a time, and so are the samples in a quad.
+// A *quad* is 2 x 2 samples, and a *group* is 4 x 4 quads, which makes a quarter of the square.
+// Both are numbered from the top left, a row at a time, and so are the samples in a quad.
 import masks
 import cpu/simd512
 import ./motif { Color, Pixel }
@@ -155,7 +155,7 @@ pub simd fn Samples.means_of_4(self) -> [Pixel; 64] {
   means
 }
 
-// Returns the sums of one channel for each 2 x 2 quads, a row of the tile at a time.
+// Returns the sums of one channel for each 2 x 2 quads, a row of the square at a time.
 inline fn Samples.sums_of_16(self, shift: Int) -> [u32; 16] {
   require 0 <= shift <= 20
 

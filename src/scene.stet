@@ -61,7 +61,7 @@ pub type Scene {
     }
   }
 
-// Tiles stick out of the picture, but by less than this many steps.
+// Squares stick out of the picture, but by less than this many steps.
 const overhang = 4096
 
 // A distance from the disk's center on the grid.

@@ -1,6 +1,6 @@
 // Tries the reflections that brought the previous sample into the triangle, before it looks for new
 // ones. Neighbors are mostly in the same triangle, and a whole path takes just two products to
-// follow. This is for the samples that a tile's `Patch` can't answer for.
+// follow. This is for the samples that a square's `Patch` can't answer for.
 import ./fixed { Fixed }
 import ./motif { Color, MotifCount, Motifs }
 import ./path { Path }

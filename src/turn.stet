@@ -43,6 +43,6 @@ pub inline fn Turn.motif(self, count: MotifCount) -> Int {
 pub inline fn Turn.reduced(self, count: MotifCount) -> Int {
   claim result == @index % (2 * count)
 
-  // This saves a division for each tile of a picture with one motif.
+  // This saves a division for each square of a picture with one motif.
   if count == 1 { @index % 2 } else { @index % (2 * count) }
 }

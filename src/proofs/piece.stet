@@ -7,7 +7,7 @@ pub spec fn Piece.has_earned_mark(self, scene: Scene) -> Bool {
   @square.is_placed(scene) and @mark.is_earned_by_all(scene, @square)
 }
 
-pub spec fn Mark.is_earned_by_all(self, scene: Scene, square: Tile) -> Bool {
+pub spec fn Mark.is_earned_by_all(self, scene: Scene, square: Square) -> Bool {
   require square.fits(scene)
 
   every x in square.x..square.x + square.side {
@@ -15,7 +15,7 @@ pub spec fn Mark.is_earned_by_all(self, scene: Scene, square: Tile) -> Bool {
   }
 }
 
-proof fn tile_earns_mark(scene: Scene, square: Tile) {
+proof fn square_earns_mark(scene: Scene, square: Square) {
   require square.fits(scene), square.is_placed(scene), square.narrowest_gap(scene) > 0
 
   spec mark = Mark.of(least_reflections(square, scene), scene)
@@ -29,7 +29,7 @@ proof fn tile_earns_mark(scene: Scene, square: Tile) {
   }
 }
 
-proof fn pixel_earns_mark(scene: Scene, square: Tile, x: Int, y: Int) {
+proof fn pixel_earns_mark(scene: Scene, square: Square, x: Int, y: Int) {
   require square.fits(scene), square.is_placed(scene), square.narrowest_gap(scene) > 0
   require square.x <= x < square.x + square.side
   require square.y <= y < square.y + min(square.side, course_height)
@@ -38,7 +38,7 @@ proof fn pixel_earns_mark(scene: Scene, square: Tile, x: Int, y: Int) {
   (center_right, center_up) = scene.center_of(scene.size / 2 + x, y)
   (right, up) = scene.outermost_sample(center_right, center_up)
 
-  // The sample is in the disk, since the tile's furthest corner is.
+  // The sample is in the disk, since the square's furthest corner is.
   (far_right, far_up) = (square.right.abs() + 8 * square.side, square.up.abs() + 8 * square.side)
   prove scene.gap(right, up) > 0 by {
     product_grows(right.abs(), right.abs(), far_right, far_right)

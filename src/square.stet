@@ -1,4 +1,4 @@
-// A square of pixels in the right half of the picture. Tiles are laid in *courses*, which are the
+// A square of pixels in the right half of the picture. Squares are laid in *courses*, which are the
 // same rows whatever the strip height is. One that's higher than its course has the same middle
 // row, and sticks out above and below.
 import ./fixed { Fixed }
@@ -8,15 +8,15 @@ import ./scene { Scene, Steps, half_pixel }
 import ./triangle { Complex, product_is_within }
 
 pub const course_height = 16
-pub const largest = 128
+pub const largest_side = 128
 
-// A tile is sampled on a grid with this many points each way, so smaller tiles are denser.
+// A square is sampled on a grid with this many points each way, so smaller squares are denser.
 pub const samples_across = 16
 
-pub type TileSide = Int where it is 2 | 4 | 8 | 16 | 32 | 64 | 128
+pub type SquareSide = Int where it is 2 | 4 | 8 | 16 | 32 | 64 | 128
 
-pub data Tile {
-  side: TileSide,
+pub data Square {
+  side: SquareSide,
   // Its first pixel in the course. Columns count from the picture's middle, and rows from its top.
   x: Size,
   y: Size,
@@ -28,42 +28,42 @@ pub data Tile {
     x + side <= 200_000,
     y + side <= 200_000
 
-// Whether it's in the picture, or sticks out of it no further than tiles do.
-pub fn Tile.fits(self, scene: Scene) -> Bool {
+// Whether it's in the picture, or sticks out of it no further than squares do.
+pub fn Square.fits(self, scene: Scene) -> Bool {
   scene.is_near(@right.abs() + @side * half_pixel, @up.abs() + @side * half_pixel)
     and scene.size / 2 + @x + @side <= scene.size + 256
     and @y + @side <= scene.size + 256
 }
 
 // Whether its middle is where its first pixel puts it.
-pub spec fn Tile.is_placed(self, scene: Scene) -> Bool {
+pub spec fn Square.is_placed(self, scene: Scene) -> Bool {
   @right == 16 * (scene.size / 2 + @x) + 8 * @side - scene.radius
     and @up == scene.radius - 16 * @y - 8 * min(@side, course_height)
 }
 
-// Returns the largest tile that starts at column `x` of the course whose first row is `top`.
-pub inline fn Tile.new(scene: Scene, x: Int, top: Int) -> Tile {
+// Returns the largest square that starts at column `x` of the course whose first row is `top`.
+pub inline fn Square.new(scene: Scene, x: Int, top: Int) -> Square {
   require 0 <= x < scene.size / 2 + course_height + 1, 0 <= top < scene.size
-  claim result.fits(scene) and result.side == largest and result.x == x and result.y == top
+  claim result.fits(scene) and result.side == largest_side and result.x == x and result.y == top
   claim result.is_placed(scene)
 
   (right, up) = scene.center_of(scene.size / 2 + x, top)
-  Tile {
-    side: largest,
+  Square {
+    side: largest_side,
     x,
     y: top,
-    right: right + (largest - 1) * half_pixel,
+    right: right + (largest_side - 1) * half_pixel,
     up: up - (course_height - 1) * half_pixel,
   }
 }
 
-// Returns a tile of half the size. `rightward` is 1 or -1, and so is `upward` unless this tile
+// Returns a square of half the size. `rightward` is 1 or -1, and so is `upward` unless this square
 // sticks out of its course, when it's 0.
-pub inline fn Tile.part(self, rightward: Int, upward: Int) -> Tile {
+pub inline fn Square.part(self, rightward: Int, upward: Int) -> Square {
   require @side >= 4, -1 <= rightward <= 1, -1 <= upward <= 1
 
   side = @side / 2
-  Tile {
+  Square {
     side,
     x: if rightward > 0 { @x + side } else { @x },
     y: if upward >= 0 { @y } else { @y + side },
@@ -73,27 +73,27 @@ pub inline fn Tile.part(self, rightward: Int, upward: Int) -> Tile {
 }
 
 // Whether those are the directions of one of its parts.
-pub spec fn Tile.has_part(self, rightward: Int, upward: Int) -> Bool {
+pub spec fn Square.has_part(self, rightward: Int, upward: Int) -> Bool {
   rightward != 0 and (upward == 0) == (@side > course_height)
 }
 
-pub inline fn Tile.density(self) -> Int { samples_across >> @side.trailing_zeros() }
+pub inline fn Square.density(self) -> Int { samples_across >> @side.trailing_zeros() }
 
 // In steps of the grid.
-inline fn Tile.half_side(self) -> Int { @side * half_pixel }
+inline fn Square.half_side(self) -> Int { @side * half_pixel }
 
-pub inline fn Tile.half_side_in_disk(self, scene: Scene) -> Fixed { @half_side() * scene.step }
+pub inline fn Square.half_side_in_disk(self, scene: Scene) -> Fixed { @half_side() * scene.step }
 
-// These return the scene's gap at the tile's points that are nearest to the disk's center and
+// These return the scene's gap at the square's points that are nearest to the disk's center and
 // furthest from it, leaving out a border of `inset` steps.
-pub inline fn Tile.widest_gap(self, scene: Scene, inset: Int = 0) -> Int {
+pub inline fn Square.widest_gap(self, scene: Scene, inset: Int = 0) -> Int {
   require 0 <= inset <= half_pixel
 
   reach = @half_side() - inset
   scene.gap(max(@right.abs() - reach, 0), max(@up.abs() - reach, 0))
 }
 
-pub inline fn Tile.narrowest_gap(self, scene: Scene, inset: Int = 0) -> Int {
+pub inline fn Square.narrowest_gap(self, scene: Scene, inset: Int = 0) -> Int {
   require 0 <= inset <= half_pixel
 
   reach = @half_side() - inset
@@ -101,7 +101,7 @@ pub inline fn Tile.narrowest_gap(self, scene: Scene, inset: Int = 0) -> Int {
 }
 
 // Returns the sparsest and the densest sampling that any of its pixels may have.
-pub inline fn Tile.densities(self, scene: Scene) -> (Int, Int) {
+pub inline fn Square.densities(self, scene: Scene) -> (Int, Int) {
   (
     scene.density_at_gap(@widest_gap(scene, half_pixel)),
     scene.density_at_gap(@narrowest_gap(scene, half_pixel)),
@@ -109,7 +109,7 @@ pub inline fn Tile.densities(self, scene: Scene) -> (Int, Int) {
 }
 
 // Whether one of its pixels has samples that are just as dense as its own.
-pub inline fn Tile.owns(self, scene: Scene, is_mixed: Bool, x: Int, y: Int) -> Bool {
+pub inline fn Square.owns(self, scene: Scene, is_mixed: Bool, x: Int, y: Int) -> Bool {
   require 0 <= x, scene.size / 2 + x <= scene.size + 256, 0 <= y <= scene.size + 256
 
   if not is_mixed { return true }
@@ -118,11 +118,11 @@ pub inline fn Tile.owns(self, scene: Scene, is_mixed: Bool, x: Int, y: Int) -> B
 }
 
 // Whether its middle is beyond the limit.
-pub inline fn Tile.is_deep(self, scene: Scene) -> Bool { scene.exceeds_limit(@right, @up) }
+pub inline fn Square.is_deep(self, scene: Scene) -> Bool { scene.exceeds_limit(@right, @up) }
 
-// Returns the position whose path the tile's samples try first. At the rim that's the one nearest
+// Returns the position whose path the square's samples try first. At the rim that's the one nearest
 // to the disk's center, since coming back in from further out would magnify a path's rounding.
-pub inline fn Tile.anchor(self, scene: Scene) -> Complex {
+pub inline fn Square.anchor(self, scene: Scene) -> Complex {
   proved require @fits(scene)
   claim result.is_within(1000 * fixed.one)
 
@@ -132,12 +132,12 @@ pub inline fn Tile.anchor(self, scene: Scene) -> Complex {
 }
 
 // Returns a sample's point on the scene's grid.
-pub inline fn Tile.sample_at(self, x: Offset, y: Offset) -> (Steps, Steps) {
+pub inline fn Square.sample_at(self, x: Offset, y: Offset) -> (Steps, Steps) {
   (@right + x * (@side / 2), @up + y * (@side / 2))
 }
 
-// Returns the samples that aren't in the disk. The rim has to cross the tile.
-pub fn Tile.samples_outside(self, scene: Scene) -> samples.Mask {
+// Returns the samples that aren't in the disk. The rim has to cross the square.
+pub fn Square.samples_outside(self, scene: Scene) -> samples.Mask {
   proved require @side <= 8, @narrowest_gap(scene) <= 0 < @widest_gap(scene)
 
   var by_column = [i32(0); 16], by_row = [i32(0); 16]
@@ -158,7 +158,7 @@ proof fn squares_are_near(a: Steps, b: Steps) {
   claim (a * a - b * b).abs() <= 1 << 27
 }
 
-proof fn rim_is_near(square: Tile, scene: Scene) {
+proof fn rim_is_near(square: Square, scene: Scene) {
   require square.side <= 8, square.narrowest_gap(scene) <= 0 < square.widest_gap(scene)
   claim scene.gap(square.right, square.up).abs() <= 1 << 28
 

@@ -15,14 +15,14 @@ const depth_bits = 26
 const extra_bits = 4
 
 // A sample whose errors have grown more than this is seldom sure.
-const max_magnification = 1 << 14
+const max_lane_magnification = 1 << 14
 
 const max_coefficient = 1 << (depth_bits + extra_bits)
-const max_depth = 6 << depth_bits
+const max_lane_depth = 6 << depth_bits
 
 type Coefficient = i32 where -max_coefficient <= it <= max_coefficient
-type Depth = i32 where -max_depth <= it <= max_depth
-type Term = i32 where -max_depth / 2 <= it <= max_depth / 2
+type LaneDepth = i32 where -max_lane_depth <= it <= max_lane_depth
+type LaneTerm = i32 where -max_lane_depth / 2 <= it <= max_lane_depth / 2
 
 const max_pixels = max_side * max_side
 
@@ -91,7 +91,7 @@ pub fn Lanes.new(mirrors: Mirrors, motifs: Motifs) -> Lanes {
     spoke_to_axis: u32(mirrors.spoke_to_axis / (fixed.one >> 31)),
     spoke_to_side: u32(mirrors.spoke_to_side / (fixed.one >> 31)),
     magnification,
-    useful_rounds: mirrors.rounds_within(max_magnification),
+    useful_rounds: mirrors.rounds_within(max_lane_magnification),
   }
 }
 
@@ -101,9 +101,9 @@ type SmallOffset = i32 where -16 < it < 16
 const offsets: [SmallOffset; 16] = [-15, -11, -7, -3, 1, 5, 9, 13, -13, -9, -5, -1, 3, 7, 11, 15]
 
 // A sample's depth is the sum of a term for its column and one for its row.
-data Terms { columns: [Term; 16], rows: [Term; 16] }
+data LaneTerms { columns: [LaneTerm; 16], rows: [LaneTerm; 16] }
 
-inline fn Terms.of(slope: Slope, shift: Int) -> Terms {
+inline fn LaneTerms.of(slope: Slope, shift: Int) -> LaneTerms {
   require 0 <= shift < 32, slope.reach() < max_coefficient << shift
 
   middle = Coefficient(slope.middle >> shift)
@@ -113,17 +113,17 @@ inline fn Terms.of(slope: Slope, shift: Int) -> Terms {
 
   // Both terms are rounded down, so a unit is added to leave their sum off by at most one.
   start = 256 * (Int(middle) + (1 << extra_bits))
-  var terms = Terms { columns: [0; 16], rows: [0; 16] }
+  var terms = LaneTerms { columns: [0; 16], rows: [0; 16] }
   for k in 0..16 {
     bend = Int(curve) * (offsets[k] * offsets[k])
-    terms.columns[k] = Term((start + Int(right) * (16 * offsets[k]) + bend) >> (8 + extra_bits))
-    terms.rows[k] = Term((bend - Int(up) * (16 * offsets[k])) >> (8 + extra_bits))
+    terms.columns[k] = LaneTerm((start + Int(right) * (16 * offsets[k]) + bend) >> (8 + extra_bits))
+    terms.rows[k] = LaneTerm((bend - Int(up) * (16 * offsets[k])) >> (8 + extra_bits))
   }
 
   terms
 }
 
-inline fn Terms.fill(self, group: Int, edit depths: [[Depth; 16]; 4]) {
+inline fn LaneTerms.fill(self, group: Int, edit depths: [[LaneDepth; 16]; 4]) {
   require 0 <= group < 4
 
   for sample in 0..4 {
@@ -138,9 +138,9 @@ type ReducedTurn = u32 where it < 2 * max_motifs
 
 // The depths of a group's samples, how far off each may be, and their turns.
 data Group {
-  axis: [[Depth; 16]; 4] = [[0; 16]; 4],
-  spoke: [[Depth; 16]; 4] = [[0; 16]; 4],
-  side: [[Depth; 16]; 4] = [[0; 16]; 4],
+  axis: [[LaneDepth; 16]; 4] = [[0; 16]; 4],
+  spoke: [[LaneDepth; 16]; 4] = [[0; 16]; 4],
+  side: [[LaneDepth; 16]; 4] = [[0; 16]; 4],
   error: [[F32; 16]; 4],
   turn: [[ReducedTurn; 16]; 4],
 }
@@ -201,7 +201,7 @@ inline fn Group.round(edit self, lanes: Lanes, error: F32, has_turns: Bool) -> B
       spoke[k] = @spoke[sample][k] + (@axis[sample][k] - axis[k]) + (@side[sample][k] - side[k])
     }
 
-    if masks.bitmask_x16(k => spoke[k] < -max_depth / 2) != 0 { return false }
+    if masks.bitmask_x16(k => spoke[k] < -max_lane_depth / 2) != 0 { return false }
     if has_turns {
       for k in 0..16 {
         @turn[sample][k] =
@@ -302,9 +302,9 @@ inline fn Lanes.sample_groups(
 
   shift = max(patch.reach().bit_width() - depth_bits - extra_bits, 0)
   prove patch.reach() < max_coefficient << shift
-  axis = Terms.of(patch.axis, shift)
-  spoke = Terms.of(patch.spoke, shift)
-  side = Terms.of(patch.side, shift)
+  axis = LaneTerms.of(patch.axis, shift)
+  spoke = LaneTerms.of(patch.spoke, shift)
+  side = LaneTerms.of(patch.side, shift)
 
   // Scaling down leaves a depth off by less than one and a half, and so does a round.
   scale = 1.0 / F32(1 << (shift + extra_bits))

@@ -11,10 +11,10 @@ import ./turn { Turn }
 
 // The depth from one mirror is `middle + right * x + up * y + curve * (x * x + y * y)`, where x and
 // y run from -1 to 1 across the square.
-pub data Slope { middle: Term, right: Term, up: Term, curve: Term }
+pub data Slope { middle: SlopeTerm, right: SlopeTerm, up: SlopeTerm, curve: SlopeTerm }
 
 // Five of these add up to a Fixed.
-type Term = Fixed where -400 * fixed.one <= it <= 400 * fixed.one
+type SlopeTerm = Fixed where -400 * fixed.one <= it <= 400 * fixed.one
 
 // No depth in the square is larger than this.
 pub inline fn Slope.reach(self) -> Fixed {
@@ -40,7 +40,7 @@ inline fn Slope.is_within(self, bound: Fixed) -> Bool {
   max(max(@middle.abs(), @right.abs()), max(@up.abs(), @curve.abs())) <= bound
 }
 
-inline fn Slope.map(self, other: Slope, f: fn(Term, Term) -> Term) -> Slope {
+inline fn Slope.map(self, other: Slope, f: fn(SlopeTerm, SlopeTerm) -> SlopeTerm) -> Slope {
   Slope {
     middle: f(@middle, other.middle),
     right: f(@right, other.right),

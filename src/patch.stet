@@ -5,7 +5,7 @@ part proofs/patch
 import ./fixed { Fixed }
 import ./mirrors { Depths, Mirrors, Rounds, UnderTwo, max_depth, max_part, reflections_per_round }
 import ./motif { MotifCount, Motifs }
-import ./path { Path }
+import ./path { Path, max_position }
 import ./triangle { Complex, Point, UpToOne, product_is_within }
 import ./turn { Turn }
 
@@ -92,7 +92,7 @@ pub fn Patch.new(
   mirrors: Mirrors,
   limit: Size,
 ) -> Patch? {
-  require middle.is_within(1000 * fixed.one), half_side >= 0
+  require middle.is_within(max_position), half_side >= 0
 
   // The path, the rounds and the twin's extra reflection are within the limit.
   claim if result is some(patch) { path.reflections + 3 * patch.rounds + 1 <= limit }

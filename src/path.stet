@@ -1,22 +1,25 @@
 // A series of reflections, combined into one map of the disk that takes two products to follow.
 import ./fixed { Fixed }
 import ./triangle {
-  Complex, Limit, Mirror, Point, Triangle, largest_part_of, max_placed, product_is_within,
+  Complex, Limit, Mirror, Point, Triangle, largest_part_of, max_placed, max_reflected,
+  product_is_within,
 }
 import ./turn { Turn }
 
 // If it takes the center to n / m, it takes z to (conj(m) z + n) / (conj(n) z + m). An odd series
-// conjugates z first.
+// conjugates z first. Its numbers grow as it leads in from nearer the rim, and it's given up once
+// they're too large to reflect.
 pub type Path {
   center: Point = Point.at(Complex { re: 0, im: 0 }),
   pub readonly reflections: Limit = 0,
   pub readonly turn: Turn = Turn(),  // of the triangle that it leads in from
-} where center.is_within(max_growth)
+} where center.is_within(max_reflected)
 
 pub inline fn Path.new() -> Path { Path {} }
 
-// A path's numbers grow as it leads in from nearer the rim. Up to this size, they can be reflected.
-const max_growth: Fixed = 1000 * fixed.one
+// A square's middle can be far outside a tiny picture's disk: up to 513 radii, if that's one pixel
+// wide. A path can be followed from any position whose parts are within this.
+pub const max_position: Fixed = 1000 * fixed.one
 
 // This is at least the length of m, which is longer than n.
 pub inline fn Path.growth(self) -> Fixed { @center.under.re.abs() + @center.under.im.abs() }
@@ -26,10 +29,10 @@ pub inline fn Path.then(self, triangle: Triangle, mirror: Mirror) -> Path? {
   claim if result is some(path) { path.reflections == @reflections + 1 }
 
   largest = max(@growth(), @center.over.largest_part())
-  if mirror is :side and i128(largest) * triangle.stretch() > max_growth { return none }
+  if mirror is :side and i128(largest) * triangle.stretch() > max_reflected { return none }
   proof mul_monotonic(largest_part_of(@center), largest, triangle.stretch())
   center = triangle.reflect(@center, mirror)
-  if not center.is_within(max_growth) { return none }
+  if not center.is_within(max_reflected) { return none }
   Path { center, reflections: try Limit.of(@reflections + 1), turn: @turn.across(mirror) }
 }
 
@@ -37,7 +40,7 @@ pub inline fn Path.is_odd(self) -> Bool { @reflections % 2 == 1 }
 
 // Returns where it leads, or none if that's too large for this to be the position's path.
 pub inline fn Path.follow(self, position: Complex) -> Point? {
-  require position.is_within(1000 * fixed.one)
+  require position.is_within(max_position)
   claim if result is some(point) { point.is_within(max_placed) }
 
   z = if @is_odd() { position.conjugate() } else { position }
@@ -73,7 +76,7 @@ pub inline fn Path.change_over(self, distance: Fixed) -> Point? {
 // Adds the reflections that a position in the disk still needs after this path's. Returns none if
 // that would make more than `limit` in all, or if the numbers could get too large.
 pub fn Path.toward(self, position: Complex, triangle: Triangle, limit: Limit) -> Path? {
-  require position.is_within(1000 * fixed.one)
+  require position.is_within(max_position)
 
   var path = self, point = try @follow(position)
   if path.reflections > limit { return none }

@@ -198,7 +198,7 @@ pub inline fn Mark.is_limited(self, is_twin: Bool) -> Bool {
 
 // Whether those that it names did reach the limit.
 pub spec fn Mark.is_earned(self, scene: Scene, x: Int, y: Int) -> Bool {
-  require 0 <= x, scene.size / 2 + x <= scene.size + 256, 0 <= y <= scene.size + 256
+  require scene.is_near_right_half(x, y)
 
   (right, up) = (16 * (scene.size / 2 + x) + 8 - scene.radius, scene.radius - 16 * y - 8)
   (self is :neither or scene.reaches_limit(-right, up))
@@ -218,7 +218,7 @@ pub fn Cell.alone(
   x: Int,
   y: Int,
 ) -> Cell? {
-  require 0 <= x, scene.size / 2 + x <= scene.size + 256, 0 <= y <= scene.size + 256
+  require scene.is_near_right_half(x, y)
   claim if result is some(cell) { cell.mark.is_earned(scene, x, y) }
 
   if not square.owns(scene, is_mixed, x, y) { return none }

@@ -4,6 +4,7 @@ import ./flats { Flats }
 import ./lanes { Lanes }
 import ./mirrors { Mirrors }
 import ./motif { Color, Motifs, average_of }
+import ./path { max_position }
 import ./shortcut { Shortcut }
 import ./tiling { Tiling }
 import ./triangle {
@@ -61,11 +62,15 @@ pub type Scene {
     }
   }
 
-// Squares stick out of the picture, but by less than this many steps.
-const overhang = 4096
+// Squares stick out of the picture, but by less than this many pixels.
+const overhang = 256
 
 // A distance from the disk's center on the grid.
 pub type Steps = Int where -(1 << 20) <= it <= 1 << 20
+
+// No square reaches further from the disk's center than this many steps. It's more than the largest
+// radius and the overhang, and leaves room in `Steps` to add a sample's offset.
+pub const max_extent = 1_000_000
 
 pub fn Scene.new(tiling: Tiling, take motifs: Motifs, size: PictureSize, limit: Size) -> Scene {
   require tiling.misfit(motifs.size) is none
@@ -150,7 +155,7 @@ pub inline fn Scene.density_at_gap(self, gap: Int) -> Int {
 
 // Returns the point of the grid that's at a pixel's center.
 pub inline fn Scene.center_of(self, x: Int, y: Int) -> (Steps, Steps) {
-  require 0 <= x <= @size + 256, 0 <= y <= @size + 256
+  require 0 <= x <= @size + overhang, 0 <= y <= @size + overhang
 
   (x * steps_per_pixel + half_pixel - @radius, @radius - y * steps_per_pixel - half_pixel)
 }
@@ -187,7 +192,7 @@ proof fn sample_reaches_limit(scene: Scene, right: Steps, up: Steps, column: Int
 
 // Returns the sample that's furthest out, of a pixel that isn't on the left.
 pub inline fn Scene.outermost_sample(self, right: Steps, up: Steps) -> (Steps, Steps) {
-  require 0 <= right <= 1_000_000, up.abs() <= 1_000_000
+  require 0 <= right <= max_extent, up.abs() <= max_extent
 
   offset = half_pixel - half_pixel / @density(right, up)
   (right + offset, if up < 0 { up - offset } else { up + offset })
@@ -196,7 +201,7 @@ pub inline fn Scene.outermost_sample(self, right: Steps, up: Steps) -> (Steps, S
 // If that sample needs as many reflections as the limit, the pixel's twin reaches it. If it needs
 // more, so does the pixel.
 pub proof fn outermost_sample_decides(scene: Scene, right: Steps, up: Steps, reflections: Int) {
-  require 0 <= right <= 1_000_000, up.abs() <= 1_000_000
+  require 0 <= right <= max_extent, up.abs() <= max_extent
 
   spec sample = scene.outermost_sample(right, up)
 
@@ -242,7 +247,7 @@ spec fn Scene.is_beyond(self, right: Int, up: Int) -> Bool {
 
 // Returns the mean of the samples around a pixel's center, or none if any reaches the limit.
 pub fn Scene.pixel(self, right: Steps, up: Steps, edit shortcut: Shortcut) -> Color? {
-  require right.abs() <= 1_000_000, up.abs() <= 1_000_000
+  require right.abs() <= max_extent, up.abs() <= max_extent
   claim if result is none { @reaches_limit(right, up) }
 
   is_all_outside = @gap(max(right.abs() - half_pixel, 0), max(up.abs() - half_pixel, 0)) <= 0
@@ -293,15 +298,20 @@ pub inline fn Scene.sample(self, right: Steps, up: Steps, edit shortcut: Shortcu
 
 pub inline fn Scene.position(self, right: Steps, up: Steps) -> Complex {
   proved require @is_near(right, up)
-  claim result.is_within(1000 * fixed.one)
-    and result.re == up * @step
-    and result.im == right * @step
+  claim result.is_within(max_position) and result.re == up * @step and result.im == right * @step
 
   Complex { re: up * @step, im: right * @step }
 }
 
+// Whether a pixel is in the right half of the picture, or in the overhang beyond that. `x` counts
+// from the picture's middle.
+pub inline fn Scene.is_near_right_half(self, x: Int, y: Int) -> Bool {
+  0 <= x <= @size + overhang - @size / 2 and 0 <= y <= @size + overhang
+}
+
+// Whether a point of the grid is in the picture, or in the overhang around it.
 pub fn Scene.is_near(self, right: Steps, up: Steps) -> Bool {
-  max(right.abs(), up.abs()) <= @radius + overhang
+  max(right.abs(), up.abs()) <= @radius + overhang * steps_per_pixel
 }
 
 pub proof fn inside_is_within_one(scene: Scene, right: Steps, up: Steps) {

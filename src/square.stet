@@ -3,8 +3,9 @@
 // row, and sticks out above and below.
 import ./fixed { Fixed }
 import ./patch { Offset }
+import ./path { max_position }
 import ./samples
-import ./scene { Scene, Steps, half_pixel }
+import ./scene { Scene, Steps, half_pixel, max_extent, max_size }
 import ./triangle { Complex, product_is_within }
 
 pub const course_height = 16
@@ -15,6 +16,9 @@ pub const samples_across = 16
 
 pub type SquareSide = Int where it is 2 | 4 | 8 | 16 | 32 | 64 | 128
 
+// No square's columns or rows go on further than this, which is well past the largest picture's.
+const max_end = 2 * max_size
+
 pub data Square {
   side: SquareSide,
   // Its first pixel in the course. Columns count from the picture's middle, and rows from its top.
@@ -24,15 +28,14 @@ pub data Square {
   right: Steps,
   up: Steps,
 }
-  where max(right.abs(), up.abs()) + side * half_pixel <= 1_000_000,
-    x + side <= 200_000,
-    y + side <= 200_000
+  where max(right.abs(), up.abs()) + side * half_pixel <= max_extent,
+    x + side <= max_end,
+    y + side <= max_end
 
 // Whether it's in the picture, or sticks out of it no further than squares do.
 pub fn Square.fits(self, scene: Scene) -> Bool {
   scene.is_near(@right.abs() + @side * half_pixel, @up.abs() + @side * half_pixel)
-    and scene.size / 2 + @x + @side <= scene.size + 256
-    and @y + @side <= scene.size + 256
+    and scene.is_near_right_half(@x + @side, @y + @side)
 }
 
 // Whether its middle is where its first pixel puts it.
@@ -110,7 +113,7 @@ pub inline fn Square.densities(self, scene: Scene) -> (Int, Int) {
 
 // Whether one of its pixels has samples that are just as dense as its own.
 pub inline fn Square.owns(self, scene: Scene, is_mixed: Bool, x: Int, y: Int) -> Bool {
-  require 0 <= x, scene.size / 2 + x <= scene.size + 256, 0 <= y <= scene.size + 256
+  require scene.is_near_right_half(x, y)
 
   if not is_mixed { return true }
   (right, up) = scene.center_of(scene.size / 2 + x, y)
@@ -124,7 +127,7 @@ pub inline fn Square.is_deep(self, scene: Scene) -> Bool { scene.exceeds_limit(@
 // to the disk's center, since coming back in from further out would magnify a path's rounding.
 pub inline fn Square.anchor(self, scene: Scene) -> Complex {
   proved require @fits(scene)
-  claim result.is_within(1000 * fixed.one)
+  claim result.is_within(max_position)
 
   if @narrowest_gap(scene) > 0 { return scene.position(@right, @up) }
   half = @half_side()

@@ -43,6 +43,10 @@ pub inline fn Point.doubled(self, times: Int) -> Point {
 // The right path never leaves a part longer than 1, and a wrong one could overflow `place`.
 pub const max_placed: Fixed = 2 * fixed.one
 
+// A point whose parts are within this can be reflected in a line, which adds two of them together.
+// Twice this still fits in a Fixed.
+pub const max_reflected: Fixed = 1000 * fixed.one
+
 // The axis and the spoke are lines, and the side is an arc of a circle.
 pub type Mirror = axis | spoke | side
 
@@ -195,8 +199,8 @@ pub inline fn Triangle.stretch(self) -> Int { (@cosh + @sinh).ceil_div(fixed.one
 
 // Whether the result is sure to fit.
 pub spec fn Triangle.can_reflect(self, point: Point, mirror: Mirror) -> Bool {
-  point.is_within(1000 * fixed.one)
-    and (mirror is not :side or largest_part_of(point) * @stretch() <= 2000 * fixed.one)
+  point.is_within(max_reflected)
+    and (mirror is not :side or largest_part_of(point) * @stretch() <= 2 * max_reflected)
 }
 
 pub spec fn largest_part_of(point: Point) -> Int {

@@ -126,9 +126,9 @@ pub proof fn product_is_within(factor: Int, x: Int, bound: Int) {
 
 proof fn side_fits(triangle: Triangle, a: Int, b: Int, largest: Int) {
   require -largest <= a <= largest, -largest <= b <= largest
-  require largest * triangle.stretch() <= 2000 * unit
-  claim (triangle.cosh * a - triangle.sinh * b).abs() <= 2000 * unit * unit
-  claim (triangle.sinh * a - triangle.cosh * b).abs() <= 2000 * unit * unit
+  require largest * triangle.stretch() <= 2 * max_reflected
+  claim (triangle.cosh * a - triangle.sinh * b).abs() <= 2 * max_reflected * unit
+  claim (triangle.sinh * a - triangle.cosh * b).abs() <= 2 * max_reflected * unit
 
   product_is_within(triangle.cosh, a, largest)
   mul_monotonic(triangle.cosh + triangle.sinh, triangle.stretch() * unit, largest)

@@ -4,6 +4,7 @@
 part proofs/bundle
 
 import ./fixed { Fixed, mul }
+import ./proofs/arithmetic { product_is_bounded, products_are_near }
 import ./triangle { Complex, Mirror, Point, Triangle, UpToOne }
 
 // How many steps of a grid a square reaches from its middle.

@@ -5,7 +5,7 @@
 // right angle, and then the spoke, wherever the point is behind them.
 import ./fixed { Angle, Fixed, mul }
 import ./tiling { Tiling }
-import ./triangle { Complex, Place, Point, Share, Triangle, UpToCosh, UpToOne, product_is_within }
+import ./triangle { Complex, Place, Point, Share, Triangle, UpToCosh, UpToOne }
 import ./turn { Turn }
 
 // Each is the sinh of the distance to a mirror, times a factor that all three share. Those for the

@@ -6,7 +6,8 @@ import ./fixed { Fixed }
 import ./mirrors { Depths, Mirrors, Rounds, UnderTwo, max_depth, max_part, reflections_per_round }
 import ./motif { MotifCount, Motifs }
 import ./path { Path, max_position }
-import ./triangle { Complex, Point, UpToOne, product_is_within }
+import ./proofs/arithmetic { product_is_bounded }
+import ./triangle { Complex, Point, UpToOne }
 import ./turn { Turn }
 
 // The depth from one mirror is `middle + right * x + up * y + curve * (x * x + y * y)`, where x and

@@ -2,7 +2,6 @@
 import ./fixed { Fixed }
 import ./triangle {
   Complex, Limit, Mirror, Point, Triangle, largest_part_of, max_placed, max_reflected,
-  product_is_within,
 }
 import ./turn { Turn }
 

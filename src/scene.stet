@@ -7,10 +7,7 @@ import ./motif { Color, Motifs, average_of }
 import ./path { max_position }
 import ./shortcut { Shortcut }
 import ./tiling { Tiling }
-import ./triangle {
-  Complex, Limit, Point, max_limit, needs_fewer, product_is_within, root_is_at_most,
-  twin_needs_one_more,
-}
+import ./triangle { Complex, Limit, Point, max_limit, needs_fewer, twin_needs_one_more }
 
 // In a larger picture, a sample could be too close to the rim for the fixed-point arithmetic.
 pub const max_size = 100_000

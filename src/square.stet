@@ -4,9 +4,10 @@
 import ./fixed { Fixed }
 import ./patch { Offset }
 import ./path { max_position }
+import ./proofs/arithmetic { squares_are_near }
 import ./samples
 import ./scene { Scene, Steps, half_pixel, max_extent, max_size }
-import ./triangle { Complex, product_is_within }
+import ./triangle { Complex }
 
 pub const course_height = 16
 pub const largest_side = 128
@@ -154,11 +155,6 @@ pub fn Square.samples_outside(self, scene: Scene) -> samples.Mask {
   }
 
   samples.mask_of_positive(by_column, by_row)
-}
-
-proof fn squares_are_near(a: Steps, b: Steps) {
-  require (a - b).abs() <= 64
-  claim (a * a - b * b).abs() <= 1 << 27
 }
 
 proof fn rim_is_near(square: Square, scene: Scene) {

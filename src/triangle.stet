@@ -13,6 +13,7 @@ part proofs/triangle
 
 import ./fixed { Angle, Fixed, mul, mul_add, mul_sub }
 import ./motif { Color, Motif }
+import ./proofs/arithmetic { product_is_at_most, product_is_bounded, square_is_positive }
 import ./tiling { Tiling }
 
 // The real axis points up the picture, and the imaginary axis points to the right.

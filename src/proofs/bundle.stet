@@ -106,16 +106,6 @@ proof fn track_is_near(track: Track, up: Int, right: Int, reach: Int, longest: I
   claim (track.actual - track.middle).abs() <= reach * longest + error
 }
 
-proof fn product_is_bounded(factor: Int, x: Int, bound: Int) {
-  require -bound <= x <= bound
-  claim -(factor.abs() * bound) <= factor * x <= factor.abs() * bound
-}
-
-proof fn products_are_near(a: Int, b: Int, near_a: Int, near_b: Int, radius: Int) {
-  require -radius <= near_a - a <= radius, -radius <= near_b - b <= radius
-  claim (near_a * near_b - a * b).abs() <= a.abs() * radius + b.abs() * radius + radius * radius
-}
-
 spec fn klein_of(point: Point) -> Complex {
   require point.is_within(2 * fixed.one)
 

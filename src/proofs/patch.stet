@@ -30,6 +30,6 @@ proof fn depth_is_near(whole: Slope, part: Slope, x: Int, y: Int, u: Int, v: Int
   prove whole.exact_at(16 * x + u, 16 * y + v) - part.exact_at(2 * u, 2 * v)
     == 256 * middle + 32 * (right * u + up * v) + curve * (u * u + v * v)
   prove 0 <= u * u + v * v <= 512
-  product_is_within(right, u, 16)
-  product_is_within(up, v, 16)
+  product_is_bounded(right, u, 16)
+  product_is_bounded(up, v, 16)
 }

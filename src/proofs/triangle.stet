@@ -14,13 +14,6 @@ spec fn creep() -> Int { 2700 * unit }
 // A position starts with at most 3, and this leaves room for the creep of `max_limit` reflections.
 spec fn Point.is_small(self) -> Bool { 4 * @bulk() <= 15 * unit * unit }
 
-pub proof fn root_is_at_most(x: Int, bound: Int) {
-  require bound >= 0, x * x <= bound * bound
-  claim -bound <= x <= bound
-}
-
-proof fn square_is_positive(x: Int) { claim x * x >= 0 }
-
 proof fn small_parts(point: Point) {
   require point.is_small()
   claim point.is_within(2 * unit) and point.bulk() >= 0
@@ -119,24 +112,14 @@ proof fn small_place(triangle: Triangle, point: Point) {
   prove height <= unit / 16 * 31 and scale <= unit / 16 * 31
 }
 
-pub proof fn product_is_within(factor: Int, x: Int, bound: Int) {
-  require factor >= 0, -bound <= x <= bound
-  claim -(factor * bound) <= factor * x <= factor * bound
-}
-
 proof fn side_fits(triangle: Triangle, a: Int, b: Int, largest: Int) {
   require -largest <= a <= largest, -largest <= b <= largest
   require largest * triangle.stretch() <= 2 * max_reflected
   claim (triangle.cosh * a - triangle.sinh * b).abs() <= 2 * max_reflected * unit
   claim (triangle.sinh * a - triangle.cosh * b).abs() <= 2 * max_reflected * unit
 
-  product_is_within(triangle.cosh, a, largest)
+  product_is_bounded(triangle.cosh, a, largest)
   mul_monotonic(triangle.cosh + triangle.sinh, triangle.stretch() * unit, largest)
-}
-
-proof fn product_is_at_most(a: Int, a_bound: Int, b: Int, b_bound: Int) {
-  require -a_bound <= a <= a_bound, -b_bound <= b <= b_bound
-  claim a * b <= a_bound * b_bound
 }
 
 proof fn rounded_angle(angle: Angle, sin: Int, cos: Int) {

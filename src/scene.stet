@@ -1,4 +1,5 @@
 // Works out the color of each pixel.
+import ./density { DensityRule, central_triangles_cover_under }
 import ./fixed { Fixed }
 import ./flats { Flats }
 import ./lanes { Lanes }
@@ -15,13 +16,8 @@ pub const max_size = 100_000
 pub type PictureSize = Int where 1 <= it <= max_size
 
 // Samples are placed on a grid with this many steps to a pixel. Its origin is the disk's center.
-const steps_per_pixel = 16
+pub const steps_per_pixel = 16
 pub const half_pixel = steps_per_pixel / 2
-
-// A pixel has 2 x 2 samples, or 4 x 4 where a triangle covers fewer than `small_area` pixels, or
-// 8 x 8 where it covers fewer than `tiny_area`.
-const small_area = 1024
-const tiny_area = 64
 
 pub const background = Color { red: 255, green: 255, blue: 255 }
 
@@ -37,9 +33,7 @@ pub type Scene {
   pub readonly limit: Limit,
   pub readonly radius: Int,  // of the disk, in steps
   pub readonly step: Fixed,  // as a share of the radius
-  // Triangles are small, or tiny, where `gap` is less than these.
-  small_gap: Int,
-  tiny_gap: Int,
+  pub readonly density_rule: DensityRule,
 } where radius == size * half_pixel, 0 <= step <= fixed.one / half_pixel
   // Otherwise a polygon's motif would depend on the path that led to it.
   claim @tiling.misfit(@motifs.size) is none
@@ -49,8 +43,7 @@ pub type Scene {
     and @step == fixed.one / @radius
   claim identical(@lanes, Lanes(@mirrors, @motifs))
     and identical(@flats, flats_of(@mirrors, @motifs))
-  claim @small_gap == gap_where_triangles_cover(small_area, @tiling, @radius)
-  claim @tiny_gap == gap_where_triangles_cover(tiny_area, @tiling, @radius)
+  claim @density_rule == DensityRule(@tiling, @radius)
   claim @step * @radius <= fixed.one
   claim @lanes.has_room_for(@motifs)
   claim @flats.size == @motifs.size and every i in 0..@motifs.size {
@@ -90,8 +83,7 @@ pub fn Scene.new(tiling: Tiling, take motifs: Motifs, size: PictureSize, limit: 
     limit: min(limit, max_limit),
     radius,
     step: fixed.one / radius,
-    small_gap: gap_where_triangles_cover(small_area, tiling, radius),
-    tiny_gap: gap_where_triangles_cover(tiny_area, tiling, radius),
+    density_rule: DensityRule(tiling, radius),
   }
 }
 
@@ -114,40 +106,12 @@ pub inline fn Scene.gap(self, right: Steps, up: Steps) -> Int {
   @radius * @radius - right * right - up * up
 }
 
-// Returns the gap below which a triangle counts as covering fewer than this many pixels. It's
-// enough here to take pi as 22 / 7.
-fn gap_where_triangles_cover(pixels: Int, tiling: Tiling, radius: Steps) -> Int {
-  require 0 <= pixels <= small_area
-
-  // The central polygon's triangles are the largest, and they share less than the whole disk. If
-  // even that is too little, every gap is below the result.
-  area = pixels * steps_per_pixel * steps_per_pixel
-  if 22 * radius * radius < 7 * area * 2 * tiling.sides { return radius * radius + 1 }
-
-  // A triangle's hyperbolic area is what its angles lack of pi, and a hyperbolic length of 1 is
-  // drawn `gap / (2 * radius)` steps long. This takes all of it to be at that one scale.
-  product = tiling.sides * tiling.meeting
-  area_over = 22 * (product - 2 * tiling.sides - 2 * tiling.meeting)
-  area_under = 7 * 2 * product
-  2 * radius * (area * area_under / area_over).isqrt()
-}
-
 // Returns how many samples to take, in each direction, of the pixel with this center.
 pub fn Scene.density(self, right: Steps, up: Steps) -> Int {
-  claim if @central_triangles_cover_under(1024) { result >= 4 }
-  claim if @central_triangles_cover_under(64) { result == 8 }
+  claim if central_triangles_cover_under(1024, @size, @tiling.sides) { result >= 4 }
+  claim if central_triangles_cover_under(64, @size, @tiling.sides) { result == 8 }
 
-  @density_at_gap(@gap(right, up))
-}
-
-// Whether the disk has fewer pixels than this for each of the central polygon's triangles, which
-// are the largest. Pi is taken as 22 / 7.
-spec fn Scene.central_triangles_cover_under(self, pixels: Int) -> Bool {
-  22 * @size * @size < 7 * 4 * pixels * 2 * @tiling.sides
-}
-
-pub inline fn Scene.density_at_gap(self, gap: Int) -> Int {
-  if gap < @tiny_gap { 8 } else if gap < @small_gap { 4 } else { 2 }
+  @density_rule.at_gap(@gap(right, up))
 }
 
 // Returns the point of the grid that's at a pixel's center.

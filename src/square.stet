@@ -107,8 +107,8 @@ pub inline fn Square.narrowest_gap(self, scene: Scene, inset: Int = 0) -> Int {
 // Returns the sparsest and the densest sampling that any of its pixels may have.
 pub inline fn Square.densities(self, scene: Scene) -> (Int, Int) {
   (
-    scene.density_at_gap(@widest_gap(scene, half_pixel)),
-    scene.density_at_gap(@narrowest_gap(scene, half_pixel)),
+    scene.density_rule.at_gap(@widest_gap(scene, half_pixel)),
+    scene.density_rule.at_gap(@narrowest_gap(scene, half_pixel)),
   )
 }
 

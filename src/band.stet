@@ -9,10 +9,11 @@
 //
 // What a square makes of a pixel mustn't depend on the band, which only chooses the rows to keep.
 // That is why strips can't show in the picture, whether or not the shortcuts are right.
+import ./lone { Cell }
 import ./motif { Pixel }
 import ./path { Path }
 import ./picture { covers, painted }
-import ./piece { Cell, Mark, Piece }
+import ./piece { Mark, Piece }
 import ./runs { Runs }
 import ./scene { Scene, background }
 import ./square { Square, course_height, largest_side }

@@ -2,9 +2,10 @@
 //
 // This follows one pixel down through the squares that cover it. It takes the same shortcuts as the
 // bands do, so it says nothing about whether those are right.
+import ./lone { Cell }
 import ./motif { Color, Motif, Motifs, Pixel }
 import ./path { Path }
-import ./piece { Cell, Piece }
+import ./piece { Piece }
 import ./plain_picture
 import ./samples { Samples }
 import ./scene { PictureSize, Scene, background }

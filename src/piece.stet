@@ -3,7 +3,8 @@
 part proofs/piece
 
 import ./bundle { Bundle }
-import ./motif { Color, Pixel }
+import ./lone { sample_color }
+import ./motif { Color }
 import ./patch { Offset, Patch }
 import ./path { Path }
 import ./samples { Samples, Spread, spread }
@@ -170,7 +171,9 @@ fn sample(
   }
 
   (right, up) = square.sample_at(x, y)
-  spread(try scene.sample(if mark is :twin { right } else { -right.abs() }, up, edit shortcut))
+  spread(
+    try sample_color(scene, if mark is :twin { right } else { -right.abs() }, up, edit shortcut)
+  )
 }
 
 // Which reached the reflection limit, of a pixel on the right and its twin on the left.
@@ -203,38 +206,4 @@ pub spec fn Mark.is_earned(self, scene: Scene, x: Int, y: Int) -> Bool {
   (right, up) = (16 * (scene.size / 2 + x) + 8 - scene.radius, scene.radius - 16 * y - 8)
   (self is :neither or scene.reaches_limit(-right, up))
     and (self is not :both or scene.reaches_limit(right, up))
-}
-
-// A pixel and its twin. Those that didn't reach the limit have this color.
-pub data Cell { pixel: Pixel, mark: Mark }
-
-// Paints them a sample at a time, if the square owns them. `x` counts from the middle of the
-// picture. If the square `is_deep`, one sample will probably settle both.
-pub fn Cell.alone(
-  scene: Scene,
-  square: Square,
-  is_mixed: Bool,
-  is_deep: Bool,
-  x: Int,
-  y: Int,
-) -> Cell? {
-  require scene.is_near_right_half(x, y)
-  claim if result is some(cell) { cell.mark.is_earned(scene, x, y) }
-
-  if not square.owns(scene, is_mixed, x, y) { return none }
-  (right, up) = scene.center_of(scene.size / 2 + x, y)
-  (outer_right, outer_up) = scene.outermost_sample(right, up)
-  if is_deep and scene.exceeds_limit(outer_right, outer_up) {
-    proof outermost_sample_decides(scene, right, up, scene.limit + 1)
-    return Cell { pixel: 0, mark: :both }
-  }
-
-  var shortcut = Shortcut()
-  if scene.pixel(-right, up, edit shortcut) is some(color) {
-    Cell { pixel: color.packed(), mark: :neither }
-  } else if scene.pixel(right, up, edit shortcut) is some(color) {
-    Cell { pixel: color.packed(), mark: :twin }
-  } else {
-    Cell { pixel: 0, mark: :both }
-  }
 }

@@ -6,7 +6,6 @@ import ./lanes { Lanes }
 import ./mirrors { Mirrors }
 import ./motif { Color, Motifs, average_of }
 import ./path { max_position }
-import ./shortcut { Shortcut }
 import ./tiling { Tiling }
 import ./triangle { Complex, Limit, Point, max_limit, needs_fewer, twin_needs_one_more }
 
@@ -135,13 +134,13 @@ pub spec fn Scene.reaches_limit(self, right: Steps, up: Steps) -> Bool {
 }
 
 // Each sample is in the middle of its share of the pixel.
-spec fn offset_of(index: Int, density: Int) -> Int {
+pub spec fn offset_of(index: Int, density: Int) -> Int {
   require density >= 1
 
   (2 * index + 1) * (half_pixel / density) - half_pixel
 }
 
-proof fn sample_reaches_limit(scene: Scene, right: Steps, up: Steps, column: Int, row: Int) {
+pub proof fn sample_reaches_limit(scene: Scene, right: Steps, up: Steps, column: Int, row: Int) {
   spec density = scene.density(right, up)
 
   require 0 <= column < density, 0 <= row < density
@@ -200,61 +199,10 @@ pub fn Scene.exceeds_limit(self, right: Steps, up: Steps) -> Bool {
   @mirrors.triangle.fold(@position(right, up), @limit, _ => {}) is none
 }
 
-spec fn Scene.is_beyond(self, right: Int, up: Int) -> Bool {
+pub spec fn Scene.is_beyond(self, right: Int, up: Int) -> Bool {
   max(right.abs(), up.abs()) <= @radius
     and @gap(right, up) > 0
     and @mirrors.triangle.is_beyond(Point.at(@position(right, up)), @limit)
-}
-
-// Returns the mean of the samples around a pixel's center, or none if any reaches the limit.
-pub fn Scene.pixel(self, right: Steps, up: Steps, edit shortcut: Shortcut) -> Color? {
-  require right.abs() <= max_extent, up.abs() <= max_extent
-  claim if result is none { @reaches_limit(right, up) }
-
-  is_all_outside = @gap(max(right.abs() - half_pixel, 0), max(up.abs() - half_pixel, 0)) <= 0
-  if is_all_outside { return background }
-
-  density = @density(right, up)
-  spacing = steps_per_pixel / density
-  first = spacing / 2 - half_pixel
-  var red = 0, green = 0, blue = 0
-  for done in 0..density {
-    invariant 0 <= min(red, min(green, blue)) and max(red, max(green, blue)) <= 255 * done * density
-
-    for index in 0..density {
-      invariant 0 <= min(red, min(green, blue))
-        and max(red, max(green, blue)) <= 255 * (done * density + index)
-
-      // It starts at the outermost sample, which is the likeliest to reach the limit. The columns
-      // run up and down in turn, so that each sample is next to the one before.
-      column = if right < 0 { done } else { density - 1 - done }
-      row = if (done % 2 == 0) == (up < 0) { index } else { density - 1 - index }
-      prove first + column * spacing == offset_of(column, density)
-      prove first + row * spacing == offset_of(row, density)
-      proof sample_reaches_limit(self, right, up, column, row)
-      color =
-        try @sample(right + first + column * spacing, up + first + row * spacing, edit shortcut)
-      red += color.red
-      green += color.green
-      blue += color.blue
-    }
-  }
-
-  count = density * density
-  Color {
-    red: u8((red + count / 2) / count),
-    green: u8((green + count / 2) / count),
-    blue: u8((blue + count / 2) / count),
-  }
-}
-
-// Returns the color at a point of the grid, or none if it reaches the reflection limit.
-pub inline fn Scene.sample(self, right: Steps, up: Steps, edit shortcut: Shortcut) -> Color? {
-  claim if result is none { @is_beyond(right, up) }
-
-  if @gap(right, up) <= 0 { return background }
-  proof inside_is_within_one(self, right, up)
-  shortcut.color_at(@position(right, up), @mirrors.triangle, @motifs, @limit)
 }
 
 pub inline fn Scene.position(self, right: Steps, up: Steps) -> Complex {

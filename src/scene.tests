@@ -1,7 +1,9 @@
 import math { pi }
+import ./lone { pixel_color }
 import ./model
 import ./motif { Motif }
 import ./plain
+import ./shortcut { Shortcut }
 
 // Three columns and two rows, all different.
 const patchwork = Motif {
@@ -110,7 +112,7 @@ test "the largest picture has the model's colors at its rim" {
 
   // The rim passes through the corner that's 30,000 pixels right of the center and 40,000 above it.
   for x in 79_997..=80_000 {
-    pixel = scene.pixel(16 * x + 8 - scene.radius, 16 * 40_000 - 8, edit shortcut)
+    pixel = pixel_color(scene, 16 * x + 8 - scene.radius, 16 * 40_000 - 8, edit shortcut)
     expect pixel == model_pixel(counts, max_size, 100_000, x, 10_000, 8)
   }
 }

@@ -1,0 +1,104 @@
+// Paints a pixel on its own, a sample at a time. That's slow, so it's only for what a square's
+// patch can't answer for.
+import ./motif { Color, Pixel }
+import ./piece { Mark }
+import ./scene {
+  Scene, Steps, background, half_pixel, inside_is_within_one, max_extent, offset_of,
+  outermost_sample_decides, sample_reaches_limit, steps_per_pixel,
+}
+import ./shortcut { Shortcut }
+import ./square { Square }
+
+// A pixel and its twin. Those that didn't reach the limit have this color.
+pub data Cell { pixel: Pixel, mark: Mark }
+
+// Paints them a sample at a time, if the square owns them. `x` counts from the middle of the
+// picture. If the square `is_deep`, one sample will probably settle both.
+pub fn Cell.alone(
+  scene: Scene,
+  square: Square,
+  is_mixed: Bool,
+  is_deep: Bool,
+  x: Int,
+  y: Int,
+) -> Cell? {
+  require scene.is_near_right_half(x, y)
+  claim if result is some(cell) { cell.mark.is_earned(scene, x, y) }
+
+  if not square.owns(scene, is_mixed, x, y) { return none }
+  (right, up) = scene.center_of(scene.size / 2 + x, y)
+  (outer_right, outer_up) = scene.outermost_sample(right, up)
+  if is_deep and scene.exceeds_limit(outer_right, outer_up) {
+    proof outermost_sample_decides(scene, right, up, scene.limit + 1)
+    return Cell { pixel: 0, mark: :both }
+  }
+
+  var shortcut = Shortcut()
+  if pixel_color(scene, -right, up, edit shortcut) is some(color) {
+    Cell { pixel: color.packed(), mark: :neither }
+  } else if pixel_color(scene, right, up, edit shortcut) is some(color) {
+    Cell { pixel: color.packed(), mark: :twin }
+  } else {
+    Cell { pixel: 0, mark: :both }
+  }
+}
+
+// Returns the mean of the samples around a pixel's center, or none if any reaches the limit.
+pub fn pixel_color(scene: Scene, right: Steps, up: Steps, edit shortcut: Shortcut) -> Color? {
+  require right.abs() <= max_extent, up.abs() <= max_extent
+  claim if result is none { scene.reaches_limit(right, up) }
+
+  is_all_outside = scene.gap(max(right.abs() - half_pixel, 0), max(up.abs() - half_pixel, 0)) <= 0
+  if is_all_outside { return background }
+
+  density = scene.density(right, up)
+  spacing = steps_per_pixel / density
+  first = spacing / 2 - half_pixel
+  var red = 0, green = 0, blue = 0
+  for done in 0..density {
+    invariant 0 <= min(red, min(green, blue)) and max(red, max(green, blue)) <= 255 * done * density
+
+    for index in 0..density {
+      invariant 0 <= min(red, min(green, blue))
+        and max(red, max(green, blue)) <= 255 * (done * density + index)
+
+      // It starts at the outermost sample, which is the likeliest to reach the limit. The columns
+      // run up and down in turn, so that each sample is next to the one before.
+      column = if right < 0 { done } else { density - 1 - done }
+      row = if (done % 2 == 0) == (up < 0) { index } else { density - 1 - index }
+      prove first + column * spacing == offset_of(column, density)
+      prove first + row * spacing == offset_of(row, density)
+      proof sample_reaches_limit(scene, right, up, column, row)
+      color = try sample_color(
+        scene,
+        right + first + column * spacing,
+        up + first + row * spacing,
+        edit shortcut,
+      )
+      red += color.red
+      green += color.green
+      blue += color.blue
+    }
+  }
+
+  count = density * density
+  Color {
+    red: u8((red + count / 2) / count),
+    green: u8((green + count / 2) / count),
+    blue: u8((blue + count / 2) / count),
+  }
+}
+
+// Returns the color at a point of the grid, or none if it reaches the reflection limit.
+pub inline fn sample_color(
+  scene: Scene,
+  right: Steps,
+  up: Steps,
+  edit shortcut: Shortcut,
+) -> Color? {
+  claim if result is none { scene.is_beyond(right, up) }
+
+  if scene.gap(right, up) <= 0 { return background }
+  proof inside_is_within_one(scene, right, up)
+  shortcut.color_at(scene.position(right, up), scene.mirrors.triangle, scene.motifs, scene.limit)
+}

@@ -1,7 +1,7 @@
 // Paints a few whole rows of the picture at a time.
 //
-// Only their right half is worked on. A sample on the left starts by crossing the axis, and is then
-// exactly the one on the right. So the two differ only where that one reflection breaks the limit.
+// Only their right half is worked on, since the left is its mirror image but for the limit (see
+// limit.stet).
 //
 // That half is painted a square at a time, from the axis to the rim. Each square tries the
 // reflections of the one before, and is cut into quarters until it's all beyond the limit, or has
@@ -9,11 +9,12 @@
 //
 // What a square makes of a pixel mustn't depend on the band, which only chooses the rows to keep.
 // That is why strips can't show in the picture, whether or not the shortcuts are right.
+import ./limit { Mark }
 import ./lone { Cell }
 import ./motif { Pixel }
 import ./path { Path }
 import ./picture { covers, painted }
-import ./piece { Mark, Piece }
+import ./piece { Piece }
 import ./runs { Runs }
 import ./scene { Scene, background }
 import ./square { Square, course_height, largest_side }

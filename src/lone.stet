@@ -1,10 +1,12 @@
 // Paints a pixel on its own, a sample at a time. That's slow, so it's only for what a square's
 // patch can't answer for.
+import ./limit {
+  Mark, exceeds_limit, is_beyond, offset_of, outermost_sample, outermost_sample_decides,
+  reaches_limit, sample_reaches_limit,
+}
 import ./motif { Color, Pixel }
-import ./piece { Mark }
 import ./scene {
-  Scene, Steps, background, half_pixel, inside_is_within_one, max_extent, offset_of,
-  outermost_sample_decides, sample_reaches_limit, steps_per_pixel,
+  Scene, Steps, background, half_pixel, inside_is_within_one, max_extent, steps_per_pixel,
 }
 import ./shortcut { Shortcut }
 import ./square { Square }
@@ -27,8 +29,8 @@ pub fn Cell.alone(
 
   if not square.owns(scene, is_mixed, x, y) { return none }
   (right, up) = scene.center_of(scene.size / 2 + x, y)
-  (outer_right, outer_up) = scene.outermost_sample(right, up)
-  if is_deep and scene.exceeds_limit(outer_right, outer_up) {
+  (outer_right, outer_up) = outermost_sample(scene, right, up)
+  if is_deep and exceeds_limit(scene, outer_right, outer_up) {
     proof outermost_sample_decides(scene, right, up, scene.limit + 1)
     return Cell { pixel: 0, mark: :both }
   }
@@ -46,7 +48,7 @@ pub fn Cell.alone(
 // Returns the mean of the samples around a pixel's center, or none if any reaches the limit.
 pub fn pixel_color(scene: Scene, right: Steps, up: Steps, edit shortcut: Shortcut) -> Color? {
   require right.abs() <= max_extent, up.abs() <= max_extent
-  claim if result is none { scene.reaches_limit(right, up) }
+  claim if result is none { reaches_limit(scene, right, up) }
 
   is_all_outside = scene.gap(max(right.abs() - half_pixel, 0), max(up.abs() - half_pixel, 0)) <= 0
   if is_all_outside { return background }
@@ -96,7 +98,7 @@ pub inline fn sample_color(
   up: Steps,
   edit shortcut: Shortcut,
 ) -> Color? {
-  claim if result is none { scene.is_beyond(right, up) }
+  claim if result is none { is_beyond(scene, right, up) }
 
   if scene.gap(right, up) <= 0 { return background }
   proof inside_is_within_one(scene, right, up)

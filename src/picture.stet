@@ -2,6 +2,7 @@
 //
 // This follows one pixel down through the squares that cover it. It takes the same shortcuts as the
 // bands do, so it says nothing about whether those are right.
+import ./limit { reaches_limit }
 import ./lone { Cell }
 import ./motif { Color, Motif, Motifs, Pixel }
 import ./path { Path }
@@ -42,7 +43,7 @@ fn motifs_for(tiling: Tiling, colors: [[Color; 6]; 8], choice: u8) -> Motifs {
 // than the limit.
 pub proof fn only_the_limit_takes_a_color(scene: Scene, x: Int, y: Int) {
   require 0 <= x < scene.size, 0 <= y < scene.size, color_at(scene, x, y) is none
-  claim scene.reaches_limit(16 * x + 8 - scene.radius, scene.radius - 16 * y - 8)
+  claim reaches_limit(scene, 16 * x + 8 - scene.radius, scene.radius - 16 * y - 8)
 }
 
 pub spec fn rows(scene: Scene, top: Int, end: Int) -> [[Pixel]] {

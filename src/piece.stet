@@ -1,17 +1,14 @@
 // A square, with the reflections that lead to it or near it. This works out a square's colors from
 // the scene alone, and band.stet stores them.
-part proofs/piece
-
-import ./bundle { Bundle }
+import ./limit { Mark, mark_for }
 import ./lone { sample_color }
 import ./motif { Color }
 import ./patch { Offset, Patch }
 import ./path { Path }
 import ./samples { Samples, Spread, spread }
-import ./scene { Scene, background, half_pixel, inside_is_within_one, outermost_sample_decides }
+import ./scene { Scene, background }
 import ./shortcut { Shortcut }
-import ./square { Square, course_height }
-import ./triangle { Point }
+import ./square { Square }
 
 // Each of its pixels has at least this `mark`. If all their twins are at the limit, the patch
 // needn't leave a reflection to spare for them.
@@ -20,6 +17,12 @@ pub data Piece { square: Square, path: Path, patch: Patch?, mark: Mark = :neithe
 // Whether some of it is in the scene's disk.
 pub fn Piece.fits(self, scene: Scene) -> Bool {
   @square.fits(scene) and @square.widest_gap(scene) > 0
+}
+
+pub spec fn Piece.has_earned_mark(self, scene: Scene) -> Bool {
+  require @square.fits(scene)
+
+  @square.is_placed(scene) and @mark.is_earned_by_all(scene, @square)
 }
 
 // Returns none if the square is all outside the disk.
@@ -42,31 +45,6 @@ inline fn path_for(square: Square, scene: Scene, neighbor: Path) -> Path? {
   anchor = square.anchor(scene)
   neighbor.toward(anchor, scene.mirrors.triangle, scene.limit / 2)
     else Path().toward(anchor, scene.mirrors.triangle, scene.limit)
-}
-
-// Returns a mark that all of a square's pixels are sure to have. There's none to look for if
-// `found`, the path to its middle, is under the limit.
-inline fn mark_for(square: Square, scene: Scene, found: Path?) -> Mark {
-  proved require square.fits(scene)
-  claim if square.is_placed(scene) { result.is_earned_by_all(scene, square) }
-
-  if found is some(path) and path.reflections < scene.limit { return :neither }
-  if square.narrowest_gap(scene) <= 0 { return :neither }
-  proof if square.is_placed(scene) { square_earns_mark(scene, square) }
-  Mark.of(least_reflections(square, scene), scene)
-}
-
-fn least_reflections(square: Square, scene: Scene) -> Size {
-  proved require square.fits(scene), square.narrowest_gap(scene) > 0
-
-  bundle_of(square, scene).least_reflections(scene.mirrors.triangle, scene.limit + 1)
-}
-
-inline fn bundle_of(square: Square, scene: Scene) -> Bundle {
-  proved require square.fits(scene), square.narrowest_gap(scene) > 0
-
-  proof inside_is_within_one(scene, square.right, square.up)
-  Bundle(scene.position(square.right, square.up), scene.step, square.side * half_pixel - 1)
 }
 
 inline fn patch_for(square: Square, scene: Scene, path: Path, mark: Mark) -> Patch? {
@@ -174,36 +152,4 @@ fn sample(
   spread(
     try sample_color(scene, if mark is :twin { right } else { -right.abs() }, up, edit shortcut)
   )
-}
-
-// Which reached the reflection limit, of a pixel on the right and its twin on the left.
-pub type Mark = neither | twin | both
-
-// Returns the mark that a pixel earns by a sample that needs this many reflections.
-inline fn Mark.of(reflections: Int, scene: Scene) -> Mark {
-  if reflections > scene.limit {
-    :both
-  } else if reflections == scene.limit {
-    :twin
-  } else {
-    :neither
-  }
-}
-
-// Returns the one that names more.
-pub inline fn Mark.joined(self, other: Mark) -> Mark {
-  if Int(other) > Int(self) { other } else { self }
-}
-
-pub inline fn Mark.is_limited(self, is_twin: Bool) -> Bool {
-  self is :both or (is_twin and self is :twin)
-}
-
-// Whether those that it names did reach the limit.
-pub spec fn Mark.is_earned(self, scene: Scene, x: Int, y: Int) -> Bool {
-  require scene.is_near_right_half(x, y)
-
-  (right, up) = (16 * (scene.size / 2 + x) + 8 - scene.radius, scene.radius - 16 * y - 8)
-  (self is :neither or scene.reaches_limit(-right, up))
-    and (self is not :both or scene.reaches_limit(right, up))
 }

@@ -1,4 +1,4 @@
-// Works out the color of each pixel.
+// All that decides what a picture looks like, and the grid that its samples are placed on.
 import ./density { DensityRule, central_triangles_cover_under }
 import ./fixed { Fixed }
 import ./flats { Flats }
@@ -7,7 +7,7 @@ import ./mirrors { Mirrors }
 import ./motif { Color, Motifs, average_of }
 import ./path { max_position }
 import ./tiling { Tiling }
-import ./triangle { Complex, Limit, Point, max_limit, needs_fewer, twin_needs_one_more }
+import ./triangle { Complex, Limit, max_limit }
 
 // In a larger picture, a sample could be too close to the rim for the fixed-point arithmetic.
 pub const max_size = 100_000
@@ -20,7 +20,7 @@ pub const half_pixel = steps_per_pixel / 2
 
 pub const background = Color { red: 255, green: 255, blue: 255 }
 
-// All that decides what a picture looks like. The picture is a square, which the disk just fits in.
+// The picture is a square, which the disk just fits in.
 pub type Scene {
   pub readonly tiling: Tiling,
   pub readonly size: PictureSize,
@@ -118,91 +118,6 @@ pub inline fn Scene.center_of(self, x: Int, y: Int) -> (Steps, Steps) {
   require 0 <= x <= @size + overhang, 0 <= y <= @size + overhang
 
   (x * steps_per_pixel + half_pixel - @radius, @radius - y * steps_per_pixel - half_pixel)
-}
-
-// Whether one of the samples around a pixel's center is in the disk, and needs more reflections
-// than the limit.
-pub spec fn Scene.reaches_limit(self, right: Steps, up: Steps) -> Bool {
-  opaque
-
-  density = @density(right, up)
-  any column in 0..density {
-    any row in 0..density {
-      @is_beyond(right + offset_of(column, density), up + offset_of(row, density))
-    }
-  }
-}
-
-// Each sample is in the middle of its share of the pixel.
-pub spec fn offset_of(index: Int, density: Int) -> Int {
-  require density >= 1
-
-  (2 * index + 1) * (half_pixel / density) - half_pixel
-}
-
-pub proof fn sample_reaches_limit(scene: Scene, right: Steps, up: Steps, column: Int, row: Int) {
-  spec density = scene.density(right, up)
-
-  require 0 <= column < density, 0 <= row < density
-
-  claim if scene.is_beyond(right + offset_of(column, density), up + offset_of(row, density)) {
-    scene.reaches_limit(right, up)
-  }
-}
-
-// Returns the sample that's furthest out, of a pixel that isn't on the left.
-pub inline fn Scene.outermost_sample(self, right: Steps, up: Steps) -> (Steps, Steps) {
-  require 0 <= right <= max_extent, up.abs() <= max_extent
-
-  offset = half_pixel - half_pixel / @density(right, up)
-  (right + offset, if up < 0 { up - offset } else { up + offset })
-}
-
-// If that sample needs as many reflections as the limit, the pixel's twin reaches it. If it needs
-// more, so does the pixel.
-pub proof fn outermost_sample_decides(scene: Scene, right: Steps, up: Steps, reflections: Int) {
-  require 0 <= right <= max_extent, up.abs() <= max_extent
-
-  spec sample = scene.outermost_sample(right, up)
-
-  require scene.gap(sample.0, sample.1) > 0
-  require scene.mirrors.triangle.needs(Point.at(scene.position(sample.0, sample.1)), reflections)
-
-  claim if reflections >= scene.limit { scene.reaches_limit(-right, up) }
-  claim if reflections > scene.limit { scene.reaches_limit(right, up) }
-
-  inside_is_within_one(scene, sample.0, sample.1)
-  (triangle, position) = (scene.mirrors.triangle, scene.position(sample.0, sample.1))
-  last = scene.density(right, up) - 1
-  row = if up < 0 { 0 } else { last }
-  if reflections >= scene.limit {
-    needs_fewer(triangle, Point.at(position), reflections, scene.limit)
-    prove scene.step >= 100
-    twin_needs_one_more(triangle, position, scene.limit)
-    prove scene.is_beyond(-sample.0, sample.1)
-    prove scene.density(-right, up) == last + 1
-    sample_reaches_limit(scene, -right, up, 0, row)
-  }
-
-  if reflections > scene.limit {
-    needs_fewer(triangle, Point.at(position), reflections, scene.limit + 1)
-    sample_reaches_limit(scene, right, up, last, row)
-  }
-}
-
-// Whether a point of the grid is in the disk, and needs more reflections than the limit.
-pub fn Scene.exceeds_limit(self, right: Steps, up: Steps) -> Bool {
-  claim result == @is_beyond(right, up)
-
-  if @gap(right, up) <= 0 { return false }
-  proof inside_is_within_one(self, right, up)
-  @mirrors.triangle.fold(@position(right, up), @limit, _ => {}) is none
-}
-
-pub spec fn Scene.is_beyond(self, right: Int, up: Int) -> Bool {
-  max(right.abs(), up.abs()) <= @radius
-    and @gap(right, up) > 0
-    and @mirrors.triangle.is_beyond(Point.at(@position(right, up)), @limit)
 }
 
 pub inline fn Scene.position(self, right: Steps, up: Steps) -> Complex {

@@ -2,6 +2,7 @@
 // same rows whatever the strip height is. One that's higher than its course has the same middle
 // row, and sticks out above and below.
 import ./fixed { Fixed }
+import ./limit { exceeds_limit }
 import ./patch { Offset }
 import ./path { max_position }
 import ./proofs/arithmetic { squares_are_near }
@@ -122,7 +123,7 @@ pub inline fn Square.owns(self, scene: Scene, is_mixed: Bool, x: Int, y: Int) ->
 }
 
 // Whether its middle is beyond the limit.
-pub inline fn Square.is_deep(self, scene: Scene) -> Bool { scene.exceeds_limit(@right, @up) }
+pub inline fn Square.is_deep(self, scene: Scene) -> Bool { exceeds_limit(scene, @right, @up) }
 
 // Returns the position whose path the square's samples try first. At the rim that's the one nearest
 // to the disk's center, since coming back in from further out would magnify a path's rounding.

@@ -58,20 +58,42 @@ pub inline fn outermost_sample(scene: Scene, right: Steps, up: Steps) -> (Steps,
 // Which reached the reflection limit, of a pixel on the right and its twin on the left.
 pub type Mark = neither | twin | both
 
+// How many more reflections a twin takes.
+const twin_extra = 1
+
 // Returns the mark that a pixel earns by a sample that needs this many reflections.
 inline fn Mark.of(reflections: Int, scene: Scene) -> Mark {
   if reflections > scene.limit {
     :both
-  } else if reflections == scene.limit {
+  } else if reflections + twin_extra > scene.limit {
     :twin
   } else {
     :neither
   }
 }
 
-// Returns the one that names more.
+// It's enough to paint one side, of a pixel and its twin. That's the twin, since it's the first to
+// reach the limit, unless it already has. Returns where a point on the right is on that side.
+pub inline fn Mark.side_to_paint(self, right: Steps) -> Steps {
+  if self is :neither { -right.abs() } else { right }
+}
+
+// Returns how many reflections a sample on the right can take, before that side reaches the limit.
+pub inline fn Mark.most_reflections(self, scene: Scene) -> Int {
+  if self is :neither { scene.limit - twin_extra } else { scene.limit }
+}
+
+// Returns the mark once that side has reached the limit too.
+pub inline fn Mark.raised(self) -> Mark {
+  if self is :neither { :twin } else { :both }
+}
+
 pub inline fn Mark.joined(self, other: Mark) -> Mark {
-  if Int(other) > Int(self) { other } else { self }
+  claim every is_twin: Bool {
+    result.is_limited(is_twin) == (@is_limited(is_twin) or other.is_limited(is_twin))
+  }
+
+  if self is :both or other is :neither { self } else { other }
 }
 
 pub inline fn Mark.is_limited(self, is_twin: Bool) -> Bool {

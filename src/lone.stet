@@ -35,14 +35,19 @@ pub fn Cell.alone(
     return Cell { pixel: 0, mark: :both }
   }
 
-  var shortcut = Shortcut()
-  if pixel_color(scene, -right, up, edit shortcut) is some(color) {
-    Cell { pixel: color.packed(), mark: :neither }
-  } else if pixel_color(scene, right, up, edit shortcut) is some(color) {
-    Cell { pixel: color.packed(), mark: :twin }
-  } else {
-    Cell { pixel: 0, mark: :both }
+  var shortcut = Shortcut(), mark = Mark.neither
+  while mark is not :both {
+    invariant mark.is_earned(scene, x, y)
+    decreases if mark is :neither { 1 } else { 0 }
+
+    if pixel_color(scene, mark.side_to_paint(right), up, edit shortcut) is some(color) {
+      return Cell { pixel: color.packed(), mark }
+    }
+
+    mark = mark.raised()
   }
+
+  Cell { pixel: 0, mark }
 }
 
 // Returns the mean of the samples around a pixel's center, or none if any reaches the limit.

@@ -70,7 +70,7 @@ pub data Patch {
   axis: Slope,
   spoke: Slope,
   side: Slope,
-  // A sample that lands within this many rounds is within the limit, and so is its twin.
+  // A sample that lands within this many rounds takes no more reflections than `new` allowed.
   rounds: Rounds,
   // The depths may be off by this much, which rounds magnify.
   rounding: UpToOne,
@@ -85,26 +85,24 @@ pub data Patch {
 
 const max_zoom = 12
 
-// Returns none if the numbers would be too large, or the path leaves no room under the limit.
+// Returns none if the numbers would be too large, or the path alone has too many reflections.
 pub fn Patch.new(
   path: Path,
   middle: Complex,
   half_side: Fixed,
   mirrors: Mirrors,
-  limit: Size,
+  most_reflections: Int,
 ) -> Patch? {
   require middle.is_within(max_position), half_side >= 0
+  claim if result is some(patch) { path.reflections + 3 * patch.rounds <= most_reflections }
 
-  // The path, the rounds and the twin's extra reflection are within the limit.
-  claim if result is some(patch) { path.reflections + 3 * patch.rounds + 1 <= limit }
-
-  if path.reflections >= limit { return none }
+  if path.reflections > most_reflections { return none }
   (landing, change) = (try path.follow(middle), try path.change_over(half_side))
   largest = max(landing.largest_part(), change.largest_part())
   if largest > max_part { return none }
 
   // The path takes its reflections, and the plain fold at most those and the rounds'.
-  rounds = min(mirrors.useful_rounds, (limit - 1 - path.reflections) / reflections_per_round)
+  rounds = min(mirrors.useful_rounds, (most_reflections - path.reflections) / reflections_per_round)
   drift = i128(mirrors.drift) * (2 * path.reflections + reflections_per_round * rounds + 2)
 
   // Near the rim the numbers are small, so they're scaled up toward a quarter to keep more bits.

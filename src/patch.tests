@@ -62,10 +62,11 @@ test "a patch answers for ordinary samples, and only where their twins are withi
   middle = polar(0.99, 1.0)
   step = fixed.one / 5000
   path = Path().toward(middle, mirrors.triangle, 1000) else panic("no path")
-  expect Patch(path, middle, 16 * step, mirrors, path.reflections) is none
+  expect Patch(path, middle, 16 * step, mirrors, path.reflections - 1) is none
 
+  // One reflection is kept back for the twins.
   limit = path.reflections + each(1, 3, 4, 7, 100)
-  patch = Patch(path, middle, 16 * step, mirrors, limit) else panic("no patch")
+  patch = Patch(path, middle, 16 * step, mirrors, limit - 1) else panic("no patch")
   var answered = 0
   for x in -15..16 by 2 {
     for y in -15..16 by 2 {
@@ -82,7 +83,7 @@ test "a patch answers for ordinary samples, and only where their twins are withi
 test "centering a patch lands its middle, and spends the rounds that it takes" {
   mirrors = Mirrors(Tiling(7, 3))
   patch =
-    Patch(Path(), polar(0.4, -0.2), fixed.one / 100, mirrors, each(7, 1000)) else panic("no patch")
+    Patch(Path(), polar(0.4, -0.2), fixed.one / 100, mirrors, each(6, 1000)) else panic("no patch")
   centered = patch.centered(mirrors) else panic("not centered")
   expect not patch.is_centered() and centered.is_centered()
   expect centered.rounds < patch.rounds and centered.rounding > patch.rounding

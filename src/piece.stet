@@ -10,8 +10,7 @@ import ./scene { Scene, background }
 import ./shortcut { Shortcut }
 import ./square { Square }
 
-// Each of its pixels has at least this `mark`. If all their twins are at the limit, the patch
-// needn't leave a reflection to spare for them.
+// Each of its pixels has at least this `mark`.
 pub data Piece { square: Square, path: Path, patch: Patch?, mark: Mark = :neither }
 
 // Whether some of it is in the scene's disk.
@@ -50,9 +49,13 @@ inline fn path_for(square: Square, scene: Scene, neighbor: Path) -> Path? {
 inline fn patch_for(square: Square, scene: Scene, path: Path, mark: Mark) -> Patch? {
   proved require square.fits(scene)
 
+  // The path and the rounds are within the limit, and so is an unmarked twin's extra reflection.
+  claim if result is some(patch) {
+    path.reflections + 3 * patch.rounds + Int(mark is :neither) <= scene.limit
+  }
+
   middle = scene.position(square.right, square.up)
-  limit = if mark is :twin { scene.limit + 1 } else { scene.limit }
-  Patch(path, middle, square.half_side_in_disk(scene), scene.mirrors, limit)
+  Patch(path, middle, square.half_side_in_disk(scene), scene.mirrors, mark.most_reflections(scene))
 }
 
 // Returns the piece for `Square.part`, or none if that's all outside the disk.
@@ -149,7 +152,5 @@ fn sample(
   }
 
   (right, up) = square.sample_at(x, y)
-  spread(
-    try sample_color(scene, if mark is :twin { right } else { -right.abs() }, up, edit shortcut)
-  )
+  spread(try sample_color(scene, mark.side_to_paint(right), up, edit shortcut))
 }

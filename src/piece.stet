@@ -31,9 +31,18 @@ pub fn Piece.new(square: Square, scene: Scene, neighbor: Path) -> Piece? {
   claim if result is some(piece) and square.is_placed(scene) { piece.has_earned_mark(scene) }
 
   if square.widest_gap(scene) <= 0 { return none }
-  found = path_for(square, scene, neighbor)
-  (path, mark) = (found else neighbor, mark_for(square, scene, found))
-  Piece { square, path, patch: patch_for(square, scene, path, mark), mark }
+  Piece { square, path: neighbor, patch: none }.with_own_path(scene)
+}
+
+// Looks for the square's own path, going on from the one that it was handed, and makes a patch of
+// that. If there's no such path, it keeps the path and any patch that it was handed.
+inline fn Piece.with_own_path(self, scene: Scene) -> Piece {
+  proved require @square.fits(scene)
+
+  found = path_for(@square, scene, @path)
+  mark = @mark.joined(mark_for(@square, scene, found))
+  path = found else return Piece { ..self, mark }
+  Piece { square: @square, path, patch: patch_for(@square, scene, path, mark), mark }
 }
 
 // Going on from a neighbor's path can take more reflections than starting afresh, which matters if
@@ -85,10 +94,7 @@ pub fn Piece.part(self, scene: Scene, rightward: Int, upward: Int) -> Piece? {
       and inherited?.centered(scene.mirrors) is some(centered) {
     Piece { square, path: @path, patch: centered, mark: @mark }
   } else {
-    found = path_for(square, scene, @path)
-    mark = @mark.joined(mark_for(square, scene, found))
-    path = found else return Piece { square, path: @path, patch: inherited, mark }
-    Piece { square, path, patch: patch_for(square, scene, path, mark), mark }
+    Piece { square, path: @path, patch: inherited, mark: @mark }.with_own_path(scene)
   }
 }
 

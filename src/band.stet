@@ -10,10 +10,10 @@
 // What a square makes of a pixel mustn't depend on the band, which only chooses the rows to keep.
 // That is why strips can't show in the picture, whether or not the shortcuts are right.
 import ./limit { Mark }
-import ./lone { Cell }
+import ./lone { Cell, LonePainter }
 import ./motif { Pixel }
 import ./path { Path }
-import ./picture { covers, painted }
+import ./picture { covers, painted, takes_mean }
 import ./piece { Piece }
 import ./runs { Runs }
 import ./scene { Scene, background }
@@ -183,10 +183,7 @@ inline fn Band.paint_own(edit self, scene: Scene, piece: Piece) -> Bool {
   }
 
   (sparsest, densest) = square.densities(scene)
-  if sparsest <= square.density() <= densest {
-    @sample(scene, piece, is_mixed: sparsest != densest)
-  }
-
+  if sparsest <= square.density() <= densest { @sample(scene, piece) }
   densest <= square.density()
 }
 
@@ -240,42 +237,34 @@ simd fn Band.fill(edit self, square: Square, pixel: Pixel) {
   }
 }
 
-// Paints the pixels whose samples are just as dense as the square's, which is all of them unless it
-// `is_mixed`.
-fn Band.sample(edit self, scene: Scene, piece: Piece, is_mixed: Bool) {
+// Paints the pixels whose samples are just as dense as the square's.
+fn Band.sample(edit self, scene: Scene, piece: Piece) {
   require piece.square.side <= 8
   proved require piece.fits(scene), @has_room_for(piece.square)
   claim @is_after(old self, (x, y, cell) => if covers(piece.square, x, y) {
-    picture.sampled(scene, piece, is_mixed, x, y, cell)
+    picture.sampled(scene, piece, x, y, cell)
   } else {
     cell
   })
 
   if piece.sums(scene) is some(sums) {
     match piece.square.side {
-      8 => @put(scene, piece.square, 8, sums.means_of_4(), is_mixed)
-      4 => @put(scene, piece.square, 4, sums.means_of_16(), is_mixed)
-      else => @put(scene, piece.square, 2, sums.means_of_64(), is_mixed)
+      8 => @put(scene, piece.square, 8, sums.means_of_4())
+      4 => @put(scene, piece.square, 4, sums.means_of_16())
+      else => @put(scene, piece.square, 2, sums.means_of_64())
     }
   } else {
-    @paint_alone(scene, piece.square, is_mixed)
+    @paint_alone(scene, piece.square)
   }
 }
 
 // `side` is the square's, as a constant.
-inline fn Band.put(
-  edit self,
-  scene: Scene,
-  square: Square,
-  side: Int,
-  means: [Pixel],
-  is_mixed: Bool,
-) {
+inline fn Band.put(edit self, scene: Scene, square: Square, side: Int, means: [Pixel]) {
   require square.side == side, side <= 8, means.size == side * side
   proved require square.fits(scene), @has_room_for(square)
   claim @is_after(
     old self,
-    (x, y, cell) => if covers(square, x, y) and square.owns(scene, is_mixed, x, y) {
+    (x, y, cell) => if covers(square, x, y) and takes_mean(scene, square, x, y) {
       Cell { ..cell, pixel: means[(y - square.y) * side + x - square.x] }
     } else {
       cell
@@ -285,35 +274,35 @@ inline fn Band.put(
   for next in @first_row(square)..@end_row(square) {
     invariant @is_after(
       old self,
-      (x, y, cell) => if y < next and covers(square, x, y) and square.owns(scene, is_mixed, x, y) {
+      (x, y, cell) => if y < next and covers(square, x, y) and takes_mean(scene, square, x, y) {
         Cell { ..cell, pixel: means[(y - square.y) * side + x - square.x] }
       } else {
         cell
       },
     )
 
-    @rows[next - @top].put(scene, square, next, means[(next - square.y) * side..][..side], is_mixed)
+    @rows[next - @top].put(scene, square, next, means[(next - square.y) * side..][..side])
   }
 }
 
-fn Band.paint_alone(edit self, scene: Scene, square: Square, is_mixed: Bool) {
+fn Band.paint_alone(edit self, scene: Scene, square: Square) {
   require square.side <= 8
   proved require square.fits(scene), @has_room_for(square)
   claim @is_after(old self, (x, y, cell) => if covers(square, x, y) {
-    picture.alone(scene, square, is_mixed, x, y, cell)
+    picture.alone(scene, square, x, y, cell)
   } else {
     cell
   })
 
-  is_deep = square.is_deep(scene)
+  painter = LonePainter(scene, square)
   for next in @first_row(square)..@end_row(square) {
     invariant @is_after(old self, (x, y, cell) => if y < next and covers(square, x, y) {
-      picture.alone(scene, square, is_mixed, x, y, cell)
+      picture.alone(scene, square, x, y, cell)
     } else {
       cell
     })
 
-    @rows[next - @top].paint_alone(scene, square, next, is_mixed, is_deep)
+    @rows[next - @top].paint_alone(scene, painter, next)
   }
 }
 
@@ -343,20 +332,13 @@ inline fn HalfRow.fill(edit self, square: Square, pixel: Pixel) {
   for x in 0..8 { own[square.side - 8 + x] = pixel }
 }
 
-inline fn HalfRow.put(
-  edit self,
-  scene: Scene,
-  square: Square,
-  y: Int,
-  means: [Pixel],
-  is_mixed: Bool,
-) {
+inline fn HalfRow.put(edit self, scene: Scene, square: Square, y: Int, means: [Pixel]) {
   require means.size == square.side, square.x + square.side <= @pixels.size
   proved require square.fits(scene), square.y <= y < square.y + square.side
   claim @pixels.size == old @pixels.size and @marks == old @marks
   claim every x in 0..@pixels.size {
     @pixels[x]
-      == if square.x <= x < square.x + square.side and square.owns(scene, is_mixed, x, y) {
+      == if square.x <= x < square.x + square.side and takes_mean(scene, square, x, y) {
         means[x - square.x]
       } else {
         (old @pixels)[x]
@@ -364,38 +346,32 @@ inline fn HalfRow.put(
   }
 
   edit own = @pixels[square.x..][..means.size]
-  if is_mixed {
+  if square.is_mixed(scene) {
     for x in 0..means.size {
-      if square.owns(scene, is_mixed, square.x + x, y) { own[x] = means[x] }
+      if square.owns(scene, square.x + x, y) { own[x] = means[x] }
     }
   } else {
     for x in 0..means.size { own[x] = means[x] }
   }
 }
 
-fn HalfRow.paint_alone(
-  edit self,
-  scene: Scene,
-  square: Square,
-  y: Int,
-  is_mixed: Bool,
-  is_deep: Bool,
-) {
-  require square.side <= 8, square.x + square.side <= @pixels.size
-  proved require is_deep == square.is_deep(scene)
+fn HalfRow.paint_alone(edit self, scene: Scene, painter: LonePainter, y: Int) {
+  spec square = painter.square
+
+  require painter.square.side <= 8, painter.square.x + painter.square.side <= @pixels.size
   proved require square.fits(scene), square.y <= y < square.y + square.side
   claim @pixels.size == old @pixels.size
   claim every x in 0..@pixels.size {
     @cell(x)
       == if square.x <= x < square.x + square.side {
-        picture.alone(scene, square, is_mixed, x, y, (old self).cell(x))
+        painter.cell(scene, x, y) else (old self).cell(x)
       } else {
         (old self).cell(x)
       }
   }
 
-  for next in square.x..square.x + square.side {
-    if Cell.alone(scene, square, is_mixed, is_deep, next, y) is some(cell) { @set(next, cell) }
+  for next in painter.square.x..painter.square.x + painter.square.side {
+    if painter.cell(scene, next, y) is some(cell) { @set(next, cell) }
   }
 }
 

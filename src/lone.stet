@@ -14,23 +14,25 @@ import ./square { Square }
 // A pixel and its twin. Those that didn't reach the limit have this color.
 pub data Cell { pixel: Pixel, mark: Mark }
 
-// Paints them a sample at a time, if the square owns them. `x` counts from the middle of the
-// picture. If the square `is_deep`, one sample will probably settle both.
-pub fn Cell.alone(
-  scene: Scene,
-  square: Square,
-  is_mixed: Bool,
-  is_deep: Bool,
-  x: Int,
-  y: Int,
-) -> Cell? {
+// Paints one square's pixels. If the square's middle is beyond the limit, it `is_deep`, and one
+// sample will probably settle a pixel and its twin.
+pub type LonePainter { pub readonly square: Square, is_deep: Bool }
+
+pub inline fn LonePainter.new(scene: Scene, square: Square) -> LonePainter {
+  claim result.square == square
+
+  LonePainter { square, is_deep: exceeds_limit(scene, square.right, square.up) }
+}
+
+// Returns none if the square doesn't own the pixel. `x` counts from the middle of the picture.
+pub fn LonePainter.cell(self, scene: Scene, x: Int, y: Int) -> Cell? {
   require scene.is_near_right_half(x, y)
   claim if result is some(cell) { cell.mark.is_earned(scene, x, y) }
 
-  if not square.owns(scene, is_mixed, x, y) { return none }
+  if not @square.owns(scene, x, y) { return none }
   (right, up) = scene.center_of(scene.size / 2 + x, y)
   (outer_right, outer_up) = outermost_sample(scene, right, up)
-  if is_deep and exceeds_limit(scene, outer_right, outer_up) {
+  if @is_deep and exceeds_limit(scene, outer_right, outer_up) {
     proof outermost_sample_decides(scene, right, up, scene.limit + 1)
     return Cell { pixel: 0, mark: :both }
   }

@@ -3,7 +3,7 @@
 // This follows one pixel down through the squares that cover it. It takes the same shortcuts as the
 // bands do, so it says nothing about whether those are right.
 import ./limit { reaches_limit }
-import ./lone { Cell }
+import ./lone { Cell, LonePainter }
 import ./motif { Color, Motif, Motifs, Pixel }
 import ./path { Path }
 import ./piece { Piece }
@@ -184,7 +184,7 @@ pub spec fn painted_itself(scene: Scene, piece: Piece, x: Int, y: Int, before: C
   if piece.flat_color(scene) is some(color) { return Cell { ..cell, pixel: color.packed() } }
   (sparsest, densest) = piece.square.densities(scene)
   if not (sparsest <= piece.square.density() <= densest) { return cell }
-  sampled(scene, piece, sparsest != densest, x, y, cell)
+  sampled(scene, piece, x, y, cell)
 }
 
 pub spec fn needs_no_parts(scene: Scene, piece: Piece) -> Bool {
@@ -201,33 +201,26 @@ pub spec fn upward_to(square: Square, y: Int) -> Int {
   if square.side > course_height { 0 } else if y < square.y + square.side / 2 { 1 } else { -1 }
 }
 
-pub spec fn sampled(
-  scene: Scene,
-  piece: Piece,
-  is_mixed: Bool,
-  x: Int,
-  y: Int,
-  before: Cell,
-) -> Cell {
+pub spec fn sampled(scene: Scene, piece: Piece, x: Int, y: Int, before: Cell) -> Cell {
   require piece.fits(scene), covers(piece.square, x, y), piece.square.side <= 8
   claim result.mark == before.mark or result.mark.is_earned(scene, x, y)
 
-  sums = piece.sums(scene) else return alone(scene, piece.square, is_mixed, x, y, before)
-  if not piece.square.owns(scene, is_mixed, x, y) { return before }
+  sums = piece.sums(scene) else return alone(scene, piece.square, x, y, before)
+  if not takes_mean(scene, piece.square, x, y) { return before }
   Cell { ..before, pixel: mean_at(sums, piece.square.side, x - piece.square.x, y - piece.square.y) }
 }
 
-pub spec fn alone(
-  scene: Scene,
-  square: Square,
-  is_mixed: Bool,
-  x: Int,
-  y: Int,
-  before: Cell,
-) -> Cell {
+// Whether a pixel gets the mean of its square's samples.
+pub spec fn takes_mean(scene: Scene, square: Square, x: Int, y: Int) -> Bool {
+  require scene.is_near_right_half(x, y)
+
+  not square.is_mixed(scene) or square.owns(scene, x, y)
+}
+
+pub spec fn alone(scene: Scene, square: Square, x: Int, y: Int, before: Cell) -> Cell {
   require square.fits(scene), covers(square, x, y)
 
-  Cell.alone(scene, square, is_mixed, square.is_deep(scene), x, y) else before
+  LonePainter(scene, square).cell(scene, x, y) else before
 }
 
 spec fn mean_at(sums: Samples, side: Int, x: Int, y: Int) -> Pixel {

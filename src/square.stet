@@ -2,7 +2,6 @@
 // same rows whatever the strip height is. One that's higher than its course has the same middle
 // row, and sticks out above and below.
 import ./fixed { Fixed }
-import ./limit { exceeds_limit }
 import ./patch { Offset }
 import ./path { max_position }
 import ./proofs/arithmetic { squares_are_near }
@@ -113,17 +112,19 @@ pub inline fn Square.densities(self, scene: Scene) -> (Int, Int) {
   )
 }
 
+// Whether its pixels may differ in their density.
+pub inline fn Square.is_mixed(self, scene: Scene) -> Bool {
+  (sparsest, densest) = @densities(scene)
+  sparsest != densest
+}
+
 // Whether one of its pixels has samples that are just as dense as its own.
-pub inline fn Square.owns(self, scene: Scene, is_mixed: Bool, x: Int, y: Int) -> Bool {
+pub inline fn Square.owns(self, scene: Scene, x: Int, y: Int) -> Bool {
   require scene.is_near_right_half(x, y)
 
-  if not is_mixed { return true }
   (right, up) = scene.center_of(scene.size / 2 + x, y)
   scene.density(right, up) == @density()
 }
-
-// Whether its middle is beyond the limit.
-pub inline fn Square.is_deep(self, scene: Scene) -> Bool { exceeds_limit(scene, @right, @up) }
 
 // Returns the position whose path the square's samples try first. At the rim that's the one nearest
 // to the disk's center, since coming back in from further out would magnify a path's rounding.

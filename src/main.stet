@@ -8,10 +8,11 @@ import system
 import ./leftovers
 import ./motif { Motif, Motifs, max_motifs }
 import ./plain_file { Comment }
-import ./poster { Format, StripHeight }
+import ./poster { Format }
 import ./ppm
-import ./recipe { Recipe, default_limit, default_size }
-import ./scene { PictureSize, Scene }
+import ./recipe { Recipe }
+import ./request { Failure, Options }
+import ./scene { Scene }
 import ./tiling { Tiling }
 
 // The only write is the save that replaces the picture all at once. Only its hidden files are
@@ -31,37 +32,6 @@ claim never uses leftovers.remove_for except [save_picture]
 // The only read gives up at 100 MB.
 claim before io.read(_, max_bytes) { max_bytes <= 100_000_000 }
 
-// Paints a hyperbolic tiling in a disk.
-data Options {
-  sides: Int,                        // how many sides each polygon has
-  meeting: Int,                      // how many polygons meet at each corner
-  motif: cli.File,                   // a small PPM picture, to decorate the tiles
-  picture: cli.File,                 // where to save the result, as .png or .ppm
-  next: List<cli.File>,              // another motif, to take its turn around each corner
-  size: PictureSize = default_size,  // the picture's width and height, in pixels
-  limit: Size = default_limit,       // the most reflections that a pixel may take
-  strip_height: StripHeight = 256,   // how many rows to paint at a time
-  recipe: Bool,                      // store and print a command that paints it again
-}
-
-Options is cli.Cli {
-  sides as "SIDES",
-  meeting as "MEETING",
-  motif as "MOTIF",
-  picture as "PICTURE",
-  next as "--next MOTIF"
-}
-
-// Returns the file of a motif, counting from 0.
-fn Options.motif_file(self, index: Int) -> read cli.File {
-  require 0 <= index <= @next.size
-
-  if index == 0 { @motif } else { @next[index - 1] }
-}
-
-// Each case holds the message for the user.
-type Failure = refused(Text) | not_saved(Text)
-
 fn read_motif(file: cli.File) -> Motif {
   bytes = io.read(file.path(), ppm.max_bytes) catch e {
     fail if e.reason is :too_large { unusable(file, :too_long) } else { Failure.refused("{e}") }
@@ -75,17 +45,16 @@ spec fn is_read_from(file: cli.File, motif: Motif) -> Bool {
 }
 
 spec fn are_read_in_order(motifs: [Motif], options: Options) -> Bool {
-  motifs.size == 1 + options.next.size
-    and is_read_from(options.motif, motifs[0])
-    and every i in 0..options.next.size { is_read_from(options.next[i], motifs[i + 1]) }
+  files = options.motif_files()
+  motifs.size == files.size and every i in 0..files.size { is_read_from(files[i], motifs[i]) }
 }
 
 fn read_motifs(options: Options) -> Motifs {
-  require options.next.size < max_motifs
+  require options.motif_files().size <= max_motifs
   claim if succeeds { are_read_in_order(result, options) }
 
   var motifs = List<Motif>()
-  for index in 0..1 + options.next.size { motifs.push(read_motif(options.motif_file(index))) }
+  for file in options.motif_files() { motifs.push(read_motif(file)) }
   motifs
 }
 
@@ -140,12 +109,13 @@ spec fn is_known_to_be_same(file: cli.File, other: cli.File) -> Bool {
   }
 }
 
-fn has_one_motif(options: Options) -> Bool {
+fn are_one_file(files: [cli.File]) -> Bool {
+  require files.size >= 1
   claim if succeeds and result {
-    every i in 0..options.next.size { is_known_to_be_same(options.next[i], options.motif) }
+    every i in 1..files.size { is_known_to_be_same(files[i], files[0]) }
   }
 
-  options.next.all(file => io.is_same_file(file.path(), options.motif.path())) catch e {
+  files[1..].all(file => io.is_same_file(file.path(), files[0].path())) catch e {
     fail Failure.refused("{e}")
   }
 }
@@ -155,28 +125,27 @@ spec fn is_name_of(file: cli.File, name: Str) -> Bool {
 }
 
 spec fn is_recipe_of(options: Options, found: Recipe) -> Bool {
+  files = options.motif_files()
   found.sides == options.sides
     and found.meeting == options.meeting
     and found.size == options.size
     and found.limit == options.limit
-    and is_name_of(options.motif, found.motif)
-    and found.next.size == (if has_one_motif returned true { 0 } else { options.next.size })
-    and every i in 0..found.next.size { is_name_of(options.next[i], found.next[i]) }
+    and found.motifs.size == (if are_one_file returned true { 1 } else { files.size })
+    and every i in 0..found.motifs.size { is_name_of(files[i], found.motifs[i]) }
 }
 
 fn recipe_of(options: Options) -> Recipe {
   claim if succeeds { is_recipe_of(options, result) }
 
-  motif = name_in_recipe(options.motif)
-  var next = options.next.map(file => name_in_recipe(file))
+  files = options.motif_files()
+  var motifs = files.map(file => name_in_recipe(file))
 
   // One motif has to make the same bytes however many times it's given.
-  if has_one_motif(options) { next.clear() }
+  if are_one_file(files) { motifs.truncate(1) }
   Recipe {
     sides: options.sides,
     meeting: options.meeting,
-    motif,
-    next,
+    motifs,
     size: options.size,
     limit: options.limit,
   }
@@ -191,8 +160,7 @@ fn save_picture(scene: Frozen<Scene>, comment: Comment?, options: Options) -> In
   // It only saves the picture, and only once that's known not to be any of the motifs.
   claim before file_changes.save_by_writer(path, _, _) {
     identical(path, options.picture.path())
-      and is_known_to_differ(options.motif, path)
-      and every i in 0..options.next.size { is_known_to_differ(options.next[i], path) }
+      and every file in options.motif_files() { is_known_to_differ(file, path) }
   }
 
   claim before poster.write(_, _, stored, _, _) { stored == comment }
@@ -200,12 +168,7 @@ fn save_picture(scene: Frozen<Scene>, comment: Comment?, options: Options) -> In
   claim if file_changes.save_by_writer returned _ { succeeds }
 
   format = format_of(options.picture)
-  for index in 0..1 + options.next.size {
-    invariant every earlier in 0..index {
-      is_known_to_differ(options.motif_file(earlier), options.picture.path())
-    }
-
-    file = options.motif_file(index)
+  for file in options.motif_files() {
     if io.is_same_file(file.path(), options.picture.path()) {
       fail Failure.refused(
         "can't save as {options.picture.text()}: the picture would replace the motif {file.text()}"
@@ -249,8 +212,7 @@ fn run(options: Options) {
   // that has one never waits on a pipe.
   claim before io.read(_, _) {
     if options.recipe {
-      is_known_to_last(options.motif)
-        and every i in 0..options.next.size { is_known_to_last(options.next[i]) }
+      every file in options.motif_files() { is_known_to_last(file) }
     }
   }
 
@@ -271,7 +233,7 @@ fn run(options: Options) {
     fail Failure.refused(refusal.explanation())
   }
 
-  count = 1 + options.next.size
+  count = options.motif_files().size
   if tiling.misfit(count) is some(misfit) {
     fail Failure.refused(misfit.explanation(tiling, count))
   }

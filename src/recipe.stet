@@ -2,10 +2,7 @@
 part proofs/recipe
 
 import ./plain_file { Comment }
-
-// A recipe leaves these out, so a change to one would change what old recipes paint.
-pub const default_size = 2000
-pub const default_limit = 1000
+import ./request { default_limit, default_size }
 
 // A motif's name, as it was typed.
 pub type Name = Text where not it.has_controls()
@@ -19,14 +16,15 @@ pub fn name_of(typed: [u8]) -> Name? {
 }
 
 // There's no strip height here, since a file has to have the same bytes whatever that is.
-pub data Recipe { sides: Int, meeting: Int, motif: Name, next: List<Name>, size: Int, limit: Int }
+pub data Recipe { sides: Int, meeting: Int, motifs: List<Name>, size: Int, limit: Int }
+  where motifs.size >= 1
 
 pub fn Recipe.line(self) -> Comment {
   // Nothing in it can end a PPM's comment, or a shell's line.
   claim not result.has('\n') and not result.has('\r')
 
-  var line = "tilings {@sides} {@meeting} {word_for(@motif)}"
-  for name in @next { line.add(" --next {word_for(name)}") }
+  var line = "tilings {@sides} {@meeting} {word_for(@motifs[0])}"
+  for name in @motifs[1..] { line.add(" --next {word_for(name)}") }
   if @size != default_size { line.add(" --size {@size}") }
   if @limit != default_limit { line.add(" --limit {@limit}") }
   Comment.of(line) else panic("a system's command lines are far shorter than this")

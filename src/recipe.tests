@@ -1,12 +1,12 @@
 import shlex
 
-const plain = Recipe { sides: 7, meeting: 3, motif: "a.ppm", next: [], size: 2000, limit: 1000 }
+const plain = Recipe { sides: 7, meeting: 3, motifs: ["a.ppm"], size: 2000, limit: 1000 }
 
 test "options come in the help's order, unless they're at their defaults" {
   expect plain.line() == "tilings 7 3 a.ppm"
   expect Recipe { ..plain, size: 1000 }.line() == "tilings 7 3 a.ppm --size 1000"
   expect Recipe { ..plain, limit: 2000 }.line() == "tilings 7 3 a.ppm --limit 2000"
-  expect Recipe { ..plain, next: ["c", "a.ppm", "c"], size: 14_400, limit: 0 }.line()
+  expect Recipe { ..plain, motifs: ["a.ppm", "c", "a.ppm", "c"], size: 14_400, limit: 0 }.line()
     == "tilings 7 3 a.ppm --next c --next a.ppm --next c --size 14400 --limit 0"
 }
 
@@ -33,6 +33,6 @@ test "a name is refused if it has a control character or isn't UTF-8" {
 test "splitting the line as a shell does gives the names back" (name: Name) {
   if name.is_empty() { return }  // The command line refuses that.
   path = if name.starts_with("-") { "./{name}" } else { "{name}" }
-  expect shlex.split(Recipe { ..plain, motif: name, next: [name] }.line())
+  expect shlex.split(Recipe { ..plain, motifs: [name, name] }.line())
     == ["tilings", "7", "3", path, "--next", path]
 }

@@ -5,4 +5,5 @@ limits src/main.stet
   // It lists the folder that the picture is in, which a narrower line can't name.
   may read anything
   may edit $4
-  only src/main, src/leftovers may use files
+  only src/main, src/leftovers may use files except files.read
+  only src/main, src/leftovers, src/recipe may use files.read

@@ -10,7 +10,7 @@ import ./motif { Motif, Motifs, max_motifs }
 import ./plain_file { Comment }
 import ./poster { Format }
 import ./ppm
-import ./recipe { Recipe }
+import ./recipe { Recipe, is_known_to_last, is_recipe_of }
 import ./request { Failure, Options }
 import ./scene { Scene }
 import ./tiling { Tiling }
@@ -66,89 +66,6 @@ fn format_of(file: cli.File) -> Format {
   name = file.text().lower_ascii()
   Format.all.first_where(format => name.ends_with(".{format.name}"))
     else fail Failure.refused("the picture's name has to end with .png or .ppm")
-}
-
-// Whether its name means the same to another command, and the system has said that it's no stream.
-spec fn is_known_to_last(file: cli.File) -> Bool {
-  name = file.text()
-  name != "/dev/stdin"
-    and not name.starts_with("/dev/fd/")
-    and not name.starts_with("/proc/")
-    and any io.stat(path) returned found {
-      identical(path, file.path())
-        and if found is some(stat) { stat.kind is :file | :folder | :link | :unknown }
-    }
-}
-
-fn name_in_recipe(file: cli.File) -> recipe.Name {
-  claim if succeeds { is_known_to_last(file) }
-
-  typed = file.text()
-  name = recipe.name_of(system.raw_name_bytes(typed))
-    else fail unfit_for_recipe(file, "it has a control character or isn't UTF-8")
-  if typed == "/dev/stdin" or typed.starts_with("/dev/fd/") or typed.starts_with("/proc/") {
-    fail unfit_for_recipe(file, "it would mean something else to another command")
-  }
-
-  // This doesn't open the file, which could wait on a pipe. One that's missing is refused later.
-  stat = io.stat(file.path()) catch e { fail Failure.refused("{e}") }
-  if stat is some(found) and found.kind is :pipe | :socket | :char_device | :block_device {
-    fail unfit_for_recipe(file, "it's a pipe or a device")
-  }
-
-  name
-}
-
-fn unfit_for_recipe(file: cli.File, reason: Str) -> Failure {
-  :refused("the name {file.text()} can't go in a recipe: {reason}")
-}
-
-spec fn is_known_to_be_same(file: cli.File, other: cli.File) -> Bool {
-  any io.is_same_file(a, b) returned true {
-    identical(a, file.path()) and identical(b, other.path())
-  }
-}
-
-fn are_one_file(files: [cli.File]) -> Bool {
-  require files.size >= 1
-  claim if succeeds and result {
-    every i in 1..files.size { is_known_to_be_same(files[i], files[0]) }
-  }
-
-  files[1..].all(file => io.is_same_file(file.path(), files[0].path())) catch e {
-    fail Failure.refused("{e}")
-  }
-}
-
-spec fn is_name_of(file: cli.File, name: Str) -> Bool {
-  name.bytes == system.raw_name_bytes(file.text())
-}
-
-spec fn is_recipe_of(options: Options, found: Recipe) -> Bool {
-  files = options.motif_files()
-  found.sides == options.sides
-    and found.meeting == options.meeting
-    and found.size == options.size
-    and found.limit == options.limit
-    and found.motifs.size == (if are_one_file returned true { 1 } else { files.size })
-    and every i in 0..found.motifs.size { is_name_of(files[i], found.motifs[i]) }
-}
-
-fn recipe_of(options: Options) -> Recipe {
-  claim if succeeds { is_recipe_of(options, result) }
-
-  files = options.motif_files()
-  var motifs = files.map(file => name_in_recipe(file))
-
-  // One motif has to make the same bytes however many times it's given.
-  if are_one_file(files) { motifs.truncate(1) }
-  Recipe {
-    sides: options.sides,
-    meeting: options.meeting,
-    motifs,
-    size: options.size,
-    limit: options.limit,
-  }
 }
 
 spec fn is_known_to_differ(file: cli.File, path: Path) -> Bool {
@@ -238,7 +155,7 @@ fn run(options: Options) {
     fail Failure.refused(misfit.explanation(tiling, count))
   }
 
-  line: Comment? = if options.recipe { recipe_of(options).line() } else { none }
+  line: Comment? = if options.recipe { Recipe(options).line() } else { none }
   scene = Frozen.of(Scene(tiling, read_motifs(options), options.size, options.limit))
   limited = save_picture(scene, line, options) catch io.Error(e) {
     fail Failure.not_saved("can't save the picture: {e}")

@@ -18,6 +18,10 @@ pub data Recipe { sides: Int, meeting: Int, motifs: List<Name>, size: Int, limit
 // Refuses the request if one of its motifs can't go in a recipe.
 pub fn Recipe.new(options: Options) -> Recipe {
   claim if succeeds { is_recipe_of(options, result) }
+  claim if succeeds {
+    every file in options.motif_files() { is_known_to_last(file) }
+  }
+
   claim never uses files except [io.stat, io.is_same_file]
 
   files = options.motif_files()

@@ -2,7 +2,8 @@ stet 55 sha384:26ddffcae810c9e652173bd82c143449b901fbec22662ef3d37be99e9c436ea6b
 
 // All that this program may access. If its code needs more, stet check says what to add.
 limits src/main.stet
-  // It lists the folder that the picture is in, which a narrower line can't name.
+  // It lists the folder that the picture is in, which a narrower line can't name. Claims in
+  // src/main.stet and src/leftovers.stet keep it to that folder and the motifs.
   may read anything
   may edit $4
   only src/main, src/leftovers may use files except files.read

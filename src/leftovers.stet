@@ -21,16 +21,34 @@ pub fn remove_for(picture: Path) {
       and mode is :exclusive
   }
 
-  // It creates nothing, and writes nothing.
+  // It reads no file's contents, and writes nothing.
   claim never uses files except [
-    files.read,
+    file_details.resolve_link,
     file_details.with_parent,
+    io.Folder.list_names,
     io.Folder.open_to_write,
+    io.Folder.stat,
+    io.File.stat,
     Disk.lock,
     io.Folder.remove,
   ]
 
-  claim before io.Folder.open_to_write(_, _, create, _, _) { not create }
+  // It only opens the picture's folder, and lists none below that.
+  claim before file_details.resolve_link(path) { identical(path, picture) }
+  claim before file_details.with_parent(path, _) {
+    any file_details.resolve_link returned target { identical(path, target) }
+  }
+
+  claim before io.Folder.list_names(_, below) { below == "" }
+
+  // In there, it only opens or looks up the hidden files, and creates nothing.
+  claim before io.Folder.stat(_, looked_up) {
+    last is_hidden_name(name, _) returned true and name == looked_up
+  }
+
+  claim before io.Folder.open_to_write(_, opened, create, _, _) {
+    last is_hidden_name(name, _) returned true and name == opened and not create
+  }
 
   // If the picture is a link, they're beside the file that it leads to.
   file_details.with_parent(file_details.resolve_link(picture), (folder, own) => {

@@ -150,7 +150,15 @@ claim never uses files except [
 claim never uses file_changes.save_by_writer except [save_picture]
 claim never uses leftovers.remove_for except [save_picture]
 
-// The only read gives up at 100 MB.
+// It only reads the motifs, and only looks up those and the picture. package.stet can't say so.
+claim before io.read(path, _) { is_a_motif(path) }
+claim before io.stat(path) { is_a_motif(path) or is_the_picture(path) }
+
+claim before io.is_same_file(path, other) {
+  is_a_motif(path) and (is_a_motif(other) or is_the_picture(other))
+}
+
+// Each read gives up at 100 MB.
 claim before io.read(_, max_bytes) { max_bytes <= 100_000_000 }
 
 // A recipe only names files that can be read again. That's known before any is read, so a run that
@@ -171,9 +179,8 @@ claim before file_changes.save_by_writer(path, _, _) {
   }
 }
 
-claim before leftovers.remove_for(path) {
-  any cli.read<Options> returned options { identical(path, options.picture.path()) }
-}
+// It only cleans up beside the picture.
+claim before leftovers.remove_for(path) { is_the_picture(path) }
 
 // What's painted is what was asked for.
 claim before poster.write(scene, _, _, strip_height, _) {
@@ -204,6 +211,16 @@ claim before io.write_stdout(printed) {
       printed.ends_with("\nRecipe: ".bytes + text.bytes + "\n".bytes)
     }
   }
+}
+
+spec fn is_a_motif(path: Path) -> Bool {
+  any cli.read<Options> returned options {
+    any file in options.motif_files() { identical(path, file.path()) }
+  }
+}
+
+spec fn is_the_picture(path: Path) -> Bool {
+  any cli.read<Options> returned options { identical(path, options.picture.path()) }
 }
 
 spec fn is_read_from(file: cli.File, motif: Motif) -> Bool {

@@ -47,7 +47,7 @@ fn run(options: Options) {
   report_success(options, limited, comment)
 }
 
-// Refuses counts that can't tile the plane, or that the number of motifs doesn't fit.
+// Refuses counts that can't tile the hyperbolic plane, or that the number of motifs doesn't fit.
 fn tiling_of(options: Options) -> Tiling {
   tiling = Tiling(options.sides, options.meeting) catch refusal {
     fail Failure.refused(refusal.explanation())
@@ -104,7 +104,7 @@ fn save_picture(scene: Frozen<Scene>, format: Format, comment: Comment?, options
   claim before poster.write(_, _, stored, _, _) { stored == comment }
   claim if file_changes.save_by_writer returned _ { succeeds }
 
-  // The new picture may need the room that they take.
+  // The new picture may need the room that stopped runs' hidden files take.
   leftovers.remove_for(options.picture.path())
   var limited = 0
   file_changes.save_by_writer(options.picture.path(), (edit out) => {

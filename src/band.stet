@@ -296,12 +296,6 @@ fn Band.paint_alone(edit self, scene: Scene, square: Square) {
 
   painter = LonePainter(scene, square)
   for next in @first_row(square)..@end_row(square) {
-    invariant @is_after(old self, (x, y, cell) => if y < next and covers(square, x, y) {
-      picture.alone(scene, square, x, y, cell)
-    } else {
-      cell
-    })
-
     @rows[next - @top].paint_alone(scene, painter, next)
   }
 }

@@ -39,6 +39,7 @@ pub fn LonePainter.cell(self, scene: Scene, x: Int, y: Int) -> Cell? {
 
   var shortcut = Shortcut(), mark = Mark.neither
   while mark is not :both {
+    // The mark is only raised when a side has turned out to reach the limit.
     invariant mark.is_earned(scene, x, y)
     decreases if mark is :neither { 1 } else { 0 }
 
